@@ -1,0 +1,140 @@
+// What the user declares, and the checked graph that's made from it.
+
+import graph
+
+// A table that something else writes. It has to be readable as of a past moment.
+pub data Source {
+  name: Text,
+  // How long its log keeps a change. With none, a change stays until the planner is done with it.
+  // For a source that has no log, write 0s.
+  change_retention: Duration? = none,
+}
+
+// How long an incremental refresh takes: `fixed`, plus `per_hour` for each hour that it covers.
+pub data IncrementalCost { fixed: Duration, per_hour: Duration = 0s }
+
+pub data View {
+  name: Text,
+  // The names of the sources and views that it reads.
+  inputs: List<Text>,
+  // How far its contents may be behind the present.
+  max_lag: Duration,
+  // How long a full refresh takes.
+  full_cost: Duration,
+  // This is none for a view that can only be refreshed in full.
+  incremental_cost: IncrementalCost? = none,
+  // Whether a full refresh works out what changed, as an incremental one does. If it just replaces
+  // the contents, the views that read this one have to refresh in full after it.
+  full_refresh_records_changes: Bool = false,
+}
+
+pub type DeclarationError =
+  | duplicate_name(Text)
+  | negative_duration(Text)
+  // A view with no inputs has no changes to follow, so an incremental refresh would never update
+  // it.
+  | no_inputs(Text)
+  | unknown_input(UnknownInput)
+  | cycle(List<Text>)
+
+pub data UnknownInput { view: Text, input: Text }
+
+pub DeclarationError is Shown {
+  fn text(self) -> Text {
+    match self {
+      :duplicate_name(name) => "{name} is declared twice"
+      :negative_duration(name) => "{name} has a negative lag, cost or retention"
+      :no_inputs(name) => "{name} has no inputs"
+      :unknown_input(unknown) => "{unknown.view} reads {unknown.input}, which isn't declared"
+      :cycle(names) => "these views read each other in a cycle: {names.join(", ")}"
+    }
+  }
+}
+
+// A position in a Catalog's sources or views.
+pub type Table = source(Size) | view(Size)
+
+// A view with its links, which are positions in the Catalog. No list has one twice.
+pub data Node { declared: View, sources: List<Size>, inputs: List<Size>, readers: List<Size> }
+
+// Each view comes after the views that it reads.
+pub type Catalog {
+  pub readonly sources: List<Source>,
+  pub readonly views: List<Node>,
+  // The views that read each source.
+  pub readonly source_readers: List<List<Size>>,
+  tables: Map<Text, Table>,
+}
+
+pub fn Catalog.new(sources: [Source], views: [View]) -> Catalog fails DeclarationError {
+  check_each(sources, views)
+  ordered = inputs_first(views)
+
+  var tables = Map<Text, Table>()
+  for at, source in sources { tables[source.name] = :source(at) }
+  for at, view in ordered { tables[view.name] = :view(at) }
+
+  var nodes = List<Node>(), source_readers = List.filled(sources.size, List<Size>())
+  for at, view in ordered {
+    node = resolve(view, tables)
+    for source in node.sources { source_readers[source].push(at) }
+    for input in node.inputs { nodes[input].readers.push(at) }
+    nodes.push(node)
+  }
+
+  Catalog { sources, views: nodes, source_readers, tables }
+}
+
+pub fn Catalog.find(self, name: Str) -> Table? { @tables.get(name) }
+
+pub fn Catalog.name(self, view: Size) -> Str { @views[view].declared.name }
+
+fn check_each(sources: [Source], views: [View]) fails DeclarationError {
+  var names = Set<Text>()
+  for source in sources {
+    if not names.add(source.name) { fail :duplicate_name(source.name) }
+    if source.change_retention is some(retention) and retention < 0s {
+      fail :negative_duration(source.name)
+    }
+  }
+
+  for view in views {
+    if not names.add(view.name) { fail :duplicate_name(view.name) }
+    if view.has_negative_duration() { fail :negative_duration(view.name) }
+    if view.inputs.is_empty() { fail :no_inputs(view.name) }
+  }
+}
+
+fn View.has_negative_duration(self) -> Bool {
+  if @incremental_cost is some(cost) and min(cost.fixed, cost.per_hour) < 0s { return true }
+  min(@max_lag, @full_cost) < 0s
+}
+
+fn inputs_first(views: [View]) -> List<View> fails DeclarationError {
+  by_name = Map.of(views, view => (view.name, view))
+  var edges = List<(Text, Text)>()
+  for view in views {
+    for input in view.inputs {
+      if by_name.has(input) { edges.push((view.name, input)) }
+    }
+  }
+
+  match graph.dependency_order(by_name.keys(), edges) {
+    :sorted(names) => names.map(name => by_name[name])
+    :cycle(names) => fail :cycle(names)
+  }
+}
+
+fn resolve(view: View, tables: Map<Text, Table>) -> Node fails DeclarationError {
+  var node = Node { declared: view, sources: [], inputs: [], readers: [] }
+
+  // A view that joins a table to itself may name it twice.
+  for input in Set.of(view.inputs) {
+    match tables.get(input) else fail :unknown_input(UnknownInput { view: view.name, input }) {
+      :source(at) => node.sources.push(at)
+      :view(at) => node.inputs.push(at)
+    }
+  }
+
+  node
+}

@@ -1,0 +1,56 @@
+fn reading(name: Str, take inputs: List<Text>) -> View {
+  View { name, inputs, max_lag: 1m, full_cost: 1s }
+}
+
+fn catalog_of(views: [View]) -> Catalog { Catalog.new([Source { name: "orders" }], views) }
+
+test "views may be declared in any order" {
+  catalog = catalog_of([reading("top", ["base", "orders"]), reading("base", ["orders"])])
+  expect catalog.name(0) == "base" and catalog.name(1) == "top"
+  expect catalog.views[1].inputs == [0] and catalog.views[1].sources == [0]
+  expect catalog.views[0].readers == [1] and catalog.source_readers[0] == [0, 1]
+  expect catalog.find("top") == :view(1) and catalog.find("orders") == :source(0)
+  expect catalog.find("other") is none
+}
+
+test "an input that's named twice counts once" {
+  catalog = catalog_of([reading("base", ["orders", "orders"]), reading("top", ["base", "base"])])
+  expect catalog.views[0].sources == [0] and catalog.views[0].readers == [1]
+}
+
+test "a name can't be used twice, even by a source and a view" {
+  view = reading("a", ["orders"])
+  expect catalog_of([view, view]) fails :duplicate_name("a")
+  expect catalog_of([reading("orders", ["orders"])]) fails :duplicate_name("orders")
+  expect Catalog.new([Source { name: "s" }, Source { name: "s" }], []) fails :duplicate_name("s")
+}
+
+test "a view needs inputs that exist" {
+  expect catalog_of([reading("a", [])]) fails :no_inputs("a")
+  expect catalog_of([reading("a", ["order"])]) fails :unknown_input(UnknownInput {
+    view: "a",
+    input: "order",
+  })
+}
+
+test "a cycle is refused" {
+  expect catalog_of([reading("a", ["a"])]) fails :cycle(["a"])
+  expect catalog_of([reading("a", ["b"]), reading("b", ["a"]), reading("c", ["a"])]) fails :cycle([
+    "a", "b",
+  ])
+}
+
+test "no duration may be negative" {
+  good = reading("a", ["orders"])
+  bad = each(
+    View { ..good, max_lag: -1s },
+    View { ..good, full_cost: -1s },
+    View { ..good, incremental_cost: IncrementalCost { fixed: -1s } },
+    View { ..good, incremental_cost: IncrementalCost { fixed: 1s, per_hour: -1s } },
+  )
+
+  expect catalog_of([bad]) fails :negative_duration("a")
+  expect Catalog.new([Source { name: "s", change_retention: -1s }], []) fails :negative_duration(
+    "s"
+  )
+}
