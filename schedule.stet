@@ -1,0 +1,192 @@
+// Works out how often each view is refreshed.
+//
+// A view is at its stalest just before a refresh ends. By then a period has passed between two
+// moments, and then the refresh's latency, so those two together have to fit in its lag.
+
+import graph
+import ./catalog { Catalog, Node }
+import ./costs
+import ./ladder
+
+pub type Percent = Int where 0 <= it < 100
+pub type Tick = Duration where it > 0s
+
+pub data Options {
+  // Every period, and every moment that a view is refreshed as of, is a multiple of this.
+  tick: Tick = 1s,
+  // The share of each lag and each period that's left free, for refreshes that run long.
+  headroom_percent: Percent = 10,
+}
+
+// What to expect of a view while all goes well.
+pub data Timing {
+  view: Text,
+  period: Duration,
+  // The usual method, and how long it takes.
+  is_incremental: Bool,
+  cost: Duration,
+  // The time from a moment until the view is refreshed as of it, with the wait for its inputs.
+  latency: Duration,
+}
+
+// Each case names a view.
+pub type ScheduleError = lag_too_short(Text) | cannot_keep_up(Text) | cannot_align(Text)
+
+pub ScheduleError is Shown {
+  fn text(self) -> Text {
+    match self {
+      :lag_too_short(view) => "{view}'s lag, less the headroom, has no room for a tick and for refreshing it and its inputs"
+      :cannot_keep_up(view) =>
+        "{view} takes too long to be refreshed as often as its lag or its readers' lags need"
+      :cannot_align(view) =>
+        "{view} is too busy for any period that lines up with those of the views linked to it"
+    }
+  }
+}
+
+// Returns a Timing for each of the catalog's views. A view's period is a multiple of its inputs'.
+pub fn timings(catalog: Catalog, options: Options) -> List<Timing> fails ScheduleError {
+  slowest = slowest_timings(catalog, options)
+  ranges = List.filled_by(slowest.size, view => ladder.Range {
+    shortest: shortest_period(catalog, view, slowest, options),
+    longest: slowest[view].period / options.tick,
+  })
+
+  // Views that only share a source gain from reading it at the same moments, but don't have to.
+  ticks = align(catalog, ranges, linked_groups(catalog, by_sources: true)) catch _ {
+    align(catalog, ranges, linked_groups(catalog, by_sources: false))
+  }
+
+  timings_at(catalog, ticks.map(count => options.tick * count))
+}
+
+fn Options.less_headroom(self, time: Duration) -> Duration { time - time / 100 * @headroom_percent }
+
+fn timings_at(catalog: Catalog, periods: [Duration]) -> List<Timing> {
+  var all = List<Timing>()
+  for view, node in catalog.views { all.push(timing_at(catalog, node, periods[view], all)) }
+  all
+}
+
+// `earlier` has the Timings of the node's inputs. A shorter period never raises a cost or a
+// latency, so what fits at one set of periods also fits in its lags at shorter ones.
+fn timing_at(catalog: Catalog, node: Node, period: Duration, earlier: [Timing]) -> Timing {
+  wait = node.inputs.map(input => earlier[input].latency).max() else 0s
+  has_changes = usually_has_changes(catalog, node, period, wait, earlier)
+  estimate = costs.cheaper_method(node.declared, if has_changes { period } else { none })
+  Timing {
+    view: node.declared.name,
+    period,
+    is_incremental: estimate.is_incremental,
+    cost: estimate.cost,
+    latency: wait + estimate.cost,
+  }
+}
+
+fn usually_has_changes(
+  catalog: Catalog,
+  node: Node,
+  period: Duration,
+  wait: Duration,
+  earlier: [Timing],
+) -> Bool {
+  // A log also has to outlast a full refresh, or the view would never get past its first one.
+  span = max(period, node.declared.full_cost)
+  needed = span + wait + costs.cheaper_method(node.declared, span).cost
+  logs_last = node.sources.all(source => {
+    retention = catalog.sources[source].change_retention else return true
+    retention >= needed
+  })
+
+  logs_last and node.inputs.all(input => {
+    earlier[input].is_incremental or catalog.views[input].declared.full_refresh_records_changes
+  })
+}
+
+// Shortens the periods, starting from the lags, until every view fits.
+fn slowest_timings(catalog: Catalog, options: Options) -> List<Timing> fails ScheduleError {
+  var periods = catalog.views.map(node => {
+    max(options.less_headroom(node.declared.max_lag).round_down(options.tick), options.tick)
+  })
+
+  loop {
+    // A view has to be refreshed whenever one of its readers is.
+    for view, node in reverse catalog.views {
+      for input in node.inputs { periods[input] = min(periods[input], periods[view]) }
+    }
+
+    all = timings_at(catalog, periods)
+    var is_settled = true
+
+    // Readers go first, since one that can't fit drags its inputs' periods down with its own.
+    for view, timing in reverse all {
+      if period_to_try(timing, catalog.views[view].declared.max_lag, options) is some(shorter) {
+        periods[view] = shorter
+        is_settled = false
+      }
+    }
+
+    if is_settled { return all }
+  }
+}
+
+// Returns none if the view fits as it is. Costs fall with the period, so it goes down an eighth at
+// a time, and not at once to where today's costs would fit.
+fn period_to_try(timing: Timing, lag: Duration, options: Options) -> Duration? fails ScheduleError {
+  room = options.less_headroom(lag) - timing.latency
+  fits_lag = timing.period <= room
+  if fits_lag and keeps_up(timing, options) { return none }
+  if timing.period == options.tick {
+    fail if fits_lag { :cannot_keep_up(timing.view) } else { :lag_too_short(timing.view) }
+  }
+
+  shorter = timing.period - max(timing.period / 8, options.tick)
+  (if fits_lag { shorter } else { max(shorter, room) }).round_down(options.tick)
+}
+
+fn keeps_up(timing: Timing, options: Options) -> Bool {
+  timing.cost <= options.less_headroom(timing.period)
+}
+
+// Returns the fewest ticks in which the view keeps up, by bisection.
+fn shortest_period(catalog: Catalog, view: Size, slowest: [Timing], options: Options) -> Int {
+  var too_few = 0, enough = slowest[view].period / options.tick
+  while enough - too_few > 1 {
+    middle = (too_few + enough) / 2
+    timing = timing_at(catalog, catalog.views[view], options.tick * middle, slowest)
+    if keeps_up(timing, options) { enough = middle } else { too_few = middle }
+  }
+
+  enough
+}
+
+// Groups the views that are linked by reading one another, and if asked, by sharing a source.
+fn linked_groups(catalog: Catalog, by_sources: Bool) -> List<List<Int>> {
+  var links = graph.UnionFind.new()
+  for view, node in catalog.views {
+    for input in node.inputs { _ = links.union(view, input) }
+  }
+
+  if by_sources {
+    for readers in catalog.source_readers {
+      for reader in readers { _ = links.union(reader, readers[0]) }
+    }
+  }
+
+  labels = links.labels(catalog.views.size)
+  List.filled_by(labels.size, view => view).group_by(view => labels[view]).values()
+}
+
+fn align(catalog: Catalog, ranges: [ladder.Range], groups: [List<Int>]) -> List<Int>
+    fails ScheduleError {
+  var ticks = List.filled(ranges.size, 0)
+  for group in groups {
+    periods = ladder.aligned_periods(group.map(view => ranges[view])) catch misfit {
+      fail :cannot_align(catalog.name(group[misfit.at]))
+    }
+
+    for at, view in group { ticks[view] = periods[at] }
+  }
+
+  ticks
+}

@@ -1,0 +1,75 @@
+import ./catalog { IncrementalCost, Source, View }
+
+fn view(name: Str, take inputs: List<Text>, max_lag: Duration, full_cost: Duration) -> View {
+  View { name, inputs, max_lag, full_cost }
+}
+
+fn incremental(take base: View, fixed: Duration, per_hour: Duration = 0s) -> View {
+  View { ..base, incremental_cost: IncrementalCost { fixed, per_hour } }
+}
+
+fn exact_timings(views: [View], retention: Duration? = none) -> List<Timing> {
+  sources = [Source { name: "s", change_retention: retention }, Source { name: "other" }]
+  timings(Catalog.new(sources, views), Options { headroom_percent: 0 })
+}
+
+fn periods(views: [View]) -> List<Duration> { exact_timings(views).map(timing => timing.period) }
+
+expect periods([]) == []
+expect periods([view("a", ["s"], 60s, 5s)]) == [55s]
+
+test "a tenth of the lag is left free by default" {
+  catalog = Catalog.new([Source { name: "s" }], [view("a", ["s"], 60s, 5s)])
+  expect timings(catalog, Options {})[0].period == 49s
+}
+
+test "a slow reader lines up with its input" {
+  expect periods([view("a", ["s"], 60s, 10s), view("b", ["a"], 1h, 100s)]) == [50s, 3450s]
+}
+
+test "an input is refreshed as often as its fastest reader needs" {
+  expect periods([view("a", ["s"], 24h, 10s), view("b", ["a"], 60s, 5s)]) == [45s, 45s]
+}
+
+test "views that share a source line up if they can, and others don't try" {
+  expect periods([view("a", ["s"], 60s, 10s), view("b", ["s"], 130s, 10s)]) == [50s, 100s]
+  expect periods([view("a", ["s"], 60s, 10s), view("b", ["other"], 130s, 10s)]) == [50s, 120s]
+  expect periods([view("a", ["s"], 100s, 48s), view("b", ["s"], 150s, 72s)]) == [52s, 78s]
+}
+
+test "a lag that can't be planned for is refused, and the view at fault is named" {
+  base = view("a", ["s"], 1h, 10s)
+  expect periods([view("a", ["s"], 500ms, 0s)]) fails :lag_too_short("a")
+  expect periods([base, view("b", ["a"], 60s, 55s)]) fails :lag_too_short("b")
+  expect periods([base, view("b", ["a"], 60s, 30s)]) fails :cannot_keep_up("b")
+  expect periods([base, view("b", ["a"], 20s, 1s)]) fails :cannot_keep_up("a")
+  expect periods([view("a", ["s"], 100s, 48s), view("b", ["a"], 198s, 72s)]) fails :cannot_align(
+    "b"
+  )
+}
+
+test "layers whose costs grow with the period settle on one that fits" {
+  layers = [("a", "s"), ("b", "a"), ("c", "b")].map(((name, input)) => {
+    incremental(view(name, [input], 60s, 1h), 0s, per_hour: 24m)
+  })
+
+  top = exact_timings(layers)[2]
+  expect top.period == 25s and top.latency == 30s
+}
+
+test "an incremental cost counts only if the changes will be there" {
+  quick = incremental(view("a", ["s"], 60s, 10m), 1s)
+  expect exact_timings([quick], retention: 11m)[0].is_incremental
+  expect exact_timings([quick], retention: 9m) fails :lag_too_short("a")
+
+  replaced = view("a", ["s"], 60s, 1s)
+  reader = incremental(view("b", ["a"], 60s, 10s), 1s)
+  expect exact_timings([replaced, reader])[1].cost == 10s
+  expect exact_timings([View { ..replaced, full_refresh_records_changes: true }, reader])[1].cost
+    == 1s
+}
+
+test "a lag of centuries is planned beside one of seconds" {
+  views = [view("a", ["s"], 2s, 1s), view("b", ["a"], 1h * Int.max_value(), 1h)]
+  expect periods(views)[1] > 1h * 10_000_000
+}
