@@ -1,0 +1,118 @@
+// The record of every view's versions and planned refreshes. It decides what's safe to run and to
+// release, and leaves it to the planner to decide when. A view is its position in the catalog.
+
+import ./catalog { Catalog, Table }
+import ./costs
+import ./track { Method, Track }
+
+pub type Ledger {
+  pub readonly catalog: Catalog,
+  pub readonly tracks: List<Track>,
+  // For a table that has lost changes, the moment up to which they may be missing.
+  lost_through: Map<Table, Moment>,
+}
+
+// A refresh that has been started.
+pub data Work {
+  moment: Moment,
+  method: Method,
+  cost: Duration,
+  // The input whose missing changes ruled out a cheaper refresh, if there is one.
+  lacks_changes: Table? = none,
+}
+
+pub fn Ledger.new(take catalog: Catalog) -> Ledger {
+  tracks = List.filled(catalog.views.size, Track.new())
+  Ledger { catalog, tracks, lost_through: Map() }
+}
+
+// The view's inputs have to be planned for the moment first.
+pub fn Ledger.plan(edit self, view: Size, moment: Moment) {
+  require @catalog.views[view].inputs.all(input => @tracks[input].planned.has(moment))
+
+  @tracks[view].plan(moment)
+}
+
+// Forgets a planned refresh. Its readers' refreshes for the moment have to be dropped first.
+pub fn Ledger.drop(edit self, view: Size, moment: Moment) {
+  require not @is_awaited(view, moment)
+
+  @tracks[view].drop(moment)
+}
+
+// Whether a planned refresh reads the view as of the moment.
+pub fn Ledger.is_awaited(self, view: Size, moment: Moment) -> Bool {
+  @catalog.views[view].readers.any(reader => @tracks[reader].planned.has(moment))
+}
+
+// Returns an input that has no version for the moment.
+pub fn Ledger.missing_input(self, view: Size, moment: Moment) -> Size? {
+  // Later inputs tend to finish later, so this usually stops sooner than a search from the front.
+  try @catalog.views[view].inputs.last_where(input => not @tracks[input].versions.has(moment))
+}
+
+// Returns the moment of the view's next refresh, if that can start now.
+pub fn Ledger.ready_moment(self, view: Size) -> Moment? {
+  moment = try @tracks[view].planned.first()
+  if @tracks[view].running is none and @missing_input(view, moment) is none { moment } else { none }
+}
+
+// Starts the view's next refresh by the cheaper method, or returns none if it isn't ready.
+pub fn Ledger.start(edit self, view: Size, now: Moment) -> Work? {
+  moment = try @ready_moment(view)
+  work = @cheapest_work(view, moment, now)
+  @tracks[view].start(work.method)
+  work
+}
+
+fn Ledger.cheapest_work(self, view: Size, moment: Moment, now: Moment) -> Work {
+  declared = @catalog.views[view].declared
+  full = Work { moment, method: :full, cost: declared.full_cost }
+  since = @tracks[view].current else return full
+  estimate = costs.cheaper_method(declared, moment - since)
+  if not estimate.is_incremental { return full }
+
+  // The changes have to last until the refresh is expected to end.
+  lacks_changes = @input_lacking_changes(view, since, moment, needed_until: now + estimate.cost)
+  if lacks_changes is not none { return Work { ..full, lacks_changes } }
+  Work { moment, method: :incremental(since), cost: estimate.cost }
+}
+
+fn Ledger.input_lacking_changes(
+  self,
+  view: Size,
+  since: Moment,
+  until: Moment,
+  needed_until: Moment,
+) -> Table? {
+  node = @catalog.views[view]
+  for source in node.sources {
+    retention = @catalog.sources[source].change_retention
+    has_expired = retention is some(kept_for) and needed_until - since > kept_for
+    if has_expired or @has_lost_changes(:source(source), since) { return :source(source) }
+  }
+
+  for input in node.inputs {
+    if not @tracks[input].has_changes(since, until) or @has_lost_changes(:view(input), since) {
+      return :view(input)
+    }
+  }
+
+  none
+}
+
+fn Ledger.has_lost_changes(self, table: Table, since: Moment) -> Bool {
+  @lost_through.get(table) is some(through) and through > since
+}
+
+// Records that the table's changes up to a moment may be missing.
+pub fn Ledger.lose_changes(edit self, table: Table, through: Moment) {
+  @lost_through[table] = max(through, @lost_through.get(table) else through)
+}
+
+// Makes the running refresh the view's current version.
+pub fn Ledger.finish(edit self, view: Size) {
+  require @tracks[view].running is not none
+
+  @tracks[view].finish(@catalog.views[view].declared.full_refresh_records_changes)
+}
