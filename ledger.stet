@@ -116,3 +116,34 @@ pub fn Ledger.finish(edit self, view: Size) {
 
   @tracks[view].finish(@catalog.views[view].declared.full_refresh_records_changes)
 }
+
+// Whether a version is current, or is read by a planned refresh, or is one that a reader's next
+// incremental refresh would start from.
+pub fn Ledger.is_needed(self, view: Size, moment: Moment) -> Bool {
+  @tracks[view].current == moment
+    or @is_awaited(view, moment)
+    or @catalog.views[view].readers.any(reader => @incremental_base(reader) == moment)
+}
+
+fn Ledger.incremental_base(self, view: Size) -> Moment? {
+  if @catalog.views[view].declared.incremental_cost is none { none } else { @tracks[view].current }
+}
+
+// Forgets the view's versions that aren't needed, and returns their moments.
+pub fn Ledger.release(edit self, view: Size) -> List<Moment> {
+  unneeded = @tracks[view].versions.keys().filter(moment => not @is_needed(view, moment))
+  for moment in unneeded { @tracks[view].release(moment) }
+  unneeded
+}
+
+// Returns the oldest moment that any of these views will read its inputs as of, or read changes
+// since. `limit` is returned if that's older.
+pub fn Ledger.oldest_read(self, readers: [Size], limit: Moment) -> Moment {
+  var oldest = limit
+  for reader in readers {
+    if @tracks[reader].planned.first() is some(next) { oldest = min(oldest, next) }
+    if @incremental_base(reader) is some(since) { oldest = min(oldest, since) }
+  }
+
+  oldest
+}

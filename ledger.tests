@@ -83,3 +83,35 @@ test "a full refresh of an input, at any time since the last, forces one of its 
   expect ledger.refresh([base, top], at(120))?.lacks_changes == :view(base)
   expect ledger.refresh([base, top], at(180))?.method == :incremental(at(120))
 }
+
+test "a version is held while it's current, awaited or the start of an incremental refresh" {
+  var ledger = two_layers()
+  ledger.refresh([base, top], at(0))
+  ledger.refresh([base], at(10))
+  ledger.plan(base, at(20))
+  ledger.plan(top, at(20))
+  _ = ledger.start(base, at(20))
+  ledger.finish(base)
+  ledger.refresh([base], at(30))
+  expect ledger.release(base) == [at(10)]
+
+  _ = ledger.start(top, at(30))
+  expect ledger.release(base) == []
+  expect ledger.oldest_read([top], limit: at(30)) == at(0)
+
+  ledger.finish(top)
+  expect ledger.release(base) == [at(0)] and ledger.release(top) == [at(0)]
+  expect ledger.oldest_read([top], limit: at(30)) == at(20)
+}
+
+test "a reader that's only refreshed in full holds nothing between refreshes" {
+  views = [("base", "orders"), ("top", "base")].map(((name, input)) => {
+    View { name, inputs: [input], max_lag: 1h, full_cost: 10s }
+  })
+
+  var ledger = Ledger.new(Catalog.new([Source { name: "orders" }], views))
+  ledger.refresh([base, top], at(0))
+  ledger.refresh([base], at(10))
+  expect ledger.release(base) == [at(0)]
+  expect ledger.oldest_read([top], limit: at(10)) == at(10)
+}
