@@ -1,0 +1,37 @@
+import ./catalog { Source, View }
+
+fn at(seconds: u16) -> Moment { Moment.from_seconds(seconds) }
+
+// View 1 reads view 0, and view 2 reads view 1.
+fn chain() -> Catalog {
+  views = [("a", "s"), ("b", "a"), ("c", "b")].map(((name, input)) => {
+    View { name, inputs: [input], max_lag: 24h, full_cost: 0s }
+  })
+
+  Catalog.new([Source { name: "s" }], views)
+}
+
+fn Agenda.due_at(edit self, seconds: u16) -> List<Size> {
+  round = @next_round(chain(), at(seconds)) else return []
+  round.due.map(due => due.view)
+}
+
+test "every view is due at the start, and then at the multiples of its period" {
+  var agenda = Agenda.new([10s, 20s, 60s], Options {}, at(7))
+  expect agenda.due_at(7) == [0, 1, 2] and agenda.due_at(7) == []
+  expect agenda.next_check == at(10) and agenda.due_at(9) == []
+  expect agenda.due_at(10) == [0] and agenda.due_at(20) == [0, 1]
+}
+
+test "a late call gets one round, as of its own tick" {
+  var agenda = Agenda.new([10s, 20s, 600s], Options {}, at(0))
+  _ = agenda.due_at(0)
+  due = [Due { view: 0, late_by: 85.5s }, Due { view: 1, late_by: 75.5s }]
+  expect agenda.next_round(chain(), at(95) + 500ms) == Round { moment: at(95), due }
+  expect agenda.next_check == at(100)
+}
+
+test "with no views nothing is ever due" {
+  var agenda = Agenda.new([], Options {}, at(0))
+  expect agenda.next_check is none and agenda.next_round(Catalog.new([], []), at(9)) is none
+}
