@@ -1,12 +1,181 @@
 // Plans refreshes for layered views, so that each stays within its allowed lag and always combines
 // inputs from the same moment.
+//
+// A Planner does no work, and reads no clock. Its caller asks it what to start, runs that, and
+// reports back. If a call's `now` is earlier than a previous one, the later time is used.
 
 pub module
 
-import ./catalog
+import sorted { SortedSet }
+import ./agenda { Agenda, Round }
+import ./catalog { Catalog, Table }
+import ./ledger { Ledger }
+import ./schedule
+import ./track
+
+pub type Percent = schedule.Percent
+
+pub type Tick = schedule.Tick
 
 pub type Source = catalog.Source
 pub type View = catalog.View
 pub type IncrementalCost = catalog.IncrementalCost
 pub type DeclarationError = catalog.DeclarationError
 pub type UnknownInput = catalog.UnknownInput
+pub type Options = schedule.Options
+pub type Timing = schedule.Timing
+pub type ScheduleError = schedule.ScheduleError
+pub type Method = track.Method
+
+// An order to make a new version of a view, by reading every one of its inputs as of `as_of`.
+pub data Refresh { view: Text, as_of: Moment, method: Method, estimated_cost: Duration }
+
+// A view's contents as of a moment.
+pub data Version { view: Text, as_of: Moment }
+
+pub data UnknownName { name: Text }
+
+pub UnknownName is Shown {
+  fn text(self) -> Text { "{@name} isn't a declared source or view" }
+}
+
+// The refresh was already reported, or didn't come from this planner.
+pub data NotRunning { view: Text, as_of: Moment }
+
+pub NotRunning is Shown {
+  fn text(self) -> Text { "no refresh of {@view} as of {@as_of} is running" }
+}
+
+pub type Planner {
+  // What to expect of each view. A view comes after its inputs.
+  pub readonly timings: List<Timing>,
+  ledger: Ledger,
+  agenda: Agenda,
+  // The views whose next refresh can start, each after the time when the one behind it is due.
+  ready: SortedSet<(Moment, Size)>,
+  now: Moment,
+}
+
+pub fn Planner.new(
+  sources: [Source],
+  views: [View],
+  now: Moment,
+  options: Options = Options {},
+) -> Planner fails DeclarationError | ScheduleError {
+  declared = Catalog.new(sources, views)
+  timings = schedule.timings(declared, options)
+  Planner {
+    agenda: Agenda.new(timings.map(timing => timing.period), options, now),
+    ledger: Ledger.new(declared),
+    ready: SortedSet.new(),
+    timings,
+    now,
+  }
+}
+
+// Returns the most urgent refresh that can start, and counts it as running. Call it whenever a
+// worker is free, and if it returns none, again after the next report or at `next_wakeup`.
+pub fn Planner.start_next(edit self, now: Moment) -> Refresh? {
+  @now = max(@now, now)
+  if @agenda.next_round(@ledger.catalog, @now) is some(round) { @plan(round) }
+
+  (_, view) = try @ready.pop_first()
+  work = @ledger.start(view, @now) else panic("a view stays ready until it's started")
+  Refresh {
+    view: @ledger.catalog.name(view),
+    as_of: work.moment,
+    method: work.method,
+    estimated_cost: work.cost,
+  }
+}
+
+// Returns when more work may fall due, or none if there are no views.
+pub fn Planner.next_wakeup(self) -> Moment? { @agenda.next_check }
+
+// Reports that a refresh's version is now the view's current one.
+pub fn Planner.report_success(edit self, refresh: Refresh, now: Moment) fails NotRunning {
+  view = @running_view(refresh)
+  @now = max(@now, now)
+  @ledger.finish(view)
+  @queue_if_ready(view)
+  for reader in copy @ledger.catalog.views[view].readers { @queue_if_ready(reader) }
+}
+
+// Reports that changes to a source or a view, up to and at `through`, may be missing from its log.
+pub fn Planner.report_lost_changes(edit self, name: Str, through: Moment) fails UnknownName {
+  @ledger.lose_changes(@find(name), through)
+}
+
+// Returns the refreshes that are waiting or running, as the versions that they will make.
+pub fn Planner.planned(self) -> List<Version> {
+  @each_version(view => @ledger.tracks[view].planned)
+}
+
+// Returns the versions that have to be kept, with each view's in order of age.
+pub fn Planner.versions_to_keep(self) -> List<Version> {
+  @each_version(view => {
+    @ledger.tracks[view].versions.keys().filter(moment => @ledger.is_needed(view, moment)).sorted()
+  })
+}
+
+// Returns the versions that may now be deleted. Each is returned once.
+pub fn Planner.release(edit self) -> List<Version> {
+  var released = List<Version>()
+  for view in 0..@timings.size {
+    for as_of in @ledger.release(view) {
+      released.push(Version { view: @ledger.catalog.name(view), as_of })
+    }
+  }
+
+  released
+}
+
+// Nothing will read the source or view as of an earlier moment than this, or need a change that was
+// made up to it. It never goes back.
+pub fn Planner.oldest_needed(self, name: Str) -> Moment fails UnknownName {
+  match @find(name) {
+    :source(source) =>
+      @ledger.oldest_read(@ledger.catalog.source_readers[source], @agenda.latest_moment)
+    :view(view) => {
+      own = @ledger.tracks[view].current
+        else @ledger.tracks[view].planned.first()
+        else @agenda.latest_moment
+      @ledger.oldest_read(@ledger.catalog.views[view].readers, own)
+    }
+  }
+}
+
+fn Planner.plan(edit self, round: Round) {
+  for due in round.due {
+    @ledger.plan(due.view, round.moment)
+    @queue_if_ready(due.view)
+  }
+}
+
+// The earliest deadline goes first, so that a slow view gets its turn however busy the workers are.
+fn Planner.queue_if_ready(edit self, view: Size) {
+  moment = @ledger.ready_moment(view) else return
+  _ = @ready.add((moment + @timings[view].period, view))
+}
+
+fn Planner.find(self, name: Str) -> Table fails UnknownName {
+  @ledger.catalog.find(name) else fail UnknownName { name }
+}
+
+fn Planner.running_view(self, refresh: Refresh) -> Size fails NotRunning {
+  if @ledger.catalog.find(refresh.view) is some(:view(view)) {
+    state = @ledger.tracks[view]
+    if state.running == refresh.method and state.planned.first() == refresh.as_of { return view }
+  }
+
+  fail NotRunning { view: refresh.view, as_of: refresh.as_of }
+}
+
+fn Planner.each_version(self, moments_of: fn(Size) -> List<Moment>) -> List<Version> {
+  var all = List<Version>()
+  for view, timing in @timings {
+    for as_of in moments_of(view) { all.push(Version { view: timing.view, as_of }) }
+  }
+
+  all
+}
