@@ -7,6 +7,12 @@ type Entry {
   period: Duration,
   // The next multiple of the period.
   next_slot: Moment,
+  // When to make up for a refresh that failed or was canceled.
+  retry_at: Moment? = none,
+  // This is set from a failure until the view's next success.
+  backoff: Duration? = none,
+  // A view whose refresh was canceled is due as soon as nothing that it depends on is failing.
+  was_canceled: Bool = false,
 }
 
 pub type Agenda {
@@ -46,15 +52,23 @@ pub fn Agenda.next_round(edit self, catalog: Catalog, now: Moment) -> Round? {
     edit entry = @entries[view]
     due.push(Due { view, late_by: max(now - entry.next_slot, 0s) })
     entry.next_slot = moment.round_down(entry.period) + entry.period
+    entry.retry_at = none
+    entry.was_canceled = false
   }
 
   @latest_moment = moment
-  @next_check = @entries.map(entry => entry.next_slot).min()
+  @next_check = @entries.map(entry => entry.due_at()).min()
   Round { moment, due }
 }
 
 fn Agenda.due_views(self, catalog: Catalog, moment: Moment) -> List<Bool> {
-  var is_due = @entries.map(entry => entry.next_slot <= moment)
+  var is_due = List<Bool>(), is_failing = List<Bool>()
+  for view, entry in @entries {
+    is_blocked = catalog.views[view].inputs.any(input => is_failing[input])
+    is_failing.push(is_blocked or entry.backoff is not none)
+    is_due.push(entry.due_at() <= moment or (entry.was_canceled and not is_blocked))
+  }
+
   for view, node in reverse catalog.views {
     if not is_due[view] { continue }
     for input in node.inputs { is_due[input] = true }
@@ -62,3 +76,28 @@ fn Agenda.due_views(self, catalog: Catalog, moment: Moment) -> List<Bool> {
 
   is_due
 }
+
+fn Entry.due_at(self) -> Moment { min(@next_slot, @retry_at else @next_slot) }
+
+// `unplanned` has the views that the failure left with no later refresh. They all get the same time
+// to retry, so that one round serves them.
+pub fn Agenda.note_failure(edit self, failed: Size, unplanned: [Size], now: Moment) {
+  backoff =
+    @entries[failed].backoff.map(last => last * 2) else max(@options.retry_delay, @options.tick)
+  @entries[failed].backoff = backoff
+  retry_at = (now + backoff).round_up(@options.tick)
+  for view in unplanned {
+    @entries[view].retry_at = retry_at
+    @entries[view].was_canceled = view != failed
+    @check_by(retry_at)
+  }
+}
+
+pub fn Agenda.note_success(edit self, view: Size, now: Moment) {
+  if @entries[view].backoff.take() is none { return }
+
+  // Its readers may have been waiting for it to recover.
+  @check_by(max(now.round_down(@options.tick), @latest_moment + @options.tick))
+}
+
+fn Agenda.check_by(edit self, moment: Moment) { @next_check = min(moment, @next_check else moment) }

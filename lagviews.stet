@@ -97,8 +97,25 @@ pub fn Planner.report_success(edit self, refresh: Refresh, now: Moment) fails No
   view = @running_view(refresh)
   @now = max(@now, now)
   @ledger.finish(view)
+  @agenda.note_success(view, @now)
   @queue_if_ready(view)
   for reader in copy @ledger.catalog.views[view].readers { @queue_if_ready(reader) }
+}
+
+// Reports that a refresh has stopped, and has left the view as it was. The refreshes that were
+// waiting for it are canceled. All are made up for as of a later moment, since the data of this one
+// may be what failed.
+pub fn Planner.report_failure(edit self, refresh: Refresh, now: Moment) fails NotRunning {
+  failed = @running_view(refresh)
+  @now = max(@now, now)
+  var unplanned = List<Size>()
+  for view in @ledger.dependents(failed, refresh.as_of) {
+    if @ledger.tracks[view].planned.last() == refresh.as_of { unplanned.push(view) }
+    @ledger.drop(view, refresh.as_of)
+    @queue_if_ready(view)
+  }
+
+  @agenda.note_failure(failed, unplanned, @now)
 }
 
 // Reports that changes to a source or a view, up to and at `through`, may be missing from its log.

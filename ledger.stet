@@ -1,6 +1,7 @@
 // The record of every view's versions and planned refreshes. It decides what's safe to run and to
 // release, and leaves it to the planner to decide when. A view is its position in the catalog.
 
+import graph
 import ./catalog { Catalog, Table }
 import ./costs
 import ./track { Method, Track }
@@ -38,6 +39,16 @@ pub fn Ledger.drop(edit self, view: Size, moment: Moment) {
   require not @is_awaited(view, moment)
 
   @tracks[view].drop(moment)
+}
+
+// Returns the view, and those whose refreshes for the moment depend on it, in an order in which
+// they can be dropped.
+pub fn Ledger.dependents(self, view: Size, moment: Moment) -> List<Size> {
+  found = graph.reachable([view], input => {
+    @catalog.views[input].readers.filter(reader => @tracks[reader].planned.has(moment))
+  })
+
+  found.keys().sorted().reversed()
 }
 
 // Whether a planned refresh reads the view as of the moment.

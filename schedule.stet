@@ -16,6 +16,9 @@ pub data Options {
   tick: Tick = 1s,
   // The share of each lag and each period that's left free, for refreshes that run long.
   headroom_percent: Percent = 10,
+  // The wait before a failed refresh is replaced, if the view isn't due sooner. It's at least a
+  // tick, and doubles with each failure in a row.
+  retry_delay: Duration = 5s,
 }
 
 // What to expect of a view while all goes well.

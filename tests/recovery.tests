@@ -1,0 +1,60 @@
+import lagviews { NotRunning, Planner, Source, View }
+import ./shop { at, built_shop, run_due, shop, start, version }
+
+test "a failure cancels the readers' refreshes, and one round makes up for them all" {
+  var planner = shop()
+  sales = start(edit planner, "sales", 0)
+  planner.report_failure(sales, at(3))
+  expect planner.planned() == [] and planner.next_wakeup() == at(8)
+  expect planner.report_success(sales, at(4)) fails NotRunning { .. }
+  expect run_due(edit planner, 7) == []
+  expect run_due(edit planner, 8) == [version("sales", 8), version("live", 8), version("report", 8)]
+}
+
+test "a retry brings its inputs along to its own moment, and no other view" {
+  var planner = shop()
+  planner.report_success(start(edit planner, "sales", 0), at(1))
+  planner.report_success(start(edit planner, "live", 1), at(2))
+  planner.report_failure(start(edit planner, "report", 2), at(3))
+  expect run_due(edit planner, 8) == [version("sales", 8), version("report", 8)]
+}
+
+test "the wait doubles with each failure, never passes the view's slot, and resets on success" {
+  var planner = shop()
+
+  // The slots are at 50 and 100. The round at 75 makes up for the report that was canceled at 35.
+  for seconds in [0, 5, 15, 35, 50, 75, 100] {
+    expect planner.next_wakeup() == at(u32(seconds))
+    planner.report_failure(start(edit planner, "sales", u32(seconds)), at(u32(seconds)))
+  }
+
+  run_due(edit planner, 150)
+  run_due(edit planner, 151)
+  planner.report_failure(start(edit planner, "sales", 200), at(200))
+  expect planner.next_wakeup() == at(205)
+}
+
+test "a slow reader is refreshed as soon as its input recovers, however long the wait has grown" {
+  var planner = built_shop()
+  for slot in 50..=70 {
+    planner.report_failure(start(edit planner, "sales", u32(slot * 50)), at(u32(slot * 50)))
+  }
+
+  expect run_due(edit planner, 3550) == [version("sales", 3550), version("live", 3550)]
+  expect planner.next_wakeup() == at(3551)
+  expect run_due(edit planner, 3551) == [version("sales", 3551), version("report", 3551)]
+}
+
+test "a canceled refresh lets go of its other inputs" {
+  views = [
+    View { name: "a", inputs: ["s"], max_lag: 1m, full_cost: 1s },
+    View { name: "b", inputs: ["s"], max_lag: 1m, full_cost: 1s },
+    View { name: "both", inputs: ["a", "b"], max_lag: 1m, full_cost: 1s },
+  ]
+
+  var planner = Planner.new([Source { name: "s" }], views, at(0))
+  planner.report_success(start(edit planner, "a", 0), at(1))
+  planner.report_failure(start(edit planner, "b", 1), at(2))
+  run_due(edit planner, 7)
+  expect planner.release() == [version("a", 0)]
+}
