@@ -163,9 +163,22 @@ pub fn Planner.oldest_needed(self, name: Str) -> Moment fails UnknownName {
 }
 
 fn Planner.plan(edit self, round: Round) {
+  // Readers go first, since skipping their refreshes may let their inputs skip too.
+  for due in reverse round.due { @skip_late_refreshes(due.view) }
   for due in round.due {
     @ledger.plan(due.view, round.moment)
     @queue_if_ready(due.view)
+  }
+}
+
+// Drops the waiting refreshes that should have ended by now, since a newer one is being planned.
+// The oldest stays, or a view that's always behind would never get to finish one.
+fn Planner.skip_late_refreshes(edit self, view: Size) {
+  for position, moment in copy @ledger.tracks[view].planned {
+    is_late = moment + @timings[view].latency < @now
+    if position > 0 and is_late and not @ledger.is_awaited(view, moment) {
+      @ledger.drop(view, moment)
+    }
   }
 }
 

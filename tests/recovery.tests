@@ -58,3 +58,27 @@ test "a canceled refresh lets go of its other inputs" {
   run_due(edit planner, 7)
   expect planner.release() == [version("a", 0)]
 }
+
+test "a refresh that hangs for hours leaves no pile of work behind it" {
+  var planner = built_shop()
+  stuck = start(edit planner, "sales", 50)
+  for slot in 2..=300 { expect planner.start_next(at(u32(slot * 50))) is none }
+  expect planner.planned().filter(planned => planned.view == "live")
+    == [version("live", 50), version("live", 15_000)]
+
+  // The report's oldest and newest refreshes still get the versions that they read.
+  planner.report_success(stuck, at(15_001))
+  expect run_due(edit planner, 15_001).filter(made => made.view == "sales")
+    == [version("sales", 3500), version("sales", 14_000), version("sales", 15_000)]
+}
+
+test "layers that take longer than a period in all have several refreshes under way" {
+  views = [("a", "s"), ("b", "a"), ("c", "b"), ("d", "c")].map(((name, input)) => {
+    View { name, inputs: [input], max_lag: 50s, full_cost: 8s }
+  })
+
+  var planner = Planner.new([Source { name: "s" }], views, at(0))
+  expect planner.timings[3].period == 13s
+  for seconds in [0, 13, 26] { _ = planner.start_next(at(u32(seconds))) }
+  expect planner.planned().count(planned => planned.view == "d") == 3
+}
