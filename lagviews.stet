@@ -163,23 +163,33 @@ pub fn Planner.oldest_needed(self, name: Str) -> Moment fails UnknownName {
 }
 
 fn Planner.plan(edit self, round: Round) {
-  // Readers go first, since skipping their refreshes may let their inputs skip too.
-  for due in reverse round.due { @skip_late_refreshes(due.view) }
   for due in round.due {
     @ledger.plan(due.view, round.moment)
     @queue_if_ready(due.view)
   }
+
+  for due in round.due { @skip_backlog(due.view) }
 }
 
-// Drops the waiting refreshes that should have ended by now, since a newer one is being planned.
-// The oldest stays, or a view that's always behind would never get to finish one.
-fn Planner.skip_late_refreshes(edit self, view: Size) {
-  for position, moment in copy @ledger.tracks[view].planned {
+// Skips the late refreshes that are only waiting for the view itself, along with their dependents.
+// Readers follow the slow view's choice, so that they don't each hold it to a different moment.
+fn Planner.skip_backlog(edit self, view: Size) {
+  for moment in copy @ledger.tracks[view].planned {
     is_late = moment + @timings[view].latency < @now
-    if position > 0 and is_late and not @ledger.is_awaited(view, moment) {
-      @ledger.drop(view, moment)
-    }
+    if not (is_late and @can_skip(view, moment)) { continue }
+    if @ledger.missing_input(view, moment) is not none { continue }
+
+    dependents = @ledger.dependents(view, moment)
+    if not dependents.all(dependent => @can_skip(dependent, moment)) { continue }
+    for dependent in dependents { @ledger.drop(dependent, moment) }
   }
+}
+
+// A newer refresh has to take its place. The oldest stays too, or a view whose inputs are always
+// behind might never get them for the same moment.
+fn Planner.can_skip(self, view: Size, moment: Moment) -> Bool {
+  planned = @ledger.tracks[view].planned
+  planned.first() != moment and planned.last() != moment
 }
 
 // The earliest deadline goes first, so that a slow view gets its turn however busy the workers are.

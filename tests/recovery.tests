@@ -1,5 +1,5 @@
 import lagviews { NotRunning, Planner, Source, View }
-import ./shop { at, built_shop, run_due, shop, start, version }
+import ./shop { at, built_shop, run_due, run_until, shop, start, version }
 
 test "a failure cancels the readers' refreshes, and one round makes up for them all" {
   var planner = shop()
@@ -63,10 +63,11 @@ test "a refresh that hangs for hours leaves no pile of work behind it" {
   var planner = built_shop()
   stuck = start(edit planner, "sales", 50)
   for slot in 2..=300 { expect planner.start_next(at(u32(slot * 50))) is none }
-  expect planner.planned().filter(planned => planned.view == "live")
-    == [version("live", 50), version("live", 15_000)]
 
-  // The report's oldest and newest refreshes still get the versions that they read.
+  // What's left is each view's oldest and newest refresh, and the report's are at 3,500 and 14,000.
+  expect planner.planned().filter(planned => planned.view == "live")
+    == [50, 3500, 14_000, 15_000].map(seconds => version("live", u32(seconds)))
+
   planner.report_success(stuck, at(15_001))
   expect run_due(edit planner, 15_001).filter(made => made.view == "sales")
     == [version("sales", 3500), version("sales", 14_000), version("sales", 15_000)]
@@ -79,6 +80,21 @@ test "layers that take longer than a period in all have several refreshes under 
 
   var planner = Planner.new([Source { name: "s" }], views, at(0))
   expect planner.timings[3].period == 13s
-  for seconds in [0, 13, 26] { _ = planner.start_next(at(u32(seconds))) }
+  run_until(edit planner, 26, (_, _) => 8)
   expect planner.planned().count(planned => planned.view == "d") == 3
+}
+
+// If each reader skipped for itself, each would end up holding the input to a different moment.
+test "an overloaded input stays near the present, however many readers it has" {
+  var views: List<View> = [View { name: "input", inputs: ["s"], max_lag: 10s, full_cost: 1s }]
+  for number in 1..=5 {
+    views.push(View { name: "{number}", inputs: ["input"], max_lag: 10s, full_cost: 1s })
+  }
+
+  var planner = Planner.new([Source { name: "s" }], views, at(0))
+  period = planner.timings[0].period
+  run_until(edit planner, 2000, (refresh, now) => {
+    if refresh.view == "input" { expect now - refresh.as_of <= period }
+    (refresh.view.to_int() else 6) * 10
+  })
 }

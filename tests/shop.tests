@@ -47,3 +47,19 @@ pub fn built_shop() -> Planner {
   run_due(edit planner, 0)
   planner
 }
+
+// Runs the planner's work second by second, with as many workers as it takes. `seconds_for` says
+// how long a refresh takes, given the time when it starts.
+pub fn run_until(edit planner: Planner, end: u32, seconds_for: fn(Refresh, Moment) -> Int) {
+  var jobs = List<(Refresh, Moment)>()
+  for seconds in 0..=end {
+    now = at(seconds)
+    for (refresh, ends_at) in jobs {
+      if ends_at == now { planner.report_success(refresh, now) }
+    }
+
+    while planner.start_next(now) is some(refresh) {
+      jobs.push((refresh, now + seconds_for(refresh, now) * 1s))
+    }
+  }
+}
