@@ -93,9 +93,9 @@ fn usually_has_changes(
   wait: Duration,
   earlier: [Timing],
 ) -> Bool {
-  // A log also has to outlast a full refresh, or the view would never get past its first one.
-  span = max(period, node.declared.full_cost)
-  needed = span + wait + costs.cheaper_method(node.declared, span).cost
+  // A view that has fallen behind has to be able to get back to incremental refreshes. So its logs
+  // have to last while it waits for one full refresh, runs another, and then catches up.
+  needed = period + wait + node.declared.full_cost * 3
   logs_last = node.sources.all(source => {
     retention = catalog.sources[source].change_retention else return true
     retention >= needed

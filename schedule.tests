@@ -59,14 +59,20 @@ test "layers whose costs grow with the period settle on one that fits" {
 
 test "an incremental cost counts only if the changes will be there" {
   quick = incremental(view("a", ["s"], 60s, 10m), 1s)
-  expect exact_timings([quick], retention: 11m)[0].is_incremental
-  expect exact_timings([quick], retention: 9m) fails :lag_too_short("a")
+  expect exact_timings([quick], retention: 31m)[0].is_incremental
+  expect exact_timings([quick], retention: 30m) fails :lag_too_short("a")
 
   replaced = view("a", ["s"], 60s, 1s)
   reader = incremental(view("b", ["a"], 60s, 10s), 1s)
   expect exact_timings([replaced, reader])[1].cost == 10s
   expect exact_timings([View { ..replaced, full_refresh_records_changes: true }, reader])[1].cost
     == 1s
+}
+
+// Found by a random test. This view would have been refreshed in full forever, and always late.
+test "a log that barely outlasts a full refresh isn't counted on" {
+  tight = incremental(view("a", ["s"], 16s, 12.5s), 2s, per_hour: 400s)
+  expect exact_timings([tight], retention: 16.25s) fails :cannot_keep_up("a")
 }
 
 test "a lag of centuries is planned beside one of seconds" {
