@@ -1,0 +1,30 @@
+// The rules in NOTES.md, tried on random views. The warehouse checks the first four at every step.
+
+import ./world { World, longest_lag }
+
+test "with good estimates, every view stays within its lag after the first builds" (seed: u32) {
+  set_time_limit(120s)
+  var world = World.new(seed)
+  world.behave(longest_lag * 4)
+  expect world.behave(longest_lag * 2).is_empty()
+}
+
+test "whatever goes wrong, refreshes are safe, and afterward every view catches up" (seed: u32) {
+  set_time_limit(120s)
+  var world = World.new(seed)
+  for _ in 0..300 { world.misbehave() }
+  world.behave(longest_lag * 4)
+  expect world.behave(longest_lag * 2).is_empty()
+}
+
+test "the random steps reach both methods often" {
+  var full = 0, incremental = 0
+  for seed in 0..20 {
+    var world = World.new(u32(seed))
+    for _ in 0..300 { world.misbehave() }
+    full += world.full_count
+    incremental += world.incremental_count
+  }
+
+  expect full > 100 and incremental > 100
+}

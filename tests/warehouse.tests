@@ -1,0 +1,113 @@
+// A model of the caller's database, written from the spec. It deletes all that the planner allows,
+// and checks each refresh against what's left.
+
+import lagviews { Planner, Refresh, Source, Version, View }
+
+pub data Warehouse {
+  sources: Map<Text, Source>,
+  views: Map<Text, View>,
+  stored: Set<Version> = Set(),
+  current: Map<Text, Moment> = Map(),
+  // The versions that replaced a view's contents and left no record of what changed.
+  overwrites: List<Version> = [],
+  // For each table, the moment up to which its history was lost, or deleted on the planner's word.
+  lost_through: Map<Text, Moment> = Map(),
+  pruned_through: Map<Text, Moment> = Map(),
+}
+
+pub fn Warehouse.new(sources: [Source], views: [View]) -> Warehouse {
+  Warehouse {
+    sources: Map.of(sources, source => (source.name, source)),
+    views: Map.of(views, view => (view.name, view)),
+  }
+}
+
+pub fn Warehouse.names(self) -> List<Text> { @sources.keys() + @views.keys() }
+
+// A refresh has to be incremental exactly when that's possible and no dearer.
+pub fn Warehouse.check_start(self, refresh: Refresh, now: Moment) {
+  view = @views[refresh.view]
+  expect refresh.as_of <= now
+  @check_reads(refresh)
+  if @current.get(view.name) is some(since) and view.incremental_cost is some(price) {
+    expect since < refresh.as_of
+    span = (refresh.as_of - since).micros()
+    cost = price.fixed + (price.per_hour.micros() * span).ceil_div(1h.micros()) * 1us
+    has_changes = view.inputs.all(input => @has_changes(input, since, refresh.as_of, now + cost))
+    if has_changes and cost <= view.full_cost {
+      expect refresh.method == :incremental(since) and refresh.estimated_cost == cost
+      return
+    }
+  }
+
+  expect refresh.method == :full and refresh.estimated_cost == view.full_cost
+}
+
+fn Warehouse.has_changes(self, name: Str, since: Moment, until: Moment, ends_at: Moment) -> Bool {
+  if @lost_through.get(name) is some(lost) and lost > since { return false }
+  if @sources.get(name) is some(source) {
+    retention = source.change_retention else return true
+    return ends_at - retention <= since
+  }
+
+  not @overwrites.any(version => version.view == name and since < version.as_of <= until)
+}
+
+fn Warehouse.check_reads(self, refresh: Refresh) {
+  for input in @views[refresh.view].inputs {
+    expect @can_read(input, refresh.as_of)
+    if refresh.method is :incremental(since) { expect @can_read(input, since) }
+  }
+}
+
+fn Warehouse.can_read(self, name: Str, as_of: Moment) -> Bool {
+  if @pruned_through.get(name) is some(pruned) and pruned > as_of { return false }
+  @sources.has(name) or @stored.has(Version { view: name, as_of })
+}
+
+// What the refresh reads has to have lasted until now.
+pub fn Warehouse.commit(edit self, refresh: Refresh) {
+  @check_reads(refresh)
+  version = Version { view: refresh.view, as_of: refresh.as_of }
+  expect @stored.add(version)
+  @current[refresh.view] = refresh.as_of
+  if refresh.method == :full and not @views[refresh.view].full_refresh_records_changes {
+    @overwrites.push(version)
+  }
+}
+
+pub fn Warehouse.lose_changes(edit self, name: Str, through: Moment) {
+  @lost_through[name] = max(through, @lost_through.get(name) else through)
+}
+
+pub fn Warehouse.clean_up(edit self, edit planner: Planner) {
+  kept = planner.versions_to_keep()
+  for version in planner.release() {
+    expect @stored.has(version)
+    @stored.swap_remove(version)
+  }
+
+  expect @stored == Set.of(kept)
+  for name in @names() {
+    oldest = planner.oldest_needed(name)
+    if @pruned_through.get(name) is some(before) { expect before <= oldest }
+    @pruned_through[name] = oldest
+  }
+
+  for view, as_of in @current { expect @can_read(view, as_of) }
+  planned = planner.planned()
+  for refresh in planned {
+    for input in @views[refresh.view].inputs {
+      expect @can_read(input, refresh.as_of) or planned.has(Version { ..refresh, view: input })
+    }
+  }
+
+  for version in @stored { expect @has_use_for(version, planned) }
+}
+
+fn Warehouse.has_use_for(self, version: Version, planned: [Version]) -> Bool {
+  @current.get(version.view) == version.as_of or @views.any((name, reader) => {
+    is_base = reader.incremental_cost is not none and @current.get(name) == version.as_of
+    reader.inputs.has(version.view) and (is_base or planned.has(Version { ..version, view: name }))
+  })
+}

@@ -1,0 +1,114 @@
+// Drives a planner over random views with several workers, against the model of a warehouse.
+
+import lagviews { IncrementalCost, Options, Planner, Refresh, Source, View }
+import random { Rng }
+import ./warehouse { Warehouse }
+
+data Job { refresh: Refresh, ends_at: Moment }
+
+pub type World {
+  pub readonly planner: Planner,
+  pub readonly warehouse: Warehouse,
+  pub readonly now: Moment,
+  // How many refreshes of each method have been started.
+  pub readonly full_count: Int = 0,
+  pub readonly incremental_count: Int = 0,
+  jobs: List<Job> = [],
+  rng: Rng,
+}
+
+pub const longest_lag = 5m
+
+// Draws declarations until the planner accepts some.
+pub fn World.new(seed: u32) -> World {
+  var rng = random.new(seed)
+  loop {
+    now = Moment.epoch() + up_to(edit rng, 2h) - 1h
+    sources = [Source { name: "s0" }, Source { name: "s1", change_retention: up_to(edit rng, 10m) }]
+    var names: List<Text> = ["s0", "s1"], views = List<View>()
+    for number in 0..=rng.below(6) {
+      views.push(random_view(edit rng, "v{number}", names))
+      names.push("v{number}")
+    }
+
+    rng.shuffle(edit views)
+    options = Options { tick: if rng.below(2) == 0 { 1s } else { 250ms } }
+    planner = Planner.new(sources, views, now, options) catch _ { continue }
+    return World { planner, warehouse: Warehouse.new(sources, views), now, rng }
+  }
+}
+
+fn up_to(edit rng: Rng, limit: Duration) -> Duration { rng.below(limit.ms() + 1) * 1ms }
+
+fn random_view(edit rng: Rng, name: Str, earlier: [Text]) -> View {
+  inputs = List.filled_by(1 + rng.below(2), _ => earlier[rng.below(earlier.size)])
+  price = IncrementalCost { fixed: up_to(edit rng, 8s), per_hour: up_to(edit rng, 20m) }
+  View {
+    name,
+    inputs: if rng.below(2) == 0 { inputs } else { [earlier[earlier.size - 1]] },
+    max_lag: 30s + up_to(edit rng, if rng.below(2) == 0 { 30s } else { longest_lag - 30s }),
+    full_cost: up_to(edit rng, if rng.below(4) == 0 { 2m } else { 15s }),
+    incremental_cost: if rng.below(4) == 0 { none } else { price },
+    full_refresh_records_changes: rng.below(2) == 0,
+  }
+}
+
+// Takes one random step. Refreshes start late, end in any order and fail, and logs lose changes.
+pub fn World.misbehave(edit self) {
+  match @rng.below(20) {
+    0..=6 => _ = @start_one()
+    7..=12 => if not @jobs.is_empty() { @succeed(@rng.below(@jobs.size)) }
+    13 => if not @jobs.is_empty() {
+      @planner.report_failure(@jobs.remove(@rng.below(@jobs.size)).refresh, @now)
+    }
+    14 => {
+      names = @warehouse.names()
+      name = names[@rng.below(names.size)]
+      through = @now - up_to(edit @rng, 2m)
+      @planner.report_lost_changes(name, through)
+      @warehouse.lose_changes(name, through)
+    }
+    15 => @now += up_to(edit @rng, 4m)
+    else => @now += up_to(edit @rng, 20s)
+  }
+
+  @warehouse.clean_up(edit @planner)
+}
+
+// Starts each refresh as soon as it's ready, and lets it take just its estimate. It returns the
+// views that were older than their lags at some time.
+pub fn World.behave(edit self, time: Duration) -> ignorable Set<Text> {
+  end = @now + time
+  var stale = Set<Text>()
+  while @now < end {
+    while @start_one() {}
+    wakeup = @planner.next_wakeup() else panic("there are views")
+    expect wakeup > @now
+    @now = max(@now, min(wakeup, @jobs.map(job => job.ends_at).min() else wakeup))
+    for name, view in @warehouse.views {
+      if not (@warehouse.current.get(name) is some(as_of) and @now - as_of <= view.max_lag) {
+        _ = stale.add(name)
+      }
+    }
+
+    while @jobs.find_where(job => job.ends_at <= @now) is some(at) { @succeed(at) }
+    @warehouse.clean_up(edit @planner)
+  }
+
+  stale
+}
+
+fn World.start_one(edit self) -> Bool {
+  refresh = @planner.start_next(@now) else return false
+  expect @jobs.all(job => job.refresh.view != refresh.view)
+  @warehouse.check_start(refresh, @now)
+  if refresh.method == :full { @full_count += 1 } else { @incremental_count += 1 }
+  @jobs.push(Job { refresh, ends_at: @now + refresh.estimated_cost })
+  true
+}
+
+fn World.succeed(edit self, at: Size) {
+  refresh = @jobs.remove(at).refresh
+  @warehouse.commit(refresh)
+  @planner.report_success(refresh, @now)
+}
