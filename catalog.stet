@@ -89,6 +89,13 @@ pub fn Catalog.find(self, name: Str) -> Table? { @tables.get(name) }
 
 pub fn Catalog.name(self, view: Size) -> Str { @views[view].declared.name }
 
+pub fn Catalog.table_name(self, table: Table) -> Str {
+  match table {
+    :source(source) => @sources[source].name
+    :view(view) => @name(view)
+  }
+}
+
 fn check_each(sources: [Source], views: [View]) fails DeclarationError {
   var names = Set<Text>()
   for source in sources {

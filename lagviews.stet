@@ -9,7 +9,8 @@ pub module
 import sorted { SortedSet }
 import ./agenda { Agenda, Round }
 import ./catalog { Catalog, Table }
-import ./ledger { Ledger }
+import ./delays { Blame, Watch }
+import ./ledger { Ledger, Work }
 import ./schedule
 import ./track
 
@@ -26,6 +27,9 @@ pub type Options = schedule.Options
 pub type Timing = schedule.Timing
 pub type ScheduleError = schedule.ScheduleError
 pub type Method = track.Method
+pub type Miss = delays.Miss
+pub type Cause = delays.Cause
+pub type Reason = delays.Reason
 
 // An order to make a new version of a view, by reading every one of its inputs as of `as_of`.
 pub data Refresh { view: Text, as_of: Moment, method: Method, estimated_cost: Duration }
@@ -51,6 +55,7 @@ pub type Planner {
   pub readonly timings: List<Timing>,
   ledger: Ledger,
   agenda: Agenda,
+  watches: List<Watch>,
   // The views whose next refresh can start, each after the time when the one behind it is due.
   ready: SortedSet<(Moment, Size)>,
   now: Moment,
@@ -66,6 +71,9 @@ pub fn Planner.new(
   timings = schedule.timings(declared, options)
   Planner {
     agenda: Agenda.new(timings.map(timing => timing.period), options, now),
+    watches: List.filled_by(timings.size, view => {
+      Watch.new(timings[view], declared.views[view].declared.max_lag, now)
+    }),
     ledger: Ledger.new(declared),
     ready: SortedSet.new(),
     timings,
@@ -81,6 +89,12 @@ pub fn Planner.start_next(edit self, now: Moment) -> Refresh? {
 
   (_, view) = try @ready.pop_first()
   work = @ledger.start(view, @now) else panic("a view stays ready until it's started")
+  @watches[view].start(delays.Run {
+    started_at: @now,
+    estimate: work.cost,
+    why_full: @why_full(view, work),
+  })
+
   Refresh {
     view: @ledger.catalog.name(view),
     as_of: work.moment,
@@ -92,14 +106,18 @@ pub fn Planner.start_next(edit self, now: Moment) -> Refresh? {
 // Returns when more work may fall due, or none if there are no views.
 pub fn Planner.next_wakeup(self) -> Moment? { @agenda.next_check }
 
-// Reports that a refresh's version is now the view's current one.
-pub fn Planner.report_success(edit self, refresh: Refresh, now: Moment) fails NotRunning {
+// Reports that a refresh's version is now the view's current one. It returns a Miss if the
+// version before it had grown older than the view's lag.
+pub fn Planner.report_success(edit self, refresh: Refresh, now: Moment) -> Miss? fails NotRunning {
   view = @running_view(refresh)
   @now = max(@now, now)
   @ledger.finish(view)
   @agenda.note_success(view, @now)
-  @queue_if_ready(view)
-  for reader in copy @ledger.catalog.views[view].readers { @queue_if_ready(reader) }
+  miss = @watches[view].finish(@now)
+  blame = @watches[view].blame
+  @queue_if_ready(view, blame)
+  for reader in copy @ledger.catalog.views[view].readers { @queue_if_ready(reader, blame) }
+  miss
 }
 
 // Reports that a refresh has stopped, and has left the view as it was. The refreshes that were
@@ -108,11 +126,12 @@ pub fn Planner.report_success(edit self, refresh: Refresh, now: Moment) fails No
 pub fn Planner.report_failure(edit self, refresh: Refresh, now: Moment) fails NotRunning {
   failed = @running_view(refresh)
   @now = max(@now, now)
+  blame = Blame { view: refresh.view, reason: :failed }
   var unplanned = List<Size>()
   for view in @ledger.dependents(failed, refresh.as_of) {
     if @ledger.tracks[view].planned.last() == refresh.as_of { unplanned.push(view) }
-    @ledger.drop(view, refresh.as_of)
-    @queue_if_ready(view)
+    @drop(view, refresh.as_of, blame)
+    @queue_if_ready(view, blame)
   }
 
   @agenda.note_failure(failed, unplanned, @now)
@@ -165,7 +184,8 @@ pub fn Planner.oldest_needed(self, name: Str) -> Moment fails UnknownName {
 fn Planner.plan(edit self, round: Round) {
   for due in round.due {
     @ledger.plan(due.view, round.moment)
-    @queue_if_ready(due.view)
+    @watches[due.view].plan(round.moment, @now, due.late_by)
+    @queue_if_ready(due.view, held_up_by: none)
   }
 
   for due in round.due { @skip_backlog(due.view) }
@@ -181,7 +201,7 @@ fn Planner.skip_backlog(edit self, view: Size) {
 
     dependents = @ledger.dependents(view, moment)
     if not dependents.all(dependent => @can_skip(dependent, moment)) { continue }
-    for dependent in dependents { @ledger.drop(dependent, moment) }
+    for dependent in dependents { @drop(dependent, moment, failure: none) }
   }
 }
 
@@ -192,10 +212,21 @@ fn Planner.can_skip(self, view: Size, moment: Moment) -> Bool {
   planned.first() != moment and planned.last() != moment
 }
 
+fn Planner.drop(edit self, view: Size, moment: Moment, failure: Blame?) {
+  @ledger.drop(view, moment)
+  @watches[view].drop(moment, failure)
+}
+
 // The earliest deadline goes first, so that a slow view gets its turn however busy the workers are.
-fn Planner.queue_if_ready(edit self, view: Size) {
+fn Planner.queue_if_ready(edit self, view: Size, held_up_by: Blame?) {
   moment = @ledger.ready_moment(view) else return
-  _ = @ready.add((moment + @timings[view].period, view))
+  is_new = @ready.add((moment + @timings[view].period, view))
+  if is_new { @watches[view].become_ready(@now, held_up_by) }
+}
+
+fn Planner.why_full(self, view: Size, work: Work) -> Reason? {
+  if @ledger.tracks[view].current is none { return :first_build }
+  :changes_missing(@ledger.catalog.table_name(try work.lacks_changes))
 }
 
 fn Planner.find(self, name: Str) -> Table fails UnknownName {

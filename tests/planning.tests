@@ -10,7 +10,7 @@ test "one refresh of a shared input serves both of its readers" {
   expect planner.start_next(at(1)) is none
   expect planner.planned() == [version("sales", 0), version("live", 0), version("report", 0)]
 
-  planner.report_success(sales, at(20))
+  _ = planner.report_success(sales, at(20))
   expect run_due(edit planner, 20) == [version("live", 0), version("report", 0)]
   expect planner.next_wakeup() == at(50)
   expect start(edit planner, "sales", 50).method == :incremental(at(0))
@@ -18,8 +18,8 @@ test "one refresh of a shared input serves both of its readers" {
 
 test "a slow refresh keeps its input's version while newer ones come and go" {
   var planner = shop()
-  planner.report_success(start(edit planner, "sales", 0), at(20))
-  planner.report_success(start(edit planner, "live", 20), at(28))
+  _ = planner.report_success(start(edit planner, "sales", 0), at(20))
+  _ = planner.report_success(start(edit planner, "live", 20), at(28))
   report = start(edit planner, "report", 28)
   run_due(edit planner, 50)
   run_due(edit planner, 100)
@@ -28,7 +28,7 @@ test "a slow refresh keeps its input's version while newer ones come and go" {
   expect planner.release() == [version("sales", 50), version("live", 0), version("live", 50)]
   expect planner.oldest_needed("orders") == at(0) and planner.oldest_needed("sales") == at(0)
 
-  planner.report_success(report, at(110))
+  _ = planner.report_success(report, at(110))
   expect planner.release() == [version("sales", 0)] and planner.release() == []
   expect planner.oldest_needed("orders") == at(100) and planner.oldest_needed("report") == at(0)
 }
@@ -37,14 +37,14 @@ test "lost changes make the next refreshes full, all the way up" {
   var planner = built_shop()
   planner.report_lost_changes("orders", through: at(10))
   sales = start(edit planner, "sales", 50)
-  planner.report_success(sales, at(50))
+  _ = planner.report_success(sales, at(50))
   expect sales.method == :full and start(edit planner, "live", 50).method == :full
 }
 
 test "a second report of a refresh is refused, even while the view's next one runs" {
   var planner = shop()
   first = start(edit planner, "sales", 0)
-  planner.report_success(first, at(1))
+  _ = planner.report_success(first, at(1))
   expect planner.report_success(first, at(2)) fails NotRunning { view: "sales", as_of: at(0) }
 
   run_due(edit planner, 2)

@@ -13,8 +13,8 @@ test "a failure cancels the readers' refreshes, and one round makes up for them 
 
 test "a retry brings its inputs along to its own moment, and no other view" {
   var planner = shop()
-  planner.report_success(start(edit planner, "sales", 0), at(1))
-  planner.report_success(start(edit planner, "live", 1), at(2))
+  _ = planner.report_success(start(edit planner, "sales", 0), at(1))
+  _ = planner.report_success(start(edit planner, "live", 1), at(2))
   planner.report_failure(start(edit planner, "report", 2), at(3))
   expect run_due(edit planner, 8) == [version("sales", 8), version("report", 8)]
 }
@@ -53,7 +53,7 @@ test "a canceled refresh lets go of its other inputs" {
   ]
 
   var planner = Planner.new([Source { name: "s" }], views, at(0))
-  planner.report_success(start(edit planner, "a", 0), at(1))
+  _ = planner.report_success(start(edit planner, "a", 0), at(1))
   planner.report_failure(start(edit planner, "b", 1), at(2))
   run_due(edit planner, 7)
   expect planner.release() == [version("a", 0)]
@@ -68,7 +68,7 @@ test "a refresh that hangs for hours leaves no pile of work behind it" {
   expect planner.planned().filter(planned => planned.view == "live")
     == [50, 3500, 14_000, 15_000].map(seconds => version("live", u32(seconds)))
 
-  planner.report_success(stuck, at(15_001))
+  _ = planner.report_success(stuck, at(15_001))
   expect run_due(edit planner, 15_001).filter(made => made.view == "sales")
     == [version("sales", 3500), version("sales", 14_000), version("sales", 15_000)]
 }

@@ -1,6 +1,6 @@
 // A small shop's views, and shorthand for driving a planner by hand.
 
-import lagviews { IncrementalCost, Options, Planner, Refresh, Source, Version, View }
+import lagviews { IncrementalCost, Miss, Options, Planner, Refresh, Source, Version, View }
 
 pub fn at(seconds: u32) -> Moment { Moment.from_seconds(seconds) }
 
@@ -35,7 +35,7 @@ pub fn start(edit planner: Planner, view: Str, seconds: u32) -> Refresh {
 pub fn run_due(edit planner: Planner, seconds: u32) -> ignorable List<Version> {
   var made = List<Version>()
   while planner.start_next(at(seconds)) is some(refresh) {
-    planner.report_success(refresh, at(seconds))
+    _ = planner.report_success(refresh, at(seconds))
     made.push(Version { view: refresh.view, as_of: refresh.as_of })
   }
 
@@ -49,17 +49,23 @@ pub fn built_shop() -> Planner {
 }
 
 // Runs the planner's work second by second, with as many workers as it takes. `seconds_for` says
-// how long a refresh takes, given the time when it starts.
-pub fn run_until(edit planner: Planner, end: u32, seconds_for: fn(Refresh, Moment) -> Int) {
-  var jobs = List<(Refresh, Moment)>()
+// how long a refresh takes, given the time when it starts. It returns the misses.
+pub fn run_until(
+  edit planner: Planner,
+  end: u32,
+  seconds_for: fn(Refresh, Moment) -> Int,
+) -> ignorable List<Miss> {
+  var jobs = List<(Refresh, Moment)>(), misses = List<Miss>()
   for seconds in 0..=end {
     now = at(seconds)
     for (refresh, ends_at) in jobs {
-      if ends_at == now { planner.report_success(refresh, now) }
+      if ends_at == now and planner.report_success(refresh, now) is some(miss) { misses.push(miss) }
     }
 
     while planner.start_next(now) is some(refresh) {
       jobs.push((refresh, now + seconds_for(refresh, now) * 1s))
     }
   }
+
+  misses
 }

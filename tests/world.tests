@@ -1,6 +1,6 @@
 // Drives a planner over random views with several workers, against the model of a warehouse.
 
-import lagviews { IncrementalCost, Options, Planner, Refresh, Source, View }
+import lagviews { IncrementalCost, Miss, Options, Planner, Refresh, Source, View }
 import random { Rng }
 import ./warehouse { Warehouse }
 
@@ -13,6 +13,7 @@ pub type World {
   // How many refreshes of each method have been started.
   pub readonly full_count: Int = 0,
   pub readonly incremental_count: Int = 0,
+  started_at: Moment,
   jobs: List<Job> = [],
   rng: Rng,
 }
@@ -34,7 +35,7 @@ pub fn World.new(seed: u32) -> World {
     rng.shuffle(edit views)
     options = Options { tick: if rng.below(2) == 0 { 1s } else { 250ms } }
     planner = Planner.new(sources, views, now, options) catch _ { continue }
-    return World { planner, warehouse: Warehouse.new(sources, views), now, rng }
+    return World { planner, warehouse: Warehouse.new(sources, views), now, started_at: now, rng }
   }
 }
 
@@ -109,6 +110,26 @@ fn World.start_one(edit self) -> Bool {
 
 fn World.succeed(edit self, at: Size) {
   refresh = @jobs.remove(at).refresh
+  deadline = @deadline(refresh.view)
   @warehouse.commit(refresh)
-  @planner.report_success(refresh, @now)
+  miss = @planner.report_success(refresh, @now)
+  expect (miss is not none) == (@now > deadline)
+  if miss is some(found) { @check_miss(found, refresh.view, deadline) }
+}
+
+fn World.deadline(self, view: Str) -> Moment {
+  (@warehouse.current.get(view) else @started_at) + @warehouse.views[view].max_lag
+}
+
+// The causes have to account for all of the lateness, and lie in the view or upstream of it.
+fn World.check_miss(self, miss: Miss, view: Str, deadline: Moment) {
+  expect miss.view == view and miss.deadline == deadline and miss.late_by == @now - deadline
+  expect miss.causes.sum(cause => cause.delay.micros()) >= miss.late_by.micros()
+  expect miss.causes.all(cause => cause.delay > 0s and @depends_on(view, cause.view))
+  expect miss.causes.map(cause => -cause.delay).is_sorted()
+}
+
+fn World.depends_on(self, name: Str, other: Str) -> Bool {
+  view = @warehouse.views.get(name) else return false
+  name == other or view.inputs.any(input => @depends_on(input, other))
 }

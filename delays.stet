@@ -1,0 +1,182 @@
+// Times one view's refreshes against its schedule, to say when it misses its lag, and why.
+//
+// A view's staleness is the sum of four stages: the time until its next refresh is planned, and
+// that refresh's wait for its inputs, its wait for a worker, and its run. The schedule's allowances
+// for those fit in the lag, so after a miss some stage must be over its allowance.
+
+import ./schedule { Timing }
+
+pub type Reason =
+  // A refresh took longer than its estimate.
+  | ran_long
+  // A refresh was due or ready, but the caller didn't ask for it. Its workers may all have been
+  // busy.
+  | started_late
+  | failed
+  // The view had no version yet, so it needed a full refresh.
+  | first_build
+  // This input's changes weren't all there, so the view needed a full refresh.
+  | changes_missing(Text)
+  // The view was catching up on earlier work, and nothing else explains the delay.
+  | backlog
+
+// `view` is where the trouble began, which may be far upstream. `delay` is the time that the late
+// view lost in the stages that were put down to it.
+pub data Cause { view: Text, reason: Reason, delay: Duration }
+
+// A view was older than its lag from `deadline`, for `late_by`. The largest cause is first.
+pub data Miss { view: Text, deadline: Moment, late_by: Duration, causes: List<Cause> }
+
+pub Reason is Shown {
+  fn text(self) -> Text {
+    match self {
+      :ran_long => "ran longer than its estimate"
+      :started_late => "was started late"
+      :failed => "failed"
+      :first_build => "was being built for the first time"
+      :changes_missing(input) => "needed a full refresh, as changes to {input} were missing"
+      :backlog => "was catching up"
+    }
+  }
+}
+
+pub Miss is Shown {
+  fn text(self) -> Text {
+    causes = @causes.map(cause => "{cause.view} {cause.reason} (+{cause.delay})")
+    "{@view} missed its lag by {@late_by}: {causes.join("; ")}"
+  }
+}
+
+// What one refresh passes on to those that wait for it.
+pub data Blame { view: Text, reason: Reason }
+
+// `why_full` is set if a cheaper method was ruled out.
+pub data Run { started_at: Moment, estimate: Duration, why_full: Reason? }
+
+type Progress {
+  moment: Moment,
+  planned_at: Moment,
+  planned_late_by: Duration,
+  // The failure that cost the view the refresh before this one.
+  setback: Blame?,
+  ready_at: Moment? = none,
+  // What delayed the last refresh that it waited for.
+  held_up_by: Blame? = none,
+  run: Run? = none,
+}
+
+pub type Watch {
+  timing: Timing,
+  max_lag: Duration,
+  // The current version's moment. Before the first, the lag counts from the planner's start.
+  fresh_as_of: Moment,
+  // The planned refreshes, oldest first.
+  planned: List<Progress> = [],
+  // This waits for the next refresh to be planned.
+  setback: Blame? = none,
+  // What delayed the current version, if it was late.
+  pub readonly blame: Blame? = none,
+}
+
+pub fn Watch.new(timing: Timing, max_lag: Duration, now: Moment) -> Watch {
+  Watch { timing, max_lag, fresh_as_of: now }
+}
+
+pub fn Watch.plan(edit self, moment: Moment, now: Moment, late_by: Duration) {
+  @planned.push(Progress {
+    moment,
+    planned_at: now,
+    planned_late_by: late_by,
+    setback: @setback.take(),
+  })
+}
+
+// `failure` is none for a refresh that was skipped.
+pub fn Watch.drop(edit self, moment: Moment, failure: Blame?) {
+  at = @planned.find_where(progress => progress.moment == moment) else panic("it was planned")
+  dropped = @planned.remove(at)
+  setback = failure else dropped.setback else return
+  if at < @planned.size { @planned[at].setback = setback } else { @setback = setback }
+}
+
+pub fn Watch.become_ready(edit self, now: Moment, held_up_by: Blame?) {
+  @planned[0].ready_at = now
+  @planned[0].held_up_by = held_up_by
+}
+
+pub fn Watch.start(edit self, run: Run) { @planned[0].run = run }
+
+pub fn Watch.finish(edit self, now: Moment) -> Miss? {
+  progress = @planned.remove(0)
+  miss = @miss(progress, now)
+  @blame = largest(@delays_since_planned(progress, now))
+  @fresh_as_of = progress.moment
+  miss
+}
+
+fn Watch.miss(self, progress: Progress, now: Moment) -> Miss? {
+  deadline = @fresh_as_of + @max_lag
+  if now <= deadline { return none }
+
+  var causes = @delays_until_planned(progress)
+  for cause in @delays_since_planned(progress, now) {
+    add_delay(edit causes, Blame { view: cause.view, reason: cause.reason }, cause.delay)
+  }
+
+  causes.sort_by(cause => -cause.delay)
+  Miss { view: @timing.view, deadline, late_by: now - deadline, causes }
+}
+
+fn Watch.delays_until_planned(self, progress: Progress) -> List<Cause> {
+  excess = progress.planned_at - @fresh_as_of - @timing.period
+  called_late = min(excess, progress.planned_late_by)
+  var causes = List<Cause>()
+  add_delay(edit causes, @own(:started_late), called_late)
+
+  // The rest is refreshes that failed, or were skipped behind the previous one.
+  add_delay(edit causes, progress.setback else @blame else @own(:backlog), excess - called_late)
+  causes
+}
+
+// A stage that hasn't ended counts up to now.
+fn Watch.delays_since_planned(self, progress: Progress, now: Moment) -> List<Cause> {
+  var causes = List<Cause>()
+  ready_at = progress.ready_at else now
+  usual_wait = @timing.latency - @timing.cost
+  add_delay(
+    edit causes,
+    progress.held_up_by else @own(:backlog),
+    ready_at - progress.planned_at - usual_wait,
+  )
+  add_delay(edit causes, @own(:started_late), (progress.run?.started_at else now) - ready_at)
+
+  if progress.run is some(run) {
+    add_delay(edit causes, @why_dearer(progress, run), run.estimate - @timing.cost)
+    add_delay(edit causes, @own(:ran_long), now - run.started_at - run.estimate)
+  }
+
+  causes
+}
+
+// Unless it was forced to be full, a refresh costs more than usual because it covers more time.
+fn Watch.why_dearer(self, progress: Progress, run: Run) -> Blame {
+  if run.why_full is some(reason) { return @own(reason) }
+  largest(@delays_until_planned(progress)) else @own(:backlog)
+}
+
+fn Watch.own(self, reason: Reason) -> Blame { Blame { view: @timing.view, reason } }
+
+fn add_delay(edit causes: List<Cause>, blame: Blame, delay: Duration) {
+  if delay <= 0s { return }
+  if causes.find_where(cause => cause.view == blame.view and cause.reason == blame.reason)
+      is some(at) {
+    causes[at].delay += delay
+  } else {
+    causes.push(Cause { view: blame.view, reason: blame.reason, delay })
+  }
+}
+
+fn largest(causes: [Cause]) -> Blame? {
+  cause = try causes.max_by(each => each.delay)
+  Blame { view: cause.view, reason: cause.reason }
+}

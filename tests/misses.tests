@@ -1,0 +1,79 @@
+import lagviews { Cause, IncrementalCost, Miss, Planner, Reason, Source, View }
+import ./shop { at, built_shop, run_due, run_until, shop, start }
+
+fn cause(view: Str, reason: Reason, delay: Duration) -> Cause { Cause { view, reason, delay } }
+
+// Runs the shop's round at 50 with these times, and returns the miss of `live`, which is due by 60.
+fn live_miss(edit planner: Planner, sales: (u32, u32), live: (u32, u32)) -> Miss? {
+  _ = planner.report_success(start(edit planner, "sales", sales.0), at(sales.1))
+  planner.report_success(start(edit planner, "live", live.0), at(live.1))
+}
+
+test "ending just at the deadline is no miss" {
+  var planner = built_shop()
+  expect live_miss(edit planner, sales: (50, 55), live: (55, 60)) is none
+}
+
+test "an input that runs long is blamed, though it meets its own lag" {
+  var planner = built_shop()
+  miss = live_miss(edit planner, sales: (50, 62), live: (62, 67))
+  expect miss
+    == Miss { view: "live", deadline: at(60), late_by: 7s, causes: [cause("sales", :ran_long, 7s)] }
+}
+
+test "several causes are listed, the largest first" {
+  var planner = built_shop()
+  miss = live_miss(edit planner, sales: (50, 56), live: (65, 73)) else panic("it's late")
+  expect "{miss}"
+    == "live missed its lag by 13s: live was started late (+9s); "
+      + "live ran longer than its estimate (+3s); sales ran longer than its estimate (+1s)"
+}
+
+test "a caller that sleeps through a slot is blamed" {
+  var planner = built_shop()
+  miss = live_miss(edit planner, sales: (170, 175), live: (175, 180))
+  expect miss?.causes == [cause("live", :started_late, 120s)]
+}
+
+test "lost changes are blamed for the full refreshes that they force" {
+  var planner = built_shop()
+  planner.report_lost_changes("orders", through: at(10))
+  expect live_miss(edit planner, sales: (50, 70), live: (70, 78))?.causes == [
+    cause("sales", :changes_missing("orders"), 15s),
+    cause("live", :changes_missing("sales"), 3s),
+  ]
+}
+
+test "an input's failure is blamed for the wait until the retry, and for nothing later" {
+  var planner = built_shop()
+  planner.report_failure(start(edit planner, "sales", 50), at(53))
+  expect live_miss(edit planner, sales: (58, 63), live: (63, 68))?.causes
+    == [cause("sales", :failed, 8s)]
+  expect live_miss(edit planner, sales: (100, 105), live: (105, 120))?.causes
+    == [cause("live", :ran_long, 10s)]
+}
+
+test "a first build that outlasts the lag is a miss" {
+  incremental_cost = IncrementalCost { fixed: 1s }
+  views = [View { name: "big", inputs: ["s"], max_lag: 1m, full_cost: 100s, incremental_cost }]
+  var planner = Planner.new([Source { name: "s" }], views, at(0))
+  miss = planner.report_success(start(edit planner, "big", 0), at(100))
+  expect miss == Miss {
+    view: "big",
+    deadline: at(60),
+    late_by: 40s,
+    causes: [cause("big", :first_build, 99s)],
+  }
+}
+
+test "the refreshes that were skipped or queued behind a slow one are put down to it" {
+  var planner = shop()
+  misses = run_until(edit planner, 1000, (refresh, now) => {
+    if refresh.view == "sales" and now == at(100) { 330 } else { refresh.estimated_cost.seconds() }
+  })
+
+  expect misses.map(miss => miss.deadline) == [at(110), at(160)]
+  for miss in misses {
+    expect miss.causes.map(each => (each.view, each.reason)) == [("sales", Reason.ran_long)]
+  }
+}
