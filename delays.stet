@@ -114,6 +114,27 @@ pub fn Watch.finish(edit self, now: Moment) -> Miss? {
   miss
 }
 
+// Returns the miss so far, if the view is past its lag. `waiting_on` is the holdup of an input that
+// its next refresh still needs.
+pub fn Watch.overdue(self, now: Moment, waiting_on: Blame?) -> Miss? {
+  @miss(@next(now, waiting_on), now)
+}
+
+// Returns what has delayed the view's next refresh so far.
+pub fn Watch.holdup(self, now: Moment, waiting_on: Blame?) -> Blame? {
+  largest(@delays_since_planned(@next(now, waiting_on), now))
+}
+
+// If no refresh is planned, this is the one that would be planned now.
+fn Watch.next(self, now: Moment, waiting_on: Blame?) -> Progress {
+  progress = @planned.first() else {
+    late_by = if @setback is none { now - @fresh_as_of } else { 0s }
+    return Progress { moment: now, planned_at: now, planned_late_by: late_by, setback: @setback }
+  }
+
+  Progress { ..progress, held_up_by: progress.held_up_by else waiting_on }
+}
+
 fn Watch.miss(self, progress: Progress, now: Moment) -> Miss? {
   deadline = @fresh_as_of + @max_lag
   if now <= deadline { return none }

@@ -142,6 +142,20 @@ pub fn Planner.report_lost_changes(edit self, name: Str, through: Moment) fails 
   @ledger.lose_changes(@find(name), through)
 }
 
+// Returns the views that are older than their lags now, with the causes so far. It finds a refresh
+// that hangs or keeps failing, which `report_success` would never get to report.
+pub fn Planner.overdue(self, now: Moment) -> List<Miss> {
+  latest = max(@now, now)
+  var misses = List<Miss>(), holdups = List<Blame?>()
+  for view, watch in @watches {
+    waiting_on = if @awaited_input(view) is some(input) { holdups[input] } else { none }
+    holdups.push(watch.holdup(latest, waiting_on))
+    if watch.overdue(latest, waiting_on) is some(miss) { misses.push(miss) }
+  }
+
+  misses
+}
+
 // Returns the refreshes that are waiting or running, as the versions that they will make.
 pub fn Planner.planned(self) -> List<Version> {
   @each_version(view => @ledger.tracks[view].planned)
@@ -227,6 +241,10 @@ fn Planner.queue_if_ready(edit self, view: Size, held_up_by: Blame?) {
 fn Planner.why_full(self, view: Size, work: Work) -> Reason? {
   if @ledger.tracks[view].current is none { return :first_build }
   :changes_missing(@ledger.catalog.table_name(try work.lacks_changes))
+}
+
+fn Planner.awaited_input(self, view: Size) -> Size? {
+  @ledger.missing_input(view, try @ledger.tracks[view].planned.first())
 }
 
 fn Planner.find(self, name: Str) -> Table fails UnknownName {

@@ -1,5 +1,5 @@
 import lagviews { Cause, IncrementalCost, Miss, Planner, Reason, Source, View }
-import ./shop { at, built_shop, run_due, run_until, shop, start }
+import ./shop { at, built_shop, run_until, shop, start }
 
 fn cause(view: Str, reason: Reason, delay: Duration) -> Cause { Cause { view, reason, delay } }
 
@@ -76,4 +76,32 @@ test "the refreshes that were skipped or queued behind a slow one are put down t
   for miss in misses {
     expect miss.causes.map(each => (each.view, each.reason)) == [("sales", Reason.ran_long)]
   }
+}
+
+test "a view is overdue while its input hangs" {
+  var planner = built_shop()
+  _ = start(edit planner, "sales", 50)
+  expect planner.overdue(at(60)) == []
+  expect planner.overdue(at(300)) == [
+    Miss {
+      view: "live",
+      deadline: at(60),
+      late_by: 240s,
+      causes: [cause("sales", :ran_long, 245s)],
+    },
+  ]
+}
+
+test "a view is overdue while its input keeps failing" {
+  var planner = built_shop()
+  for seconds in [50, 55, 65] {
+    planner.report_failure(start(edit planner, "sales", u32(seconds)), at(u32(seconds)))
+  }
+
+  expect planner.overdue(at(70)).map(miss => miss.causes) == [[cause("sales", :failed, 20s)]]
+}
+
+test "a view is overdue while nobody asks for work" {
+  expect built_shop().overdue(at(70)).map(miss => miss.causes)
+    == [[cause("live", :started_late, 20s)]]
 }

@@ -74,6 +74,10 @@ pub fn World.misbehave(edit self) {
   }
 
   @warehouse.clean_up(edit @planner)
+  overdue = @planner.overdue(@now)
+  expect overdue.map(miss => miss.view).sorted()
+    == @warehouse.views.keys().filter(view => @now > @deadline(view)).sorted()
+  for miss in overdue { @check_miss(miss, miss.view, @deadline(miss.view)) }
 }
 
 // Starts each refresh as soon as it's ready, and lets it take just its estimate. It returns the
