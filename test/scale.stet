@@ -1,0 +1,74 @@
+// Runs 10,000 views in each of several shapes, through good rounds, a stall and a mass failure.
+
+import lagviews { IncrementalCost, Planner, Refresh, Source, View }
+
+const count = 10_000
+
+type Shape = chain | fan_out | fan_in | layers
+
+fn inputs_of(shape: Shape, view: Int) -> List<Int> {
+  match shape {
+    :chain => if view == 0 { [] } else { [view - 1] }
+    :fan_out => if view == 0 { [] } else { [0] }
+    :fan_in => if view == count - 1 { List.filled_by(count - 1, input => input) } else { [] }
+    :layers => if view < 100 {
+      []
+    } else {
+      [1, 7, 31].map(step => view / 100 * 100 - 100 + view * step % 100)
+    }
+  }
+}
+
+fn declare(shape: Shape) -> List<View> {
+  List.filled_by(count, view => {
+    inputs = inputs_of(shape, view).map(input => "v{input}")
+    View {
+      name: "v{view}",
+      inputs: if inputs.is_empty() { ["source"] } else { inputs },
+      max_lag: 1m,
+      full_cost: 2ms,
+      incremental_cost: IncrementalCost { fixed: 1ms },
+    }
+  })
+}
+
+fn start_all(edit planner: Planner, now: Moment) -> List<Refresh> {
+  var started = List<Refresh>()
+  while planner.start_next(now) is some(refresh) { started.push(refresh) }
+  started
+}
+
+fn run_due(edit planner: Planner, now: Moment) {
+  while planner.start_next(now) is some(refresh) { _ = planner.report_success(refresh, now) }
+  _ = planner.release()
+}
+
+fn exercise(shape: Shape) {
+  var now = Moment.epoch()
+  var planner = Planner.new([Source { name: "source" }], declare(shape), now)
+  for _ in 0..20 {
+    run_due(edit planner, now)
+    now += 1m
+  }
+
+  stalled = start_all(edit planner, now)
+  for _ in 0..20 {
+    now += 1m
+    _ = start_all(edit planner, now)
+  }
+
+  if planner.overdue(now).size != count { panic("every view should be overdue") }
+  if planner.planned().size != 2 * count { panic("the backlog should have been skipped") }
+  for refresh in stalled { planner.report_failure(refresh, now) }
+  run_due(edit planner, now)
+  if not planner.overdue(now).is_empty() { panic("every view should have caught up") }
+  if planner.versions_to_keep().size != count { panic("only current versions should be kept") }
+}
+
+fn main() {
+  for shape in Shape.all {
+    began = Clock.monotonic()
+    exercise(shape)
+    Console.print("{shape.name}: {(Clock.monotonic() - began).ms()} ms")
+  }
+}
