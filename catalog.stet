@@ -65,6 +65,14 @@ pub type Catalog {
   pub readonly source_readers: List<List<Size>>,
   tables: Map<Text, Table>,
 }
+  claim is_linked(@views)
+
+// Whether each view's inputs come before it, and list it among their readers.
+pub spec fn is_linked(nodes: [Node]) -> Bool {
+  every view, node in nodes {
+    every input in node.inputs { input < view and nodes[input].readers.has(view) }
+  }
+}
 
 pub fn Catalog.new(sources: [Source], views: [View]) -> Catalog fails DeclarationError {
   check_each(sources, views)
@@ -76,6 +84,8 @@ pub fn Catalog.new(sources: [Source], views: [View]) -> Catalog fails Declaratio
 
   var nodes = List<Node>(), source_readers = List.filled(sources.size, List<Size>())
   for at, view in ordered {
+    invariant nodes.size == at and is_linked(nodes)
+
     node = resolve(view, tables)
     for source in node.sources { source_readers[source].push(at) }
     for input in node.inputs { nodes[input].readers.push(at) }

@@ -170,6 +170,13 @@ pub fn Planner.versions_to_keep(self) -> List<Version> {
 
 // Returns the versions that may now be deleted. Each is returned once.
 pub fn Planner.release(edit self) -> List<Version> {
+  claim @ledger.has_same_plans(old @ledger)
+  claim every version in result {
+    any view, node in @ledger.catalog.views {
+      node.declared.name == version.view and @ledger.is_unused(view, version.as_of)
+    }
+  }
+
   var released = List<Version>()
   for view in 0..@timings.size {
     for as_of in @ledger.release(view) {
@@ -197,6 +204,7 @@ pub fn Planner.oldest_needed(self, name: Str) -> Moment fails UnknownName {
 
 fn Planner.plan(edit self, round: Round) {
   for due in round.due {
+    // allow(slow-guard): planning a refresh without its inputs would stall the view for good.
     @ledger.plan(due.view, round.moment)
     @watches[due.view].plan(round.moment, @now, due.late_by)
     @queue_if_ready(due.view, held_up_by: none)
@@ -227,6 +235,7 @@ fn Planner.can_skip(self, view: Size, moment: Moment) -> Bool {
 }
 
 fn Planner.drop(edit self, view: Size, moment: Moment, failure: Blame?) {
+  // allow(slow-guard): dropping a refresh that a reader waits for would stall it for good.
   @ledger.drop(view, moment)
   @watches[view].drop(moment, failure)
 }

@@ -2,7 +2,7 @@
 // release, and leaves it to the planner to decide when. A view is its position in the catalog.
 
 import graph
-import ./catalog { Catalog, Table }
+import ./catalog { Catalog, Table, View }
 import ./costs
 import ./track { Method, Track }
 
@@ -11,6 +11,21 @@ pub type Ledger {
   pub readonly tracks: List<Track>,
   // For a table that has lost changes, the moment up to which they may be missing.
   lost_through: Map<Table, Moment>,
+}
+  claim @tracks.size == @catalog.views.size
+
+  // No call, in any order, takes away a version that a refresh needs.
+  claim every view, node in @catalog.views {
+    every input in node.inputs { supplies(@tracks[input], @tracks[view], node.declared) }
+  }
+
+// Whether an input has all the versions that a reader needs, or is planned to make them.
+pub spec fn supplies(input: Track, reader: Track, declared: View) -> Bool {
+  (every moment in reader.planned { input.versions.has(moment) or input.planned.has(moment) })
+    and (if reader.running is not none { input.versions.has(reader.planned[0]) })
+    and if declared.incremental_cost is not none and reader.current is some(since) {
+      input.versions.has(since)
+    }
 }
 
 // A refresh that has been started.
@@ -131,6 +146,8 @@ pub fn Ledger.finish(edit self, view: Size) {
 // Whether a version is current, or is read by a planned refresh, or is one that a reader's next
 // incremental refresh would start from.
 pub fn Ledger.is_needed(self, view: Size, moment: Moment) -> Bool {
+  claim if not result { @is_unused(view, moment) }
+
   @tracks[view].current == moment
     or @is_awaited(view, moment)
     or @catalog.views[view].readers.any(reader => @incremental_base(reader) == moment)
@@ -142,14 +159,27 @@ fn Ledger.incremental_base(self, view: Size) -> Moment? {
 
 // Forgets the view's versions that aren't needed, and returns their moments.
 pub fn Ledger.release(edit self, view: Size) -> List<Moment> {
+  claim every moment in result {
+    @is_unused(view, moment) and not @tracks[view].versions.has(moment)
+  }
+
+  claim @has_same_plans(old self)
+
   unneeded = @tracks[view].versions.keys().filter(moment => not @is_needed(view, moment))
-  for moment in unneeded { @tracks[view].release(moment) }
+  prove every moment in unneeded { @is_unused(view, moment) }
+  @tracks[view].release(unneeded)
   unneeded
 }
 
 // Returns the oldest moment that any of these views will read its inputs as of, or read changes
 // since. `limit` is returned if that's older.
 pub fn Ledger.oldest_read(self, readers: [Size], limit: Moment) -> Moment {
+  claim result <= limit
+  claim every reader in readers {
+    (every moment in @tracks[reader].planned { result <= moment })
+      and if @incremental_base(reader) is some(since) { result <= since }
+  }
+
   var oldest = limit
   for reader in readers {
     if @tracks[reader].planned.first() is some(next) { oldest = min(oldest, next) }
@@ -157,4 +187,20 @@ pub fn Ledger.oldest_read(self, readers: [Size], limit: Moment) -> Moment {
   }
 
   oldest
+}
+
+// Whether a version isn't current, and no view is planned to read it or may apply changes since it.
+pub spec fn Ledger.is_unused(self, view: Size, moment: Moment) -> Bool {
+  view < @tracks.size and @tracks[view].current != moment and every reader, node in @catalog.views {
+    if node.inputs.has(view) {
+      not @tracks[reader].planned.has(moment)
+        and (node.declared.incremental_cost is none or @tracks[reader].current != moment)
+    }
+  }
+}
+
+pub spec fn Ledger.has_same_plans(self, other: Ledger) -> Bool {
+  identical(@catalog, other.catalog) and every view, track in @tracks {
+    track.planned == other.tracks[view].planned and track.current == other.tracks[view].current
+  }
 }

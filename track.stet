@@ -14,12 +14,33 @@ pub type Track {
   pub readonly planned: List<Moment> = [],
   // This is set while the first of them runs.
   pub readonly running: Method? = none,
+  // The moments at which the contents were replaced, with no record of what changed.
+  pub readonly overwrites: ProofOnly<List<Moment>> = proof_only([]),
 }
+  claim @running is none or @planned.size > 0
+
+  // A view only moves forward in time.
+  claim every i in 0..@planned.size {
+    every j in 0..i { @planned[j] < @planned[i] }
+  }
+  claim if @current is some(last) {
+    @versions.has(last)
+      and (every moment, _ in @versions { moment <= last })
+      and (every moment in @overwrites { moment <= last })
+      and every moment in @planned { last < moment }
+  } else {
+    @versions.size == 0 and @overwrites.size == 0
+  }
+
+  // A version's record of changes never reaches back past an overwrite.
+  claim every moment, recorded_from in @versions {
+    every overwrite in @overwrites { not recorded_from < overwrite <= moment }
+  }
 
 pub fn Track.new() -> Track { Track {} }
 
 pub fn Track.plan(edit self, moment: Moment) {
-  require not (@current is some(last) and last >= moment), @planned.all(other => other < moment)
+  require not ((@planned.last() else @current) is some(last) and last >= moment)
 
   @planned.push(moment)
 }
@@ -38,9 +59,17 @@ pub fn Track.start(edit self, method: Method) {
 
 pub fn Track.finish(edit self, full_refresh_records_changes: Bool) {
   require @running is not none
+  claim @current == (old @planned)[0] and @planned == (old @planned)[1..]
+  claim @overwrites
+    == if old @running == :full and not full_refresh_records_changes {
+      old @overwrites + [(old @planned)[0]]
+    } else {
+      old @overwrites
+    }
 
   moment = @planned.remove(0)
   records_changes = full_refresh_records_changes or @running != :full
+  @overwrites = proof_only(if records_changes { @overwrites } else { @overwrites + [moment] })
   @versions[moment] = if records_changes and @current is some(last) {
     @versions[last]
   } else {
@@ -51,13 +80,21 @@ pub fn Track.finish(edit self, full_refresh_records_changes: Bool) {
   @running = none
 }
 
-pub fn Track.release(edit self, moment: Moment) {
-  require @current != moment
+pub fn Track.release(edit self, moments: [Moment]) {
+  require not (@current is some(last) and moments.has(last))
+  claim every moment: Moment {
+    @versions.has(moment) == ((old @versions).has(moment) and not moments.has(moment))
+  }
 
-  @versions.swap_remove(moment)
+  released = Set.of(moments)
+  @versions.retain((moment, _) => not released.has(moment))
 }
 
 // Whether both versions are held, and every change between them was recorded.
 pub fn Track.has_changes(self, since: Moment, until: Moment) -> Bool {
+  claim if result {
+    @versions.has(since) and every overwrite in @overwrites { not since < overwrite <= until }
+  }
+
   @versions.has(since) and @versions.get(until) is some(recorded_from) and recorded_from <= since
 }

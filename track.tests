@@ -39,7 +39,7 @@ test "changes are usable without the versions between, but not without those at 
   track.refresh(at(1), :full)
   track.refresh(at(2), :incremental(at(1)))
   track.refresh(at(3), :incremental(at(2)))
-  track.release(at(2))
+  track.release([at(2)])
   expect track.has_changes(at(1), at(3))
   expect not track.has_changes(at(1), at(2)) and not track.has_changes(at(2), at(3))
 }
