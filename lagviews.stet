@@ -84,6 +84,20 @@ pub fn Planner.new(
 // Returns the most urgent refresh that can start, and counts it as running. Call it whenever a
 // worker is free, and if it returns none, again after the next report or at `next_wakeup`.
 pub fn Planner.start_next(edit self, now: Moment) -> Refresh? {
+  claim if result is some(refresh) {
+    any view, node in @ledger.catalog.views {
+      node.declared.name == refresh.view
+        and @ledger.is_running_safely(
+          view,
+          refresh.as_of,
+          refresh.method,
+          needed_until: @now + refresh.estimated_cost,
+        )
+    }
+  }
+
+  claim @now == max(old @now, now)
+
   @now = max(@now, now)
   if @agenda.next_round(@ledger.catalog, @now) is some(round) { @plan(round) }
 

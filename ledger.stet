@@ -2,7 +2,7 @@
 // release, and leaves it to the planner to decide when. A view is its position in the catalog.
 
 import graph
-import ./catalog { Catalog, Table, View }
+import ./catalog { Catalog, Node, Table, View }
 import ./costs
 import ./track { Method, Track }
 
@@ -85,6 +85,12 @@ pub fn Ledger.ready_moment(self, view: Size) -> Moment? {
 
 // Starts the view's next refresh by the cheaper method, or returns none if it isn't ready.
 pub fn Ledger.start(edit self, view: Size, now: Moment) -> Work? {
+  claim identical(@catalog, old @catalog)
+  claim (result is none) == ((old self).ready_moment(view) is none)
+  claim if result is some(work) {
+    @is_running_safely(view, work.moment, work.method, needed_until: now + work.cost)
+  }
+
   moment = try @ready_moment(view)
   work = @cheapest_work(view, moment, now)
   @tracks[view].start(work.method)
@@ -92,6 +98,12 @@ pub fn Ledger.start(edit self, view: Size, now: Moment) -> Work? {
 }
 
 fn Ledger.cheapest_work(self, view: Size, moment: Moment, now: Moment) -> Work {
+  claim result.moment == moment
+  claim if result.method is :incremental(since) {
+    @tracks[view].current == since
+      and @has_every_change(@catalog.views[view], since, moment, now + result.cost)
+  }
+
   declared = @catalog.views[view].declared
   full = Work { moment, method: :full, cost: declared.full_cost }
   since = @tracks[view].current else return full
@@ -111,6 +123,10 @@ fn Ledger.input_lacking_changes(
   until: Moment,
   needed_until: Moment,
 ) -> Table? {
+  claim if result is none {
+    @has_every_change(@catalog.views[view], since, until, needed_until)
+  }
+
   node = @catalog.views[view]
   for source in node.sources {
     retention = @catalog.sources[source].change_retention
@@ -133,6 +149,11 @@ fn Ledger.has_lost_changes(self, table: Table, since: Moment) -> Bool {
 
 // Records that the table's changes up to a moment may be missing.
 pub fn Ledger.lose_changes(edit self, table: Table, through: Moment) {
+  claim every since: Moment {
+    @has_lost_changes(table, since)
+      == (since < through or (old self).has_lost_changes(table, since))
+  }
+
   @lost_through[table] = max(through, @lost_through.get(table) else through)
 }
 
@@ -187,6 +208,46 @@ pub fn Ledger.oldest_read(self, readers: [Size], limit: Moment) -> Moment {
   }
 
   oldest
+}
+
+// Whether the view is being refreshed as of the moment, from inputs that all have a version for it,
+// and incrementally only if it has every change.
+pub spec fn Ledger.is_running_safely(
+  self,
+  view: Size,
+  moment: Moment,
+  method: Method,
+  needed_until: Moment,
+) -> Bool {
+  view < @tracks.size
+    and @tracks[view].running == method
+    and @tracks[view].planned[0] == moment
+    and (every input in @catalog.views[view].inputs { @tracks[input].versions.has(moment) })
+    and if method is :incremental(since) {
+      @tracks[view].current == since
+        and @has_every_change(@catalog.views[view], since, moment, needed_until)
+    }
+}
+
+pub spec fn Ledger.has_every_change(
+  self,
+  node: Node,
+  since: Moment,
+  until: Moment,
+  needed_until: Moment,
+) -> Bool {
+  (every source in node.sources {
+    not @has_lost_changes(:source(source), since)
+      and if @catalog.sources.get(source)?.change_retention is some(retention) {
+        needed_until - since <= retention
+      }
+  })
+    and every input in node.inputs {
+      input < @tracks.size
+        and not @has_lost_changes(:view(input), since)
+        and @tracks[input].versions.has(since)
+        and every overwrite in @tracks[input].overwrites { not since < overwrite <= until }
+    }
 }
 
 // Whether a version isn't current, and no view is planned to read it or may apply changes since it.
