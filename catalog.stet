@@ -65,12 +65,27 @@ pub type Catalog {
   pub readonly source_readers: List<List<Size>>,
   tables: Map<Text, Table>,
 }
-  claim is_linked(@views)
+  claim is_linked(@views) and lists_readers(@source_readers, @views)
 
 // Whether each view's inputs come before it, and list it among their readers.
 pub spec fn is_linked(nodes: [Node]) -> Bool {
   every view, node in nodes {
     every input in node.inputs { input < view and nodes[input].readers.has(view) }
+  }
+}
+
+pub spec fn lists_readers(source_readers: [List<Size>], nodes: [Node]) -> Bool {
+  every view, node in nodes {
+    every source in node.sources {
+      source < source_readers.size and source_readers[source].has(view)
+    }
+  }
+}
+
+pub spec fn Node.reads(self, table: Table) -> Bool {
+  match table {
+    :source(source) => @sources.has(source)
+    :view(view) => @inputs.has(view)
   }
 }
 
@@ -83,16 +98,24 @@ pub fn Catalog.new(sources: [Source], views: [View]) -> Catalog fails Declaratio
   for at, view in ordered { tables[view.name] = :view(at) }
 
   var nodes = List<Node>(), source_readers = List.filled(sources.size, List<Size>())
+  var view_readers = List<List<Size>>()
   for at, view in ordered {
-    invariant nodes.size == at and is_linked(nodes)
+    invariant nodes.size == at and view_readers.size == at
+    invariant every reader, node in nodes {
+      every input in node.inputs { input < reader and view_readers[input].has(reader) }
+    }
+
+    invariant lists_readers(source_readers, nodes)
 
     node = resolve(view, tables)
-    for source in node.sources { source_readers[source].push(at) }
-    for input in node.inputs { nodes[input].readers.push(at) }
+    add_reader(edit source_readers, node.sources, at)
+    add_reader(edit view_readers, node.inputs, at)
+    view_readers.push([])
     nodes.push(node)
   }
 
-  Catalog { sources, views: nodes, source_readers, tables }
+  linked = List.filled_by(nodes.size, at => Node { ..nodes[at], readers: view_readers[at] })
+  Catalog { sources, views: linked, source_readers, tables }
 }
 
 pub fn Catalog.find(self, name: Str) -> Table? { @tables.get(name) }
@@ -154,4 +177,14 @@ fn resolve(view: View, tables: Map<Text, Table>) -> Node fails DeclarationError 
   }
 
   node
+}
+
+fn add_reader(edit readers: List<List<Size>>, inputs: [Size], reader: Size) {
+  claim readers.size == old readers.size
+  claim every input in inputs { input < readers.size and readers[input].has(reader) }
+  claim every input, before in old readers {
+    every other in before { readers[input].has(other) }
+  }
+
+  for input in inputs { readers[input].push(reader) }
 }

@@ -204,6 +204,13 @@ pub fn Planner.release(edit self) -> List<Version> {
 // Nothing will read the source or view as of an earlier moment than this, or need a change that was
 // made up to it. It never goes back.
 pub fn Planner.oldest_needed(self, name: Str) -> Moment fails UnknownName {
+  claim fails == (@ledger.catalog.find(name) is none)
+  claim if succeeds and @ledger.catalog.find(name) is some(table) {
+    every view, node in @ledger.catalog.views {
+      if node.reads(table) { @ledger.reads_nothing_before(view, result) }
+    }
+  }
+
   match @find(name) {
     :source(source) =>
       @ledger.oldest_read(@ledger.catalog.source_readers[source], @agenda.latest_moment)

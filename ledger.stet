@@ -196,10 +196,7 @@ pub fn Ledger.release(edit self, view: Size) -> List<Moment> {
 // since. `limit` is returned if that's older.
 pub fn Ledger.oldest_read(self, readers: [Size], limit: Moment) -> Moment {
   claim result <= limit
-  claim every reader in readers {
-    (every moment in @tracks[reader].planned { result <= moment })
-      and if @incremental_base(reader) is some(since) { result <= since }
-  }
+  claim every reader in readers { @reads_nothing_before(reader, result) }
 
   var oldest = limit
   for reader in readers {
@@ -258,6 +255,15 @@ pub spec fn Ledger.is_unused(self, view: Size, moment: Moment) -> Bool {
         and (node.declared.incremental_cost is none or @tracks[reader].current != moment)
     }
   }
+}
+
+pub spec fn Ledger.reads_nothing_before(self, view: Size, oldest: Moment) -> Bool {
+  view < @tracks.size
+    and (every moment in @tracks[view].planned { oldest <= moment })
+    and if @catalog.views[view].declared.incremental_cost is not none
+        and @tracks[view].current is some(since) {
+          oldest <= since
+        }
 }
 
 pub spec fn Ledger.has_same_plans(self, other: Ledger) -> Bool {
