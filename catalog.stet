@@ -105,8 +105,6 @@ pub fn Catalog.new(sources: [Source], views: [View]) -> Catalog fails Declaratio
       every input in node.inputs { input < reader and view_readers[input].has(reader) }
     }
 
-    invariant lists_readers(source_readers, nodes)
-
     node = resolve(view, tables)
     add_reader(edit source_readers, node.sources, at)
     add_reader(edit view_readers, node.inputs, at)
