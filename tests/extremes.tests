@@ -1,0 +1,83 @@
+import lagviews { IncrementalCost, Options, Planner, Source, View }
+import ./shop { at }
+
+type Time = Duration where it >= 0s
+data Layer { max_lag: Time, full_cost: Time, fixed: Time, per_hour: Time, records_changes: Bool }
+
+fn chain_of(layers: [Layer]) -> List<View> {
+  List.filled_by(layers.size, number => View {
+    name: "v{number + 1}",
+    inputs: ["v{number}"],
+    max_lag: layers[number].max_lag,
+    full_cost: layers[number].full_cost,
+    incremental_cost: IncrementalCost {
+      fixed: layers[number].fixed,
+      per_hour: layers[number].per_hour,
+    },
+    full_refresh_records_changes: layers[number].records_changes,
+  })
+}
+
+test "a schedule that's accepted fits its lags, keeps up and lines up" (
+  layers: [Layer],
+  options: Options,
+) {
+  planner = Planner.new([Source { name: "v0" }], chain_of(layers), at(0), options) catch _ {
+    return
+  }
+
+  for number, timing in planner.timings {
+    expect timing.period + timing.latency <= layers[number].max_lag
+    expect timing.cost <= timing.period and timing.period % options.tick == 0s
+    if number > 0 {
+      expect timing.period % planner.timings[number - 1].period == 0s
+    }
+  }
+}
+
+test "any times, in any order, give each view rising moments" (
+  first: Moment,
+  steps: [(Moment, Bool)],
+  options: Options,
+) {
+  layer = Layer {
+    max_lag: 1h * Int.max_value(),
+    full_cost: 1s,
+    fixed: 0s,
+    per_hour: 1s,
+    records_changes: true,
+  }
+
+  views = chain_of([Layer { ..layer, max_lag: options.tick * 200 + 1h }, layer])
+  var planner = Planner.new([Source { name: "v0" }], views, first, options) catch _ { return }
+  var latest = Map<Text, Moment>()
+  for (now, has_worked) in steps {
+    expect planner.overdue(now).all(miss => not miss.causes.is_empty())
+    refresh = planner.start_next(now) else continue
+    if latest.put(refresh.view, refresh.as_of) is some(before) { expect before < refresh.as_of }
+    if has_worked {
+      _ = planner.report_success(refresh, now)
+    } else {
+      planner.report_failure(refresh, now)
+    }
+
+    _ = planner.release()
+  }
+}
+
+test "a slow view gets its turn from one worker that a fast view could keep busy" {
+  views = [
+    View { name: "fast", inputs: ["s"], max_lag: 10s, full_cost: 1s },
+    View { name: "slow", inputs: ["s"], max_lag: 10m, full_cost: 1s },
+  ]
+
+  var planner = Planner.new([Source { name: "s" }], views, at(0))
+  var started = List<Text>()
+  for turn in 0..30 {
+    refresh = planner.start_next(at(u32(turn * 20))) else panic("there's always work")
+    started.push(refresh.view)
+    _ = planner.report_success(refresh, at(u32(turn * 20 + 20)))
+  }
+
+  expect started[0] == "fast" and started.has("slow")
+}
