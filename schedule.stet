@@ -147,8 +147,9 @@ fn period_to_try(timing: Timing, lag: Duration, options: Options) -> Duration? f
   (if fits_lag { shorter } else { max(shorter, room) }).round_down(options.tick)
 }
 
+// Even with no headroom it needs some time to spare, or it would never work off a delay.
 fn keeps_up(timing: Timing, options: Options) -> Bool {
-  timing.cost <= options.less_headroom(timing.period)
+  timing.cost < timing.period and timing.cost <= options.less_headroom(timing.period)
 }
 
 // Returns the fewest ticks in which the view keeps up, by bisection.

@@ -48,6 +48,10 @@ test "a lag that can't be planned for is refused, and the view at fault is named
   )
 }
 
+test "a view that would be busy all the time is refused" {
+  expect periods([view("a", ["s"], 20s, 10s)]) fails :cannot_keep_up("a")
+}
+
 test "layers whose costs grow with the period settle on one that fits" {
   layers = [("a", "s"), ("b", "a"), ("c", "b")].map(((name, input)) => {
     incremental(view(name, [input], 60s, 1h), 0s, per_hour: 24m)
@@ -76,6 +80,6 @@ test "a log that barely outlasts a full refresh isn't counted on" {
 }
 
 test "a lag of centuries is planned beside one of seconds" {
-  views = [view("a", ["s"], 2s, 1s), view("b", ["a"], 1h * Int.max_value(), 1h)]
+  views = [view("a", ["s"], 3s, 1s), view("b", ["a"], 1h * Int.max_value(), 1h)]
   expect periods(views)[1] > 1h * 10_000_000
 }

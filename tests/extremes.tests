@@ -28,7 +28,7 @@ test "a schedule that's accepted fits its lags, keeps up and lines up" (
 
   for number, timing in planner.timings {
     expect timing.period + timing.latency <= layers[number].max_lag
-    expect timing.cost <= timing.period and timing.period % options.tick == 0s
+    expect timing.cost < timing.period and timing.period % options.tick == 0s
     if number > 0 {
       expect timing.period % planner.timings[number - 1].period == 0s
     }
