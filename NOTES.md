@@ -6,7 +6,8 @@
 - **Does a full refresh leave a record of what changed?** Taken to be no unless the view says so,
   which is the safe answer. The views that read it then refresh in full too.
 - **Should a planner survive a restart?** The spec doesn't ask for it, so nothing is saved. A new
-  planner builds every view in full.
+  planner builds every view in full, and knows nothing of the versions that an earlier one left.
+  The same goes for a change to the declarations.
 
 ## Rules that must always hold
 1. A refresh reads all its inputs as of one and the same moment.
@@ -17,3 +18,31 @@
    the first builds are behind it. A lag that can't be planned for is refused at the start.
 6. No missed target goes unreported, and each comes with a cause.
 7. After any failure or outage, every view catches up again.
+
+## Other rules
+- A view's lag is the time since the moment of its current version. Being just at the limit is no
+  miss. Before its first version, the lag counts from the planner's start, so a long first build is
+  reported as a miss.
+- Each refresh that ends late is a miss of its own, so one incident can give several.
+- If the methods cost the same, the refresh is incremental. Each view's method is chosen by its own
+  costs, whatever that does to its readers'.
+- A view that can be incremental holds its inputs' versions for its current moment, even if its next
+  refresh turns out to be full.
+- A period is planned on the incremental cost only if each source's log outlasts a period, the wait
+  for the inputs and three full refreshes. A shorter log is still used whenever it has the changes.
+- The search for periods is greedy. It may refuse, as `cannot_align`, a view that would be busy for
+  over half of its period, though other periods would have worked.
+- A view needs some idle time in each period, even with no headroom. The less it has, the longer it
+  takes to work off a delay.
+- Views that share only a source are lined up too, unless that would get some view refused.
+- A view has to have an input. One that's named twice counts once.
+- Ready refreshes start in order of their moment plus their period.
+- After a pause, the views that are due are planned once, as of the present.
+- A view that falls behind skips late refreshes, and its readers skip the same ones. No view skips
+  its oldest or its newest.
+- A failed moment is never tried again. The retry is as of a later one, and its inputs are refreshed
+  with it. The wait doubles with each failure in a row, but never passes the view's next regular
+  refresh.
+- The planner never gives up on a running refresh. The caller stops it, and reports a failure.
+- The planner's time never goes back. After one `now` that's far in the future, nothing more falls
+  due until the clock gets there, so make a new planner.

@@ -14,16 +14,14 @@ import ./ledger { Ledger, Work }
 import ./schedule
 import ./track
 
-pub type Percent = schedule.Percent
-
-pub type Tick = schedule.Tick
-
 pub type Source = catalog.Source
 pub type View = catalog.View
 pub type IncrementalCost = catalog.IncrementalCost
 pub type DeclarationError = catalog.DeclarationError
 pub type UnknownInput = catalog.UnknownInput
 pub type Options = schedule.Options
+pub type Percent = schedule.Percent
+pub type Tick = schedule.Tick
 pub type Timing = schedule.Timing
 pub type ScheduleError = schedule.ScheduleError
 pub type Method = track.Method
@@ -56,7 +54,7 @@ pub type Planner {
   ledger: Ledger,
   agenda: Agenda,
   watches: List<Watch>,
-  // The views whose next refresh can start, each after the time when the one behind it is due.
+  // The views whose next refresh can start, by deadline, which is a period after its moment.
   ready: SortedSet<(Moment, Size)>,
   now: Moment,
 }
@@ -152,6 +150,7 @@ pub fn Planner.report_failure(edit self, refresh: Refresh, now: Moment) fails No
 }
 
 // Reports that changes to a source or a view, up to and at `through`, may be missing from its log.
+// It doesn't stop a refresh that's already running.
 pub fn Planner.report_lost_changes(edit self, name: Str, through: Moment) fails UnknownName {
   @ledger.lose_changes(@find(name), through)
 }
