@@ -90,7 +90,7 @@ isn't one, the miss says that a refresh was started late.
 - `release` never returns a version that's current, that a planned or running refresh reads, or that
   a reader's next incremental refresh would start from. `oldest_needed` is never later than a moment
   that a reader is planned to read or would start from.
-- Of the two estimates for a refresh, the lower is picked.
+- Given an estimate for each method, the lower one is picked.
 
 These are about the graph once it's built. Looking up the declared names, passing your reports on to
 the right view, and working out an estimate are only tested.

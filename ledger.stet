@@ -14,6 +14,9 @@ pub type Ledger {
 }
   claim @tracks.size == @catalog.views.size
 
+  // A loss of changes is never forgotten.
+  claim every method except [lose_changes] { identical(@lost_through, old @lost_through) }
+
   // No call, in any order, takes away a version that a refresh needs.
   claim every view, node in @catalog.views {
     every input in node.inputs { supplies(@tracks[input], @tracks[view], node.declared) }
@@ -160,6 +163,10 @@ pub fn Ledger.lose_changes(edit self, table: Table, through: Moment) {
 // Makes the running refresh the view's current version.
 pub fn Ledger.finish(edit self, view: Size) {
   require @tracks[view].running is not none
+  claim if old @tracks[view].running == :full
+      and not @catalog.views[view].declared.full_refresh_records_changes {
+    @tracks[view].overwrites.has((old @tracks[view].planned)[0])
+  }
 
   @tracks[view].finish(@catalog.views[view].declared.full_refresh_records_changes)
 }

@@ -32,6 +32,11 @@ pub type Track {
     @versions.size == 0 and @overwrites.size == 0
   }
 
+  // An overwrite is never forgotten.
+  claim every method {
+    every overwrite in old @overwrites { @overwrites.has(overwrite) }
+  }
+
   // A version's record of changes never reaches back past an overwrite.
   claim every moment, recorded_from in @versions {
     every overwrite in @overwrites { not recorded_from < overwrite <= moment }
