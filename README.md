@@ -107,4 +107,4 @@ changes:
 - Every miss is reported, with causes that add up to at least its lateness. That the causes are the
   right ones is tested by examples.
 
-test/scale.stet runs 10,000 views in several shapes, at under 10 ms a round.
+test/scale.stet runs 10,000 views through 40 rounds, in under a second for each of four shapes.
