@@ -49,7 +49,28 @@ pub ScheduleError is Shown {
 
 // Returns a Timing for each of the catalog's views. A view's period is a multiple of its inputs'.
 pub fn timings(catalog: Catalog, options: Options) -> List<Timing> fails ScheduleError {
-  slowest = slowest_timings(catalog, options)
+  var limits = catalog.views.map(node => {
+    max(options.less_headroom(node.declared.max_lag).round_down(options.tick), options.tick)
+  })
+
+  // A view may keep up in full at long periods, and incrementally at short ones that its logs
+  // outlast, but not in between. If it's aligned to one of those, the search goes on from there.
+  loop {
+    slowest = slowest_timings(catalog, limits, options)
+    aligned = timings_at(catalog, aligned_periods(catalog, slowest, options))
+    var is_settled = true
+    for view, timing in aligned {
+      has_room = fits(timing, catalog.views[view].declared.max_lag, options)
+      limits[view] = if has_room { slowest[view].period } else { timing.period }
+      if not has_room { is_settled = false }
+    }
+
+    if is_settled { return aligned }
+  }
+}
+
+fn aligned_periods(catalog: Catalog, slowest: [Timing], options: Options) -> List<Duration>
+    fails ScheduleError {
   ranges = List.filled_by(slowest.size, view => ladder.Range {
     shortest: shortest_period(catalog, view, slowest, options),
     longest: slowest[view].period / options.tick,
@@ -60,7 +81,7 @@ pub fn timings(catalog: Catalog, options: Options) -> List<Timing> fails Schedul
     align(catalog, ranges, linked_groups(catalog, by_sources: false))
   }
 
-  timings_at(catalog, ticks.map(count => options.tick * count))
+  ticks.map(count => options.tick * count)
 }
 
 fn Options.less_headroom(self, time: Duration) -> Duration { time - time / 100 * @headroom_percent }
@@ -106,12 +127,10 @@ fn usually_has_changes(
   })
 }
 
-// Shortens the periods, starting from the lags, until every view fits.
-fn slowest_timings(catalog: Catalog, options: Options) -> List<Timing> fails ScheduleError {
-  var periods = catalog.views.map(node => {
-    max(options.less_headroom(node.declared.max_lag).round_down(options.tick), options.tick)
-  })
-
+// Shortens the periods, starting from their limits, until every view fits.
+fn slowest_timings(catalog: Catalog, limits: [Duration], options: Options) -> List<Timing>
+    fails ScheduleError {
+  var periods = copy limits
   loop {
     // A view has to be refreshed whenever one of its readers is.
     for view, node in reverse catalog.views {
@@ -136,9 +155,10 @@ fn slowest_timings(catalog: Catalog, options: Options) -> List<Timing> fails Sch
 // Returns none if the view fits as it is. Costs fall with the period, so it goes down an eighth at
 // a time, and not at once to where today's costs would fit.
 fn period_to_try(timing: Timing, lag: Duration, options: Options) -> Duration? fails ScheduleError {
+  if fits(timing, lag, options) { return none }
+
   room = options.less_headroom(lag) - timing.latency
   fits_lag = timing.period <= room
-  if fits_lag and keeps_up(timing, options) { return none }
   if timing.period == options.tick {
     fail if fits_lag { :cannot_keep_up(timing.view) } else { :lag_too_short(timing.view) }
   }
@@ -147,12 +167,16 @@ fn period_to_try(timing: Timing, lag: Duration, options: Options) -> Duration? f
   (if fits_lag { shorter } else { max(shorter, room) }).round_down(options.tick)
 }
 
+fn fits(timing: Timing, lag: Duration, options: Options) -> Bool {
+  timing.period <= options.less_headroom(lag) - timing.latency and keeps_up(timing, options)
+}
+
 // Even with no headroom it needs some time to spare, or it would never work off a delay.
 fn keeps_up(timing: Timing, options: Options) -> Bool {
   timing.cost < timing.period and timing.cost <= options.less_headroom(timing.period)
 }
 
-// Returns the fewest ticks in which the view keeps up, by bisection.
+// Returns a number of ticks in which the view keeps up, and wouldn't in one fewer, by bisection.
 fn shortest_period(catalog: Catalog, view: Size, slowest: [Timing], options: Options) -> Int {
   var too_few = 0, enough = slowest[view].period / options.tick
   while enough - too_few > 1 {

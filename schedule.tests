@@ -79,6 +79,13 @@ test "a log that barely outlasts a full refresh isn't counted on" {
   expect exact_timings([tight], retention: 16.25s) fails :cannot_keep_up("a")
 }
 
+// `b` keeps up in full at over 110s, and incrementally at up to 80s. It used to be given 100s.
+test "a view isn't aligned to a period that's too long for its log, and too short for a full refresh" {
+  views = [view("a", ["s"], 51s, 1s), incremental(view("b", ["s"], 250s, 110s), 1s)]
+  expect exact_timings(views, retention: 410s)[1]
+    == Timing { view: "b", period: 50s, is_incremental: true, cost: 1s, latency: 1s }
+}
+
 test "a lag of centuries is planned beside one of seconds" {
   views = [view("a", ["s"], 3s, 1s), view("b", ["a"], 1h * Int.max_value(), 1h)]
   expect periods(views)[1] > 1h * 10_000_000
