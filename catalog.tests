@@ -13,6 +13,17 @@ test "views may be declared in any order" {
   expect catalog.find("other") is none
 }
 
+test "a view is linked to all of its inputs, however many it has" {
+  names = List.filled_by(40, at => "t{at}")
+  sources = names[..20].map(name => Source { name })
+  views = names[20..].map(name => reading(name, ["t0"])) + [reading("top", names)]
+  catalog = Catalog.new(sources, views)
+  positions = List.filled_by(20, at => Size(at))
+  expect catalog.views[20].sources == positions and catalog.views[20].inputs == positions
+  expect catalog.source_readers.all(readers => readers.has(20))
+  expect catalog.views[..20].all(node => node.readers == [20])
+}
+
 test "an input that's named twice counts once" {
   catalog = catalog_of([reading("base", ["orders", "orders"]), reading("top", ["base", "base"])])
   expect catalog.views[0].sources == [0] and catalog.views[0].readers == [1]

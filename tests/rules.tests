@@ -1,6 +1,7 @@
 // The rules in NOTES.md, tried on random views. The warehouse checks the first four at every step.
 
-import ./world { World, longest_lag }
+import ./declarations { longest_lag }
+import ./world { World }
 
 test "with good estimates, every view stays within its lag after the first builds" (seed: u32) {
   set_time_limit(120s)
@@ -27,4 +28,18 @@ test "the random steps reach both methods often" {
   }
 
   expect full > 100 and incremental > 100
+}
+
+test "the random worlds often join three sources, and three views" {
+  var joining_sources = 0, joining_views = 0
+  for seed in 0..200 {
+    warehouse = World.new(u32(seed)).warehouse
+    for _, view in warehouse.views {
+      inputs = Set.of(view.inputs)
+      if inputs.count(input => warehouse.sources.has(input)) >= 3 { joining_sources += 1 }
+      if inputs.count(input => warehouse.views.has(input)) >= 3 { joining_views += 1 }
+    }
+  }
+
+  expect joining_sources >= 20 and joining_views >= 10
 }

@@ -1,7 +1,8 @@
 // Drives a planner over random views with several workers, against the model of a warehouse.
 
-import lagviews { IncrementalCost, Miss, Options, Planner, Refresh, Source, View }
+import lagviews { Miss, Planner, Refresh }
 import random { Rng }
+import ./declarations { Declarations, up_to }
 import ./warehouse { Warehouse }
 
 data Job { refresh: Refresh, ends_at: Moment }
@@ -18,39 +19,17 @@ pub type World {
   rng: Rng,
 }
 
-pub const longest_lag = 5m
-
 // Draws declarations until the planner accepts some.
 pub fn World.new(seed: u32) -> World {
   var rng = random.new(seed)
   loop {
     now = Moment.epoch() + up_to(edit rng, 2h) - 1h
-    sources = [Source { name: "s0" }, Source { name: "s1", change_retention: up_to(edit rng, 10m) }]
-    var names: List<Text> = ["s0", "s1"], views = List<View>()
-    for number in 0..=rng.below(6) {
-      views.push(random_view(edit rng, "v{number}", names))
-      names.push("v{number}")
-    }
-
+    declared = Declarations.random(edit rng)
+    var views = copy declared.views
     rng.shuffle(edit views)
-    options = Options { tick: if rng.below(2) == 0 { 1s } else { 250ms } }
-    planner = Planner.new(sources, views, now, options) catch _ { continue }
-    return World { planner, warehouse: Warehouse.new(sources, views), now, started_at: now, rng }
-  }
-}
-
-fn up_to(edit rng: Rng, limit: Duration) -> Duration { rng.below(limit.ms() + 1) * 1ms }
-
-fn random_view(edit rng: Rng, name: Str, earlier: [Text]) -> View {
-  inputs = List.filled_by(1 + rng.below(2), _ => earlier[rng.below(earlier.size)])
-  price = IncrementalCost { fixed: up_to(edit rng, 8s), per_hour: up_to(edit rng, 20m) }
-  View {
-    name,
-    inputs: if rng.below(2) == 0 { inputs } else { [earlier[earlier.size - 1]] },
-    max_lag: 30s + up_to(edit rng, if rng.below(2) == 0 { 30s } else { longest_lag - 30s }),
-    full_cost: up_to(edit rng, if rng.below(4) == 0 { 2m } else { 15s }),
-    incremental_cost: if rng.below(4) == 0 { none } else { price },
-    full_refresh_records_changes: rng.below(2) == 0,
+    planner = Planner.new(declared.sources, views, now, declared.options) catch _ { continue }
+    warehouse = Warehouse.new(declared.sources, views)
+    return World { planner, warehouse, now, started_at: now, rng }
   }
 }
 
