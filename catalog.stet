@@ -67,6 +67,38 @@ pub type Catalog {
 }
   claim is_linked(@views) and lists_readers(@source_readers, @views)
 
+  // A name finds the table that was declared with it, and no other.
+  claim is_index(@tables, @sources, @views.map(node => node.declared))
+
+  // A view is linked to every input that it declared, and to nothing else.
+  claim every node in @views { node.is_resolved(@tables) }
+
+pub spec fn is_index(tables: Map<Text, Table>, sources: [Source], views: [View]) -> Bool {
+  (every at, source in sources { tables.get(source.name) == :source(at) })
+    and (every at, view in views { tables.get(view.name) == :view(at) })
+    and every name, table in tables {
+      match table {
+        :source(at) => at < sources.size and sources[at].name == name
+        :view(at) => at < views.size and views[at].name == name
+      }
+    }
+}
+
+pub spec fn Node.is_resolved(self, tables: Map<Text, Table>) -> Bool {
+  (every name in @declared.inputs { tables.get(name) is some(table) and @reads(table) })
+    and (every at in @sources {
+      any name in @declared.inputs { tables.get(name) == :source(at) }
+    })
+    and every at in @inputs {
+      any name in @declared.inputs { tables.get(name) == :view(at) }
+    }
+}
+
+// Whether it has just these sources and views, each as it was declared.
+pub spec fn Catalog.is_of(self, sources: [Source], views: [View]) -> Bool {
+  @sources == sources and is_permutation(@views.map(node => node.declared), views)
+}
+
 // Whether each view's inputs come before it, and list it among their readers.
 pub spec fn is_linked(nodes: [Node]) -> Bool {
   every view, node in nodes {
@@ -90,12 +122,11 @@ pub spec fn Node.reads(self, table: Table) -> Bool {
 }
 
 pub fn Catalog.new(sources: [Source], views: [View]) -> Catalog fails DeclarationError {
+  claim if succeeds { result.is_of(sources, views) }
+
   check_each(sources, views)
   ordered = inputs_first(views)
-
-  var tables = Map<Text, Table>()
-  for at, source in sources { tables[source.name] = :source(at) }
-  for at, view in ordered { tables[view.name] = :view(at) }
+  tables = index_by_name(sources, ordered)
 
   var nodes = List<Node>(), source_readers = List.filled(sources.size, List<Size>())
   var view_readers = List<List<Size>>()
@@ -103,6 +134,10 @@ pub fn Catalog.new(sources: [Source], views: [View]) -> Catalog fails Declaratio
     invariant nodes.size == at and view_readers.size == at
     invariant every reader, node in nodes {
       every input in node.inputs { input < reader and view_readers[input].has(reader) }
+    }
+
+    invariant every earlier, node in nodes {
+      node.declared == ordered[earlier] and node.is_resolved(tables)
     }
 
     node = resolve(view, tables)
@@ -113,6 +148,7 @@ pub fn Catalog.new(sources: [Source], views: [View]) -> Catalog fails Declaratio
   }
 
   linked = List.filled_by(nodes.size, at => Node { ..nodes[at], readers: view_readers[at] })
+  prove linked.map(node => node.declared) == ordered
   Catalog { sources, views: linked, source_readers, tables }
 }
 
@@ -149,6 +185,8 @@ fn View.has_negative_duration(self) -> Bool {
 }
 
 fn inputs_first(views: [View]) -> List<View> fails DeclarationError {
+  claim if succeeds { is_permutation(result, views) }
+
   by_name = Map.of(views, view => (view.name, view))
   var edges = List<(Text, Text)>()
   for view in views {
@@ -158,12 +196,37 @@ fn inputs_first(views: [View]) -> List<View> fails DeclarationError {
   }
 
   match graph.dependency_order(by_name.keys(), edges) {
-    :sorted(names) => names.map(name => by_name[name])
+    :sorted(names) => {
+      ranks = Map.of_pairs(List.filled_by(names.size, rank => (names[rank], rank)))
+      views.sorted_by(view => ranks[view.name])
+    }
     :cycle(names) => fail :cycle(names)
   }
 }
 
+fn index_by_name(sources: [Source], views: [View]) -> Map<Text, Table> {
+  claim is_index(result, sources, views)
+
+  var tables = Map<Text, Table>()
+  for at, source in sources {
+    invariant is_index(tables, sources[..at], [])
+
+    if tables.put(source.name, :source(at)) is not none { panic("the names are distinct") }
+  }
+
+  for at, view in views {
+    invariant is_index(tables, sources, views[..at])
+
+    if tables.put(view.name, :view(at)) is not none { panic("the names are distinct") }
+  }
+
+  tables
+}
+
 fn resolve(view: View, tables: Map<Text, Table>) -> Node fails DeclarationError {
+  claim fails == view.inputs.any(input => not tables.has(input))
+  claim if succeeds { result.declared == view and result.is_resolved(tables) }
+
   var node = Node { declared: view, sources: [], inputs: [], readers: [] }
 
   // A view that joins a table to itself may name it twice.

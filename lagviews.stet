@@ -58,6 +58,8 @@ pub type Planner {
   ready: SortedSet<(Moment, Size)>,
   now: Moment,
 }
+  // The declarations never change.
+  claim every method { identical(@ledger.catalog, old @ledger.catalog) }
 
 pub fn Planner.new(
   sources: [Source],
@@ -65,6 +67,8 @@ pub fn Planner.new(
   now: Moment,
   options: Options = Options {},
 ) -> Planner fails DeclarationError | ScheduleError {
+  claim if succeeds { result.ledger.catalog.is_of(sources, views) }
+
   declared = Catalog.new(sources, views)
   timings = schedule.timings(declared, options)
   Planner {
@@ -91,6 +95,15 @@ pub fn Planner.start_next(edit self, now: Moment) -> Refresh? {
           refresh.method,
           needed_until: @now + refresh.estimated_cost,
         )
+    }
+  }
+
+  // Nothing starts without an input that was declared for it.
+  claim if result is some(refresh) {
+    every node in @ledger.catalog.views {
+      if node.declared.name == refresh.view {
+        every input in node.declared.inputs { @ledger.can_read(input, refresh.as_of) }
+      }
     }
   }
 
@@ -190,6 +203,15 @@ pub fn Planner.release(edit self) -> List<Version> {
     }
   }
 
+  // Nothing is released under a refresh that declared it as an input.
+  claim every version in result {
+    every reader, node in @ledger.catalog.views {
+      if node.declared.inputs.has(version.view) {
+        not @ledger.tracks[reader].planned.has(version.as_of)
+      }
+    }
+  }
+
   var released = List<Version>()
   for view in 0..@timings.size {
     for as_of in @ledger.release(view) {
@@ -204,9 +226,9 @@ pub fn Planner.release(edit self) -> List<Version> {
 // made up to it. It never goes back.
 pub fn Planner.oldest_needed(self, name: Str) -> Moment fails UnknownName {
   claim fails == (@ledger.catalog.find(name) is none)
-  claim if succeeds and @ledger.catalog.find(name) is some(table) {
+  claim if succeeds {
     every view, node in @ledger.catalog.views {
-      if node.reads(table) { @ledger.reads_nothing_before(view, result) }
+      if node.declared.inputs.has(name) { @ledger.reads_nothing_before(view, result) }
     }
   }
 

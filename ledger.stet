@@ -233,6 +233,15 @@ pub spec fn Ledger.is_running_safely(
     }
 }
 
+// Whether the name is a source's, or that of a view which has a version for the moment.
+pub spec fn Ledger.can_read(self, name: Str, moment: Moment) -> Bool {
+  table = @catalog.find(name) else return false
+  match table {
+    :source(_) => true
+    :view(view) => view < @tracks.size and @tracks[view].versions.has(moment)
+  }
+}
+
 pub spec fn Ledger.has_every_change(
   self,
   node: Node,
