@@ -61,6 +61,10 @@ pub type Planner {
   // The declarations never change.
   claim every method { identical(@ledger.catalog, old @ledger.catalog) }
 
+  // The planner only knows of the versions and the losses that it was told of, and forgets none.
+  claim every method except [report_success, release] { @ledger.has_same_versions(old @ledger) }
+  claim every method except [report_lost_changes] { @ledger.has_same_losses(old @ledger) }
+
 pub fn Planner.new(
   sources: [Source],
   views: [View],
@@ -134,6 +138,22 @@ pub fn Planner.next_wakeup(self) -> Moment? { @agenda.next_check }
 // Reports that a refresh's version is now the view's current one. It returns a Miss if the
 // version before it had grown older than the view's lag.
 pub fn Planner.report_success(edit self, refresh: Refresh, now: Moment) -> Miss? fails NotRunning {
+  claim fails == not (old self).is_running(refresh)
+  claim if fails { identical(self, old self) }
+  claim if succeeds {
+    every view, node in @ledger.catalog.views {
+      if node.declared.name == refresh.view {
+        @ledger.tracks[view].has_gained(
+          old @ledger.tracks[view],
+          refresh.as_of,
+          is_overwrite: refresh.method == :full and not node.declared.full_refresh_records_changes,
+        )
+      } else {
+        identical(@ledger.tracks[view], old @ledger.tracks[view])
+      }
+    }
+  }
+
   view = @running_view(refresh)
   @now = max(@now, now)
   @ledger.finish(view)
@@ -149,6 +169,9 @@ pub fn Planner.report_success(edit self, refresh: Refresh, now: Moment) -> Miss?
 // waiting for it are canceled. All are made up for as of a later moment, since the data of this one
 // may be what failed.
 pub fn Planner.report_failure(edit self, refresh: Refresh, now: Moment) fails NotRunning {
+  claim fails == not (old self).is_running(refresh)
+  claim if fails { identical(self, old self) }
+
   failed = @running_view(refresh)
   @now = max(@now, now)
   blame = Blame { view: refresh.view, reason: :failed }
@@ -165,6 +188,17 @@ pub fn Planner.report_failure(edit self, refresh: Refresh, now: Moment) fails No
 // Reports that changes to a source or a view, up to and at `through`, may be missing from its log.
 // It doesn't stop a refresh that's already running.
 pub fn Planner.report_lost_changes(edit self, name: Str, through: Moment) fails UnknownName {
+  claim fails == (@ledger.catalog.find(name) is none)
+
+  // The changes since any earlier moment now count as lost, and nothing else does that didn't.
+  claim every table: Table {
+    every since: Moment {
+      @ledger.has_lost_changes(table, since)
+        == ((old @ledger).has_lost_changes(table, since)
+          or (@ledger.catalog.find(name) == table and since < through))
+    }
+  }
+
   @ledger.lose_changes(@find(name), through)
 }
 
@@ -203,6 +237,8 @@ pub fn Planner.release(edit self) -> List<Version> {
     }
   }
 
+  claim has_forgotten(old @ledger, @ledger, result)
+
   // Nothing is released under a refresh that declared it as an input.
   claim every version in result {
     every reader, node in @ledger.catalog.views {
@@ -214,12 +250,24 @@ pub fn Planner.release(edit self) -> List<Version> {
 
   var released = List<Version>()
   for view in 0..@timings.size {
-    for as_of in @ledger.release(view) {
-      released.push(Version { view: @ledger.catalog.name(view), as_of })
-    }
+    invariant has_forgotten(old @ledger, @ledger, released)
+
+    moments = @ledger.release(view)
+    released.append(moments.map(as_of => Version { view: @ledger.catalog.name(view), as_of }))
   }
 
   released
+}
+
+// Whether the released versions are gone, and nothing else is.
+spec fn has_forgotten(before: Ledger, after: Ledger, released: [Version]) -> Bool {
+  identical(before.catalog, after.catalog) and every view, node in after.catalog.views {
+    after.tracks[view].overwrites == before.tracks[view].overwrites and every as_of: Moment {
+      after.tracks[view].versions.has(as_of)
+        == (before.tracks[view].versions.has(as_of)
+          and not released.has(Version { view: node.declared.name, as_of }))
+    }
+  }
 }
 
 // Nothing will read the source or view as of an earlier moment than this, or need a change that was
@@ -241,6 +289,15 @@ pub fn Planner.oldest_needed(self, name: Str) -> Moment fails UnknownName {
         else @agenda.latest_moment
       @ledger.oldest_read(@ledger.catalog.views[view].readers, own)
     }
+  }
+}
+
+// Whether the refresh was handed out, and hasn't been reported.
+spec fn Planner.is_running(self, refresh: Refresh) -> Bool {
+  any view, node in @ledger.catalog.views {
+    node.declared.name == refresh.view
+      and @ledger.tracks[view].running == refresh.method
+      and @ledger.tracks[view].planned[0] == refresh.as_of
   }
 }
 

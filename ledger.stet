@@ -146,7 +146,7 @@ fn Ledger.input_lacking_changes(
   none
 }
 
-fn Ledger.has_lost_changes(self, table: Table, since: Moment) -> Bool {
+pub fn Ledger.has_lost_changes(self, table: Table, since: Moment) -> Bool {
   @lost_through.get(table) is some(through) and through > since
 }
 
@@ -192,6 +192,10 @@ pub fn Ledger.release(edit self, view: Size) -> List<Moment> {
   }
 
   claim @has_same_plans(old self)
+  claim every moment: Moment {
+    @tracks[view].versions.has(moment)
+      == ((old self).tracks[view].versions.has(moment) and not result.has(moment))
+  }
 
   unneeded = @tracks[view].versions.keys().filter(moment => not @is_needed(view, moment))
   prove every moment in unneeded { @is_unused(view, moment) }
@@ -286,4 +290,16 @@ pub spec fn Ledger.has_same_plans(self, other: Ledger) -> Bool {
   identical(@catalog, other.catalog) and every view, track in @tracks {
     track.planned == other.tracks[view].planned and track.current == other.tracks[view].current
   }
+}
+
+pub spec fn Ledger.has_same_versions(self, other: Ledger) -> Bool {
+  @tracks.size == other.tracks.size and every view, track in @tracks {
+    identical(track.versions, other.tracks[view].versions)
+      and track.current == other.tracks[view].current
+      and track.overwrites == other.tracks[view].overwrites
+  }
+}
+
+pub spec fn Ledger.has_same_losses(self, other: Ledger) -> Bool {
+  identical(@lost_through, other.lost_through)
 }

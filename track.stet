@@ -103,3 +103,13 @@ pub fn Track.has_changes(self, since: Moment, until: Moment) -> Bool {
 
   @versions.has(since) and @versions.get(until) is some(recorded_from) and recorded_from <= since
 }
+
+// Whether it has one more version than before, which is now current.
+pub spec fn Track.has_gained(self, before: Track, version: Moment, is_overwrite: Bool) -> Bool {
+  @current == version
+    and @running is none
+    and (every moment: Moment {
+      @versions.has(moment) == (moment == version or before.versions.has(moment))
+    })
+    and @overwrites == if is_overwrite { before.overwrites + [version] } else { before.overwrites }
+}

@@ -1,4 +1,4 @@
-import lagviews { NotRunning, Planner, Refresh, UnknownName }
+import lagviews { Method, NotRunning, Planner, Refresh, UnknownName }
 import ./shop { at, built_shop, run_due, shop, start, version }
 
 expect shop().timings.map(timing => timing.period) == [50s, 50s, 3500s]
@@ -39,6 +39,18 @@ test "lost changes make the next refreshes full, all the way up" {
   sales = start(edit planner, "sales", 50)
   _ = planner.report_success(sales, at(50))
   expect sales.method == :full and start(edit planner, "live", 50).method == :full
+}
+
+test "a change that's lost just after a view's moment counts, and one at that moment doesn't" {
+  (through, method) = each<(Moment, Method)>((at(0) + 1us, :full), (at(0), :incremental(at(0))))
+  (input, reader) = each(("orders", "sales"), ("sales", "live"))
+  var planner = built_shop()
+  planner.report_lost_changes(input, through)
+  if reader == "live" {
+    _ = planner.report_success(start(edit planner, "sales", 50), at(50))
+  }
+
+  expect start(edit planner, reader, 50).method == method
 }
 
 test "a second report of a refresh is refused, even while the view's next one runs" {
