@@ -99,10 +99,11 @@ pub spec fn Catalog.is_of(self, sources: [Source], views: [View]) -> Bool {
   @sources == sources and is_permutation(@views.map(node => node.declared), views)
 }
 
-// Whether each view's inputs come before it, and list it among their readers.
+// Whether each view's inputs come before it, and its readers are just the views that read it.
 pub spec fn is_linked(nodes: [Node]) -> Bool {
   every view, node in nodes {
-    every input in node.inputs { input < view and nodes[input].readers.has(view) }
+    (every input in node.inputs { input < view and nodes[input].readers.has(view) })
+      and every reader in node.readers { reader < nodes.size and nodes[reader].inputs.has(view) }
   }
 }
 
@@ -134,6 +135,10 @@ pub fn Catalog.new(sources: [Source], views: [View]) -> Catalog fails Declaratio
     invariant nodes.size == at and view_readers.size == at
     invariant every reader, node in nodes {
       every input in node.inputs { input < reader and view_readers[input].has(reader) }
+    }
+
+    invariant every input, readers in view_readers {
+      every reader in readers { reader < at and nodes[reader].inputs.has(input) }
     }
 
     invariant every earlier, node in nodes {
@@ -244,7 +249,9 @@ fn add_reader(edit readers: List<List<Size>>, inputs: [Size], reader: Size) {
   claim readers.size == old readers.size
   claim every input in inputs { input < readers.size and readers[input].has(reader) }
   claim every input, before in old readers {
-    every other in before { readers[input].has(other) }
+    (every other in before { readers[input].has(other) }) and every other in readers[input] {
+      before.has(other) or (other == reader and inputs.has(input))
+    }
   }
 
   for input in inputs { readers[input].push(reader) }

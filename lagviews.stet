@@ -65,6 +65,11 @@ pub type Planner {
   claim every method except [report_success, release] { @ledger.has_same_versions(old @ledger) }
   claim every method except [report_lost_changes] { @ledger.has_same_losses(old @ledger) }
 
+  // A running refresh stays planned, and so holds its inputs, until it's reported.
+  claim every method except [report_success, report_failure, drop] {
+    every view in 0..old @ledger.tracks.size { @ledger.keeps_running(old @ledger, view) }
+  }
+
 pub fn Planner.new(
   sources: [Source],
   views: [View],
@@ -72,6 +77,9 @@ pub fn Planner.new(
   options: Options = Options {},
 ) -> Planner fails DeclarationError | ScheduleError {
   claim if succeeds { result.ledger.catalog.is_of(sources, views) }
+  claim if succeeds {
+    every state in result.ledger.tracks { state.versions.size == 0 and state.planned.size == 0 }
+  }
 
   declared = Catalog.new(sources, views)
   timings = schedule.timings(declared, options)
@@ -171,12 +179,33 @@ pub fn Planner.report_success(edit self, refresh: Refresh, now: Moment) -> Miss?
 pub fn Planner.report_failure(edit self, refresh: Refresh, now: Moment) fails NotRunning {
   claim fails == not (old self).is_running(refresh)
   claim if fails { identical(self, old self) }
+  claim if succeeds {
+    every view, node in @ledger.catalog.views {
+      if node.declared.name == refresh.view {
+        @ledger.tracks[view].running is none and not @ledger.tracks[view].planned.has(refresh.as_of)
+      } else {
+        @ledger.keeps_running(old @ledger, view)
+      }
+    }
+  }
 
   failed = @running_view(refresh)
   @now = max(@now, now)
   blame = Blame { view: refresh.view, reason: :failed }
   var unplanned = List<Size>()
-  for view in @ledger.dependents(failed, refresh.as_of) {
+  dependents = @ledger.dependents(failed, refresh.as_of)
+  for at, view in dependents {
+    invariant every other in 0..@ledger.tracks.size {
+      other == failed or @ledger.keeps_running(old @ledger, other)
+    }
+
+    invariant if dependents[..at].has(failed) {
+      @ledger.tracks[failed].running is none
+        and not @ledger.tracks[failed].planned.has(refresh.as_of)
+    } else {
+      @ledger.tracks[failed].is_running(refresh.as_of)
+    }
+
     if @ledger.tracks[view].planned.last() == refresh.as_of { unplanned.push(view) }
     @drop(view, refresh.as_of, blame)
     @queue_if_ready(view, blame)
@@ -316,13 +345,23 @@ fn Planner.plan(edit self, round: Round) {
 // Readers follow the slow view's choice, so that they don't each hold it to a different moment.
 fn Planner.skip_backlog(edit self, view: Size) {
   for moment in copy @ledger.tracks[view].planned {
+    invariant every other in 0..@ledger.tracks.size { @ledger.keeps_running(old @ledger, other) }
+
     is_late = moment + @timings[view].latency < @now
     if not (is_late and @can_skip(view, moment)) { continue }
     if @ledger.missing_input(view, moment) is not none { continue }
 
     dependents = @ledger.dependents(view, moment)
     if not dependents.all(dependent => @can_skip(dependent, moment)) { continue }
-    for dependent in dependents { @drop(dependent, moment, failure: none) }
+    prove every dependent in dependents { not @ledger.tracks[dependent].is_running(moment) }
+    for dependent in dependents {
+      invariant every other in 0..@ledger.tracks.size { @ledger.keeps_running(old @ledger, other) }
+      invariant every other in dependents {
+        other < @ledger.tracks.size and not @ledger.tracks[other].is_running(moment)
+      }
+
+      @drop(dependent, moment, failure: none)
+    }
   }
 }
 
@@ -334,6 +373,16 @@ fn Planner.can_skip(self, view: Size, moment: Moment) -> Bool {
 }
 
 fn Planner.drop(edit self, view: Size, moment: Moment, failure: Blame?) {
+  claim @ledger.tracks.size == old @ledger.tracks.size
+  claim not @ledger.tracks[view].planned.has(moment)
+  claim every other, before in old @ledger.tracks {
+    if other == view and before.is_running(moment) {
+      @ledger.tracks[other].running is none
+    } else {
+      @ledger.keeps_running(old @ledger, other) and @ledger.tracks[other].running == before.running
+    }
+  }
+
   // allow(slow-guard): dropping a refresh that a reader waits for would stall it for good.
   @ledger.drop(view, moment)
   @watches[view].drop(moment, failure)

@@ -62,9 +62,32 @@ pub fn Ledger.drop(edit self, view: Size, moment: Moment) {
 // Returns the view, and those whose refreshes for the moment depend on it, in an order in which
 // they can be dropped.
 pub fn Ledger.dependents(self, view: Size, moment: Moment) -> List<Size> {
+  require @tracks[view].planned.has(moment)
+  claim result.has(view)
+  claim every dependent in result {
+    dependent == view or (dependent < @tracks.size and not @tracks[dependent].is_running(moment))
+  }
+
   found = graph.reachable([view], input => {
     @catalog.views[input].readers.filter(reader => @tracks[reader].planned.has(moment))
   })
+
+  prove every dependent in found.keys() {
+    dependent < @tracks.size and @tracks[dependent].planned.has(moment)
+  }
+
+  prove every dependent in found.keys() {
+    dependent == view or any input in found.keys() { @catalog.views[input].readers.has(dependent) }
+  }
+
+  // A reader can't be running while its input has yet to make the version.
+  prove every input in found.keys() {
+    every reader in @catalog.views[input].readers { not @tracks[reader].is_running(moment) }
+  } by {
+    prove not @tracks[input].versions.has(moment)
+    prove @catalog.views[reader].inputs.has(input)
+    prove supplies(@tracks[input], @tracks[reader], @catalog.views[reader].declared)
+  }
 
   found.keys().sorted().reversed()
 }
@@ -302,4 +325,13 @@ pub spec fn Ledger.has_same_versions(self, other: Ledger) -> Bool {
 
 pub spec fn Ledger.has_same_losses(self, other: Ledger) -> Bool {
   identical(@lost_through, other.lost_through)
+}
+
+// Whether the refresh of the view that was running before, if any, still is.
+pub spec fn Ledger.keeps_running(self, before: Ledger, view: Int) -> Bool {
+  0 <= view < @tracks.size == before.tracks.size
+    and if before.tracks[view].running is not none {
+      @tracks[view].running == before.tracks[view].running
+        and @tracks[view].planned[0] == before.tracks[view].planned[0]
+    }
 }

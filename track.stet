@@ -52,6 +52,15 @@ pub fn Track.plan(edit self, moment: Moment) {
 
 // Forgets a planned refresh, even if it's running.
 pub fn Track.drop(edit self, moment: Moment) {
+  claim every other: Moment {
+    @planned.has(other) == (other != moment and (old @planned).has(other))
+  }
+
+  claim if (old self).is_running(moment) { @running is none } else { @running == old @running }
+  claim if (old @planned).size > 0 and (old @planned)[0] != moment {
+    @planned.size > 0 and @planned[0] == (old @planned)[0]
+  }
+
   if @planned.first() == moment { @running = none }
   @planned.retain(other => other != moment)
 }
@@ -112,4 +121,8 @@ pub spec fn Track.has_gained(self, before: Track, version: Moment, is_overwrite:
       @versions.has(moment) == (moment == version or before.versions.has(moment))
     })
     and @overwrites == if is_overwrite { before.overwrites + [version] } else { before.overwrites }
+}
+
+pub spec fn Track.is_running(self, moment: Moment) -> Bool {
+  @running is not none and @planned[0] == moment
 }
