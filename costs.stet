@@ -25,6 +25,15 @@ pub fn cheaper_method(view: View, span: Duration?) -> Estimate {
 
 // Whole hours are priced apart from the rest, so that a long span can't overflow.
 pub fn incremental_time(cost: IncrementalCost, span: Duration) -> Duration {
+  // It's exact to the next microsecond, up to the longest Duration that there is.
+  claim if cost.fixed >= 0s and cost.per_hour >= 0s and span >= 0s {
+    result.micros() == min(
+      1 << 60,
+      cost.fixed.micros()
+        + (cost.per_hour.micros() * span.micros() + 3_599_999_999) / 3_600_000_000,
+    )
+  }
+
   rest = cost.per_hour.micros().mul_div((span % 1h).micros(), 1h.micros(), :ceiling)
     else panic("part of an hour costs no more than an hour")
 

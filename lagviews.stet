@@ -107,6 +107,7 @@ pub fn Planner.start_next(edit self, now: Moment) -> Refresh? {
           refresh.method,
           needed_until: @now + refresh.estimated_cost,
         )
+        and @ledger.is_cheapest(view, refresh.as_of, refresh.method, refresh.estimated_cost, @now)
     }
   }
 

@@ -115,6 +115,7 @@ pub fn Ledger.start(edit self, view: Size, now: Moment) -> Work? {
   claim (result is none) == ((old self).ready_moment(view) is none)
   claim if result is some(work) {
     @is_running_safely(view, work.moment, work.method, needed_until: now + work.cost)
+      and @is_cheapest(view, work.moment, work.method, work.cost, now)
   }
 
   moment = try @ready_moment(view)
@@ -125,6 +126,10 @@ pub fn Ledger.start(edit self, view: Size, now: Moment) -> Work? {
 
 fn Ledger.cheapest_work(self, view: Size, moment: Moment, now: Moment) -> Work {
   claim result.moment == moment
+  claim if @ready_moment(view) == moment {
+    @is_cheapest(view, moment, result.method, result.cost, now)
+  }
+
   claim if result.method is :incremental(since) {
     @tracks[view].current == since
       and @has_every_change(@catalog.views[view], since, moment, now + result.cost)
@@ -149,9 +154,9 @@ fn Ledger.input_lacking_changes(
   until: Moment,
   needed_until: Moment,
 ) -> Table? {
-  claim if result is none {
-    @has_every_change(@catalog.views[view], since, until, needed_until)
-  }
+  claim (result is none)
+    == (@has_every_change(@catalog.views[view], since, until, needed_until)
+      and every input in @catalog.views[view].inputs { @tracks[input].versions.has(until) })
 
   node = @catalog.views[view]
   for source in node.sources {
@@ -258,6 +263,30 @@ pub spec fn Ledger.is_running_safely(
       @tracks[view].current == since
         and @has_every_change(@catalog.views[view], since, moment, needed_until)
     }
+}
+
+// Whether the refresh is incremental just when that's possible and no dearer, and has its method's
+// cost.
+pub spec fn Ledger.is_cheapest(
+  self,
+  view: Size,
+  moment: Moment,
+  method: Method,
+  cost: Duration,
+  now: Moment,
+) -> Bool {
+  node = @catalog.views.get(view) else return false
+  if view < @tracks.size
+      and @tracks[view].current is some(since)
+      and node.declared.incremental_cost is some(price) {
+    time = costs.incremental_time(price, moment - since)
+    if time <= node.declared.full_cost
+        and @has_every_change(node, since, moment, needed_until: now + time) {
+      return method == :incremental(since) and cost == time
+    }
+  }
+
+  method == :full and cost == node.declared.full_cost
 }
 
 // Whether the name is a source's, or that of a view which has a version for the moment.

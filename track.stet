@@ -42,6 +42,12 @@ pub type Track {
     every overwrite in @overwrites { not recorded_from < overwrite <= moment }
   }
 
+  // Nothing but an overwrite cuts it short.
+  claim every moment, recorded_from in @versions {
+    recorded_from <= moment
+      and (@overwrites.has(recorded_from) or every other, _ in @versions { recorded_from <= other })
+  }
+
 pub fn Track.new() -> Track { Track {} }
 
 pub fn Track.plan(edit self, moment: Moment) {
@@ -106,9 +112,10 @@ pub fn Track.release(edit self, moments: [Moment]) {
 
 // Whether both versions are held, and every change between them was recorded.
 pub fn Track.has_changes(self, since: Moment, until: Moment) -> Bool {
-  claim if result {
-    @versions.has(since) and every overwrite in @overwrites { not since < overwrite <= until }
-  }
+  claim result
+    == (@versions.has(since)
+      and @versions.has(until)
+      and every overwrite in @overwrites { not since < overwrite <= until })
 
   @versions.has(since) and @versions.get(until) is some(recorded_from) and recorded_from <= since
 }
