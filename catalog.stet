@@ -67,6 +67,8 @@ pub type Catalog {
 }
   claim is_linked(@views) and lists_readers(@source_readers, @views)
 
+  claim every node in @views { node.declared.max_lag >= 0s }
+
   // A name finds the table that was declared with it, and no other.
   claim is_index(@tables, @sources, @views.map(node => node.declared))
 
@@ -127,6 +129,7 @@ pub fn Catalog.new(sources: [Source], views: [View]) -> Catalog fails Declaratio
 
   check_each(sources, views)
   ordered = inputs_first(views)
+  prove every view in ordered { view.max_lag >= 0s }
   tables = index_by_name(sources, ordered)
 
   var nodes = List<Node>(), source_readers = List.filled(sources.size, List<Size>())
@@ -169,6 +172,10 @@ pub fn Catalog.table_name(self, table: Table) -> Str {
 }
 
 fn check_each(sources: [Source], views: [View]) fails DeclarationError {
+  claim if succeeds {
+    every view in views { view.max_lag >= 0s }
+  }
+
   var names = Set<Text>()
   for source in sources {
     if not names.add(source.name) { fail :duplicate_name(source.name) }

@@ -77,6 +77,7 @@ pub fn Planner.new(
   options: Options = Options {},
 ) -> Planner fails DeclarationError | ScheduleError {
   claim if succeeds { result.ledger.catalog.is_of(sources, views) }
+  claim if succeeds { schedule.meets_lags(result.ledger.catalog, result.timings) }
   claim if succeeds {
     every state in result.ledger.tracks { state.versions.size == 0 and state.planned.size == 0 }
   }

@@ -49,24 +49,54 @@ pub ScheduleError is Shown {
 
 // Returns a Timing for each of the catalog's views. A view's period is a multiple of its inputs'.
 pub fn timings(catalog: Catalog, options: Options) -> List<Timing> fails ScheduleError {
-  var limits = catalog.views.map(node => {
+  claim if succeeds { meets_lags(catalog, result) }
+
+  longest = catalog.views.map(node => {
     max(options.less_headroom(node.declared.max_lag).round_down(options.tick), options.tick)
   })
 
   // A view may keep up in full at long periods, and incrementally at short ones that its logs
   // outlast, but not in between. If it's aligned to one of those, the search goes on from there.
+  var slowest = slowest_timings(catalog, longest, options)
   loop {
-    slowest = slowest_timings(catalog, limits, options)
     aligned = timings_at(catalog, aligned_periods(catalog, slowest, options))
-    var is_settled = true
-    for view, timing in aligned {
-      has_room = fits(timing, catalog.views[view].declared.max_lag, options)
-      limits[view] = if has_room { slowest[view].period } else { timing.period }
-      if not has_room { is_settled = false }
-    }
+    fitting = List.filled_by(aligned.size, view => {
+      fits(aligned[view], catalog.views[view].declared.max_lag, options)
+    })
 
-    if is_settled { return aligned }
+    misfit = fitting.find(false) else return aligned
+    limits = List.filled_by(aligned.size, view => {
+      if fitting[view] { slowest[view].period } else { aligned[view].period }
+    })
+
+    slowest = slowest_timings(catalog, limits, options) catch _ {
+      fail :cannot_align(catalog.name(misfit))
+    }
   }
+}
+
+// Whether each view's refresh takes less than its period, and a period, the wait for its inputs and
+// the refresh together fit in its lag.
+pub spec fn meets_lags(catalog: Catalog, all: [Timing]) -> Bool {
+  all.size == catalog.views.size and every view, node in catalog.views {
+    all[view].cost < all[view].period
+      and all[view].period + all[view].latency <= node.declared.max_lag
+      and is_timing_of(node, all[view], all)
+  }
+}
+
+pub spec fn is_timing_of(node: Node, timing: Timing, inputs: [Timing]) -> Bool {
+  timing.view == node.declared.name
+    and (if timing.is_incremental {
+      node.declared.incremental_cost is some(price)
+        and timing.cost == costs.incremental_time(price, timing.period)
+    } else {
+      timing.cost == node.declared.full_cost
+    })
+    and (if node.inputs.size == 0 { timing.latency == timing.cost })
+    and every input in node.inputs {
+      input < inputs.size and inputs[input].latency + timing.cost <= timing.latency
+    }
 }
 
 fn aligned_periods(catalog: Catalog, slowest: [Timing], options: Options) -> List<Duration>
@@ -87,14 +117,25 @@ fn aligned_periods(catalog: Catalog, slowest: [Timing], options: Options) -> Lis
 fn Options.less_headroom(self, time: Duration) -> Duration { time - time / 100 * @headroom_percent }
 
 fn timings_at(catalog: Catalog, periods: [Duration]) -> List<Timing> {
+  claim result.size == catalog.views.size
+  claim every view, node in catalog.views { is_timing_of(node, result[view], result) }
+
   var all = List<Timing>()
-  for view, node in catalog.views { all.push(timing_at(catalog, node, periods[view], all)) }
+  for view, node in catalog.views {
+    invariant all.size == view
+      and every earlier, timing in all { is_timing_of(catalog.views[earlier], timing, all) }
+
+    all.push(timing_at(catalog, node, periods[view], all))
+  }
+
   all
 }
 
 // `earlier` has the Timings of the node's inputs. A shorter period never raises a cost or a
 // latency, so what fits at one set of periods also fits in its lags at shorter ones.
 fn timing_at(catalog: Catalog, node: Node, period: Duration, earlier: [Timing]) -> Timing {
+  claim if node.inputs.all(input => input < earlier.size) { is_timing_of(node, result, earlier) }
+
   wait = node.inputs.map(input => earlier[input].latency).max() else 0s
   has_changes = usually_has_changes(catalog, node, period, wait, earlier)
   estimate = costs.cheaper_method(node.declared, if has_changes { period } else { none })
@@ -168,6 +209,10 @@ fn period_to_try(timing: Timing, lag: Duration, options: Options) -> Duration? f
 }
 
 fn fits(timing: Timing, lag: Duration, options: Options) -> Bool {
+  claim if result and lag >= 0s {
+    timing.cost < timing.period and timing.period + timing.latency <= lag
+  }
+
   timing.period <= options.less_headroom(lag) - timing.latency and keeps_up(timing, options)
 }
 

@@ -86,6 +86,16 @@ test "a view isn't aligned to a period that's too long for its log, and too shor
     == Timing { view: "b", period: 50s, is_incremental: true, cost: 1s, latency: 1s }
 }
 
+test "if the shorter periods are too short for its input, it's the view that's refused" {
+  views = [
+    view("a", ["s"], 105s, 2s),
+    view("input", ["other"], 1h, 100s),
+    incremental(view("b", ["s", "a", "input"], 400s, 110s), 1s),
+  ].map(each => View { ..each, full_refresh_records_changes: true })
+
+  expect exact_timings(views, retention: 527s) fails :cannot_align("b")
+}
+
 test "a lag of centuries is planned beside one of seconds" {
   views = [view("a", ["s"], 3s, 1s), view("b", ["a"], 1h * Int.max_value(), 1h)]
   expect periods(views)[1] > 1h * 10_000_000
