@@ -31,7 +31,9 @@
 - A period is planned on the incremental cost only if each source's log outlasts a period, the wait
   for the inputs and three full refreshes. A shorter log is still used whenever it has the changes.
 - The search for periods is greedy. It may refuse, as `cannot_align`, a view that would be busy for
-  over half of its period, though other periods would have worked.
+  over half of its period, though other periods would have worked. It may refuse one as
+  `cannot_keep_up` if that would be over seven eighths. It doesn't try an input at a shorter period
+  than its reader's just to shorten the reader's wait.
 - A view needs some idle time in each period, even with no headroom. The less it has, the longer it
   takes to work off a delay.
 - Views that share only a source are lined up too, unless that would get some view refused.

@@ -1,3 +1,5 @@
+import random { Rng }
+
 fn reading(name: Str, take inputs: List<Text>) -> View {
   View { name, inputs, max_lag: 1m, full_cost: 1s }
 }
@@ -64,4 +66,48 @@ test "no duration may be negative" {
   expect Catalog.new([Source { name: "s", change_retention: -1s }], []) fails :negative_duration(
     "s"
   )
+}
+
+// Each name is usually a proper one. Now and then it's any name, which may be taken or undeclared,
+// or make a cycle.
+fn rough_views(edit rng: Rng) -> List<View> {
+  List.filled_by(rng.below(7), before => {
+    inputs = List.filled_by(rng.below(20).ceil_div(6), _ => {
+      "t{rng.below(if rng.below(10) == 0 { 8 } else { before + 1 })}"
+    })
+
+    reading("t{if rng.below(20) == 0 { rng.below(8) } else { before + 1 }}", inputs)
+  })
+}
+
+fn reaches(views: [View], from: Str, goal: Str, steps: Int) -> Bool {
+  steps > 0 and views.any(view => {
+    view.name == from
+      and view.inputs.any(input => input == goal or reaches(views, input, goal, steps - 1))
+  })
+}
+
+test "declarations are refused just when they have the fault that's named" (seed: u32) {
+  var rng = random.new(seed)
+  views = rough_views(edit rng).reversed()
+  names = ["t0"] + views.map(view => view.name)
+  _ = Catalog.new([Source { name: "t0" }], views) catch error {
+    expect match error {
+      :duplicate_name(name) => names.count(other => other == name) > 1
+      :negative_duration(_) => false
+      :no_inputs(name) => views.has(reading(name, []))
+      :unknown_input(unknown) =>
+        reaches(views, unknown.view, unknown.input, steps: 1) and not names.has(unknown.input)
+      :cycle(members) =>
+        not members.is_empty() and members.all(name => reaches(views, name, name, members.size))
+    }
+
+    return
+  }
+
+  expect Set.of(names).size == names.size
+  for view in views {
+    expect not view.inputs.is_empty() and view.inputs.all(input => names.has(input))
+    expect not reaches(views, view.name, view.name, views.size)
+  }
 }
