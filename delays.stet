@@ -66,16 +66,21 @@ type Progress {
 }
 
 pub type Watch {
-  timing: Timing,
-  max_lag: Duration,
+  pub readonly timing: Timing,
+  pub readonly max_lag: Duration,
   // The current version's moment. Before the first, the lag counts from the planner's start.
-  fresh_as_of: Moment,
+  pub readonly fresh_as_of: Moment,
   // The planned refreshes, oldest first.
   planned: List<Progress> = [],
   // This waits for the next refresh to be planned.
   setback: Blame? = none,
   // What delayed the current version, if it was late.
   pub readonly blame: Blame? = none,
+}
+
+// Whether it says that the view passed this deadline, and by how much.
+pub spec fn Miss.is_of(self, view: Str, deadline: Moment, now: Moment) -> Bool {
+  @view == view and @deadline == deadline and @late_by == now - deadline
 }
 
 pub fn Watch.new(timing: Timing, max_lag: Duration, now: Moment) -> Watch {
@@ -106,11 +111,11 @@ pub fn Watch.become_ready(edit self, now: Moment, held_up_by: Blame?) {
 
 pub fn Watch.start(edit self, run: Run) { @planned[0].run = run }
 
-pub fn Watch.finish(edit self, now: Moment) -> Miss? {
+pub fn Watch.finish(edit self, moment: Moment, now: Moment) -> Miss? {
   progress = @planned.remove(0)
   miss = @miss(progress, now)
   @blame = largest(@delays_since_planned(progress, now))
-  @fresh_as_of = progress.moment
+  @fresh_as_of = moment
   miss
 }
 
@@ -136,6 +141,9 @@ fn Watch.next(self, now: Moment, waiting_on: Blame?) -> Progress {
 }
 
 fn Watch.miss(self, progress: Progress, now: Moment) -> Miss? {
+  claim (result is not none) == (now > @fresh_as_of + @max_lag)
+  claim if result is some(miss) { miss.is_of(@timing.view, @fresh_as_of + @max_lag, now) }
+
   deadline = @fresh_as_of + @max_lag
   if now <= deadline { return none }
 

@@ -57,7 +57,19 @@ pub type Planner {
   // The views whose next refresh can start, by deadline, which is a period after its moment.
   ready: SortedSet<(Moment, Size)>,
   now: Moment,
+  started_at: ProofOnly<Moment>,
 }
+  // Each view is timed against its declared lag, from the version that it really has.
+  claim @watches.size == @ledger.tracks.size and @timings.size == @ledger.tracks.size
+  claim every view, watch in @watches {
+    watch.timing.view == @ledger.catalog.views[view].declared.name
+      and watch.max_lag == @ledger.catalog.views[view].declared.max_lag
+      and watch.fresh_as_of == (@ledger.tracks[view].current else @started_at)
+  }
+
+  // Time never goes back.
+  claim every method { @now >= old @now and @started_at == old @started_at }
+
   // The declarations never change.
   claim every method { identical(@ledger.catalog, old @ledger.catalog) }
 
@@ -77,6 +89,7 @@ pub fn Planner.new(
   options: Options = Options {},
 ) -> Planner fails DeclarationError | ScheduleError {
   claim if succeeds { result.ledger.catalog.is_of(sources, views) }
+  claim if succeeds { result.now == now and result.started_at == now }
   claim if succeeds { schedule.meets_lags(result.ledger.catalog, result.timings) }
   claim if succeeds {
     every state in result.ledger.tracks { state.versions.size == 0 and state.planned.size == 0 }
@@ -93,6 +106,7 @@ pub fn Planner.new(
     ready: SortedSet.new(),
     timings,
     now,
+    started_at: proof_only(now),
   }
 }
 
@@ -164,11 +178,21 @@ pub fn Planner.report_success(edit self, refresh: Refresh, now: Moment) -> Miss?
     }
   }
 
+  claim if succeeds { @now == max(old @now, now) }
+  claim if succeeds {
+    every view, node in @ledger.catalog.views {
+      if node.declared.name == refresh.view {
+        (result is not none) == (@now > (old self).deadline(view))
+          and if result is some(miss) { miss.is_of(refresh.view, (old self).deadline(view), @now) }
+      }
+    }
+  }
+
   view = @running_view(refresh)
   @now = max(@now, now)
   @ledger.finish(view)
   @agenda.note_success(view, @now)
-  miss = @watches[view].finish(@now)
+  miss = @watches[view].finish(refresh.as_of, @now)
   blame = @watches[view].blame
   @queue_if_ready(view, blame)
   for reader in copy @ledger.catalog.views[view].readers { @queue_if_ready(reader, blame) }
@@ -190,6 +214,8 @@ pub fn Planner.report_failure(edit self, refresh: Refresh, now: Moment) fails No
       }
     }
   }
+
+  claim if succeeds { @now == max(old @now, now) }
 
   failed = @running_view(refresh)
   @now = max(@now, now)
@@ -236,6 +262,22 @@ pub fn Planner.report_lost_changes(edit self, name: Str, through: Moment) fails 
 // Returns the views that are older than their lags now, with the causes so far. It finds a refresh
 // that hangs or keeps failing, which `report_success` would never get to report.
 pub fn Planner.overdue(self, now: Moment) -> List<Miss> {
+  // It lists every view that's past its deadline, and no other.
+  claim every view, node in @ledger.catalog.views {
+    if max(@now, now) > @deadline(view) {
+      any miss in result {
+        miss.is_of(node.declared.name, @deadline(view), max(@now, now))
+      }
+    }
+  }
+
+  claim every miss in result {
+    any view, node in @ledger.catalog.views {
+      max(@now, now) > @deadline(view)
+        and miss.is_of(node.declared.name, @deadline(view), max(@now, now))
+    }
+  }
+
   latest = max(@now, now)
   var misses = List<Miss>(), holdups = List<Blame?>()
   for view, watch in @watches {
@@ -321,6 +363,13 @@ pub fn Planner.oldest_needed(self, name: Str) -> Moment fails UnknownName {
       @ledger.oldest_read(@ledger.catalog.views[view].readers, own)
     }
   }
+}
+
+// When the view's current version grows older than its lag.
+spec fn Planner.deadline(self, view: Int) -> Moment {
+  require 0 <= view < @ledger.tracks.size
+
+  (@ledger.tracks[view].current else @started_at) + @ledger.catalog.views[view].declared.max_lag
 }
 
 // Whether the refresh was handed out, and hasn't been reported.
