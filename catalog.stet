@@ -67,7 +67,7 @@ pub type Catalog {
 }
   claim is_linked(@views) and lists_readers(@source_readers, @views)
 
-  claim every node in @views { node.declared.max_lag >= 0s }
+  claim every node in @views { not node.declared.has_negative_duration() }
 
   // A name finds the table that was declared with it, and no other.
   claim is_index(@tables, @sources, @views.map(node => node.declared))
@@ -129,7 +129,7 @@ pub fn Catalog.new(sources: [Source], views: [View]) -> Catalog fails Declaratio
 
   check_each(sources, views)
   ordered = inputs_first(views)
-  prove every view in ordered { view.max_lag >= 0s }
+  prove every view in ordered { not view.has_negative_duration() }
   tables = index_by_name(sources, ordered)
 
   var nodes = List<Node>(), source_readers = List.filled(sources.size, List<Size>())
@@ -173,7 +173,7 @@ pub fn Catalog.table_name(self, table: Table) -> Str {
 
 fn check_each(sources: [Source], views: [View]) fails DeclarationError {
   claim if succeeds {
-    every view in views { view.max_lag >= 0s }
+    every view in views { not view.has_negative_duration() }
   }
 
   var names = Set<Text>()
@@ -191,7 +191,7 @@ fn check_each(sources: [Source], views: [View]) fails DeclarationError {
   }
 }
 
-fn View.has_negative_duration(self) -> Bool {
+pub fn View.has_negative_duration(self) -> Bool {
   if @incremental_cost is some(cost) and min(cost.fixed, cost.per_hour) < 0s { return true }
   min(@max_lag, @full_cost) < 0s
 }

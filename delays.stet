@@ -77,13 +77,22 @@ pub type Watch {
   // What delayed the current version, if it was late.
   pub readonly blame: Blame? = none,
 }
+  claim fits_in(@timing, @max_lag)
 
-// Whether it says that the view passed this deadline, and by how much.
+pub spec fn fits_in(timing: Timing, lag: Duration) -> Bool {
+  0s <= timing.cost <= timing.latency
+    and timing.period > 0s
+    and timing.period + timing.latency <= lag
+}
+
+// Whether it says that the view passed this deadline, by how much, and for some cause.
 pub spec fn Miss.is_of(self, view: Str, deadline: Moment, now: Moment) -> Bool {
-  @view == view and @deadline == deadline and @late_by == now - deadline
+  @view == view and @deadline == deadline and @late_by == now - deadline and @causes.size > 0
 }
 
 pub fn Watch.new(timing: Timing, max_lag: Duration, now: Moment) -> Watch {
+  proved require fits_in(timing, max_lag)
+
   Watch { timing, max_lag, fresh_as_of: now }
 }
 
@@ -148,7 +157,10 @@ fn Watch.miss(self, progress: Progress, now: Moment) -> Miss? {
   if now <= deadline { return none }
 
   var causes = @delays_until_planned(progress)
-  for cause in @delays_since_planned(progress, now) {
+  later = @delays_since_planned(progress, now)
+  for at, cause in later {
+    invariant causes.size > 0 or (at == 0 and later.size > 0)
+
     add_delay(edit causes, Blame { view: cause.view, reason: cause.reason }, cause.delay)
   }
 
@@ -157,6 +169,8 @@ fn Watch.miss(self, progress: Progress, now: Moment) -> Miss? {
 }
 
 fn Watch.delays_until_planned(self, progress: Progress) -> List<Cause> {
+  claim result.size > 0 or progress.planned_at - @fresh_as_of <= @timing.period
+
   excess = progress.planned_at - @fresh_as_of - @timing.period
   called_late = min(excess, progress.planned_late_by)
   var causes = List<Cause>()
@@ -169,6 +183,9 @@ fn Watch.delays_until_planned(self, progress: Progress) -> List<Cause> {
 
 // A stage that hasn't ended counts up to now.
 fn Watch.delays_since_planned(self, progress: Progress, now: Moment) -> List<Cause> {
+  claim result.size > 0 or now - progress.planned_at <= @timing.latency
+  claim every cause in result { cause.delay > 0s }
+
   var causes = List<Cause>()
   ready_at = progress.ready_at else now
   usual_wait = @timing.latency - @timing.cost
@@ -196,6 +213,9 @@ fn Watch.why_dearer(self, progress: Progress, run: Run) -> Blame {
 fn Watch.own(self, reason: Reason) -> Blame { Blame { view: @timing.view, reason } }
 
 fn add_delay(edit causes: List<Cause>, blame: Blame, delay: Duration) {
+  claim causes.size >= old causes.size and (delay <= 0s or causes.size > 0)
+  claim if (old causes).all(cause => cause.delay > 0s) { causes.all(cause => cause.delay > 0s) }
+
   if delay <= 0s { return }
   if causes.find_where(cause => cause.view == blame.view and cause.reason == blame.reason)
       is some(at) {

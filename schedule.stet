@@ -87,6 +87,7 @@ pub spec fn meets_lags(catalog: Catalog, all: [Timing]) -> Bool {
 
 pub spec fn is_timing_of(node: Node, timing: Timing, inputs: [Timing]) -> Bool {
   timing.view == node.declared.name
+    and 0s <= timing.cost <= timing.latency
     and (if timing.is_incremental {
       node.declared.incremental_cost is some(price)
         and timing.cost == costs.incremental_time(price, timing.period)
@@ -134,7 +135,11 @@ fn timings_at(catalog: Catalog, periods: [Duration]) -> List<Timing> {
 // `earlier` has the Timings of the node's inputs. A shorter period never raises a cost or a
 // latency, so what fits at one set of periods also fits in its lags at shorter ones.
 fn timing_at(catalog: Catalog, node: Node, period: Duration, earlier: [Timing]) -> Timing {
-  claim if node.inputs.all(input => input < earlier.size) { is_timing_of(node, result, earlier) }
+  require period > 0s
+  claim if not node.declared.has_negative_duration()
+      and earlier.all(timing => timing.latency >= 0s) {
+    is_timing_of(node, result, earlier)
+  }
 
   wait = node.inputs.map(input => earlier[input].latency).max() else 0s
   has_changes = usually_has_changes(catalog, node, period, wait, earlier)
