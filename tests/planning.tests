@@ -1,4 +1,4 @@
-import lagviews { Method, NotRunning, Planner, Refresh, UnknownName }
+import lagviews { Method, NotRunning, Options, Planner, Refresh, Source, UnknownName, View }
 import ./shop { at, built_shop, run_due, shop, start, version }
 
 expect shop().timings.map(timing => timing.period) == [50s, 50s, 3500s]
@@ -14,6 +14,20 @@ test "one refresh of a shared input serves both of its readers" {
   expect run_due(edit planner, 20) == [version("live", 0), version("report", 0)]
   expect planner.next_wakeup() == at(50)
   expect start(edit planner, "sales", 50).method == :incremental(at(0))
+}
+
+test "ready refreshes start in order of their moment plus their period" {
+  views = [
+    View { name: "slow", inputs: ["s"], max_lag: 61s, full_cost: 1s },
+    View { name: "fast", inputs: ["s"], max_lag: 11s, full_cost: 1s },
+  ]
+
+  // The slow view's first refresh is needed by 60, and the fast one's second 10s after it's
+  // planned.
+  (seconds, next) = each<(u32, Str)>((40, "fast"), (55, "slow"))
+  var planner = Planner.new([Source { name: "s" }], views, at(0), Options { headroom_percent: 0 })
+  _ = planner.report_success(start(edit planner, "fast", 0), at(1))
+  expect planner.start_next(at(seconds))?.view == next
 }
 
 test "a slow refresh keeps its input's version while newer ones come and go" {

@@ -24,6 +24,16 @@ pub fn Warehouse.new(sources: [Source], views: [View]) -> Warehouse {
 
 pub fn Warehouse.names(self) -> List<Text> { @sources.keys() + @views.keys() }
 
+// Whether a view is the other one, or reads it by way of any number of layers.
+pub fn Warehouse.depends_on(self, name: Str, other: Str) -> Bool {
+  view = @views.get(name) else return false
+  name == other or view.inputs.any(input => @depends_on(input, other))
+}
+
+pub fn Warehouse.has_inputs(self, version: Version) -> Bool {
+  @views[version.view].inputs.all(input => @can_read(input, version.as_of))
+}
+
 // A refresh has to be incremental exactly when that's possible and no dearer.
 pub fn Warehouse.check_start(self, refresh: Refresh, now: Moment) {
   view = @views[refresh.view]

@@ -3,6 +3,7 @@
 import lagviews { Miss, Planner, Refresh }
 import random { Rng }
 import ./declarations { Declarations, up_to }
+import ./queue
 import ./warehouse { Warehouse }
 
 data Job { refresh: Refresh, ends_at: Moment }
@@ -38,9 +39,7 @@ pub fn World.misbehave(edit self) {
   match @rng.below(20) {
     0..=6 => _ = @start_one()
     7..=12 => if not @jobs.is_empty() { @succeed(@rng.below(@jobs.size)) }
-    13 => if not @jobs.is_empty() {
-      @planner.report_failure(@jobs.remove(@rng.below(@jobs.size)).refresh, @now)
-    }
+    13 => if not @jobs.is_empty() { @report_failure(@rng.below(@jobs.size)) }
     14 => {
       names = @warehouse.names()
       name = names[@rng.below(names.size)]
@@ -83,7 +82,11 @@ pub fn World.behave(edit self, time: Duration) -> ignorable Set<Text> {
 }
 
 fn World.start_one(edit self) -> Bool {
-  refresh = @planner.start_next(@now) else return false
+  before = @planner.planned()
+  chosen = @planner.start_next(@now)
+  queue.check_skips(@planner, before, @now)
+  queue.check_choice(@planner, @warehouse, @jobs.map(job => job.refresh), chosen)
+  refresh = chosen else return false
   expect @jobs.all(job => job.refresh.view != refresh.view)
   @warehouse.check_start(refresh, @now)
   if refresh.method == :full { @full_count += 1 } else { @incremental_count += 1 }
@@ -100,6 +103,13 @@ fn World.succeed(edit self, at: Size) {
   if miss is some(found) { @check_miss(found, refresh.view, deadline) }
 }
 
+fn World.report_failure(edit self, at: Size) {
+  refresh = @jobs.remove(at).refresh
+  before = @planner.planned()
+  @planner.report_failure(refresh, @now)
+  queue.check_cancels(@planner, @warehouse, before, refresh)
+}
+
 fn World.deadline(self, view: Str) -> Moment {
   (@warehouse.current.get(view) else @started_at) + @warehouse.views[view].max_lag
 }
@@ -108,11 +118,6 @@ fn World.deadline(self, view: Str) -> Moment {
 fn World.check_miss(self, miss: Miss, view: Str, deadline: Moment) {
   expect miss.view == view and miss.deadline == deadline and miss.late_by == @now - deadline
   expect miss.causes.sum(cause => cause.delay.micros()) >= miss.late_by.micros()
-  expect miss.causes.all(cause => cause.delay > 0s and @depends_on(view, cause.view))
+  expect miss.causes.all(cause => cause.delay > 0s and @warehouse.depends_on(view, cause.view))
   expect miss.causes.map(cause => -cause.delay).is_sorted()
-}
-
-fn World.depends_on(self, name: Str, other: Str) -> Bool {
-  view = @warehouse.views.get(name) else return false
-  name == other or view.inputs.any(input => @depends_on(input, other))
 }
