@@ -1,4 +1,6 @@
-import lagviews { IncrementalCost, Options, Planner, Source, View }
+import lagviews { IncrementalCost, Options, Planner, Refresh, Source, View }
+import random
+import ./declarations { Declarations, up_to }
 import ./shop { at }
 
 type Time = Duration where it >= 0s
@@ -62,6 +64,40 @@ test "any times, in any order, give each view rising moments" (
     }
 
     _ = planner.release()
+  }
+}
+
+test "a time that's earlier than one before it counts as that one" (seed: u32) {
+  set_time_limit(120s)
+  var rng = random.new(seed)
+  declared = Declarations.random(edit rng)
+  var now = at(0)
+  var steady = Planner.new(declared.sources, declared.views, now, declared.options) catch _ {
+    return
+  }
+
+  var shaky = copy steady, running = List<Refresh>()
+  for _ in 0..200 {
+    earlier = now - up_to(edit rng, 2m)
+    expect shaky.overdue(earlier) == steady.overdue(now)
+
+    is_new_time = rng.below(3) == 0
+    if is_new_time { now += up_to(edit rng, 40s) }
+    reading = if is_new_time { now } else { earlier }
+    if running.is_empty() or rng.below(2) == 0 {
+      started = steady.start_next(now)
+      expect shaky.start_next(reading) == started
+      if started is some(refresh) { running.push(refresh) }
+    } else if rng.below(5) == 0 {
+      refresh = running.remove(rng.below(running.size))
+      steady.report_failure(refresh, now)
+      shaky.report_failure(refresh, reading)
+    } else {
+      refresh = running.remove(rng.below(running.size))
+      expect shaky.report_success(refresh, reading) == steady.report_success(refresh, now)
+    }
+
+    expect shaky.next_wakeup() == steady.next_wakeup() and shaky.planned() == steady.planned()
   }
 }
 

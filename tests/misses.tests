@@ -105,3 +105,9 @@ test "a view is overdue while nobody asks for work" {
   expect built_shop().overdue(at(70)).map(miss => miss.causes)
     == [[cause("live", :started_late, 20s)]]
 }
+
+test "a clock that goes back hides no miss" {
+  var planner = built_shop()
+  _ = start(edit planner, "sales", 70)
+  expect planner.overdue(at(10)).map(miss => (miss.view, miss.late_by)) == [("live", 10s)]
+}

@@ -1,4 +1,4 @@
-import lagviews { NotRunning, Planner, Source, View }
+import lagviews { NotRunning, Options, Planner, Source, View }
 import ./shop { at, built_shop, run_due, run_until, shop, start, version }
 
 test "a failure cancels the readers' refreshes, and one round makes up for them all" {
@@ -32,6 +32,45 @@ test "the wait doubles with each failure, never passes the view's slot, and rese
   run_due(edit planner, 151)
   planner.report_failure(start(edit planner, "sales", 200), at(200))
   expect planner.next_wakeup() == at(205)
+}
+
+type TickMs = Int where 1 <= it <= 10_000
+type DelayMs = Int where -1_000 <= it <= 200_000
+
+test "a retry waits for the delay that was set, doubled each time and rounded up to a tick" (
+  tick_ms: TickMs,
+  delay_ms: DelayMs,
+  run_times_ms: [u16],
+) {
+  tick = tick_ms * 1ms
+  views = [View { name: "v", inputs: ["s"], max_lag: 1h, full_cost: 1s }]
+  options = Options { tick, retry_delay: delay_ms * 1ms }
+  var planner = Planner.new([Source { name: "s" }], views, at(0), options)
+  period = planner.timings[0].period
+
+  var due = at(0), wait = max(delay_ms * 1ms, tick)
+  for run_time_ms in run_times_ms {
+    refresh = planner.start_next(due) else panic("it's due")
+    expect refresh.as_of == due
+    failed_at = due + Int(run_time_ms) * 1ms
+    planner.report_failure(refresh, failed_at)
+
+    next_slot = due.round_down(period) + period
+    due = min((failed_at + wait).round_up(tick), next_slot)
+    wait = wait * 2
+    expect planner.next_wakeup() == due
+    if due <= failed_at {
+      due = failed_at.round_down(tick)
+    } else {
+      expect planner.start_next(due - 1us) is none
+    }
+  }
+}
+
+test "the wait for a retry counts from the latest time that the planner was given" {
+  var planner = shop(retry_delay: 12s)
+  planner.report_failure(start(edit planner, "sales", 20), at(3))
+  expect planner.next_wakeup() == at(32)
 }
 
 test "a slow reader is refreshed as soon as its input recovers, however long the wait has grown" {

@@ -7,7 +7,7 @@ pub fn at(seconds: u32) -> Moment { Moment.from_seconds(seconds) }
 pub fn version(view: Str, seconds: u32) -> Version { Version { view, as_of: at(seconds) } }
 
 // `sales` and `live` are refreshed every 50s, and `report` every 3,500s.
-pub fn shop() -> Planner {
+pub fn shop(retry_delay: Duration = 5s) -> Planner {
   quick = IncrementalCost { fixed: 5s }
   views = [
     View {
@@ -21,7 +21,8 @@ pub fn shop() -> Planner {
     View { name: "report", inputs: ["sales", "orders"], max_lag: 1h, full_cost: 60s },
   ]
 
-  Planner.new([Source { name: "orders" }], views, at(0), Options { headroom_percent: 0 })
+  options = Options { headroom_percent: 0, retry_delay }
+  Planner.new([Source { name: "orders" }], views, at(0), options)
 }
 
 // Starts the next refresh, which has to be of this view.
