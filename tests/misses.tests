@@ -1,5 +1,5 @@
-import lagviews { Cause, IncrementalCost, Miss, Planner, Reason, Source, View }
-import ./shop { at, built_shop, run_until, shop, start }
+import lagviews { Cause, IncrementalCost, Miss, Options, Planner, Reason, Source, View }
+import ./shop { at, built_shop, run_due, run_until, shop, start }
 
 fn cause(view: Str, reason: Reason, delay: Duration) -> Cause { Cause { view, reason, delay } }
 
@@ -110,4 +110,28 @@ test "a clock that goes back hides no miss" {
   var planner = built_shop()
   _ = start(edit planner, "sales", 70)
   expect planner.overdue(at(10)).map(miss => (miss.view, miss.late_by)) == [("live", 10s)]
+}
+
+// Each layer reads the one before, and is refreshed every 50s.
+fn four_layers() -> Planner {
+  views = [("a", "s"), ("b", "a"), ("c", "b"), ("d", "c")].map(((name, input)) => {
+    View { name, inputs: [input], max_lag: 54s, full_cost: 1s }
+  })
+
+  var planner = Planner.new([Source { name: "s" }], views, at(0), Options { headroom_percent: 0 })
+  run_due(edit planner, 0)
+  planner
+}
+
+test "a refresh that hangs is blamed three layers up, both while it hangs and once it ends" {
+  var planner = four_layers()
+  stuck = start(edit planner, "a", 50)
+  expect planner.overdue(at(90)).flat_map(miss => miss.causes)
+    == [39s, 39s, 38s, 37s].map(delay => cause("a", :ran_long, delay))
+
+  _ = planner.report_success(stuck, at(90))
+  _ = planner.report_success(start(edit planner, "b", 90), at(91))
+  _ = planner.report_success(start(edit planner, "c", 91), at(92))
+  expect planner.report_success(start(edit planner, "d", 92), at(93))?.causes
+    == [cause("a", :ran_long, 39s)]
 }

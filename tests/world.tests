@@ -8,6 +8,8 @@ import ./warehouse { Warehouse }
 
 data Job { refresh: Refresh, ends_at: Moment }
 
+pub type Trouble = hangs | keeps_failing
+
 pub type World {
   pub readonly planner: Planner,
   pub readonly warehouse: Warehouse,
@@ -15,6 +17,8 @@ pub type World {
   // How many refreshes of each method have been started.
   pub readonly full_count: Int = 0,
   pub readonly incremental_count: Int = 0,
+  // The views whose refreshes go wrong even in `behave`.
+  pub trouble: Map<Text, Trouble> = Map(),
   started_at: Moment,
   jobs: List<Job> = [],
   rng: Rng,
@@ -74,7 +78,11 @@ pub fn World.behave(edit self, time: Duration) -> ignorable Set<Text> {
       }
     }
 
-    while @jobs.find_where(job => job.ends_at <= @now) is some(at) { @succeed(at) }
+    while @jobs.find_where(job => job.ends_at <= @now) is some(at) {
+      is_failing = @trouble.get(@jobs[at].refresh.view) == :keeps_failing
+      if is_failing { @report_failure(at) } else { @succeed(at) }
+    }
+
     @warehouse.clean_up(edit @planner)
   }
 
@@ -90,7 +98,8 @@ fn World.start_one(edit self) -> Bool {
   expect @jobs.all(job => job.refresh.view != refresh.view)
   @warehouse.check_start(refresh, @now)
   if refresh.method == :full { @full_count += 1 } else { @incremental_count += 1 }
-  @jobs.push(Job { refresh, ends_at: @now + refresh.estimated_cost })
+  run_time = if @trouble.get(refresh.view) == :hangs { 24h } else { refresh.estimated_cost }
+  @jobs.push(Job { refresh, ends_at: @now + run_time })
   true
 }
 
