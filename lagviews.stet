@@ -291,14 +291,26 @@ pub fn Planner.overdue(self, now: Moment) -> List<Miss> {
 
 // Returns the refreshes that are waiting or running, as the versions that they will make.
 pub fn Planner.planned(self) -> List<Version> {
-  @each_version(view => @ledger.tracks[view].planned)
+  claim every view, node in @ledger.catalog.views {
+    every as_of: Moment {
+      result.has(Version { view: node.declared.name, as_of })
+        == @ledger.tracks[view].planned.has(as_of)
+    }
+  }
+
+  @as_versions(@ledger.tracks.map(state => state.planned))
 }
 
 // Returns the versions that have to be kept, with each view's in order of age.
 pub fn Planner.versions_to_keep(self) -> List<Version> {
-  @each_version(view => {
-    @ledger.tracks[view].versions.keys().filter(moment => @ledger.is_needed(view, moment)).sorted()
-  })
+  claim every view, node in @ledger.catalog.views {
+    every as_of: Moment {
+      result.has(Version { view: node.declared.name, as_of })
+        == (@ledger.tracks[view].versions.has(as_of) and not @ledger.is_unused(view, as_of))
+    }
+  }
+
+  @as_versions(List.filled_by(@timings.size, view => @ledger.needed_versions(view)))
 }
 
 // Returns the versions that may now be deleted. Each is returned once.
@@ -311,6 +323,9 @@ pub fn Planner.release(edit self) -> List<Version> {
   }
 
   claim has_forgotten(old @ledger, @ledger, result)
+  claim every view, state in @ledger.tracks {
+    every as_of, _ in state.versions { not @ledger.is_unused(view, as_of) }
+  }
 
   // Nothing is released under a refresh that declared it as an input.
   claim every version in result {
@@ -324,9 +339,12 @@ pub fn Planner.release(edit self) -> List<Version> {
   var released = List<Version>()
   for view in 0..@timings.size {
     invariant has_forgotten(old @ledger, @ledger, released)
+    invariant every earlier in 0..view {
+      every as_of, _ in @ledger.tracks[earlier].versions { not @ledger.is_unused(earlier, as_of) }
+    }
 
     moments = @ledger.release(view)
-    released.append(moments.map(as_of => Version { view: @ledger.catalog.name(view), as_of }))
+    released.append(@versions_of(view, moments))
   }
 
   released
@@ -468,11 +486,42 @@ fn Planner.running_view(self, refresh: Refresh) -> Size fails NotRunning {
   fail NotRunning { view: refresh.view, as_of: refresh.as_of }
 }
 
-fn Planner.each_version(self, moments_of: fn(Size) -> List<Moment>) -> List<Version> {
+// `moments` has a list for each view.
+fn Planner.as_versions(self, moments: [List<Moment>]) -> List<Version> {
+  require moments.size == @timings.size
+  claim every view, node in @ledger.catalog.views {
+    every as_of: Moment {
+      result.has(Version { view: node.declared.name, as_of }) == moments[view].has(as_of)
+    }
+  }
+
   var all = List<Version>()
-  for view, timing in @timings {
-    for as_of in moments_of(view) { all.push(Version { view: timing.view, as_of }) }
+  for view in 0..moments.size {
+    invariant every other, each in @ledger.catalog.views {
+      every as_of: Moment {
+        all.has(Version { view: each.declared.name, as_of })
+          == (other < view and moments[other].has(as_of))
+      }
+    }
+
+    all.append(@versions_of(view, moments[view]))
   }
 
   all
+}
+
+fn Planner.versions_of(self, view: Size, moments: [Moment]) -> List<Version> {
+  require view < @timings.size
+  claim every version in result {
+    version.view == @ledger.catalog.views[view].declared.name and moments.has(version.as_of)
+  }
+
+  claim every other, node in @ledger.catalog.views {
+    every as_of: Moment {
+      result.has(Version { view: node.declared.name, as_of })
+        == (other == view and moments.has(as_of))
+    }
+  }
+
+  moments.map(as_of => Version { view: @ledger.catalog.name(view), as_of })
 }

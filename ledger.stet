@@ -201,12 +201,22 @@ pub fn Ledger.finish(edit self, view: Size) {
 
 // Whether a version is current, or is read by a planned refresh, or is one that a reader's next
 // incremental refresh would start from.
-pub fn Ledger.is_needed(self, view: Size, moment: Moment) -> Bool {
-  claim if not result { @is_unused(view, moment) }
+fn Ledger.is_needed(self, view: Size, moment: Moment) -> Bool {
+  claim result == not @is_unused(view, moment)
 
   @tracks[view].current == moment
     or @is_awaited(view, moment)
     or @catalog.views[view].readers.any(reader => @incremental_base(reader) == moment)
+}
+
+// Returns the moments of the view's versions that are needed, oldest first.
+pub fn Ledger.needed_versions(self, view: Size) -> List<Moment> {
+  require view < @tracks.size
+  claim every moment: Moment {
+    result.has(moment) == (@tracks[view].versions.has(moment) and not @is_unused(view, moment))
+  }
+
+  @tracks[view].versions.keys().filter(moment => @is_needed(view, moment)).sorted()
 }
 
 fn Ledger.incremental_base(self, view: Size) -> Moment? {
@@ -219,6 +229,7 @@ pub fn Ledger.release(edit self, view: Size) -> List<Moment> {
     @is_unused(view, moment) and not @tracks[view].versions.has(moment)
   }
 
+  claim every moment, _ in @tracks[view].versions { not @is_unused(view, moment) }
   claim @has_same_plans(old self)
   claim every moment: Moment {
     @tracks[view].versions.has(moment)
