@@ -37,6 +37,24 @@ test "views that share a source line up if they can, and others don't try" {
   expect periods([view("a", ["s"], 100s, 48s), view("b", ["s"], 150s, 72s)]) == [52s, 78s]
 }
 
+test "every reader of a source lines up with the others" {
+  views = [view("a", ["s"], 60s, 10s), view("b", ["s"], 130s, 10s), view("c", ["s"], 250s, 10s)]
+  expect periods(views) == [50s, 100s, 200s]
+}
+
+test "a view lines up with all of its inputs, though they share no source" {
+  sources = ["x", "y", "z"].map(name => Source { name })
+  views = [
+    view("a", ["x"], 60s, 10s),
+    view("b", ["y"], 130s, 10s),
+    view("c", ["z"], 250s, 10s),
+    view("top", ["a", "b", "c"], 700s, 10s),
+  ]
+
+  all = timings(Catalog.new(sources, views), Options { headroom_percent: 0 })
+  expect all.map(timing => timing.period) == [50s, 100s, 200s, 600s]
+}
+
 test "a lag that can't be planned for is refused, and the view at fault is named" {
   base = view("a", ["s"], 1h, 10s)
   expect periods([view("a", ["s"], 500ms, 0s)]) fails :lag_too_short("a")
@@ -71,6 +89,12 @@ test "an incremental cost counts only if the changes will be there" {
   expect exact_timings([replaced, reader])[1].cost == 10s
   expect exact_timings([View { ..replaced, full_refresh_records_changes: true }, reader])[1].cost
     == 1s
+}
+
+test "a log that just lasts for a period and three full refreshes is counted on" {
+  quick = incremental(view("a", ["s"], 60s, 10m), 100ms)
+  expect exact_timings([quick], retention: 30m + 1s)[0].period == 1s
+  expect exact_timings([quick], retention: 30m + 1s - 1us) fails :lag_too_short("a")
 }
 
 // Found by a random test. This view would have been refreshed in full forever, and always late.

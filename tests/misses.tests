@@ -44,6 +44,31 @@ test "lost changes are blamed for the full refreshes that they force" {
   ]
 }
 
+test "an input with two delays passes on the larger" {
+  var planner = built_shop()
+  planner.report_lost_changes("orders", through: at(10))
+  expect live_miss(edit planner, sales: (50, 73), live: (73, 81))?.causes == [
+    cause("sales", :changes_missing("orders"), 18s),
+    cause("live", :changes_missing("sales"), 3s),
+  ]
+}
+
+test "a slow failure is blamed for holding up the refresh behind it" {
+  var planner = built_shop()
+  slow = start(edit planner, "sales", 50)
+  expect planner.start_next(at(100)) is none
+  planner.report_failure(slow, at(130))
+  expect live_miss(edit planner, sales: (130, 135), live: (135, 140))?.causes
+    == [cause("sales", :failed, 80s)]
+}
+
+test "a refresh that waits for a worker through another round was started late" {
+  var planner = built_shop()
+  _ = planner.report_success(start(edit planner, "sales", 50), at(55))
+  expect planner.report_success(start(edit planner, "live", 100), at(105))?.causes
+    == [cause("live", :started_late, 45s)]
+}
+
 test "an input's failure is blamed for the wait until the retry, and for nothing later" {
   var planner = built_shop()
   planner.report_failure(start(edit planner, "sales", 50), at(53))
@@ -90,6 +115,13 @@ test "a view is overdue while its input hangs" {
       causes: [cause("sales", :ran_long, 245s)],
     },
   ]
+}
+
+test "a view that's still overdue after its slow input has ended goes on blaming it" {
+  var planner = built_shop()
+  _ = planner.report_success(start(edit planner, "sales", 50), at(62))
+  _ = start(edit planner, "live", 62)
+  expect planner.overdue(at(63)).map(miss => miss.causes) == [[cause("sales", :ran_long, 7s)]]
 }
 
 test "a view is overdue while its input keeps failing" {

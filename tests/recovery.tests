@@ -84,6 +84,32 @@ test "a slow reader is refreshed as soon as its input recovers, however long the
   expect run_due(edit planner, 3551) == [version("sales", 3551), version("report", 3551)]
 }
 
+test "another view's round doesn't cut the wait short, for the failed view or any above it" {
+  views = [
+    View { name: "fast", inputs: ["s"], max_lag: 11s, full_cost: 1s },
+    View { name: "broken", inputs: ["s"], max_lag: 1h, full_cost: 1s },
+    View { name: "middle", inputs: ["broken"], max_lag: 1h, full_cost: 1s },
+    View { name: "top", inputs: ["fast", "middle"], max_lag: 1h, full_cost: 1s },
+  ]
+
+  options = Options { headroom_percent: 0, retry_delay: 25s }
+  var planner = Planner.new([Source { name: "s" }], views, at(0), options)
+  _ = planner.report_success(start(edit planner, "fast", 0), at(0))
+  planner.report_failure(start(edit planner, "broken", 0), at(0))
+  expect run_due(edit planner, 10) == [version("fast", 10)]
+  expect run_due(edit planner, 20) == [version("fast", 20)]
+  expect run_due(edit planner, 25) == views.map(view => version(view.name, 25))
+}
+
+test "a failure needs no retry if a later refresh is already planned" {
+  var planner = built_shop()
+  slow = start(edit planner, "sales", 50)
+  expect planner.start_next(at(100)) is none
+  planner.report_failure(slow, at(101))
+  expect planner.next_wakeup() == at(150)
+  expect run_due(edit planner, 101) == [version("sales", 100), version("live", 100)]
+}
+
 test "a canceled refresh lets go of its other inputs" {
   views = [
     View { name: "a", inputs: ["s"], max_lag: 1m, full_cost: 1s },
@@ -110,6 +136,14 @@ test "a refresh that hangs for hours leaves no pile of work behind it" {
   _ = planner.report_success(stuck, at(15_001))
   expect run_due(edit planner, 15_001).filter(made => made.view == "sales")
     == [version("sales", 3500), version("sales", 14_000), version("sales", 15_000)]
+}
+
+test "a refresh is skipped once it should have ended, if a newer one takes its place" {
+  views = [View { name: "v", inputs: ["s"], max_lag: 50s, full_cost: 20s }]
+  var planner = Planner.new([Source { name: "s" }], views, at(0), Options { headroom_percent: 0 })
+  _ = start(edit planner, "v", 0)
+  expect planner.start_next(at(30)) is none and planner.start_next(at(60)) is none
+  expect planner.planned() == [version("v", 0), version("v", 60)]
 }
 
 test "layers that take longer than a period in all have several refreshes under way" {

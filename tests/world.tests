@@ -1,6 +1,6 @@
 // Drives a planner over random views with several workers, against the model of a warehouse.
 
-import lagviews { Miss, Planner, Refresh }
+import lagviews { Cause, Miss, Planner, Refresh }
 import random { Rng }
 import ./declarations { Declarations, up_to }
 import ./queue
@@ -21,6 +21,9 @@ pub type World {
   pub trouble: Map<Text, Trouble> = Map(),
   started_at: Moment,
   jobs: List<Job> = [],
+  // The views that have ever had a refresh fail, and end after its estimate.
+  have_failed: Set<Text> = Set(),
+  have_run_long: Set<Text> = Set(),
   rng: Rng,
 }
 
@@ -104,7 +107,7 @@ fn World.start_one(edit self) -> Bool {
 }
 
 fn World.succeed(edit self, at: Size) {
-  refresh = @jobs.remove(at).refresh
+  refresh = @end_job(at)
   deadline = @deadline(refresh.view)
   @warehouse.commit(refresh)
   miss = @planner.report_success(refresh, @now)
@@ -113,10 +116,17 @@ fn World.succeed(edit self, at: Size) {
 }
 
 fn World.report_failure(edit self, at: Size) {
-  refresh = @jobs.remove(at).refresh
+  refresh = @end_job(at)
   before = @planner.planned()
   @planner.report_failure(refresh, @now)
+  @have_failed.add(refresh.view)
   queue.check_cancels(@planner, @warehouse, before, refresh)
+}
+
+fn World.end_job(edit self, at: Size) -> Refresh {
+  job = @jobs.remove(at)
+  if @now > job.ends_at { @have_run_long.add(job.refresh.view) }
+  job.refresh
 }
 
 fn World.deadline(self, view: Str) -> Moment {
@@ -129,4 +139,15 @@ fn World.check_miss(self, miss: Miss, view: Str, deadline: Moment) {
   expect miss.causes.sum(cause => cause.delay.micros()) >= miss.late_by.micros()
   expect miss.causes.all(cause => cause.delay > 0s and @warehouse.depends_on(view, cause.view))
   expect miss.causes.map(cause => -cause.delay).is_sorted()
+  expect miss.causes.all(cause => @has_happened(cause))
+}
+
+fn World.has_happened(self, cause: Cause) -> Bool {
+  match cause.reason {
+    :failed => @have_failed.has(cause.view)
+    :ran_long => @have_run_long.has(cause.view)
+      or @jobs.any(job => job.refresh.view == cause.view and @now > job.ends_at)
+    :changes_missing(input) => @warehouse.views[cause.view].inputs.has(input)
+    :started_late | :first_build | :backlog => true
+  }
 }
