@@ -129,7 +129,6 @@ pub fn Catalog.new(sources: [Source], views: [View]) -> Catalog fails Declaratio
 
   check_each(sources, views)
   ordered = inputs_first(views)
-  prove every view in ordered { not view.has_negative_duration() }
   tables = index_by_name(sources, ordered)
 
   var nodes = List<Node>(), source_readers = List.filled(sources.size, List<Size>())

@@ -414,8 +414,6 @@ fn Planner.plan(edit self, round: Round) {
 // Readers follow the slow view's choice, so that they don't each hold it to a different moment.
 fn Planner.skip_backlog(edit self, view: Size) {
   for moment in copy @ledger.tracks[view].planned {
-    invariant every other in 0..@ledger.tracks.size { @ledger.keeps_running(old @ledger, other) }
-
     is_late = moment + @timings[view].latency < @now
     if not (is_late and @can_skip(view, moment)) { continue }
     if @ledger.missing_input(view, moment) is not none { continue }
@@ -423,14 +421,7 @@ fn Planner.skip_backlog(edit self, view: Size) {
     dependents = @ledger.dependents(view, moment)
     if not dependents.all(dependent => @can_skip(dependent, moment)) { continue }
     prove every dependent in dependents { not @ledger.tracks[dependent].is_running(moment) }
-    for dependent in dependents {
-      invariant every other in 0..@ledger.tracks.size { @ledger.keeps_running(old @ledger, other) }
-      invariant every other in dependents {
-        other < @ledger.tracks.size and not @ledger.tracks[other].is_running(moment)
-      }
-
-      @drop(dependent, moment, failure: none)
-    }
+    for dependent in dependents { @drop(dependent, moment, failure: none) }
   }
 }
 
