@@ -95,6 +95,12 @@ pub fn Planner.new(
     every state in result.ledger.tracks { state.versions.size == 0 and state.planned.size == 0 }
   }
 
+  claim if succeeds {
+    every table: Table {
+      every since: Moment { not result.ledger.has_lost_changes(table, since) }
+    }
+  }
+
   declared = Catalog.new(sources, views)
   timings = schedule.timings(declared, options)
   Planner {
