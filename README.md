@@ -83,28 +83,49 @@ made for a faster one anyway. The plan assumes a free worker for each refresh th
 isn't one, the miss says that a refresh was started late.
 
 ## What's proved
-- A refresh is only handed out when every view that it reads has a version for its moment.
-- An incremental refresh is only handed out if it starts from the view's current version, no input
-  has reported a loss since then, no input view was replaced since then without a record of its
-  changes, and each source's retention reaches to the refresh's estimated end.
-- `release` never returns a version that's current, that a planned or running refresh reads, or that
-  a reader's next incremental refresh would start from. `oldest_needed` is never later than a moment
-  that a reader is planned to read or would start from.
-- Given an estimate for each method, the lower one is picked.
+These hold for any declarations that are accepted, and any calls in any order.
+- **Your declarations.** The planner has just the sources and views that you declared. Each view is
+  linked to every input that it names and to no other, and that never changes.
+- **Your reports.** A success adds just that version to just that view. A loss counts for the table
+  that you named, through the moment that you gave, and is never forgotten. A report of a refresh
+  that isn't running is refused, and changes nothing. A running refresh stays planned until you
+  report it.
+- **One moment.** A refresh is only handed out when every view that it reads has a version for its
+  moment.
+- **The method.** A refresh is incremental just when that's possible and its estimate is no higher,
+  and the estimate is the one that your costs give. It's possible if the view has an incremental
+  cost and a current version to start from, no input has reported a loss since then, no input view
+  was replaced in between without a record of its changes, and each source's retention reaches to
+  the refresh's estimated end.
+- **Versions.** A version is needed if it's current, if a planned or running refresh reads it, or if
+  a reader's next incremental refresh would start from it. `versions_to_keep` lists all of those,
+  and `release` returns none of them and all the rest. `planned` lists every planned refresh.
+  `oldest_needed` is never later than a moment that a reader is planned to read or would start from.
+- **Misses.** `report_success` returns a Miss just when the view had passed its declared lag, and
+  `overdue` lists just the views that are past theirs. Each Miss has the right deadline and
+  lateness, and at least one cause. The planner's time never goes back.
 
-These are about the graph once it's built. Looking up the declared names, passing your reports on to
-the right view, and working out an estimate are only tested.
+The proofs stop at what's handed out: none says that a refresh ever is, or that any declarations are
+accepted. They say nothing of a call that panics, or of what your database does.
 
-**Checked on every call:** a refresh is planned only along with its inputs, and is dropped only once
-no reader waits for it.
+**Checked on every call:**
+- `Planner.new` checks its schedule, and searches on or refuses if that fails. So in one that's
+  accepted, each view's usual refresh takes less than its period, and a period, the wait for its
+  inputs and that refresh together fit in its lag.
+- A refresh is planned only along with its inputs, and is dropped only once no reader waits for it.
 
-**Only tested,** on random views against a model of a database, with late starts, failures and lost
-changes:
-- An incremental refresh is used whenever it's possible and no dearer, and no version is kept that
-  nothing could use.
+**Only tested,** by examples and on random views of up to eight inputs, against plain models of a
+database and a schedule, with late starts, failures and lost changes:
 - With right estimates and enough workers, every view stays within its lag after the first builds,
-  and gets back within it after trouble.
-- Every miss is reported, with causes that add up to at least its lateness. That the causes are the
-  right ones is tested by examples.
+  and gets back within it after trouble. These runs keep the default headroom.
+- A schedule leaves its headroom free, its periods line up, and it counts on incremental refreshes
+  only where the changes will be there.
+- A refusal names a real fault, within the limits of the search that NOTES.md gives. Up to 200 views
+  with time to spare are accepted.
+- `start_next` returns the most urgent refresh whenever one is ready. A failure cancels just what
+  was waiting for it, a retry waits as `retry_delay` says, and only late refreshes are skipped.
+- `oldest_needed` never goes back, and holds for refreshes that are planned later.
+- A miss's causes add up to at least its lateness. If one view hangs or keeps failing, every layer
+  above it blames that view. That the other causes are the right ones is mostly tested by examples.
 
 test/scale.stet runs 10,000 views through 40 rounds, in under a second for each of four shapes.
