@@ -1,5 +1,5 @@
 import lagviews { Method, NotRunning, Options, Planner, Refresh, Source, UnknownName, View }
-import ./shop { at, built_shop, run_due, shop, start, version }
+import ./shop { at, built_shop, run_due, run_until, shop, start, version }
 
 expect shop().timings.map(timing => timing.period) == [50s, 50s, 3500s]
 
@@ -28,6 +28,19 @@ test "ready refreshes start in order of their moment plus their period" {
   var planner = Planner.new([Source { name: "s" }], views, at(0), Options { headroom_percent: 0 })
   _ = planner.report_success(start(edit planner, "fast", 0), at(1))
   expect planner.start_next(at(seconds))?.view == next
+}
+
+test "a busy view stays within its lag, whichever second its planner is made at" {
+  started = u32(each(0..60))
+  views = [View { name: "v", inputs: ["s"], max_lag: 1m, full_cost: 25s }]
+  var planner = Planner.new([Source { name: "s" }], views, at(started))
+  expect run_until(edit planner, 600, (_, _) => 25, from: started) == []
+}
+
+test "a busy view stays within its lag, though its planner is made late in a tick" {
+  views = [View { name: "v", inputs: ["s"], max_lag: 140s, full_cost: 50s }]
+  var planner = Planner.new([Source { name: "s" }], views, at(55), Options { tick: 1m })
+  expect run_until(edit planner, 600, (_, _) => 50, from: 55) == []
 }
 
 test "a slow refresh keeps its input's version while newer ones come and go" {

@@ -55,9 +55,10 @@ pub fn run_until(
   edit planner: Planner,
   end: u32,
   seconds_for: fn(Refresh, Moment) -> Int,
+  from: u32 = 0,
 ) -> ignorable List<Miss> {
   var jobs = List<(Refresh, Moment)>(), misses = List<Miss>()
-  for seconds in 0..=end {
+  for seconds in from..=end {
     now = at(seconds)
     for (refresh, ends_at) in jobs {
       if ends_at == now and planner.report_success(refresh, now) is some(miss) { misses.push(miss) }
