@@ -10,6 +10,13 @@ test "with good estimates, every view stays within its lag after the first build
   expect world.behave(longest_lag * 2).is_empty()
 }
 
+test "if no first build takes longer than usual, no view is ever past its lag" (seed: u32) {
+  set_time_limit(120s)
+  var world = World.new(seed, any_options: true)
+  world.has_quick_first_builds = true
+  expect world.behave(longest_lag * 3).is_empty()
+}
+
 test "whatever goes wrong, refreshes are safe, and afterward every view catches up" (seed: u32) {
   set_time_limit(120s)
   var world = World.new(seed)

@@ -1,6 +1,6 @@
 // Drives a planner over random views with several workers, against the model of a warehouse.
 
-import lagviews { Cause, Miss, Planner, Refresh }
+import lagviews { Cause, Miss, Planner, Refresh, Timing }
 import random { Rng }
 import ./declarations { Declarations, up_to }
 import ./queue
@@ -19,6 +19,8 @@ pub type World {
   pub readonly incremental_count: Int = 0,
   // The views whose refreshes go wrong even in `behave`.
   pub trouble: Map<Text, Trouble> = Map(),
+  // Whether a view's first build takes no longer than its usual refresh.
+  pub has_quick_first_builds: Bool = false,
   started_at: Moment,
   jobs: List<Job> = [],
   // The views that have ever had a refresh fail, and end after its estimate.
@@ -27,12 +29,18 @@ pub type World {
   rng: Rng,
 }
 
-// Draws declarations until the planner accepts some.
-pub fn World.new(seed: u32) -> World {
+// Draws declarations until the planner accepts some. With `any_options`, the tick may be as long as
+// a period, and there may be no headroom.
+pub fn World.new(seed: u32, any_options: Bool = false) -> World {
   var rng = random.new(seed)
   loop {
     now = Moment.epoch() + up_to(edit rng, 2h) - 1h
-    declared = Declarations.random(edit rng)
+    var declared = Declarations.random(edit rng)
+    if any_options {
+      declared.options.headroom_percent = [0, 0, 10, 30][rng.below(4)]
+      declared.options.tick = [250ms, 1s, 5s, 15s][rng.below(4)]
+    }
+
     var views = copy declared.views
     rng.shuffle(edit views)
     planner = Planner.new(declared.sources, views, now, declared.options) catch _ { continue }
@@ -75,11 +83,7 @@ pub fn World.behave(edit self, time: Duration) -> ignorable Set<Text> {
     wakeup = @planner.next_wakeup() else panic("there are views")
     expect wakeup > @now
     @now = max(@now, min(wakeup, @jobs.map(job => job.ends_at).min() else wakeup))
-    for name, view in @warehouse.views {
-      if not (@warehouse.current.get(name) is some(as_of) and @now - as_of <= view.max_lag) {
-        _ = stale.add(name)
-      }
-    }
+    stale.extend(@warehouse.views.keys().filter(view => @now > @deadline(view)))
 
     while @jobs.find_where(job => job.ends_at <= @now) is some(at) {
       is_failing = @trouble.get(@jobs[at].refresh.view) == :keeps_failing
@@ -101,9 +105,21 @@ fn World.start_one(edit self) -> Bool {
   expect @jobs.all(job => job.refresh.view != refresh.view)
   @warehouse.check_start(refresh, @now)
   if refresh.method == :full { @full_count += 1 } else { @incremental_count += 1 }
-  run_time = if @trouble.get(refresh.view) == :hangs { 24h } else { refresh.estimated_cost }
-  @jobs.push(Job { refresh, ends_at: @now + run_time })
+  @jobs.push(Job { refresh, ends_at: @now + @run_time(refresh) })
   true
+}
+
+fn World.run_time(self, refresh: Refresh) -> Duration {
+  if @trouble.get(refresh.view) == :hangs { return 24h }
+  if @has_quick_first_builds and not @warehouse.current.has(refresh.view) {
+    return @timing(refresh.view).cost
+  }
+
+  refresh.estimated_cost
+}
+
+fn World.timing(self, view: Str) -> Timing {
+  @planner.timings.first_where(timing => timing.view == view) else panic("it's a view")
 }
 
 fn World.succeed(edit self, at: Size) {
