@@ -38,6 +38,8 @@
   takes to work off a delay.
 - Views that share only a source are lined up too, unless that would get some view refused.
 - A view has to have an input. One that's named twice counts once.
+- Periods count from the first builds' moment, which is the tick that the planner was made in. It's
+  the next tick if so much of that one had gone that a view couldn't finish within its period.
 - Ready refreshes start in order of their moment plus their period.
 - After a pause, the views that are due are planned once, as of the present.
 - A view that falls behind skips late refreshes, and its readers skip the same ones. No view skips

@@ -1,11 +1,11 @@
 // Says which views are due. Those that are due together form a round, and share its moment.
 
 import ./catalog { Catalog }
-import ./schedule { Options }
+import ./schedule { Options, Timing }
 
 type Entry {
   period: Duration,
-  // The next multiple of the period.
+  // The next moment that's a whole number of periods after the first round's.
   next_slot: Moment,
   // When to make up for a refresh that failed or was canceled.
   retry_at: Moment? = none,
@@ -30,14 +30,17 @@ pub data Due { view: Size, late_by: Duration }
 // Its views are in the catalog's order, and include all of their inputs.
 pub data Round { moment: Moment, due: List<Due> }
 
-// Every view is due at once.
-pub fn Agenda.new(periods: [Duration], options: Options, now: Moment) -> Agenda {
-  first = now.round_down(options.tick)
+// Every view is due at once, as of the tick that has begun. But if that would leave one too little
+// of its period to finish in, they wait for the next tick.
+pub fn Agenda.new(timings: [Timing], options: Options, now: Moment) -> Agenda {
+  begun = now.round_down(options.tick)
+  has_time = timings.all(timing => now + timing.cost <= begun + timing.period)
+  first = if has_time { begun } else { begun + options.tick }
   Agenda {
     options,
-    entries: periods.map(period => Entry { period, next_slot: first }),
+    entries: timings.map(timing => Entry { period: timing.period, next_slot: first }),
     latest_moment: first - options.tick,
-    next_check: if periods.is_empty() { none } else { first },
+    next_check: if timings.is_empty() { none } else { first },
   }
 }
 
@@ -51,7 +54,7 @@ pub fn Agenda.next_round(edit self, catalog: Catalog, now: Moment) -> Round? {
     if not is_due { continue }
     edit entry = @entries[view]
     due.push(Due { view, late_by: max(now - entry.next_slot, 0s) })
-    entry.next_slot = moment.round_down(entry.period) + entry.period
+    entry.next_slot += (moment - entry.next_slot).round_down(entry.period) + entry.period
     entry.retry_at = none
     entry.was_canceled = false
   }

@@ -11,20 +11,30 @@ fn chain() -> Catalog {
   Catalog.new([Source { name: "s" }], views)
 }
 
+fn timings(periods: [Duration], cost: Duration = 0s) -> List<Timing> {
+  periods.map(period => Timing { view: "", period, is_incremental: false, cost, latency: cost })
+}
+
 fn Agenda.due_at(edit self, seconds: u16) -> List<Size> {
   round = @next_round(chain(), at(seconds)) else return []
   round.due.map(due => due.view)
 }
 
-test "every view is due at the start, and then at the multiples of its period" {
-  var agenda = Agenda.new([10s, 20s, 60s], Options {}, at(7))
+test "every view is due at the start, and then once in each of its periods from there" {
+  var agenda = Agenda.new(timings([10s, 20s, 60s]), Options {}, at(7))
   expect agenda.due_at(7) == [0, 1, 2] and agenda.due_at(7) == []
-  expect agenda.next_check == at(10) and agenda.due_at(9) == []
-  expect agenda.due_at(10) == [0] and agenda.due_at(20) == [0, 1]
+  expect agenda.next_check == at(17) and agenda.due_at(16) == []
+  expect agenda.due_at(17) == [0] and agenda.due_at(27) == [0, 1]
+}
+
+test "the first round waits for the next tick only if a view couldn't finish in its period" {
+  (now, first) = each((at(7) + 400ms, at(7)), (at(7) + 401ms, at(8)))
+  agenda = Agenda.new(timings([1s, 2s], cost: 600ms), Options {}, now)
+  expect agenda.next_check == first and agenda.latest_moment == first - 1s
 }
 
 test "a late call gets one round, as of its own tick" {
-  var agenda = Agenda.new([10s, 20s, 600s], Options {}, at(0))
+  var agenda = Agenda.new(timings([10s, 20s, 600s]), Options {}, at(0))
   _ = agenda.due_at(0)
   due = [Due { view: 0, late_by: 85.5s }, Due { view: 1, late_by: 75.5s }]
   expect agenda.next_round(chain(), at(95) + 500ms) == Round { moment: at(95), due }

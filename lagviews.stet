@@ -104,7 +104,7 @@ pub fn Planner.new(
   declared = Catalog.new(sources, views)
   timings = schedule.timings(declared, options)
   Planner {
-    agenda: Agenda.new(timings.map(timing => timing.period), options, now),
+    agenda: Agenda.new(timings, options, now),
     watches: List.filled_by(timings.size, view => {
       Watch.new(timings[view], declared.views[view].declared.max_lag, now)
     }),
