@@ -19,6 +19,21 @@ test "a retry brings its inputs along to its own moment, and no other view" {
   expect run_due(edit planner, 8) == [version("sales", 8), version("report", 8)]
 }
 
+test "a report that fails once doesn't make its healthy input miss its lag" {
+  views = [
+    View { name: "busy", inputs: ["s"], max_lag: 1m, full_cost: 25s },
+    View { name: "report", inputs: ["busy"], max_lag: 1h, full_cost: 1s },
+  ]
+
+  // `busy` is refreshed every 29s. The retry is due at 50, too late to fit in before the one at 58.
+  var planner = Planner.new([Source { name: "s" }], views, at(0), Options { retry_delay: 24s })
+  _ = planner.report_success(start(edit planner, "busy", 0), at(25))
+  planner.report_failure(start(edit planner, "report", 25), at(26))
+  expect run_until(edit planner, 600, (refresh, _) => refresh.estimated_cost.seconds(), from: 26)
+    == []
+  expect planner.versions_to_keep().has(version("report", 58))
+}
+
 test "the wait doubles with each failure, never passes the view's slot, and resets on success" {
   var planner = shop()
 
