@@ -53,3 +53,24 @@ test "a view that keeps failing is blamed by every layer above it" (seed: u32, p
     }
   }
 }
+
+test "views that fail now and then make only the layers above them miss their lags" (
+  seed: u32,
+  picks: [u8; 2],
+  are_failing: [[Bool; 2]; 10],
+) {
+  set_time_limit(120s)
+  var world = World.new(seed, any_options: true)
+  world.has_quick_first_builds = true
+  views = world.warehouse.views.keys()
+  culprits = picks.map(pick => views[pick % views.size])
+  above = dependents(world, culprits[0]).union(dependents(world, culprits[1]))
+  for failing in are_failing {
+    world.trouble = Map()
+    for at, culprit in culprits {
+      if failing[at] { world.trouble[culprit] = :keeps_failing }
+    }
+
+    expect above.has_all(world.behave(longest_lag / 2))
+  }
+}
