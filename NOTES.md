@@ -18,6 +18,7 @@
    the first builds are behind it. A lag that can't be planned for is refused at the start.
 6. No missed target goes unreported, and each comes with a cause.
 7. After any failure or outage, every view catches up again.
+8. A view that fails costs no view its lag, apart from itself and the layers above it.
 
 ## Other rules
 - A view's lag is the time since the moment of its current version. Being just at the limit is no
@@ -47,6 +48,8 @@
 - A failed moment is never tried again. The retry is as of a later one, and its inputs are refreshed
   with it. The wait doubles with each failure in a row, but never passes the view's next regular
   refresh.
+- A retry waits longer if it would make a healthy input late for its next regular refresh. It then
+  shares that refresh.
 - The planner never gives up on a running refresh. The caller stops it, and reports a failure.
 - The planner's time never goes back. After one `now` that's far in the future, nothing more falls
   due until the clock gets there, so make a new planner.

@@ -4,9 +4,11 @@ import ./catalog { Catalog }
 import ./schedule { Options, Timing }
 
 type Entry {
-  period: Duration,
+  timing: Timing,
   // The next moment that's a whole number of periods after the first round's.
   next_slot: Moment,
+  // When its latest refresh should end.
+  busy_until: Moment,
   // When to make up for a refresh that failed or was canceled.
   retry_at: Moment? = none,
   // This is set from a failure until the view's next success.
@@ -24,6 +26,17 @@ pub type Agenda {
   pub readonly next_check: Moment?,
 }
 
+// What a round as of some moment would mean for a view.
+data Prospect {
+  // Whether it, or any view below it, has failed since its last success.
+  is_failing: Bool,
+  // Whether it's due for its own sake, and not just as an input.
+  is_due: Bool,
+  ends_at: Moment,
+  // A later slot to wait for, if this round would make a healthy view late for that one.
+  wait_for: Moment?,
+}
+
 // `late_by` is how long ago the view's slot came.
 pub data Due { view: Size, late_by: Duration }
 
@@ -38,7 +51,7 @@ pub fn Agenda.new(timings: [Timing], options: Options, now: Moment) -> Agenda {
   first = if has_time { begun } else { begun + options.tick }
   Agenda {
     options,
-    entries: timings.map(timing => Entry { period: timing.period, next_slot: first }),
+    entries: timings.map(timing => Entry { timing, next_slot: first, busy_until: first }),
     latest_moment: first - options.tick,
     next_check: if timings.is_empty() { none } else { first },
   }
@@ -49,12 +62,20 @@ pub fn Agenda.next_round(edit self, catalog: Catalog, now: Moment) -> Round? {
   moment = now.round_down(@options.tick)
   if moment < try @next_check or moment <= @latest_moment { return none }
 
+  prospects = @prospects(catalog, moment)
+  in_round = with_inputs(catalog, prospects.map(each => each.is_due and each.wait_for is none))
   var due = List<Due>()
-  for view, is_due in @due_views(catalog, moment) {
-    if not is_due { continue }
+  for view, prospect in prospects {
     edit entry = @entries[view]
+    if not in_round[view] {
+      if prospect.is_due { entry.retry_at = prospect.wait_for }
+      continue
+    }
+
     due.push(Due { view, late_by: max(now - entry.next_slot, 0s) })
-    entry.next_slot += (moment - entry.next_slot).round_down(entry.period) + entry.period
+    period = entry.timing.period
+    entry.next_slot += (moment - entry.next_slot).round_down(period) + period
+    entry.busy_until = prospect.ends_at
     entry.retry_at = none
     entry.was_canceled = false
   }
@@ -64,20 +85,43 @@ pub fn Agenda.next_round(edit self, catalog: Catalog, now: Moment) -> Round? {
   Round { moment, due }
 }
 
-fn Agenda.due_views(self, catalog: Catalog, moment: Moment) -> List<Bool> {
-  var is_due = List<Bool>(), is_failing = List<Bool>()
+// A retry brings its inputs along between their slots. One that's healthy has to be done with that
+// by the time its next regular refresh would start, or its reader's failure would cost it its lag.
+// Only a retry ever waits, since a view's slot is also one for all of its inputs.
+fn Agenda.prospects(self, catalog: Catalog, moment: Moment) -> List<Prospect> {
+  var all = List<Prospect>()
   for view, entry in @entries {
-    is_blocked = catalog.views[view].inputs.any(input => is_failing[input])
-    is_failing.push(is_blocked or entry.backoff is not none)
-    is_due.push(entry.due_at() <= moment or (entry.was_canceled and not is_blocked))
+    var is_blocked = false, ready_at = moment, room_at = moment
+    for input in catalog.views[view].inputs {
+      is_blocked = is_blocked or all[input].is_failing
+      ready_at = max(ready_at, all[input].ends_at)
+      room_at = max(room_at, all[input].wait_for else moment)
+    }
+
+    is_failing = is_blocked or entry.backoff is not none
+    is_due = entry.due_at() <= moment or (entry.was_canceled and not is_blocked)
+    var ends_at = moment + entry.timing.latency
+    if not (is_due or is_failing) {
+      ends_at = max(ready_at, entry.busy_until) + entry.timing.cost
+      usual_wait = entry.timing.latency - entry.timing.cost
+      if ends_at > entry.next_slot + usual_wait { room_at = max(room_at, entry.next_slot) }
+    }
+
+    wait_for = if room_at > moment { room_at } else { none }
+    all.push(Prospect { is_failing, is_due, ends_at, wait_for })
   }
 
+  all
+}
+
+// Adds all that the chosen views read, by way of any number of layers.
+fn with_inputs(catalog: Catalog, take chosen: List<Bool>) -> List<Bool> {
   for view, node in reverse catalog.views {
-    if not is_due[view] { continue }
-    for input in node.inputs { is_due[input] = true }
+    if not chosen[view] { continue }
+    for input in node.inputs { chosen[input] = true }
   }
 
-  is_due
+  chosen
 }
 
 fn Entry.due_at(self) -> Moment { min(@next_slot, @retry_at else @next_slot) }

@@ -17,7 +17,7 @@ pub data Options {
   // The share of each lag and each period that's left free, for refreshes that run long.
   headroom_percent: Percent = 10,
   // The wait before a failed refresh is replaced, if the view isn't due sooner. It's at least a
-  // tick, and doubles with each failure in a row.
+  // tick, and doubles with each failure in a row. A retry also waits until its inputs have time.
   retry_delay: Duration = 5s,
 }
 

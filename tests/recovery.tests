@@ -34,6 +34,23 @@ test "a report that fails once doesn't make its healthy input miss its lag" {
   expect planner.versions_to_keep().has(version("report", 58))
 }
 
+test "a retry waits for its input's next slot only if there's no time for both" {
+  views = [
+    View { name: "input", inputs: ["s"], max_lag: 1m, full_cost: 10s },
+    View { name: "report", inputs: ["input"], max_lag: 1h, full_cost: 1s },
+  ]
+
+  // The input's next slot is at 50.
+  (failed_at, retried_at) = each<(u32, u32)>((35, 40), (36, 50))
+  var planner = Planner.new([Source { name: "s" }], views, at(0), Options { headroom_percent: 0 })
+  _ = planner.report_success(start(edit planner, "input", 0), at(10))
+  planner.report_failure(start(edit planner, "report", 10), at(failed_at))
+  for seconds in failed_at..retried_at { expect run_due(edit planner, seconds) == [] }
+  expect planner.next_wakeup() == at(retried_at)
+  expect run_due(edit planner, retried_at)
+    == [version("input", retried_at), version("report", retried_at)]
+}
+
 test "the wait doubles with each failure, never passes the view's slot, and resets on success" {
   var planner = shop()
 
