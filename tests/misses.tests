@@ -78,6 +78,40 @@ test "an input's failure is blamed for the wait until the retry, and for nothing
     == [cause("live", :ran_long, 10s)]
 }
 
+test "a caller that sleeps through a retry is blamed, and the failure only for its own part" {
+  var planner = built_shop()
+  planner.report_failure(start(edit planner, "sales", 50), at(53))
+  causes = [cause("live", :started_late, 900s), cause("sales", :failed, 8s)]
+  expect planner.overdue(at(958)).map(miss => miss.causes) == [causes]
+  expect live_miss(edit planner, sales: (958, 963), live: (963, 968))?.causes == causes
+}
+
+test "a caller that sleeps through an input's recovery is blamed for the reader's wait" {
+  var planner = built_shop()
+  for slot in 50..=70 {
+    planner.report_failure(start(edit planner, "sales", u32(slot * 50)), at(u32(slot * 50)))
+  }
+
+  run_due(edit planner, 3550)
+  expect planner.overdue(at(3651)).last()?.causes
+    == [cause("report", :started_late, 100s), cause("sales", :failed, 51s)]
+}
+
+test "a caller that sleeps through a slot is still blamed if the next refresh fails" {
+  var planner = built_shop()
+  planner.report_failure(start(edit planner, "sales", 950), at(953))
+  expect live_miss(edit planner, sales: (958, 963), live: (963, 968))?.causes
+    == [cause("live", :started_late, 900s), cause("sales", :failed, 8s)]
+}
+
+test "an input that ran long is still blamed if its reader then fails" {
+  var planner = built_shop()
+  _ = planner.report_success(start(edit planner, "sales", 50), at(85))
+  planner.report_failure(start(edit planner, "live", 85), at(85))
+  expect live_miss(edit planner, sales: (90, 95), live: (95, 100))?.causes
+    == [cause("sales", :ran_long, 30s), cause("live", :failed, 10s)]
+}
+
 test "a first build that outlasts the lag is a miss" {
   incremental_cost = IncrementalCost { fixed: 1s }
   views = [View { name: "big", inputs: ["s"], max_lag: 1m, full_cost: 100s, incremental_cost }]
