@@ -74,3 +74,35 @@ test "views that fail now and then make only the layers above them miss their la
     expect above.has_all(world.behave(longest_lag / 2))
   }
 }
+
+type Incident = sleep_after | sleep_before | slow_refresh_before
+
+// The failure can cost a period, the wait for the retry's inputs and a few dearer refreshes.
+test "one brief failure isn't blamed for an hour that was lost to something else" (
+  seed: u32,
+  pick: u8,
+  slow_pick: u8,
+  incident: Incident,
+) {
+  set_time_limit(120s)
+  var (world, flaky) = settled(seed, pick)
+  match incident {
+    :sleep_after => {}
+    :sleep_before => world.sleep(1h)
+    :slow_refresh_before => {
+      views = world.warehouse.views.keys()
+      world.trouble[views[slow_pick % views.size]] = :takes_an_hour
+      world.behave(55m)
+    }
+  }
+
+  world.trouble[flaky] = :fails_once
+  while world.have_failed.is_empty() { world.behave(1us) }
+  if incident == :sleep_after { world.sleep(1h) }
+
+  overdue = world.planner.overdue(world.now)
+  world.behave(longest_lag * 4)
+  for miss in overdue + world.misses {
+    expect miss.causes.all(cause => cause.reason != :failed or cause.delay < longest_lag * 3)
+  }
+}

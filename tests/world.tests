@@ -6,9 +6,10 @@ import ./declarations { Declarations, up_to }
 import ./queue
 import ./warehouse { Warehouse }
 
-data Job { refresh: Refresh, ends_at: Moment }
+data Job { refresh: Refresh, ends_at: Moment, will_fail: Bool }
 
-pub type Trouble = hangs | keeps_failing
+// The last two are over once they've struck a refresh.
+pub type Trouble = hangs | keeps_failing | fails_once | takes_an_hour
 
 pub type World {
   pub readonly planner: Planner,
@@ -17,6 +18,8 @@ pub type World {
   // How many refreshes of each method have been started.
   pub readonly full_count: Int = 0,
   pub readonly incremental_count: Int = 0,
+  // What `report_success` has returned.
+  pub readonly misses: List<Miss> = [],
   // The views whose refreshes go wrong even in `behave`.
   pub trouble: Map<Text, Trouble> = Map(),
   // Whether a view's first build takes no longer than its usual refresh.
@@ -24,7 +27,7 @@ pub type World {
   started_at: Moment,
   jobs: List<Job> = [],
   // The views that have ever had a refresh fail, and end after its estimate.
-  have_failed: Set<Text> = Set(),
+  pub readonly have_failed: Set<Text> = Set(),
   have_run_long: Set<Text> = Set(),
   rng: Rng,
 }
@@ -86,7 +89,7 @@ pub fn World.behave(edit self, time: Duration) -> ignorable Set<Text> {
     stale.extend(@warehouse.views.keys().filter(view => @now > @deadline(view)))
 
     while @jobs.find_where(job => job.ends_at <= @now) is some(at) {
-      is_failing = @trouble.get(@jobs[at].refresh.view) == :keeps_failing
+      is_failing = @jobs[at].will_fail or @trouble.get(@jobs[at].refresh.view) == :keeps_failing
       if is_failing { @report_failure(at) } else { @succeed(at) }
     }
 
@@ -95,6 +98,9 @@ pub fn World.behave(edit self, time: Duration) -> ignorable Set<Text> {
 
   stale
 }
+
+// Lets time pass without a call to the planner.
+pub fn World.sleep(edit self, time: Duration) { @now += time }
 
 fn World.start_one(edit self) -> Bool {
   before = @planner.planned()
@@ -105,12 +111,15 @@ fn World.start_one(edit self) -> Bool {
   expect @jobs.all(job => job.refresh.view != refresh.view)
   @warehouse.check_start(refresh, @now)
   if refresh.method == :full { @full_count += 1 } else { @incremental_count += 1 }
-  @jobs.push(Job { refresh, ends_at: @now + @run_time(refresh) })
+  trouble = @trouble.get(refresh.view)
+  @jobs.push(Job { refresh, ends_at: @now + @run_time(refresh), will_fail: trouble == :fails_once })
+  if trouble is some(:fails_once | :takes_an_hour) { _ = @trouble.swap_remove(refresh.view) }
   true
 }
 
 fn World.run_time(self, refresh: Refresh) -> Duration {
   if @trouble.get(refresh.view) == :hangs { return 24h }
+  if @trouble.get(refresh.view) == :takes_an_hour { return 1h }
   if @has_quick_first_builds and not @warehouse.current.has(refresh.view) {
     return @timing(refresh.view).cost
   }
@@ -128,7 +137,10 @@ fn World.succeed(edit self, at: Size) {
   @warehouse.commit(refresh)
   miss = @planner.report_success(refresh, @now)
   expect (miss is not none) == (@now > deadline)
-  if miss is some(found) { @check_miss(found, refresh.view, deadline) }
+  if miss is some(found) {
+    @check_miss(found, refresh.view, deadline)
+    @misses.push(found)
+  }
 }
 
 fn World.report_failure(edit self, at: Size) {
