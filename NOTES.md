@@ -25,6 +25,8 @@
   miss. Before its first version, the lag counts from the planner's start, so a long first build is
   reported as a miss.
 - Each refresh that ends late is a miss of its own, so one incident can give several.
+- A failure is blamed for its own run, however long, and for the wait until its retry is due. What
+  held it up before it started, and a caller that's late for the retry, are causes of their own.
 - If the methods cost the same, the refresh is incremental. Each view's method is chosen by its own
   costs, whatever that does to its readers'.
 - A view that can be incremental holds its inputs' versions for its current moment, even if its next

@@ -13,8 +13,12 @@ type Entry {
   retry_at: Moment? = none,
   // This is set from a failure until the view's next success.
   backoff: Duration? = none,
+  // The first moment that a round could have had after the view last recovered.
+  recovered_at: Moment,
   // A view whose refresh was canceled is due as soon as nothing that it depends on is failing.
   was_canceled: Bool = false,
+  // How late the caller was for a retry that then had to wait.
+  late_by: Duration = 0s,
 }
 
 pub type Agenda {
@@ -28,16 +32,16 @@ pub type Agenda {
 
 // What a round as of some moment would mean for a view.
 data Prospect {
-  // Whether it, or any view below it, has failed since its last success.
-  is_failing: Bool,
-  // Whether it's due for its own sake, and not just as an input.
-  is_due: Bool,
+  // This is none if it, or any view below it, has failed since its last success.
+  healthy_since: Moment?,
+  // When it's due for its own sake, and not just as an input.
+  due_at: Moment,
   ends_at: Moment,
   // A later slot to wait for, if this round would make a healthy view late for that one.
   wait_for: Moment?,
 }
 
-// `late_by` is how long ago the view's slot came.
+// `late_by` is how long the view was due while nobody asked.
 pub data Due { view: Size, late_by: Duration }
 
 // Its views are in the catalog's order, and include all of their inputs.
@@ -51,7 +55,12 @@ pub fn Agenda.new(timings: [Timing], options: Options, now: Moment) -> Agenda {
   first = if has_time { begun } else { begun + options.tick }
   Agenda {
     options,
-    entries: timings.map(timing => Entry { timing, next_slot: first, busy_until: first }),
+    entries: timings.map(timing => Entry {
+      timing,
+      next_slot: first,
+      busy_until: first,
+      recovered_at: first,
+    }),
     latest_moment: first - options.tick,
     next_check: if timings.is_empty() { none } else { first },
   }
@@ -63,26 +72,39 @@ pub fn Agenda.next_round(edit self, catalog: Catalog, now: Moment) -> Round? {
   if moment < try @next_check or moment <= @latest_moment { return none }
 
   prospects = @prospects(catalog, moment)
-  in_round = with_inputs(catalog, prospects.map(each => each.is_due and each.wait_for is none))
+  in_round =
+    with_inputs(catalog, prospects.map(each => each.due_at <= moment and each.wait_for is none))
   var due = List<Due>()
   for view, prospect in prospects {
     edit entry = @entries[view]
+    if not in_round[view] and prospect.due_at > moment { continue }
+    entry.late_by = entry.lateness(prospect, now)
+    entry.was_canceled = false
     if not in_round[view] {
-      if prospect.is_due { entry.retry_at = prospect.wait_for }
+      entry.retry_at = prospect.wait_for
       continue
     }
 
-    due.push(Due { view, late_by: max(now - entry.next_slot, 0s) })
+    due.push(Due { view, late_by: replace(edit entry.late_by, 0s) })
     period = entry.timing.period
     entry.next_slot += (moment - entry.next_slot).round_down(period) + period
     entry.busy_until = prospect.ends_at
     entry.retry_at = none
-    entry.was_canceled = false
   }
 
   @latest_moment = moment
   @next_check = @entries.map(entry => entry.due_at()).min()
   Round { moment, due }
+}
+
+// Returns how long each view has been due while nobody asked.
+pub fn Agenda.lateness(self, catalog: Catalog, now: Moment) -> List<Duration> {
+  prospects = @prospects(catalog, now)
+  List.filled_by(prospects.size, view => @entries[view].lateness(prospects[view], now))
+}
+
+fn Entry.lateness(self, prospect: Prospect, now: Moment) -> Duration {
+  @late_by + max(now - prospect.due_at, 0s)
 }
 
 // A retry brings its inputs along between their slots. One that's healthy has to be done with that
@@ -91,24 +113,31 @@ pub fn Agenda.next_round(edit self, catalog: Catalog, now: Moment) -> Round? {
 fn Agenda.prospects(self, catalog: Catalog, moment: Moment) -> List<Prospect> {
   var all = List<Prospect>()
   for view, entry in @entries {
-    var is_blocked = false, ready_at = moment, room_at = moment
+    var is_blocked = false, recovered_at = entry.recovered_at, ready_at = moment, room_at = moment
     for input in catalog.views[view].inputs {
-      is_blocked = is_blocked or all[input].is_failing
+      is_blocked = is_blocked or all[input].healthy_since is none
+      recovered_at = max(recovered_at, all[input].healthy_since else recovered_at)
       ready_at = max(ready_at, all[input].ends_at)
       room_at = max(room_at, all[input].wait_for else moment)
     }
 
     is_failing = is_blocked or entry.backoff is not none
-    is_due = entry.due_at() <= moment or (entry.was_canceled and not is_blocked)
+    var due_at = entry.due_at()
+    if entry.was_canceled and not is_blocked { due_at = min(due_at, recovered_at) }
+
     var ends_at = moment + entry.timing.latency
-    if not (is_due or is_failing) {
+    if due_at > moment and not is_failing {
       ends_at = max(ready_at, entry.busy_until) + entry.timing.cost
       usual_wait = entry.timing.latency - entry.timing.cost
       if ends_at > entry.next_slot + usual_wait { room_at = max(room_at, entry.next_slot) }
     }
 
-    wait_for = if room_at > moment { room_at } else { none }
-    all.push(Prospect { is_failing, is_due, ends_at, wait_for })
+    all.push(Prospect {
+      healthy_since: if is_failing { none } else { recovered_at },
+      due_at,
+      ends_at,
+      wait_for: if room_at > moment { room_at } else { none },
+    })
   }
 
   all
@@ -144,7 +173,9 @@ pub fn Agenda.note_success(edit self, view: Size, now: Moment) {
   if @entries[view].backoff.take() is none { return }
 
   // Its readers may have been waiting for it to recover.
-  @check_by(max(now.round_down(@options.tick), @latest_moment + @options.tick))
+  recovered_at = max(now.round_down(@options.tick), @latest_moment + @options.tick)
+  @entries[view].recovered_at = recovered_at
+  @check_by(recovered_at)
 }
 
 fn Agenda.check_by(edit self, moment: Moment) { @next_check = min(moment, @next_check else moment) }

@@ -50,20 +50,26 @@ pub Miss is Shown {
 // What one refresh passes on to those that wait for it.
 pub data Blame { view: Text, reason: Reason }
 
+// A refresh that failed at `at`. `holdups` are what had delayed it before it started, and
+// `passed_on` is the largest of those and its run.
+pub data Failure { blame: Blame, at: Moment, holdups: List<Cause>, passed_on: Blame }
+
 // `why_full` is set if a cheaper method was ruled out.
 pub data Run { started_at: Moment, estimate: Duration, why_full: Reason? }
 
 type Progress {
   moment: Moment,
   planned_at: Moment,
-  planned_late_by: Duration,
-  // The failure that cost the view the refresh before this one.
-  setback: Blame?,
+  // The time that went to a late caller and to canceled refreshes, before this one was planned.
+  lost: List<Cause>,
   ready_at: Moment? = none,
   // What delayed the last refresh that it waited for.
   held_up_by: Blame? = none,
   run: Run? = none,
 }
+
+// A failure that left the view with no later refresh, and the time that was lost up to `at`.
+data Setback { blame: Blame, at: Moment, lost: List<Cause> = [] }
 
 pub type Watch {
   pub readonly timing: Timing,
@@ -73,7 +79,7 @@ pub type Watch {
   // The planned refreshes, oldest first.
   planned: List<Progress> = [],
   // This waits for the next refresh to be planned.
-  setback: Blame? = none,
+  setback: Setback? = none,
   // What delayed the current version, if it was late.
   pub readonly blame: Blame? = none,
 }
@@ -97,20 +103,53 @@ pub fn Watch.new(timing: Timing, max_lag: Duration, now: Moment) -> Watch {
 }
 
 pub fn Watch.plan(edit self, moment: Moment, now: Moment, late_by: Duration) {
-  @planned.push(Progress {
-    moment,
-    planned_at: now,
-    planned_late_by: late_by,
-    setback: @setback.take(),
-  })
+  @planned.push(@new_progress(moment, now, late_by))
+  @setback = none
 }
 
-// `failure` is none for a refresh that was skipped.
-pub fn Watch.drop(edit self, moment: Moment, failure: Blame?) {
+fn Watch.new_progress(self, moment: Moment, now: Moment, late_by: Duration) -> Progress {
+  var lost = List<Cause>(), called_late = late_by
+  if @setback is some(setback) {
+    lost = setback.lost
+    called_late = min(late_by, now - setback.at)
+    add_delay(edit lost, setback.blame, now - setback.at - called_late)
+  }
+
+  add_delay(edit lost, @own(:started_late), called_late)
+  Progress { moment, planned_at: now, lost }
+}
+
+// Describes the failure of the running refresh.
+pub fn Watch.failure(self, now: Moment) -> Failure {
+  started_at = @planned[0].run?.started_at else panic("it's running")
+  holdups = @delays_since_planned(Progress { ..@planned[0], run: none }, started_at)
+  blame = @own(:failed)
+  longer = holdups.filter(cause => cause.delay > now - started_at)
+  Failure { blame, at: now, holdups, passed_on: largest(longer) else blame }
+}
+
+// The next refresh takes over the dropped one's delays. `failure` is none for one that was skipped.
+pub fn Watch.drop(edit self, moment: Moment, failure: Failure?) {
   at = @planned.find_where(progress => progress.moment == moment) else panic("it was planned")
   dropped = @planned.remove(at)
-  setback = failure else dropped.setback else return
-  if at < @planned.size { @planned[at].setback = setback } else { @setback = setback }
+  if edit @planned.get(at) is some(next) {
+    take_over(edit next.lost, dropped, failure, until: next.planned_at)
+  } else {
+    failed = failure else panic("the newest refresh is never skipped")
+    var setback = @setback else Setback { blame: failed.blame, at: failed.at }
+    take_over(edit setback.lost, dropped, failure, until: setback.at)
+    @setback = setback
+  }
+}
+
+// A failure gets only the time that its holdups, and what's already in `lost`, don't explain.
+fn take_over(edit lost: List<Cause>, dropped: Progress, failure: Failure?, until: Moment) {
+  if failure is some(failed) {
+    unexplained = until - dropped.planned_at - lost.sum(cause => cause.delay)
+    share_out(edit lost, unexplained, failed.holdups, rest: failed.blame)
+  }
+
+  for cause in dropped.lost { add_delay(edit lost, cause.blame(), cause.delay) }
 }
 
 pub fn Watch.become_ready(edit self, now: Moment, held_up_by: Blame?) {
@@ -129,23 +168,19 @@ pub fn Watch.finish(edit self, moment: Moment, now: Moment) -> Miss? {
 }
 
 // Returns the miss so far, if the view is past its lag. `waiting_on` is the holdup of an input that
-// its next refresh still needs.
-pub fn Watch.overdue(self, now: Moment, waiting_on: Blame?) -> Miss? {
-  @miss(@next(now, waiting_on), now)
+// its next refresh still needs. `late_by` is how long the view has been due, if none is planned.
+pub fn Watch.overdue(self, now: Moment, waiting_on: Blame?, late_by: Duration) -> Miss? {
+  progress = @next(waiting_on) else @new_progress(now, now, late_by)
+  @miss(progress, now)
 }
 
 // Returns what has delayed the view's next refresh so far.
 pub fn Watch.holdup(self, now: Moment, waiting_on: Blame?) -> Blame? {
-  largest(@delays_since_planned(@next(now, waiting_on), now))
+  largest(@delays_since_planned(try @next(waiting_on), now))
 }
 
-// If no refresh is planned, this is the one that would be planned now.
-fn Watch.next(self, now: Moment, waiting_on: Blame?) -> Progress {
-  progress = @planned.first() else {
-    late_by = if @setback is none { now - @fresh_as_of } else { 0s }
-    return Progress { moment: now, planned_at: now, planned_late_by: late_by, setback: @setback }
-  }
-
+fn Watch.next(self, waiting_on: Blame?) -> Progress? {
+  progress = try @planned.first()
   Progress { ..progress, held_up_by: progress.held_up_by else waiting_on }
 }
 
@@ -161,7 +196,7 @@ fn Watch.miss(self, progress: Progress, now: Moment) -> Miss? {
   for at, cause in later {
     invariant causes.size > 0 or (at == 0 and later.size > 0)
 
-    add_delay(edit causes, Blame { view: cause.view, reason: cause.reason }, cause.delay)
+    add_delay(edit causes, cause.blame(), cause.delay)
   }
 
   causes.sort_by(cause => -cause.delay)
@@ -171,13 +206,10 @@ fn Watch.miss(self, progress: Progress, now: Moment) -> Miss? {
 fn Watch.delays_until_planned(self, progress: Progress) -> List<Cause> {
   claim result.size > 0 or progress.planned_at - @fresh_as_of <= @timing.period
 
-  excess = progress.planned_at - @fresh_as_of - @timing.period
-  called_late = min(excess, progress.planned_late_by)
+  // The rest is refreshes that were skipped behind the previous one.
+  rest = @blame else largest(progress.lost) else @own(:backlog)
   var causes = List<Cause>()
-  add_delay(edit causes, @own(:started_late), called_late)
-
-  // The rest is refreshes that failed, or were skipped behind the previous one.
-  add_delay(edit causes, progress.setback else @blame else @own(:backlog), excess - called_late)
+  share_out(edit causes, progress.planned_at - @fresh_as_of - @timing.period, progress.lost, rest)
   causes
 }
 
@@ -212,6 +244,25 @@ fn Watch.why_dearer(self, progress: Progress, run: Run) -> Blame {
 
 fn Watch.own(self, reason: Reason) -> Blame { Blame { view: @timing.view, reason } }
 
+fn Cause.blame(self) -> Blame { Blame { view: @view, reason: @reason } }
+
+// Adds `total` in all. Each known cause gets up to its own delay, and `rest` gets what's left.
+fn share_out(edit causes: List<Cause>, total: Duration, known: [Cause], rest: Blame) {
+  claim total <= 0s or causes.size > 0
+
+  var left = total
+  for cause in known {
+    invariant left >= total or causes.size > 0
+
+    share = min(cause.delay, left)
+    if share <= 0s { continue }
+    add_delay(edit causes, cause.blame(), share)
+    left -= share
+  }
+
+  add_delay(edit causes, rest, left)
+}
+
 fn add_delay(edit causes: List<Cause>, blame: Blame, delay: Duration) {
   claim causes.size >= old causes.size and (delay <= 0s or causes.size > 0)
   claim if (old causes).all(cause => cause.delay > 0s) { causes.all(cause => cause.delay > 0s) }
@@ -225,7 +276,4 @@ fn add_delay(edit causes: List<Cause>, blame: Blame, delay: Duration) {
   }
 }
 
-fn largest(causes: [Cause]) -> Blame? {
-  cause = try causes.max_by(each => each.delay)
-  Blame { view: cause.view, reason: cause.reason }
-}
+fn largest(causes: [Cause]) -> Blame? { (try causes.max_by(each => each.delay)).blame() }

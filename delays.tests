@@ -14,7 +14,10 @@ fn Watch.run(edit self, from: Moment, estimate: Duration) -> List<Cause> {
   miss.causes
 }
 
-fn input_failed() -> Blame { Blame { view: "input", reason: :failed } }
+fn input_failed() -> Failure {
+  blame = Blame { view: "input", reason: :failed }
+  Failure { blame, at: at(53), holdups: [], passed_on: blame }
+}
 
 test "a failure is also blamed for the dearer refresh that makes up for it" {
   var watch = tight_watch()

@@ -9,7 +9,7 @@ pub module
 import sorted { SortedSet }
 import ./agenda { Agenda, Round }
 import ./catalog { Catalog, Table }
-import ./delays { Blame, Watch }
+import ./delays { Blame, Failure, Watch }
 import ./ledger { Ledger, Work }
 import ./schedule
 import ./track
@@ -225,7 +225,7 @@ pub fn Planner.report_failure(edit self, refresh: Refresh, now: Moment) fails No
 
   failed = @running_view(refresh)
   @now = max(@now, now)
-  blame = Blame { view: refresh.view, reason: :failed }
+  failure = @watches[failed].failure(@now)
   var unplanned = List<Size>()
   dependents = @ledger.dependents(failed, refresh.as_of)
   for at, view in dependents {
@@ -241,8 +241,8 @@ pub fn Planner.report_failure(edit self, refresh: Refresh, now: Moment) fails No
     }
 
     if @ledger.tracks[view].planned.last() == refresh.as_of { unplanned.push(view) }
-    @drop(view, refresh.as_of, blame)
-    @queue_if_ready(view, blame)
+    @drop(view, refresh.as_of, failure)
+    @queue_if_ready(view, failure.passed_on)
   }
 
   @agenda.note_failure(failed, unplanned, @now)
@@ -285,11 +285,12 @@ pub fn Planner.overdue(self, now: Moment) -> List<Miss> {
   }
 
   latest = max(@now, now)
+  late_by = @agenda.lateness(@ledger.catalog, latest)
   var misses = List<Miss>(), holdups = List<Blame?>()
   for view, watch in @watches {
     waiting_on = if @awaited_input(view) is some(input) { holdups[input] } else { none }
     holdups.push(watch.holdup(latest, waiting_on))
-    if watch.overdue(latest, waiting_on) is some(miss) { misses.push(miss) }
+    if watch.overdue(latest, waiting_on, late_by[view]) is some(miss) { misses.push(miss) }
   }
 
   misses
@@ -438,7 +439,7 @@ fn Planner.can_skip(self, view: Size, moment: Moment) -> Bool {
   planned.first() != moment and planned.last() != moment
 }
 
-fn Planner.drop(edit self, view: Size, moment: Moment, failure: Blame?) {
+fn Planner.drop(edit self, view: Size, moment: Moment, failure: Failure?) {
   claim @ledger.tracks.size == old @ledger.tracks.size
   claim not @ledger.tracks[view].planned.has(moment)
   claim every other, before in old @ledger.tracks {

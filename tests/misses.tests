@@ -97,6 +97,22 @@ test "a caller that sleeps through an input's recovery is blamed for the reader'
     == [cause("report", :started_late, 100s), cause("sales", :failed, 51s)]
 }
 
+test "a caller that sleeps through a retry is still blamed if the retry then has to wait" {
+  views = [
+    View { name: "input", inputs: ["s"], max_lag: 110s, full_cost: 10s },
+    View { name: "report", inputs: ["input"], max_lag: 211s, full_cost: 1s },
+  ]
+
+  // The retry is due at 205. At 295 it's too late to fit in before the input's slot at 300.
+  var planner = Planner.new([Source { name: "s" }], views, at(0), Options { headroom_percent: 0 })
+  for seconds in [0, 100] { run_due(edit planner, u32(seconds)) }
+  _ = planner.report_success(start(edit planner, "input", 200), at(200))
+  planner.report_failure(start(edit planner, "report", 200), at(200))
+  expect run_due(edit planner, 295) == []
+  expect planner.overdue(at(300)).map(miss => miss.causes)
+    == [[cause("report", :started_late, 90s), cause("report", :failed, 10s)]]
+}
+
 test "a caller that sleeps through a slot is still blamed if the next refresh fails" {
   var planner = built_shop()
   planner.report_failure(start(edit planner, "sales", 950), at(953))

@@ -6,7 +6,7 @@ import ./declarations { Declarations, up_to }
 import ./queue
 import ./warehouse { Warehouse }
 
-data Job { refresh: Refresh, ends_at: Moment, will_fail: Bool }
+data Job { refresh: Refresh, expected_at: Moment, ends_at: Moment, will_fail: Bool }
 
 // The last two are over once they've struck a refresh.
 pub type Trouble = hangs | keeps_failing | fails_once | takes_an_hour
@@ -112,7 +112,13 @@ fn World.start_one(edit self) -> Bool {
   @warehouse.check_start(refresh, @now)
   if refresh.method == :full { @full_count += 1 } else { @incremental_count += 1 }
   trouble = @trouble.get(refresh.view)
-  @jobs.push(Job { refresh, ends_at: @now + @run_time(refresh), will_fail: trouble == :fails_once })
+  @jobs.push(Job {
+    refresh,
+    expected_at: @now + refresh.estimated_cost,
+    ends_at: @now + @run_time(refresh),
+    will_fail: trouble == :fails_once,
+  })
+
   if trouble is some(:fails_once | :takes_an_hour) { _ = @trouble.swap_remove(refresh.view) }
   true
 }
@@ -153,7 +159,7 @@ fn World.report_failure(edit self, at: Size) {
 
 fn World.end_job(edit self, at: Size) -> Refresh {
   job = @jobs.remove(at)
-  if @now > job.ends_at { @have_run_long.add(job.refresh.view) }
+  if @now > job.expected_at { @have_run_long.add(job.refresh.view) }
   job.refresh
 }
 
@@ -174,7 +180,7 @@ fn World.has_happened(self, cause: Cause) -> Bool {
   match cause.reason {
     :failed => @have_failed.has(cause.view)
     :ran_long => @have_run_long.has(cause.view)
-      or @jobs.any(job => job.refresh.view == cause.view and @now > job.ends_at)
+      or @jobs.any(job => job.refresh.view == cause.view and @now > job.expected_at)
     :changes_missing(input) => @warehouse.views[cause.view].inputs.has(input)
     :started_late | :first_build | :backlog => true
   }
