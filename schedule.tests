@@ -120,6 +120,17 @@ test "if the shorter periods are too short for its input, it's the view that's r
   expect exact_timings(views, retention: 527s) fails :cannot_align("b")
 }
 
+// At 4s and 32s, neither is busy for a third of the time.
+test "a reader isn't refused because its input needs a short period to be incremental" {
+  views = [incremental(view("a", ["s"], 1h, 10m), 1s), view("b", ["a"], 60s, 10s)]
+  expect exact_timings(views, retention: 30m + 5s).map(timing => timing.period) == [4s, 32s]
+}
+
+test "a reader isn't refused if refreshing its input more often would shorten its wait enough" {
+  views = [incremental(view("a", ["s"], 24h, 10h), 0s, per_hour: 45m), view("b", ["a"], 10m, 240s)]
+  expect periods(views) == [128s, 256s]
+}
+
 test "a lag of centuries is planned beside one of seconds" {
   views = [view("a", ["s"], 3s, 1s), view("b", ["a"], 1h * Int.max_value(), 1h)]
   expect periods(views)[1] > 1h * 10_000_000
