@@ -126,3 +126,55 @@ test "views with time to spare are accepted, and aren't refreshed much more ofte
   // The search may overshoot by an eighth, and lining up may halve what's left.
   for name, period in known { expect timings[name].period * 16 >= period * 7 }
 }
+
+// Picks any periods at which no view is faster than its inputs, and declares views that would be at
+// most half busy. Each lag and each log is either long, or only just long enough.
+fn half_busy_views(edit rng: Rng) -> (Declarations, Map<Text, Duration>) {
+  options = Options { tick: [250ms, 1s][rng.below(2)], headroom_percent: rng.below(3) * 10 }
+  var declared = Declarations { sources: [], views: [], options }
+  var periods = Map<Text, Duration>(), latencies = Map<Text, Duration>()
+  for number in 0..=rng.below(8) {
+    name = "v{number}"
+    inputs = List.filled_by(rng.below(min(number, 3) + 1), _ => "v{rng.below(number)}")
+    slowest_input = inputs.map(input => periods[input]).max() else options.tick
+    period = (slowest_input + up_to(edit rng, slowest_input * [0, 1, 10][rng.below(3)])).round_up(
+      options.tick
+    )
+    wait = inputs.map(input => latencies[input]).max() else 0s
+    cost = up_to(edit rng, usable(declared, period) / 2)
+    fixed = up_to(edit rng, cost)
+    price = IncrementalCost { fixed, per_hour: 1h * (cost - fixed).ms() / period.ms() }
+
+    is_incremental = rng.below(3) > 0
+    full_cost = if is_incremental { cost + up_to(edit rng, period * 100) } else { cost }
+    shortest_lag = (period + wait + cost) * 100 / (100 - options.headroom_percent) + 1ms
+    declared.sources.push(Source {
+      name: "s{number}",
+      change_retention: if rng.below(2) == 0 { none } else { period + wait + full_cost * 3 },
+    })
+
+    declared.views.push(View {
+      name,
+      inputs: inputs + ["s{number}"],
+      max_lag: shortest_lag * [1, 1, 50][rng.below(3)],
+      full_cost,
+      incremental_cost: if is_incremental { price } else { none },
+      full_refresh_records_changes: not is_incremental or rng.below(2) == 0,
+    })
+
+    periods[name] = period
+    latencies[name] = wait + cost
+  }
+
+  (declared, periods)
+}
+
+test "views are accepted if any periods would leave them all at most half busy" (seed: u32) {
+  set_time_limit(120s)
+  var rng = random.new(seed)
+  for _ in 0..10 {
+    (declared, known) = half_busy_views(edit rng)
+    expect all_fit(declared, expected_timings(declared, view => known[view.name]), busy_percent: 50)
+    check_accepted(declared, timings_of(declared))
+  }
+}
