@@ -33,10 +33,11 @@
   refresh turns out to be full.
 - A period is planned on the incremental cost only if each source's log outlasts a period, the wait
   for the inputs and three full refreshes. A shorter log is still used whenever it has the changes.
-- The search for periods is greedy. It may refuse, as `cannot_align`, a view that would be busy for
-  over half of its period, though other periods would have worked. It may refuse one as
-  `cannot_keep_up` if that would be over seven eighths. It doesn't try an input at a shorter period
-  than its reader's just to shorten the reader's wait.
+- The search for periods is greedy. If it gets stuck, every view's period is a power of two ticks,
+  which may be half of what it could have been.
+- Views are accepted if some periods, none shorter than its inputs', would fit their lags and leave
+  each busy for at most half of the time that isn't headroom. Busier ones may be refused, though
+  other periods would have worked. A refusal names the view that the greedy search got stuck on.
 - A view needs some idle time in each period, even with no headroom. The less it has, the longer it
   takes to work off a delay.
 - Views that share only a source are lined up too, unless that would get some view refused.

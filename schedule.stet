@@ -51,6 +51,15 @@ pub ScheduleError is Shown {
 pub fn timings(catalog: Catalog, options: Options) -> List<Timing> fails ScheduleError {
   claim if succeeds { meets_lags(catalog, result) }
 
+  ladder_timings(catalog, options) catch error {
+    doubling_timings(catalog, options) else fail error
+  }
+}
+
+// Looks for periods that are close to the longest that fit. It's greedy, and may miss them all.
+fn ladder_timings(catalog: Catalog, options: Options) -> List<Timing> fails ScheduleError {
+  claim if succeeds { meets_lags(catalog, result) }
+
   longest = catalog.views.map(node => {
     max(options.less_headroom(node.declared.max_lag).round_down(options.tick), options.tick)
   })
@@ -60,10 +69,7 @@ pub fn timings(catalog: Catalog, options: Options) -> List<Timing> fails Schedul
   var slowest = slowest_timings(catalog, longest, options)
   loop {
     aligned = timings_at(catalog, aligned_periods(catalog, slowest, options))
-    fitting = List.filled_by(aligned.size, view => {
-      fits(aligned[view], catalog.views[view].declared.max_lag, options)
-    })
-
+    fitting = which_fit(catalog, aligned, options)
     misfit = fitting.find(false) else return aligned
     limits = List.filled_by(aligned.size, view => {
       if fitting[view] { slowest[view].period } else { aligned[view].period }
@@ -73,6 +79,73 @@ pub fn timings(catalog: Catalog, options: Options) -> List<Timing> fails Schedul
       fail :cannot_align(catalog.name(misfit))
     }
   }
+}
+
+// Looks for periods that are each a power of two ticks, and finds them if there are any. There are
+// if any periods would leave every view at most half busy, since those can be rounded down.
+fn doubling_timings(catalog: Catalog, options: Options) -> List<Timing>? {
+  claim if result is some(all) { meets_lags(catalog, all) }
+
+  // A view has the most choices when its inputs are at their fastest.
+  var choices = List<List<Duration>>(), fastest = List<Timing>()
+  for node in catalog.views {
+    periods = doublings_that_fit(catalog, node, fastest, options)
+    fastest.push(timing_at(catalog, node, try periods.first(), fastest))
+    choices.push(periods)
+  }
+
+  // Each takes its longest, and inputs give theirs up until their readers fit.
+  loop {
+    for view, node in reverse catalog.views {
+      limit = longest_of(choices[view])
+      for input in node.inputs { choices[input].retain(period => period <= limit) }
+    }
+
+    all = timings_at(catalog, choices.map(longest_of))
+    fitting = which_fit(catalog, all, options)
+    if not fitting.has(false) { return all }
+
+    var is_below_misfit = List.filled(all.size, false)
+    for view, node in reverse catalog.views {
+      if fitting[view] and not is_below_misfit[view] { continue }
+      for input in node.inputs { is_below_misfit[input] = true }
+    }
+
+    for view, timing in all {
+      is_at_best =
+        timing.cost == fastest[view].cost and timing.is_incremental == fastest[view].is_incremental
+      if is_below_misfit[view] and not is_at_best and choices[view].size > 1 {
+        _ = choices[view].pop()
+      }
+    }
+  }
+}
+
+// Returns those periods, shortest first, that fit and that are no shorter than the node's inputs'.
+fn doublings_that_fit(
+  catalog: Catalog,
+  node: Node,
+  earlier: [Timing],
+  options: Options,
+) -> List<Duration> {
+  lag = node.declared.max_lag
+  var periods = List<Duration>()
+  var ticks = node.inputs.map(input => earlier[input].period / options.tick).max() else 1
+  while ticks <= lag / options.tick {
+    period = options.tick * ticks
+    if fits(timing_at(catalog, node, period, earlier), lag, options) { periods.push(period) }
+    ticks *= 2
+  }
+
+  periods
+}
+
+fn longest_of(periods: [Duration]) -> Duration {
+  periods.last() else panic("a view keeps its shortest choice")
+}
+
+fn which_fit(catalog: Catalog, all: [Timing], options: Options) -> List<Bool> {
+  List.filled_by(all.size, view => fits(all[view], catalog.views[view].declared.max_lag, options))
 }
 
 // Whether each view's refresh takes less than its period, and a period, the wait for its inputs and

@@ -110,14 +110,32 @@ test "a view isn't aligned to a period that's too long for its log, and too shor
     == Timing { view: "b", period: 50s, is_incremental: true, cost: 1s, latency: 1s }
 }
 
-test "if the shorter periods are too short for its input, it's the view that's refused" {
-  views = [
+fn awkward_views(full_cost: Duration) -> List<View> {
+  [
     view("a", ["s"], 105s, 2s),
     view("input", ["other"], 1h, 100s),
-    incremental(view("b", ["s", "a", "input"], 400s, 110s), 1s),
+    incremental(view("b", ["s", "a", "input"], 400s, full_cost), 1s),
   ].map(each => View { ..each, full_refresh_records_changes: true })
+}
 
-  expect exact_timings(views, retention: 527s) fails :cannot_align("b")
+test "if the shorter periods are too short for its input, it's the view that's refused" {
+  expect exact_timings(awkward_views(130s), retention: 587s) fails :cannot_align("b")
+}
+
+test "views that the first search can't align are accepted if doubling periods fit them" {
+  expect exact_timings(awkward_views(110s), retention: 527s).map(timing => timing.period)
+    == [64s, 128s, 128s]
+}
+
+test "with doubling periods, an input gives up its own only if that helps a reader" {
+  views = [
+    incremental(view("a", ["s"], 24h, 10h), 0s, per_hour: 45m),
+    view("steady", ["s"], 24h, 1s),
+    view("b", ["a", "steady"], 10m, 240s),
+    incremental(view("unread", ["s"], 1h, 10h), 0s, per_hour: 1m),
+  ]
+
+  expect periods(views) == [128s, 256s, 256s, 2048s]
 }
 
 // At 4s and 32s, neither is busy for a third of the time.
