@@ -18,20 +18,21 @@ fn main() {
   var planner = Planner.new(sources, views, Clock.now())
   stop_at = Clock.now() + 5s
   while Clock.now() < stop_at {
-    while planner.start_next(Clock.now()) is some(refresh) {
+    // One refresh at a time, so that the rest gets done even if there's always more work.
+    if planner.start_next(Clock.now()) is some(refresh) {
       if not run(refresh) {
         planner.report_failure(refresh, Clock.now())
       } else if planner.report_success(refresh, Clock.now()) is some(miss) {
         Log.line("{miss}")
       }
+    } else {
+      wakeup = planner.next_wakeup() else return
+      if tasks.sleep(wakeup - Clock.now()) != :woke { return }
     }
 
     for miss in planner.overdue(Clock.now()) { Log.line("{miss}") }
     for version in planner.release() {
       Console.print("delete {version.view} as of {version.as_of}")
     }
-
-    wakeup = planner.next_wakeup() else return
-    if tasks.sleep(wakeup - Clock.now()) != :woke { return }
   }
 }
