@@ -60,6 +60,11 @@ test "a slow refresh keeps its input's version while newer ones come and go" {
   expect planner.oldest_needed("orders") == at(100) and planner.oldest_needed("report") == at(0)
 }
 
+test "before the first round, history is needed from a tick before it" {
+  planner = shop()
+  expect planner.oldest_needed(each("orders", "sales", "report")) == at(0) - 1s
+}
+
 test "lost changes make the next refreshes full, all the way up" {
   var planner = built_shop()
   planner.report_lost_changes("orders", through: at(10))

@@ -116,6 +116,16 @@ test "a slow reader is refreshed as soon as its input recovers, however long the
   expect run_due(edit planner, 3551) == [version("sales", 3551), version("report", 3551)]
 }
 
+test "a reader is due in the very tick in which its input recovers" {
+  var planner = built_shop()
+  for slot in 50..=70 {
+    planner.report_failure(start(edit planner, "sales", u32(slot * 50)), at(u32(slot * 50)))
+  }
+
+  _ = planner.report_success(start(edit planner, "sales", 3550), at(3555) + 500ms)
+  expect planner.next_wakeup() == at(3555)
+}
+
 test "another view's round doesn't cut the wait short, for the failed view or any above it" {
   views = [
     View { name: "fast", inputs: ["s"], max_lag: 11s, full_cost: 1s },
