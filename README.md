@@ -90,7 +90,7 @@ These hold for any declarations that are accepted, and any calls in any order.
 - **Your reports.** A success adds just that version to just that view. A loss counts for the table
   that you named, through the moment that you gave, and is never forgotten. A report of a refresh
   that isn't running is refused, and changes nothing. A running refresh stays planned until you
-  report it.
+  report it, and isn't handed out again. None counts as running unless it was handed out.
 - **One moment.** A refresh is only handed out when every view that it reads has a version for its
   moment.
 - **The method.** A refresh is incremental just when that's possible and its estimate is no higher,

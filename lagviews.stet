@@ -141,6 +141,12 @@ pub fn Planner.start_next(edit self, now: Moment) -> Refresh? {
     }
   }
 
+  // No refresh is handed out twice, and none counts as running without being handed out.
+  claim every view, node in @ledger.catalog.views {
+    (@ledger.tracks[view].running is not none and old @ledger.tracks[view].running is none)
+      == (result is some(refresh) and refresh.view == node.declared.name)
+  }
+
   claim @now == max(old @now, now)
 
   @now = max(@now, now)
@@ -407,6 +413,10 @@ spec fn Planner.is_running(self, refresh: Refresh) -> Bool {
 }
 
 fn Planner.plan(edit self, round: Round) {
+  claim every other, before in old @ledger.tracks {
+    @ledger.tracks[other].running == before.running
+  }
+
   for due in round.due {
     // allow(slow-guard): planning a refresh without its inputs would stall the view for good.
     @ledger.plan(due.view, round.moment)
@@ -420,6 +430,10 @@ fn Planner.plan(edit self, round: Round) {
 // Skips the late refreshes that are only waiting for the view itself, along with their dependents.
 // Readers follow the slow view's choice, so that they don't each hold it to a different moment.
 fn Planner.skip_backlog(edit self, view: Size) {
+  claim every other, before in old @ledger.tracks {
+    @ledger.tracks[other].running == before.running
+  }
+
   for moment in copy @ledger.tracks[view].planned {
     is_late = moment + @timings[view].latency < @now
     if not (is_late and @can_skip(view, moment)) { continue }
