@@ -45,3 +45,19 @@ test "a delay that nothing explains, at any stage, is put down to the backlog" {
   expect watch.run(at(u16(ready_at)), estimate)
     == [Cause { view: "v", reason: :backlog, delay: 3s }]
 }
+
+test "when two refreshes are canceled, the newer first, each failure gets its own share" {
+  var watch = tight_watch()
+  watch.plan(at(65), now: at(65), late_by: 15s)
+  watch.plan(at(100), now: at(100), late_by: 0s)
+
+  other = Blame { view: "other", reason: :failed }
+  watch.drop(at(100), Failure { blame: other, at: at(103), holdups: [], passed_on: other })
+  watch.drop(at(65), Failure { ..input_failed(), at: at(105) })
+  watch.plan(at(110), now: at(110), late_by: 0s)
+  expect watch.run(at(110), estimate: 5s) == [
+    Cause { view: "input", reason: :failed, delay: 35s },
+    Cause { view: "v", reason: :started_late, delay: 15s },
+    Cause { view: "other", reason: :failed, delay: 10s },
+  ]
+}

@@ -149,6 +149,11 @@ test "a reader isn't refused if refreshing its input more often would shorten it
   expect periods(views) == [128s, 256s]
 }
 
+test "with doubling periods, an input is kept incremental for its reader, though it's no cheaper" {
+  views = [incremental(view("a", ["s"], 1h, 1s), 1s), incremental(view("b", ["a"], 60s, 1h), 10s)]
+  expect exact_timings(views, retention: 8s).map(timing => timing.period) == [4s, 32s]
+}
+
 test "a lag of centuries is planned beside one of seconds" {
   views = [view("a", ["s"], 3s, 1s), view("b", ["a"], 1h * Int.max_value(), 1h)]
   expect periods(views)[1] > 1h * 10_000_000

@@ -62,6 +62,23 @@ test "a slow failure is blamed for holding up the refresh behind it" {
     == [cause("sales", :failed, 80s)]
 }
 
+test "a slow failure outweighs a short wait before it, and a slot that passed while it ran" {
+  var planner = built_shop()
+  _ = planner.report_success(start(edit planner, "sales", 50), at(55))
+  slow = start(edit planner, "live", 57)
+
+  // If its next refresh was planned on time, it's also past the usual 5s wait for sales.
+  (is_planned, delay) = each((true, 83s), (false, 88s))
+  if is_planned {
+    _ = planner.report_success(start(edit planner, "sales", 100), at(105))
+  }
+
+  planner.report_failure(slow, at(140))
+  _ = planner.start_next(at(140))
+  expect planner.overdue(at(140)).map(miss => miss.causes)
+    == [[cause("live", :failed, delay), cause("live", :started_late, 2s)]]
+}
+
 test "a refresh that waits for a worker through another round was started late" {
   var planner = built_shop()
   _ = planner.report_success(start(edit planner, "sales", 50), at(55))

@@ -51,6 +51,23 @@ test "a retry waits for its input's next slot only if there's no time for both" 
     == [version("input", retried_at), version("report", retried_at)]
 }
 
+test "a retry waits for the one of its inputs that has no time" {
+  inputs = each<List<Text>>(["busy", "idle"], ["idle", "busy"])
+  views = [
+    View { name: "busy", inputs: ["s"], max_lag: 1m, full_cost: 10s },
+    View { name: "idle", inputs: ["s"], max_lag: 1m, full_cost: 1s },
+    View { name: "report", inputs, max_lag: 1h, full_cost: 1s },
+  ]
+
+  var planner = Planner.new([Source { name: "s" }], views, at(0), Options { headroom_percent: 0 })
+  for input in ["busy", "idle"] {
+    _ = planner.report_success(start(edit planner, input, 0), at(0))
+  }
+
+  planner.report_failure(start(edit planner, "report", 0), at(40))
+  expect run_due(edit planner, 45) == [] and run_due(edit planner, 50).has(version("report", 50))
+}
+
 test "the wait doubles with each failure, never passes the view's slot, and resets on success" {
   var planner = shop()
 
