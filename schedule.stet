@@ -105,20 +105,35 @@ fn doubling_timings(catalog: Catalog, options: Options) -> List<Timing>? {
     fitting = which_fit(catalog, all, options)
     if not fitting.has(false) { return all }
 
-    var is_below_misfit = List.filled(all.size, false)
-    for view, node in reverse catalog.views {
-      if fitting[view] and not is_below_misfit[view] { continue }
-      for input in node.inputs { is_below_misfit[input] = true }
+    to_shorten = inputs_in_the_way(catalog, all, fitting, fastest)
+    if to_shorten.is_empty() {
+      panic("every choice fits when its inputs are at their fastest")
     }
 
-    for view, timing in all {
-      is_at_best =
-        timing.cost == fastest[view].cost and timing.is_incremental == fastest[view].is_incremental
-      if is_below_misfit[view] and not is_at_best and choices[view].size > 1 {
-        _ = choices[view].pop()
-      }
+    for view in to_shorten { _ = choices[view].pop() }
+  }
+}
+
+// Returns the views below one that doesn't fit, if they'd do better at a shorter period.
+fn inputs_in_the_way(
+  catalog: Catalog,
+  all: [Timing],
+  fitting: [Bool],
+  fastest: [Timing],
+) -> List<Size> {
+  var is_below_misfit = List.filled(all.size, false), found = List<Size>()
+  for view, node in reverse catalog.views {
+    if is_below_misfit[view] and all[view].could_improve(fastest[view]) { found.push(view) }
+    if is_below_misfit[view] or not fitting[view] {
+      for input in node.inputs { is_below_misfit[input] = true }
     }
   }
+
+  found
+}
+
+fn Timing.could_improve(self, fastest: Timing) -> Bool {
+  @period > fastest.period and (@cost > fastest.cost or @is_incremental != fastest.is_incremental)
 }
 
 // Returns those periods, shortest first, that fit and that are no shorter than the node's inputs'.
