@@ -8,14 +8,22 @@
 - **Should a planner survive a restart?** The spec doesn't ask for it, so nothing is saved. A new
   planner builds every view in full, and knows nothing of the versions that an earlier one left.
   The same goes for a change to the declarations.
+- **What if a loss is reported while an incremental refresh is reading those changes?** The database
+  has to fail that refresh. If it reports a success, the planner believes it, and no later refresh
+  makes up for the missing changes. The alternative is a full refresh next, just in case.
+- **Should a clock that jumps ahead be trusted?** It is, and the planner's time never goes back. So
+  one `now` that's far in the future gets a round as of that moment, and then nothing falls due or
+  is overdue until the clock gets there. The caller has to make a new planner. The alternative is
+  to refuse a jump over some limit, which would also refuse a real outage.
 
 ## Rules that must always hold
 1. A refresh reads all its inputs as of one and the same moment.
 2. An incremental refresh is chosen only when every change since the last one is still available.
 3. A version is never released while a planned refresh needs it.
 4. When both methods are possible, I get the cheaper one.
-5. If my estimates are right and I start work when it's ready, no view is older than its lag, once
-   the first builds are behind it. A lag that can't be planned for is refused at the start.
+5. If my estimates are right, nothing goes wrong and I start work when it's ready, no view is older
+   than its lag. The exception is while it works off a first build, its own or an input's, that
+   took longer than a usual refresh. A lag that can't be planned for is refused at the start.
 6. No missed target goes unreported, and each comes with a cause.
 7. After any failure or outage, every view catches up again.
 8. A view that fails costs no view its lag, apart from itself and the layers above it.
@@ -54,5 +62,3 @@
 - A retry waits longer if it would make a healthy input late for its next regular refresh. It then
   shares that refresh.
 - The planner never gives up on a running refresh. The caller stops it, and reports a failure.
-- The planner's time never goes back. After one `now` that's far in the future, nothing more falls
-  due until the clock gets there, so make a new planner.

@@ -74,6 +74,7 @@ left free in each lag and period, and `retry_delay` (5s).
 Your database has to:
 - read a source as of any moment from `oldest_needed` on, and keep a view's versions until they're
   released
+- keep a view's record of changes from `oldest_needed` on, even those of a version that's released
 - leave a view as it was if its refresh fails
 - fail a refresh whose changes vanish while it runs, and not use what's left of them
 
@@ -117,16 +118,20 @@ accepted. They say nothing of a call that panics, or of what your database does.
 
 **Only tested,** by examples and on random views of up to eight inputs, against plain models of a
 database and a schedule, with late starts, failures and lost changes:
-- With right estimates and enough workers, every view stays within its lag after the first builds,
-  and gets back within it after trouble. These runs keep the default headroom.
+- With right estimates and enough workers, no view is ever past its lag, unless a first build takes
+  longer than a usual refresh. A view that fails makes only itself and the layers above it late.
+- Every view gets back within its lag after long first builds, and after trouble. These runs keep
+  the default headroom.
 - A schedule leaves its headroom free, its periods line up, and it counts on incremental refreshes
   only where the changes will be there.
-- A refusal names a real fault, within the limits of the search that NOTES.md gives. Up to 200 views
-  with time to spare are accepted.
+- A refusal names a real fault, within the limits of the search that NOTES.md gives. Views that
+  could all be at most half busy are accepted, and so are up to 200 with time to spare.
 - `start_next` returns the most urgent refresh whenever one is ready. A failure cancels just what
-  was waiting for it, a retry waits as `retry_delay` says, and only late refreshes are skipped.
+  was waiting for it, a retry waits as `retry_delay` says or until its inputs have time, and only
+  late refreshes are skipped.
 - `oldest_needed` never goes back, and holds for refreshes that are planned later.
 - A miss's causes add up to at least its lateness. If one view hangs or keeps failing, every layer
-  above it blames that view. That the other causes are the right ones is mostly tested by examples.
+  above it blames that view. A brief failure isn't blamed for a long delay. That the other causes
+  are the right ones is mostly tested by examples.
 
 test/scale.stet runs 10,000 views through 40 rounds, in under a second for each of four shapes.
