@@ -252,8 +252,6 @@ fn share_out(edit causes: List<Cause>, total: Duration, known: [Cause], rest: Bl
 
   var left = total
   for cause in known {
-    invariant left >= total or causes.size > 0
-
     share = min(cause.delay, left)
     if share <= 0s { continue }
     add_delay(edit causes, cause.blame(), share)

@@ -441,6 +441,8 @@ fn Planner.skip_backlog(edit self, view: Size) {
 
     dependents = @ledger.dependents(view, moment)
     if not dependents.all(dependent => @can_skip(dependent, moment)) { continue }
+
+    // A running refresh is its view's oldest, so none is skipped.
     prove every dependent in dependents { not @ledger.tracks[dependent].is_running(moment) }
     for dependent in dependents { @drop(dependent, moment, failure: none) }
   }
