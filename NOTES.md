@@ -1,20 +1,9 @@
 # Notes
 
 ## Open questions about the spec
-- **What is a cost?** Taken to be how long a refresh runs. An incremental one has a fixed part, and
-  a part that grows with the time since the last refresh.
-- **Does a full refresh leave a record of what changed?** Taken to be no unless the view says so,
-  which is the safe answer. The views that read it then refresh in full too.
-- **Should a planner survive a restart?** The spec doesn't ask for it, so nothing is saved. A new
-  planner builds every view in full, and knows nothing of the versions that an earlier one left.
-  The same goes for a change to the declarations.
 - **What if a loss is reported while an incremental refresh is reading those changes?** The database
   has to fail that refresh. If it reports a success, the planner believes it, and no later refresh
   makes up for the missing changes. The alternative is a full refresh next, just in case.
-- **Should a clock that jumps ahead be trusted?** It is, and the planner's time never goes back. So
-  one `now` that's far in the future gets a round as of that moment, and then nothing falls due or
-  is overdue until the clock gets there. The caller has to make a new planner. The alternative is
-  to refuse a jump over some limit, which would also refuse a real outage.
 
 ## Rules that must always hold
 1. A refresh reads all its inputs as of one and the same moment.
@@ -29,6 +18,13 @@
 8. A view that fails costs no view its lag, apart from itself and the layers above it.
 
 ## Other rules
+- A cost is how long a refresh runs. An incremental one has a fixed part, and a part that grows with
+  the time since the last refresh.
+- A full refresh leaves no record of what changed, unless its view says so. The views that read it
+  then refresh in full too.
+- A restart saves nothing, for now. A new planner builds every view in full, and knows nothing of
+  the versions that an earlier one left. The same goes for a change to the declarations.
+- A clock that jumps ahead is trusted, since an outage looks the same.
 - A view's lag is the time since the moment of its current version. Being just at the limit is no
   miss. Before its first version, the lag counts from the planner's start, so a long first build is
   reported as a miss.
@@ -40,7 +36,8 @@
 - A view that can be incremental holds its inputs' versions for its current moment, even if its next
   refresh turns out to be full.
 - A period is planned on the incremental cost only if each source's log outlasts a period, the wait
-  for the inputs and three full refreshes. A shorter log is still used whenever it has the changes.
+  for the inputs and three full refreshes. That margin isn't an option. A shorter log is still used
+  whenever it has the changes.
 - The search for periods is greedy. If it gets stuck, every view's period is a power of two ticks,
   which may be half of what it could have been.
 - Views are accepted if some periods, none shorter than its inputs', would fit their lags and leave
@@ -62,3 +59,5 @@
 - A retry waits longer if it would make a healthy input late for its next regular refresh. It then
   shares that refresh.
 - The planner never gives up on a running refresh. The caller stops it, and reports a failure.
+- Two shapes may take quadratic time: a stalled view with thousands of both inputs and readers, and
+  a view whose thousands of inputs end in the reverse of their order.

@@ -78,6 +78,12 @@ Your database has to:
 - leave a view as it was if its refresh fails
 - fail a refresh whose changes vanish while it runs, and not use what's left of them
 
+**The planner trusts your clock,** since a jump ahead looks just like an outage, and its time never
+goes back. After one `now` that's far in the future, it plans a round as of that moment. Then nothing
+more falls due, and `overdue` sees no more time pass, until the clock gets there. So check a doubtful
+reading before you pass it in. If a wrong one gets through, stop the refreshes that are running, make
+a new planner with the right time, and delete the old one's versions once the views are rebuilt.
+
 ## How it plans
 Each view gets a long period that fits in its lag, along with the time to refresh it and its inputs.
 A view's period is a multiple of its inputs' periods, so a daily view reads a version that was being
