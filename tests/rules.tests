@@ -50,3 +50,16 @@ test "the random worlds often join three sources, and three views" {
 
   expect joining_sources >= 20 and joining_views >= 10
 }
+
+test "the random steps often lose changes while they're being applied" {
+  var damaged = Set<(Int, Text)>()
+  for seed in 0..50 {
+    var world = World.new(u32(seed))
+    for _ in 0..300 {
+      world.misbehave()
+      for view in world.warehouse.damaged { damaged.add((seed, view)) }
+    }
+  }
+
+  expect damaged.size >= 10
+}

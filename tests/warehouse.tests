@@ -10,6 +10,8 @@ pub data Warehouse {
   current: Map<Text, Moment> = Map(),
   // The versions that replaced a view's contents and left no record of what changed.
   overwrites: List<Version> = [],
+  // The views whose contents may be wrong, since changes were lost while they were being applied.
+  damaged: Set<Text> = Set(),
   // For each table, the moment up to which its history was lost, or deleted on the planner's word.
   lost_through: Map<Text, Moment> = Map(),
   pruned_through: Map<Text, Moment> = Map(),
@@ -44,7 +46,7 @@ pub fn Warehouse.check_start(self, refresh: Refresh, now: Moment) {
     span = (refresh.as_of - since).micros()
     cost = price.fixed + (price.per_hour.micros() * span).ceil_div(1h.micros()) * 1us
     has_changes = view.inputs.all(input => @has_changes(input, since, refresh.as_of, now + cost))
-    if has_changes and cost <= view.full_cost {
+    if has_changes and cost <= view.full_cost and not @damaged.has(view.name) {
       expect refresh.method == :incremental(since) and refresh.estimated_cost == cost
       return
     }
@@ -54,13 +56,17 @@ pub fn Warehouse.check_start(self, refresh: Refresh, now: Moment) {
 }
 
 fn Warehouse.has_changes(self, name: Str, since: Moment, until: Moment, ends_at: Moment) -> Bool {
-  if @lost_through.get(name) is some(lost) and lost > since { return false }
+  if @has_lost_changes(name, since) { return false }
   if @sources.get(name) is some(source) {
     retention = source.change_retention else return true
     return ends_at - retention <= since
   }
 
   not @overwrites.any(version => version.view == name and since < version.as_of <= until)
+}
+
+fn Warehouse.has_lost_changes(self, name: Str, since: Moment) -> Bool {
+  @lost_through.get(name) is some(lost) and lost > since
 }
 
 fn Warehouse.check_reads(self, refresh: Refresh) {
@@ -83,6 +89,13 @@ pub fn Warehouse.commit(edit self, refresh: Refresh) {
   @current[refresh.view] = refresh.as_of
   if refresh.method == :full and not @views[refresh.view].full_refresh_records_changes {
     @overwrites.push(version)
+  }
+
+  match refresh.method {
+    :full => _ = @damaged.swap_remove(refresh.view)
+    :incremental(since) => for input in @views[refresh.view].inputs {
+      if @has_lost_changes(input, since) { @damaged.add(refresh.view) }
+    }
   }
 }
 
