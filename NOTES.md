@@ -1,9 +1,7 @@
 # Notes
 
 ## Open questions about the spec
-- **What if a loss is reported while an incremental refresh is reading those changes?** The database
-  has to fail that refresh. If it reports a success, the planner believes it, and no later refresh
-  makes up for the missing changes. The alternative is a full refresh next, just in case.
+None.
 
 ## Rules that must always hold
 1. A refresh reads all its inputs as of one and the same moment.
@@ -16,6 +14,7 @@
 6. No missed target goes unreported, and each comes with a cause.
 7. After any failure or outage, every view catches up again.
 8. A view that fails costs no view its lag, apart from itself and the layers above it.
+9. A view never goes on incrementally from a refresh whose changes I reported lost while it ran.
 
 ## Other rules
 - A cost is how long a refresh runs. An incremental one has a fixed part, and a part that grows with
@@ -31,6 +30,10 @@
 - Each refresh that ends late is a miss of its own, so one incident can give several.
 - A failure is blamed for its own run, however long, and for the wait until its retry is due. What
   held it up before it started, and a caller that's late for the retry, are causes of their own.
+- If an input is reported to have lost changes that a running incremental refresh covers, or later
+  ones, its success still counts. The view then refreshes in full until that succeeds, and a miss
+  blames that input's missing changes. Its readers follow the usual rules. A loss that's reported
+  after the success counts only if it's through a later moment than the view's.
 - If the methods cost the same, the refresh is incremental. Each view's method is chosen by its own
   costs, whatever that does to its readers'.
 - A view that can be incremental holds its inputs' versions for its current moment, even if its next

@@ -62,7 +62,7 @@ ends. demo/main.stet does that through a simulated day, and prints lines such as
 | `next_wakeup()` | Says when to ask again, if no refresh ends first. |
 | `report_success(refresh, now)` | Returns a `Miss`, with its causes, if the view had passed its lag. |
 | `report_failure(refresh, now)` | Cancels what was waiting for the refresh, and plans a retry. |
-| `report_lost_changes(name, through)` | Says that a log was truncated, so that its readers refresh in full. |
+| `report_lost_changes(name, through)` | Says that a log was truncated, so that its readers refresh in full. One that's applying those changes just then may finish, and refreshes in full next. |
 | `overdue(now)` | Lists the views that are past their lags now, and why. |
 | `planned()`, `versions_to_keep()` | List the refreshes that are waiting or running, and the versions that have to be kept. |
 | `release()` | Returns the versions that may be deleted. |
@@ -76,7 +76,7 @@ Your database has to:
   released
 - keep a view's record of changes from `oldest_needed` on, even those of a version that's released
 - leave a view as it was if its refresh fails
-- fail a refresh whose changes vanish while it runs, and not use what's left of them
+- fail a refresh whose changes vanish while it runs, unless you report the loss before its success
 
 **The planner trusts your clock,** since a jump ahead looks just like an outage, and its time never
 goes back. After one `now` that's far in the future, it plans a round as of that moment. Then nothing
@@ -104,7 +104,8 @@ These hold for any declarations that are accepted, and any calls in any order.
   and the estimate is the one that your costs give. It's possible if the view has an incremental
   cost and a current version to start from, no input has reported a loss since then, no input view
   was replaced in between without a record of its changes, and each source's retention reaches to
-  the refresh's estimated end.
+  the refresh's estimated end. Nor is it possible after an incremental refresh whose changes you
+  reported lost while it ran, until a full one succeeds.
 - **Versions.** A version is needed if it's current, if a planned or running refresh reads it, or if
   a reader's next incremental refresh would start from it. `versions_to_keep` lists all of those,
   and `release` returns none of them and all the rest. `planned` lists every planned refresh.

@@ -76,6 +76,7 @@ pub type Planner {
   // The planner only knows of the versions and the losses that it was told of, and forgets none.
   claim every method except [report_success, release] { @ledger.has_same_versions(old @ledger) }
   claim every method except [report_lost_changes] { @ledger.has_same_losses(old @ledger) }
+  claim every method except [report_success] { @ledger.gaps == old @ledger.gaps }
 
   // A running refresh stays planned, and so holds its inputs, until it's reported.
   claim every method except [report_success, report_failure, drop] {
@@ -93,6 +94,10 @@ pub fn Planner.new(
   claim if succeeds { schedule.meets_lags(result.ledger.catalog, result.timings) }
   claim if succeeds {
     every state in result.ledger.tracks { state.versions.size == 0 and state.planned.size == 0 }
+  }
+
+  claim if succeeds {
+    every gap in result.ledger.gaps { gap is none }
   }
 
   claim if succeeds {
@@ -190,6 +195,20 @@ pub fn Planner.report_success(edit self, refresh: Refresh, now: Moment) -> Miss?
     }
   }
 
+  // The view is left with a gap just if it applied changes that were lost. Until another success,
+  // which has to be a full refresh's, it's never handed an incremental one.
+  claim if succeeds {
+    every view, node in @ledger.catalog.views {
+      if node.declared.name == refresh.view {
+        (@ledger.gaps[view] is not none)
+          == (refresh.method is :incremental(since)
+            and @ledger.has_lost_input(node.declared, since))
+      } else {
+        @ledger.gaps[view] == old @ledger.gaps[view]
+      }
+    }
+  }
+
   claim if succeeds { @now == max(old @now, now) }
   claim if succeeds {
     every view, node in @ledger.catalog.views {
@@ -255,7 +274,8 @@ pub fn Planner.report_failure(edit self, refresh: Refresh, now: Moment) fails No
 }
 
 // Reports that changes to a source or a view, up to and at `through`, may be missing from its log.
-// It doesn't stop a refresh that's already running.
+// It doesn't stop a refresh that's already running. If one is applying those changes, its success
+// counts, but its view then refreshes in full until that succeeds.
 pub fn Planner.report_lost_changes(edit self, name: Str, through: Moment) fails UnknownName {
   claim fails == (@ledger.catalog.find(name) is none)
 

@@ -11,11 +11,15 @@ pub type Ledger {
   pub readonly tracks: List<Track>,
   // For a table that has lost changes, the moment up to which they may be missing.
   lost_through: Map<Table, Moment>,
+  // For each view, an input whose changes its current version may lack, since they were lost while
+  // it was applying them.
+  pub readonly gaps: List<Table?>,
 }
-  claim @tracks.size == @catalog.views.size
+  claim @tracks.size == @catalog.views.size and @gaps.size == @tracks.size
 
   // A loss of changes is never forgotten.
   claim every method except [lose_changes] { identical(@lost_through, old @lost_through) }
+  claim every method except [finish] { @gaps == old @gaps }
 
   // No call, in any order, takes away a version that a refresh needs.
   claim every view, node in @catalog.views {
@@ -42,7 +46,8 @@ pub data Work {
 
 pub fn Ledger.new(take catalog: Catalog) -> Ledger {
   tracks = List.filled(catalog.views.size, Track.new())
-  Ledger { catalog, tracks, lost_through: Map() }
+  gaps = List<Table?>.filled(tracks.size, none)
+  Ledger { catalog, tracks, lost_through: Map(), gaps }
 }
 
 // The view's inputs have to be planned for the moment first.
@@ -132,6 +137,7 @@ fn Ledger.cheapest_work(self, view: Size, moment: Moment, now: Moment) -> Work {
 
   claim if result.method is :incremental(since) {
     @tracks[view].current == since
+      and @gaps[view] is none
       and @has_every_change(@catalog.views[view], since, moment, now + result.cost)
   }
 
@@ -142,7 +148,8 @@ fn Ledger.cheapest_work(self, view: Size, moment: Moment, now: Moment) -> Work {
   if not estimate.is_incremental { return full }
 
   // The changes have to last until the refresh is expected to end.
-  lacks_changes = @input_lacking_changes(view, since, moment, needed_until: now + estimate.cost)
+  lacks_changes =
+    @gaps[view] else @input_lacking_changes(view, since, moment, needed_until: now + estimate.cost)
   if lacks_changes is not none { return Work { ..full, lacks_changes } }
   Work { moment, method: :incremental(since), cost: estimate.cost }
 }
@@ -196,7 +203,33 @@ pub fn Ledger.finish(edit self, view: Size) {
     @tracks[view].overwrites.has((old @tracks[view].planned)[0])
   }
 
+  claim (@gaps[view] is not none)
+    == (old @tracks[view].running is some(:incremental(since))
+      and @has_lost_input(@catalog.views[view].declared, since))
+
+  // It started with no gap and no loss, so any loss that it has now was reported while it ran.
+  @gaps[view] = if @tracks[view].running is some(:incremental(since)) {
+    @input_with_loss(view, since)
+  } else {
+    none
+  }
+
   @tracks[view].finish(@catalog.views[view].declared.full_refresh_records_changes)
+}
+
+fn Ledger.input_with_loss(self, view: Size, since: Moment) -> Table? {
+  claim (result is not none) == @has_lost_input(@catalog.views[view].declared, since)
+
+  node = @catalog.views[view]
+  for source in node.sources {
+    if @has_lost_changes(:source(source), since) { return :source(source) }
+  }
+
+  for input in node.inputs {
+    if @has_lost_changes(:view(input), since) { return :view(input) }
+  }
+
+  none
 }
 
 // Whether a version is current, or is read by a planned refresh, or is one that a reader's next
@@ -272,6 +305,7 @@ pub spec fn Ledger.is_running_safely(
     and (every input in @catalog.views[view].inputs { @tracks[input].versions.has(moment) })
     and if method is :incremental(since) {
       @tracks[view].current == since
+        and @gaps[view] is none
         and @has_every_change(@catalog.views[view], since, moment, needed_until)
     }
 }
@@ -289,6 +323,7 @@ pub spec fn Ledger.is_cheapest(
   node = @catalog.views.get(view) else return false
   if view < @tracks.size
       and @tracks[view].current is some(since)
+      and @gaps[view] is none
       and node.declared.incremental_cost is some(price) {
     time = costs.incremental_time(price, moment - since)
     if time <= node.declared.full_cost
@@ -298,6 +333,13 @@ pub spec fn Ledger.is_cheapest(
   }
 
   method == :full and cost == node.declared.full_cost
+}
+
+// Whether a loss has been reported, by any name that the view reads, of changes since the moment.
+pub spec fn Ledger.has_lost_input(self, declared: View, since: Moment) -> Bool {
+  any name in declared.inputs {
+    @catalog.find(name) is some(table) and @has_lost_changes(table, since)
+  }
 }
 
 // Whether the name is a source's, or that of a view which has a version for the moment.

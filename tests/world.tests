@@ -54,18 +54,16 @@ pub fn World.new(seed: u32, any_options: Bool = false) -> World {
 
 // Takes one random step. Refreshes start late, end in any order and fail, and logs lose changes.
 pub fn World.misbehave(edit self) {
-  match @rng.below(20) {
+  match @rng.below(21) {
     0..=6 => _ = @start_one()
     7..=12 => if not @jobs.is_empty() { @succeed(@rng.below(@jobs.size)) }
     13 => if not @jobs.is_empty() { @report_failure(@rng.below(@jobs.size)) }
     14 => {
       names = @warehouse.names()
-      name = names[@rng.below(names.size)]
-      through = @now - up_to(edit @rng, 2m)
-      @planner.report_lost_changes(name, through)
-      @warehouse.lose_changes(name, through)
+      @lose_changes(names[@rng.below(names.size)], through: @now - up_to(edit @rng, 2m))
     }
     15 => @now += up_to(edit @rng, 4m)
+    16 => if not @jobs.is_empty() { @lose_changes_under(@rng.below(@jobs.size)) }
     else => @now += up_to(edit @rng, 20s)
   }
 
@@ -101,6 +99,19 @@ pub fn World.behave(edit self, time: Duration) -> ignorable Set<Text> {
 
 // Lets time pass without a call to the planner.
 pub fn World.sleep(edit self, time: Duration) { @now += time }
+
+fn World.lose_changes(edit self, name: Str, through: Moment) {
+  @planner.report_lost_changes(name, through)
+  @warehouse.lose_changes(name, through)
+}
+
+// Loses an input's changes through about the moment that a running refresh starts from.
+fn World.lose_changes_under(edit self, job: Size) {
+  refresh = @jobs[job].refresh
+  :incremental(since) = refresh.method else return
+  inputs = @warehouse.views[refresh.view].inputs
+  @lose_changes(inputs[@rng.below(inputs.size)], through: since + @rng.below(3) * 1us)
+}
 
 fn World.start_one(edit self) -> Bool {
   before = @planner.planned()
