@@ -1,0 +1,44 @@
+// Examples of what's refused, and of what mustn't be. They all use the default options.
+
+import lagviews { IncrementalCost, Planner, Source, View }
+import ./shop { at }
+
+fn view(
+  name: Str,
+  input: Str,
+  lag: Duration,
+  full: Duration,
+  incremental: Duration? = none,
+  per_hour: Duration = 0s,
+) -> View {
+  incremental_cost = incremental.map(fixed => IncrementalCost { fixed, per_hour })
+  View { name, inputs: [input], max_lag: lag, full_cost: full, incremental_cost }
+}
+
+// Only `orders` has a limit on its log.
+fn periods(views: [View], retention: Duration = 24h) -> Map<Text, Duration> {
+  orders = Source { name: "orders", change_retention: retention }
+  planner = Planner.new([Source { name: "s" }, Source { name: "other" }, orders], views, at(0))
+  Map.of(planner.timings, timing => (timing.view, timing.period))
+}
+
+fn dim() -> View {
+  view("dim", "s", lag: 1h, full: 10s, incremental: 1s, per_hour: 1m)
+}
+
+fn big() -> View { view("big", "dim", lag: 1h, full: 2h, incremental: 10m) }
+
+expect periods([dim(), big()]).values() == [512s, 2048s]
+
+test "views that are accepted are still accepted beside an unrelated busy one" {
+  busy = view("busy", each("s", "other"), lag: 1m, full: 25s)
+  expect periods([dim(), big(), busy])
+    == Map.of_pairs([("dim", 512s), ("big", 2048s), ("busy", 29s)])
+}
+
+test "a view that can't keep up is named, and not an unrelated one, in any order" {
+  var views: List<View> = [dim(), big()]
+  if each(false, true) { views.reverse() }
+  views.insert(each(0..=2), view("slow", "other", lag: 24h, full: 20h))
+  expect periods(views) fails :cannot_keep_up("slow")
+}
