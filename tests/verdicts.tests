@@ -1,0 +1,116 @@
+// Whether refusals are warranted, on random groups of views that only just fit, or only just don't.
+
+import lagviews { IncrementalCost, Options, Planner, ScheduleError, Source, View }
+import random { Rng }
+import ./declarations { Declarations, up_to }
+import ./timetable { all_fit, expected_timings, usable }
+
+// Returns sources and options, with no views yet.
+fn random_setting(edit rng: Rng) -> Declarations {
+  options = Options { tick: [1s, 250ms][rng.below(2)], headroom_percent: rng.below(3) * 10 }
+  sources = List.filled_by(4, number => Source {
+    name: "s{number}",
+    change_retention: if number == 0 { none } else { up_to(edit rng, options.tick * 400) },
+  })
+
+  Declarations { sources, views: [], options }
+}
+
+// Returns views that are linked by reading one another, and whose names start with the letter. Each
+// is about right for a period of its own, which may not line up with the others'.
+fn random_group(edit rng: Rng, setting: Declarations, letter: Char, size: Size) -> List<View> {
+  tick = setting.options.tick
+  var views = List<View>(), period = tick, wait = 0s
+  for number in 0..size {
+    period += tick * rng.below(30)
+    busiest = usable(setting, period)
+    cost = if rng.below(2) == 0 {
+      up_to(edit rng, busiest)
+    } else {
+      busiest - up_to(edit rng, busiest / 8)
+    }
+
+    fixed = up_to(edit rng, cost)
+    price = IncrementalCost { fixed, per_hour: 1h * (cost - fixed).micros() / period.micros() }
+    is_incremental = rng.below(4) > 0
+    lag = (period + wait + cost) * 100 / (100 - setting.options.headroom_percent)
+
+    var inputs = List.filled_by(1 + rng.below(2), _ => setting.sources[rng.below(4)].name)
+    if number > 0 { inputs.push(views[rng.below(number)].name) }
+    views.push(View {
+      name: "{letter}{number}",
+      inputs,
+      max_lag: lag * [80, 100, 102, 110, 130, 300][rng.below(6)] / 100,
+      full_cost: if is_incremental { cost + up_to(edit rng, period * 4) } else { cost },
+      incremental_cost: if is_incremental { price } else { none },
+      full_refresh_records_changes: rng.below(3) > 0,
+    })
+
+    wait += cost
+  }
+
+  views
+}
+
+// Returns up to four groups. Most are accepted alone, or there would be little else to refuse.
+fn random_groups(edit rng: Rng, setting: Declarations) -> List<List<View>> {
+  var groups = List<List<View>>()
+  for letter in "abcd".first_bytes(1 + rng.below(4)).chars {
+    size = 1 + rng.below(3)
+    var views = random_group(edit rng, setting, letter, size)
+    for _ in 0..rng.below(20) {
+      if refusal(Declarations { ..setting, views }) is none { break }
+      views = random_group(edit rng, setting, letter, size)
+    }
+
+    groups.push(views)
+  }
+
+  groups
+}
+
+// If the views are accepted, it checks their periods against the model, and returns none.
+fn refusal(declared: Declarations) -> ScheduleError? {
+  planner = Planner.new(
+    declared.sources,
+    declared.views,
+    Moment.epoch(),
+    declared.options,
+  ) catch ScheduleError(error) {
+    return error
+  }
+
+  periods = Map.of(planner.timings, timing => (timing.view, timing.period))
+  expect all_fit(declared, expected_timings(declared, view => periods[view.name]))
+  for view in declared.views {
+    for input in view.inputs {
+      expect periods[view.name] % (periods.get(input) else declared.options.tick) == 0s
+    }
+  }
+
+  none
+}
+
+fn named_view(error: ScheduleError) -> Text {
+  match error {
+    :lag_too_short(view) | :cannot_keep_up(view) | :cannot_align(view) => view
+  }
+}
+
+// Returns the group of the view that's named.
+fn named_group(groups: [List<View>], error: ScheduleError) -> List<View> {
+  groups.first_where(group => group.any(view => view.name == named_view(error)))
+    else panic("it was declared")
+}
+
+test "views are only refused for a group that's refused alone" (seed: u32) {
+  set_time_limit(120s)
+  var rng = random.new(seed)
+  for _ in 0..10 {
+    setting = random_setting(edit rng)
+    groups = random_groups(edit rng, setting)
+    error =
+      refusal(Declarations { ..setting, views: groups.flat_map(group => group) }) else continue
+    expect refusal(Declarations { ..setting, views: named_group(groups, error) }) is not none
+  }
+}
