@@ -42,7 +42,10 @@ None.
   for the inputs and three full refreshes. That margin isn't an option. A shorter log is still used
   whenever it has the changes.
 - The search for periods is greedy. If it gets stuck, every view's period is a power of two ticks,
-  which may be half of what it could have been.
+  which may be half of what it could have been. If neither suits all the views, each group gets a
+  search of its own.
+- Views are a group if they're linked by reading one another. Sharing a source doesn't link them.
+  Groups that are each accepted alone are accepted together, and a refusal never names a view in one.
 - Views are accepted if some periods, none shorter than its inputs', would fit their lags and leave
   each busy for at most half of the time that isn't headroom. Busier ones may be refused, though
   other periods would have worked. A refusal names the view that the greedy search got stuck on.

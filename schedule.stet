@@ -3,8 +3,10 @@
 // A view is at its stalest just before a refresh ends. By then a period has passed between two
 // moments, and then the refresh's latency, so those two together have to fit in its lag.
 
+part groups
+
 import graph
-import ./catalog { Catalog, Node }
+import ./catalog { Catalog, Node, Source, View }
 import ./costs
 import ./ladder
 
@@ -49,6 +51,15 @@ pub ScheduleError is Shown {
 
 // Returns a Timing for each of the catalog's views. A view's period is a multiple of its inputs'.
 pub fn timings(catalog: Catalog, options: Options) -> List<Timing> fails ScheduleError {
+  claim if succeeds { meets_lags(catalog, result) }
+
+  search(catalog, options) catch _ {
+    timings_if_fit(catalog, periods_by_group(catalog, options), options)
+      else panic("no group's timings depend on another's")
+  }
+}
+
+fn search(catalog: Catalog, options: Options) -> List<Timing> fails ScheduleError {
   claim if succeeds { meets_lags(catalog, result) }
 
   ladder_timings(catalog, options) catch error {
