@@ -42,3 +42,8 @@ test "a view that can't keep up is named, and not an unrelated one, in any order
   views.insert(each(0..=2), view("slow", "other", lag: 24h, full: 20h))
   expect periods(views) fails :cannot_keep_up("slow")
 }
+
+test "a lone view gets the only period that fits it" {
+  lone = view("lone", "s", lag: 120s, full: 62s, incremental: 14s, per_hour: 39m)
+  expect periods([lone])["lone"] == 56s
+}
