@@ -1,5 +1,5 @@
 // A slow, plain model of a schedule, written from README.md and NOTES.md. It says whether given
-// periods would work, and doesn't search for them.
+// periods would work, and for a few views, whether any would.
 
 import lagviews { Timing, View }
 import ./declarations { Declarations }
@@ -52,6 +52,26 @@ pub fn all_fit(declared: Declarations, timings: [Timing], busy_percent: Int = 10
   }
 
   true
+}
+
+// Tries every choice of periods in which each view's is a multiple of its inputs'. `chosen` has
+// those of the first few views.
+pub fn any_periods_fit(declared: Declarations, chosen: Map<Text, Duration> = Map()) -> Bool {
+  view = declared.views.get(chosen.size) else return true
+  so_far = Declarations { ..declared, views: declared.views[..=chosen.size] }
+  for ticks in 1..=view.max_lag / declared.options.tick {
+    period = declared.options.tick * ticks
+    if view.inputs.any(input => period % (chosen.get(input) else period) != 0s) { continue }
+
+    var periods = copy chosen
+    periods[view.name] = period
+    if all_fit(so_far, expected_timings(so_far, each => periods[each.name]))
+        and any_periods_fit(declared, periods) {
+      return true
+    }
+  }
+
+  false
 }
 
 // The part of a lag or a period that isn't headroom.

@@ -2,15 +2,17 @@
 
 import lagviews { IncrementalCost, Options, Planner, ScheduleError, Source, View }
 import random { Rng }
-import ./declarations { Declarations, up_to }
-import ./timetable { all_fit, expected_timings, usable }
+import ./declarations { Declarations }
+import ./timetable { all_fit, any_periods_fit, expected_timings, usable }
+
+fn up_to(edit rng: Rng, limit: Duration) -> Duration { rng.below(limit.micros() + 1) * 1us }
 
 // Returns sources and options, with no views yet.
-fn random_setting(edit rng: Rng) -> Declarations {
-  options = Options { tick: [1s, 250ms][rng.below(2)], headroom_percent: rng.below(3) * 10 }
+fn random_setting(edit rng: Rng, tick: Duration = 1s) -> Declarations {
+  options = Options { tick, headroom_percent: rng.below(3) * 10 }
   sources = List.filled_by(4, number => Source {
     name: "s{number}",
-    change_retention: if number == 0 { none } else { up_to(edit rng, options.tick * 400) },
+    change_retention: if number == 0 { none } else { up_to(edit rng, tick * 400) },
   })
 
   Declarations { sources, views: [], options }
@@ -112,5 +114,16 @@ test "views are only refused for a group that's refused alone" (seed: u32) {
     error =
       refusal(Declarations { ..setting, views: groups.flat_map(group => group) }) else continue
     expect refusal(Declarations { ..setting, views: named_group(groups, error) }) is not none
+  }
+}
+
+// Headroom is rounded to the microsecond, which shows with the shortest ticks.
+test "a lone view is accepted just when some period fits it" (seed: u32) {
+  set_time_limit(120s)
+  var rng = random.new(seed)
+  for _ in 0..20 {
+    setting = random_setting(edit rng, tick: [1s, 250ms, 16_667us, 30us, 7us][rng.below(5)])
+    declared = Declarations { ..setting, views: random_group(edit rng, setting, 'a', size: 1) }
+    expect (refusal(declared) is none) == any_periods_fit(declared)
   }
 }
