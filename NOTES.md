@@ -46,6 +46,7 @@ None.
   search of its own.
 - Views are a group if they're linked by reading one another. Sharing a source doesn't link them.
   Groups that are each accepted alone are accepted together, and a refusal never names a view in one.
+- A group of one view is accepted whenever some period fits it.
 - Views are accepted if some periods, none shorter than its inputs', would fit their lags and leave
   each busy for at most half of the time that isn't headroom. Busier ones may be refused, though
   other periods would have worked. A refusal names the view that the greedy search got stuck on.

@@ -20,6 +20,11 @@ fn split(catalog: Catalog) -> List<Catalog> {
   })
 }
 
+fn with_endless_logs(catalog: Catalog) -> Catalog {
+  sources = catalog.sources.map(source => Source { name: source.name })
+  redeclare(sources, catalog.views.map(node => node.declared))
+}
+
 fn redeclare(sources: [Source], views: [View]) -> Catalog {
   Catalog.new(sources, views) catch _ { panic("they come from a catalog") }
 }

@@ -3,7 +3,7 @@
 // A view is at its stalest just before a refresh ends. By then a period has passed between two
 // moments, and then the refresh's latency, so those two together have to fit in its lag.
 
-part groups
+part fastest, groups
 
 import graph
 import ./catalog { Catalog, Node, Source, View }
@@ -63,7 +63,7 @@ fn search(catalog: Catalog, options: Options) -> List<Timing> fails ScheduleErro
   claim if succeeds { meets_lags(catalog, result) }
 
   ladder_timings(catalog, options) catch error {
-    doubling_timings(catalog, options) else fail error
+    doubling_timings(catalog, options) else lone_timings(catalog, options) else fail error
   }
 }
 
@@ -327,14 +327,21 @@ fn keeps_up(timing: Timing, options: Options) -> Bool {
 
 // Returns a number of ticks in which the view keeps up, and wouldn't in one fewer, by bisection.
 fn shortest_period(catalog: Catalog, view: Size, slowest: [Timing], options: Options) -> Int {
-  var too_few = 0, enough = slowest[view].period / options.tick
-  while enough - too_few > 1 {
-    middle = (too_few + enough) / 2
-    timing = timing_at(catalog, catalog.views[view], options.tick * middle, slowest)
-    if keeps_up(timing, options) { enough = middle } else { too_few = middle }
+  bisect(no: 0, yes: slowest[view].period / options.tick, ticks => {
+    keeps_up(timing_at(catalog, catalog.views[view], options.tick * ticks, slowest), options)
+  })
+}
+
+// `yes` is taken to pass, and `no` not to. It returns a number between them that passes, and whose
+// neighbor on the side of `no` doesn't.
+fn bisect(no: Int, yes: Int, passes: fn(Int) -> Bool) -> Int {
+  var failing = no, passing = yes
+  while (passing - failing).abs() > 1 {
+    middle = (failing + passing) / 2
+    if passes(middle) { passing = middle } else { failing = middle }
   }
 
-  enough
+  passing
 }
 
 // Groups the views that are linked by reading one another, and if asked, by sharing a source.
