@@ -1,6 +1,6 @@
 // Examples of what's refused, and of what mustn't be. They all use the default options.
 
-import lagviews { IncrementalCost, Planner, Source, View }
+import lagviews { IncrementalCost, Planner, ScheduleError, Source, View }
 import ./shop { at }
 
 fn view(
@@ -46,4 +46,26 @@ test "a view that can't keep up is named, and not an unrelated one, in any order
 test "a lone view gets the only period that fits it" {
   lone = view("lone", "s", lag: 120s, full: 62s, incremental: 14s, per_hour: 39m)
   expect periods([lone])["lone"] == 56s
+}
+
+fn refusal(views: [View]) -> ScheduleError {
+  _ = periods(views) catch ScheduleError(error) { return error }
+  panic("they were accepted")
+}
+
+fn sales(lag: Duration = 1m, incremental: Duration = 5s) -> View {
+  view("sales", "orders", lag, full: 10h, incremental)
+}
+
+test "a log that's too short is blamed, and not the lag of its reader or of a view above that" {
+  views = each<List<View>>([sales()], [sales(lag: 48h), view("dash", "sales", lag: 1m, full: 5s)])
+  text = "{refusal(views)}"
+  expect text.contains("orders")
+    and text.contains("sales")
+    and text.contains("three full refreshes")
+  expect periods(views, retention: 31h).has("sales")
+}
+
+test "a lag is still blamed if no log would help" {
+  expect refusal([sales(incremental: 2m)]) == :lag_too_short("sales")
 }
