@@ -24,6 +24,7 @@ pub type Percent = schedule.Percent
 pub type Tick = schedule.Tick
 pub type Timing = schedule.Timing
 pub type ScheduleError = schedule.ScheduleError
+pub type ShortLog = schedule.ShortLog
 pub type Method = track.Method
 pub type Miss = delays.Miss
 pub type Cause = delays.Cause

@@ -35,7 +35,16 @@ pub data Timing {
 }
 
 // Each case names a view.
-pub type ScheduleError = lag_too_short(Text) | cannot_keep_up(Text) | cannot_align(Text)
+pub type ScheduleError =
+  | lag_too_short(Text)
+  | cannot_keep_up(Text)
+  | cannot_align(Text)
+  // The views would be accepted if every source kept its changes for ever.
+  | log_too_short(ShortLog)
+
+// `view` reads `source` directly. Once that has this `retention`, the views are accepted, or are
+// refused only for another source's log.
+pub data ShortLog { source: Text, view: Text, retention: Duration }
 
 pub ScheduleError is Shown {
   fn text(self) -> Text {
@@ -45,6 +54,8 @@ pub ScheduleError is Shown {
         "{view} takes too long to be refreshed as often as its lag or its readers' lags need"
       :cannot_align(view) =>
         "{view} is too busy for any period that lines up with those of the views linked to it"
+      :log_too_short(log) => "{log.source}'s log is too short for {log.view}, as a log has to outlast three full refreshes: "
+        + "a retention of {log.retention} would be enough"
     }
   }
 }

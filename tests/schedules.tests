@@ -46,6 +46,7 @@ fn check_refused(declared: Declarations, error: ScheduleError) {
         timing => timing.view == name and timing.cost >= usable(declared, tick)
       )
     }
+    :log_too_short(_) => {}
     :cannot_align(_) => if roomy is some(shared) {
       expect periods.any(period => period * 8 >= shared * 7 and is_any_half_busy(declared, period))
     }

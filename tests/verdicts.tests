@@ -55,10 +55,10 @@ fn random_group(edit rng: Rng, setting: Declarations, letter: Char, size: Size) 
 }
 
 // Returns up to four groups. Most are accepted alone, or there would be little else to refuse.
-fn random_groups(edit rng: Rng, setting: Declarations) -> List<List<View>> {
+fn random_groups(edit rng: Rng, setting: Declarations, largest: Size = 3) -> List<List<View>> {
   var groups = List<List<View>>()
   for letter in "abcd".first_bytes(1 + rng.below(4)).chars {
-    size = 1 + rng.below(3)
+    size = 1 + rng.below(largest)
     var views = random_group(edit rng, setting, letter, size)
     for _ in 0..rng.below(20) {
       if refusal(Declarations { ..setting, views }) is none { break }
@@ -96,6 +96,7 @@ fn refusal(declared: Declarations) -> ScheduleError? {
 fn named_view(error: ScheduleError) -> Text {
   match error {
     :lag_too_short(view) | :cannot_keep_up(view) | :cannot_align(view) => view
+    :log_too_short(log) => log.view
   }
 }
 
@@ -125,5 +126,52 @@ test "a lone view is accepted just when some period fits it" (seed: u32) {
     setting = random_setting(edit rng, tick: [1s, 250ms, 16_667us, 30us, 7us][rng.below(5)])
     declared = Declarations { ..setting, views: random_group(edit rng, setting, 'a', size: 1) }
     expect (refusal(declared) is none) == any_periods_fit(declared)
+  }
+}
+
+fn with_retention(declared: Declarations, names: [Text], retention: Duration?) -> Declarations {
+  sources = declared.sources.map(source => {
+    if names.has(source.name) { Source { ..source, change_retention: retention } } else { source }
+  })
+
+  Declarations { ..declared, sources }
+}
+
+fn with_endless_logs(declared: Declarations) -> Declarations {
+  with_retention(declared, declared.sources.map(source => source.name), none)
+}
+
+test "a log is blamed just when endless ones would do, and taking the advice gets the views accepted" (
+  seed: u32,
+) {
+  set_time_limit(120s)
+  var rng = random.new(seed)
+  for _ in 0..10 {
+    setting = random_setting(edit rng)
+    views = random_groups(edit rng, with_endless_logs(setting)).flat_map(group => group)
+    var declared = Declarations { ..setting, views }, blamed = Set<Text>()
+    is_fine_otherwise = refusal(with_endless_logs(declared)) is none
+    while refusal(declared) is some(error) {
+      expect (error is :log_too_short(_)) == is_fine_otherwise
+      :log_too_short(log) = error else break
+      expect blamed.add(log.source)
+      expect views.any(view => view.name == log.view and view.inputs.has(log.source))
+      declared = with_retention(declared, [log.source], log.retention)
+    }
+  }
+}
+
+// The search gives up on some views that would fit, so it has a say in what's needed. It's exact
+// for lone views, and for those so is this.
+test "a log is only blamed for a lone view if no period fits with it" (seed: u32) {
+  set_time_limit(120s)
+  var rng = random.new(seed)
+  for _ in 0..10 {
+    setting = random_setting(edit rng)
+    views = random_groups(edit rng, with_endless_logs(setting), largest: 1).flat_map(group => group)
+    some(:log_too_short(log)) = refusal(Declarations { ..setting, views }) else continue
+    alone = Declarations { ..setting, views: views.filter(view => view.name == log.view) }
+    others = setting.sources.map(source => source.name).filter(name => name != log.source)
+    expect not any_periods_fit(with_retention(alone, others, none))
   }
 }
