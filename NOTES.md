@@ -50,6 +50,10 @@ None.
 - Views are accepted if some periods, none shorter than its inputs', would fit their lags and leave
   each busy for at most half of the time that isn't headroom. Busier ones may be refused, though
   other periods would have worked. A refusal names the view that the greedy search got stuck on.
+- Views that are refused, but would be accepted if every log lasted for ever, get `log_too_short`.
+  It names a source, a view that reads it directly and needs it, and a retention. With that, the
+  views are accepted, or refused only for another source's log. A shorter one may also do. If either
+  of two logs would do, one is named.
 - A view needs some idle time in each period, even with no headroom. The less it has, the longer it
   takes to work off a delay.
 - Views that share only a source are lined up too, unless that would get some view refused.

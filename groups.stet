@@ -7,9 +7,47 @@ part of schedule
 type Periods = Map<Text, Duration>
 
 fn periods_by_group(catalog: Catalog, options: Options) -> Periods fails ScheduleError {
-  var periods = Periods()
-  for group in split(catalog) { add_periods(edit periods, search(group, options)) }
-  periods
+  groups = split(catalog)
+  ideal = ideal_periods(catalog, groups, options)
+  is_ideal_complete = ideal.size == catalog.views.size
+
+  var periods = Periods(), refused = List<Catalog>(), errors = List<ScheduleError>()
+  for group in groups {
+    all = group_timings(group, ideal, options) catch error {
+      if not ideal.has(group.name(0)) { fail error }
+      refused.push(group)
+      errors.push(error)
+      continue
+    }
+
+    add_periods(edit periods, all)
+  }
+
+  error = errors.first() else return periods
+  fail if is_ideal_complete {
+    :log_too_short(blame_log(groups, refused, ideal, options))
+  } else {
+    error
+  }
+}
+
+// Returns the periods that the views would get if every log lasted for ever. It leaves out the
+// groups that would be refused even then.
+fn ideal_periods(catalog: Catalog, groups: [Catalog], options: Options) -> Periods {
+  // A group can be stuck alone, and yet fit when it's lined up with others that share its sources.
+  var ideal = Periods()
+  add_periods(edit ideal, search(with_endless_logs(catalog), options) catch _ { [] })
+  for group in groups {
+    add_periods(edit ideal, search(with_endless_logs(group), options) catch _ { [] })
+  }
+
+  ideal
+}
+
+// A log can lead the search astray even if it's long enough for the ideal periods.
+fn group_timings(group: Catalog, ideal: Periods, options: Options) -> List<Timing>
+    fails ScheduleError {
+  search(group, options) catch error { timings_if_fit(group, ideal, options) else fail error }
 }
 
 // Returns a catalog for each group, with just the sources that it reads.
@@ -18,11 +56,6 @@ fn split(catalog: Catalog) -> List<Catalog> {
     sources = Set.of(views.flat_map(view => catalog.views[view].sources)).keys()
     redeclare(sources.map(at => catalog.sources[at]), views.map(at => catalog.views[at].declared))
   })
-}
-
-fn with_endless_logs(catalog: Catalog) -> Catalog {
-  sources = catalog.sources.map(source => Source { name: source.name })
-  redeclare(sources, catalog.views.map(node => node.declared))
 }
 
 fn redeclare(sources: [Source], views: [View]) -> Catalog {

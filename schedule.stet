@@ -3,7 +3,7 @@
 // A view is at its stalest just before a refresh ends. By then a period has passed between two
 // moments, and then the refresh's latency, so those two together have to fit in its lag.
 
-part fastest, groups
+part fastest, groups, logs
 
 import graph
 import ./catalog { Catalog, Node, Source, View }
@@ -270,9 +270,7 @@ fn usually_has_changes(
   wait: Duration,
   earlier: [Timing],
 ) -> Bool {
-  // A view that has fallen behind has to be able to get back to incremental refreshes. So its logs
-  // have to last while it waits for one full refresh, runs another, and then catches up.
-  needed = period + wait + node.declared.full_cost * 3
+  needed = retention_needed(node, period, wait)
   logs_last = node.sources.all(source => {
     retention = catalog.sources[source].change_retention else return true
     retention >= needed
@@ -281,6 +279,12 @@ fn usually_has_changes(
   logs_last and node.inputs.all(input => {
     earlier[input].is_incremental or catalog.views[input].declared.full_refresh_records_changes
   })
+}
+
+// A view that has fallen behind has to be able to get back to incremental refreshes. So its logs
+// have to last while it waits for one full refresh, runs another, and then catches up.
+fn retention_needed(node: Node, period: Duration, wait: Duration) -> Duration {
+  period + wait + node.declared.full_cost * 3
 }
 
 // Shortens the periods, starting from their limits, until every view fits.

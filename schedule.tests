@@ -15,6 +15,15 @@ fn exact_timings(views: [View], retention: Duration? = none) -> List<Timing> {
 
 fn periods(views: [View]) -> List<Duration> { exact_timings(views).map(timing => timing.period) }
 
+fn short_log(reader: Str, retention: Duration) -> ScheduleError {
+  :log_too_short(ShortLog { source: "s", view: reader, retention })
+}
+
+fn refusal(views: [View], retention: Duration) -> ScheduleError {
+  _ = exact_timings(views, retention) catch ScheduleError(error) { return error }
+  panic("they were accepted")
+}
+
 expect periods([]) == []
 expect periods([view("a", ["s"], 60s, 5s)]) == [55s]
 
@@ -82,7 +91,7 @@ test "layers whose costs grow with the period settle on one that fits" {
 test "an incremental cost counts only if the changes will be there" {
   quick = incremental(view("a", ["s"], 60s, 10m), 1s)
   expect exact_timings([quick], retention: 31m)[0].is_incremental
-  expect exact_timings([quick], retention: 30m) fails :lag_too_short("a")
+  expect refusal([quick], retention: 30m) == short_log("a", 30m + 59s)
 
   replaced = view("a", ["s"], 60s, 1s)
   reader = incremental(view("b", ["a"], 60s, 10s), 1s)
@@ -94,13 +103,13 @@ test "an incremental cost counts only if the changes will be there" {
 test "a log that just lasts for a period and three full refreshes is counted on" {
   quick = incremental(view("a", ["s"], 60s, 10m), 100ms)
   expect exact_timings([quick], retention: 30m + 1s)[0].period == 1s
-  expect exact_timings([quick], retention: 30m + 1s - 1us) fails :lag_too_short("a")
+  expect refusal([quick], retention: 30m + 1s - 1us) == short_log("a", 30m + 59s)
 }
 
 // Found by a random test. This view would have been refreshed in full forever, and always late.
 test "a log that barely outlasts a full refresh isn't counted on" {
   tight = incremental(view("a", ["s"], 16s, 12.5s), 2s, per_hour: 400s)
-  expect exact_timings([tight], retention: 16.25s) fails :cannot_keep_up("a")
+  expect refusal([tight], retention: 16.25s) == short_log("a", 49.5s)
 }
 
 // `b` keeps up in full at over 110s, and incrementally at up to 80s. It used to be given 100s.
@@ -118,8 +127,8 @@ fn awkward_views(full_cost: Duration) -> List<View> {
   ].map(each => View { ..each, full_refresh_records_changes: true })
 }
 
-test "if the shorter periods are too short for its input, it's the view that's refused" {
-  expect exact_timings(awkward_views(130s), retention: 587s) fails :cannot_align("b")
+test "if the shorter periods are too short for its input, it's the view's log that's blamed" {
+  expect refusal(awkward_views(130s), retention: 587s) == short_log("b", 696s)
 }
 
 test "views that the first search can't align are accepted if doubling periods fit them" {

@@ -1,6 +1,8 @@
 // What a caller prints has to name the view or the table that needs attention.
 
-import lagviews { DeclarationError, NotRunning, Reason, ScheduleError, UnknownInput, UnknownName }
+import lagviews {
+  DeclarationError, NotRunning, Reason, ScheduleError, ShortLog, UnknownInput, UnknownName,
+}
 import ./shop { at }
 
 test "a wrong declaration is named" {
@@ -18,6 +20,11 @@ test "a wrong declaration is named" {
 expect "{ScheduleError.lag_too_short("a")}".starts_with("a's lag, less the headroom, has no room")
 expect "{ScheduleError.cannot_keep_up("a")}".starts_with("a takes too long to be refreshed")
 expect "{ScheduleError.cannot_align("a")}".starts_with("a is too busy for any period")
+
+expect "{ScheduleError.log_too_short(ShortLog { source: "s", view: "a", retention: 31h + 1us })}"
+  == "s's log is too short for a, as a log has to outlast three full refreshes: "
+    + "a retention of 111600.000001s would be enough"
+
 expect "{UnknownName { name: "a" }}" == "a isn't a declared source or view"
 
 expect "{NotRunning { view: "a", as_of: at(0) }}"

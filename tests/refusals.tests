@@ -1,6 +1,6 @@
 // Examples of what's refused, and of what mustn't be. They all use the default options.
 
-import lagviews { IncrementalCost, Planner, ScheduleError, Source, View }
+import lagviews { IncrementalCost, Planner, ScheduleError, ShortLog, Source, View }
 import ./shop { at }
 
 fn view(
@@ -59,11 +59,33 @@ fn sales(lag: Duration = 1m, incremental: Duration = 5s) -> View {
 
 test "a log that's too short is blamed, and not the lag of its reader or of a view above that" {
   views = each<List<View>>([sales()], [sales(lag: 48h), view("dash", "sales", lag: 1m, full: 5s)])
-  text = "{refusal(views)}"
-  expect text.contains("orders")
-    and text.contains("sales")
-    and text.contains("three full refreshes")
-  expect periods(views, retention: 31h).has("sales")
+  :log_too_short(log) = refusal(views) else panic("the log is at fault")
+  expect log.source == "orders" and log.view == "sales" and 30h < log.retention <= 31h
+  expect periods(views, log.retention).has("sales") and periods(views, retention: 31h).has("sales")
+}
+
+test "a reader that can do without the log isn't named, and doesn't lengthen what's asked for" {
+  daily = view("daily", "orders", lag: 100h, full: 9h, incremental: 1s)
+  var views: List<View> = [each(daily, View { ..daily, inputs: ["orders", "sales"] })]
+  views.insert(each(0, 1), sales())
+  expect refusal(views)
+    == :log_too_short(ShortLog { source: "orders", view: "sales", retention: 30h + 49s })
+}
+
+test "a log isn't blamed if a shorter period would make do with it" {
+  (short, tight) = each(("a", "b"), ("b", "a"))
+  views = [View { ..sales(), inputs: ["a", "b"] }]
+  sources = [
+    Source { name: short, change_retention: 24h },
+    Source { name: tight, change_retention: 30h + 10s },
+  ]
+
+  _ = Planner.new(sources, views, at(0)) catch ScheduleError(:log_too_short(log)) {
+    expect log == ShortLog { source: short, view: "sales", retention: 30h + 49s }
+    return
+  }
+
+  panic("they were accepted")
 }
 
 test "a lag is still blamed if no log would help" {

@@ -46,7 +46,9 @@ fn check_refused(declared: Declarations, error: ScheduleError) {
         timing => timing.view == name and timing.cost >= usable(declared, tick)
       )
     }
-    :log_too_short(_) => {}
+    :log_too_short(log) => expect declared.sources.any(source => {
+      source.name == log.source and source.change_retention is some(kept) and kept < log.retention
+    })
     :cannot_align(_) => if roomy is some(shared) {
       expect periods.any(period => period * 8 >= shared * 7 and is_any_half_busy(declared, period))
     }
