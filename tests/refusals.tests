@@ -91,3 +91,10 @@ test "a log isn't blamed if a shorter period would make do with it" {
 test "a lag is still blamed if no log would help" {
   expect refusal([sales(incremental: 2m)]) == :lag_too_short("sales")
 }
+
+// `lone` only fits at 56s, which the search misses unless it's alone.
+test "a search that gives up says so, and doesn't say that a view can't keep up" {
+  lone = view("lone", "s", lag: 120s, full: 62s, incremental: 14s, per_hour: 39m)
+  error = refusal([lone, view("reader", "lone", lag: 1h, full: 1s)])
+  expect error == :cannot_align("lone") and "{error}".contains("other periods may work")
+}
