@@ -175,3 +175,18 @@ test "a log is only blamed for a lone view if no period fits with it" (seed: u32
     expect not any_periods_fit(with_retention(alone, others, none))
   }
 }
+
+test "a lag or a view is only blamed if no periods fit its group, even with endless logs" (
+  seed: u32,
+) {
+  set_time_limit(120s)
+  var rng = random.new(seed)
+  for _ in 0..10 {
+    setting = random_setting(edit rng)
+    groups = random_groups(edit rng, with_endless_logs(setting))
+    declared = Declarations { ..setting, views: groups.flat_map(group => group) }
+    error = refusal(declared) else continue
+    group = with_endless_logs(Declarations { ..setting, views: named_group(groups, error) })
+    if error is :lag_too_short(_) | :cannot_keep_up(_) { expect not any_periods_fit(group) }
+  }
+}
