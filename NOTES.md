@@ -15,6 +15,7 @@ None.
 7. After any failure or outage, every view catches up again.
 8. A view that fails costs no view its lag, apart from itself and the layers above it.
 9. A view never goes on incrementally from a refresh whose changes I reported lost while it ran.
+10. A refusal never blames a lag, a view or a log that isn't at fault.
 
 ## Other rules
 - A cost is how long a refresh runs. An incremental one has a fixed part, and a part that grows with
@@ -48,8 +49,12 @@ None.
   Groups that are each accepted alone are accepted together, and a refusal never names a view in one.
 - A group of one view is accepted whenever some period fits it.
 - Views are accepted if some periods, none shorter than its inputs', would fit their lags and leave
-  each busy for at most half of the time that isn't headroom. Busier ones may be refused, though
-  other periods would have worked. A refusal names the view that the greedy search got stuck on.
+  each busy for at most half of the time that isn't headroom. The search isn't complete, and may
+  give up on busier ones. Unless a log is blamed, that's `cannot_align`, for the view that it got
+  stuck on.
+- `lag_too_short` and `cannot_keep_up` name a view only if no periods would fit its group, even with
+  logs that last for ever. They come before the other refusals, and an input's fault comes before its
+  readers'.
 - Views that are refused, but would be accepted if every log lasted for ever, get `log_too_short`.
   It names a source, a view that reads it directly and needs it, and a retention. With that, the
   views are accepted, or refused only for another source's log. A shorter one may also do. If either

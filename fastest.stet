@@ -3,6 +3,44 @@
 
 part of schedule
 
+// Fails only if no periods would fit. The catalog's logs have to be endless, so that a shorter
+// period is never the worse for a reader. Then a view that doesn't fit at its fastest, with its
+// inputs at theirs, never will. If they all do, what's left is to line their periods up.
+fn check_possible(catalog: Catalog, options: Options) fails ScheduleError {
+  tick = options.tick
+  at_one_tick = timings_at(catalog, List.filled(catalog.views.size, tick))
+
+  // A view's pacer is the one that keeps it from going faster, which is itself or one below it.
+  var fastest = List<Timing>(), pacers = List<Size>()
+  for view, node in catalog.views {
+    name = node.declared.name
+    lag = node.declared.max_lag
+    if tick + at_one_tick[view].latency > options.less_headroom(lag) { fail :lag_too_short(name) }
+
+    // It's to blame itself if it wouldn't fit however fast its inputs went.
+    unhindered = fastest_timing(catalog, node, tick, at_one_tick, options)
+    if not (unhindered is some(best) and fits(best, lag, options)) { fail :cannot_keep_up(name) }
+
+    floor = node.inputs.map(input => fastest[input].period).max() else tick
+    timing = fastest_timing(catalog, node, floor, fastest, options) else fail :cannot_keep_up(name)
+    pacer = if timing.period == floor and stalest_input(node, fastest, tick) is some(input) {
+      pacers[input]
+    } else {
+      view
+    }
+
+    if not fits(timing, lag, options) { fail :cannot_keep_up(catalog.name(pacer)) }
+    fastest.push(timing)
+    pacers.push(pacer)
+  }
+}
+
+// Of the inputs that need more than a tick, it returns the one that takes most of the node's lag.
+fn stalest_input(node: Node, fastest: [Timing], tick: Duration) -> Size? {
+  slow = node.inputs.filter(input => fastest[input].period > tick)
+  try slow.max_by(input => fastest[input].period + fastest[input].latency)
+}
+
 // Finds a period for a catalog's only view, if any fits.
 fn lone_timings(catalog: Catalog, options: Options) -> List<Timing>? {
   claim if result is some(all) { meets_lags(catalog, all) }

@@ -9,26 +9,23 @@ type Periods = Map<Text, Duration>
 fn periods_by_group(catalog: Catalog, options: Options) -> Periods fails ScheduleError {
   groups = split(catalog)
   ideal = ideal_periods(catalog, groups, options)
-  is_ideal_complete = ideal.size == catalog.views.size
-
-  var periods = Periods(), refused = List<Catalog>(), errors = List<ScheduleError>()
+  var periods = Periods(), refused = List<Catalog>(), stuck_on: Text? = none
   for group in groups {
-    all = group_timings(group, ideal, options) catch error {
-      if not ideal.has(group.name(0)) { fail error }
+    all = group_timings(group, ideal, options) catch stuck {
+      if not ideal.has(stuck.view) { fail :cannot_align(stuck.view) }
       refused.push(group)
-      errors.push(error)
+      stuck_on = stuck.view
       continue
     }
 
     add_periods(edit periods, all)
   }
 
-  error = errors.first() else return periods
-  fail if is_ideal_complete {
-    :log_too_short(blame_log(groups, refused, ideal, options))
-  } else {
-    error
-  }
+  view = stuck_on else return periods
+
+  // A group that's accepted may owe that to a short log, and then longer ones can't be recommended.
+  if ideal.size < catalog.views.size { fail :cannot_align(view) }
+  fail :log_too_short(blame_log(groups, refused, ideal, options))
 }
 
 // Returns the periods that the views would get if every log lasted for ever. It leaves out the
@@ -45,9 +42,8 @@ fn ideal_periods(catalog: Catalog, groups: [Catalog], options: Options) -> Perio
 }
 
 // A log can lead the search astray even if it's long enough for the ideal periods.
-fn group_timings(group: Catalog, ideal: Periods, options: Options) -> List<Timing>
-    fails ScheduleError {
-  search(group, options) catch error { timings_if_fit(group, ideal, options) else fail error }
+fn group_timings(group: Catalog, ideal: Periods, options: Options) -> List<Timing> fails Stuck {
+  search(group, options) catch stuck { timings_if_fit(group, ideal, options) else fail stuck }
 }
 
 // Returns a catalog for each group, with just the sources that it reads.

@@ -36,8 +36,10 @@ pub data Timing {
 
 // Each case names a view.
 pub type ScheduleError =
+  // With these two, no periods would fit the view's group, even if every log lasted for ever.
   | lag_too_short(Text)
   | cannot_keep_up(Text)
+  // The search gave up on the view's group.
   | cannot_align(Text)
   // The views would be accepted if every source kept its changes for ever.
   | log_too_short(ShortLog)
@@ -53,33 +55,38 @@ pub ScheduleError is Shown {
       :cannot_keep_up(view) =>
         "{view} takes too long to be refreshed as often as its lag or its readers' lags need"
       :cannot_align(view) =>
-        "{view} is too busy for any period that lines up with those of the views linked to it"
+        "{view} is too busy for any period that the search could line up with those of the views "
+          + "linked to it, but other periods may work"
       :log_too_short(log) => "{log.source}'s log is too short for {log.view}, as a log has to outlast three full refreshes: "
         + "a retention of {log.retention} would be enough"
     }
   }
 }
 
+// The view that a search gave up on. That's no sign that it's at fault, or that nothing would fit.
+data Stuck { view: Text }
+
 // Returns a Timing for each of the catalog's views. A view's period is a multiple of its inputs'.
 pub fn timings(catalog: Catalog, options: Options) -> List<Timing> fails ScheduleError {
   claim if succeeds { meets_lags(catalog, result) }
 
   search(catalog, options) catch _ {
+    check_possible(with_endless_logs(catalog), options)
     timings_if_fit(catalog, periods_by_group(catalog, options), options)
       else panic("no group's timings depend on another's")
   }
 }
 
-fn search(catalog: Catalog, options: Options) -> List<Timing> fails ScheduleError {
+fn search(catalog: Catalog, options: Options) -> List<Timing> fails Stuck {
   claim if succeeds { meets_lags(catalog, result) }
 
-  ladder_timings(catalog, options) catch error {
-    doubling_timings(catalog, options) else lone_timings(catalog, options) else fail error
+  ladder_timings(catalog, options) catch stuck {
+    doubling_timings(catalog, options) else lone_timings(catalog, options) else fail stuck
   }
 }
 
 // Looks for periods that are close to the longest that fit. It's greedy, and may miss them all.
-fn ladder_timings(catalog: Catalog, options: Options) -> List<Timing> fails ScheduleError {
+fn ladder_timings(catalog: Catalog, options: Options) -> List<Timing> fails Stuck {
   claim if succeeds { meets_lags(catalog, result) }
 
   longest = catalog.views.map(node => {
@@ -98,7 +105,7 @@ fn ladder_timings(catalog: Catalog, options: Options) -> List<Timing> fails Sche
     })
 
     slowest = slowest_timings(catalog, limits, options) catch _ {
-      fail :cannot_align(catalog.name(misfit))
+      fail Stuck { view: catalog.name(misfit) }
     }
   }
 }
@@ -211,7 +218,7 @@ pub spec fn is_timing_of(node: Node, timing: Timing, inputs: [Timing]) -> Bool {
 }
 
 fn aligned_periods(catalog: Catalog, slowest: [Timing], options: Options) -> List<Duration>
-    fails ScheduleError {
+    fails Stuck {
   ranges = List.filled_by(slowest.size, view => ladder.Range {
     shortest: shortest_period(catalog, view, slowest, options),
     longest: slowest[view].period / options.tick,
@@ -289,7 +296,7 @@ fn retention_needed(node: Node, period: Duration, wait: Duration) -> Duration {
 
 // Shortens the periods, starting from their limits, until every view fits.
 fn slowest_timings(catalog: Catalog, limits: [Duration], options: Options) -> List<Timing>
-    fails ScheduleError {
+    fails Stuck {
   var periods = copy limits
   loop {
     // A view has to be refreshed whenever one of its readers is.
@@ -314,15 +321,12 @@ fn slowest_timings(catalog: Catalog, limits: [Duration], options: Options) -> Li
 
 // Returns none if the view fits as it is. Costs fall with the period, so it goes down an eighth at
 // a time, and not at once to where today's costs would fit.
-fn period_to_try(timing: Timing, lag: Duration, options: Options) -> Duration? fails ScheduleError {
+fn period_to_try(timing: Timing, lag: Duration, options: Options) -> Duration? fails Stuck {
   if fits(timing, lag, options) { return none }
+  if timing.period == options.tick { fail Stuck { view: timing.view } }
 
   room = options.less_headroom(lag) - timing.latency
   fits_lag = timing.period <= room
-  if timing.period == options.tick {
-    fail if fits_lag { :cannot_keep_up(timing.view) } else { :lag_too_short(timing.view) }
-  }
-
   shorter = timing.period - max(timing.period / 8, options.tick)
   (if fits_lag { shorter } else { max(shorter, room) }).round_down(options.tick)
 }
@@ -376,12 +380,11 @@ fn linked_groups(catalog: Catalog, by_sources: Bool) -> List<List<Int>> {
   List.filled_by(labels.size, view => view).group_by(view => labels[view]).values()
 }
 
-fn align(catalog: Catalog, ranges: [ladder.Range], groups: [List<Int>]) -> List<Int>
-    fails ScheduleError {
+fn align(catalog: Catalog, ranges: [ladder.Range], groups: [List<Int>]) -> List<Int> fails Stuck {
   var ticks = List.filled(ranges.size, 0)
   for group in groups {
     periods = ladder.aligned_periods(group.map(view => ranges[view])) catch misfit {
-      fail :cannot_align(catalog.name(group[misfit.at]))
+      fail Stuck { view: catalog.name(group[misfit.at]) }
     }
 
     for at, view in group { ticks[view] = periods[at] }

@@ -43,10 +43,11 @@ test "a view that can't keep up is named, and not an unrelated one, in any order
   expect periods(views) fails :cannot_keep_up("slow")
 }
 
-test "a lone view gets the only period that fits it" {
-  lone = view("lone", "s", lag: 120s, full: 62s, incremental: 14s, per_hour: 39m)
-  expect periods([lone])["lone"] == 56s
+fn lone() -> View {
+  view("lone", "s", lag: 120s, full: 62s, incremental: 14s, per_hour: 39m)
 }
+
+test "a lone view gets the only period that fits it" { expect periods([lone()])["lone"] == 56s }
 
 fn refusal(views: [View]) -> ScheduleError {
   _ = periods(views) catch ScheduleError(error) { return error }
@@ -94,7 +95,29 @@ test "a lag is still blamed if no log would help" {
 
 // `lone` only fits at 56s, which the search misses unless it's alone.
 test "a search that gives up says so, and doesn't say that a view can't keep up" {
-  lone = view("lone", "s", lag: 120s, full: 62s, incremental: 14s, per_hour: 39m)
-  error = refusal([lone, view("reader", "lone", lag: 1h, full: 1s)])
+  error = refusal([lone(), view("reader", "lone", lag: 1h, full: 1s)])
   expect error == :cannot_align("lone") and "{error}".contains("other periods may work")
+}
+
+test "the view that holds its readers back is named, however far below them it is" {
+  views = [
+    view("quick", "s", lag: 1h, full: 1s),
+    view("slow", "s", lag: 1h, full: 10h, incremental: 30s, per_hour: 30m),
+    View { ..view("middle", "quick", lag: 1h, full: 0s), inputs: ["quick", "slow"] },
+    view("top", "middle", lag: 1m, full: 0s),
+  ]
+
+  expect refusal(views) == :cannot_keep_up("slow")
+}
+
+test "a view that can't keep up is named, though a short log is in the way too" {
+  var views: List<View> = [sales()]
+  views.insert(each(0, 1), view("slow", "orders", lag: 24h, full: 20h))
+  expect refusal(views) == :cannot_keep_up("slow")
+}
+
+test "a log isn't blamed while the search would give up on other views anyway" {
+  var views: List<View> = [lone(), view("reader", "lone", lag: 1h, full: 1s)]
+  views.insert(each(0, 2), sales())
+  expect refusal(views) == :cannot_align("lone")
 }

@@ -23,8 +23,8 @@ fn check_accepted(declared: Declarations, timings: Map<Text, Timing>) {
   }
 }
 
-// The search is greedy, so a refusal doesn't show that nothing would work. This is what it does
-// show, by NOTES.md. It tries every period that all the views could share.
+// The search is greedy, but only gives up on busy views. This tries every period that all the views
+// could share. verdicts.tests tries every choice of periods, on fewer views.
 fn check_refused(declared: Declarations, error: ScheduleError) {
   tick = declared.options.tick
   lags = declared.views.map(view => view.max_lag)
@@ -46,10 +46,7 @@ fn check_refused(declared: Declarations, error: ScheduleError) {
         timing => timing.view == name and timing.cost >= usable(declared, tick)
       )
     }
-    :log_too_short(log) => expect declared.sources.any(source => {
-      source.name == log.source and source.change_retention is some(kept) and kept < log.retention
-    })
-    :cannot_align(_) => if roomy is some(shared) {
+    :cannot_align(_) | :log_too_short(_) => if roomy is some(shared) {
       expect periods.any(period => period * 8 >= shared * 7 and is_any_half_busy(declared, period))
     }
   }
