@@ -141,4 +141,5 @@ database and a schedule, with late starts, failures and lost changes:
   above it blames that view. A brief failure isn't blamed for a long delay. That the other causes
   are the right ones is mostly tested by examples.
 
-test/scale.stet runs 10,000 views through 40 rounds, in under a second for each of four shapes.
+test/scale.stet runs 10,000 views through 40 rounds, in under a second for each of five shapes.
+Finding the log to blame among as many takes about as long.

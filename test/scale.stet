@@ -1,14 +1,16 @@
 // Runs 10,000 views in each of several shapes, through good rounds, a stall and a mass failure.
+// It also has each refused for a short log, and takes the advice.
 
-import lagviews { IncrementalCost, Planner, Refresh, Source, View }
+import lagviews { IncrementalCost, Planner, Refresh, ScheduleError, Source, View }
 
 const count = 10_000
 
-type Shape = chain | fan_out | fan_in | layers
+type Shape = chain | fan_out | fan_in | layers | apart
 
 fn inputs_of(shape: Shape, view: Int) -> List<Int> {
   match shape {
     :chain => if view == 0 { [] } else { [view - 1] }
+    :apart => []
     :fan_out => if view == 0 { [] } else { [0] }
     :fan_in => if view == count - 1 { List.filled_by(count - 1, input => input) } else { [] }
     :layers => if view < 100 {
@@ -65,10 +67,34 @@ fn exercise(shape: Shape) {
   if planner.versions_to_keep().size != count { panic("only current versions should be kept") }
 }
 
+// The log is too short for every view, but only the last one can't do without it.
+fn blame_log(shape: Shape) {
+  var views = declare(shape)
+  for edit view in views {
+    view.inputs.push("logged")
+    view.full_refresh_records_changes = true
+  }
+
+  views[count - 1].full_cost = 10h
+  var sources = [Source { name: "source" }, Source { name: "logged", change_retention: 0s }]
+  _ = Planner.new(sources, views, Moment.epoch()) catch ScheduleError(:log_too_short(log)) {
+    if log.view != views[count - 1].name { panic("the wrong view was named") }
+    sources[1].change_retention = log.retention
+    _ = Planner.new(sources, views, Moment.epoch())
+    return
+  }
+
+  panic("the views should have been refused")
+}
+
 fn main() {
   for shape in Shape.all {
     began = Clock.monotonic()
     exercise(shape)
-    Console.print("{shape.name}: {(Clock.monotonic() - began).ms()} ms")
+    ran = Clock.monotonic()
+    blame_log(shape)
+    Console.print(
+      "{shape.name}: {(ran - began).ms()} ms, refusal {(Clock.monotonic() - ran).ms()} ms"
+    )
   }
 }
