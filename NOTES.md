@@ -1,7 +1,10 @@
 # Notes
 
 ## Open questions about the spec
-None.
+- **Should a log be blamed if longer logs would get another group refused?** Rarely, the greedy search
+  accepts a group only because a short log steers it. Then the views wouldn't be accepted with endless
+  logs, so a second group that does need a longer log gets `cannot_align`, and not `log_too_short`.
+  The alternative is advice that may lead to a new refusal.
 
 ## Rules that must always hold
 1. A refresh reads all its inputs as of one and the same moment.

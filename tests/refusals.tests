@@ -49,8 +49,13 @@ fn lone() -> View {
 
 test "a lone view gets the only period that fits it" { expect periods([lone()])["lone"] == 56s }
 
-fn refusal(views: [View]) -> ScheduleError {
-  _ = periods(views) catch ScheduleError(error) { return error }
+fn refusal(views: [View], retention: Duration = 24h) -> ScheduleError {
+  _ = periods(views, retention) catch ScheduleError(error) { return error }
+  panic("they were accepted")
+}
+
+fn blamed_log(sources: [Source], views: [View]) -> ShortLog {
+  _ = Planner.new(sources, views, at(0)) catch ScheduleError(:log_too_short(log)) { return log }
   panic("they were accepted")
 }
 
@@ -81,12 +86,35 @@ test "a log isn't blamed if a shorter period would make do with it" {
     Source { name: tight, change_retention: 30h + 10s },
   ]
 
-  _ = Planner.new(sources, views, at(0)) catch ScheduleError(:log_too_short(log)) {
-    expect log == ShortLog { source: short, view: "sales", retention: 30h + 49s }
-    return
-  }
+  expect blamed_log(sources, views)
+    == ShortLog { source: short, view: "sales", retention: 30h + 49s }
+}
 
-  panic("they were accepted")
+// `top` fits if either it or `base` is incremental, and `urgent` needs the log that `top` reads.
+test "a log isn't blamed if one that has to be longer anyway would do" {
+  (spare, needed) = each(("a", "b"), ("b", "a"))
+  base = view("base", spare, lag: 1h, full: 10m, incremental: 1s)
+  top = view("top", needed, lag: 35m, full: 11m, incremental: 1s)
+  views = [
+    View { ..base, full_refresh_records_changes: true },
+    View { ..top, inputs: ["base", needed] },
+    view("urgent", needed, lag: 1m, full: 5m, incremental: 1s),
+  ]
+
+  sources = ["a", "b"].map(name => Source { name, change_retention: 0s })
+  expect blamed_log(sources, views).source == needed
+}
+
+test "a reader that's refreshed in full adds nothing to the first of two logs that are asked for" {
+  views = ["a", "b"].flat_map(source => {
+    [
+      View { ..sales(), name: "{source} sales", inputs: [source] },
+      view("{source} dump", source, lag: 100h, full: 20h),
+    ]
+  })
+
+  sources = ["a", "b"].map(name => Source { name, change_retention: 24h })
+  expect blamed_log(sources, views).retention == 30h + 49s
 }
 
 test "a lag is still blamed if no log would help" {
@@ -110,6 +138,15 @@ test "the view that holds its readers back is named, however far below them it i
   expect refusal(views) == :cannot_keep_up("slow")
 }
 
+test "an input that could be refreshed at every tick isn't said not to keep up" {
+  chain = List.filled_by(
+    7,
+    at => view("v{at}", if at == 0 { "s" } else { "v{at - 1}" }, lag: 1h, full: 900ms),
+  )
+  top = View { name: "top", inputs: ["v6", "slow"], max_lag: 10s, full_cost: 0s }
+  expect refusal(chain + [view("slow", "s", lag: 1h, full: 2.9s), top]) == :cannot_keep_up("slow")
+}
+
 test "a view that can't keep up is named, though a short log is in the way too" {
   var views: List<View> = [sales()]
   views.insert(each(0, 1), view("slow", "orders", lag: 24h, full: 20h))
@@ -120,4 +157,28 @@ test "a log isn't blamed while the search would give up on other views anyway" {
   var views: List<View> = [lone(), view("reader", "lone", lag: 1h, full: 1s)]
   views.insert(each(0, 2), sales())
   expect refusal(views) == :cannot_align("lone")
+}
+
+test "a log is blamed even if the views would only be accepted by being lined up with another group" {
+  pair = [
+    view("a", "orders", lag: 36s, full: 50s, incremental: 3s, per_hour: 20m),
+    view("b", "a", lag: 128s, full: 49s),
+  ]
+
+  expect periods(pair) fails :cannot_align(_)
+  views = pair[..] + [view("c", "orders", lag: 62s, full: 25s, incremental: 15s, per_hour: 27m)]
+  :log_too_short(log) = refusal(views, retention: 1m) else panic("the log is at fault")
+  expect log.view == "a" and periods(views, log.retention).size == 3
+}
+
+// The short log happens to steer the search to periods that line up.
+test "a longer log isn't recommended if it would get other views refused" {
+  pair = [
+    view("a", "orders", lag: 31s, full: 37s, incremental: 0s, per_hour: 11m),
+    view("b", "a", lag: 131s, full: 54s),
+  ]
+
+  expect periods(pair, retention: 130s).size == 2
+  expect periods(pair, retention: 31h) fails :cannot_align(_)
+  expect refusal(pair[..] + [sales()], retention: 130s) == :cannot_align("sales")
 }
