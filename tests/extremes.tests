@@ -1,4 +1,4 @@
-import lagviews { IncrementalCost, Options, Planner, Refresh, Source, View }
+import lagviews { IncrementalCost, Options, Planner, Refresh, ScheduleError, Source, View }
 import random
 import ./declarations { Declarations, up_to }
 import ./shop { at }
@@ -34,6 +34,20 @@ test "a schedule that's accepted fits its lags, keeps up and lines up" (
     if number > 0 {
       expect timing.period % planner.timings[number - 1].period == 0s
     }
+  }
+}
+
+test "the retention that's asked for is enough, however long or short the times are" (
+  layers: [Layer],
+  retention: Time,
+  options: Options,
+) {
+  views = chain_of(layers)
+  source = Source { name: "v0", change_retention: retention }
+  _ = Planner.new([source], views, at(0), options) catch ScheduleError(error) {
+    :log_too_short(log) = error else return
+    _ = Planner.new([Source { ..source, change_retention: log.retention }], views, at(0), options)
+    return
   }
 }
 
