@@ -1,10 +1,10 @@
 # Notes
 
 ## Open questions about the spec
-- **Should a log be blamed if longer logs would get another group refused?** Rarely, the greedy search
-  accepts a group only because a short log steers it. Then the views wouldn't be accepted with endless
-  logs, so a second group that does need a longer log gets `cannot_align`, and not `log_too_short`.
-  The alternative is advice that may lead to a new refusal.
+- **Should a log be blamed if longer logs would get another group refused?** Rarely, the greedy
+  search accepts a group only because a short log steers it. The views then wouldn't be accepted with
+  endless logs, so a second group that does need a longer log gets `cannot_align`, and not
+  `log_too_short`. The alternative is advice that may lead to a new refusal.
 
 ## Rules that must always hold
 1. A refresh reads all its inputs as of one and the same moment.
@@ -34,10 +34,10 @@
 - Each refresh that ends late is a miss of its own, so one incident can give several.
 - A failure is blamed for its own run, however long, and for the wait until its retry is due. What
   held it up before it started, and a caller that's late for the retry, are causes of their own.
-- If an input is reported to have lost changes that a running incremental refresh covers, or later
-  ones, its success still counts. The view then refreshes in full until that succeeds, and a miss
-  blames that input's missing changes. Its readers follow the usual rules. A loss that's reported
-  after the success counts only if it's through a later moment than the view's.
+- If a loss is reported for an input while an incremental refresh runs, through a later moment than
+  that starts from, its success still counts. The view then refreshes in full until that succeeds,
+  and a miss blames that input's missing changes. Its readers follow the usual rules. A loss that's
+  reported after the success counts only if it's through a later moment than the view's.
 - If the methods cost the same, the refresh is incremental. Each view's method is chosen by its own
   costs, whatever that does to its readers'.
 - A view that can be incremental holds its inputs' versions for its current moment, even if its next
@@ -47,7 +47,7 @@
   whenever it has the changes.
 - The search for periods is greedy. If it gets stuck, every view's period is a power of two ticks,
   which may be half of what it could have been. If neither suits all the views, each group gets a
-  search of its own.
+  search of its own, and failing that the periods that it would get with endless logs, if they fit.
 - Views are a group if they're linked by reading one another. Sharing a source doesn't link them.
   Groups that are each accepted alone are accepted together, and a refusal never names a view in one.
 - A group of one view is accepted whenever some period fits it.

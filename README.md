@@ -90,6 +90,16 @@ A view's period is a multiple of its inputs' periods, so a daily view reads a ve
 made for a faster one anyway. The plan assumes a free worker for each refresh that's ready. If there
 isn't one, the miss says that a refresh was started late.
 
+If it finds no periods, `Planner.new` says why. A group is the views that are linked by reading one
+another, and one that's accepted alone is never named.
+
+| Refusal | What it means |
+|-|-|
+| `lag_too_short(view)` | No periods would fit its group, even with logs that last for ever. Its lag has no room for a tick and for refreshing it and its inputs. |
+| `cannot_keep_up(view)` | No periods would fit either, since it takes too long for its own lag or for its readers'. |
+| `log_too_short(ShortLog)` | The views would be accepted with longer logs, as one has to outlast three full refreshes. It has the `source`, a `view` that reads it, and a `retention` that's enough. Another source may be named next. |
+| `cannot_align(view)` | The search gave up on its group, and other periods may work. It never does if they could all be at most half busy. |
+
 ## What's proved
 These hold for any declarations that are accepted, and any calls in any order.
 - **Your declarations.** The planner has just the sources and views that you declared. Each view is
@@ -131,15 +141,19 @@ database and a schedule, with late starts, failures and lost changes:
   the default headroom.
 - A schedule leaves its headroom free, its periods line up, and it counts on incremental refreshes
   only where the changes will be there.
-- A refusal names a real fault, within the limits of the search that NOTES.md gives. Views that
-  could all be at most half busy are accepted, and so are up to 200 with time to spare.
+- A lag or a view is blamed only if no periods fit its group, by a model that tries them all on groups
+  of up to three. Which view of the group is named is mostly tested by examples.
+- A log is blamed when endless ones would get the views accepted, and the retention that's asked for
+  is enough. That the log is needed is tested on random lone views, and otherwise by examples.
+- Groups that are accepted alone are accepted together, and so is a lone view that any period fits.
+  Views that could all be at most half busy are accepted, and so are up to 200 with time to spare.
 - `start_next` returns the most urgent refresh whenever one is ready. A failure cancels just what
   was waiting for it, a retry waits as `retry_delay` says or until its inputs have time, and only
   late refreshes are skipped.
 - `oldest_needed` never goes back, and holds for refreshes that are planned later.
 - A miss's causes add up to at least its lateness. If one view hangs or keeps failing, every layer
   above it blames that view. A brief failure isn't blamed for a long delay. That the other causes
-  are the right ones is mostly tested by examples.
+  are the right ones, such as the input that lost changes, is mostly tested by examples.
 
 test/scale.stet runs 10,000 views through 40 rounds, in under a second for each of five shapes.
 Finding the log to blame among as many takes about as long.
