@@ -147,6 +147,14 @@ test "an input that could be refreshed at every tick isn't said not to keep up" 
   expect refusal(chain + [view("slow", "s", lag: 1h, full: 2.9s), top]) == :cannot_keep_up("slow")
 }
 
+// Found by a random test. `input` is only incremental at periods that it can't keep up with.
+test "a view is named if it can't keep up in full, and its input leaves it no choice" {
+  input = view("input", "s", lag: 1h, full: 2s, incremental: 1.9s, per_hour: 5m)
+  top = view("top", "input", lag: 1m, full: 30s, incremental: 500ms)
+  expect refusal([input, top]) == :cannot_keep_up("top")
+  expect periods([View { ..input, full_refresh_records_changes: true }, top]).size == 2
+}
+
 test "a view that can't keep up is named, though a short log is in the way too" {
   var views: List<View> = [sales()]
   views.insert(each(0, 1), view("slow", "orders", lag: 24h, full: 20h))

@@ -42,9 +42,15 @@ fn check_refused(declared: Declarations, error: ScheduleError) {
     }
     :cannot_keep_up(name) => {
       expect roomy is none
-      expect at_one_tick.any(
-        timing => timing.view == name and timing.cost >= usable(declared, tick)
-      )
+
+      // At a period that it can keep up with, an input may be full and force the view to be.
+      at = declared.views.find_where(view => view.name == name) else panic("it was declared")
+      may_be_forced = declared.views.any(input => {
+        declared.views[at].inputs.has(input.name) and not input.full_refresh_records_changes
+      })
+
+      cost = if may_be_forced { declared.views[at].full_cost } else { at_one_tick[at].cost }
+      expect cost >= usable(declared, tick)
     }
     :cannot_align(_) | :log_too_short(_) => if roomy is some(shared) {
       expect periods.any(period => period * 8 >= shared * 7 and is_any_half_busy(declared, period))
