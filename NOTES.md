@@ -1,10 +1,7 @@
 # Notes
 
 ## Open questions about the spec
-- **Should a log be blamed if longer logs would get another group refused?** Rarely, the greedy
-  search accepts a group only because a short log steers it. The views then wouldn't be accepted with
-  endless logs, so a second group that does need a longer log gets `cannot_align`, and not
-  `log_too_short`. The alternative is advice that may lead to a new refusal.
+None.
 
 ## Rules that must always hold
 1. A refresh reads all its inputs as of one and the same moment.
@@ -13,23 +10,30 @@
 4. When both methods are possible, I get the cheaper one.
 5. If my estimates are right, nothing goes wrong and I start work when it's ready, no view is older
    than its lag. The exception is while it works off a first build, its own or an input's, that
-   took longer than a usual refresh. A lag that can't be planned for is refused at the start.
+   took longer than a usual refresh, or a redeclaration of it or of something below it. A lag that
+   can't be planned for is refused at the start.
 6. No missed target goes unreported, and each comes with a cause.
 7. After any failure or outage, every view catches up again.
 8. A view that fails costs no view its lag, apart from itself and the layers above it.
 9. A view never goes on incrementally from a refresh whose changes I reported lost while it ran.
 10. A refusal never blames a lag, a view or a log that isn't at fault.
+11. A restored planner answers every call just as the one that was saved would have. A damaged or
+    cut-off save is refused.
+12. No incremental refresh spans a change to its view's revision or inputs, or to those of a view
+    that it reads.
+13. Rules 1 to 3 hold across any saves and redeclarations, and nothing that's gone comes back.
+14. A redeclaration costs a view no miss if it, and everything below it, keep their declarations and
+    periods. One that's refused changes nothing, and nor does declaring the same again.
+15. A removed view's versions are all released, once each.
 
 ## Other rules
 - A cost is how long a refresh runs. An incremental one has a fixed part, and a part that grows with
   the time since the last refresh.
 - A full refresh leaves no record of what changed, unless its view says so. The views that read it
   then refresh in full too.
-- A restart saves nothing, for now. A new planner builds every view in full, and knows nothing of
-  the versions that an earlier one left. The same goes for a change to the declarations.
 - A clock that jumps ahead is trusted, since an outage looks the same.
 - A view's lag is the time since the moment of its current version. Being just at the limit is no
-  miss. Before its first version, the lag counts from the planner's start, so a long first build is
+  miss. Before its first version, the lag counts from when it was declared, so a long first build is
   reported as a miss.
 - Each refresh that ends late is a miss of its own, so one incident can give several.
 - A failure is blamed for its own run, however long, and for the wait until its retry is due. What
@@ -61,7 +65,8 @@
 - Views that are refused, but would be accepted if every log lasted for ever, get `log_too_short`.
   It names a source, a view that reads it directly and needs it, and a retention. With that, the
   views are accepted, or refused only for another source's log. A shorter one may also do. If either
-  of two logs would do, one is named.
+  of two logs would do, one is named. A log isn't blamed if longer logs would get another group
+  refused. That's `cannot_align`.
 - A view needs some idle time in each period, even with no headroom. The less it has, the longer it
   takes to work off a delay.
 - Views that share only a source are lined up too, unless that would get some view refused.
@@ -80,3 +85,13 @@
 - The planner never gives up on a running refresh. The caller stops it, and reports a failure.
 - Two shapes may take quadratic time: a stalled view with thousands of both inputs and readers, and
   a view whose thousands of inputs end in the reverse of their order.
+- The same declarations in another order are the same, if they get the same periods. Declaring them
+  doesn't even move the planner's time.
+- A redeclaration is refused for a new tick first, then for what a new planner would refuse, and
+  last for a running refresh.
+- A changed view's waiting refreshes are canceled, with those that wait for them. It stays changed if
+  it's changed back, and holds no versions of its inputs to start from.
+- "At once" is as of the tick that has begun, or the next if that one has had its round.
+- A refresh that's running when its view gains an incremental cost isn't the one more in full.
+- A source that's removed and declared again keeps its losses. A view that's removed and declared
+  again is new, and its old versions are still released.
