@@ -119,9 +119,11 @@ fn Watch.new_progress(self, moment: Moment, now: Moment, late_by: Duration) -> P
   Progress { moment, planned_at: now, lost }
 }
 
+pub fn Watch.current_run(self) -> Run { @planned[0].run else panic("it's running") }
+
 // Describes the failure of the running refresh.
 pub fn Watch.failure(self, now: Moment) -> Failure {
-  started_at = @planned[0].run?.started_at else panic("it's running")
+  started_at = @current_run().started_at
   holdups = @delays_since_planned(Progress { ..@planned[0], run: none }, started_at)
   blame = @own(:failed)
   longer = holdups.filter(cause => cause.delay > now - started_at)

@@ -174,6 +174,29 @@ pub fn Planner.start_next(edit self, now: Moment) -> Refresh? {
   }
 }
 
+// Returns the refreshes that haven't been reported, each just as `start_next` returned it.
+pub fn Planner.running(self) -> List<Refresh> {
+  claim every refresh in result { @is_running(refresh) }
+  claim every view, node in @ledger.catalog.views {
+    if @ledger.tracks[view].running is not none {
+      any refresh in result { refresh.view == node.declared.name }
+    }
+  }
+
+  var all = List<Refresh>()
+  for view, state in @ledger.tracks {
+    method = state.running else continue
+    all.push(Refresh {
+      view: @ledger.catalog.name(view),
+      as_of: state.planned[0],
+      method,
+      estimated_cost: @watches[view].current_run().estimate,
+    })
+  }
+
+  all
+}
+
 // Returns when more work may fall due, or none if there are no views.
 pub fn Planner.next_wakeup(self) -> Moment? { @agenda.next_check }
 

@@ -68,6 +68,9 @@ pub fn World.misbehave(edit self) {
   }
 
   @warehouse.clean_up(edit @planner)
+  expect @planner.running().sorted_by(refresh => refresh.view[..])
+    == @jobs.map(job => job.refresh).sorted_by(refresh => refresh.view[..])
+
   overdue = @planner.overdue(@now)
   expect overdue.map(miss => miss.view).sorted()
     == @warehouse.views.keys().filter(view => @now > @deadline(view)).sorted()

@@ -1,0 +1,71 @@
+// Three views, and a caller with enough workers whose refreshes take just their estimates.
+
+import lagviews { IncrementalCost, Method, Miss, Planner, Refresh, Source, View }
+import ./shop { at }
+
+pub const orders: List<Source> = [Source { name: "orders" }]
+
+// Their positions in `usual_views`.
+pub const sales = 0
+pub const dash = 1
+pub const report = 2
+
+// Their periods are 50s, 50s and 76,550s.
+pub fn usual_views() -> List<View> {
+  incremental_cost = IncrementalCost { fixed: 2s }
+  [
+    View { name: "sales", inputs: ["orders"], max_lag: 1m, full_cost: 20s, incremental_cost },
+    View { name: "dash", inputs: ["sales"], max_lag: 1m, full_cost: 10s, incremental_cost },
+    View { name: "report", inputs: ["sales"], max_lag: 24h, full_cost: 20m },
+  ]
+}
+
+pub data Office {
+  planner: Planner,
+  now: Moment,
+  // The running refreshes, and when each ends.
+  jobs: List<(Refresh, Moment)> = [],
+  started: List<Refresh> = [],
+  misses: List<Miss> = [],
+}
+
+// Runs the views from 0 until this time, and forgets what was started and missed on the way.
+pub fn Office.new(
+  seconds: u32,
+  views: [View] = usual_views(),
+  sources: [Source] = orders,
+) -> Office {
+  var office = Office { planner: Planner.new(sources, views, at(0)), now: at(0) }
+  office.run_to(seconds)
+  _ = office.planner.release()
+  Office { ..office, started: [], misses: [] }
+}
+
+pub fn Office.run_to(edit self, seconds: u32) {
+  loop {
+    while @jobs.find_where(job => job.1 <= @now) is some(ended) {
+      if @planner.report_success(@jobs.remove(ended).0, @now) is some(miss) { @misses.push(miss) }
+    }
+
+    while @planner.start_next(@now) is some(refresh) {
+      @started.push(refresh)
+      @jobs.push((refresh, @now + refresh.estimated_cost))
+    }
+
+    if @now >= at(seconds) { return }
+    wakeup = min(@planner.next_wakeup() else at(seconds), at(seconds))
+    expect wakeup > @now
+    @now = min(wakeup, @jobs.map(job => job.1).min() else wakeup)
+  }
+}
+
+// The moments and methods of the view's refreshes.
+pub fn Office.refreshes(self, view: Str) -> List<(Moment, Method)> {
+  @started.filter(each => each.view == view).map(each => (each.as_of, each.method))
+}
+
+pub fn full(as_of: u32) -> (Moment, Method) { (at(as_of), :full) }
+
+pub fn incremental(as_of: u32, from: u32) -> (Moment, Method) {
+  (at(as_of), :incremental(at(from)))
+}
