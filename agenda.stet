@@ -1,9 +1,10 @@
 // Says which views are due. Those that are due together form a round, and share its moment.
 
+import bytes { Bytes }
 import ./catalog { Catalog }
 import ./schedule { Options, Timing }
 
-type Entry {
+data Entry {
   timing: Timing,
   // The next moment that's a whole number of periods after the first round's.
   next_slot: Moment,
@@ -29,6 +30,8 @@ pub type Agenda {
   // No view is due before this. It's none if there are no views.
   pub readonly next_check: Moment?,
 }
+
+pub Agenda is Bytes
 
 // What a round as of some moment would mean for a view.
 data Prospect {

@@ -128,9 +128,17 @@ pub fn Catalog.new(sources: [Source], views: [View]) -> Catalog fails Declaratio
   claim if succeeds { result.is_of(sources, views) }
 
   check_each(sources, views)
-  ordered = inputs_first(views)
-  tables = index_by_name(sources, ordered)
+  link(sources, inputs_first(views))
+}
 
+// Each view has to come after its inputs.
+fn link(sources: [Source], ordered: [View]) -> Catalog fails DeclarationError {
+  proved require every view in ordered { not view.has_negative_duration() }
+  claim if succeeds {
+    result.sources == sources and result.declared_views() == ordered
+  }
+
+  tables = index_by_name(sources, ordered)
   var nodes = List<Node>(), source_readers = List.filled(sources.size, List<Size>())
   var view_readers = List<List<Size>>()
   for at, view in ordered {
@@ -158,6 +166,26 @@ pub fn Catalog.new(sources: [Source], views: [View]) -> Catalog fails Declaratio
   prove linked.map(node => node.declared) == ordered
   Catalog { sources, views: linked, source_readers, tables }
 }
+
+pub data SavedCatalog { sources: List<Source>, views: List<View> }
+
+pub Catalog is StandIn {
+  fn stand_in(self) -> SavedCatalog { SavedCatalog { sources: @sources, views: @declared_views() } }
+
+  // The views aren't sorted again, since the rest of a save refers to them by position.
+  fn from_stand_in(take saved: SavedCatalog) -> Catalog? {
+    check_each(saved.sources, saved.views) catch _ { return none }
+    var earlier = Set.of(saved.sources.map(source => source.name))
+    for view in saved.views {
+      if not view.inputs.all(input => earlier.has(input)) { return none }
+      earlier.add(view.name)
+    }
+
+    link(saved.sources, saved.views) catch _ { return none }
+  }
+}
+
+pub fn Catalog.declared_views(self) -> List<View> { @views.map(node => node.declared) }
 
 pub fn Catalog.find(self, name: Str) -> Table? { @tables.get(name) }
 

@@ -4,6 +4,7 @@
 // that refresh's wait for its inputs, its wait for a worker, and its run. The schedule's allowances
 // for those fit in the lag, so after a miss some stage must be over its allowance.
 
+import bytes { Bytes }
 import ./schedule { Timing }
 
 pub type Reason =
@@ -26,6 +27,8 @@ pub data Cause { view: Text, reason: Reason, delay: Duration }
 
 // A view was older than its lag from `deadline`, for `late_by`. The largest cause is first.
 pub data Miss { view: Text, deadline: Moment, late_by: Duration, causes: List<Cause> }
+
+pub Reason is Bytes
 
 pub Reason is Shown {
   fn text(self) -> Text {
@@ -57,7 +60,7 @@ pub data Failure { blame: Blame, at: Moment, holdups: List<Cause>, passed_on: Bl
 // `why_full` is set if a cheaper method was ruled out.
 pub data Run { started_at: Moment, estimate: Duration, why_full: Reason? }
 
-type Progress {
+data Progress {
   moment: Moment,
   planned_at: Moment,
   // The time that went to a late caller and to canceled refreshes, before this one was planned.
@@ -84,6 +87,8 @@ pub type Watch {
   pub readonly blame: Blame? = none,
 }
   claim fits_in(@timing, @max_lag)
+
+pub Watch is Bytes
 
 pub spec fn fits_in(timing: Timing, lag: Duration) -> Bool {
   0s <= timing.cost <= timing.latency

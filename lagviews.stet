@@ -6,6 +6,10 @@
 
 pub module
 
+part saving
+
+import bytes { Bytes }
+import crc
 import sorted { SortedSet }
 import ./agenda { Agenda, Round }
 import ./catalog { Catalog, Table }
@@ -58,14 +62,16 @@ pub type Planner {
   // The views whose next refresh can start, by deadline, which is a period after its moment.
   ready: SortedSet<(Moment, Size)>,
   now: Moment,
-  started_at: ProofOnly<Moment>,
+  // What each view's lag counts from, until it has a version.
+  started_at: ProofOnly<List<Moment>>,
 }
   // Each view is timed against its declared lag, from the version that it really has.
   claim @watches.size == @ledger.tracks.size and @timings.size == @ledger.tracks.size
+  claim @started_at.size == @ledger.tracks.size
   claim every view, watch in @watches {
     watch.timing.view == @ledger.catalog.views[view].declared.name
       and watch.max_lag == @ledger.catalog.views[view].declared.max_lag
-      and watch.fresh_as_of == (@ledger.tracks[view].current else @started_at)
+      and watch.fresh_as_of == (@ledger.tracks[view].current else @started_at[view])
   }
 
   // Time never goes back.
@@ -91,7 +97,10 @@ pub fn Planner.new(
   options: Options = Options {},
 ) -> Planner fails DeclarationError | ScheduleError {
   claim if succeeds { result.ledger.catalog.is_of(sources, views) }
-  claim if succeeds { result.now == now and result.started_at == now }
+  claim if succeeds {
+    result.now == now and every start in result.started_at { start == now }
+  }
+
   claim if succeeds { schedule.meets_lags(result.ledger.catalog, result.timings) }
   claim if succeeds {
     every state in result.ledger.tracks { state.versions.size == 0 and state.planned.size == 0 }
@@ -114,11 +123,11 @@ pub fn Planner.new(
     watches: List.filled_by(timings.size, view => {
       Watch.new(timings[view], declared.views[view].declared.max_lag, now)
     }),
+    started_at: proof_only(timings.map(_ => now)),
     ledger: Ledger.new(declared),
     ready: SortedSet.new(),
     timings,
     now,
-    started_at: proof_only(now),
   }
 }
 
@@ -444,7 +453,8 @@ pub fn Planner.oldest_needed(self, name: Str) -> Moment fails UnknownName {
 spec fn Planner.deadline(self, view: Int) -> Moment {
   require 0 <= view < @ledger.tracks.size
 
-  (@ledger.tracks[view].current else @started_at) + @ledger.catalog.views[view].declared.max_lag
+  (@ledger.tracks[view].current else @started_at[view])
+    + @ledger.catalog.views[view].declared.max_lag
 }
 
 // Whether the refresh was handed out, and hasn't been reported.

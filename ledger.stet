@@ -1,6 +1,7 @@
 // The record of every view's versions and planned refreshes. It decides what's safe to run and to
 // release, and leaves it to the planner to decide when. A view is its position in the catalog.
 
+import bytes { Bytes }
 import graph
 import ./catalog { Catalog, Node, Table, View }
 import ./costs
@@ -25,6 +26,8 @@ pub type Ledger {
   claim every view, node in @catalog.views {
     every input in node.inputs { supplies(@tracks[input], @tracks[view], node.declared) }
   }
+
+pub Ledger is Bytes
 
 // Whether an input has all the versions that a reader needs, or is planned to make them.
 pub spec fn supplies(input: Track, reader: Track, declared: View) -> Bool {

@@ -51,9 +51,13 @@ pub type Track {
 pub fn Track.new() -> Track { Track {} }
 
 pub fn Track.plan(edit self, moment: Moment) {
-  require not ((@planned.last() else @current) is some(last) and last >= moment)
+  require @can_plan(moment)
 
   @planned.push(moment)
+}
+
+pub fn Track.can_plan(self, moment: Moment) -> Bool {
+  not ((@planned.last() else @current) is some(last) and last >= moment)
 }
 
 // Forgets a planned refresh, even if it's running.
@@ -118,6 +122,43 @@ pub fn Track.has_changes(self, since: Moment, until: Moment) -> Bool {
       and every overwrite in @overwrites { not since < overwrite <= until })
 
   @versions.has(since) and @versions.get(until) is some(recorded_from) and recorded_from <= since
+}
+
+// Its versions are in order, and each says whether the changes since the one before were recorded.
+pub data SavedTrack { versions: List<(Moment, Bool)>, planned: List<Moment>, running: Method? }
+
+pub Track is StandIn {
+  fn stand_in(self) -> SavedTrack {
+    moments = @versions.keys().sorted()
+    versions = List.filled_by(moments.size, at => {
+      (moments[at], at > 0 and @has_changes(moments[at - 1], moments[at]))
+    })
+
+    SavedTrack { versions, planned: @planned, running: @running }
+  }
+
+  // It plays out the shortest history that leaves the same versions, with the same changes.
+  fn from_stand_in(take saved: SavedTrack) -> Track? {
+    var track = Track {}
+    for (moment, has_changes) in saved.versions {
+      if not track.can_plan(moment) { return none }
+      track.plan(moment)
+      track.start(:full)
+      track.finish(has_changes)
+    }
+
+    for moment in saved.planned {
+      if not track.can_plan(moment) { return none }
+      track.plan(moment)
+    }
+
+    if saved.running is some(method) {
+      if track.planned.is_empty() { return none }
+      track.start(method)
+    }
+
+    track
+  }
 }
 
 // Whether it has one more version than before, which is now current.

@@ -1,7 +1,8 @@
 // What a caller prints has to name the view or the table that needs attention.
 
 import lagviews {
-  DeclarationError, NotRunning, Reason, ScheduleError, ShortLog, UnknownInput, UnknownName,
+  DamagedSave, DeclarationError, NotRunning, Reason, ScheduleError, ShortLog, UnknownInput,
+  UnknownName,
 }
 import ./shop { at }
 
@@ -31,3 +32,5 @@ expect "{NotRunning { view: "a", as_of: at(0) }}"
   == "no refresh of a as of 1970-01-01T00:00:00.000Z is running"
 
 expect "{Reason.backlog}" == "was catching up"
+
+expect "{DamagedSave {}}" == "the save is damaged or cut off"

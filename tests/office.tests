@@ -59,6 +59,8 @@ pub fn Office.run_to(edit self, seconds: u32) {
   }
 }
 
+pub fn Office.restart(edit self) { @planner = Planner.restore(@planner.save()) }
+
 // The moments and methods of the view's refreshes.
 pub fn Office.refreshes(self, view: Str) -> List<(Moment, Method)> {
   @started.filter(each => each.view == view).map(each => (each.as_of, each.method))

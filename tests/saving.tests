@@ -1,5 +1,8 @@
-import lagviews { Refresh }
-import ./office { Office }
+import crc
+import lagviews { DamagedSave, Planner, Reason, Refresh }
+import random
+import ./declarations { Declarations, up_to }
+import ./office { Office, full, incremental }
 import ./shop { at }
 
 test "the running refreshes are listed as they were handed out, and the waiting ones aren't" {
@@ -9,4 +12,112 @@ test "the running refreshes are listed as they were handed out, and the waiting 
   ]
 
   expect Office.new(1310).planner.running() == []
+}
+
+test "the time between a save and its restoring counts as an outage" {
+  var office = Office.new(1310)
+  office.restart()
+  office.now = at(1600)
+  office.run_to(1640)
+  expect office.refreshes("sales") == [incremental(1600, from: 1300)]
+  expect office.refreshes("dash") == [incremental(1600, from: 1300)]
+  expect office.refreshes("report") == []
+  expect office.misses.map(miss => (miss.view, miss.late_by)) == [("sales", 242s), ("dash", 244s)]
+  for miss in office.misses {
+    expect miss.causes.map(cause => cause.reason) == [Reason.started_late]
+  }
+}
+
+test "a running refresh goes on after a restart, and a loss under it still counts" {
+  var office = Office.new(1351)
+  office.planner.report_lost_changes("orders", through: at(1320))
+  office.restart()
+  expect office.planner.running() == [
+    Refresh { view: "sales", as_of: at(1350), method: :incremental(at(1300)), estimated_cost: 2s },
+  ]
+
+  office.run_to(1440)
+  expect office.refreshes("sales") == [full(1400)]
+  expect office.refreshes("dash") == [incremental(1350, from: 1300), full(1400)]
+}
+
+test "a save is refused if it's cut short anywhere, added to, or altered in any byte" {
+  saved = Office.new(1310).planner.save()
+  expect Planner.restore(saved + [0]) fails DamagedSave {}
+  for place in 0..saved.size {
+    expect Planner.restore(saved[..place]) fails DamagedSave {}
+    var altered = copy saved
+    for flips in 1..=255 {
+      altered[place] = saved[place] ^ u8(flips)
+      expect Planner.restore(altered) fails DamagedSave {}
+    }
+  }
+}
+
+test "restoring doesn't panic even on damage that has the right checksum" {
+  saved = Office.new(101).planner.save()
+  var refused = 0
+  for place in 8..saved.size {
+    for bit in 0..8 {
+      var altered = copy saved
+      altered[place] ^= u8(1 << bit)
+      _ = Planner.restore(concat([crc.crc64(0, altered[8..]).le_bytes(), altered[8..]])) catch _ {
+        refused += 1
+      }
+    }
+  }
+
+  expect 0 < refused < (saved.size - 8) * 8
+}
+
+test "a save doesn't grow as days go by" {
+  // These are the same point in the report's period, and their moments take as many bytes.
+  expect Office.new(76_550 * 13 + 1310).planner.save().size
+    == Office.new(76_550 + 1310).planner.save().size
+}
+
+test "a planner with no views is restored" {
+  expect Planner.restore(Planner.new([], [], at(0)).save()).next_wakeup() is none
+}
+
+test "a planner that's restored again and again answers just as one that never was" (seed: u32) {
+  set_time_limit(120s)
+  var rng = random.new(seed), now = at(0)
+  declared = Declarations.random(edit rng)
+  var steady = Planner.new(declared.sources, declared.views, now, declared.options) catch _ {
+    return
+  }
+
+  var restored = copy steady
+  for _ in 0..300 {
+    names = declared.sources.map(source => source.name) + declared.views.map(view => view.name)
+    running = steady.running()
+    match rng.below(20) {
+      0..=5 => expect restored.start_next(now) == steady.start_next(now)
+      6..=10 => if rng.choice(running) is some(refresh) {
+        expect restored.report_success(refresh, now) == steady.report_success(refresh, now)
+      }
+      11 => if rng.choice(running) is some(refresh) {
+        steady.report_failure(refresh, now)
+        restored.report_failure(refresh, now)
+      }
+      12 => {
+        name = names[rng.below(names.size)]
+        through = now - up_to(edit rng, 2m)
+        steady.report_lost_changes(name, through)
+        restored.report_lost_changes(name, through)
+      }
+      13 => expect restored.release() == steady.release()
+      14 | 15 => restored = Planner.restore(restored.save())
+      else => now += up_to(edit rng, 30s)
+    }
+
+    expect restored.timings == steady.timings and restored.next_wakeup() == steady.next_wakeup()
+    expect restored.running() == steady.running() and restored.planned() == steady.planned()
+    expect restored.versions_to_keep() == steady.versions_to_keep()
+    expect restored.overdue(now) == steady.overdue(now)
+    for name in names {
+      expect restored.oldest_needed(name) == steady.oldest_needed(name)
+    }
+  }
 }
