@@ -26,6 +26,8 @@ pub data View {
   // Whether a full refresh works out what changed, as an incremental one does. If it just replaces
   // the contents, the views that read this one have to refresh in full after it.
   full_refresh_records_changes: Bool = false,
+  // Alter this whenever you edit the view's query, so that redeclaring it rebuilds it.
+  revision: Text? = none,
 }
 
 pub type DeclarationError =
@@ -188,6 +190,12 @@ pub Catalog is StandIn {
 pub fn Catalog.declared_views(self) -> List<View> { @views.map(node => node.declared) }
 
 pub fn Catalog.find(self, name: Str) -> Table? { @tables.get(name) }
+
+pub fn Catalog.find_view(self, name: Str) -> Size? {
+  if @find(name) is some(:view(view)) { view } else { none }
+}
+
+pub fn Catalog.has_view(self, name: Str) -> Bool { @find_view(name) is not none }
 
 pub fn Catalog.name(self, view: Size) -> Str { @views[view].declared.name }
 
