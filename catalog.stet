@@ -191,6 +191,10 @@ pub fn Catalog.declared_views(self) -> List<View> { @views.map(node => node.decl
 
 pub fn Catalog.find(self, name: Str) -> Table? { @tables.get(name) }
 
+pub fn Catalog.find_source(self, name: Str) -> Size? {
+  if @find(name) is some(:source(source)) { source } else { none }
+}
+
 pub fn Catalog.find_view(self, name: Str) -> Size? {
   if @find(name) is some(:view(view)) { view } else { none }
 }

@@ -144,6 +144,9 @@ pub fn Planner.start_next(edit self, now: Moment) -> Refresh? {
           needed_until: @now + refresh.estimated_cost,
         )
         and @ledger.is_cheapest(view, refresh.as_of, refresh.method, refresh.estimated_cost, @now)
+        and @ledger.tracks[view].is_overwriting
+          == (refresh.method == :full
+            and (@ledger.tracks[view].is_changed or not node.declared.full_refresh_records_changes))
     }
   }
 
@@ -220,7 +223,7 @@ pub fn Planner.report_success(edit self, refresh: Refresh, now: Moment) -> Miss?
         @ledger.tracks[view].has_gained(
           old @ledger.tracks[view],
           refresh.as_of,
-          is_overwrite: refresh.method == :full and not node.declared.full_refresh_records_changes,
+          is_overwrite: old @ledger.tracks[view].is_overwriting,
         )
       } else {
         identical(@ledger.tracks[view], old @ledger.tracks[view])
@@ -419,11 +422,13 @@ pub fn Planner.release(edit self) -> List<Version> {
 // Whether the released versions are gone, and nothing else is.
 spec fn has_forgotten(before: Ledger, after: Ledger, released: [Version]) -> Bool {
   identical(before.catalog, after.catalog) and every view, node in after.catalog.views {
-    after.tracks[view].overwrites == before.tracks[view].overwrites and every as_of: Moment {
-      after.tracks[view].versions.has(as_of)
-        == (before.tracks[view].versions.has(as_of)
-          and not released.has(Version { view: node.declared.name, as_of }))
-    }
+    after.tracks[view].overwrites == before.tracks[view].overwrites
+      and after.tracks[view].is_changed == before.tracks[view].is_changed
+      and every as_of: Moment {
+        after.tracks[view].versions.has(as_of)
+          == (before.tracks[view].versions.has(as_of)
+            and not released.has(Version { view: node.declared.name, as_of }))
+      }
   }
 }
 

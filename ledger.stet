@@ -1,9 +1,12 @@
 // The record of every view's versions and planned refreshes. It decides what's safe to run and to
 // release, and leaves it to the planner to decide when. A view is its position in the catalog.
 
+part carrying
+
 import bytes { Bytes }
 import graph
 import ./catalog { Catalog, Node, Table, View }
+import ./changes { Origin }
 import ./costs
 import ./track { Method, Track }
 
@@ -12,6 +15,9 @@ pub type Ledger {
   pub readonly tracks: List<Track>,
   // For a table that has lost changes, the moment up to which they may be missing.
   lost_through: Map<Table, Moment>,
+  // For a source whose retention was altered, or that was removed, the moment up to which its
+  // changes were gone by then. It's by name, since the source may be declared again.
+  expired_through: Map<Text, Moment>,
   // For each view, an input whose changes its current version may lack, since they were lost while
   // it was applying them.
   pub readonly gaps: List<Table?>,
@@ -20,6 +26,7 @@ pub type Ledger {
 
   // A loss of changes is never forgotten.
   claim every method except [lose_changes] { identical(@lost_through, old @lost_through) }
+  claim every method { identical(@expired_through, old @expired_through) }
   claim every method except [finish] { @gaps == old @gaps }
 
   // No call, in any order, takes away a version that a refresh needs.
@@ -33,9 +40,13 @@ pub Ledger is Bytes
 pub spec fn supplies(input: Track, reader: Track, declared: View) -> Bool {
   (every moment in reader.planned { input.versions.has(moment) or input.planned.has(moment) })
     and (if reader.running is not none { input.versions.has(reader.planned[0]) })
-    and if declared.incremental_cost is not none and reader.current is some(since) {
-      input.versions.has(since)
-    }
+    and if base_of(reader, declared) is some(since) { input.versions.has(since) }
+}
+
+// The moment that the view is applying changes since, or that its next incremental refresh would.
+pub spec fn base_of(track: Track, declared: View) -> Moment? {
+  if track.running is some(:incremental(since)) { return since }
+  if declared.incremental_cost is none { none } else { track.usable_version() }
 }
 
 // A refresh that has been started.
@@ -50,7 +61,7 @@ pub data Work {
 pub fn Ledger.new(take catalog: Catalog) -> Ledger {
   tracks = List.filled(catalog.views.size, Track.new())
   gaps = List<Table?>.filled(tracks.size, none)
-  Ledger { catalog, tracks, lost_through: Map(), gaps }
+  Ledger { catalog, tracks, lost_through: Map(), expired_through: Map(), gaps }
 }
 
 // The view's inputs have to be planned for the moment first.
@@ -128,7 +139,7 @@ pub fn Ledger.start(edit self, view: Size, now: Moment) -> Work? {
 
   moment = try @ready_moment(view)
   work = @cheapest_work(view, moment, now)
-  @tracks[view].start(work.method)
+  @tracks[view].start(work.method, @catalog.views[view].declared.full_refresh_records_changes)
   work
 }
 
@@ -139,14 +150,14 @@ fn Ledger.cheapest_work(self, view: Size, moment: Moment, now: Moment) -> Work {
   }
 
   claim if result.method is :incremental(since) {
-    @tracks[view].current == since
+    @tracks[view].usable_version() == since
       and @gaps[view] is none
       and @has_every_change(@catalog.views[view], since, moment, now + result.cost)
   }
 
   declared = @catalog.views[view].declared
   full = Work { moment, method: :full, cost: declared.full_cost }
-  since = @tracks[view].current else return full
+  since = @tracks[view].usable_version() else return full
   estimate = costs.cheaper_method(declared, moment - since)
   if not estimate.is_incremental { return full }
 
@@ -171,7 +182,8 @@ fn Ledger.input_lacking_changes(
   node = @catalog.views[view]
   for source in node.sources {
     retention = @catalog.sources[source].change_retention
-    has_expired = retention is some(kept_for) and needed_until - since > kept_for
+    has_expired = (retention is some(kept_for) and needed_until - since > kept_for)
+      or @had_expired(@catalog.sources[source].name, since)
     if has_expired or @has_lost_changes(:source(source), since) { return :source(source) }
   }
 
@@ -188,6 +200,11 @@ pub fn Ledger.has_lost_changes(self, table: Table, since: Moment) -> Bool {
   @lost_through.get(table) is some(through) and through > since
 }
 
+// Whether some of a source's changes since the moment were already gone at a redeclaration.
+pub fn Ledger.had_expired(self, source: Str, since: Moment) -> Bool {
+  @expired_through.get(source) is some(through) and through > since
+}
+
 // Records that the table's changes up to a moment may be missing.
 pub fn Ledger.lose_changes(edit self, table: Table, through: Moment) {
   claim every since: Moment {
@@ -201,8 +218,7 @@ pub fn Ledger.lose_changes(edit self, table: Table, through: Moment) {
 // Makes the running refresh the view's current version.
 pub fn Ledger.finish(edit self, view: Size) {
   require @tracks[view].running is not none
-  claim if old @tracks[view].running == :full
-      and not @catalog.views[view].declared.full_refresh_records_changes {
+  claim if old @tracks[view].is_overwriting {
     @tracks[view].overwrites.has((old @tracks[view].planned)[0])
   }
 
@@ -217,7 +233,7 @@ pub fn Ledger.finish(edit self, view: Size) {
     none
   }
 
-  @tracks[view].finish(@catalog.views[view].declared.full_refresh_records_changes)
+  @tracks[view].finish()
 }
 
 fn Ledger.input_with_loss(self, view: Size, since: Moment) -> Table? {
@@ -256,7 +272,10 @@ pub fn Ledger.needed_versions(self, view: Size) -> List<Moment> {
 }
 
 fn Ledger.incremental_base(self, view: Size) -> Moment? {
-  if @catalog.views[view].declared.incremental_cost is none { none } else { @tracks[view].current }
+  // The view may have lost its incremental cost since the refresh started.
+  if @tracks[view].running is some(:incremental(since)) { return since }
+  if @catalog.views[view].declared.incremental_cost is none { return none }
+  @tracks[view].usable_version()
 }
 
 // Forgets the view's versions that aren't needed, and returns their moments.
@@ -308,6 +327,7 @@ pub spec fn Ledger.is_running_safely(
     and (every input in @catalog.views[view].inputs { @tracks[input].versions.has(moment) })
     and if method is :incremental(since) {
       @tracks[view].current == since
+        and not @tracks[view].is_changed
         and @gaps[view] is none
         and @has_every_change(@catalog.views[view], since, moment, needed_until)
     }
@@ -325,7 +345,7 @@ pub spec fn Ledger.is_cheapest(
 ) -> Bool {
   node = @catalog.views.get(view) else return false
   if view < @tracks.size
-      and @tracks[view].current is some(since)
+      and @tracks[view].usable_version() is some(since)
       and @gaps[view] is none
       and node.declared.incremental_cost is some(price) {
     time = costs.incremental_time(price, moment - since)
@@ -363,6 +383,7 @@ pub spec fn Ledger.has_every_change(
 ) -> Bool {
   (every source in node.sources {
     not @has_lost_changes(:source(source), since)
+      and not (@catalog.sources.get(source) is some(log) and @had_expired(log.name, since))
       and if @catalog.sources.get(source)?.change_retention is some(retention) {
         needed_until - since <= retention
       }
@@ -379,8 +400,7 @@ pub spec fn Ledger.has_every_change(
 pub spec fn Ledger.is_unused(self, view: Size, moment: Moment) -> Bool {
   view < @tracks.size and @tracks[view].current != moment and every reader, node in @catalog.views {
     if node.inputs.has(view) {
-      not @tracks[reader].planned.has(moment)
-        and (node.declared.incremental_cost is none or @tracks[reader].current != moment)
+      not @tracks[reader].planned.has(moment) and base_of(@tracks[reader], node.declared) != moment
     }
   }
 }
@@ -388,10 +408,7 @@ pub spec fn Ledger.is_unused(self, view: Size, moment: Moment) -> Bool {
 pub spec fn Ledger.reads_nothing_before(self, view: Size, oldest: Moment) -> Bool {
   view < @tracks.size
     and (every moment in @tracks[view].planned { oldest <= moment })
-    and if @catalog.views[view].declared.incremental_cost is not none
-        and @tracks[view].current is some(since) {
-          oldest <= since
-        }
+    and if base_of(@tracks[view], @catalog.views[view].declared) is some(since) { oldest <= since }
 }
 
 pub spec fn Ledger.has_same_plans(self, other: Ledger) -> Bool {
@@ -405,11 +422,14 @@ pub spec fn Ledger.has_same_versions(self, other: Ledger) -> Bool {
     identical(track.versions, other.tracks[view].versions)
       and track.current == other.tracks[view].current
       and track.overwrites == other.tracks[view].overwrites
+      and track.is_changed == other.tracks[view].is_changed
+      and track.unusable_through == other.tracks[view].unusable_through
   }
 }
 
 pub spec fn Ledger.has_same_losses(self, other: Ledger) -> Bool {
   identical(@lost_through, other.lost_through)
+    and identical(@expired_through, other.expired_through)
 }
 
 // Whether the refresh of the view that was running before, if any, still is.
@@ -418,5 +438,6 @@ pub spec fn Ledger.keeps_running(self, before: Ledger, view: Int) -> Bool {
     and if before.tracks[view].running is not none {
       @tracks[view].running == before.tracks[view].running
         and @tracks[view].planned[0] == before.tracks[view].planned[0]
+        and @tracks[view].is_overwriting == before.tracks[view].is_overwriting
     }
 }

@@ -1,4 +1,5 @@
 import ./catalog { IncrementalCost, Source, View }
+import ./changes
 
 const base = 0
 const top = 1
@@ -114,4 +115,89 @@ test "a reader that's only refreshed in full holds nothing between refreshes" {
   ledger.refresh([base], at(10))
   expect ledger.release(base) == [at(0)]
   expect ledger.oldest_read([top], limit: at(10)) == at(10)
+}
+
+fn Ledger.redeclare(edit self, sources: [Source], views: [View], now: Moment) {
+  after = Catalog.new(sources, views)
+  self = @redeclared(after, changes.origins(@catalog, after), now, planned_through: at(0))
+}
+
+fn Ledger.edit_view(edit self, view: Size, edited: fn(View) -> View) {
+  var views = @catalog.declared_views()
+  views[view] = edited(views[view])
+  @redeclare(@catalog.sources, views, at(0))
+}
+
+test "a changed view overwrites its contents once, even if it's changed back" {
+  var ledger = two_layers()
+  ledger.refresh([base, top], at(0))
+  ledger.edit_view(base, view => View { ..view, revision: "2", full_refresh_records_changes: true })
+  ledger.edit_view(base, view => View { ..view, revision: none })
+  expect ledger.refresh([base], at(10))?.method == :full
+  expect ledger.refresh([base, top], at(20))?.lacks_changes == :view(base)
+
+  ledger.lose_changes(:source(0), at(25))
+  expect ledger.refresh([base, top], at(30))?.method == :incremental(at(20))
+}
+
+test "a running refresh records its changes just if it was declared to when it started" {
+  records = each(false, true)
+  var ledger = two_layers()
+  ledger.edit_view(base, view => View { ..view, full_refresh_records_changes: records })
+  ledger.refresh([base, top], at(0))
+  ledger.lose_changes(:source(0), at(5))
+  ledger.plan(base, at(10))
+  expect ledger.start(base, at(10))?.method == :full
+  ledger.edit_view(base, view => View { ..view, full_refresh_records_changes: not records })
+  ledger.finish(base)
+  expect (ledger.refresh([base, top], at(20))?.method == :incremental(at(0))) == records
+}
+
+test "a running refresh holds the version that it starts from, though it loses its cost" {
+  var ledger = two_layers()
+  ledger.refresh([base, top], at(0))
+  ledger.plan(base, at(10))
+  ledger.plan(top, at(10))
+  _ = ledger.start(base, at(10))
+  ledger.finish(base)
+  expect ledger.start(top, at(10))?.method == :incremental(at(0))
+  ledger.edit_view(top, view => View { ..view, incremental_cost: none })
+  expect ledger.release(base) == [] and ledger.oldest_read([top], limit: at(10)) == at(0)
+  ledger.finish(top)
+  expect ledger.release(base) == [at(0)]
+}
+
+test "a refresh that's running when its view gains an incremental cost isn't the last in full" {
+  var ledger = two_layers()
+  usual = copy ledger.catalog.views[base].declared
+  ledger.edit_view(base, view => View { ..view, incremental_cost: none })
+  ledger.plan(base, at(0))
+  _ = ledger.start(base, at(0))
+  ledger.edit_view(base, _ => usual)
+  ledger.finish(base)
+  expect ledger.refresh([base], at(10))?.method == :full
+  expect ledger.refresh([base], at(20))?.method == :incremental(at(10))
+}
+
+test "a longer retention only keeps the changes that hadn't expired" {
+  (raised_at, method) = each<(Moment, Method)>((at(60), :incremental(at(0))), (at(60) + 1us, :full))
+  var ledger = two_layers(60s)
+  ledger.refresh([base], at(0))
+  for retention in [1h, 2h] {
+    sources = [Source { name: "orders", change_retention: retention }]
+    ledger.redeclare(sources, ledger.catalog.declared_views(), raised_at)
+  }
+
+  expect ledger.refresh([base], at(100))?.method == method
+}
+
+test "a source keeps its losses if it moves, or is removed and declared again" {
+  var ledger = two_layers()
+  views = ledger.catalog.declared_views()
+  ledger.lose_changes(:source(0), at(15))
+  if each(false, true) { ledger.redeclare([], [], at(0)) }
+  ledger.redeclare([Source { name: "other" }, Source { name: "orders" }], views, at(0))
+  ledger.refresh([base], at(10))
+  expect ledger.refresh([base], at(20))?.lacks_changes == :source(1)
+  expect ledger.refresh([base], at(30))?.method == :incremental(at(20))
 }

@@ -14,10 +14,23 @@ pub type Track {
   pub readonly planned: List<Moment> = [],
   // This is set while the first of them runs.
   pub readonly running: Method? = none,
+  // Whether the running refresh will leave no record of what changed. It's settled at the start,
+  // since the view may be redeclared before the end.
+  pub readonly is_overwriting: Bool = false,
+  // Whether the view's revision or inputs have changed since its last success.
+  pub readonly is_changed: Bool = false,
+  // Versions up to this moment date from before the view gained its incremental cost. What a
+  // refresh would need to go on from them may be gone.
+  pub readonly unusable_through: Moment? = none,
   // The moments at which the contents were replaced, with no record of what changed.
   pub readonly overwrites: ProofOnly<List<Moment>> = proof_only([]),
 }
   claim @running is none or @planned.size > 0
+  claim if @running is some(:incremental(since)) { @current == since }
+
+  // A changed view's refresh builds on nothing, and leaves its readers nothing to build on.
+  claim if @is_changed and @running is some(method) { method == :full and @is_overwriting }
+  claim every method except [finish] { @is_changed or not old @is_changed }
 
   // A view only moves forward in time.
   claim every i in 0..@planned.size {
@@ -75,24 +88,27 @@ pub fn Track.drop(edit self, moment: Moment) {
   @planned.retain(other => other != moment)
 }
 
-pub fn Track.start(edit self, method: Method) {
-  require not @planned.is_empty()
+pub fn Track.start(edit self, method: Method, full_refresh_records_changes: Bool) {
+  require @can_start(method)
 
   @running = method
+  @is_overwriting = method == :full and (@is_changed or not full_refresh_records_changes)
 }
 
-pub fn Track.finish(edit self, full_refresh_records_changes: Bool) {
+pub fn Track.can_start(self, method: Method) -> Bool {
+  if @planned.is_empty() { return false }
+  :incremental(since) = method else return true
+  @current == since and not @is_changed
+}
+
+pub fn Track.finish(edit self) {
   require @running is not none
   claim @current == (old @planned)[0] and @planned == (old @planned)[1..]
   claim @overwrites
-    == if old @running == :full and not full_refresh_records_changes {
-      old @overwrites + [(old @planned)[0]]
-    } else {
-      old @overwrites
-    }
+    == if old @is_overwriting { old @overwrites + [(old @planned)[0]] } else { old @overwrites }
 
   moment = @planned.remove(0)
-  records_changes = full_refresh_records_changes or @running != :full
+  records_changes = not @is_overwriting
   @overwrites = proof_only(if records_changes { @overwrites } else { @overwrites + [moment] })
   @versions[moment] = if records_changes and @current is some(last) {
     @versions[last]
@@ -102,6 +118,26 @@ pub fn Track.finish(edit self, full_refresh_records_changes: Bool) {
 
   @current = moment
   @running = none
+  @is_changed = false
+}
+
+pub fn Track.note_change(edit self) {
+  require @planned.is_empty()
+
+  @is_changed = true
+}
+
+// A refresh that's running was started without it, so its version is no more usable than the
+// others.
+pub fn Track.note_new_incremental_cost(edit self) {
+  @unusable_through = if @running is none { @current } else { @planned[0] }
+}
+
+// Returns the current version, unless a redeclaration has ruled out applying changes to it.
+pub fn Track.usable_version(self) -> Moment? {
+  moment = try @current
+  is_unusable = @unusable_through is some(through) and moment <= through
+  if @is_changed or is_unusable { none } else { moment }
 }
 
 pub fn Track.release(edit self, moments: [Moment]) {
@@ -125,7 +161,14 @@ pub fn Track.has_changes(self, since: Moment, until: Moment) -> Bool {
 }
 
 // Its versions are in order, and each says whether the changes since the one before were recorded.
-pub data SavedTrack { versions: List<(Moment, Bool)>, planned: List<Moment>, running: Method? }
+pub data SavedTrack {
+  versions: List<(Moment, Bool)>,
+  planned: List<Moment>,
+  running: Method?,
+  is_overwriting: Bool,
+  is_changed: Bool,
+  unusable_through: Moment?,
+}
 
 pub Track is StandIn {
   fn stand_in(self) -> SavedTrack {
@@ -134,7 +177,14 @@ pub Track is StandIn {
       (moments[at], at > 0 and @has_changes(moments[at - 1], moments[at]))
     })
 
-    SavedTrack { versions, planned: @planned, running: @running }
+    SavedTrack {
+      versions,
+      planned: @planned,
+      running: @running,
+      is_overwriting: @running is not none and @is_overwriting,
+      is_changed: @is_changed,
+      unusable_through: @unusable_through,
+    }
   }
 
   // It plays out the shortest history that leaves the same versions, with the same changes.
@@ -143,18 +193,20 @@ pub Track is StandIn {
     for (moment, has_changes) in saved.versions {
       if not track.can_plan(moment) { return none }
       track.plan(moment)
-      track.start(:full)
-      track.finish(has_changes)
+      track.start(:full, has_changes)
+      track.finish()
     }
 
+    track.is_changed = saved.is_changed
+    track.unusable_through = saved.unusable_through
     for moment in saved.planned {
       if not track.can_plan(moment) { return none }
       track.plan(moment)
     }
 
     if saved.running is some(method) {
-      if track.planned.is_empty() { return none }
-      track.start(method)
+      if not track.can_start(method) { return none }
+      track.start(method, not saved.is_overwriting)
     }
 
     track

@@ -2,23 +2,23 @@ fn at(seconds: u16) -> Moment { Moment.from_seconds(seconds) }
 
 fn Track.refresh(edit self, moment: Moment, method: Method, records_changes: Bool = false) {
   @plan(moment)
-  @start(method)
-  @finish(records_changes)
+  @start(method, records_changes)
+  @finish()
 }
 
 test "refreshes finish in order, and each adds a version" {
   var track = Track.new()
   for seconds in 1..=3 { track.plan(at(u16(seconds))) }
-  track.start(:full)
+  track.start(:full, false)
   track.drop(at(2))
-  track.finish(false)
+  track.finish()
   expect track.current == at(1) and track.planned == [at(3)] and track.running is none
 }
 
 test "dropping the running refresh stops it" {
   var track = Track.new()
   track.plan(at(1))
-  track.start(:full)
+  track.start(:full, false)
   track.drop(at(1))
   expect track.running is none and track.planned == [] and track.current is none
 }
