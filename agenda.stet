@@ -1,7 +1,10 @@
 // Says which views are due. Those that are due together form a round, and share its moment.
 
+part retiming
+
 import bytes { Bytes }
 import ./catalog { Catalog }
+import ./changes { Origin }
 import ./schedule { Options, Timing }
 
 data Entry {
@@ -10,21 +13,26 @@ data Entry {
   next_slot: Moment,
   // When its latest refresh should end.
   busy_until: Moment,
-  // When to make up for a refresh that failed or was canceled.
+  // When to make up for a refresh that failed or was canceled, or for a new or changed view.
   retry_at: Moment? = none,
+  // When it's due before its next slot, because its period has changed.
+  extra_turn: Moment? = none,
   // This is set from a failure until the view's next success.
   backoff: Duration? = none,
   // The first moment that a round could have had after the view last recovered.
   recovered_at: Moment,
   // A view whose refresh was canceled is due as soon as nothing that it depends on is failing.
   was_canceled: Bool = false,
-  // How late the caller was for a retry that then had to wait.
+  // How late the caller was for a turn that was then moved. It's negative if a redeclaration made
+  // the view due as of a tick that had already begun.
   late_by: Duration = 0s,
 }
 
 pub type Agenda {
-  options: Options,
+  pub readonly options: Options,
   entries: List<Entry>,
+  // The first round's moment, from which all slots count.
+  first_moment: Moment,
   // Every round that's still to come has a later moment than this.
   pub readonly latest_moment: Moment,
   // No view is due before this. It's none if there are no views.
@@ -64,6 +72,7 @@ pub fn Agenda.new(timings: [Timing], options: Options, now: Moment) -> Agenda {
       busy_until: first,
       recovered_at: first,
     }),
+    first_moment: first,
     latest_moment: first - options.tick,
     next_check: if timings.is_empty() { none } else { first },
   }
@@ -83,6 +92,7 @@ pub fn Agenda.next_round(edit self, catalog: Catalog, now: Moment) -> Round? {
     if not in_round[view] and prospect.due_at > moment { continue }
     entry.late_by = entry.lateness(prospect, now)
     entry.was_canceled = false
+    entry.extra_turn = none
     if not in_round[view] {
       entry.retry_at = prospect.wait_for
       continue
@@ -107,12 +117,13 @@ pub fn Agenda.lateness(self, catalog: Catalog, now: Moment) -> List<Duration> {
 }
 
 fn Entry.lateness(self, prospect: Prospect, now: Moment) -> Duration {
-  @late_by + max(now - prospect.due_at, 0s)
+  max(@late_by + max(now - prospect.due_at, 0s), 0s)
 }
 
 // A retry brings its inputs along between their slots. One that's healthy has to be done with that
 // by the time its next regular refresh would start, or its reader's failure would cost it its lag.
-// Only a retry ever waits, since a view's slot is also one for all of its inputs.
+// The same goes for a turn that a redeclaration gave. A view never waits at its slot, since that's
+// also one for all of its inputs.
 fn Agenda.prospects(self, catalog: Catalog, moment: Moment) -> List<Prospect> {
   var all = List<Prospect>()
   for view, entry in @entries {
@@ -139,7 +150,7 @@ fn Agenda.prospects(self, catalog: Catalog, moment: Moment) -> List<Prospect> {
       healthy_since: if is_failing { none } else { recovered_at },
       due_at,
       ends_at,
-      wait_for: if room_at > moment { room_at } else { none },
+      wait_for: if room_at > moment and entry.next_slot > moment { room_at } else { none },
     })
   }
 
@@ -156,7 +167,7 @@ fn with_inputs(catalog: Catalog, take chosen: List<Bool>) -> List<Bool> {
   chosen
 }
 
-fn Entry.due_at(self) -> Moment { min(@next_slot, @retry_at else @next_slot) }
+fn Entry.due_at(self) -> Moment { min(@extra_turn else @next_slot, @retry_at else @next_slot) }
 
 // `unplanned` has the views that the failure left with no later refresh. They all get the same time
 // to retry, so that one round serves them.

@@ -88,3 +88,68 @@ test "a canceled view waits only for the sake of its input, and that's not the c
   expect agenda.next_round(chain(), at(round_at))?.due
     == [Due { view: 0, late_by: 0s }, Due { view: 1, late_by: 0s }]
 }
+
+// The views were last refreshed as of `last`, and are idle.
+fn Agenda.redeclare(edit self, origins: [Origin], all: [Timing], last: u16, now: Moment) {
+  standings = List.filled_by(3, view => {
+    Standing { origin: origins[view], timing: all[view], last_moment: at(last), free_at: now }
+  })
+
+  self = @redeclared(chain(), chain(), standings, @options, now)
+}
+
+const all_kept: List<Origin> = [:kept(0), :kept(1), :kept(2)]
+
+fn Agenda.turns_of(edit self, view: Size, from: u16, until: u16) -> List<u16> {
+  var turns = List<u16>()
+  for seconds in from..=until {
+    if @due_at(seconds).has(view) { turns.push(seconds) }
+  }
+
+  turns
+}
+
+test "a view with a new period is due within it, or at once, and is early only once" {
+  (now, turns) =
+    each<(u16, List<u16>)>((110, [120, 160, 200]), (130, [140, 160, 200]), (145, [145, 160, 200]))
+
+  var agenda = Agenda.new(timings([50s, 50s, 50s]), Options {}, at(0))
+  _ = agenda.due_at(100)
+  agenda.redeclare(all_kept, timings([40s, 40s, 40s], cost: each(0s, 30s)), last: 100, now: at(now))
+  expect agenda.turns_of(2, from: now, until: 200) == turns
+}
+
+test "a view with a new period goes sooner, if its input might make it wait past that period" {
+  (last, turns) = each<(u16, List<u16>)>((80, [180, 200]), (81, [170, 200]))
+  var agenda = busy_chain()
+  var all = agenda.entries.map(entry => entry.timing)
+  all[2].period = 100s
+  _ = agenda.due_at(150)
+  agenda.redeclare(all_kept, all, last, now: at(170))
+  expect agenda.turns_of(2, from: 170, until: 200) == turns
+}
+
+test "a changed view and its readers are due at once, unless that would make an input late" {
+  (now, due) = each<(Moment, List<Size>)>((at(40), [0, 1, 2]), (at(40) + 1us, []))
+  var agenda = busy_chain()
+  all = agenda.entries.map(entry => entry.timing)
+  agenda.redeclare([:kept(0), :changed(1), :kept(2)], all, last: 0, now)
+  expect agenda.next_round(chain(), now)?.due == due.map(view => Due { view, late_by: 0s })
+  expect agenda.next_check == at(50) and agenda.due_at(50).has(2) == due.is_empty()
+}
+
+test "a caller is late for a turn that it had slept through, and not for one that it's just given" {
+  var agenda = Agenda.new(timings([50s, 50s, 1000s]), Options {}, at(0))
+  _ = agenda.due_at(0)
+  now = at(90) + 500ms
+  agenda.redeclare([:kept(0), :changed(1), :kept(2)], timings([25s, 50s, 1000s]), last: 0, now)
+  round = agenda.next_round(chain(), now) else panic("they're due")
+  expect round.due.map(due => due.late_by) == [40.5s, 40.5s, 0s]
+}
+
+test "a view whose slot has gone by doesn't wait for an input that has a new period" {
+  var agenda = Agenda.new(timings([10s, 100s, 100s]), Options {}, at(0))
+  _ = agenda.due_at(90)
+  agenda.redeclare(all_kept, timings([50s, 100s, 100s], cost: 30s), last: 90, now: at(130))
+  expect agenda.due_at(130) == [0, 1, 2] and agenda.next_check == at(150)
+}

@@ -1,0 +1,114 @@
+// Carries an agenda over to new declarations.
+//
+// Slots still count from the first round, whatever a view's period becomes, so they stay lined up
+// with those of the views that keep theirs. A view that can't wait for its next slot gets one extra
+// turn before it.
+
+part of agenda
+
+// Where a view stands at a redeclaration.
+pub data Standing {
+  origin: Origin,
+  timing: Timing,
+  // The moment of its newest refresh that's done or planned.
+  last_moment: Moment?,
+  // When it should be done with the refreshes that are planned, or now if that's later.
+  free_at: Moment,
+}
+
+// The shortest period and the largest cost, of a view and all those below it.
+data Load { period: Duration, cost: Duration }
+
+fn Load.new(timing: Timing, inputs: [Load]) -> Load {
+  Load {
+    period: inputs.map(input => input.period).min() else timing.period,
+    cost: max(timing.cost, inputs.map(input => input.cost).max() else 0s),
+  }
+}
+
+// `standings` has one for each view of `after`.
+pub fn Agenda.redeclared(
+  self,
+  before: Catalog,
+  after: Catalog,
+  standings: [Standing],
+  options: Options,
+  now: Moment,
+) -> Agenda {
+  soonest = max(now.round_down(options.tick), @latest_moment + options.tick)
+  var next = Agenda { ..self, options, entries: [] }
+  var are_upset = List<Bool>(), loads = List<Load>()
+  for view, standing in standings {
+    inputs = after.views[view].inputs
+    var entry = @carried_entry(standing, soonest)
+    is_upset = standing.origin is not :kept(_) or inputs.any(input => are_upset[input])
+    if is_upset {
+      entry.retry_at = soonest
+      entry.was_canceled = false
+    } else if not @keeps_period(standing) {
+      entry.extra_turn = next.extra_turn(standing, inputs, loads, entry.next_slot, soonest)
+    }
+
+    are_upset.push(is_upset)
+    loads.push(Load.new(standing.timing, inputs.map(input => loads[input])))
+    next.entries.push(entry)
+  }
+
+  // The caller is just as late as before for a view that's still due, and for no other.
+  was_late_by = @lateness(before, now)
+  prospects = next.prospects(after, now)
+  for view, prospect in prospects {
+    late_by = if standings[view].origin.was() is some(was) { was_late_by[was] } else { 0s }
+    edit entry = next.entries[view]
+    if prospect.due_at <= soonest { entry.late_by = late_by - max(now - prospect.due_at, 0s) }
+  }
+
+  next.next_check = prospects.map(prospect => prospect.due_at).min()
+  next
+}
+
+fn Agenda.keeps_period(self, standing: Standing) -> Bool {
+  standing.origin.was() is some(was) and @entries[was].timing.period == standing.timing.period
+}
+
+fn Agenda.carried_entry(self, standing: Standing, soonest: Moment) -> Entry {
+  timing = standing.timing
+  next_slot = @first_moment + (soonest - @first_moment).round_up(timing.period)
+  was = standing.origin.was()
+    else return Entry { timing, next_slot, busy_until: standing.free_at, recovered_at: soonest }
+
+  entry = Entry { ..@entries[was], timing, busy_until: standing.free_at }
+  if @keeps_period(standing) { entry } else { Entry { ..entry, next_slot, extra_turn: none } }
+}
+
+// A view with a new period needs an extra turn if its slot is over a period after its last refresh.
+// It takes just a period if it can, so that only the slot after that comes early.
+fn Agenda.extra_turn(
+  self,
+  standing: Standing,
+  inputs: [Size],
+  loads: [Load],
+  next_slot: Moment,
+  soonest: Moment,
+) -> Moment? {
+  limit = (standing.last_moment else return soonest) + standing.timing.period
+  if next_slot <= limit { return none }
+  if inputs.all(input => @is_free_at(input, loads[input], limit)) { return max(limit, soonest) }
+
+  // It might have to wait past its limit there, so it goes early twice instead.
+  shared_slot = inputs.map(input => @slot_by(limit, @entries[input].timing.period)).min()
+  max(shared_slot else panic("some input isn't free"), soonest)
+}
+
+// Whether the view is due at the moment anyway, or should have time for a refresh between its
+// slots.
+fn Agenda.is_free_at(self, view: Size, load: Load, moment: Moment) -> Bool {
+  @slot_by(moment, @entries[view].timing.period) == moment
+    or @entries[view].extra_turn == moment
+    or max(moment - @slot_by(moment, load.period), load.cost) + load.cost <= load.period
+}
+
+// Returns the last slot that isn't after the moment, for a view with this period.
+fn Agenda.slot_by(self, moment: Moment, period: Duration) -> Moment {
+  @first_moment + (moment - @first_moment).round_down(period)
+}
