@@ -20,6 +20,8 @@ pub type Reason =
   | changes_missing(Text)
   // The view was catching up on earlier work, and nothing else explains the delay.
   | backlog
+  // A redeclaration shortened the view's lag, moved its turns or called for a full refresh.
+  | redeclared
 
 // `view` is where the trouble began, which may be far upstream. `delay` is the time that the late
 // view lost in the stages that were put down to it.
@@ -39,6 +41,7 @@ pub Reason is Shown {
       :first_build => "was being built for the first time"
       :changes_missing(input) => "needed a full refresh, as changes to {input} were missing"
       :backlog => "was catching up"
+      :redeclared => "was affected by a redeclaration"
     }
   }
 }
@@ -77,7 +80,7 @@ data Setback { blame: Blame, at: Moment, lost: List<Cause> = [] }
 pub type Watch {
   pub readonly timing: Timing,
   pub readonly max_lag: Duration,
-  // The current version's moment. Before the first, the lag counts from the planner's start.
+  // The current version's moment. Before the first, the lag counts from when it was declared.
   pub readonly fresh_as_of: Moment,
   // The planned refreshes, oldest first.
   planned: List<Progress> = [],
@@ -107,6 +110,12 @@ pub fn Watch.new(timing: Timing, max_lag: Duration, now: Moment) -> Watch {
   Watch { timing, max_lag, fresh_as_of: now }
 }
 
+pub fn Watch.redeclared(self, timing: Timing, max_lag: Duration) -> Watch {
+  proved require fits_in(timing, max_lag)
+
+  Watch { ..self, timing, max_lag }
+}
+
 pub fn Watch.plan(edit self, moment: Moment, now: Moment, late_by: Duration) {
   @planned.push(@new_progress(moment, now, late_by))
   @setback = none
@@ -133,6 +142,13 @@ pub fn Watch.failure(self, now: Moment) -> Failure {
   blame = @own(:failed)
   longer = holdups.filter(cause => cause.delay > now - started_at)
   Failure { blame, at: now, holdups, passed_on: largest(longer) else blame }
+}
+
+// Describes a redeclaration that cancels the planned refreshes, if there are any.
+pub fn Watch.cancellation(self, now: Moment, waiting_on: Blame?) -> Failure? {
+  holdups = @delays_since_planned(try @next(waiting_on), now)
+  blame = @own(:redeclared)
+  Failure { blame, at: now, holdups, passed_on: blame }
 }
 
 // The next refresh takes over the dropped one's delays. `failure` is none for one that was skipped.

@@ -6,13 +6,14 @@
 
 pub module
 
-part saving
+part redeclaring, saving
 
 import bytes { Bytes }
 import crc
 import sorted { SortedSet }
 import ./agenda { Agenda, Round }
 import ./catalog { Catalog, Table }
+import ./changes { Origin }
 import ./delays { Blame, Failure, Watch }
 import ./ledger { Ledger, Work }
 import ./schedule
@@ -61,6 +62,8 @@ pub type Planner {
   watches: List<Watch>,
   // The views whose next refresh can start, by deadline, which is a period after its moment.
   ready: SortedSet<(Moment, Size)>,
+  // The versions of removed views, until they're released.
+  orphans: List<Version> = [],
   now: Moment,
   // What each view's lag counts from, until it has a version.
   started_at: ProofOnly<List<Moment>>,
@@ -75,18 +78,25 @@ pub type Planner {
   }
 
   // Time never goes back.
-  claim every method { @now >= old @now and @started_at == old @started_at }
+  claim every method { @now >= old @now }
 
-  // The declarations never change.
-  claim every method { identical(@ledger.catalog, old @ledger.catalog) }
+  // Nothing but a redeclaration changes the declarations.
+  claim every method except [redeclare] {
+    identical(@ledger.catalog, old @ledger.catalog) and @started_at == old @started_at
+  }
 
   // The planner only knows of the versions and the losses that it was told of, and forgets none.
-  claim every method except [report_success, release] { @ledger.has_same_versions(old @ledger) }
-  claim every method except [report_lost_changes] { @ledger.has_same_losses(old @ledger) }
-  claim every method except [report_success] { @ledger.gaps == old @ledger.gaps }
+  claim every method except [report_success, release, redeclare] {
+    @ledger.has_same_versions(old @ledger)
+  }
+  claim every method except [report_lost_changes, redeclare] {
+    @ledger.has_same_losses(old @ledger)
+  }
+  claim every method except [report_success, redeclare] { @ledger.gaps == old @ledger.gaps }
+  claim every method except [release, redeclare] { @orphans == old @orphans }
 
   // A running refresh stays planned, and so holds its inputs, until it's reported.
-  claim every method except [report_success, report_failure, drop] {
+  claim every method except [report_success, report_failure, drop, redeclare] {
     every view in 0..old @ledger.tracks.size { @ledger.keeps_running(old @ledger, view) }
   }
 
@@ -348,11 +358,10 @@ pub fn Planner.overdue(self, now: Moment) -> List<Miss> {
 
   latest = max(@now, now)
   late_by = @agenda.lateness(@ledger.catalog, latest)
-  var misses = List<Miss>(), holdups = List<Blame?>()
+  waits = @input_holdups(latest)
+  var misses = List<Miss>()
   for view, watch in @watches {
-    waiting_on = if @awaited_input(view) is some(input) { holdups[input] } else { none }
-    holdups.push(watch.holdup(latest, waiting_on))
-    if watch.overdue(latest, waiting_on, late_by[view]) is some(miss) { misses.push(miss) }
+    if watch.overdue(latest, waits[view], late_by[view]) is some(miss) { misses.push(miss) }
   }
 
   misses
@@ -416,7 +425,7 @@ pub fn Planner.release(edit self) -> List<Version> {
     released.append(@versions_of(view, moments))
   }
 
-  released
+  released + replace(edit @orphans, [])
 }
 
 // Whether the released versions are gone, and nothing else is.
@@ -540,6 +549,18 @@ fn Planner.queue_if_ready(edit self, view: Size, held_up_by: Blame?) {
 fn Planner.why_full(self, view: Size, work: Work) -> Reason? {
   if @ledger.tracks[view].current is none { return :first_build }
   :changes_missing(@ledger.catalog.table_name(try work.lacks_changes))
+}
+
+// Returns, for each view, what has delayed an input that its next refresh still needs.
+fn Planner.input_holdups(self, now: Moment) -> List<Blame?> {
+  var waits = List<Blame?>(), holdups = List<Blame?>()
+  for view, watch in @watches {
+    waiting_on = if @awaited_input(view) is some(input) { holdups[input] } else { none }
+    holdups.push(watch.holdup(now, waiting_on))
+    waits.push(waiting_on)
+  }
+
+  waits
 }
 
 fn Planner.awaited_input(self, view: Size) -> Size? {

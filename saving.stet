@@ -9,13 +9,26 @@ pub DamagedSave is Shown {
 }
 
 // The rest of a Planner follows from these.
-data Saved is Bytes { ledger: Ledger, agenda: Agenda, watches: List<Watch>, now: Moment }
+data Saved is Bytes {
+  ledger: Ledger,
+  agenda: Agenda,
+  watches: List<Watch>,
+  orphans: List<Version>,
+  now: Moment,
+}
 
 const checksum_size = 8
 
 // Returns all that the planner knows, for `Planner.restore`. README.md says when to store it.
 pub fn Planner.save(self) -> List<u8> {
-  body = bytes.encode(Saved { ledger: @ledger, agenda: @agenda, watches: @watches, now: @now })
+  body = bytes.encode(Saved {
+    ledger: @ledger,
+    agenda: @agenda,
+    watches: @watches,
+    orphans: @orphans,
+    now: @now,
+  })
+
   concat([crc.crc64(0, body).le_bytes(), body])
 }
 
@@ -25,7 +38,7 @@ pub fn Planner.restore(save: [u8]) -> Planner fails DamagedSave {
   if save.le64(0) != crc.crc64(0, body) { fail DamagedSave {} }
 
   saved = bytes.try_decode<Saved>(body) else fail DamagedSave {}
-  Saved { ledger, agenda, watches, now } = take saved
+  Saved { ledger, agenda, watches, orphans, now } = take saved
   if not are_watching(watches, ledger) { fail DamagedSave {} }
 
   Planner {
@@ -35,6 +48,7 @@ pub fn Planner.restore(save: [u8]) -> Planner fails DamagedSave {
     ledger,
     agenda,
     watches,
+    orphans,
     now,
   }
 }

@@ -1,8 +1,8 @@
 // What a caller prints has to name the view or the table that needs attention.
 
 import lagviews {
-  DamagedSave, DeclarationError, NotRunning, Reason, ScheduleError, ShortLog, UnknownInput,
-  UnknownName,
+  DamagedSave, DeclarationError, NotRunning, Reason, RedeclarationError, ScheduleError, ShortLog,
+  UnknownInput, UnknownName,
 }
 import ./shop { at }
 
@@ -34,3 +34,7 @@ expect "{NotRunning { view: "a", as_of: at(0) }}"
 expect "{Reason.backlog}" == "was catching up"
 
 expect "{DamagedSave {}}" == "the save is damaged or cut off"
+
+expect "{Reason.redeclared}" == "was affected by a redeclaration"
+expect "{RedeclarationError.still_running("a")}".starts_with("a can't be changed or removed")
+expect "{RedeclarationError.tick_changed}" == "a planner's tick can't be changed"

@@ -59,6 +59,14 @@ pub fn Office.run_to(edit self, seconds: u32) {
   }
 }
 
+pub fn Office.redeclare(edit self, views: [View], sources: [Source] = orders) {
+  @planner.redeclare(sources, views, @now)
+}
+
+pub fn Office.period(self, view: Str) -> Duration? {
+  @planner.timings.first_where(timing => timing.view == view)?.period
+}
+
 pub fn Office.restart(edit self) { @planner = Planner.restore(@planner.save()) }
 
 // The moments and methods of the view's refreshes.

@@ -196,6 +196,7 @@ fn World.has_happened(self, cause: Cause) -> Bool {
     :ran_long => @have_run_long.has(cause.view)
       or @jobs.any(job => job.refresh.view == cause.view and @now > job.expected_at)
     :changes_missing(input) => @warehouse.views[cause.view].inputs.has(input)
+    :redeclared => false
     :started_late | :first_build | :backlog => true
   }
 }

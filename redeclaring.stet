@@ -1,0 +1,137 @@
+// Gives a planner new declarations, and keeps all the work that still holds under them.
+
+part of lagviews
+
+pub type RedeclarationError =
+  // This view would be changed or removed, so its refresh has to be reported first.
+  | still_running(Text)
+  | tick_changed
+
+pub RedeclarationError is Shown {
+  fn text(self) -> Text {
+    match self {
+      :still_running(view) => "{view} can't be changed or removed while it's being refreshed"
+      :tick_changed => "a planner's tick can't be changed"
+    }
+  }
+}
+
+// Replaces all the sources and views, and the options if they're given. Views are matched by name,
+// and only those that are new, or whose revision or inputs differ, are rebuilt.
+pub fn Planner.redeclare(
+  edit self,
+  sources: [Source],
+  views: [View],
+  now: Moment,
+  options: Options? = none,
+) fails DeclarationError | ScheduleError | RedeclarationError {
+  claim if fails { identical(self, old self) }
+
+  chosen = options else @agenda.options
+  if chosen.tick != @agenda.options.tick { fail RedeclarationError.tick_changed }
+
+  declared = Catalog.new(sources, views)
+  timings = schedule.timings(declared, chosen)
+  if chosen == @agenda.options and @already_has(declared, timings) { return }
+
+  origins = changes.origins(@ledger.catalog, declared)
+  replaced = changes.replaced(@ledger.catalog, origins)
+  if replaced.first_where(view => @ledger.tracks[view].running is not none) is some(view) {
+    fail RedeclarationError.still_running(@ledger.catalog.name(view))
+  }
+
+  @now = max(@now, now)
+  @cancel_refreshes(replaced)
+  self = @redeclared(declared, origins, timings, chosen)
+}
+
+// Whether these are the planner's own declarations and periods, in any order.
+fn Planner.already_has(self, declared: Catalog, timings: [Timing]) -> Bool {
+  Set.of(declared.sources) == Set.of(@ledger.catalog.sources)
+    and Set.of(declared.declared_views()) == Set.of(@ledger.catalog.declared_views())
+    and Set.of(timings) == Set.of(@timings)
+}
+
+// Drops all that's planned for the views, and the refreshes that were waiting for it. Their new
+// inputs may not be readable as of those moments.
+fn Planner.cancel_refreshes(edit self, views: [Size]) {
+  waits = @input_holdups(@now)
+  for view in views {
+    cancellation = @watches[view].cancellation(@now, waits[view]) else continue
+    while @ledger.tracks[view].planned.first() is some(moment) {
+      for dependent in @ledger.dependents(view, moment) { @drop(dependent, moment, cancellation) }
+    }
+  }
+}
+
+fn Planner.redeclared(
+  self,
+  take declared: Catalog,
+  origins: [Origin],
+  take timings: List<Timing>,
+  options: Options,
+) -> Planner {
+  ledger = @ledger.redeclared(declared, origins, @now, planned_through: @agenda.latest_moment)
+  watches = List.filled_by(timings.size, view => {
+    lag = ledger.catalog.views[view].declared.max_lag
+    was = origins[view].was() else return Watch.new(timings[view], lag, @now)
+    @watches[was].redeclared(timings[view], lag)
+  })
+
+  ends = expected_ends(ledger, watches, @now)
+  standings = List.filled_by(timings.size, view => agenda.Standing {
+    origin: origins[view],
+    timing: timings[view],
+    last_moment: ledger.tracks[view].planned.last() else ledger.tracks[view].current,
+    free_at: ends[view].values().last() else @now,
+  })
+
+  Planner {
+    agenda: @agenda.redeclared(@ledger.catalog, ledger.catalog, standings, options, @now),
+    ready: ready_views(ledger, watches),
+    orphans: @orphans + @versions_outside(ledger.catalog),
+    started_at: proof_only(watches.map(watch => watch.fresh_as_of)),
+    timings,
+    ledger,
+    watches,
+    now: @now,
+  }
+}
+
+// Returns when each view's planned refreshes should end, by their moments. They may well take
+// longer than usual, so it plays them out to get their estimates.
+fn expected_ends(take ledger: Ledger, watches: [Watch], now: Moment) -> List<Map<Moment, Moment>> {
+  var all = List<Map<Moment, Moment>>()
+  for view, watch in watches {
+    var ends = Map<Moment, Moment>(), time = now
+    while ledger.tracks[view].planned.first() is some(moment) {
+      for input in ledger.catalog.views[view].inputs {
+        time = max(time, all[input].get(moment) else time)
+      }
+
+      if ledger.start(view, time) is some(work) {
+        time += work.cost
+      } else {
+        time = max(time, watch.current_run().started_at + watch.current_run().estimate)
+      }
+
+      ledger.finish(view)
+      ends[moment] = time
+    }
+
+    all.push(ends)
+  }
+
+  all
+}
+
+// Returns the versions of the views that aren't in the catalog.
+fn Planner.versions_outside(self, declared: Catalog) -> List<Version> {
+  @as_versions(List.filled_by(@timings.size, view => {
+    if declared.has_view(@ledger.catalog.name(view)) {
+      []
+    } else {
+      @ledger.tracks[view].versions.keys()
+    }
+  }))
+}
