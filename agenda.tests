@@ -92,7 +92,13 @@ test "a canceled view waits only for the sake of its input, and that's not the c
 // The views were last refreshed as of `last`, and are idle.
 fn Agenda.redeclare(edit self, origins: [Origin], all: [Timing], last: u16, now: Moment) {
   standings = List.filled_by(3, view => {
-    Standing { origin: origins[view], timing: all[view], last_moment: at(last), free_at: now }
+    Standing {
+      origin: origins[view],
+      is_upset: changes.upset(chain(), origins)[view],
+      timing: all[view],
+      last_moment: at(last),
+      free_at: now,
+    }
   })
 
   self = @redeclared(chain(), chain(), standings, @options, now)

@@ -37,3 +37,13 @@ pub fn replaced(before: Catalog, all: [Origin]) -> List<Size> {
   found = Set.of(all)
   List<Size>.filled_by(before.views.size, view => view).filter(view => not found.has(:kept(view)))
 }
+
+// Says for each view whether it's new or changed, or in a layer above one that is.
+pub fn upset(after: Catalog, all: [Origin]) -> List<Bool> {
+  var found = List<Bool>()
+  for view, node in after.views {
+    found.push(all[view] is not :kept(_) or node.inputs.any(input => found[input]))
+  }
+
+  found
+}

@@ -31,5 +31,7 @@ test "a name that turns from source to view, or back, changes its readers" {
   as_view = declare(["s"], [view("x", ["s"]), view("reader", ["x"]), view("top", ["reader"])])
   expect origins(as_source, as_view) == [:added, :changed(0), :kept(1)]
   expect origins(as_view, as_source) == [:changed(1), :kept(2)]
+  expect upset(as_source, [:changed(1), :kept(2)]) == [true, true]
+  expect upset(as_source, [:kept(1), :added]) == [false, true]
   expect replaced(as_view, origins(as_view, as_source)) == [0, 1]
 }

@@ -88,6 +88,12 @@ pub type Watch {
   setback: Setback? = none,
   // What delayed the current version, if it was late.
   pub readonly blame: Blame? = none,
+  // When a redeclaration last gave it a new timing or an extra turn.
+  redeclared_at: Moment? = none,
+  // If a refresh from a version up to this moment has to be full, a redeclaration is to blame.
+  outdated_through: Moment? = none,
+  // How late the current version was bound to be, from when its lag was shortened.
+  lag_cut: Duration = 0s,
 }
   claim fits_in(@timing, @max_lag)
 
@@ -110,10 +116,47 @@ pub fn Watch.new(timing: Timing, max_lag: Duration, now: Moment) -> Watch {
   Watch { timing, max_lag, fresh_as_of: now }
 }
 
-pub fn Watch.redeclared(self, timing: Timing, max_lag: Duration) -> Watch {
+// `is_upset` says that the view, or one below it, is new or changed. `replaced_at` is the soonest
+// that its current version should give way to another.
+pub fn Watch.redeclared(
+  self,
+  timing: Timing,
+  max_lag: Duration,
+  is_upset: Bool,
+  now: Moment,
+  replaced_at: Moment,
+) -> Watch {
   proved require fits_in(timing, max_lag)
 
-  Watch { ..self, timing, max_lag }
+  var next = Watch { ..self, timing, max_lag }
+  if is_upset or timing != @timing { next.redeclared_at = now }
+  if is_upset or (timing.is_incremental and not @timing.is_incremental) {
+    next.outdated_through = @last_moment()
+  }
+
+  former_deadline = @fresh_as_of + @max_lag + @lag_cut
+  next.lag_cut = max(min(replaced_at, former_deadline) - (@fresh_as_of + max_lag), 0s)
+
+  // Refreshes that were planned in time for a longer period are now late.
+  var previous = @fresh_as_of
+  for edit progress in next.planned {
+    gap = min(progress.unexplained_since(previous), @timing.period)
+    add_delay(edit progress.lost, @own(:redeclared), gap - timing.period)
+    previous = progress.moment
+  }
+
+  next
+}
+
+// Whether a redeclaration explains why the view's next refresh can't be incremental.
+pub fn Watch.is_outdated(self) -> Bool {
+  @outdated_through is some(through) and @fresh_as_of <= through
+}
+
+fn Watch.last_moment(self) -> Moment { @planned.last()?.moment else @fresh_as_of }
+
+fn Progress.unexplained_since(self, previous: Moment) -> Duration {
+  @planned_at - previous - @lost.sum(cause => cause.delay)
 }
 
 pub fn Watch.plan(edit self, moment: Moment, now: Moment, late_by: Duration) {
@@ -130,7 +173,15 @@ fn Watch.new_progress(self, moment: Moment, now: Moment, late_by: Duration) -> P
   }
 
   add_delay(edit lost, @own(:started_late), called_late)
-  Progress { moment, planned_at: now, lost }
+  var progress = Progress { moment, planned_at: now, lost }
+
+  // The first refresh since a redeclaration may have been over a new period late before it was due.
+  if @redeclared_at is some(at) and @last_moment() <= at {
+    delay = progress.unexplained_since(@last_moment()) - @timing.period
+    add_delay(edit progress.lost, @own(:redeclared), delay)
+  }
+
+  progress
 }
 
 pub fn Watch.current_run(self) -> Run { @planned[0].run else panic("it's running") }
@@ -187,6 +238,7 @@ pub fn Watch.finish(edit self, moment: Moment, now: Moment) -> Miss? {
   miss = @miss(progress, now)
   @blame = largest(@delays_since_planned(progress, now))
   @fresh_as_of = moment
+  @lag_cut = 0s
   miss
 }
 
@@ -222,6 +274,10 @@ fn Watch.miss(self, progress: Progress, now: Moment) -> Miss? {
     add_delay(edit causes, cause.blame(), cause.delay)
   }
 
+  // Whatever delayed the view, it wouldn't be so late by its former lag.
+  blamed = causes.filter(cause => cause.blame() == @own(:redeclared)).sum(cause => cause.delay)
+  add_delay(edit causes, @own(:redeclared), min(@lag_cut, now - deadline) - blamed)
+
   causes.sort_by(cause => -cause.delay)
   Miss { view: @timing.view, deadline, late_by: now - deadline, causes }
 }
@@ -230,7 +286,7 @@ fn Watch.delays_until_planned(self, progress: Progress) -> List<Cause> {
   claim result.size > 0 or progress.planned_at - @fresh_as_of <= @timing.period
 
   // The rest is refreshes that were skipped behind the previous one.
-  rest = @blame else largest(progress.lost) else @own(:backlog)
+  rest = @explain(progress, @blame else largest(progress.lost))
   var causes = List<Cause>()
   share_out(edit causes, progress.planned_at - @fresh_as_of - @timing.period, progress.lost, rest)
   causes
@@ -246,7 +302,7 @@ fn Watch.delays_since_planned(self, progress: Progress, now: Moment) -> List<Cau
   usual_wait = @timing.latency - @timing.cost
   add_delay(
     edit causes,
-    progress.held_up_by else @own(:backlog),
+    @explain(progress, progress.held_up_by),
     ready_at - progress.planned_at - usual_wait,
   )
   add_delay(edit causes, @own(:started_late), (progress.run?.started_at else now) - ready_at)
@@ -262,7 +318,15 @@ fn Watch.delays_since_planned(self, progress: Progress, now: Moment) -> List<Cau
 // Unless it was forced to be full, a refresh costs more than usual because it covers more time.
 fn Watch.why_dearer(self, progress: Progress, run: Run) -> Blame {
   if run.why_full is some(reason) { return @own(reason) }
-  largest(@delays_until_planned(progress)) else @own(:backlog)
+  @explain(progress, largest(@delays_until_planned(progress)))
+}
+
+// A delay with no known cause is a backlog. Until a period after a redeclaration, that's from turns
+// that came too close together, or that were planned for another timing.
+fn Watch.explain(self, progress: Progress, known: Blame?) -> Blame {
+  blame = known else @own(:backlog)
+  is_settling = @redeclared_at is some(at) and progress.moment <= at + @timing.period
+  if is_settling and blame.reason == :backlog { @own(:redeclared) } else { blame }
 }
 
 fn Watch.own(self, reason: Reason) -> Blame { Blame { view: @timing.view, reason } }

@@ -547,7 +547,11 @@ fn Planner.queue_if_ready(edit self, view: Size, held_up_by: Blame?) {
 }
 
 fn Planner.why_full(self, view: Size, work: Work) -> Reason? {
-  if @ledger.tracks[view].current is none { return :first_build }
+  since = @ledger.tracks[view].current else return :first_build
+  has_loss = @ledger.gaps[view] is not none
+    or (work.lacks_changes is some(table) and @ledger.has_lost_changes(table, since))
+
+  if work.method == :full and @watches[view].is_outdated() and not has_loss { return :redeclared }
   :changes_missing(@ledger.catalog.table_name(try work.lacks_changes))
 }
 

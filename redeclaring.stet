@@ -72,15 +72,18 @@ fn Planner.redeclared(
   options: Options,
 ) -> Planner {
   ledger = @ledger.redeclared(declared, origins, @now, planned_through: @agenda.latest_moment)
+  are_upset = changes.upset(ledger.catalog, origins)
+  ends = @expected_ends(ledger, origins)
   watches = List.filled_by(timings.size, view => {
     lag = ledger.catalog.views[view].declared.max_lag
     was = origins[view].was() else return Watch.new(timings[view], lag, @now)
-    @watches[was].redeclared(timings[view], lag)
+    replaced_at = ends[view].values().first() else @now
+    @watches[was].redeclared(timings[view], lag, are_upset[view], @now, replaced_at)
   })
 
-  ends = expected_ends(ledger, watches, @now)
   standings = List.filled_by(timings.size, view => agenda.Standing {
     origin: origins[view],
+    is_upset: are_upset[view],
     timing: timings[view],
     last_moment: ledger.tracks[view].planned.last() else ledger.tracks[view].current,
     free_at: ends[view].values().last() else @now,
@@ -100,10 +103,14 @@ fn Planner.redeclared(
 
 // Returns when each view's planned refreshes should end, by their moments. They may well take
 // longer than usual, so it plays them out to get their estimates.
-fn expected_ends(take ledger: Ledger, watches: [Watch], now: Moment) -> List<Map<Moment, Moment>> {
+fn Planner.expected_ends(
+  self,
+  take ledger: Ledger,
+  origins: [Origin],
+) -> List<Map<Moment, Moment>> {
   var all = List<Map<Moment, Moment>>()
-  for view, watch in watches {
-    var ends = Map<Moment, Moment>(), time = now
+  for view, origin in origins {
+    var ends = Map<Moment, Moment>(), time = @now
     while ledger.tracks[view].planned.first() is some(moment) {
       for input in ledger.catalog.views[view].inputs {
         time = max(time, all[input].get(moment) else time)
@@ -112,7 +119,8 @@ fn expected_ends(take ledger: Ledger, watches: [Watch], now: Moment) -> List<Map
       if ledger.start(view, time) is some(work) {
         time += work.cost
       } else {
-        time = max(time, watch.current_run().started_at + watch.current_run().estimate)
+        run = @watches[origin.was() else panic("a new view isn't running")].current_run()
+        time = max(time, run.started_at + run.estimate)
       }
 
       ledger.finish(view)

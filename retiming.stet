@@ -9,6 +9,8 @@ part of agenda
 // Where a view stands at a redeclaration.
 pub data Standing {
   origin: Origin,
+  // Whether it, or any view below it, is new or changed.
+  is_upset: Bool,
   timing: Timing,
   // The moment of its newest refresh that's done or planned.
   last_moment: Moment?,
@@ -37,19 +39,17 @@ pub fn Agenda.redeclared(
 ) -> Agenda {
   soonest = max(now.round_down(options.tick), @latest_moment + options.tick)
   var next = Agenda { ..self, options, entries: [] }
-  var are_upset = List<Bool>(), loads = List<Load>()
+  var loads = List<Load>()
   for view, standing in standings {
     inputs = after.views[view].inputs
     var entry = @carried_entry(standing, soonest)
-    is_upset = standing.origin is not :kept(_) or inputs.any(input => are_upset[input])
-    if is_upset {
+    if standing.is_upset {
       entry.retry_at = soonest
       entry.was_canceled = false
     } else if not @keeps_period(standing) {
       entry.extra_turn = next.extra_turn(standing, inputs, loads, entry.next_slot, soonest)
     }
 
-    are_upset.push(is_upset)
     loads.push(Load.new(standing.timing, inputs.map(input => loads[input])))
     next.entries.push(entry)
   }
