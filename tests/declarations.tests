@@ -32,6 +32,74 @@ pub fn Declarations.random(edit rng: Rng) -> Declarations {
   Declarations { sources, views, options }
 }
 
+// Makes a few random edits. Names are reused, and turn from source to view and back.
+pub fn Declarations.altered(self, edit rng: Rng) -> Declarations {
+  var next = copy self
+  for _ in 0..=rng.below(3) {
+    source = rng.below(next.sources.size)
+    view = rng.below(next.views.size)
+    match rng.below(14) {
+      0 | 1 => next.add_view(edit rng)
+      2 => if next.views.size > 1 { next.remove_view(view) }
+      3 => if next.views.size > 1 {
+        next.sources.insert(0, Source { name: next.views.remove(view).name })
+      }
+      4 => if next.sources.size > 1 {
+        name = next.sources.remove(source).name
+        next.views.insert(0, random_view(edit rng, name, [next.sources[0].name], usual_cost: 4s))
+      }
+      5 => next.sources[source].change_retention = if rng.below(3) == 0 {
+        none
+      } else {
+        up_to(edit rng, 10m)
+      }
+      6 => next.options = Options { ..next.options, headroom_percent: 10 + rng.below(3) * 5 }
+      else => next.alter_view(edit rng, view)
+    }
+  }
+
+  next
+}
+
+pub fn Declarations.add_view(edit self, edit rng: Rng) {
+  names = @names()
+  var number = 0
+  while names.has("v{number}") { number += 1 }
+  @views.push(
+    random_view(edit rng, "v{number}", random_inputs(edit rng, names, most: 2), usual_cost: 15s)
+  )
+}
+
+pub fn Declarations.names(self) -> List<Text> {
+  @sources.map(source => source.name) + @views.map(view => view.name)
+}
+
+fn Declarations.remove_view(edit self, at: Int) {
+  removed = @views.remove(at)
+  for edit view in @views {
+    view.inputs.retain(input => input != removed.name)
+    if view.inputs.is_empty() { view.inputs = removed.inputs }
+  }
+}
+
+fn Declarations.alter_view(edit self, edit rng: Rng, at: Int) {
+  inputs = random_inputs(edit rng, @names()[..@sources.size + at], most: 3)
+  other = random_view(edit rng, "", inputs, usual_cost: 8s)
+  edit view = @views[at]
+  match rng.below(7) {
+    0 => view.revision = "{rng.below(2)}"
+    1 => view.inputs = other.inputs
+    2 | 3 => view.max_lag = other.max_lag
+    4 => view.full_cost = other.full_cost
+    5 => view.incremental_cost = if view.incremental_cost is none {
+      other.incremental_cost
+    } else {
+      none
+    }
+    else => view.full_refresh_records_changes = not view.full_refresh_records_changes
+  }
+}
+
 pub fn up_to(edit rng: Rng, limit: Duration) -> Duration { rng.below(limit.ms() + 1) * 1ms }
 
 fn random_inputs(edit rng: Rng, earlier: [Text], most: Int) -> List<Text> {

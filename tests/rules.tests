@@ -63,3 +63,33 @@ test "the random steps often lose changes while they're being applied" {
 
   expect damaged.size >= 10
 }
+
+test "across saves and redeclarations, refreshes are safe, and every view catches up" (seed: u32) {
+  set_time_limit(120s)
+  var world = World.new(seed)
+  for step in 0..400 {
+    world.misbehave()
+    if step % 7 == 0 { world.restart() }
+    if step % 20 < 2 { world.redeclare_at_random() }
+  }
+
+  world.behave(longest_lag * 4)
+  expect world.behave(longest_lag * 2).is_empty()
+}
+
+test "the random redeclarations often get through while refreshes are running" {
+  var accepted = 0, changed = 0, gained = 0
+  for seed in 0..20 {
+    var world = World.new(u32(seed))
+    for step in 0..400 {
+      world.misbehave()
+      if step % 20 < 2 and world.redeclare_at_random() and not world.warehouse.running.is_empty() {
+        accepted += 1
+        changed += world.warehouse.changed.size
+        gained += world.warehouse.gained_cost.size
+      }
+    }
+  }
+
+  expect accepted > 100 and changed > 50 and gained > 5
+}

@@ -80,19 +80,26 @@ test "a planner with no views is restored" {
   expect Planner.restore(Planner.new([], [], at(0)).save()).next_wakeup() is none
 }
 
+fn refusal(edit planner: Planner, declared: Declarations, now: Moment) -> Text? {
+  planner.redeclare(declared.sources, declared.views, now, declared.options) catch error {
+    return "{error}"
+  }
+
+  none
+}
+
 test "a planner that's restored again and again answers just as one that never was" (seed: u32) {
   set_time_limit(120s)
   var rng = random.new(seed), now = at(0)
-  declared = Declarations.random(edit rng)
+  var declared = Declarations.random(edit rng)
   var steady = Planner.new(declared.sources, declared.views, now, declared.options) catch _ {
     return
   }
 
   var restored = copy steady
   for _ in 0..300 {
-    names = declared.sources.map(source => source.name) + declared.views.map(view => view.name)
     running = steady.running()
-    match rng.below(20) {
+    match rng.below(21) {
       0..=5 => expect restored.start_next(now) == steady.start_next(now)
       6..=10 => if rng.choice(running) is some(refresh) {
         expect restored.report_success(refresh, now) == steady.report_success(refresh, now)
@@ -102,6 +109,7 @@ test "a planner that's restored again and again answers just as one that never w
         restored.report_failure(refresh, now)
       }
       12 => {
+        names = declared.names()
         name = names[rng.below(names.size)]
         through = now - up_to(edit rng, 2m)
         steady.report_lost_changes(name, through)
@@ -109,6 +117,12 @@ test "a planner that's restored again and again answers just as one that never w
       }
       13 => expect restored.release() == steady.release()
       14 | 15 => restored = Planner.restore(restored.save())
+      16 => {
+        next = declared.altered(edit rng)
+        refused = refusal(edit steady, next, now)
+        expect refusal(edit restored, next, now) == refused
+        if refused is none { declared = next }
+      }
       else => now += up_to(edit rng, 30s)
     }
 
@@ -116,7 +130,7 @@ test "a planner that's restored again and again answers just as one that never w
     expect restored.running() == steady.running() and restored.planned() == steady.planned()
     expect restored.versions_to_keep() == steady.versions_to_keep()
     expect restored.overdue(now) == steady.overdue(now)
-    for name in names {
+    for name in declared.names() {
       expect restored.oldest_needed(name) == steady.oldest_needed(name)
     }
   }

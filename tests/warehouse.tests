@@ -15,6 +15,14 @@ pub data Warehouse {
   // For each table, the moment up to which its history was lost, or deleted on the planner's word.
   lost_through: Map<Text, Moment> = Map(),
   pruned_through: Map<Text, Moment> = Map(),
+  // For each source, the moment up to which an earlier retention let its changes go.
+  expired_through: Map<Text, Moment> = Map(),
+  // The views whose current contents were made by another query.
+  changed: Set<Text> = Set(),
+  // The views that have gained an incremental cost, and whether they've started a refresh since.
+  gained_cost: Map<Text, Bool> = Map(),
+  // The running refreshes, and how their views were declared when they started.
+  running: Map<Text, (Refresh, View)> = Map(),
 }
 
 pub fn Warehouse.new(sources: [Source], views: [View]) -> Warehouse {
@@ -22,6 +30,35 @@ pub fn Warehouse.new(sources: [Source], views: [View]) -> Warehouse {
     sources: Map.of(sources, source => (source.name, source)),
     views: Map.of(views, view => (view.name, view)),
   }
+}
+
+// Whether the view would be changed or removed.
+pub fn Warehouse.would_replace(self, name: Str, next: Warehouse) -> Bool {
+  view = next.views.get(name) else return true
+  view.revision != @views[name].revision
+    or Set.of(view.inputs) != Set.of(@views[name].inputs)
+    or view.inputs.any(input => @sources.has(input) != next.sources.has(input))
+}
+
+// Takes on the sources and views of `next`.
+pub fn Warehouse.redeclare(edit self, next: Warehouse, now: Moment) {
+  for name, source in @sources {
+    expired = now - (source.change_retention else continue)
+    @expired_through[name] = max(expired, @expired_through.get(name) else expired)
+  }
+
+  for name, view in next.views {
+    former = @views.get(name) else continue
+    if @would_replace(name, next) { @changed.add(name) }
+    if view.incremental_cost is not none and former.incremental_cost is none {
+      @gained_cost[name] = false
+    }
+  }
+
+  @current.retain((name, _) => next.views.has(name))
+  @lost_through.retain((name, _) => @views.has(name) == next.views.has(name))
+  @sources = next.sources
+  @views = next.views
 }
 
 pub fn Warehouse.names(self) -> List<Text> { @sources.keys() + @views.keys() }
@@ -37,16 +74,20 @@ pub fn Warehouse.has_inputs(self, version: Version) -> Bool {
 }
 
 // A refresh has to be incremental exactly when that's possible and no dearer.
-pub fn Warehouse.check_start(self, refresh: Refresh, now: Moment) {
+pub fn Warehouse.check_start(edit self, refresh: Refresh, now: Moment) {
   view = @views[refresh.view]
   expect refresh.as_of <= now
   @check_reads(refresh)
+  @running[view.name] = (refresh, view)
+  if @gained_cost.has(view.name) { @gained_cost[view.name] = true }
+
+  must_be_full = @damaged.has(view.name) or @changed.has(view.name) or @gained_cost.has(view.name)
   if @current.get(view.name) is some(since) and view.incremental_cost is some(price) {
     expect since < refresh.as_of
     span = (refresh.as_of - since).micros()
     cost = price.fixed + (price.per_hour.micros() * span).ceil_div(1h.micros()) * 1us
     has_changes = view.inputs.all(input => @has_changes(input, since, refresh.as_of, now + cost))
-    if has_changes and cost <= view.full_cost and not @damaged.has(view.name) {
+    if has_changes and cost <= view.full_cost and not must_be_full {
       expect refresh.method == :incremental(since) and refresh.estimated_cost == cost
       return
     }
@@ -58,6 +99,7 @@ pub fn Warehouse.check_start(self, refresh: Refresh, now: Moment) {
 fn Warehouse.has_changes(self, name: Str, since: Moment, until: Moment, ends_at: Moment) -> Bool {
   if @has_lost_changes(name, since) { return false }
   if @sources.get(name) is some(source) {
+    if @expired_through.get(name) is some(expired) and expired > since { return false }
     retention = source.change_retention else return true
     return ends_at - retention <= since
   }
@@ -87,9 +129,12 @@ pub fn Warehouse.commit(edit self, refresh: Refresh) {
   version = Version { view: refresh.view, as_of: refresh.as_of }
   expect @stored.add(version)
   @current[refresh.view] = refresh.as_of
-  if refresh.method == :full and not @views[refresh.view].full_refresh_records_changes {
-    @overwrites.push(version)
-  }
+  (_, declared) = @running.swap_remove(refresh.view) else panic("it was started")
+  records_changes = declared.full_refresh_records_changes and not @changed.has(refresh.view)
+  if refresh.method == :full and not records_changes { @overwrites.push(version) }
+
+  @changed.swap_remove(refresh.view)
+  @gained_cost.retain((name, has_started) => not (name == refresh.view and has_started))
 
   match refresh.method {
     :full => _ = @damaged.swap_remove(refresh.view)
@@ -130,7 +175,10 @@ pub fn Warehouse.clean_up(edit self, edit planner: Planner) {
 
 fn Warehouse.has_use_for(self, version: Version, planned: [Version]) -> Bool {
   @current.get(version.view) == version.as_of or @views.any((name, reader) => {
-    is_base = reader.incremental_cost is not none and @current.get(name) == version.as_of
+    can_go_on =
+      reader.incremental_cost is not none and not (@changed.has(name) or @gained_cost.has(name))
+    is_going_on = @running.get(name) is some((refresh, _)) and refresh.method != :full
+    is_base = (can_go_on or is_going_on) and @current.get(name) == version.as_of
     reader.inputs.has(version.view) and (is_base or planned.has(Version { ..version, view: name }))
   })
 }

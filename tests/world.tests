@@ -1,6 +1,7 @@
 // Drives a planner over random views with several workers, against the model of a warehouse.
 
-import lagviews { Cause, Miss, Planner, Refresh, Timing }
+import graph
+import lagviews { Cause, Miss, Planner, RedeclarationError, Refresh, Timing }
 import random { Rng }
 import ./declarations { Declarations, up_to }
 import ./queue
@@ -24,7 +25,10 @@ pub type World {
   pub trouble: Map<Text, Trouble> = Map(),
   // Whether a view's first build takes no longer than its usual refresh.
   pub has_quick_first_builds: Bool = false,
-  started_at: Moment,
+  pub readonly declared: Declarations,
+  declared_at: Map<Text, Moment>,
+  // The warehouse before each redeclaration, since a miss may have a cause from back then.
+  past: List<Warehouse> = [],
   jobs: List<Job> = [],
   // The views that have ever had a refresh fail, and end after its estimate.
   pub readonly have_failed: Set<Text> = Set(),
@@ -48,7 +52,8 @@ pub fn World.new(seed: u32, any_options: Bool = false) -> World {
     rng.shuffle(edit views)
     planner = Planner.new(declared.sources, views, now, declared.options) catch _ { continue }
     warehouse = Warehouse.new(declared.sources, views)
-    return World { planner, warehouse, now, started_at: now, rng }
+    declared_at = Map.of(views, view => (view.name, now))
+    return World { planner, warehouse, now, declared, declared_at, rng }
   }
 }
 
@@ -103,6 +108,42 @@ pub fn World.behave(edit self, time: Duration) -> ignorable Set<Text> {
 // Lets time pass without a call to the planner.
 pub fn World.sleep(edit self, time: Duration) { @now += time }
 
+pub fn World.restart(edit self) { @planner = Planner.restore(@planner.save()) }
+
+pub fn World.redeclare_at_random(edit self) -> ignorable Bool {
+  @redeclare(@declared.altered(edit @rng))
+}
+
+// Returns whether they were accepted. The periods or the refusal have to be a new planner's.
+pub fn World.redeclare(edit self, declared: Declarations) -> ignorable Bool {
+  var views = copy declared.views
+  @rng.shuffle(edit views)
+  next = Warehouse.new(declared.sources, views)
+  in_the_way =
+    @jobs.map(job => job.refresh.view).filter(view => @warehouse.would_replace(view, next))
+  var refusals = in_the_way.map(view => "{RedeclarationError.still_running(view)}")
+  timings = Planner.new(declared.sources, views, @now, declared.options).timings catch error {
+    refusals = ["{error}"]
+    []
+  }
+
+  before = @planner.save()
+  @planner.redeclare(declared.sources, views, @now, declared.options) catch error {
+    expect refusals.has("{error}") and @planner.save() == before
+    return false
+  }
+
+  expect refusals == [] and Set.of(@planner.timings) == Set.of(timings)
+  for view in views {
+    if not @warehouse.views.has(view.name) { @declared_at[view.name] = @now }
+  }
+
+  @past.push(Warehouse.new(@declared.sources, @declared.views))
+  @warehouse.redeclare(next, @now)
+  @declared = declared
+  true
+}
+
 fn World.lose_changes(edit self, name: Str, through: Moment) {
   @planner.report_lost_changes(name, through)
   @warehouse.lose_changes(name, through)
@@ -147,7 +188,7 @@ fn World.run_time(self, refresh: Refresh) -> Duration {
   refresh.estimated_cost
 }
 
-fn World.timing(self, view: Str) -> Timing {
+pub fn World.timing(self, view: Str) -> Timing {
   @planner.timings.first_where(timing => timing.view == view) else panic("it's a view")
 }
 
@@ -178,16 +219,32 @@ fn World.end_job(edit self, at: Size) -> Refresh {
 }
 
 fn World.deadline(self, view: Str) -> Moment {
-  (@warehouse.current.get(view) else @started_at) + @warehouse.views[view].max_lag
+  (@warehouse.current.get(view) else @declared_at[view]) + @warehouse.views[view].max_lag
 }
 
 // The causes have to account for all of the lateness, and lie in the view or upstream of it.
 fn World.check_miss(self, miss: Miss, view: Str, deadline: Moment) {
   expect miss.view == view and miss.deadline == deadline and miss.late_by == @now - deadline
   expect miss.causes.sum(cause => cause.delay.micros()) >= miss.late_by.micros()
-  expect miss.causes.all(cause => cause.delay > 0s and @warehouse.depends_on(view, cause.view))
+  expect miss.causes.all(cause => cause.delay > 0s and @has_depended_on(view, cause.view))
   expect miss.causes.map(cause => -cause.delay).is_sorted()
   expect miss.causes.all(cause => @has_happened(cause))
+}
+
+// Returns the tables that the view reads, or has ever read.
+fn World.all_inputs(self, view: Str) -> List<Text> {
+  var inputs: List<Text> = @warehouse.views.get(view)?.inputs else []
+  for then in @past {
+    if then.views.get(view) is some(former) { inputs.extend(former.inputs) }
+  }
+
+  inputs
+}
+
+fn World.has_depended_on(self, view: Str, other: Str) -> Bool {
+  if @warehouse.depends_on(view, other) { return true }
+  is_view = not @all_inputs(other).is_empty()
+  is_view and graph.reachable(["{view}"], name => @all_inputs(name)).has(other)
 }
 
 fn World.has_happened(self, cause: Cause) -> Bool {
@@ -195,8 +252,8 @@ fn World.has_happened(self, cause: Cause) -> Bool {
     :failed => @have_failed.has(cause.view)
     :ran_long => @have_run_long.has(cause.view)
       or @jobs.any(job => job.refresh.view == cause.view and @now > job.expected_at)
-    :changes_missing(input) => @warehouse.views[cause.view].inputs.has(input)
-    :redeclared => false
+    :changes_missing(input) => @all_inputs(cause.view).has(input)
+    :redeclared => not @past.is_empty()
     :started_late | :first_build | :backlog => true
   }
 }
