@@ -116,6 +116,13 @@ pub fn Watch.new(timing: Timing, max_lag: Duration, now: Moment) -> Watch {
   Watch { timing, max_lag, fresh_as_of: now }
 }
 
+// Watches a view that a redeclaration has added.
+pub fn Watch.added(timing: Timing, max_lag: Duration, now: Moment) -> Watch {
+  proved require fits_in(timing, max_lag)
+
+  Watch { timing, max_lag, fresh_as_of: now, redeclared_at: now }
+}
+
 // `is_upset` says that the view, or one below it, is new or changed. `replaced_at` is the soonest
 // that its current version should give way to another.
 pub fn Watch.redeclared(
@@ -143,6 +150,11 @@ pub fn Watch.redeclared(
     gap = min(progress.unexplained_since(previous), @timing.period)
     add_delay(edit progress.lost, @own(:redeclared), gap - timing.period)
     previous = progress.moment
+
+    // And one that's running may be dearer than usual only by the new timing.
+    if edit progress.run is some(run) and timing.cost < run.estimate <= @timing.cost {
+      run.why_full = :redeclared
+    }
   }
 
   next

@@ -76,7 +76,7 @@ fn Planner.redeclared(
   ends = @expected_ends(ledger, origins)
   watches = List.filled_by(timings.size, view => {
     lag = ledger.catalog.views[view].declared.max_lag
-    was = origins[view].was() else return Watch.new(timings[view], lag, @now)
+    was = origins[view].was() else return Watch.added(timings[view], lag, @now)
     replaced_at = ends[view].values().first() else @now
     @watches[was].redeclared(timings[view], lag, are_upset[view], @now, replaced_at)
   })

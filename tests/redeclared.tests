@@ -122,3 +122,16 @@ test "an input that hangs is still blamed once its reader's refreshes are cancel
   office.redeclare(views)
   expect causes(office.planner.overdue(at(5010)), "dash") == [[cause("sales", :ran_long, 3660s)]]
 }
+
+test "a refresh that was running in full as usual isn't put down to missing changes" {
+  var views = usual_views()
+  views[sales].incremental_cost = none
+  views[report].incremental_cost = IncrementalCost { fixed: 1m }
+  var office = Office.new(77_000, views)
+  expect office.jobs.any(job => job.0.view == "report")
+  views[sales].full_refresh_records_changes = true
+  views[report].max_lag = 1h
+  office.redeclare(views)
+  expect causes(office.planner.overdue(at(77_000)), "report")[0].map(each => each.reason)
+    == [Reason.redeclared]
+}

@@ -3,7 +3,7 @@
 import graph
 import lagviews { Cause, Miss, Planner, RedeclarationError, Refresh, Timing }
 import random { Rng }
-import ./declarations { Declarations, up_to }
+import ./declarations { Declarations, longest_lag, up_to }
 import ./queue
 import ./warehouse { Warehouse }
 
@@ -19,7 +19,8 @@ pub type World {
   // How many refreshes of each method have been started.
   pub readonly full_count: Int = 0,
   pub readonly incremental_count: Int = 0,
-  // What `report_success` has returned.
+  // What `start_next` and `report_success` have returned.
+  pub readonly started: List<Refresh> = [],
   pub readonly misses: List<Miss> = [],
   // The views whose refreshes go wrong even in `behave`.
   pub trouble: Map<Text, Trouble> = Map(),
@@ -105,6 +106,15 @@ pub fn World.behave(edit self, time: Duration) -> ignorable Set<Text> {
   stale
 }
 
+// Behaves for a while, and stops anywhere between two events, with no work left waiting.
+pub fn World.behave_a_while(edit self) -> ignorable Set<Text> {
+  stale = @behave(up_to(edit @rng, [1s, 1m, longest_lag][@rng.below(3)]))
+  while @start_one() {}
+  wakeup = @planner.next_wakeup() else panic("there are views")
+  @now += up_to(edit @rng, min(wakeup, @jobs.map(job => job.ends_at).min() else wakeup) - @now)
+  stale
+}
+
 // Lets time pass without a call to the planner.
 pub fn World.sleep(edit self, time: Duration) { @now += time }
 
@@ -165,6 +175,7 @@ fn World.start_one(edit self) -> Bool {
   refresh = chosen else return false
   expect @jobs.all(job => job.refresh.view != refresh.view)
   @warehouse.check_start(refresh, @now)
+  @started.push(refresh)
   if refresh.method == :full { @full_count += 1 } else { @incremental_count += 1 }
   trouble = @trouble.get(refresh.view)
   @jobs.push(Job {

@@ -1,0 +1,108 @@
+// What random redeclarations do to the views' turns and lags, when nothing else goes wrong.
+
+import ./declarations { longest_lag }
+import ./world { World }
+
+// Whether the table, and everything below it, have kept their declarations and periods.
+fn is_untouched(name: Str, before: World, after: World) -> Bool {
+  view = after.warehouse.views.get(name)
+    else return before.warehouse.sources.get(name) == after.warehouse.sources[name]
+
+  before.warehouse.views.get(name) == view
+    and before.timing(name).period == after.timing(name).period
+    and view.inputs.all(input => is_untouched(input, before, after))
+}
+
+fn is_due_at_once(name: Str, before: World, after: World) -> Bool {
+  view = after.warehouse.views.get(name) else return false
+  not before.warehouse.views.has(name)
+    or before.warehouse.would_replace(name, after.warehouse)
+    or view.inputs.any(input => is_due_at_once(input, before, after))
+}
+
+// How the table is declared to keep its changes. If that's altered, they may really be missing.
+fn log_of(name: Str, world: World) -> (Duration?, Bool?) {
+  (
+    world.warehouse.sources.get(name)?.change_retention,
+    world.warehouse.views.get(name)?.full_refresh_records_changes,
+  )
+}
+
+// The moments of the view's refreshes so far, along with those that are still waiting.
+fn moments(world: World, view: Str) -> List<Moment> {
+  started = world.started.filter(each => each.view == view).map(each => each.as_of)
+  planned = world.planner.planned().filter(each => each.view == view).map(each => each.as_of)
+  Set.of(started + planned).keys().sorted()
+}
+
+test "redeclarations cost an untouched view no miss, and are blamed for the others'" (seed: u32) {
+  set_time_limit(120s)
+  var world = World.new(seed, any_options: true)
+  world.has_quick_first_builds = true
+  var untouched = Set.of(world.warehouse.views.keys()), relogged = Set<Text>()
+  for _ in 0..6 {
+    expect not world.behave_a_while().has_any(untouched)
+    before = copy world
+    world.redeclare_at_random()
+    untouched.retain(view => world.warehouse.views.has(view) and is_untouched(view, before, world))
+    relogged.extend(
+      world.warehouse.names().filter(name => log_of(name, before) != log_of(name, world))
+    )
+  }
+
+  expect not world.behave(longest_lag * 2).has_any(untouched)
+  for miss in world.misses {
+    for cause in miss.causes {
+      match cause.reason {
+        // A quick first build is still blamed by its estimate.
+        :redeclared | :first_build => {}
+        :changes_missing(input) => expect relogged.has(input)
+        else => panic("{miss}")
+      }
+    }
+  }
+}
+
+test "a redeclaration during long first builds costs an untouched view no miss" (seed: u32) {
+  set_time_limit(120s)
+  var before = World.new(seed)
+  before.behave_a_while()
+  var after = copy before
+  after.redeclare_at_random()
+  late_anyway = before.behave(longest_lag * 2)
+  for view in after.behave(longest_lag * 2) {
+    expect late_anyway.has(view) or not is_untouched(view, before, after)
+  }
+}
+
+test "a view is due at once, keeps its turns, or is due within its new period" (seed: u32) {
+  set_time_limit(120s)
+  var before = World.new(seed, any_options: true)
+  before.has_quick_first_builds = true
+  before.behave(longest_lag)
+  before.behave_a_while()
+  var after = copy before, left_alone = copy before
+  after.redeclare_at_random()
+  after.behave(longest_lag * 3)
+  left_alone.behave(longest_lag * 3)
+
+  at_once = before.now + before.declared.options.tick
+  for name, view in after.warehouse.views {
+    last = moments(before, name).last() else (before.now - 1h)
+    turns = moments(after, name).filter(moment => moment > last)
+    period = after.timing(name).period
+
+    // One that's due at once waits no longer than for its inputs' next slot.
+    inputs = view.inputs.filter(input => after.warehouse.views.has(input))
+    soon = at_once + (inputs.map(input => after.timing(input).period).max() else 0s)
+    if is_due_at_once(name, before, after) {
+      expect turns[0] <= soon
+    } else if period != before.timing(name).period {
+      expect turns[0] <= max(last + period, soon)
+    } else if is_untouched(name, before, after) {
+      usual = moments(left_alone, name).filter(moment => moment > last)[..2]
+      is_read = after.warehouse.views.any((_, reader) => reader.inputs.has(name))
+      expect if is_read { usual.all(turn => turns.has(turn)) } else { turns[..2] == usual }
+    }
+  }
+}
