@@ -61,7 +61,7 @@ pub data Blame { view: Text, reason: Reason }
 pub data Failure { blame: Blame, at: Moment, holdups: List<Cause>, passed_on: Blame }
 
 // `why_full` is set if a cheaper method was ruled out.
-pub data Run { started_at: Moment, estimate: Duration, why_full: Reason? }
+pub data Run { started_at: Moment, estimate: Duration, why_full: Reason?, is_full: Bool = false }
 
 data Progress {
   moment: Moment,
@@ -92,6 +92,8 @@ pub type Watch {
   redeclared_at: Moment? = none,
   // If a refresh from a version up to this moment has to be full, a redeclaration is to blame.
   outdated_through: Moment? = none,
+  // Its newest version that was made in full because of a redeclaration.
+  pub readonly rebuilt_as_of: Moment? = none,
   // How late the current version was bound to be, from when its lag was shortened.
   lag_cut: Duration = 0s,
 }
@@ -248,6 +250,12 @@ pub fn Watch.start(edit self, run: Run) { @planned[0].run = run }
 pub fn Watch.finish(edit self, moment: Moment, now: Moment) -> Miss? {
   progress = @planned.remove(0)
   miss = @miss(progress, now)
+  if progress.run is some(run)
+      and run.is_full
+      and @why_dearer(progress, run).reason == :redeclared {
+    @rebuilt_as_of = moment
+  }
+
   @blame = largest(@delays_since_planned(progress, now))
   @fresh_as_of = moment
   @lag_cut = 0s

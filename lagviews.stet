@@ -186,6 +186,7 @@ pub fn Planner.start_next(edit self, now: Moment) -> Refresh? {
     started_at: @now,
     estimate: work.cost,
     why_full: @why_full(view, work),
+    is_full: work.method == :full,
   })
 
   Refresh {
@@ -548,11 +549,18 @@ fn Planner.queue_if_ready(edit self, view: Size, held_up_by: Blame?) {
 
 fn Planner.why_full(self, view: Size, work: Work) -> Reason? {
   since = @ledger.tracks[view].current else return :first_build
-  has_loss = @ledger.gaps[view] is not none
-    or (work.lacks_changes is some(table) and @ledger.has_lost_changes(table, since))
-
-  if work.method == :full and @watches[view].is_outdated() and not has_loss { return :redeclared }
+  if work.method == :full and @is_rebuilding(view, since, work.lacks_changes) { return :redeclared }
   :changes_missing(@ledger.catalog.table_name(try work.lacks_changes))
+}
+
+// Whether a full refresh is down to a redeclaration. A loss that was reported comes first.
+fn Planner.is_rebuilding(self, view: Size, since: Moment, lacks_changes: Table?) -> Bool {
+  table = lacks_changes else return @watches[view].is_outdated()
+  if @ledger.gaps[view] is not none or @ledger.has_lost_changes(table, since) { return false }
+  @watches[view].is_outdated()
+    or (table is :view(input)
+      and @watches[input].rebuilt_as_of is some(rebuilt)
+      and rebuilt > since)
 }
 
 // Returns, for each view, what has delayed an input that its next refresh still needs.

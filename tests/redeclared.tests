@@ -135,3 +135,16 @@ test "a refresh that was running in full as usual isn't put down to missing chan
   expect causes(office.planner.overdue(at(77_000)), "report")[0].map(each => each.reason)
     == [Reason.redeclared]
 }
+
+test "a full refresh that catches up after a rebuild is blamed on the redeclaration too" {
+  var views = usual_views()
+  views[sales].full_cost = 3m
+  views[dash].incremental_cost = IncrementalCost { fixed: 0s, per_hour: 10m }
+  views.push(View { ..views[sales], name: "top", inputs: ["dash"] })
+  var office = Office.new(5000, views)
+  views[sales].revision = "2"
+  office.redeclare(views)
+  office.run_to(7000)
+  expect office.refreshes("top").count(refresh => refresh.1 == :full) > 1
+  expect office.misses.all(miss => miss.causes.all(each => each.reason == :redeclared))
+}

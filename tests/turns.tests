@@ -52,14 +52,11 @@ test "redeclarations cost an untouched view no miss, and are blamed for the othe
 
   expect not world.behave(longest_lag * 2).has_any(untouched)
   for miss in world.misses {
-    for cause in miss.causes {
-      match cause.reason {
-        // A quick first build is still blamed by its estimate.
-        :redeclared | :first_build => {}
-        :changes_missing(input) => expect relogged.has(input)
-        else => panic("{miss}")
-      }
-    }
+    // A quick first build is still blamed by its estimate.
+    expect miss.causes.all(cause => {
+      cause.reason is :redeclared | :first_build
+        or (cause.reason is :changes_missing(input) and relogged.has(input))
+    })
   }
 }
 
