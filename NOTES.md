@@ -1,7 +1,10 @@
 # Notes
 
 ## Open questions about the spec
-None.
+- **Should a busy new view be built at once, even if it then misses its lag?** Its turns have to line
+  up with the other views', so its first may come just after its build has begun. If it's busy for
+  well over half of its period, that backlog would cost it or a reader a miss, against rule 5. Just
+  then it waits for that turn, and is still built within its lag.
 
 ## Rules that must always hold
 1. A refresh reads all its inputs as of one and the same moment.
@@ -95,3 +98,10 @@ None.
 - A refresh that's running when its view gains an incremental cost isn't the one more in full.
 - A source that's removed and declared again keeps its losses. A view that's removed and declared
   again is new, and its old versions are still released.
+- A view with a new period takes its next turn by that period, counted from the first builds. If
+  that's over a period after its last refresh, it gets an extra one, just a period after. That comes
+  sooner if a busy input might have no time then, so such a view is early twice. An extra turn waits
+  as a retry does.
+- `redeclared` is also the cause for a full refresh that a rebuilt input or a new incremental cost
+  calls for. A new view's build is `first_build`. A shortened lag shares the blame for another delay
+  only if the view was already bound to miss it.

@@ -17,6 +17,9 @@ data Entry {
   retry_at: Moment? = none,
   // When it's due before its next slot, because its period has changed.
   extra_turn: Moment? = none,
+  // For a new view, how long its refreshes can be delayed before it or a reader misses its lag.
+  // It's none once its first build is planned.
+  slack: Duration? = none,
   // This is set from a failure until the view's next success.
   backoff: Duration? = none,
   // The first moment that a round could have had after the view last recovered.
@@ -103,6 +106,7 @@ pub fn Agenda.next_round(edit self, catalog: Catalog, now: Moment) -> Round? {
     entry.next_slot += (moment - entry.next_slot).round_down(period) + period
     entry.busy_until = prospect.ends_at
     entry.retry_at = none
+    entry.slack = none
   }
 
   @latest_moment = moment
@@ -144,6 +148,9 @@ fn Agenda.prospects(self, catalog: Catalog, moment: Moment) -> List<Prospect> {
       ends_at = max(ready_at, entry.busy_until) + entry.timing.cost
       usual_wait = entry.timing.latency - entry.timing.cost
       if ends_at > entry.next_slot + usual_wait { room_at = max(room_at, entry.next_slot) }
+    } else if entry.slack is some(slack) {
+      ends_at = max(ready_at, entry.busy_until) + entry.timing.cost
+      if entry.overrun(moment, ends_at) > slack { room_at = max(room_at, entry.next_slot) }
     }
 
     all.push(Prospect {
@@ -155,6 +162,13 @@ fn Agenda.prospects(self, catalog: Catalog, moment: Moment) -> List<Prospect> {
   }
 
   all
+}
+
+// A build between slots holds up the refreshes behind it. This returns how much staler than usual
+// the view would get, until the end of the first of those or the second.
+fn Entry.overrun(self, built_as_of: Moment, built_at: Moment) -> Duration {
+  stalest = max(built_at + @timing.cost - built_as_of, built_at + @timing.cost * 2 - @next_slot)
+  stalest - @timing.period - @timing.latency
 }
 
 // Adds all that the chosen views read, by way of any number of layers.

@@ -39,6 +39,7 @@ pub fn Agenda.redeclared(
 ) -> Agenda {
   soonest = max(now.round_down(options.tick), @latest_moment + options.tick)
   var next = Agenda { ..self, options, entries: [] }
+  slacks = least_slacks(after, standings)
   var loads = List<Load>()
   for view, standing in standings {
     inputs = after.views[view].inputs
@@ -49,6 +50,11 @@ pub fn Agenda.redeclared(
     } else if not @keeps_period(standing) {
       entry.extra_turn = next.extra_turn(standing, inputs, loads, entry.next_slot, soonest)
     }
+
+    // A first build that takes longer than usual is allowed to cost a miss.
+    is_new = standing.origin == :added or entry.slack is not none
+    is_as_usual = after.views[view].declared.full_cost == standing.timing.cost
+    entry.slack = if is_new and is_as_usual { slacks[view] } else { none }
 
     loads.push(Load.new(standing.timing, inputs.map(input => loads[input])))
     next.entries.push(entry)
@@ -65,6 +71,20 @@ pub fn Agenda.redeclared(
 
   next.next_check = prospects.map(prospect => prospect.due_at).min()
   next
+}
+
+// Returns for each view the least time that it, or any layer above it, has to spare in its lag.
+fn least_slacks(catalog: Catalog, standings: [Standing]) -> List<Duration> {
+  var slacks = List.filled_by(standings.size, view => {
+    timing = standings[view].timing
+    catalog.views[view].declared.max_lag - timing.period - timing.latency
+  })
+
+  for view, node in reverse catalog.views {
+    for input in node.inputs { slacks[input] = min(slacks[input], slacks[view]) }
+  }
+
+  slacks
 }
 
 fn Agenda.keeps_period(self, standing: Standing) -> Bool {

@@ -165,3 +165,12 @@ test "new options apply, and stay until others are given" {
   office.planner.report_failure(start(edit office.planner, "sales", 1310), at(1311))
   expect office.period("sales") == 56s and office.planner.next_wakeup() == at(1320)
 }
+
+test "a busy new view waits for its first turn just if a build before it would cost it its lag" {
+  // Its turns are 29s apart, and the next is at 1,334.
+  (now, built_as_of) = each<(u32, u32)>((1319, 1319), (1320, 1334))
+  var office = Office.new(now, views: [])
+  office.redeclare([View { name: "busy", inputs: ["orders"], max_lag: 1m, full_cost: 25s }])
+  office.run_to(2000)
+  expect office.refreshes("busy")[0] == full(built_as_of) and office.misses == []
+}

@@ -1,5 +1,6 @@
 // What random redeclarations do to the views' turns and lags, when nothing else goes wrong.
 
+import random
 import ./declarations { longest_lag }
 import ./world { World }
 
@@ -93,7 +94,10 @@ test "a view is due at once, keeps its turns, or is due within its new period" (
     inputs = view.inputs.filter(input => after.warehouse.views.has(input))
     soon = at_once + (inputs.map(input => after.timing(input).period).max() else 0s)
     if is_due_at_once(name, before, after) {
-      expect turns[0] <= soon
+      // Or for its own, if it's new and so busy that it could make itself late.
+      is_busy = after.timing(name).cost * 2 + before.declared.options.tick > period
+      expect turns[0]
+        <= if is_busy and not before.warehouse.views.has(name) { at_once + period } else { soon }
     } else if period != before.timing(name).period {
       expect turns[0] <= max(last + period, soon)
     } else if is_untouched(name, before, after) {
@@ -101,5 +105,23 @@ test "a view is due at once, keeps its turns, or is due within its new period" (
       is_read = after.warehouse.views.any((_, reader) => reader.inputs.has(name))
       expect if is_read { usual.all(turn => turns.has(turn)) } else { turns[..2] == usual }
     }
+  }
+}
+
+test "new views that change no period, and build as quickly as usual, never miss" (seed: u32) {
+  set_time_limit(120s)
+  var before = World.new(seed, any_options: true), rng = random.new(seed)
+  before.has_quick_first_builds = true
+  before.behave(longest_lag)
+  before.behave_a_while()
+  var after = copy before, declared = copy before.declared
+  for _ in 0..=rng.below(3) {
+    declared.add_view(edit rng)
+    declared.views[declared.views.size - 1].incremental_cost = none
+  }
+
+  after.redeclare(declared)
+  if before.warehouse.views.all((view, _) => is_untouched(view, before, after)) {
+    expect after.behave(longest_lag * 2).is_empty()
   }
 }
