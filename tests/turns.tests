@@ -29,11 +29,8 @@ fn log_of(name: Str, world: World) -> (Duration?, Bool?) {
   )
 }
 
-// The moments of the view's refreshes so far, along with those that are still waiting.
 fn moments(world: World, view: Str) -> List<Moment> {
-  started = world.started.filter(each => each.view == view).map(each => each.as_of)
-  planned = world.planner.planned().filter(each => each.view == view).map(each => each.as_of)
-  Set.of(started + planned).keys().sorted()
+  world.turns.keys().filter(turn => turn.view == view).map(turn => turn.as_of)
 }
 
 test "redeclarations cost an untouched view no miss, and are blamed for the others'" (seed: u32) {

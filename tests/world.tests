@@ -1,7 +1,7 @@
 // Drives a planner over random views with several workers, against the model of a warehouse.
 
 import graph
-import lagviews { Cause, Miss, Planner, RedeclarationError, Refresh, Timing }
+import lagviews { Cause, Miss, Planner, RedeclarationError, Refresh, Timing, Version }
 import random { Rng }
 import ./declarations { Declarations, longest_lag, up_to }
 import ./queue
@@ -19,8 +19,9 @@ pub type World {
   // How many refreshes of each method have been started.
   pub readonly full_count: Int = 0,
   pub readonly incremental_count: Int = 0,
-  // What `start_next` and `report_success` have returned.
-  pub readonly started: List<Refresh> = [],
+  // Every refresh that has been planned, even if it was then skipped or canceled.
+  pub readonly turns: Set<Version> = Set(),
+  // What `report_success` has returned.
   pub readonly misses: List<Miss> = [],
   // The views whose refreshes go wrong even in `behave`.
   pub trouble: Map<Text, Trouble> = Map(),
@@ -170,12 +171,12 @@ fn World.lose_changes_under(edit self, job: Size) {
 fn World.start_one(edit self) -> Bool {
   before = @planner.planned()
   chosen = @planner.start_next(@now)
+  @turns.extend(@planner.planned())
   queue.check_skips(@planner, before, @now)
   queue.check_choice(@planner, @warehouse, @jobs.map(job => job.refresh), chosen)
   refresh = chosen else return false
   expect @jobs.all(job => job.refresh.view != refresh.view)
   @warehouse.check_start(refresh, @now)
-  @started.push(refresh)
   if refresh.method == :full { @full_count += 1 } else { @incremental_count += 1 }
   trouble = @trouble.get(refresh.view)
   @jobs.push(Job {
