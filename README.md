@@ -65,8 +65,11 @@ ends. demo/main.stet does that through a simulated day, and prints lines such as
 | `report_lost_changes(name, through)` | Says that a log was truncated, so that its readers refresh in full. One that's applying those changes just then may finish, and refreshes in full next. |
 | `overdue(now)` | Lists the views that are past their lags now, and why. |
 | `planned()`, `versions_to_keep()` | List the refreshes that are waiting or running, and the versions that have to be kept. |
+| `running()` | Lists the refreshes that haven't been reported, each just as it was handed out. |
 | `release()` | Returns the versions that may be deleted. |
 | `oldest_needed(name)` | Says how far back a source's or a view's history and changes have to go. |
+| `save()`, `Planner.restore(save)` | Turn a planner into bytes, and back. A damaged or cut-off save fails with `DamagedSave`. |
+| `redeclare(sources, views, now, options)` | Replaces the declarations, and keeps the work that still holds. |
 
 `Options` has `tick` (1s), which every moment is a multiple of, `headroom_percent` (10), which is
 left free in each lag and period, and `retry_delay` (5s).
@@ -83,6 +86,62 @@ goes back. After one `now` that's far in the future, it plans a round as of that
 more falls due, and `overdue` sees no more time pass, until the clock gets there. So check a doubtful
 reading before you pass it in. If a wrong one gets through, stop the refreshes that are running, make
 a new planner with the right time, and delete the old one's versions once the views are rebuilt.
+
+## Surviving a restart
+A save has all that the planner knows, and doesn't grow so long as you call `release`. The time until
+it's restored counts as an outage. Its checksum catches damage, but not forgery.
+
+A planner can't tell that a save is out of date. So **store a save before you act on the planner's
+word,** in place of the last one, all at once and durably:
+
+| Store one | Or a crash could |
+|-|-|
+| after `start_next` returns a refresh, and before you run it | strand a version that the planner never hears of |
+| before you call `release`. Delete all that it returns before you store the next | leave the planner counting on a deleted version, or strand a released one |
+| before you prune by `oldest_needed` | leave it counting on history that's gone |
+| after `report_lost_changes`, and before you truncate the log | get you an incremental refresh without its changes |
+| after `redeclare`, and before you change a query, a table or a log to match | get you a refresh by the old declarations |
+
+One save can serve for several of those. After a restart:
+1. Restore the latest save, in one process only.
+2. Report any loss that it may not have, such as one that you didn't cause. Twice does no harm.
+3. Report each refresh in `running()`, once it has stopped: a success if its version is there, and
+   otherwise a failure.
+4. Redeclare with the views that you deployed. If they're the same, that does nothing.
+
+You may be told again of a miss, or to delete a version that's already gone. demo/durable.stet is a
+whole program that works this way, with files for its versions. Run it from an empty folder with
+`stet run`, and kill it whenever you like. Its loop begins:
+
+```stet fragment
+next = if Clock.now() < stop_at { planner.start_next(Clock.now()) } else { none }
+io.save(save_file, planner.save())
+for version in planner.release() { io.remove(file_of(version.view, version.as_of)) }
+```
+
+## Changing the views
+`redeclare` takes a whole new set of sources and views. The options stay unless you give others. The
+periods, or the refusal, are those that a new planner would give. It also refuses with
+`tick_changed`, and with `still_running(view)` if that view would be changed or removed during its
+refresh. A refusal changes nothing, and other refreshes go on as they were declared when they started.
+
+Views are matched by name. Alter a view's `revision`, which is any text, when you edit its query. A
+view is *changed* if its revision or its set of inputs differs, or if an input turns from source to
+view or back.
+
+| A view that's | What happens to it |
+|-|-|
+| new | It's built in full, and its lag counts from the redeclaration. |
+| changed | It keeps its versions, and refreshes in full until that succeeds. That leaves no record of changes, so its readers refresh in full too. |
+| removed | The next `release` returns its versions, and those that only it needed. |
+| given a new period | It's due within that of its last refresh's moment, or at once if that's past. |
+| given a new lag | That applies at once. |
+| given an incremental cost, where it had none | It refreshes in full once more. |
+
+New and changed views, and the layers above them, are due at once. They wait if they'd make an input
+late, and so does a very busy new view that would make itself late. Lateness from a shortened lag, a
+new period or a changed view's full refresh has the cause `redeclared`. Nothing that's gone comes
+back, so a longer retention only keeps the changes that hadn't expired.
 
 ## How it plans
 Each view gets a long period that fits in its lag, along with the time to refresh it and its inputs.
