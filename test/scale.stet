@@ -1,5 +1,5 @@
 // Runs 10,000 views in each of several shapes, through good rounds, a stall and a mass failure.
-// It also has each refused for a short log, and takes the advice.
+// It also has each refused for a short log, and takes the advice, and saves and redeclares each.
 
 import lagviews { IncrementalCost, Planner, Refresh, ScheduleError, Source, View }
 
@@ -87,6 +87,39 @@ fn blame_log(shape: Shape) {
   panic("the views should have been refused")
 }
 
+// Saves, restores and redeclares with a round waiting. That changes every period, and a tenth of
+// the views. It returns how long each of the three took.
+fn redeploy(shape: Shape) -> List<Duration> {
+  sources = [Source { name: "source" }]
+  var views = declare(shape), now = Moment.epoch()
+  var planner = Planner.new(sources, views, now)
+  run_due(edit planner, now)
+  now += 1m
+  first = planner.start_next(now) else panic("a round is due")
+  for at, edit view in views {
+    view.max_lag = 50s
+    if at % 10 == 9 { view.revision = "2" }
+  }
+
+  began = Clock.monotonic()
+  save = planner.save()
+  saved = Clock.monotonic()
+  planner = Planner.restore(save)
+  restored = Clock.monotonic()
+  planner.redeclare(sources, views, now)
+  times = [saved - began, restored - saved, Clock.monotonic() - restored]
+
+  if planner.running() != [first] { panic("the first refresh should still be running") }
+  _ = planner.report_success(first, now)
+  run_due(edit planner, now + 1s)
+  if not planner.overdue(now).is_empty() { panic("every view should have caught up") }
+
+  kept = planner.versions_to_keep()
+  planner.redeclare([], [], now)
+  if planner.release() != kept { panic("every version should be released") }
+  times
+}
+
 fn main() {
   for shape in Shape.all {
     began = Clock.monotonic()
@@ -96,5 +129,7 @@ fn main() {
     Console.print(
       "{shape.name}: {(ran - began).ms()} ms, refusal {(Clock.monotonic() - ran).ms()} ms"
     )
+
+    Console.print("  save, restore and redeclare: {redeploy(shape).map(time => time.ms())} ms")
   }
 }
