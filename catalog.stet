@@ -103,6 +103,13 @@ pub spec fn Catalog.is_of(self, sources: [Source], views: [View]) -> Bool {
   @sources == sources and is_permutation(@views.map(node => node.declared), views)
 }
 
+// The same, but with the sources in any order too.
+pub spec fn Catalog.declares(self, sources: [Source], views: [View]) -> Bool {
+  (every source: Source { @sources.has(source) == sources.has(source) }) and every view: View {
+    @views.map(node => node.declared).has(view) == views.has(view)
+  }
+}
+
 // Whether each view's inputs come before it, and its readers are just the views that read it.
 pub spec fn is_linked(nodes: [Node]) -> Bool {
   every view, node in nodes {

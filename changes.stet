@@ -17,12 +17,36 @@ pub fn Origin.was(self) -> Size? {
   }
 }
 
-// Returns an Origin for each view of `after`.
+// Whether a view has the same revision and inputs as before, and each input is of the same kind.
+pub spec fn is_same_query(before: Catalog, former: View, after: Catalog, view: View) -> Bool {
+  view.revision == former.revision
+    and (every name in former.inputs { view.inputs.has(name) })
+    and every name in view.inputs {
+      former.inputs.has(name) and before.has_view(name) == after.has_view(name)
+    }
+}
+
+pub spec fn is_origin(before: Catalog, after: Catalog, view: View, found: Origin) -> Bool {
+  was = before.find_view(view.name) else return found == :added
+  was < before.views.size
+    and found.was() == was
+    and (found is :kept(_)) == is_same_query(before, before.views[was].declared, after, view)
+}
+
+pub spec fn are_origins(before: Catalog, after: Catalog, all: [Origin]) -> Bool {
+  all.size == after.views.size
+    and every view, node in after.views { is_origin(before, after, node.declared, all[view]) }
+}
+
 pub fn origins(before: Catalog, after: Catalog) -> List<Origin> {
+  claim are_origins(before, after, result)
+
   after.views.map(node => origin(before, after, node.declared))
 }
 
 fn origin(before: Catalog, after: Catalog, view: View) -> Origin {
+  claim is_origin(before, after, view, result)
+
   was = before.find_view(view.name) else return :added
   former = before.views[was].declared
   is_same = view.revision == former.revision
@@ -46,4 +70,19 @@ pub fn upset(after: Catalog, all: [Origin]) -> List<Bool> {
   }
 
   found
+}
+
+// The inputs of a view that's kept all stay, and it read each of them before.
+pub proof fn keeps_inputs(before: Catalog, after: Catalog, all: [Origin], view: Int, was: Int) {
+  require are_origins(before, after, all), 0 <= view < all.size
+  require all[view] is :kept(from) and from == was
+  claim every input in after.views[view].inputs {
+    all[input].was() is some(former) and before.views[was].inputs.has(former)
+  } by {
+    spec name = after.views[input].declared.name
+    prove after.views[view].declared.inputs.has(name)
+    prove after.has_view(name)
+    prove before.views[was].declared.inputs.has(name) and before.has_view(name)
+    prove all[input].was() == before.find_view(name)
+  }
 }

@@ -396,10 +396,13 @@ pub fn Planner.versions_to_keep(self) -> List<Version> {
 pub fn Planner.release(edit self) -> List<Version> {
   claim @ledger.has_same_plans(old @ledger)
   claim every version in result {
-    any view, node in @ledger.catalog.views {
+    (old @orphans).has(version) or any view, node in @ledger.catalog.views {
       node.declared.name == version.view and @ledger.is_unused(view, version.as_of)
     }
   }
+
+  // A removed view's versions are all released, and then forgotten.
+  claim @orphans.size == 0 and every version in old @orphans { result.has(version) }
 
   claim has_forgotten(old @ledger, @ledger, result)
   claim every view, state in @ledger.tracks {
@@ -426,7 +429,35 @@ pub fn Planner.release(edit self) -> List<Version> {
     released.append(@versions_of(view, moments))
   }
 
+  if @orphans.any(version => @is_in_use(version)) {
+    panic("a view that's declared again gets later moments")
+  }
+
   released + replace(edit @orphans, [])
+}
+
+// Whether a table of that name has the version, or is planned to make it or to be read as of it.
+fn Planner.is_in_use(self, version: Version) -> Bool {
+  claim every view, node in @ledger.catalog.views {
+    if node.declared.name == version.view and @ledger.tracks[view].versions.has(version.as_of) {
+      result
+    }
+  }
+
+  claim every reader, node in @ledger.catalog.views {
+    if node.declared.inputs.has(version.view)
+        and @ledger.tracks[reader].planned.has(version.as_of) {
+      result
+    }
+  }
+
+  match @ledger.catalog.find(version.view) else return false {
+    :source(source) => @ledger.catalog.source_readers[source].any(reader => {
+      @ledger.tracks[reader].planned.has(version.as_of)
+    })
+    :view(view) => @ledger.tracks[view].versions.has(version.as_of)
+      or @ledger.tracks[view].planned.has(version.as_of)
+  }
 }
 
 // Whether the released versions are gone, and nothing else is.

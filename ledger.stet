@@ -3,7 +3,6 @@
 
 part carrying
 
-import bytes { Bytes }
 import graph
 import ./catalog { Catalog, Node, Table, View }
 import ./changes { Origin }
@@ -34,8 +33,6 @@ pub type Ledger {
     every input in node.inputs { supplies(@tracks[input], @tracks[view], node.declared) }
   }
 
-pub Ledger is Bytes
-
 // Whether an input has all the versions that a reader needs, or is planned to make them.
 pub spec fn supplies(input: Track, reader: Track, declared: View) -> Bool {
   (every moment in reader.planned { input.versions.has(moment) or input.planned.has(moment) })
@@ -62,6 +59,50 @@ pub fn Ledger.new(take catalog: Catalog) -> Ledger {
   tracks = List.filled(catalog.views.size, Track.new())
   gaps = List<Table?>.filled(tracks.size, none)
   Ledger { catalog, tracks, lost_through: Map(), expired_through: Map(), gaps }
+}
+
+pub data SavedLedger {
+  catalog: Catalog,
+  tracks: List<Track>,
+  lost_through: Map<Table, Moment>,
+  expired_through: Map<Text, Moment>,
+  gaps: List<Table?>,
+}
+
+pub Ledger is StandIn {
+  fn stand_in(self) -> SavedLedger {
+    SavedLedger {
+      catalog: @catalog,
+      tracks: @tracks,
+      lost_through: @lost_through,
+      expired_through: @expired_through,
+      gaps: @gaps,
+    }
+  }
+
+  // A save is refused if it lacks a version that one of its refreshes needs.
+  fn from_stand_in(take saved: SavedLedger) -> Ledger? {
+    SavedLedger { catalog, tracks, lost_through, expired_through, gaps } = take saved
+    if tracks.size != catalog.views.size or gaps.size != tracks.size { return none }
+    for view, node in catalog.views {
+      if not node.inputs.all(input => has_all_for(tracks[input], tracks[view], node.declared)) {
+        return none
+      }
+    }
+
+    Ledger { catalog, tracks, lost_through, expired_through, gaps }
+  }
+}
+
+fn has_all_for(input: Track, reader: Track, declared: View) -> Bool {
+  claim result == supplies(input, reader, declared)
+
+  if reader.running is not none and not input.versions.has(reader.planned[0]) { return false }
+  if incremental_base(reader, declared) is some(since) and not input.versions.has(since) {
+    return false
+  }
+
+  reader.planned.all(moment => input.versions.has(moment) or input.planned.has(moment))
 }
 
 // The view's inputs have to be planned for the moment first.
@@ -272,10 +313,14 @@ pub fn Ledger.needed_versions(self, view: Size) -> List<Moment> {
 }
 
 fn Ledger.incremental_base(self, view: Size) -> Moment? {
+  incremental_base(@tracks[view], @catalog.views[view].declared)
+}
+
+fn incremental_base(track: Track, declared: View) -> Moment? {
   // The view may have lost its incremental cost since the refresh started.
-  if @tracks[view].running is some(:incremental(since)) { return since }
-  if @catalog.views[view].declared.incremental_cost is none { return none }
-  @tracks[view].usable_version()
+  if track.running is some(:incremental(since)) { return since }
+  if declared.incremental_cost is none { return none }
+  track.usable_version()
 }
 
 // Forgets the view's versions that aren't needed, and returns their moments.

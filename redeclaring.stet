@@ -26,6 +26,14 @@ pub fn Planner.redeclare(
   options: Options? = none,
 ) fails DeclarationError | ScheduleError | RedeclarationError {
   claim if fails { identical(self, old self) }
+  claim if succeeds { @ledger.catalog.declares(sources, views) }
+  claim @ledger.carries_views(old @ledger) and @ledger.carries_losses(old @ledger)
+
+  // Just the versions of the removed views are added to those that are waiting to be released.
+  claim @has_orphans_of(old self)
+
+  // A view's lag counts from where it did, and a new one's from now.
+  claim @is_timed_from(old self, max(old @now, now))
 
   chosen = options else @agenda.options
   if chosen.tick != @agenda.options.tick { fail RedeclarationError.tick_changed }
@@ -45,6 +53,30 @@ pub fn Planner.redeclare(
   self = @redeclared(declared, origins, timings, chosen)
 }
 
+spec fn Planner.has_orphans_of(self, before: Planner) -> Bool {
+  every version: Version {
+    @orphans.has(version)
+      == (before.orphans.has(version) or before.is_left_behind(version, @ledger.catalog))
+  }
+}
+
+spec fn Planner.is_left_behind(self, version: Version, declared: Catalog) -> Bool {
+  view = @ledger.catalog.find_view(version.view) else return false
+  view < @ledger.tracks.size
+    and @ledger.tracks[view].versions.has(version.as_of)
+    and not declared.has_view(version.view)
+}
+
+spec fn Planner.is_timed_from(self, before: Planner, now: Moment) -> Bool {
+  every view, node in @ledger.catalog.views {
+    if before.ledger.catalog.find_view(node.declared.name) is some(was) {
+      was < before.watches.size and @watches[view].fresh_as_of == before.watches[was].fresh_as_of
+    } else {
+      @watches[view].fresh_as_of == now
+    }
+  }
+}
+
 // Whether these are the planner's own declarations and periods, in any order.
 fn Planner.already_has(self, declared: Catalog, timings: [Timing]) -> Bool {
   Set.of(declared.sources) == Set.of(@ledger.catalog.sources)
@@ -55,6 +87,9 @@ fn Planner.already_has(self, declared: Catalog, timings: [Timing]) -> Bool {
 // Drops all that's planned for the views, and the refreshes that were waiting for it. Their new
 // inputs may not be readable as of those moments.
 fn Planner.cancel_refreshes(edit self, views: [Size]) {
+  require views.all(view => @ledger.tracks[view].running is none)
+  claim every view, before in old @ledger.tracks { @ledger.tracks[view].goes_on_from(before) }
+
   waits = @input_holdups(@now)
   for view in views {
     cancellation = @watches[view].cancellation(@now, waits[view]) else continue
@@ -71,6 +106,12 @@ fn Planner.redeclared(
   take timings: List<Timing>,
   options: Options,
 ) -> Planner {
+  proved require changes.are_origins(@ledger.catalog, declared, origins)
+  proved require schedule.meets_lags(declared, timings)
+  claim identical(result.ledger.catalog, old declared) and result.now == @now
+  claim result.ledger.carries_views(@ledger) and result.ledger.carries_losses(@ledger)
+  claim result.is_timed_from(self, @now) and result.has_orphans_of(self)
+
   ledger = @ledger.redeclared(declared, origins, @now, planned_through: @agenda.latest_moment)
   are_upset = changes.upset(ledger.catalog, origins)
   ends = @expected_ends(ledger, origins)
@@ -135,11 +176,21 @@ fn Planner.expected_ends(
 
 // Returns the versions of the views that aren't in the catalog.
 fn Planner.versions_outside(self, declared: Catalog) -> List<Version> {
-  @as_versions(List.filled_by(@timings.size, view => {
-    if declared.has_view(@ledger.catalog.name(view)) {
-      []
-    } else {
-      @ledger.tracks[view].versions.keys()
+  claim every version: Version { result.has(version) == @is_left_behind(version, declared) }
+
+  var all = List<Version>()
+  for view, node in @ledger.catalog.views {
+    invariant every version: Version {
+      all.has(version)
+        == (@is_left_behind(version, declared)
+          and @ledger.catalog.find_view(version.view) is some(at)
+          and at < view)
     }
-  }))
+
+    if not declared.has_view(node.declared.name) {
+      all.append(@versions_of(view, @ledger.tracks[view].versions.keys()))
+    }
+  }
+
+  all
 }

@@ -135,6 +135,9 @@ pub fn Track.note_new_incremental_cost(edit self) {
 
 // Returns the current version, unless a redeclaration has ruled out applying changes to it.
 pub fn Track.usable_version(self) -> Moment? {
+  claim result is none or (result == @current and not @is_changed)
+  claim if not @is_changed and @unusable_through is none { result == @current }
+
   moment = try @current
   is_unusable = @unusable_through is some(through) and moment <= through
   if @is_changed or is_unusable { none } else { moment }
@@ -225,4 +228,15 @@ pub spec fn Track.has_gained(self, before: Track, version: Moment, is_overwrite:
 
 pub spec fn Track.is_running(self, moment: Moment) -> Bool {
   @running is not none and @planned[0] == moment
+}
+
+// Whether it has the same versions as before, and the same refresh running on the same terms.
+pub spec fn Track.goes_on_from(self, before: Track) -> Bool {
+  identical(@versions, before.versions)
+    and @current == before.current
+    and @overwrites == before.overwrites
+    and @running == before.running
+    and if @running is not none {
+      @planned[0] == before.planned[0] and @is_overwriting == before.is_overwriting
+    }
 }
