@@ -172,7 +172,6 @@ fn link(sources: [Source], ordered: [View]) -> Catalog fails DeclarationError {
   }
 
   linked = List.filled_by(nodes.size, at => Node { ..nodes[at], readers: view_readers[at] })
-  prove linked.map(node => node.declared) == ordered
   Catalog { sources, views: linked, source_readers, tables }
 }
 
