@@ -81,6 +81,25 @@ test "any times, in any order, give each view rising moments" (
   }
 }
 
+test "any redeclarations, at any times, can be saved and give each view rising moments" (
+  first: Moment,
+  steps: [(Moment, Layer, Time?, Bool)],
+  options: Options,
+) {
+  var planner = Planner.new([], [], first, options), latest = Map<Text, Moment>()
+  for (now, layer, change_retention, is_revised) in steps {
+    reader = Layer { ..layer, max_lag: 1h * Int.max_value(), full_cost: 0s }
+    var views = chain_of([layer, reader])
+    if is_revised { views[1].revision = "2" }
+    planner.redeclare([Source { name: "v0", change_retention }], views, now) catch _ {}
+    planner = Planner.restore(planner.save())
+    expect planner.overdue(now).all(miss => not miss.causes.is_empty())
+    for running in planner.running() { _ = planner.report_success(running, now) }
+    refresh = planner.start_next(now) else continue
+    if latest.put(refresh.view, refresh.as_of) is some(before) { expect before < refresh.as_of }
+  }
+}
+
 test "a time that's earlier than one before it counts as that one" (seed: u32) {
   set_time_limit(120s)
   var rng = random.new(seed)

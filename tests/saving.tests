@@ -1,8 +1,8 @@
 import crc
-import lagviews { DamagedSave, Planner, Reason, Refresh }
+import lagviews { DamagedSave, Planner, Reason, Refresh, Source, View }
 import random
 import ./declarations { Declarations, up_to }
-import ./office { Office, full, incremental }
+import ./office { Office, full, incremental, orders, usual_views }
 import ./shop { at }
 
 test "the running refreshes are listed as they were handed out, and the waiting ones aren't" {
@@ -74,6 +74,24 @@ test "a save doesn't grow as days go by" {
   // These are the same point in the report's period, and their moments take as many bytes.
   expect Office.new(76_550 * 13 + 1310).planner.save().size
     == Office.new(76_550 + 1310).planner.save().size
+}
+
+test "nor does it while a refresh hangs, or while names come and go" {
+  var office = Office.new(1351), sizes = List<Int>()
+  office.jobs[0].1 = at(100 * 76_550)
+
+  // A delay takes one more byte from 13 days on, and then no more for years.
+  for day in 20..40 {
+    source = Source { name: "source {day}", change_retention: 1h }
+    view = View { name: "view {day}", inputs: [source.name], max_lag: 24h, full_cost: 1s }
+    office.redeclare(usual_views() + [view], orders + [source])
+    office.planner.report_lost_changes(source.name, through: office.now)
+    office.run_to(u32(day * 76_550 + 1310))
+    _ = office.planner.release()
+    sizes.push(office.planner.save().size)
+  }
+
+  expect sizes[19] == sizes[2]
 }
 
 test "a planner with no views is restored" {
