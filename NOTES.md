@@ -13,8 +13,8 @@
 4. When both methods are possible, I get the cheaper one.
 5. If my estimates are right, nothing goes wrong and I start work when it's ready, no view is older
    than its lag. The exception is while it works off a first build, its own or an input's, that
-   took longer than a usual refresh, or a redeclaration of it or of something below it. A lag that
-   can't be planned for is refused at the start.
+   took longer than a usual refresh, or a shortened lag, a new period or a full refresh that came
+   from a redeclaration. A lag that can't be planned for is refused at the start.
 6. No missed target goes unreported, and each comes with a cause.
 7. After any failure or outage, every view catches up again.
 8. A view that fails costs no view its lag, apart from itself and the layers above it.
@@ -96,6 +96,7 @@
   it's changed back, and holds no versions of its inputs to start from.
 - "At once" is as of the tick that has begun, or the next if that one has had its round.
 - A refresh that's running when its view gains an incremental cost isn't the one more in full.
+  Until that one, the view holds no versions of its inputs to start from.
 - A source that's removed and declared again keeps its losses. A view that's removed and declared
   again is new, and its old versions are still released.
 - A view with a new period takes its next turn by that period, counted from the first builds. If

@@ -85,7 +85,8 @@ Your database has to:
 goes back. After one `now` that's far in the future, it plans a round as of that moment. Then nothing
 more falls due, and `overdue` sees no more time pass, until the clock gets there. So check a doubtful
 reading before you pass it in. If a wrong one gets through, stop the refreshes that are running, make
-a new planner with the right time, and delete the old one's versions once the views are rebuilt.
+a new planner with the right time, and delete the old one's versions once the views are rebuilt. A
+save would keep the wrong time.
 
 ## Surviving a restart
 A save has all that the planner knows, and doesn't grow so long as you call `release`. The time until
@@ -109,14 +110,77 @@ One save can serve for several of those. After a restart:
    otherwise a failure.
 4. Redeclare with the views that you deployed. If they're the same, that does nothing.
 
-You may be told again of a miss, or to delete a version that's already gone. demo/durable.stet is a
-whole program that works this way, with files for its versions. Run it from an empty folder with
-`stet run`, and kill it whenever you like. Its loop begins:
+You may be told again of a miss, or to delete a version that's already gone. This program, which is
+also demo/durable.stet, works that way, with a file for each version. Run it in an empty folder, kill
+it whenever you like, edit its views, and run it again.
 
-```stet fragment
-next = if Clock.now() < stop_at { planner.start_next(Clock.now()) } else { none }
-io.save(save_file, planner.save())
-for version in planner.release() { io.remove(file_of(version.view, version.as_of)) }
+```stet
+import io
+import scope/lagviews { IncrementalCost, Planner, Refresh, Source, View }
+import tasks
+
+const save_file = "planner.save"
+
+fn file_of(view: Str, as_of: Moment) -> Path { "versions/{view}-{as_of.ms()}" }
+
+// Your database does this. It makes the whole version, or none of it.
+fn run(refresh: Refresh) {
+  io.save(file_of(refresh.view, refresh.as_of), "{refresh.method}")
+  Log.line("refreshed {refresh.view} as of {refresh.as_of}: {refresh.method}")
+}
+
+// The refresh must have stopped, so that the database can say for sure how it ended.
+fn report(edit planner: Planner, refresh: Refresh) {
+  if not io.exists(file_of(refresh.view, refresh.as_of)) {
+    planner.report_failure(refresh, Clock.now())
+  } else if planner.report_success(refresh, Clock.now()) is some(miss) {
+    Log.line("{miss}")
+  }
+}
+
+fn resume(sources: [Source], views: [View]) -> Planner {
+  if not io.exists(save_file) { return Planner.new(sources, views, Clock.now()) }
+
+  var planner = Planner.restore(io.read(save_file))
+  for refresh in planner.running() { report(edit planner, refresh) }
+  planner.redeclare(sources, views, Clock.now())
+  planner
+}
+
+fn keep_fresh(sources: [Source], views: [View], time: Duration) {
+  io.make_folders("versions")
+  var planner = resume(sources, views)
+  stop_at = Clock.now() + time
+  loop {
+    next = if Clock.now() < stop_at { planner.start_next(Clock.now()) } else { none }
+
+    // This comes before the refresh runs, and before `release` forgets the versions that it
+    // returns.
+    io.save(save_file, planner.save())
+    for version in planner.release() { io.remove(file_of(version.view, version.as_of)) }
+
+    if next is some(refresh) {
+      run(refresh)
+      report(edit planner, refresh)
+    } else {
+      wakeup = planner.next_wakeup() else return
+      if max(wakeup, Clock.now()) >= stop_at or tasks.sleep(wakeup - Clock.now()) != :woke {
+        return
+      }
+    }
+  }
+}
+
+fn main() {
+  sources = [Source { name: "orders", change_retention: 24h }]
+  quick = IncrementalCost { fixed: 100ms }
+  views = [
+    View { name: "sales", inputs: ["orders"], max_lag: 3s, full_cost: 1s, incremental_cost: quick },
+    View { name: "report", inputs: ["sales"], max_lag: 24h, full_cost: 1s, revision: "1" },
+  ]
+
+  keep_fresh(sources, views, 5s)
+}
 ```
 
 ## Changing the views
@@ -162,11 +226,12 @@ another, and one that's accepted alone is never named.
 ## What's proved
 These hold for any declarations that are accepted, and any calls in any order.
 - **Your declarations.** The planner has just the sources and views that you declared. Each view is
-  linked to every input that it names and to no other, and that never changes.
+  linked to every input that it names and to no other, and only `redeclare` changes that.
 - **Your reports.** A success adds just that version to just that view. A loss counts for the table
-  that you named, through the moment that you gave, and is never forgotten. A report of a refresh
-  that isn't running is refused, and changes nothing. A running refresh stays planned until you
-  report it, and isn't handed out again. None counts as running unless it was handed out.
+  that you named, through the moment that you gave, and isn't forgotten while the table is declared.
+  A report of a refresh that isn't running is refused, and changes nothing. A running refresh stays
+  planned until you report it, and isn't handed out again. None counts as running unless it was
+  handed out, and `running` lists just those, with their moments and methods.
 - **One moment.** A refresh is only handed out when every view that it reads has a version for its
   moment.
 - **The method.** A refresh is incremental just when that's possible and its estimate is no higher,
@@ -174,23 +239,32 @@ These hold for any declarations that are accepted, and any calls in any order.
   cost and a current version to start from, no input has reported a loss since then, no input view
   was replaced in between without a record of its changes, and each source's retention reaches to
   the refresh's estimated end. Nor is it possible after an incremental refresh whose changes you
-  reported lost while it ran, until a full one succeeds.
+  reported lost while it ran, or after the view is changed, until a full one succeeds. A
+  redeclaration also rules it out if the changes had expired, or the view has just gained its
+  incremental cost. That it does so just then is only tested.
 - **Versions.** A version is needed if it's current, if a planned or running refresh reads it, or if
-  a reader's next incremental refresh would start from it. `versions_to_keep` lists all of those,
-  and `release` returns none of them and all the rest. `planned` lists every planned refresh.
+  a reader's running or next incremental refresh starts from it. `versions_to_keep` lists all of
+  those, and `release` returns none of them and all the rest. `planned` lists every planned refresh.
   `oldest_needed` is never later than a moment that a reader is planned to read or would start from.
+- **Redeclaring.** A refusal changes nothing. A view that stays keeps its versions, its running
+  refresh and the moment that its lag counts from, and a new one has no versions and counts from
+  now. A view becomes changed just if its revision or inputs differ. Its refresh is then full and
+  leaves no record of changes, so no incremental refresh of it or of a reader spans the change. The
+  next `release` returns all of a removed view's versions, and forgets them.
 - **Misses.** `report_success` returns a Miss just when the view had passed its declared lag, and
   `overdue` lists just the views that are past theirs. Each Miss has the right deadline and
   lateness, and at least one cause. The planner's time never goes back.
 
 The proofs stop at what's handed out: none says that a refresh ever is, or that any declarations are
-accepted. They say nothing of a call that panics, or of what your database does.
+accepted. They say nothing of a call that panics, or of what your database does. They hold for a
+restored planner from then on, but that it's the one that was saved is only tested.
 
 **Checked on every call:**
 - `Planner.new` checks its schedule, and searches on or refuses if that fails. So in one that's
   accepted, each view's usual refresh takes less than its period, and a period, the wait for its
   inputs and that refresh together fit in its lag.
 - A refresh is planned only along with its inputs, and is dropped only once no reader waits for it.
+- No table that has taken a removed view's name has or needs a version that's released for that view.
 
 **Only tested,** by examples and on random views of up to eight inputs, against plain models of a
 database and a schedule, with late starts, failures and lost changes:
@@ -213,6 +287,13 @@ database and a schedule, with late starts, failures and lost changes:
 - A miss's causes add up to at least its lateness. If one view hangs or keeps failing, every layer
   above it blames that view. A brief failure isn't blamed for a long delay. That the other causes
   are the right ones, such as the input that lost changes, is mostly tested by examples.
+- A restored planner answers as one that was never saved, through any mix of calls. A save that's cut
+  short or has a byte altered is refused, and saves don't grow. demo/durable.stet loses and strands
+  no version under simulated crashes and disk faults.
+- A redeclaration gets a new planner's periods or refusal, costs an untouched view no miss, and
+  makes each view due when it should be. Declaring the same again changes nothing. Later misses are
+  put down to it, if nothing else has gone wrong.
 
 test/scale.stet runs 10,000 views through 40 rounds, in under a second for each of five shapes.
-Finding the log to blame among as many takes about as long.
+Finding the log to blame among as many takes about as long. Saving, restoring and redeclaring them
+each take under a tenth of a second.

@@ -79,10 +79,9 @@ pub proof fn keeps_inputs(before: Catalog, after: Catalog, all: [Origin], view: 
   claim every input in after.views[view].inputs {
     all[input].was() is some(former) and before.views[was].inputs.has(former)
   } by {
+    // The two catalogs only have the input's name in common.
     spec name = after.views[input].declared.name
-    prove after.views[view].declared.inputs.has(name)
     prove after.has_view(name)
     prove before.views[was].declared.inputs.has(name) and before.has_view(name)
-    prove all[input].was() == before.find_view(name)
   }
 }
