@@ -41,7 +41,15 @@ pub fn check_skips(planner: Planner, before: [Version], now: Moment) {
 // Checks that a failure canceled what needed the failed refresh, and nothing else.
 pub fn check_cancels(planner: Planner, warehouse: Warehouse, before: [Version], failed: Refresh) {
   expect planner.planned() == before.filter(planned => {
-    not (planned.as_of == failed.as_of and warehouse.depends_on(planned.view, failed.view))
+    not (planned.as_of == failed.as_of and waits_for(planned, failed.view, warehouse, before))
+  })
+}
+
+// An input that has made its version waits for nothing, even if it has since been given new inputs.
+fn waits_for(refresh: Version, view: Str, warehouse: Warehouse, planned: [Version]) -> Bool {
+  if not planned.has(refresh) { return false }
+  refresh.view == view or warehouse.views[refresh.view].inputs.any(input => {
+    waits_for(Version { ..refresh, view: input }, view, warehouse, planned)
   })
 }
 

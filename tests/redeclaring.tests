@@ -1,5 +1,5 @@
 import lagviews {
-  IncrementalCost, Options, RedeclarationError, ScheduleError, Source, UnknownName, View,
+  IncrementalCost, Options, Planner, RedeclarationError, ScheduleError, Source, UnknownName, View,
 }
 import ./office { Office, dash, full, incremental, orders, report, sales, usual_views }
 import ./shop { at, start, version }
@@ -173,4 +173,18 @@ test "a busy new view waits for its first turn just if a build before it would c
   office.redeclare([View { name: "busy", inputs: ["orders"], max_lag: 1m, full_cost: 25s }])
   office.run_to(2000)
   expect office.refreshes("busy")[0] == full(built_as_of) and office.misses == []
+}
+
+test "a failure doesn't cancel a refresh that only depends on it since a redeclaration" {
+  var views = [("slow", "orders"), ("middle", "orders"), ("top", "middle")].map(((name, input)) => {
+    View { name, inputs: [input], max_lag: 1m, full_cost: 1s }
+  })
+
+  var planner = Planner.new(orders, views, at(0))
+  slow = start(edit planner, "slow", 0)
+  _ = planner.report_success(start(edit planner, "middle", 0), at(1))
+  views[1].inputs = ["slow"]
+  planner.redeclare(orders, views, at(1))
+  planner.report_failure(slow, at(1))
+  expect planner.planned() == [version("top", 0)]
 }
