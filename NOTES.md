@@ -1,10 +1,7 @@
 # Notes
 
 ## Open questions about the spec
-- **Should a busy new view be built at once, even if it then misses its lag?** Its turns have to line
-  up with the other views', so its first may come just after its build has begun. If it's busy for
-  well over half of its period, that backlog would cost it or a reader a miss, against rule 5. Just
-  then it waits for that turn, and is still built within its lag.
+None.
 
 ## Rules that must always hold
 1. A refresh reads all its inputs as of one and the same moment.
@@ -14,7 +11,8 @@
 5. If my estimates are right, nothing goes wrong and I start work when it's ready, no view is older
    than its lag. The exception is while it works off a first build, its own or an input's, that
    took longer than a usual refresh, or a shortened lag, a new period or a full refresh that came
-   from a redeclaration. A lag that can't be planned for is refused at the start.
+   from a redeclaration, or a full refresh that came from a trim. A lag that can't be planned for is
+   refused at the start.
 6. No missed target goes unreported, and each comes with a cause.
 7. After any failure or outage, every view catches up again.
 8. A view that fails costs no view its lag, apart from itself and the layers above it.
@@ -28,6 +26,9 @@
 14. A redeclaration costs a view no miss if it, and everything below it, keep their declarations and
     periods. One that's refused changes nothing, and nor does declaring the same again.
 15. A removed view's versions are all released, once each.
+16. Every version that I give up by a trim is released, just once.
+17. Trimming costs a view no full refresh unless it, or a view below it, would have started from one
+    of those versions.
 
 ## Other rules
 - A cost is how long a refresh runs. An incremental one has a fixed part, and a part that grows with
@@ -48,7 +49,8 @@
 - If the methods cost the same, the refresh is incremental. Each view's method is chosen by its own
   costs, whatever that does to its readers'.
 - A view that can be incremental holds its inputs' versions for its current moment, even if its next
-  refresh turns out to be full.
+  refresh turns out to be full. If a trim gives up one of them, it holds none, and refreshes in full
+  until that succeeds.
 - A period is planned on the incremental cost only if each source's log outlasts a period, the wait
   for the inputs and three full refreshes. That margin isn't an option. A shorter log is still used
   whenever it has the changes.
@@ -95,6 +97,8 @@
 - A changed view's waiting refreshes are canceled, with those that wait for them. It stays changed if
   it's changed back, and holds no versions of its inputs to start from.
 - "At once" is as of the tick that has begun, or the next if that one has had its round.
+- A new view that's busy for well over half of its period waits for its first turn, if building it at
+  once would cost it or a reader a miss. It's still built within its lag.
 - A refresh that's running when its view gains an incremental cost isn't the one more in full.
   Until that one, the view holds no versions of its inputs to start from.
 - A source that's removed and declared again keeps its losses. A view that's removed and declared
@@ -106,3 +110,12 @@
 - `redeclared` is also the cause for a full refresh that a rebuilt input or a new incremental cost
   calls for. A new view's build is `first_build`. A shortened lag shares the blame for another delay
   only if the view was already bound to miss it.
+- A trim gives up the versions that a view has just then, apart from its current one, and no later
+  ones. It moves no turn, and lasts through saves and redeclarations.
+- By rule 3, a version that's given up stays while a planned refresh reads it, or a running one
+  started from it. A running refresh goes on, and its success counts.
+- A reader whose waiting or running refresh is as of a version that's given up can't go on from there
+  either. So one trim can cost a reader that's behind more than one full refresh.
+- A full refresh after a trim is blamed on the first trimmed input that gave up its starting version.
+  A loss under its last refresh comes before that, and so does a redeclaration that changes the view
+  itself or gives it an incremental cost. A trim isn't blamed if a full refresh was cheaper anyway.
