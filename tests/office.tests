@@ -20,6 +20,13 @@ pub fn usual_views() -> List<View> {
   ]
 }
 
+// The report then holds a version of `sales` to start from, and its period is 77,650s.
+pub fn with_incremental_report() -> List<View> {
+  var views = usual_views()
+  views[report].incremental_cost = IncrementalCost { fixed: 1m }
+  views
+}
+
 pub data Office {
   planner: Planner,
   now: Moment,
