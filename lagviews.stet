@@ -47,6 +47,13 @@ pub UnknownName is Shown {
   fn text(self) -> Text { "{@name} isn't a declared source or view" }
 }
 
+// The name may be a source's.
+pub data UnknownView { name: Text }
+
+pub UnknownView is Shown {
+  fn text(self) -> Text { "{@name} isn't a declared view" }
+}
+
 // The refresh was already reported, or didn't come from this planner.
 pub data NotRunning { view: Text, as_of: Moment }
 
@@ -390,6 +397,14 @@ pub fn Planner.versions_to_keep(self) -> List<Version> {
   }
 
   @as_versions(List.filled_by(@timings.size, view => @ledger.needed_versions(view)))
+}
+
+// Gives up all the versions that the view has now, but its current one. `release` returns each once
+// no planned or running refresh reads it. A reader that would have started from one of them
+// refreshes in full instead, until that succeeds.
+pub fn Planner.trim(edit self, name: Str) fails UnknownView {
+  view = @ledger.catalog.find_view(name) else fail UnknownView { name }
+  @ledger.trim(view)
 }
 
 // Returns the versions that may now be deleted. Each is returned once.

@@ -43,7 +43,12 @@ pub spec fn supplies(input: Track, reader: Track, declared: View) -> Bool {
 // The moment that the view is applying changes since, or that its next incremental refresh would.
 pub spec fn base_of(track: Track, declared: View) -> Moment? {
   if track.running is some(:incremental(since)) { return since }
-  if declared.incremental_cost is none { none } else { track.usable_version() }
+  version = try track.usable_version()
+  if declared.incremental_cost is none or track.trimmed_inputs.has(version) {
+    none
+  } else {
+    version
+  }
 }
 
 // A refresh that has been started.
@@ -192,6 +197,7 @@ fn Ledger.cheapest_work(self, view: Size, moment: Moment, now: Moment) -> Work {
 
   claim if result.method is :incremental(since) {
     @tracks[view].usable_version() == since
+      and not @tracks[view].trimmed_inputs.has(since)
       and @gaps[view] is none
       and @has_every_change(@catalog.views[view], since, moment, now + result.cost)
   }
@@ -201,6 +207,11 @@ fn Ledger.cheapest_work(self, view: Size, moment: Moment, now: Moment) -> Work {
   since = @tracks[view].usable_version() else return full
   estimate = costs.cheaper_method(declared, moment - since)
   if not estimate.is_incremental { return full }
+
+  // A trim lets go of the other inputs' versions too, but they aren't to blame.
+  if @tracks[view].trimmed_inputs.get(since) is some(input) {
+    return Work { ..full, lacks_changes: @gaps[view] else @catalog.find(input) }
+  }
 
   // The changes have to last until the refresh is expected to end.
   lacks_changes =
@@ -320,7 +331,16 @@ fn incremental_base(track: Track, declared: View) -> Moment? {
   // The view may have lost its incremental cost since the refresh started.
   if track.running is some(:incremental(since)) { return since }
   if declared.incremental_cost is none { return none }
-  track.usable_version()
+  version = try track.usable_version()
+  if track.trimmed_inputs.has(version) { none } else { version }
+}
+
+// Gives up the view's old versions, so that no reader holds them to start from.
+pub fn Ledger.trim(edit self, view: Size) {
+  trimmed = @tracks[view]
+  for reader in @catalog.views[view].readers {
+    @tracks[reader].note_trim(@catalog.name(view), trimmed)
+  }
 }
 
 // Forgets the view's versions that aren't needed, and returns their moments.
@@ -373,6 +393,7 @@ pub spec fn Ledger.is_running_safely(
     and if method is :incremental(since) {
       @tracks[view].current == since
         and not @tracks[view].is_changed
+        and not @tracks[view].trimmed_inputs.has(since)
         and @gaps[view] is none
         and @has_every_change(@catalog.views[view], since, moment, needed_until)
     }
@@ -391,6 +412,7 @@ pub spec fn Ledger.is_cheapest(
   node = @catalog.views.get(view) else return false
   if view < @tracks.size
       and @tracks[view].usable_version() is some(since)
+      and not @tracks[view].trimmed_inputs.has(since)
       and @gaps[view] is none
       and node.declared.incremental_cost is some(price) {
     time = costs.incremental_time(price, moment - since)

@@ -22,6 +22,9 @@ pub type Track {
   // Versions up to this moment date from before the view gained its incremental cost. What a
   // refresh would need to go on from them may be gone.
   pub readonly unusable_through: Moment? = none,
+  // The current and planned moments that it can't go on from, since a trim gave up an input's
+  // version for them. Each has the first such input, by name so that it outlasts a redeclaration.
+  pub readonly trimmed_inputs: Map<Moment, Text> = Map(),
   // The moments at which the contents were replaced, with no record of what changed.
   pub readonly overwrites: ProofOnly<List<Moment>> = proof_only([]),
 }
@@ -44,6 +47,9 @@ pub type Track {
   } else {
     @versions.size == 0 and @overwrites.size == 0
   }
+
+  // A trim leaves nothing behind once the view has moved on.
+  claim every moment, _ in @trimmed_inputs { @current == moment or @planned.has(moment) }
 
   // An overwrite is never forgotten.
   claim every method {
@@ -85,6 +91,7 @@ pub fn Track.drop(edit self, moment: Moment) {
   }
 
   if @planned.first() == moment { @running = none }
+  if @current != moment { _ = @trimmed_inputs.swap_remove(moment) }
   @planned.retain(other => other != moment)
 }
 
@@ -116,6 +123,7 @@ pub fn Track.finish(edit self) {
     moment
   }
 
+  if @current is some(last) { _ = @trimmed_inputs.swap_remove(last) }
   @current = moment
   @running = none
   @is_changed = false
@@ -131,6 +139,23 @@ pub fn Track.note_change(edit self) {
 // others.
 pub fn Track.note_new_incremental_cost(edit self) {
   @unusable_through = if @running is none { @current } else { @planned[0] }
+}
+
+// Whether it has a version for the moment, other than the current one.
+pub fn Track.is_old_version(self, moment: Moment) -> Bool {
+  @versions.has(moment) and @current != moment
+}
+
+// Notes that an input's old versions are given up. A refresh that's planned as of one of them still
+// reads it, but the one after that can't start from it.
+pub fn Track.note_trim(edit self, input_name: Str, input: Track) {
+  var moments = copy @planned
+  if @current is some(last) { moments.push(last) }
+  for moment in moments {
+    if input.is_old_version(moment) and not @trimmed_inputs.has(moment) {
+      @trimmed_inputs[moment] = input_name
+    }
+  }
 }
 
 // Returns the current version, unless a redeclaration has ruled out applying changes to it.
@@ -171,6 +196,7 @@ pub data SavedTrack {
   is_overwriting: Bool,
   is_changed: Bool,
   unusable_through: Moment?,
+  trimmed_inputs: Map<Moment, Text> = Map(),
 }
 
 pub Track is StandIn {
@@ -187,6 +213,7 @@ pub Track is StandIn {
       is_overwriting: @running is not none and @is_overwriting,
       is_changed: @is_changed,
       unusable_through: @unusable_through,
+      trimmed_inputs: @trimmed_inputs,
     }
   }
 
@@ -210,6 +237,11 @@ pub Track is StandIn {
     if saved.running is some(method) {
       if not track.can_start(method) { return none }
       track.start(method, not saved.is_overwriting)
+    }
+
+    for moment, input in saved.trimmed_inputs {
+      if track.current != moment and not track.planned.has(moment) { return none }
+      track.trimmed_inputs[moment] = input
     }
 
     track

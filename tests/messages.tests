@@ -2,7 +2,7 @@
 
 import lagviews {
   DamagedSave, DeclarationError, NotRunning, Reason, RedeclarationError, ScheduleError, ShortLog,
-  UnknownInput, UnknownName,
+  UnknownInput, UnknownName, UnknownView,
 }
 import ./shop { at }
 
@@ -27,6 +27,7 @@ expect "{ScheduleError.log_too_short(ShortLog { source: "s", view: "a", retentio
     + "a retention of 111600.000001s would be enough"
 
 expect "{UnknownName { name: "a" }}" == "a isn't a declared source or view"
+expect "{UnknownView { name: "a" }}" == "a isn't a declared view"
 
 expect "{NotRunning { view: "a", as_of: at(0) }}"
   == "no refresh of a as of 1970-01-01T00:00:00.000Z is running"

@@ -66,6 +66,12 @@ pub fn Office.run_to(edit self, seconds: u32) {
   }
 }
 
+// Reports that the view's running refresh has failed.
+pub fn Office.fail_refresh(edit self, view: Str) {
+  job = @jobs.find_where(each => each.0.view == view) else panic("it isn't running")
+  @planner.report_failure(@jobs.remove(job).0, @now)
+}
+
 pub fn Office.redeclare(edit self, views: [View], sources: [Source] = orders) {
   @planner.redeclare(sources, views, @now)
 }
