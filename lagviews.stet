@@ -599,10 +599,11 @@ fn Planner.why_full(self, view: Size, work: Work) -> Reason? {
   :changes_missing(@ledger.catalog.table_name(try work.lacks_changes))
 }
 
-// Whether a full refresh is down to a redeclaration. A loss that was reported comes first.
+// Whether a full refresh is down to a redeclaration. A reported loss or a trim comes first.
 fn Planner.is_rebuilding(self, view: Size, since: Moment, lacks_changes: Table?) -> Bool {
   table = lacks_changes else return @watches[view].is_outdated()
   if @ledger.gaps[view] is not none or @ledger.has_lost_changes(table, since) { return false }
+  if @ledger.tracks[view].trimmed_inputs.has(since) { return false }
   @watches[view].is_outdated()
     or (table is :view(input)
       and @watches[input].rebuilt_as_of is some(rebuilt)

@@ -5,7 +5,7 @@ import ./office { Office, full, incremental, orders, report, sales, with_increme
 import ./old_save { office_from_old_save }
 import ./shop { at, version }
 
-fn after_trimming_sales(seconds: u32, views: [View] = with_incremental_report()) -> Office {
+pub fn after_trimming_sales(seconds: u32, views: [View] = with_incremental_report()) -> Office {
   var office = Office.new(seconds, views)
   office.planner.trim("sales")
   office
