@@ -2,7 +2,7 @@ import crc
 import lagviews { DamagedSave, Planner, Reason, Refresh, Source, View }
 import random
 import ./declarations { Declarations, up_to }
-import ./office { Office, full, incremental, orders, usual_views }
+import ./office { Office, full, incremental, orders, usual_views, with_incremental_report }
 import ./shop { at }
 
 test "the running refreshes are listed as they were handed out, and the waiting ones aren't" {
@@ -94,6 +94,21 @@ test "nor does it while a refresh hangs, or while names come and go" {
   expect sizes[19] == sizes[2]
 }
 
+test "nor while a reader keeps failing under one trim after another" {
+  var office = Office.new(77_660, with_incremental_report()), sizes = List<Int>()
+  for day in 2..140 {
+    office.fail_refresh("report")
+    office.now = at(u32(day * 77_650))
+    office.run_to(u32(day * 77_650 + 59))
+    office.planner.trim("sales")
+    _ = office.planner.release()
+    sizes.push(office.planner.save().size)
+  }
+
+  // Its moments and delays take more bytes over the first 35 of these, and then no more.
+  expect sizes[137] == sizes[37]
+}
+
 test "a planner with no views is restored" {
   expect Planner.restore(Planner.new([], [], at(0)).save()).next_wakeup() is none
 }
@@ -117,7 +132,7 @@ test "a planner that's restored again and again answers just as one that never w
   var restored = copy steady
   for _ in 0..300 {
     running = steady.running()
-    match rng.below(21) {
+    match rng.below(22) {
       0..=5 => expect restored.start_next(now) == steady.start_next(now)
       6..=10 => if rng.choice(running) is some(refresh) {
         expect restored.report_success(refresh, now) == steady.report_success(refresh, now)
@@ -140,6 +155,11 @@ test "a planner that's restored again and again answers just as one that never w
         refused = refusal(edit steady, next, now)
         expect refusal(edit restored, next, now) == refused
         if refused is none { declared = next }
+      }
+      17 => {
+        name = declared.views[rng.below(declared.views.size)].name
+        steady.trim(name)
+        restored.trim(name)
       }
       else => now += up_to(edit rng, 30s)
     }

@@ -21,6 +21,8 @@ pub data Warehouse {
   changed: Set<Text> = Set(),
   // The views that have gained an incremental cost, and whether they've started a refresh since.
   gained_cost: Map<Text, Bool> = Map(),
+  // The versions that a trim gave up, even those that have been deleted since.
+  given_up: Set<Version> = Set(),
   // The running refreshes, and how their views were declared when they started.
   running: Map<Text, (Refresh, View)> = Map(),
 }
@@ -81,7 +83,10 @@ pub fn Warehouse.check_start(edit self, refresh: Refresh, now: Moment) {
   @running[view.name] = (refresh, view)
   if @gained_cost.has(view.name) { @gained_cost[view.name] = true }
 
-  must_be_full = @damaged.has(view.name) or @changed.has(view.name) or @gained_cost.has(view.name)
+  must_be_full = @damaged.has(view.name)
+    or @changed.has(view.name)
+    or @gained_cost.has(view.name)
+    or @has_given_up_start(view.name)
   if @current.get(view.name) is some(since) and view.incremental_cost is some(price) {
     expect since < refresh.as_of
     span = (refresh.as_of - since).micros()
@@ -144,6 +149,20 @@ pub fn Warehouse.commit(edit self, refresh: Refresh) {
   }
 }
 
+pub fn Warehouse.roll_back(edit self, refresh: Refresh) { _ = @running.swap_remove(refresh.view) }
+
+pub fn Warehouse.trim(edit self, name: Str) {
+  for version in @stored {
+    if version.view == name and @current.get(name) != version.as_of { @given_up.add(version) }
+  }
+}
+
+// Whether the view's next incremental refresh would have started from a version that's given up.
+pub fn Warehouse.has_given_up_start(self, name: Str) -> Bool {
+  as_of = @current.get(name) else return false
+  @views[name].inputs.any(input => @given_up.has(Version { view: input, as_of }))
+}
+
 pub fn Warehouse.lose_changes(edit self, name: Str, through: Moment) {
   @lost_through[name] = max(through, @lost_through.get(name) else through)
 }
@@ -175,8 +194,8 @@ pub fn Warehouse.clean_up(edit self, edit planner: Planner) {
 
 fn Warehouse.has_use_for(self, version: Version, planned: [Version]) -> Bool {
   @current.get(version.view) == version.as_of or @views.any((name, reader) => {
-    can_go_on =
-      reader.incremental_cost is not none and not (@changed.has(name) or @gained_cost.has(name))
+    can_go_on = reader.incremental_cost is not none
+      and not (@changed.has(name) or @gained_cost.has(name) or @has_given_up_start(name))
     is_going_on = @running.get(name) is some((refresh, _)) and refresh.method != :full
     is_base = (can_go_on or is_going_on) and @current.get(name) == version.as_of
     reader.inputs.has(version.view) and (is_base or planned.has(Version { ..version, view: name }))

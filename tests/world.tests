@@ -19,6 +19,7 @@ pub type World {
   // How many refreshes of each method have been started.
   pub readonly full_count: Int = 0,
   pub readonly incremental_count: Int = 0,
+  pub readonly started: List<Refresh> = [],
   // Every refresh that has been planned, even if it was then skipped or canceled.
   pub readonly turns: Set<Version> = Set(),
   // What `report_success` has returned.
@@ -121,6 +122,12 @@ pub fn World.sleep(edit self, time: Duration) { @now += time }
 
 pub fn World.restart(edit self) { @planner = Planner.restore(@planner.save()) }
 
+pub fn World.trim_at_random(edit self) {
+  name = @declared.views[@rng.below(@declared.views.size)].name
+  @planner.trim(name)
+  @warehouse.trim(name)
+}
+
 pub fn World.redeclare_at_random(edit self) -> ignorable Bool {
   @redeclare(@declared.altered(edit @rng))
 }
@@ -178,6 +185,7 @@ fn World.start_one(edit self) -> Bool {
   expect @jobs.all(job => job.refresh.view != refresh.view)
   @warehouse.check_start(refresh, @now)
   if refresh.method == :full { @full_count += 1 } else { @incremental_count += 1 }
+  @started.push(refresh)
   trouble = @trouble.get(refresh.view)
   @jobs.push(Job {
     refresh,
@@ -220,6 +228,7 @@ fn World.report_failure(edit self, at: Size) {
   refresh = @end_job(at)
   before = @planner.planned()
   @planner.report_failure(refresh, @now)
+  @warehouse.roll_back(refresh)
   @have_failed.add(refresh.view)
   queue.check_cancels(@planner, @warehouse, before, refresh)
 }
