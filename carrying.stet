@@ -8,6 +8,8 @@ pub spec fn Ledger.carries_views(self, before: Ledger) -> Bool {
     if before.catalog.find_view(node.declared.name) is some(was) {
       was < before.tracks.size
         and @tracks[view].goes_on_from(before.tracks[was])
+        and @tracks[view].keeps_trims(before.tracks[was])
+        and (every moment in @tracks[view].planned { before.tracks[was].planned.has(moment) })
         and if changes.is_same_query(
           before.catalog,
           before.catalog.views[was].declared,
@@ -79,6 +81,7 @@ pub fn Ledger.redeclared(
 fn Ledger.carried_track(self, origin: Origin, declared: View) -> Track {
   claim if origin.was() is some(was) {
     result.goes_on_from(@tracks[was])
+      and result.keeps_trims(@tracks[was])
       and result.planned == @tracks[was].planned
       and result.is_changed == (@tracks[was].is_changed or origin is :changed(_))
   } else {

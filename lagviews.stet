@@ -102,6 +102,9 @@ pub type Planner {
   claim every method except [report_success, redeclare] { @ledger.gaps == old @ledger.gaps }
   claim every method except [release, redeclare] { @orphans == old @orphans }
 
+  // Only a trim gives up a view's start, and that lasts until the view is done with that moment.
+  claim every method except [trim, redeclare] { @ledger.keeps_trims(old @ledger) }
+
   // A running refresh stays planned, and so holds its inputs, until it's reported.
   claim every method except [report_success, report_failure, drop, redeclare] {
     every view in 0..old @ledger.tracks.size { @ledger.keeps_running(old @ledger, view) }
@@ -403,6 +406,25 @@ pub fn Planner.versions_to_keep(self) -> List<Version> {
 // no planned or running refresh reads it. A reader that would have started from one of them
 // refreshes in full instead, until that succeeds.
 pub fn Planner.trim(edit self, name: Str) fails UnknownView {
+  claim fails == not @ledger.catalog.has_view(name)
+  claim if fails { identical(self, old self) }
+  claim if @ledger.catalog.find_view(name) is some(view) {
+    @ledger.is_trimmed_from(old @ledger, view)
+      and if (old @ledger).tracks[view].has_no_old_versions() { identical(self, old self) }
+  }
+
+  // Nothing holds an old version any more, but a refresh that would break without it.
+  claim if @ledger.catalog.find_view(name) is some(view) {
+    every as_of, _ in @ledger.tracks[view].versions {
+      @ledger.is_unused(view, as_of)
+        == (@ledger.tracks[view].current != as_of and not @ledger.is_being_read(view, as_of))
+    }
+  }
+
+  // It moves no turn, and alters no period.
+  claim identical(@agenda, old @agenda) and @timings == old @timings
+  claim @ledger.has_same_plans(old @ledger)
+
   view = @ledger.catalog.find_view(name) else fail UnknownView { name }
   @ledger.trim(view)
 }
@@ -533,13 +555,21 @@ fn Planner.plan(edit self, round: Round) {
   }
 
   for due in round.due {
+    invariant every view, before in old @ledger.tracks {
+      identical(@ledger.tracks[view].trimmed_inputs, before.trimmed_inputs)
+    }
+
     // allow(slow-guard): planning a refresh without its inputs would stall the view for good.
     @ledger.plan(due.view, round.moment)
     @watches[due.view].plan(round.moment, @now, due.late_by)
     @queue_if_ready(due.view, held_up_by: none)
   }
 
-  for due in round.due { @skip_backlog(due.view) }
+  for due in round.due {
+    invariant @ledger.keeps_trims(old @ledger)
+
+    @skip_backlog(due.view)
+  }
 }
 
 // Skips the late refreshes that are only waiting for the view itself, along with their dependents.
@@ -548,6 +578,8 @@ fn Planner.skip_backlog(edit self, view: Size) {
   claim every other, before in old @ledger.tracks {
     @ledger.tracks[other].running == before.running
   }
+
+  claim @ledger.plans_nothing_new(old @ledger)
 
   for moment in copy @ledger.tracks[view].planned {
     is_late = moment + @timings[view].latency < @now
@@ -573,6 +605,7 @@ fn Planner.can_skip(self, view: Size, moment: Moment) -> Bool {
 fn Planner.drop(edit self, view: Size, moment: Moment, failure: Failure?) {
   claim @ledger.tracks.size == old @ledger.tracks.size
   claim not @ledger.tracks[view].planned.has(moment)
+  claim @ledger.plans_nothing_new(old @ledger)
   claim every other, before in old @ledger.tracks {
     if other == view and before.is_running(moment) {
       @ledger.tracks[other].running is none

@@ -337,8 +337,21 @@ fn incremental_base(track: Track, declared: View) -> Moment? {
 
 // Gives up the view's old versions, so that no reader holds them to start from.
 pub fn Ledger.trim(edit self, view: Size) {
+  require view < @tracks.size
+  claim @is_trimmed_from(old self, view)
+  claim if (old @tracks[view]).has_no_old_versions() { identical(self, old self) }
+
   trimmed = @tracks[view]
-  for reader in @catalog.views[view].readers {
+  readers = @catalog.views[view].readers
+  for at, reader in readers {
+    invariant every other, before in old @tracks {
+      if readers[..at].has(other) {
+        @tracks[other].is_trimmed_from(before, trimmed)
+      } else {
+        identical(@tracks[other], before)
+      }
+    }
+
     @tracks[reader].note_trim(@catalog.name(view), trimmed)
   }
 }
@@ -472,6 +485,14 @@ pub spec fn Ledger.is_unused(self, view: Size, moment: Moment) -> Bool {
   }
 }
 
+// Whether a planned refresh reads the version, or a running one is applying changes since it.
+pub spec fn Ledger.is_being_read(self, view: Size, moment: Moment) -> Bool {
+  any reader, node in @catalog.views {
+    node.inputs.has(view)
+      and (@tracks[reader].planned.has(moment) or @tracks[reader].running == :incremental(moment))
+  }
+}
+
 pub spec fn Ledger.reads_nothing_before(self, view: Size, oldest: Moment) -> Bool {
   view < @tracks.size
     and (every moment in @tracks[view].planned { oldest <= moment })
@@ -484,6 +505,12 @@ pub spec fn Ledger.has_same_plans(self, other: Ledger) -> Bool {
   }
 }
 
+pub spec fn Ledger.plans_nothing_new(self, before: Ledger) -> Bool {
+  @tracks.size == before.tracks.size and every view, track in @tracks {
+    every moment in track.planned { before.tracks[view].planned.has(moment) }
+  }
+}
+
 pub spec fn Ledger.has_same_versions(self, other: Ledger) -> Bool {
   @tracks.size == other.tracks.size and every view, track in @tracks {
     identical(track.versions, other.tracks[view].versions)
@@ -492,6 +519,22 @@ pub spec fn Ledger.has_same_versions(self, other: Ledger) -> Bool {
       and track.is_changed == other.tracks[view].is_changed
       and track.unusable_through == other.tracks[view].unusable_through
   }
+}
+
+// Whether the view's readers can no longer go on from its old versions, and nothing else is new.
+pub spec fn Ledger.is_trimmed_from(self, before: Ledger, view: Size) -> Bool {
+  view < @tracks.size == before.tracks.size and every reader, node in @catalog.views {
+    if node.inputs.has(view) {
+      @tracks[reader].is_trimmed_from(before.tracks[reader], before.tracks[view])
+    } else {
+      identical(@tracks[reader], before.tracks[reader])
+    }
+  }
+}
+
+pub spec fn Ledger.keeps_trims(self, before: Ledger) -> Bool {
+  @tracks.size == before.tracks.size
+    and every view, track in @tracks { track.keeps_trims(before.tracks[view]) }
 }
 
 pub spec fn Ledger.has_same_losses(self, other: Ledger) -> Bool {

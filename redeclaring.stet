@@ -89,12 +89,21 @@ fn Planner.already_has(self, declared: Catalog, timings: [Timing]) -> Bool {
 fn Planner.cancel_refreshes(edit self, views: [Size]) {
   require views.all(view => @ledger.tracks[view].running is none)
   claim every view, before in old @ledger.tracks { @ledger.tracks[view].goes_on_from(before) }
+  claim @ledger.plans_nothing_new(old @ledger)
 
   waits = @input_holdups(@now)
   for view in views {
+    invariant @ledger.keeps_trims(old @ledger) and @ledger.plans_nothing_new(old @ledger)
+
     cancellation = @watches[view].cancellation(@now, waits[view]) else continue
     while @ledger.tracks[view].planned.first() is some(moment) {
-      for dependent in @ledger.dependents(view, moment) { @drop(dependent, moment, cancellation) }
+      invariant @ledger.keeps_trims(old @ledger) and @ledger.plans_nothing_new(old @ledger)
+
+      for dependent in @ledger.dependents(view, moment) {
+        invariant @ledger.keeps_trims(old @ledger) and @ledger.plans_nothing_new(old @ledger)
+
+        @drop(dependent, moment, cancellation)
+      }
     }
   }
 }

@@ -149,9 +149,18 @@ pub fn Track.is_old_version(self, moment: Moment) -> Bool {
 // Notes that an input's old versions are given up. A refresh that's planned as of one of them still
 // reads it, but the one after that can't start from it.
 pub fn Track.note_trim(edit self, input_name: Str, input: Track) {
+  claim @is_trimmed_from(old self, input)
+  claim if input.has_no_old_versions() { identical(self, old self) }
+
   var moments = copy @planned
   if @current is some(last) { moments.push(last) }
-  for moment in moments {
+  for at, moment in moments {
+    invariant every other: Moment {
+      @trimmed_inputs.has(other)
+        == ((old @trimmed_inputs).has(other)
+          or (moments[..at].has(other) and input.is_old_version(other)))
+    }
+
     if input.is_old_version(moment) and not @trimmed_inputs.has(moment) {
       @trimmed_inputs[moment] = input_name
     }
@@ -256,6 +265,37 @@ pub spec fn Track.has_gained(self, before: Track, version: Moment, is_overwrite:
       @versions.has(moment) == (moment == version or before.versions.has(moment))
     })
     and @overwrites == if is_overwrite { before.overwrites + [version] } else { before.overwrites }
+}
+
+// Whether all that's new is that it can't go on from the moments of the input's old versions.
+pub spec fn Track.is_trimmed_from(self, before: Track, input: Track) -> Bool {
+  @goes_on_from(before)
+    and @planned == before.planned
+    and @is_changed == before.is_changed
+    and @unusable_through == before.unusable_through
+    and every moment: Moment {
+      @trimmed_inputs.has(moment)
+        == (before.trimmed_inputs.has(moment)
+          or (@is_current_or_planned(moment)
+            and input.versions.has(moment)
+            and input.current != moment))
+    }
+}
+
+// Whether it has gained no trim, and lost only those of moments that it's done with.
+pub spec fn Track.keeps_trims(self, before: Track) -> Bool {
+  every moment: Moment {
+    @trimmed_inputs.has(moment)
+      == (before.trimmed_inputs.has(moment) and @is_current_or_planned(moment))
+  }
+}
+
+pub spec fn Track.is_current_or_planned(self, moment: Moment) -> Bool {
+  @current == moment or @planned.has(moment)
+}
+
+pub spec fn Track.has_no_old_versions(self) -> Bool {
+  every moment, _ in @versions { @current == moment }
 }
 
 pub spec fn Track.is_running(self, moment: Moment) -> Bool {
