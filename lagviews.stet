@@ -582,6 +582,11 @@ fn Planner.skip_backlog(edit self, view: Size) {
   claim @ledger.plans_nothing_new(old @ledger)
 
   for moment in copy @ledger.tracks[view].planned {
+    // Without this, the proof takes a long search.
+    invariant every other, before in old @ledger.tracks {
+      @ledger.tracks[other].running == before.running
+    }
+
     is_late = moment + @timings[view].latency < @now
     if not (is_late and @can_skip(view, moment)) { continue }
     if @ledger.missing_input(view, moment) is not none { continue }

@@ -97,13 +97,7 @@ fn Planner.cancel_refreshes(edit self, views: [Size]) {
 
     cancellation = @watches[view].cancellation(@now, waits[view]) else continue
     while @ledger.tracks[view].planned.first() is some(moment) {
-      invariant @ledger.keeps_trims(old @ledger) and @ledger.plans_nothing_new(old @ledger)
-
-      for dependent in @ledger.dependents(view, moment) {
-        invariant @ledger.keeps_trims(old @ledger) and @ledger.plans_nothing_new(old @ledger)
-
-        @drop(dependent, moment, cancellation)
-      }
+      for dependent in @ledger.dependents(view, moment) { @drop(dependent, moment, cancellation) }
     }
   }
 }
