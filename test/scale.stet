@@ -1,5 +1,6 @@
 // Runs 10,000 views in each of several shapes, through good rounds, a stall and a mass failure.
-// It also has each refused for a short log, and takes the advice, and saves and redeclares each.
+// It also has each refused for a short log, and takes the advice, and saves, redeclares and trims
+// each.
 
 import lagviews { IncrementalCost, Planner, Refresh, ScheduleError, Source, View }
 
@@ -120,6 +121,31 @@ fn redeploy(shape: Shape) -> List<Duration> {
   times
 }
 
+// Trims each view as soon as it's refreshed, which is just before its readers would start from the
+// version before. It returns how long that round took.
+fn trim_all(shape: Shape) -> Duration {
+  views = declare(shape)
+  var now = Moment.epoch(), full_count = 0
+  var planner = Planner.new([Source { name: "source" }], views, now)
+  run_due(edit planner, now)
+  first_builds = planner.versions_to_keep()
+
+  now += 1m
+  began = Clock.monotonic()
+  while planner.start_next(now) is some(refresh) {
+    if refresh.method == :full { full_count += 1 }
+    _ = planner.report_success(refresh, now)
+    planner.trim(refresh.view)
+  }
+
+  if planner.release() != first_builds { panic("every old version should be released") }
+  if full_count != views.count(view => not view.inputs.has("source")) {
+    panic("just the readers of views should have refreshed in full")
+  }
+
+  Clock.monotonic() - began
+}
+
 fn main() {
   for shape in Shape.all {
     began = Clock.monotonic()
@@ -131,5 +157,6 @@ fn main() {
     )
 
     Console.print("  save, restore and redeclare: {redeploy(shape).map(time => time.ms())} ms")
+    Console.print("  a round that trims every view: {trim_all(shape).ms()} ms")
   }
 }
