@@ -67,6 +67,7 @@ ends. demo/main.stet does that through a simulated day, and prints lines such as
 | `planned()`, `versions_to_keep()` | List the refreshes that are waiting or running, and the versions that have to be kept. |
 | `running()` | Lists the refreshes that haven't been reported, each just as it was handed out. |
 | `release()` | Returns the versions that may be deleted. |
+| `trim(name)` | Gives up a view's old versions, for `release` to return. Any name that isn't a view's fails with `UnknownView`. |
 | `oldest_needed(name)` | Says how far back a source's or a view's history and changes have to go. |
 | `save()`, `Planner.restore(save)` | Turn a planner into bytes, and back. A damaged or cut-off save fails with `DamagedSave`. |
 | `redeclare(sources, views, now, options)` | Replaces the declarations, and keeps the work that still holds. |
@@ -207,6 +208,30 @@ late, and so does a very busy new view that would make itself late. Lateness fro
 new period or a changed view's full refresh has the cause `redeclared`. Nothing that's gone comes
 back, so a longer retention only keeps the changes that hadn't expired.
 
+## When the disk is filling up
+A slow reader holds an old version of each view that it reads, to start its next incremental refresh
+from. `trim("sales")` gives up all the versions that `sales` has just then, but the current one. It
+deletes nothing, moves no turn and alters no period, and later versions are kept as usual.
+
+The next `release` returns them, apart from any that a waiting or running refresh reads, or that a
+running one started from. Those follow when that refresh is over.
+
+**What it costs** is a full refresh for each reader that would have started from one of them.
+- That reader refreshes in full until that succeeds. Meanwhile it holds no version of any input to
+  start from, so those are released too, and `oldest_needed` moves up.
+- Its own readers then refresh in full as well, unless it has `full_refresh_records_changes`.
+- Its period may have no room for that, so it and the layers above it can miss their lags until they
+  catch up. The cause is `changes_missing("sales")`.
+- Even a fast reader pays, if you trim after `sales` has been refreshed and before the reader starts.
+  And one that's waiting or running as of an old version can't go on from there, so it may pay more
+  than once. Neither happens if you trim while `planned()` lists none of the view's readers.
+
+**Store a save after a trim, and before you call `release`** or prune by `oldest_needed`. One from
+before the trim would still count on what you delete. The trim itself needs none: if you crash before
+that save, it's just forgotten, and you can trim again. Once it's saved, it lasts through restarts,
+as it does through redeclarations. Saves from before this package had `trim` still restore, but that
+older package can't restore today's.
+
 ## How it plans
 Each view gets a long period that fits in its lag, along with the time to refresh it and its inputs.
 A view's period is a multiple of its inputs' periods, so a daily view reads a version that was being
@@ -239,9 +264,9 @@ These hold for any declarations that are accepted, and any calls in any order.
   cost and a current version to start from, no input has reported a loss since then, no input view
   was replaced in between without a record of its changes, and each source's retention reaches to
   the refresh's estimated end. Nor is it possible after an incremental refresh whose changes you
-  reported lost while it ran, or after the view is changed, until a full one succeeds. A
-  redeclaration also rules it out if the changes had expired, or the view has just gained its
-  incremental cost. That it does so just then is only tested.
+  reported lost while it ran, or after the view is changed, until a full one succeeds, or from a
+  moment that a trim gave up. A redeclaration also rules it out if the changes had expired, or the
+  view has just gained its incremental cost. That it does so just then is only tested.
 - **Versions.** A version is needed if it's current, if a planned or running refresh reads it, or if
   a reader's running or next incremental refresh starts from it. `versions_to_keep` lists all of
   those, and `release` returns none of them and all the rest. `planned` lists every planned refresh.
@@ -251,6 +276,11 @@ These hold for any declarations that are accepted, and any calls in any order.
   now. A view becomes changed just if its revision or inputs differ. Its refresh is then full and
   leaves no record of changes, so no incremental refresh of it or of a reader spans the change. The
   next `release` returns all of a removed view's versions, and forgets them.
+- **Trimming.** Just the names that aren't views' are refused. That changes nothing, and nor does
+  trimming a view with no old versions. Right after a trim, an old version is needed just if a
+  planned refresh reads it or a running one started from it. A reader can no longer go on from its
+  current moment, or a planned one, just if that's an old version's. No other call gives up a moment
+  in that way, or takes that back. A trim alters no period, turn, version or planned refresh.
 - **Misses.** `report_success` returns a Miss just when the view had passed its declared lag, and
   `overdue` lists just the views that are past theirs. Each Miss has the right deadline and
   lateness, and at least one cause. The planner's time never goes back.
@@ -269,7 +299,8 @@ restored planner from then on, but that it's the one that was saved is only test
 **Only tested,** by examples and on random views of up to eight inputs, against plain models of a
 database and a schedule, with late starts, failures and lost changes:
 - With right estimates and enough workers, no view is ever past its lag, unless a first build takes
-  longer than a usual refresh. A view that fails makes only itself and the layers above it late.
+  longer than a usual refresh, or you redeclare or trim. A view that fails makes only itself and the
+  layers above it late.
 - Every view gets back within its lag after long first builds, and after trouble. These runs keep
   the default headroom.
 - A schedule leaves its headroom free, its periods line up, and it counts on incremental refreshes
@@ -293,7 +324,10 @@ database and a schedule, with late starts, failures and lost changes:
 - A redeclaration gets a new planner's periods or refusal, costs an untouched view no miss, and
   makes each view due when it should be. Declaring the same again changes nothing. Later misses are
   put down to it, if nothing else has gone wrong.
+- Every version that a trim gives up is released in the end, once. Only the readers that would have
+  started from one, and the layers above them, get other refreshes than they would have. That a miss
+  blames the trimmed view, and that an older save restores, are tested by examples.
 
 test/scale.stet runs 10,000 views through 40 rounds, in under a second for each of five shapes.
 Finding the log to blame among as many takes about as long. Saving, restoring and redeclaring them
-each take under a tenth of a second.
+each take under a tenth of a second, and so does a round that trims them all.
