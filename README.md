@@ -224,7 +224,7 @@ running one started from. Those follow when that refresh is over.
   catch up. The cause is `changes_missing("sales")`.
 - Even a fast reader pays, if you trim after `sales` has been refreshed and before the reader starts.
   And one that's waiting or running as of an old version can't go on from there, so it may pay more
-  than once. Neither happens if you trim while `planned()` lists none of the view's readers.
+  than once. So it's best to trim while `planned()` lists none of the view's readers.
 
 **Store a save after a trim, and before you call `release`** or prune by `oldest_needed`. One from
 before the trim would still count on what you delete. The trim itself needs none: if you crash before
@@ -324,9 +324,9 @@ database and a schedule, with late starts, failures and lost changes:
 - A redeclaration gets a new planner's periods or refusal, costs an untouched view no miss, and
   makes each view due when it should be. Declaring the same again changes nothing. Later misses are
   put down to it, if nothing else has gone wrong.
-- Every version that a trim gives up is released in the end, once. Only the readers that would have
-  started from one, and the layers above them, get other refreshes than they would have. That a miss
-  blames the trimmed view, and that an older save restores, are tested by examples.
+- Every version that a trim gives up is released in the end, once. If nothing else goes wrong, a trim
+  alters the refreshes only of the readers that would have started from one, and of the layers above
+  them. That a miss blames the trimmed view, and that an older save restores, are tested by examples.
 
 test/scale.stet runs 10,000 views through 40 rounds, in under a second for each of five shapes.
 Finding the log to blame among as many takes about as long. Saving, restoring and redeclaring them
