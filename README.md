@@ -259,14 +259,16 @@ These hold for any declarations that are accepted, and any calls in any order.
   handed out, and `running` lists just those, with their moments and methods.
 - **One moment.** A refresh is only handed out when every view that it reads has a version for its
   moment.
-- **The method.** A refresh is incremental just when that's possible and its estimate is no higher,
-  and the estimate is the one that your costs give. It's possible if the view has an incremental
-  cost and a current version to start from, no input has reported a loss since then, no input view
-  was replaced in between without a record of its changes, and each source's retention reaches to
-  the refresh's estimated end. Nor is it possible after an incremental refresh whose changes you
-  reported lost while it ran, or after the view is changed, until a full one succeeds, or from a
-  moment that a trim gave up. A redeclaration also rules it out if the changes had expired, or the
-  view has just gained its incremental cost. That it does so just then is only tested.
+- **The method.** A refresh is incremental just when nothing rules that out and its estimate is no
+  higher. The estimate is the one that your costs give. It's ruled out if:
+  - the view has no incremental cost or no current version, or a trim gave up its starting point
+  - an input has reported a loss since that version, or was replaced with no record of its changes
+  - you reported a loss of the changes that the view's last refresh was applying, while it ran
+  - a source's retention doesn't reach to the refresh's estimated end
+  - the view was changed, and no full refresh has succeeded since
+  - a redeclaration gave the view its incremental cost, or found that the changes had expired
+
+  The last case is only tested, and so is that a changed view can be incremental again.
 - **Versions.** A version is needed if it's current, if a planned or running refresh reads it, or if
   a reader's running or next incremental refresh starts from it. `versions_to_keep` lists all of
   those, and `release` returns none of them and all the rest. `planned` lists every planned refresh.
@@ -276,18 +278,20 @@ These hold for any declarations that are accepted, and any calls in any order.
   now. A view becomes changed just if its revision or inputs differ. Its refresh is then full and
   leaves no record of changes, so no incremental refresh of it or of a reader spans the change. The
   next `release` returns all of a removed view's versions, and forgets them.
-- **Trimming.** Just the names that aren't views' are refused. That changes nothing, and nor does
+- **Trimming.** A trim is refused just if the name isn't a view's. That changes nothing, and nor does
   trimming a view with no old versions. Right after a trim, an old version is needed just if a
-  planned refresh reads it or a running one started from it. A reader can no longer go on from its
-  current moment, or a planned one, just if that's an old version's. No other call gives up a moment
-  in that way, or takes that back. A trim alters no period, turn, version or planned refresh.
+  planned refresh reads it or a running one started from it. No later incremental refresh starts
+  from a version that was given up, and the trim rules out no other start. A trim alters no period,
+  turn, version or planned refresh.
 - **Misses.** `report_success` returns a Miss just when the view had passed its declared lag, and
   `overdue` lists just the views that are past theirs. Each Miss has the right deadline and
-  lateness, and at least one cause. The planner's time never goes back.
+  lateness, and at least one cause. Both calls go by the lag as it's declared now, so call `overdue`
+  before you lengthen one. The planner's time never goes back.
 
 The proofs stop at what's handed out: none says that a refresh ever is, or that any declarations are
 accepted. They say nothing of a call that panics, or of what your database does. They hold for a
-restored planner from then on, but that it's the one that was saved is only tested.
+restored planner from then on. It's only tested that a save keeps all that the planner knew, such as
+its versions, losses and trims.
 
 **Checked on every call:**
 - `Planner.new` checks its schedule, and searches on or refuses if that fails. So in one that's
@@ -302,7 +306,8 @@ database and a schedule, with late starts, failures and lost changes:
   longer than a usual refresh, or you redeclare or trim. A view that fails makes only itself and the
   layers above it late.
 - Every view gets back within its lag after long first builds, and after trouble. These runs keep
-  the default headroom.
+  the default headroom, and catch up with a worker for every ready refresh. With fewer workers and
+  a log that expires, the views may never catch up (see REVIEWS.md).
 - A schedule leaves its headroom free, its periods line up, and it counts on incremental refreshes
   only where the changes will be there.
 - A lag or a view is blamed only if no periods fit its group, by a model that tries them all on groups
@@ -326,7 +331,8 @@ database and a schedule, with late starts, failures and lost changes:
   put down to it, if nothing else has gone wrong.
 - Every version that a trim gives up is released in the end, once. If nothing else goes wrong, a trim
   alters the refreshes only of the readers that would have started from one, and of the layers above
-  them. That a miss blames the trimmed view, and that an older save restores, are tested by examples.
+  them. Examples test that an older save restores, and that a reader's miss blames the trimmed view.
+  A layer above that reader may blame only its own input (see REVIEWS.md).
 
 test/scale.stet runs 10,000 views through 40 rounds, in under a second for each of five shapes.
 Finding the log to blame among as many takes about as long. Saving, restoring and redeclaring them
