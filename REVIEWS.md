@@ -70,3 +70,88 @@ All through callers that aren't committed. Apart from the above, these found not
 - test/scale.stet, whose times are as the README says. But calling `release` and `overdue` after each
   refresh, as the first program does, makes a round quadratic: 35ms for 1,000 views, and 4s for
   10,000. With `save` and `release`, as in the second, it's 12s and 18 GB of saves.
+
+## 2027-01-07, at 764f430
+I looked where the review above didn't: other ticks and headrooms, very busy views, and several changes
+at once. I found three bugs. None loses data. Two cost a view a short miss that NOTES.md rules out, and
+the third gives a wrong cause. The cases that I found need a view that takes most of a tick, or longer.
+
+Times are seconds from the planner's start. Each refresh takes its estimate, even one that fails, and
+starts as soon as it's ready. Unless a case says otherwise, the options are the defaults, a view has no
+incremental cost, and the log of `orders` lasts for ever.
+
+### Bug 1: a view that fails makes a view miss that doesn't read it
+**Input.** The tick is 1m. Every refresh of `stock` that starts before 600 fails, which is five.
+
+| View | Reads | Lag | Full cost |
+|-|-|-|-|
+| `stock` | `orders` | 7m | 110s |
+| `sales` | `orders` | 210s | 1m |
+| `dash` | `sales` | 210s | 5s |
+| `report` | `stock`, `sales` | 24h | 1m |
+
+**Right answer.** `dash` never misses, as it doesn't in 48h without the failures. Rule 8 of NOTES.md
+says "A view that fails costs no view its lag, apart from itself and the layers above it", and the
+README says the same.
+
+**What it did.** `stock` succeeds at 830. Just then `sales` is handed out as of 780, so its regular
+refresh as of 840 starts at 890. `dash` as of 840 ends at 955, and misses by 25s. The only cause is
+"sales was catching up (+50s)", so nothing points to `stock`. Of 60 lengths of failure that I tried, up
+to an hour, 45 cost a miss like that.
+
+### Bug 2: a busy view that's added late in a tick misses at once
+**Input.** The tick is 1m, and `sales` reads `orders` (lag 1h, full 20s, incremental 2s). At 1,310,
+redeclare to add `live`, which reads `orders` (lag 2m, full 45s). It's accepted, with a period of 1m.
+
+**Right answer.** No miss, as with a new planner that's made for the same views at 1,310. NOTES.md
+says "A new view that's busy for well over half of its period waits for its first turn, if building it
+at once would cost it or a reader a miss", and so does the README.
+
+**What it did.** It built `live` at once. Its next two refreshes, as of 1,320 and 1,380, missed by 20s
+and 5s, with the cause `redeclared`. It misses if it's added at any of seconds 31 to 59 of a minute.
+With the default tick, a `live` with a lag of 2s and a full cost of 750ms, added at 1,310.9, misses by
+400ms and 150ms.
+
+### Bug 3: a caller that's never late is blamed for starting late
+**Input.** The tick is 1m. `sales` reads `orders` (lag 15m, full 270s), and `report` reads `sales` (lag
+30m, full 90s). Every refresh of `sales` that starts from 3,600 until 6,600 fails. The caller asks for
+work at every wakeup, and straight after every report.
+
+**Right answer.** The miss of `report` is put down to `sales`, and not to a late start. The README
+gives that cause for a lack of free workers, and here each refresh starts when it's first offered.
+
+**What it did.** `report` as of 7,260 ends at 7,650, and misses by 2,610s: "sales failed (+2940s);
+report was started late (+30s)". This is minor. Wherever I saw it, the false share was under a tick, and
+wasn't the first cause. It happens with the default tick too.
+
+### For the owner to decide
+These gaps could hurt, though no rule clearly forbids them. I saw each.
+1. **The README's order of steps is unsafe for a longer log.** It says to save after `redeclare`, and
+   before you change a log to match. Let `orders` keep 2m, and `sales` read it (lag 1m, full 20s,
+   incremental 2s). At 1,310 redeclare with 24h, save, and crash before the log is lengthened. After a
+   restart at 1,600, `sales` is incremental from 1,300, though the real log only goes back to 1,480.
+   Only a caller that notices and reports that loss is safe.
+2. **Removing a view, or lengthening a lag, can be refused.** `a` reads `orders` (lag 30s, full 5s).
+   Three views read `a`: `b`, which also reads `orders` (lag 30m, full 2m, incremental 2s and 1m an
+   hour), `c` (lag 1h, full 10s, incremental 5s and 1m an hour) and `d` (lag 24h, full 10h, incremental
+   1s). The full refreshes of `c` and `d` record their changes. That's accepted, but without `b` it's
+   `cannot_align("d")`, though the same periods would still do. Among 300,000 random declarations, 30
+   were refused with a view removed, and 129 with a lag doubled.
+3. **A miss that comes from a failure may not name it.** `sales` reads `orders` (lag 15m, full 6m), and
+   fails just once, as of 3,600. The retry's miss blames the failure. The next two, of 95s and 5s, say
+   only "sales was catching up". If it fails twice, the same two misses say "sales failed".
+
+### What I tried
+All through callers that aren't committed. Apart from the above, these found nothing.
+- 300,000 random declarations of up to three groups, with lags of 30s to 24h, costs of up to 10h, ticks
+  of 1ms to 10s and headrooms of 0 to 30. None panicked or named an innocent group, the retention that
+  was asked for always sufficed, and their order never changed whether they were accepted.
+- 80,000 runs of busy views with failures and redeclarations, at ticks of 1s, 10s and 1m and headrooms
+  of 0 and 10. With no headroom, views can be slow to catch up, as NOTES.md says.
+- 45,000 runs that mix several changes at once, removals, failures, slow refreshes, trims and restores.
+  The 30,000 with the default options showed nothing. In 16 of those with a 30s tick a new view missed,
+  which looks like bug 2, though I didn't trace each.
+- About 4,000 runs of an outage, a hang or failures, with a log that's barely long enough, and up to 12
+  readers that hang or keep failing. All caught up.
+- 10,000 views with mixed lags, in six shapes, through failures, hangs, saves and redeclarations. None
+  took much over 2s for 100 rounds.
