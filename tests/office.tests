@@ -1,4 +1,4 @@
-// Three views, and a caller with enough workers whose refreshes take just their estimates.
+// Three views, and a caller whose refreshes take just their estimates.
 
 import lagviews { IncrementalCost, Method, Miss, Planner, Refresh, Source, View }
 import ./shop { at }
@@ -30,6 +30,8 @@ pub fn with_incremental_report() -> List<View> {
 pub data Office {
   planner: Planner,
   now: Moment,
+  // With none, there's one for every refresh that's ready.
+  workers: Int? = none,
   // The running refreshes, and when each ends.
   jobs: List<(Refresh, Moment)> = [],
   started: List<Refresh> = [],
@@ -54,17 +56,20 @@ pub fn Office.run_to(edit self, seconds: u32) {
       if @planner.report_success(@jobs.remove(ended).0, @now) is some(miss) { @misses.push(miss) }
     }
 
-    while @planner.start_next(@now) is some(refresh) {
+    while @has_free_worker() and @planner.start_next(@now) is some(refresh) {
       @started.push(refresh)
       @jobs.push((refresh, @now + refresh.estimated_cost))
     }
 
     if @now >= at(seconds) { return }
-    wakeup = min(@planner.next_wakeup() else at(seconds), at(seconds))
+    asks_at = if @has_free_worker() { @planner.next_wakeup() } else { none }
+    wakeup = min(asks_at else at(seconds), at(seconds))
     expect wakeup > @now
     @now = min(wakeup, @jobs.map(job => job.1).min() else wakeup)
   }
 }
+
+fn Office.has_free_worker(self) -> Bool { @jobs.size < (@workers else return true) }
 
 // Reports that the view's running refresh has failed.
 pub fn Office.fail_refresh(edit self, view: Str) {
