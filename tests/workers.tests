@@ -1,8 +1,11 @@
 // Callers that have fewer workers than ready refreshes.
 
 import lagviews { IncrementalCost, Planner, Source, View }
+import random { Rng }
+import ./declarations { longest_lag, up_to }
 import ./office { Office }
 import ./shop { at }
+import ./world { World }
 
 const day = 86_400
 const orders: List<Source> = [Source { name: "orders", change_retention: 70m }]
@@ -60,5 +63,55 @@ test "a worker with more than it can ever do still gets to every view" {
     office.started.clear()
     office.run_to(u32(hour * 3600))
     expect views.all(view => office.refreshes(view.name) != [])
+  }
+}
+
+// Their usual refreshes keep one worker under a tenth busy, and the log outlasts three full ones.
+fn light_views(edit rng: Rng) -> List<View> {
+  var views = alike(2 + rng.below(13))
+  for number, edit view in views {
+    view.max_lag += up_to(edit rng, [0s, 10m, 2h][rng.below(3)])
+    view.full_cost -= up_to(edit rng, [0s, 19m][rng.below(2)])
+    view.full_refresh_records_changes = rng.below(2) == 0
+    if number == 0 or rng.below(2) == 0 { continue }
+    if rng.below(2) == 0 { view.inputs.clear() }
+    for _ in 0..=rng.below(4) { view.inputs.push("v{rng.below(number)}") }
+  }
+
+  views
+}
+
+test "workers that have time for the usual refreshes catch up, whatever the layers" (seed: u32) {
+  set_time_limit(120s)
+  var rng = random.new(seed)
+  views = light_views(edit rng)
+  var office = staffed(views, workers: 1 + rng.below(3))
+  expect_caught_up(edit office, from: day, until: day + 10_000)
+
+  office.now += up_to(edit rng, 6h)
+  expect_caught_up(edit office, from: 5 * day / 2, until: 5 * day / 2 + 10_000)
+}
+
+test "however few the workers, every view goes on being refreshed, unless it reads a failing one" (
+  seed: u32,
+  has_two_workers: Bool,
+  failing: u8?,
+) {
+  set_time_limit(120s)
+  var world = World.new(seed)
+  world.workers = if has_two_workers { 2 } else { 1 }
+  for _ in 0..50 { world.misbehave() }
+
+  var healthy = world.warehouse.views.keys()
+  if failing is some(pick) {
+    culprit = healthy[pick % healthy.size]
+    world.trouble[culprit] = :keeps_failing
+    healthy.retain(view => not world.warehouse.depends_on(view, culprit))
+  }
+
+  for _ in 0..2 {
+    before = copy world.warehouse.current
+    world.behave(longest_lag * 4)
+    expect healthy.all(view => world.warehouse.current.get(view) != before.get(view))
   }
 }

@@ -28,6 +28,8 @@ pub type World {
   pub trouble: Map<Text, Trouble> = Map(),
   // Whether a view's first build takes no longer than its usual refresh.
   pub has_quick_first_builds: Bool = false,
+  // With none, there's one for every refresh that's ready.
+  pub workers: Int? = none,
   pub readonly declared: Declarations,
   declared_at: Map<Text, Moment>,
   // The warehouse before each redeclaration, since a miss may have a cause from back then.
@@ -92,9 +94,7 @@ pub fn World.behave(edit self, time: Duration) -> ignorable Set<Text> {
   var stale = Set<Text>()
   while @now < end {
     while @start_one() {}
-    wakeup = @planner.next_wakeup() else panic("there are views")
-    expect wakeup > @now
-    @now = max(@now, min(wakeup, @jobs.map(job => job.ends_at).min() else wakeup))
+    @now = max(@now, @next_event())
     stale.extend(@warehouse.views.keys().filter(view => @now > @deadline(view)))
 
     while @jobs.find_where(job => job.ends_at <= @now) is some(at) {
@@ -112,10 +112,19 @@ pub fn World.behave(edit self, time: Duration) -> ignorable Set<Text> {
 pub fn World.behave_a_while(edit self) -> ignorable Set<Text> {
   stale = @behave(up_to(edit @rng, [1s, 1m, longest_lag][@rng.below(3)]))
   while @start_one() {}
-  wakeup = @planner.next_wakeup() else panic("there are views")
-  @now += up_to(edit @rng, min(wakeup, @jobs.map(job => job.ends_at).min() else wakeup) - @now)
+  @now += up_to(edit @rng, @next_event() - @now)
   stale
 }
+
+fn World.next_event(self) -> Moment {
+  next_end = @jobs.map(job => job.ends_at).min()
+  if not @has_free_worker() { return next_end else panic("the workers are busy") }
+  wakeup = @planner.next_wakeup() else panic("there are views")
+  expect wakeup > @now
+  min(wakeup, next_end else wakeup)
+}
+
+fn World.has_free_worker(self) -> Bool { @jobs.size < (@workers else return true) }
 
 // Lets time pass without a call to the planner.
 pub fn World.sleep(edit self, time: Duration) { @now += time }
@@ -176,6 +185,7 @@ fn World.lose_changes_under(edit self, job: Size) {
 }
 
 fn World.start_one(edit self) -> Bool {
+  if not @has_free_worker() { return false }
   before = @planner.planned()
   chosen = @planner.start_next(@now)
   @turns.extend(@planner.planned())
