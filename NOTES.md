@@ -14,7 +14,8 @@ None.
    from a redeclaration, or a full refresh that came from a trim. A lag that can't be planned for is
    refused at the start.
 6. No missed target goes unreported, and each comes with a cause.
-7. After any failure or outage, every view catches up again.
+7. After any failure or outage, every view catches up again, even with one worker, unless the usual
+   refreshes are too much for my workers. README.md says when they are.
 8. A view that fails costs no view its lag, apart from itself and the layers above it.
 9. A view never goes on incrementally from a refresh whose changes I reported lost while it ran.
 10. A refusal never blames a lag, a view or a log that isn't at fault.
@@ -29,6 +30,7 @@ None.
 16. Every version that I give up by a trim is released, just once.
 17. Trimming costs a view no full refresh unless it, or a view below it, would have started from one
     of those versions.
+18. However few my workers, no view waits for good while others are refreshed.
 
 ## Other rules
 - A cost is how long a refresh runs. An incremental one has a fixed part, and a part that grows with
@@ -78,7 +80,11 @@ None.
 - A view has to have an input. One that's named twice counts once.
 - Periods count from the first builds' moment, which is the tick that the planner was made in. It's
   the next tick if so much of that one had gone that a view couldn't finish within its period.
-- Ready refreshes start in order of their moment plus their period.
+- Ready refreshes start in order of their moment plus their period, unless the first is backlogged,
+  as README.md says. Of those that then go ahead of it, the incremental ones come first, and each kind
+  goes in order of moment.
+- A view that's usually incremental keeps its place after a backlogged refresh, for as many more
+  refreshes as it had waiting when that started. One that goes ahead earns no more.
 - After a pause, the views that are due are planned once, as of the present.
 - A view that falls behind skips late refreshes, and its readers skip the same ones. No view skips
   its oldest or its newest.

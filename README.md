@@ -58,7 +58,7 @@ ends. demo/main.stet does that through a simulated day, and prints lines such as
 | Call | What it does |
 |-|-|
 | `Planner.new(sources, views, now, options)` | Works out each view's period, which `timings` shows. It fails, naming the view, if a declaration is wrong or a lag can't be planned for. |
-| `start_next(now)` | Returns the most urgent refresh that can start. |
+| `start_next(now)` | Returns the next refresh that can start, which is the most urgent unless your workers are behind. |
 | `next_wakeup()` | Says when to ask again, if no refresh ends first. |
 | `report_success(refresh, now)` | Returns a `Miss`, with its causes, if the view had passed its lag. |
 | `report_failure(refresh, now)` | Cancels what was waiting for the refresh, and plans a retry. |
@@ -248,6 +248,23 @@ another, and one that's accepted alone is never named.
 | `log_too_short(ShortLog)` | The views would be accepted with longer logs, as one has to outlast three full refreshes. It has the `source`, a `view` that reads it, and a `retention` that's enough. Another source may be named next. |
 | `cannot_align(view)` | The search gave up on its group, and other periods may work. It never does if they could all be at most half busy. |
 
+## With few workers
+You don't say how many workers you have. Once the most urgent refresh has waited longer than its
+period for one, the full refreshes that are planned by then are *backlogged*. When one of those comes
+to the front, it lets two kinds of refresh go first, if they're already planned:
+- incremental ones, so that a view that has caught up doesn't lose its changes again
+- the next ones of a view that has just had its own backlogged refresh, and is usually incremental
+
+So views catch up one by one, and none waits for good. Allow two full refreshes for each, or a few
+more if it has slower readers, since the first may be as of too old a moment to go on from.
+
+| Views can still fail to catch up if | What to do |
+|-|-|
+| the usual refreshes need all your workers' time, or nearly. To tell, add up each `cost` over its `period` in `timings`. | Add workers, lengthen lags or remove views. |
+| a refresh that keeps coming back holds your last worker for longer than another view has to spare in its lag. It may be one that's always full, runs long or keeps failing. If that outlasts the other view's log too, it costs a full refresh each time. | Add a worker for it, mend it or remove it. Or lengthen the other's lag and log. |
+| a log doesn't outlast a period and three of the longest full refreshes that share its readers' workers. The planner only checks it against its own readers'. | Lengthen the log, or add workers until the views are incremental again. |
+| a refresh hangs, since the planner never gives up on one. | Stop it, and report a failure. |
+
 ## What's proved
 These hold for any declarations that are accepted, and any calls in any order.
 - **Your declarations.** The planner has just the sources and views that you declared. Each view is
@@ -306,8 +323,10 @@ database and a schedule, with late starts, failures and lost changes:
   longer than a usual refresh, or you redeclare or trim. A view that fails makes only itself and the
   layers above it late.
 - Every view gets back within its lag after long first builds, and after trouble. These runs keep
-  the default headroom, and catch up with a worker for every ready refresh. With fewer workers and
-  a log that expires, the views may never catch up (see REVIEWS.md).
+  the default headroom. Those with one to three workers have up to 14 views, whose usual refreshes
+  keep one worker about a tenth busy at most.
+- With one or two workers, however overloaded, every view goes on being refreshed, unless it reads one
+  that keeps failing.
 - A schedule leaves its headroom free, its periods line up, and it counts on incremental refreshes
   only where the changes will be there.
 - A lag or a view is blamed only if no periods fit its group, by a model that tries them all on groups
@@ -316,9 +335,9 @@ database and a schedule, with late starts, failures and lost changes:
   is enough. That the log is needed is tested on random lone views, and otherwise by examples.
 - Groups that are accepted alone are accepted together, and so is a lone view that any period fits.
   Views that could all be at most half busy are accepted, and so are up to 200 with time to spare.
-- `start_next` returns the most urgent refresh whenever one is ready. A failure cancels just what
-  was waiting for it, a retry waits as `retry_delay` says or until its inputs have time, and only
-  late refreshes are skipped.
+- `start_next` returns a refresh whenever one is ready, in the order that's given above. A failure
+  cancels just what was waiting for it, a retry waits as `retry_delay` says or until its inputs have
+  time, and only late refreshes are skipped.
 - `oldest_needed` never goes back, and holds for refreshes that are planned later.
 - A miss's causes add up to at least its lateness. If one view hangs or keeps failing, every layer
   above it blames that view. A brief failure isn't blamed for a long delay. That the other causes

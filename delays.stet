@@ -245,6 +245,11 @@ pub fn Watch.become_ready(edit self, now: Moment, held_up_by: Blame?) {
   @planned[0].held_up_by = held_up_by
 }
 
+// Whether its next refresh has been ready for longer than its period.
+pub fn Watch.has_waited_a_period(self, now: Moment) -> Bool {
+  @planned[0].ready_at is some(at) and now - at > @timing.period
+}
+
 pub fn Watch.start(edit self, run: Run) { @planned[0].run = run }
 
 pub fn Watch.finish(edit self, moment: Moment, now: Moment) -> Miss? {

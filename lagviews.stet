@@ -10,12 +10,12 @@ part redeclaring, saving
 
 import bytes { Bytes }
 import crc
-import sorted { SortedSet }
 import ./agenda { Agenda, Round }
 import ./catalog { Catalog, Table }
 import ./changes { Origin }
 import ./delays { Blame, Failure, Watch }
 import ./ledger { Ledger, Work }
+import ./lineup { Lineup, Precedence }
 import ./schedule
 import ./track
 
@@ -67,8 +67,7 @@ pub type Planner {
   ledger: Ledger,
   agenda: Agenda,
   watches: List<Watch>,
-  // The views whose next refresh can start, by deadline, which is a period after its moment.
-  ready: SortedSet<(Moment, Size)>,
+  ready: Lineup,
   // The versions of removed views, until they're released.
   orphans: List<Version> = [],
   now: Moment,
@@ -145,14 +144,14 @@ pub fn Planner.new(
     }),
     started_at: proof_only(timings.map(_ => now)),
     ledger: Ledger.new(declared),
-    ready: SortedSet.new(),
+    ready: Lineup.new(),
     timings,
     now,
   }
 }
 
-// Returns the most urgent refresh that can start, and counts it as running. Call it whenever a
-// worker is free, and if it returns none, again after the next report or at `next_wakeup`.
+// Returns the next refresh that can start, and counts it as running. Call it whenever a worker is
+// free, and if it returns none, again after the next report or at `next_wakeup`.
 pub fn Planner.start_next(edit self, now: Moment) -> Refresh? {
   claim if result is some(refresh) {
     any view, node in @ledger.catalog.views {
@@ -190,7 +189,7 @@ pub fn Planner.start_next(edit self, now: Moment) -> Refresh? {
   @now = max(@now, now)
   if @agenda.next_round(@ledger.catalog, @now) is some(round) { @plan(round) }
 
-  (_, view) = try @ready.pop_first()
+  view = try @ready.pop(@ledger, @watches, @now)
   work = @ledger.start(view, @now) else panic("a view stays ready until it's started")
   @watches[view].start(delays.Run {
     started_at: @now,
@@ -624,10 +623,9 @@ fn Planner.drop(edit self, view: Size, moment: Moment, failure: Failure?) {
   @watches[view].drop(moment, failure)
 }
 
-// The earliest deadline goes first, so that a slow view gets its turn however busy the workers are.
 fn Planner.queue_if_ready(edit self, view: Size, held_up_by: Blame?) {
   moment = @ledger.ready_moment(view) else return
-  is_new = @ready.add((moment + @timings[view].period, view))
+  is_new = @ready.add(view, moment, @timings[view].period)
   if is_new { @watches[view].become_ready(@now, held_up_by) }
 }
 

@@ -189,6 +189,11 @@ pub fn Ledger.start(edit self, view: Size, now: Moment) -> Work? {
   work
 }
 
+// Whether the view's next refresh would be full, if it started now. It has to be ready.
+pub fn Ledger.would_be_full(self, view: Size, now: Moment) -> Bool {
+  @cheapest_work(view, @tracks[view].planned[0], now).method == :full
+}
+
 fn Ledger.cheapest_work(self, view: Size, moment: Moment, now: Moment) -> Work {
   claim result.moment == moment
   claim if @ready_moment(view) == moment {

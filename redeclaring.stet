@@ -135,7 +135,7 @@ fn Planner.redeclared(
 
   Planner {
     agenda: @agenda.redeclared(@ledger.catalog, ledger.catalog, standings, options, @now),
-    ready: ready_views(ledger, watches),
+    ready: Lineup.of(ledger, watches, @ready.precedence),
     orphans: copy @orphans + @versions_outside(ledger.catalog),
     started_at: proof_only(watches.map(watch => watch.fresh_as_of)),
     timings,

@@ -15,6 +15,7 @@ data Saved is Bytes {
   watches: List<Watch>,
   orphans: List<Version>,
   now: Moment,
+  precedence: Precedence = Precedence {},
 }
 
 const checksum_size = 8
@@ -27,6 +28,7 @@ pub fn Planner.save(self) -> List<u8> {
     watches: @watches,
     orphans: @orphans,
     now: @now,
+    precedence: @ready.precedence,
   })
 
   concat([crc.crc64(0, body).le_bytes(), body])
@@ -38,12 +40,12 @@ pub fn Planner.restore(save: [u8]) -> Planner fails DamagedSave {
   if save.le64(0) != crc.crc64(0, body) { fail DamagedSave {} }
 
   saved = bytes.try_decode<Saved>(body) else fail DamagedSave {}
-  Saved { ledger, agenda, watches, orphans, now } = take saved
+  Saved { ledger, agenda, watches, orphans, now, precedence } = take saved
   if not are_watching(watches, ledger) { fail DamagedSave {} }
 
   Planner {
     timings: watches.map(watch => watch.timing),
-    ready: ready_views(ledger, watches),
+    ready: Lineup.of(ledger, watches, precedence),
     started_at: proof_only(watches.map(watch => watch.fresh_as_of)),
     ledger,
     agenda,
@@ -63,15 +65,4 @@ fn are_watching(watches: [Watch], ledger: Ledger) -> Bool {
   }
 
   true
-}
-
-fn ready_views(ledger: Ledger, watches: [Watch]) -> SortedSet<(Moment, Size)> {
-  var ready = SortedSet<(Moment, Size)>.new()
-  for view, watch in watches {
-    if ledger.ready_moment(view) is some(moment) {
-      _ = ready.add((moment + watch.timing.period, view))
-    }
-  }
-
-  ready
 }

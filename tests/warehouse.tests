@@ -82,6 +82,22 @@ pub fn Warehouse.check_start(edit self, refresh: Refresh, now: Moment) {
   @check_reads(refresh)
   @running[view.name] = (refresh, view)
   if @gained_cost.has(view.name) { @gained_cost[view.name] = true }
+  expect refresh == @cheapest_refresh(Version { view: view.name, as_of: refresh.as_of }, now)
+}
+
+// Whether the version would have to be made in full, if its refresh started now.
+pub fn Warehouse.is_full(self, version: Version, now: Moment) -> Bool {
+  @cheapest_refresh(version, now).method == :full
+}
+
+fn Warehouse.cheapest_refresh(self, version: Version, now: Moment) -> Refresh {
+  view = @views[version.view]
+  refresh = Refresh {
+    view: view.name,
+    as_of: version.as_of,
+    method: :full,
+    estimated_cost: view.full_cost,
+  }
 
   must_be_full = @damaged.has(view.name)
     or @changed.has(view.name)
@@ -93,12 +109,11 @@ pub fn Warehouse.check_start(edit self, refresh: Refresh, now: Moment) {
     cost = price.fixed + (price.per_hour.micros() * span).ceil_div(1h.micros()) * 1us
     has_changes = view.inputs.all(input => @has_changes(input, since, refresh.as_of, now + cost))
     if has_changes and cost <= view.full_cost and not must_be_full {
-      expect refresh.method == :incremental(since) and refresh.estimated_cost == cost
-      return
+      return Refresh { ..refresh, method: :incremental(since), estimated_cost: cost }
     }
   }
 
-  expect refresh.method == :full and refresh.estimated_cost == view.full_cost
+  refresh
 }
 
 fn Warehouse.has_changes(self, name: Str, since: Moment, until: Moment, ends_at: Moment) -> Bool {

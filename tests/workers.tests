@@ -51,6 +51,29 @@ test "few workers catch up with views that are declared together" {
   expect_caught_up(edit office, from: day, until: 2 * day)
 }
 
+test "a reader that has only just become ready gives way to its input, which is catching up" {
+  var views = alike(4)
+  views[1].inputs = ["v0"]
+  views[3].inputs = ["v1", "v2"]
+  var office = staffed(views, workers: 1)
+  expect_caught_up(edit office, from: day, until: 2 * day)
+}
+
+test "a backlogged refresh gives way to incremental ones, and then to a view that's catching up" {
+  var office = staffed(alike(5), workers: 1)
+  office.run_to(3600)
+  office.started.clear()
+  office.run_to(each(3603, 4000, 4811))
+  office.restart()
+  office.run_to(6100)
+
+  // The first build of `v3` ends when the changes since its moment have expired.
+  expect office.started
+      .map(each => if each.method == :full { "{each.view} full" } else { each.view })
+      .join(", ")
+    == "v2, v0, v1, v2, v3 full, v0, v1, v2, v3 full, v3, v0, v1, v2, v3, v4 full"
+}
+
 test "a worker with more than it can ever do still gets to every view" {
   incremental_cost = IncrementalCost { fixed: 20s }
   views = alike(4).map(view => View { ..view, max_lag: 1m, full_cost: 1m, incremental_cost })
@@ -66,7 +89,7 @@ test "a worker with more than it can ever do still gets to every view" {
   }
 }
 
-// Their usual refreshes keep one worker under a tenth busy, and the log outlasts three full ones.
+// Their usual refreshes keep one worker about a tenth busy at most.
 fn light_views(edit rng: Rng) -> List<View> {
   var views = alike(2 + rng.below(13))
   for number, edit view in views {
@@ -85,7 +108,11 @@ test "workers that have time for the usual refreshes catch up, whatever the laye
   set_time_limit(120s)
   var rng = random.new(seed)
   views = light_views(edit rng)
-  var office = staffed(views, workers: 1 + rng.below(3))
+
+  // With a shorter log, a view's usual refresh might be full.
+  change_retention = views.map(view => view.max_lag + 20m * 3).max()
+  var office = staffed(views, 1 + rng.below(3), [Source { name: "orders", change_retention }])
+  expect office.planner.timings.all(timing => timing.is_incremental)
   expect_caught_up(edit office, from: day, until: day + 10_000)
 
   office.now += up_to(edit rng, 6h)

@@ -4,7 +4,7 @@ import graph
 import lagviews { Cause, Miss, Planner, RedeclarationError, Refresh, Timing, Version }
 import random { Rng }
 import ./declarations { Declarations, longest_lag, up_to }
-import ./queue
+import ./queue { Queue }
 import ./warehouse { Warehouse }
 
 data Job { refresh: Refresh, expected_at: Moment, ends_at: Moment, will_fail: Bool }
@@ -35,6 +35,7 @@ pub type World {
   // The warehouse before each redeclaration, since a miss may have a cause from back then.
   past: List<Warehouse> = [],
   jobs: List<Job> = [],
+  queue: Queue = Queue {},
   // The views that have ever had a refresh fail, and end after its estimate.
   pub readonly have_failed: Set<Text> = Set(),
   have_run_long: Set<Text> = Set(),
@@ -167,6 +168,7 @@ pub fn World.redeclare(edit self, declared: Declarations) -> ignorable Bool {
 
   @past.push(Warehouse.new(@declared.sources, @declared.views))
   @warehouse.redeclare(next, @now)
+  @queue.update(@planner, @warehouse, @now)
   @declared = declared
   true
 }
@@ -190,7 +192,7 @@ fn World.start_one(edit self) -> Bool {
   chosen = @planner.start_next(@now)
   @turns.extend(@planner.planned())
   queue.check_skips(@planner, before, @now)
-  queue.check_choice(@planner, @warehouse, @jobs.map(job => job.refresh), chosen)
+  @queue.check_choice(@planner, @warehouse, chosen, @now)
   refresh = chosen else return false
   expect @jobs.all(job => job.refresh.view != refresh.view)
   @warehouse.check_start(refresh, @now)
@@ -227,6 +229,7 @@ fn World.succeed(edit self, at: Size) {
   deadline = @deadline(refresh.view)
   @warehouse.commit(refresh)
   miss = @planner.report_success(refresh, @now)
+  @queue.update(@planner, @warehouse, @now)
   expect (miss is not none) == (@now > deadline)
   if miss is some(found) {
     @check_miss(found, refresh.view, deadline)
@@ -239,6 +242,7 @@ fn World.report_failure(edit self, at: Size) {
   before = @planner.planned()
   @planner.report_failure(refresh, @now)
   @warehouse.roll_back(refresh)
+  @queue.update(@planner, @warehouse, @now)
   @have_failed.add(refresh.view)
   queue.check_cancels(@planner, @warehouse, before, refresh)
 }
