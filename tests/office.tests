@@ -32,6 +32,8 @@ pub data Office {
   now: Moment,
   // With none, there's one for every refresh that's ready.
   workers: Int? = none,
+  // A view's refreshes fail if they start before this time.
+  failing_until: Map<Text, Moment> = Map(),
   // The running refreshes, and when each ends.
   jobs: List<(Refresh, Moment)> = [],
   started: List<Refresh> = [],
@@ -52,10 +54,7 @@ pub fn Office.new(
 
 pub fn Office.run_to(edit self, seconds: u32) {
   loop {
-    while @jobs.find_where(job => job.1 <= @now) is some(ended) {
-      if @planner.report_success(@jobs.remove(ended).0, @now) is some(miss) { @misses.push(miss) }
-    }
-
+    while @jobs.find_where(job => job.1 <= @now) is some(ended) { @end_job(ended) }
     while @has_free_worker() and @planner.start_next(@now) is some(refresh) {
       @started.push(refresh)
       @jobs.push((refresh, @now + refresh.estimated_cost))
@@ -66,6 +65,15 @@ pub fn Office.run_to(edit self, seconds: u32) {
     wakeup = min(asks_at else at(seconds), at(seconds))
     expect wakeup > @now
     @now = min(wakeup, @jobs.map(job => job.1).min() else wakeup)
+  }
+}
+
+fn Office.end_job(edit self, job: Size) {
+  (refresh, ends_at) = @jobs.remove(job)
+  if @failing_until.get(refresh.view) is some(until) and ends_at - refresh.estimated_cost < until {
+    @planner.report_failure(refresh, @now)
+  } else if @planner.report_success(refresh, @now) is some(miss) {
+    @misses.push(miss)
   }
 }
 
