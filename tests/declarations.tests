@@ -32,6 +32,32 @@ pub fn Declarations.random(edit rng: Rng) -> Declarations {
   Declarations { sources, views, options }
 }
 
+// Views with periods of a few ticks and little time to spare, so that part of a tick matters.
+pub fn Declarations.tight(edit rng: Rng) -> Declarations {
+  tick = [250ms, 1s, 10s][rng.below(3)]
+  period = tick * (1 + rng.below(4))
+  var latencies = Map<Text, Duration>.of_pairs([("s0", 0s)]), views = List<View>()
+  for number in 0..=rng.below(5) {
+    inputs = random_inputs(edit rng, latencies.keys(), most: 3)
+    cost = up_to(edit rng, period)
+    latency = (inputs.map(input => latencies[input]).max() else 0s) + cost
+    is_incremental = rng.below(4) == 0
+    views.push(View {
+      name: "v{number}",
+      inputs,
+      max_lag: period * [1, 1, 1, 2][rng.below(4)] + latency + up_to(edit rng, tick / 2),
+      full_cost: if is_incremental { cost + up_to(edit rng, tick / 2) } else { cost },
+      incremental_cost: if is_incremental { IncrementalCost { fixed: cost } } else { none },
+      full_refresh_records_changes: true,
+    })
+
+    latencies["v{number}"] = latency
+  }
+
+  options = Options { tick, headroom_percent: 0, retry_delay: tick }
+  Declarations { sources: [Source { name: "s0" }], views, options }
+}
+
 // Makes a few random edits. Names are reused, and turn from source to view and back.
 pub fn Declarations.altered(self, edit rng: Rng) -> Declarations {
   var next = copy self

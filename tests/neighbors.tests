@@ -1,6 +1,8 @@
 // What a failing view does to the views that don't read it.
 
 import lagviews { Options, Planner, View }
+import random
+import ./declarations { Declarations, up_to }
 import ./office { Office, orders }
 import ./shop { at }
 
@@ -29,4 +31,34 @@ test "and that reader is still built soon afterward" {
   var office = with_failing_stock(minutes: 10)
   office.run_to(1500)
   expect office.planner.versions_to_keep().any(version => version.view == "report")
+}
+
+fn late_views(office: Office) -> Set<Text> { Set.of(office.misses.map(miss => miss.view)) }
+
+test "whenever a view fails and recovers, only it and its reader are late for that" (seed: u32) {
+  set_time_limit(120s)
+  var rng = random.new(seed)
+  declared = Declarations.tight(edit rng)
+  names = declared.names()
+  tick = declared.options.tick
+  for _ in 0..20 {
+    flaky = View {
+      name: "flaky",
+      inputs: [if rng.below(2) == 0 { "s0" } else { names[rng.below(names.size)] }],
+      max_lag: tick * 16,
+      full_cost: up_to(edit rng, tick * 4),
+    }
+
+    inputs: List<Text> = ["flaky", names[1 + rng.below(names.size - 1)]]
+    views = declared.views + [flaky, View { ..flaky, name: "top", inputs, max_lag: tick * 100 }]
+    planner = Planner.new(declared.sources, views, at(0), declared.options) catch _ { continue }
+    var calm = Office { planner, now: at(0) }
+    var troubled = copy calm
+    troubled.failing_until["flaky"] = at(0) + up_to(edit rng, tick * 60)
+
+    // A view may miss anyway, after a long first build.
+    calm.run_to(u32(tick * 80 / 1s))
+    troubled.run_to(u32(tick * 80 / 1s))
+    expect late_views(troubled).difference(late_views(calm)).all(view => view is "flaky" | "top")
+  }
 }
