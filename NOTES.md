@@ -16,7 +16,8 @@ None.
 6. No missed target goes unreported, and each comes with a cause.
 7. After any failure or outage, every view catches up again, even with one worker, unless the usual
    refreshes are too much for my workers. README.md says when they are.
-8. A view that fails costs no view its lag, apart from itself and the layers above it.
+8. A view that fails costs no view its lag, apart from itself and the layers above it. If its
+   attempts keep another view from a worker, that's a late start.
 9. A view never goes on incrementally from a refresh whose changes I reported lost while it ran.
 10. A refusal never blames a lag, a view or a log that isn't at fault.
 11. A restored planner answers every call just as the one that was saved would have. A damaged or
@@ -92,7 +93,8 @@ None.
   with it. The wait doubles with each failure in a row, but never passes the view's next regular
   refresh.
 - A retry waits longer if it would make a healthy input late for its next regular refresh. It then
-  shares that refresh.
+  shares that refresh. That's judged from the present, even in mid-tick, and by the estimates of all
+  that the input still has to do.
 - The planner never gives up on a running refresh. The caller stops it, and reports a failure.
 - Two shapes may take quadratic time: a stalled view with thousands of both inputs and readers, and
   a view whose thousands of inputs end in the reverse of their order.

@@ -321,7 +321,7 @@ its versions, losses and trims.
 database and a schedule, with late starts, failures and lost changes:
 - With right estimates and enough workers, no view is ever past its lag, unless a first build takes
   longer than a usual refresh, or you redeclare or trim. A view that fails makes only itself and the
-  layers above it late.
+  layers above it late, whatever the tick and wherever in a tick it recovers.
 - Every view gets back within its lag after long first builds, and after trouble. These runs keep
   the default headroom. Those with one to three workers have up to 14 views, whose usual refreshes
   keep one worker about a tenth busy at most.

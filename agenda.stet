@@ -11,8 +11,6 @@ data Entry {
   timing: Timing,
   // The next moment that's a whole number of periods after the first round's.
   next_slot: Moment,
-  // When its latest refresh should end.
-  busy_until: Moment,
   // When to make up for a refresh that failed or was canceled, or for a new or changed view.
   retry_at: Moment? = none,
   // When it's due before its next slot, because its period has changed.
@@ -31,6 +29,8 @@ data Entry {
   late_by: Duration = 0s,
 }
 
+Entry is Bytes { removed = ["busy_until"] }
+
 pub type Agenda {
   pub readonly options: Options,
   entries: List<Entry>,
@@ -44,15 +44,12 @@ pub type Agenda {
 
 pub Agenda is Bytes
 
-// What a round as of some moment would mean for a view.
+// Where a view stands, given those below it.
 data Prospect {
   // This is none if it, or any view below it, has failed since its last success.
   healthy_since: Moment?,
   // When it's due for its own sake, and not just as an input.
   due_at: Moment,
-  ends_at: Moment,
-  // A later slot to wait for, if this round would make a healthy view late for that one.
-  wait_for: Moment?,
 }
 
 // `late_by` is how long the view was due while nobody asked.
@@ -69,12 +66,7 @@ pub fn Agenda.new(timings: [Timing], options: Options, now: Moment) -> Agenda {
   first = if has_time { begun } else { begun + options.tick }
   Agenda {
     options,
-    entries: timings.map(timing => Entry {
-      timing,
-      next_slot: first,
-      busy_until: first,
-      recovered_at: first,
-    }),
+    entries: timings.map(timing => Entry { timing, next_slot: first, recovered_at: first }),
     first_moment: first,
     latest_moment: first - options.tick,
     next_check: if timings.is_empty() { none } else { first },
@@ -82,13 +74,27 @@ pub fn Agenda.new(timings: [Timing], options: Options, now: Moment) -> Agenda {
 }
 
 // A late call gets one round as of the present, and not one for each slot that has gone by.
-pub fn Agenda.next_round(edit self, catalog: Catalog, now: Moment) -> Round? {
+// `free_times` says when each view should be done with the refreshes that are already planned. That
+// takes some working out, so it's only asked if a view is due between its slots.
+pub fn Agenda.next_round(
+  edit self,
+  catalog: Catalog,
+  now: Moment,
+  free_times: fn() -> List<Moment>,
+) -> Round? {
   moment = now.round_down(@options.tick)
   if moment < try @next_check or moment <= @latest_moment { return none }
 
-  prospects = @prospects(catalog, moment)
-  in_round =
-    with_inputs(catalog, prospects.map(each => each.due_at <= moment and each.wait_for is none))
+  prospects = @prospects(catalog)
+  waits = if @has_turn_between_slots(prospects, moment) {
+    @waits(catalog, prospects, moment, free_times())
+  } else {
+    List<Moment?>.filled(prospects.size, none)
+  }
+
+  chosen =
+    List.filled_by(waits.size, view => prospects[view].due_at <= moment and waits[view] is none)
+  in_round = with_inputs(catalog, chosen)
   var due = List<Due>()
   for view, prospect in prospects {
     edit entry = @entries[view]
@@ -97,14 +103,13 @@ pub fn Agenda.next_round(edit self, catalog: Catalog, now: Moment) -> Round? {
     entry.was_canceled = false
     entry.extra_turn = none
     if not in_round[view] {
-      entry.retry_at = prospect.wait_for
+      entry.retry_at = waits[view]
       continue
     }
 
     due.push(Due { view, late_by: replace(edit entry.late_by, 0s) })
     period = entry.timing.period
     entry.next_slot += (moment - entry.next_slot).round_down(period) + period
-    entry.busy_until = prospect.ends_at
     entry.retry_at = none
     entry.slack = none
   }
@@ -116,7 +121,7 @@ pub fn Agenda.next_round(edit self, catalog: Catalog, now: Moment) -> Round? {
 
 // Returns how long each view has been due while nobody asked.
 pub fn Agenda.lateness(self, catalog: Catalog, now: Moment) -> List<Duration> {
-  prospects = @prospects(catalog, now)
+  prospects = @prospects(catalog)
   List.filled_by(prospects.size, view => @entries[view].lateness(prospects[view], now))
 }
 
@@ -124,44 +129,68 @@ fn Entry.lateness(self, prospect: Prospect, now: Moment) -> Duration {
   max(@late_by + max(now - prospect.due_at, 0s), 0s)
 }
 
-// A retry brings its inputs along between their slots. One that's healthy has to be done with that
-// by the time its next regular refresh would start, or its reader's failure would cost it its lag.
-// The same goes for a turn that a redeclaration gave. A view never waits at its slot, since that's
-// also one for all of its inputs.
-fn Agenda.prospects(self, catalog: Catalog, moment: Moment) -> List<Prospect> {
+fn Agenda.prospects(self, catalog: Catalog) -> List<Prospect> {
   var all = List<Prospect>()
   for view, entry in @entries {
-    var is_blocked = false, recovered_at = entry.recovered_at, ready_at = moment, room_at = moment
+    var is_blocked = false, recovered_at = entry.recovered_at
     for input in catalog.views[view].inputs {
       is_blocked = is_blocked or all[input].healthy_since is none
       recovered_at = max(recovered_at, all[input].healthy_since else recovered_at)
-      ready_at = max(ready_at, all[input].ends_at)
-      room_at = max(room_at, all[input].wait_for else moment)
     }
 
     is_failing = is_blocked or entry.backoff is not none
     var due_at = entry.due_at()
     if entry.was_canceled and not is_blocked { due_at = min(due_at, recovered_at) }
-
-    var ends_at = moment + entry.timing.latency
-    if due_at > moment and not is_failing {
-      ends_at = max(ready_at, entry.busy_until) + entry.timing.cost
-      usual_wait = entry.timing.latency - entry.timing.cost
-      if ends_at > entry.next_slot + usual_wait { room_at = max(room_at, entry.next_slot) }
-    } else if entry.slack is some(slack) {
-      ends_at = max(ready_at, entry.busy_until) + entry.timing.cost
-      if entry.overrun(moment, ends_at) > slack { room_at = max(room_at, entry.next_slot) }
-    }
-
-    all.push(Prospect {
-      healthy_since: if is_failing { none } else { recovered_at },
-      due_at,
-      ends_at,
-      wait_for: if room_at > moment and entry.next_slot > moment { room_at } else { none },
-    })
+    all.push(Prospect { healthy_since: if is_failing { none } else { recovered_at }, due_at })
   }
 
   all
+}
+
+fn Agenda.has_turn_between_slots(self, prospects: [Prospect], moment: Moment) -> Bool {
+  for view, entry in @entries {
+    if prospects[view].due_at <= moment < entry.next_slot { return true }
+  }
+
+  false
+}
+
+// Returns for each view a later slot to wait for, if a round as of the moment would make it or a
+// view below it late.
+//
+// A retry brings its inputs along between their slots. One that's healthy has to be done with that
+// by the time its next regular refresh would start, or its reader's failure would cost it its lag.
+// The same goes for any other extra turn. A view never waits at its slot, since that's also one for
+// all of its inputs.
+fn Agenda.waits(
+  self,
+  catalog: Catalog,
+  prospects: [Prospect],
+  moment: Moment,
+  free_times: [Moment],
+) -> List<Moment?> {
+  var waits = List<Moment?>(), ends = List<Moment>()
+  for view, entry in @entries {
+    var starts_at = free_times[view], room_at = moment
+    for input in catalog.views[view].inputs {
+      starts_at = max(starts_at, ends[input])
+      room_at = max(room_at, waits[input] else moment)
+    }
+
+    ends_at = starts_at + entry.timing.cost
+    is_too_late = if prospects[view].due_at > moment and prospects[view].healthy_since is not none {
+      usual_wait = entry.timing.latency - entry.timing.cost
+      ends_at > entry.next_slot + usual_wait
+    } else {
+      entry.slack is some(slack) and entry.overrun(moment, ends_at) > slack
+    }
+
+    if is_too_late { room_at = max(room_at, entry.next_slot) }
+    waits.push(if room_at > moment and entry.next_slot > moment { room_at } else { none })
+    ends.push(ends_at)
+  }
+
+  waits
 }
 
 // A build between slots holds up the refreshes behind it. This returns how much staler than usual

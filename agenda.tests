@@ -15,8 +15,13 @@ fn timings(periods: [Duration], cost: Duration = 0s) -> List<Timing> {
   periods.map(period => Timing { view: "", period, is_incremental: false, cost, latency: cost })
 }
 
+// Asks for a round while every view is idle.
+fn Agenda.round_at(edit self, now: Moment) -> Round? {
+  @next_round(chain(), now, () => List.filled(3, now))
+}
+
 fn Agenda.due_at(edit self, seconds: u16) -> List<Size> {
-  round = @next_round(chain(), at(seconds)) else return []
+  round = @round_at(at(seconds)) else return []
   round.due.map(due => due.view)
 }
 
@@ -37,13 +42,14 @@ test "a late call gets one round, as of its own tick" {
   var agenda = Agenda.new(timings([10s, 20s, 600s]), Options {}, at(0))
   _ = agenda.due_at(0)
   due = [Due { view: 0, late_by: 85.5s }, Due { view: 1, late_by: 75.5s }]
-  expect agenda.next_round(chain(), at(95) + 500ms) == Round { moment: at(95), due }
+  expect agenda.round_at(at(95) + 500ms) == Round { moment: at(95), due }
   expect agenda.next_check == at(100)
 }
 
 test "with no views nothing is ever due" {
   var agenda = Agenda.new([], Options {}, at(0))
-  expect agenda.next_check is none and agenda.next_round(Catalog.new([], []), at(9)) is none
+  expect agenda.next_check is none
+    and agenda.next_round(Catalog.new([], []), at(9), () => []) is none
 }
 
 // Its first round is at 0. Views 0 and 1 are due again at 50, and view 1 should start that at 60.
@@ -69,7 +75,8 @@ test "a second retry waits if the first has taken its inputs' spare time" {
   agenda.note_failure(2, [2], at(24))
   expect agenda.due_at(25) == [0, 1, 2]
   agenda.note_failure(2, [2], at(25))
-  expect agenda.due_at(27) == [] and agenda.due_at(50) == [0, 1, 2]
+  expect agenda.next_round(chain(), at(27), () => [at(35), at(55), at(27)])?.due == []
+  expect agenda.due_at(50) == [0, 1, 2]
 }
 
 test "a retry doesn't wait for the sake of an input that's failing too" {
@@ -85,7 +92,7 @@ test "a canceled view waits only for the sake of its input, and that's not the c
   agenda.note_failure(0, [1], at(recovered_at))
   agenda.note_success(0, at(recovered_at))
   if round_at > recovered_at { expect agenda.due_at(recovered_at) == [] }
-  expect agenda.next_round(chain(), at(round_at))?.due
+  expect agenda.round_at(at(round_at))?.due
     == [Due { view: 0, late_by: 0s }, Due { view: 1, late_by: 0s }]
 }
 
@@ -97,7 +104,6 @@ fn Agenda.redeclare(edit self, origins: [Origin], all: [Timing], last: u16, now:
       is_upset: changes.upset(chain(), origins)[view],
       timing: all[view],
       last_moment: at(last),
-      free_at: now,
     }
   })
 
@@ -140,7 +146,7 @@ test "a changed view and its readers are due at once, unless that would make an 
   var agenda = busy_chain()
   all = agenda.entries.map(entry => entry.timing)
   agenda.redeclare([:kept(0), :changed(1), :kept(2)], all, last: 0, now)
-  expect agenda.next_round(chain(), now)?.due == due.map(view => Due { view, late_by: 0s })
+  expect agenda.round_at(now)?.due == due.map(view => Due { view, late_by: 0s })
   expect agenda.next_check == at(50) and agenda.due_at(50).has(2) == due.is_empty()
 }
 
@@ -149,7 +155,7 @@ test "a caller is late for a turn that it had slept through, and not for one tha
   _ = agenda.due_at(0)
   now = at(90) + 500ms
   agenda.redeclare([:kept(0), :changed(1), :kept(2)], timings([25s, 50s, 1000s]), last: 0, now)
-  round = agenda.next_round(chain(), now) else panic("they're due")
+  round = agenda.round_at(now) else panic("they're due")
   expect round.due.map(due => due.late_by) == [40.5s, 40.5s, 0s]
 }
 

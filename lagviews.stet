@@ -6,7 +6,7 @@
 
 pub module
 
-part redeclaring, saving
+part forecast, redeclaring, saving
 
 import bytes { Bytes }
 import crc
@@ -187,7 +187,8 @@ pub fn Planner.start_next(edit self, now: Moment) -> Refresh? {
   claim @now == max(old @now, now)
 
   @now = max(@now, now)
-  if @agenda.next_round(@ledger.catalog, @now) is some(round) { @plan(round) }
+  round = @agenda.next_round(@ledger.catalog, @now, () => free_times(@ledger, @watches, @now))
+  if round is some(due) { @plan(due) }
 
   view = try @ready.pop(@ledger, @watches, @now)
   work = @ledger.start(view, @now) else panic("a view stays ready until it's started")

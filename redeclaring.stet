@@ -117,7 +117,10 @@ fn Planner.redeclared(
 
   ledger = @ledger.redeclared(declared, origins, @now, planned_through: @agenda.latest_moment)
   are_upset = changes.upset(ledger.catalog, origins)
-  ends = @expected_ends(ledger, origins)
+  ends = expected_ends(ledger, @now, view => {
+    @watches[origins[view].was() else panic("a new view isn't running")].current_run()
+  })
+
   watches = List.filled_by(timings.size, view => {
     lag = ledger.catalog.views[view].declared.max_lag
     was = origins[view].was() else return Watch.added(timings[view], lag, @now)
@@ -130,7 +133,6 @@ fn Planner.redeclared(
     is_upset: are_upset[view],
     timing: timings[view],
     last_moment: ledger.tracks[view].planned.last() else ledger.tracks[view].current,
-    free_at: ends[view].values().last() else @now,
   })
 
   Planner {
@@ -143,38 +145,6 @@ fn Planner.redeclared(
     watches,
     now: @now,
   }
-}
-
-// Returns when each view's planned refreshes should end, by their moments. They may well take
-// longer than usual, so it plays them out to get their estimates.
-fn Planner.expected_ends(
-  self,
-  take ledger: Ledger,
-  origins: [Origin],
-) -> List<Map<Moment, Moment>> {
-  var all = List<Map<Moment, Moment>>()
-  for view, origin in origins {
-    var ends = Map<Moment, Moment>(), time = @now
-    while ledger.tracks[view].planned.first() is some(moment) {
-      for input in ledger.catalog.views[view].inputs {
-        time = max(time, all[input].get(moment) else time)
-      }
-
-      if ledger.start(view, time) is some(work) {
-        time += work.cost
-      } else {
-        run = @watches[origin.was() else panic("a new view isn't running")].current_run()
-        time = max(time, run.started_at + run.estimate)
-      }
-
-      ledger.finish(view)
-      ends[moment] = time
-    }
-
-    all.push(ends)
-  }
-
-  all
 }
 
 // Returns the versions of the views that aren't in the catalog.

@@ -14,8 +14,6 @@ pub data Standing {
   timing: Timing,
   // The moment of its newest refresh that's done or planned.
   last_moment: Moment?,
-  // When it should be done with the refreshes that are planned, or now if that's later.
-  free_at: Moment,
 }
 
 // The shortest period and the largest cost, of a view and all those below it.
@@ -62,7 +60,7 @@ pub fn Agenda.redeclared(
 
   // The caller is just as late as before for a view that's still due, and for no other.
   was_late_by = @lateness(before, now)
-  prospects = next.prospects(after, now)
+  prospects = next.prospects(after)
   for view, prospect in prospects {
     late_by = if standings[view].origin.was() is some(was) { was_late_by[was] } else { 0s }
     edit entry = next.entries[view]
@@ -94,10 +92,9 @@ fn Agenda.keeps_period(self, standing: Standing) -> Bool {
 fn Agenda.carried_entry(self, standing: Standing, soonest: Moment) -> Entry {
   timing = standing.timing
   next_slot = @first_moment + (soonest - @first_moment).round_up(timing.period)
-  was = standing.origin.was()
-    else return Entry { timing, next_slot, busy_until: standing.free_at, recovered_at: soonest }
+  was = standing.origin.was() else return Entry { timing, next_slot, recovered_at: soonest }
 
-  entry = Entry { ..@entries[was], timing, busy_until: standing.free_at }
+  entry = Entry { ..@entries[was], timing }
   if @keeps_period(standing) { entry } else { Entry { ..entry, next_slot, extra_turn: none } }
 }
 

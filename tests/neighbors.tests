@@ -1,9 +1,9 @@
 // What a failing view does to the views that don't read it.
 
-import lagviews { Options, Planner, View }
+import lagviews { IncrementalCost, Options, Planner, View }
 import random
 import ./declarations { Declarations, up_to }
-import ./office { Office, orders }
+import ./office { Office, full, orders }
 import ./shop { at }
 
 fn with_failing_stock(minutes: Int) -> Office {
@@ -31,6 +31,22 @@ test "and that reader is still built soon afterward" {
   var office = with_failing_stock(minutes: 10)
   office.run_to(1500)
   expect office.planner.versions_to_keep().any(version => version.view == "report")
+}
+
+test "a retry waits if its input's first build has left no time for it" {
+  // The retry is due at 6, and `sales` takes 2s more before its slot at 50.
+  (build, retried_as_of) = each<(Duration, u32)>((48s, 6), (49s, 50))
+  incremental_cost = IncrementalCost { fixed: 2s }
+  views = [
+    View { name: "stock", inputs: ["orders"], max_lag: 1h, full_cost: 1s },
+    View { name: "sales", inputs: ["orders"], max_lag: 58s, full_cost: build, incremental_cost },
+    View { name: "report", inputs: ["stock", "sales"], max_lag: 1h, full_cost: 1s },
+  ]
+
+  var office = Office.new(0, views)
+  office.failing_until["stock"] = at(1)
+  office.run_to(60)
+  expect office.refreshes("report") == [full(retried_as_of)]
 }
 
 fn late_views(office: Office) -> Set<Text> { Set.of(office.misses.map(miss => miss.view)) }
