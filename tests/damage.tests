@@ -1,0 +1,66 @@
+// How soon a version is replaced, if it was made from lost changes or from another such version.
+
+import lagviews { View }
+import ./office { Office, full, incremental, report, with_incremental_report }
+import ./shop { at }
+
+// Runs until a second before the time at which this refresh has to end.
+fn expect_end(edit office: Office, view: Str, as_of: u32, seconds: u32) {
+  office.run_to(seconds - 1)
+  expect office.jobs.any(((refresh, ends_at)) => {
+    refresh.view == view and refresh.as_of == at(as_of) and ends_at == at(seconds)
+  })
+}
+
+// `sales` has just succeeded, though `orders` lost changes that it was applying.
+fn with_damaged_sales(as_of: u32) -> Office {
+  var office = Office.new(as_of + 1, with_incremental_report())
+  office.planner.report_lost_changes("orders", through: at(as_of - 30))
+  office.now = at(as_of + 2)
+  expect office.planner.report_success(office.jobs.remove(0).0, office.now) is none
+  office
+}
+
+test "a damaged view is refreshed at once, and so are the readers of its damaged version" {
+  var office = with_damaged_sales(as_of: 77_650)
+  if each(false, true) { office.restart() }
+  expect_end(edit office, "sales", as_of: 77_652, seconds: 77_672)
+  expect_end(edit office, "dash", as_of: 77_652, seconds: 77_682)
+  expect_end(edit office, "report", as_of: 77_652, seconds: 78_912)
+  office.run_to(156_000)
+  expect office.refreshes("sales")[..2] == [full(77_652), incremental(77_700, from: 77_652)]
+  expect office.refreshes("dash")[1..3] == office.refreshes("sales")[..2]
+  expect office.refreshes("report")[1..] == [full(77_652), incremental(155_300, from: 77_652)]
+  expect office.misses == []
+}
+
+test "they're still due after a redeclaration, whether or not it alters their periods" {
+  var office = with_damaged_sales(as_of: 77_650), views = with_incremental_report()
+  views[report].max_lag += each(1s, 24h)
+  office.redeclare(views)
+  office.run_to(80_000)
+  expect views.all(view => office.refreshes(view.name).has(full(77_652)))
+}
+
+test "a reader that has read nothing damaged waits for its turn" {
+  var office = with_damaged_sales(as_of: 1350)
+  office.run_to(78_000)
+  expect office.refreshes("sales")[0] == full(1352) and office.refreshes("dash")[1] == full(1352)
+  expect office.refreshes("report") == [full(77_650)]
+}
+
+test "damage is mended two layers up, and from each view that applied the lost changes" {
+  var views = with_incremental_report()
+  views.push(View { ..views[report], name: "top", inputs: ["report"], full_cost: 10m })
+  views.push(View { ..views[report], name: "other", inputs: ["orders"] })
+  var office = Office.new(77_601, views)
+  office.planner.report_lost_changes("orders", through: at(77_570))
+  expect_end(edit office, "other", as_of: 77_660, seconds: 78_860)
+  expect_end(edit office, "report", as_of: 77_602, seconds: 78_862)
+  expect_end(edit office, "top", as_of: 77_602, seconds: 79_462)
+  office.started.clear()
+  office.run_to(156_000)
+  expect office.refreshes("report") == [incremental(155_200, from: 77_602)]
+  expect office.refreshes("top") == [incremental(155_200, from: 77_602)]
+  expect office.refreshes("other") == [incremental(155_200, from: 77_660)]
+}
