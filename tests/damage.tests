@@ -1,8 +1,10 @@
 // How soon a version is replaced, if it was made from lost changes or from another such version.
 
-import lagviews { View }
+import lagviews { Refresh, Version, View }
+import ./declarations { longest_lag }
 import ./office { Office, full, incremental, report, with_incremental_report }
 import ./shop { at }
+import ./world { World }
 
 // Runs until a second before the time at which this refresh has to end.
 fn expect_end(edit office: Office, view: Str, as_of: u32, seconds: u32) {
@@ -63,4 +65,73 @@ test "damage is mended two layers up, and from each view that applied the lost c
   expect office.refreshes("report") == [incremental(155_200, from: 77_602)]
   expect office.refreshes("top") == [incremental(155_200, from: 77_602)]
   expect office.refreshes("other") == [incremental(155_200, from: 77_660)]
+}
+
+// Runs until an incremental refresh is under way, if one ever is.
+fn find_incremental(edit world: World) -> Refresh? {
+  for _ in 0..100 {
+    world.behave(1us)
+    world.start_all()
+    if world.planner.running().last_where(refresh => refresh.method != :full) is some(found) {
+      return found
+    }
+  }
+
+  none
+}
+
+// The origin has just got a damaged version. This returns all that are damaged by it, each with the
+// latest moment that may replace it. That's at once, unless it has to bring a sound view along.
+fn deadlines(world: World, calm: World, origin: Str) -> List<(Version, Moment)> {
+  as_of = world.warehouse.current[origin]
+  views = world.warehouse.views.keys()
+  damaged = views.filter(view => {
+    world.warehouse.depends_on(view, origin)
+      and (view == origin or world.planner.planned().has(Version { view, as_of }))
+  })
+
+  at_once = world.now + world.declared.options.tick
+  damaged.map(view => {
+    below = views.filter(other => other != view and world.warehouse.depends_on(view, other))
+    awaited = if below.all(other => damaged.has(other)) { [] } else { below }
+    turns = awaited.filter_map(other => calm.moments(other).filter(turn => turn >= at_once).min())
+    (Version { view, as_of }, turns.max() else at_once)
+  })
+}
+
+test "just the views with damage get an extra turn, and it waits for nothing but their inputs" (
+  seed: u32,
+  has_restart: Bool,
+) {
+  set_time_limit(120s)
+  var world = World.new(seed, any_options: true)
+  world.behave(longest_lag)
+  world.behave_a_while()
+  victim = find_incremental(edit world) else return
+  :incremental(since) = victim.method else panic("it's incremental")
+  var calm = copy world
+  calm.behave(longest_lag * 4)
+
+  // The loss may strike other readers too.
+  world.lose_changes(world.warehouse.views[victim.view].inputs[0], through: since + 1us)
+  var damage = List<(Version, Moment)>()
+  while world.now < calm.now - longest_lag {
+    before = copy world.warehouse.damaged
+    world.behave(1us)
+    for origin in world.warehouse.damaged.difference(before) {
+      if has_restart { world.restart() }
+      damage.append(deadlines(world, calm, origin))
+    }
+  }
+
+  damaged = damage.map(((version, _)) => version.view)
+  expect damaged.has(victim.view)
+  for (version, limit) in damage {
+    expect world.moments(version.view).any(moment => version.as_of < moment <= limit)
+  }
+
+  expect calm.turns.all(turn => turn.as_of >= world.now or world.turns.has(turn))
+  for extra in world.turns.difference(calm.turns) {
+    expect damaged.any(view => world.warehouse.depends_on(view, extra.view))
+  }
 }

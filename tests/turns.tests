@@ -29,10 +29,6 @@ fn log_of(name: Str, world: World) -> (Duration?, Bool?) {
   )
 }
 
-fn moments(world: World, view: Str) -> List<Moment> {
-  world.turns.keys().filter(turn => turn.view == view).map(turn => turn.as_of)
-}
-
 test "redeclarations cost an untouched view no miss, and are blamed for the others'" (seed: u32) {
   set_time_limit(120s)
   var world = World.new(seed, any_options: true)
@@ -83,8 +79,8 @@ test "a view is due at once, keeps its turns, or is due within its new period" (
 
   at_once = before.now + before.declared.options.tick
   for name, view in after.warehouse.views {
-    last = moments(before, name).last() else (before.now - 1h)
-    turns = moments(after, name).filter(moment => moment > last)
+    last = before.moments(name).last() else (before.now - 1h)
+    turns = after.moments(name).filter(moment => moment > last)
     period = after.timing(name).period
 
     // One that's due at once waits no longer than for its inputs' next slot.
@@ -98,7 +94,7 @@ test "a view is due at once, keeps its turns, or is due within its new period" (
     } else if period != before.timing(name).period {
       expect turns[0] <= max(last + period, soon)
     } else if is_untouched(name, before, after) {
-      usual = moments(left_alone, name).filter(moment => moment > last)[..2]
+      usual = left_alone.moments(name).filter(moment => moment > last)[..2]
       is_read = after.warehouse.views.any((_, reader) => reader.inputs.has(name))
       expect if is_read { usual.all(turn => turns.has(turn)) } else { turns[..2] == usual }
     }

@@ -94,7 +94,7 @@ pub fn World.behave(edit self, time: Duration) -> ignorable Set<Text> {
   end = @now + time
   var stale = Set<Text>()
   while @now < end {
-    while @start_one() {}
+    @start_all()
     @now = max(@now, @next_event())
     stale.extend(@warehouse.views.keys().filter(view => @now > @deadline(view)))
 
@@ -112,7 +112,7 @@ pub fn World.behave(edit self, time: Duration) -> ignorable Set<Text> {
 // Behaves for a while, and stops anywhere between two events, with no work left waiting.
 pub fn World.behave_a_while(edit self) -> ignorable Set<Text> {
   stale = @behave(up_to(edit @rng, [1s, 1m, longest_lag][@rng.below(3)]))
-  while @start_one() {}
+  @start_all()
   @now += up_to(edit @rng, @next_event() - @now)
   stale
 }
@@ -173,7 +173,7 @@ pub fn World.redeclare(edit self, declared: Declarations) -> ignorable Bool {
   true
 }
 
-fn World.lose_changes(edit self, name: Str, through: Moment) {
+pub fn World.lose_changes(edit self, name: Str, through: Moment) {
   @planner.report_lost_changes(name, through)
   @warehouse.lose_changes(name, through)
 }
@@ -184,6 +184,10 @@ fn World.lose_changes_under(edit self, job: Size) {
   :incremental(since) = refresh.method else return
   inputs = @warehouse.views[refresh.view].inputs
   @lose_changes(inputs[@rng.below(inputs.size)], through: since + @rng.below(3) * 1us)
+}
+
+pub fn World.start_all(edit self) {
+  while @start_one() {}
 }
 
 fn World.start_one(edit self) -> Bool {
@@ -218,6 +222,11 @@ fn World.run_time(self, refresh: Refresh) -> Duration {
   }
 
   refresh.estimated_cost
+}
+
+// The moments of all the view's turns so far.
+pub fn World.moments(self, view: Str) -> List<Moment> {
+  @turns.keys().filter(turn => turn.view == view).map(turn => turn.as_of)
 }
 
 pub fn World.timing(self, view: Str) -> Timing {
