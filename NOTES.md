@@ -32,6 +32,8 @@ None.
 17. Trimming costs a view no full refresh unless it, or a view below it, would have started from one
     of those versions.
 18. However few my workers, no view waits for good while others are refreshed.
+19. A view with a damaged version never waits for its regular turn, if its inputs have time for it
+    sooner.
 
 ## Other rules
 - A cost is how long a refresh runs. An incremental one has a fixed part, and a part that grows with
@@ -49,6 +51,8 @@ None.
   that starts from, its success still counts. The view then refreshes in full until that succeeds,
   and a miss blames that input's missing changes. Its readers follow the usual rules. A loss that's
   reported after the success counts only if it's through a later moment than the view's.
+- A view gets its extra turn for damage even if it already has a later refresh planned. If that turn
+  fails or is canceled, it's retried as any other refresh is, after the usual wait.
 - If the methods cost the same, the refresh is incremental. Each view's method is chosen by its own
   costs, whatever that does to its readers'.
 - A view that can be incremental holds its inputs' versions for its current moment, even if its next

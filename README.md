@@ -62,7 +62,7 @@ ends. demo/main.stet does that through a simulated day, and prints lines such as
 | `next_wakeup()` | Says when to ask again, if no refresh ends first. |
 | `report_success(refresh, now)` | Returns a `Miss`, with its causes, if the view had passed its lag. |
 | `report_failure(refresh, now)` | Cancels what was waiting for the refresh, and plans a retry. |
-| `report_lost_changes(name, through)` | Says that a log was truncated, so that its readers refresh in full. One that's applying those changes just then may finish, and refreshes in full next. |
+| `report_lost_changes(name, through)` | Says that a log was truncated, so that its readers refresh in full. One that's applying those changes just then may finish, and is then made again at once. |
 | `overdue(now)` | Lists the views that are past their lags now, and why. |
 | `planned()`, `versions_to_keep()` | List the refreshes that are waiting or running, and the versions that have to be kept. |
 | `running()` | Lists the refreshes that haven't been reported, each just as it was handed out. |
@@ -91,7 +91,8 @@ save would keep the wrong time.
 
 ## Surviving a restart
 A save has all that the planner knows, and doesn't grow so long as you call `release`. The time until
-it's restored counts as an outage. Its checksum catches damage, but not forgery.
+it's restored counts as an outage. Its checksum catches damage, but not forgery. Saves from earlier
+versions of this package still restore, but those versions can't restore today's.
 
 A planner can't tell that a save is out of date. So **store a save before you act on the planner's
 word,** in place of the last one, all at once and durably:
@@ -208,6 +209,16 @@ late, and so does a very busy new view that would make itself late. Lateness fro
 new period or a changed view's full refresh has the cause `redeclared`. Nothing that's gone comes
 back, so a longer retention only keeps the changes that hadn't expired.
 
+## When changes are lost during a refresh
+A version is *damaged* if an incremental refresh made it from changes that you reported lost while it
+ran, or if it's made by reading a damaged version. Those successes still count. But when you report the
+first, its view is due at once, in full. So is each layer above that's planned to read a damaged
+version, by the usual choice of method.
+
+They wait for a busy input as a retry does, and their regular turns don't move. No other view gets an
+extra turn, except as an input. That lasts through a save or a redeclaration. A save from before this
+package did so has no such turns, so a version that's already damaged in it waits for its regular one.
+
 ## When the disk is filling up
 A slow reader holds an old version of each view that it reads, to start its next incremental refresh
 from. `trim("sales")` gives up all the versions that `sales` has just then, but the current one. It
@@ -229,8 +240,7 @@ running one started from. Those follow when that refresh is over.
 **Store a save after a trim, and before you call `release`** or prune by `oldest_needed`. One from
 before the trim would still count on what you delete. The trim itself needs none: if you crash before
 that save, it's just forgotten, and you can trim again. Once it's saved, it lasts through restarts,
-as it does through redeclarations. Saves from before this package had `trim` still restore, but that
-older package can't restore today's.
+as it does through redeclarations.
 
 ## How it plans
 Each view gets a long period that fits in its lag, along with the time to refresh it and its inputs.
@@ -338,6 +348,8 @@ database and a schedule, with late starts, failures and lost changes:
 - `start_next` returns a refresh whenever one is ready, in the order that's given above. A failure
   cancels just what was waiting for it, a retry waits as `retry_delay` says or until its inputs have
   time, and only late refreshes are skipped.
+- Each view with a damaged version gets its extra turn, which waits for nothing but its inputs. No
+  regular turn moves, and no other view gets one except as an input.
 - `oldest_needed` never goes back, and holds for refreshes that are planned later.
 - A miss's causes add up to at least its lateness. If one view hangs or keeps failing, every layer
   above it blames that view. A brief failure isn't blamed for a long delay. That the other causes

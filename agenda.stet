@@ -11,7 +11,8 @@ data Entry {
   timing: Timing,
   // The next moment that's a whole number of periods after the first round's.
   next_slot: Moment,
-  // When to make up for a refresh that failed or was canceled, or for a new or changed view.
+  // When to make up for a refresh that failed or was canceled, or for a view that's new, changed or
+  // damaged.
   retry_at: Moment? = none,
   // When it's due before its next slot, because its period has changed.
   extra_turn: Moment? = none,
@@ -230,9 +231,23 @@ pub fn Agenda.note_success(edit self, view: Size, now: Moment) {
   if @entries[view].backoff.take() is none { return }
 
   // Its readers may have been waiting for it to recover.
-  recovered_at = max(now.round_down(@options.tick), @latest_moment + @options.tick)
+  recovered_at = @soonest(now)
   @entries[view].recovered_at = recovered_at
   @check_by(recovered_at)
+}
+
+// Gives an extra turn at once to each of these views, which has or will have a damaged version.
+pub fn Agenda.note_damage(edit self, damaged: [Size], now: Moment) {
+  soonest = @soonest(now)
+  for view in damaged {
+    @entries[view].retry_at = min(soonest, @entries[view].retry_at else soonest)
+    @check_by(soonest)
+  }
+}
+
+// The moment of a round that's planned at once.
+fn Agenda.soonest(self, now: Moment) -> Moment {
+  max(now.round_down(@options.tick), @latest_moment + @options.tick)
 }
 
 fn Agenda.check_by(edit self, moment: Moment) { @next_check = min(moment, @next_check else moment) }

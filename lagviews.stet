@@ -278,6 +278,7 @@ pub fn Planner.report_success(edit self, refresh: Refresh, now: Moment) -> Miss?
 
   view = @running_view(refresh)
   @now = max(@now, now)
+  @agenda.note_damage(@ledger.damaged_by_running(view), @now)
   @ledger.finish(view)
   @agenda.note_success(view, @now)
   miss = @watches[view].finish(refresh.as_of, @now)
@@ -332,7 +333,8 @@ pub fn Planner.report_failure(edit self, refresh: Refresh, now: Moment) fails No
 
 // Reports that changes to a source or a view, up to and at `through`, may be missing from its log.
 // It doesn't stop a refresh that's already running. If one is applying those changes, its success
-// counts, but its view then refreshes in full until that succeeds.
+// counts. But its view is then due at once, as are the layers that are planned to read that
+// version, and it refreshes in full until that succeeds.
 pub fn Planner.report_lost_changes(edit self, name: Str, through: Moment) fails UnknownName {
   claim fails == (@ledger.catalog.find(name) is none)
 

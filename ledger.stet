@@ -272,6 +272,13 @@ pub fn Ledger.lose_changes(edit self, table: Table, through: Moment) {
   @lost_through[table] = max(through, @lost_through.get(table) else through)
 }
 
+// If the view's running refresh is applying changes that were lost, returns the view and every
+// layer that's planned to read what it makes.
+pub fn Ledger.damaged_by_running(self, view: Size) -> List<Size> {
+  if @loss_under_running(view) is none { return [] }
+  @dependents(view, @tracks[view].planned[0])
+}
+
 // Makes the running refresh the view's current version.
 pub fn Ledger.finish(edit self, view: Size) {
   require @tracks[view].running is not none
@@ -283,19 +290,18 @@ pub fn Ledger.finish(edit self, view: Size) {
     == (old @tracks[view].running is some(:incremental(since))
       and @has_lost_input(@catalog.views[view].declared, since))
 
-  // It started with no gap and no loss, so any loss that it has now was reported while it ran.
-  @gaps[view] = if @tracks[view].running is some(:incremental(since)) {
-    @input_with_loss(view, since)
-  } else {
-    none
-  }
-
+  @gaps[view] = @loss_under_running(view)
   @tracks[view].finish()
 }
 
-fn Ledger.input_with_loss(self, view: Size, since: Moment) -> Table? {
-  claim (result is not none) == @has_lost_input(@catalog.views[view].declared, since)
+// Returns an input that has lost changes which the view is applying. The refresh started with no
+// gap and no loss, so that was reported while it ran.
+fn Ledger.loss_under_running(self, view: Size) -> Table? {
+  claim (result is not none)
+    == (@tracks[view].running is some(:incremental(since))
+      and @has_lost_input(@catalog.views[view].declared, since))
 
+  :incremental(since) = try @tracks[view].running else return none
   node = @catalog.views[view]
   for source in node.sources {
     if @has_lost_changes(:source(source), since) { return :source(source) }

@@ -35,7 +35,7 @@ pub fn Agenda.redeclared(
   options: Options,
   now: Moment,
 ) -> Agenda {
-  soonest = max(now.round_down(options.tick), @latest_moment + options.tick)
+  soonest = @soonest(now)
   var next = Agenda { ..self, options, entries: [] }
   slacks = least_slacks(after, standings)
   var loads = List<Load>()

@@ -1,8 +1,8 @@
 // How soon a version is replaced, if it was made from lost changes or from another such version.
 
-import lagviews { Refresh, Version, View }
+import lagviews { Cause, IncrementalCost, Refresh, Version, View }
 import ./declarations { longest_lag }
-import ./office { Office, full, incremental, report, with_incremental_report }
+import ./office { Office, full, incremental, report, sales, with_incremental_report }
 import ./shop { at }
 import ./world { World }
 
@@ -65,6 +65,42 @@ test "damage is mended two layers up, and from each view that applied the lost c
   expect office.refreshes("report") == [incremental(155_200, from: 77_602)]
   expect office.refreshes("top") == [incremental(155_200, from: 77_602)]
   expect office.refreshes("other") == [incremental(155_200, from: 77_660)]
+}
+
+test "a damaged reader waits for its other input's slot only if there's no time before it" {
+  (full_cost, mended_as_of) = each<(Duration, u32)>((24s, 77_652), (26s, 77_700))
+  var views = with_incremental_report()
+  views[report].inputs.push("busy")
+  views.push(View {
+    name: "busy",
+    inputs: ["orders"],
+    max_lag: 85s,
+    full_cost,
+    full_refresh_records_changes: true,
+  })
+
+  var office = Office.new(77_651, views)
+  office.planner.report_lost_changes("orders", through: at(77_620))
+  office.run_to(77_660)
+  office.restart()
+  office.run_to(80_000)
+  expect office.refreshes("sales")[0] == full(77_652)
+  expect office.refreshes("report")[1..] == [full(mended_as_of)] and office.misses == []
+}
+
+test "a miss from mending damage blames the lost changes, and not a caller that asks in mid-tick" {
+  incremental_cost = IncrementalCost { fixed: 1.5s }
+  view = View { ..with_incremental_report()[sales], full_cost: 1m, incremental_cost }
+  var office = Office.new(521, [view])
+  office.planner.report_lost_changes("orders", through: at(500))
+  office.run_to(580)
+  office.fail_refresh("sales")
+  office.run_to(640)
+  expect office.refreshes("sales")[..2] == [full(521), full(572)]
+  expect office.misses[0].causes == [
+    Cause { view: "sales", reason: :changes_missing("orders"), delay: 58.5s },
+    Cause { view: "sales", reason: :failed, delay: 8s },
+  ]
 }
 
 // Runs until an incremental refresh is under way, if one ever is.

@@ -43,13 +43,10 @@ fn lose_orders(edit planner: Planner, through: u32) {
 test "changes that were lost during a refresh are made up for by a full one" {
   var planner = built()
   lose_orders(edit planner, through: 20)
-  causes = [Cause { view: "sales", reason: :changes_missing("orders"), delay: 18s }]
-  expect run(edit planner, "sales", 100, :full)
-    == Miss { view: "sales", deadline: at(110), late_by: 10s, causes }
-
-  run(edit planner, "dash", 120, :full)
-  run(edit planner, "sales", 150, :incremental(at(100)))
-  run(edit planner, "dash", 152, :incremental(at(100)))
+  expect run(edit planner, "sales", 52, :full) is none
+  run(edit planner, "dash", 72, :full)
+  run(edit planner, "sales", 100, :incremental(at(52)))
+  run(edit planner, "dash", 102, :incremental(at(52)))
 }
 
 test "if the full refresh that makes up for a loss fails, its retry is full too" {

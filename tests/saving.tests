@@ -37,8 +37,8 @@ test "a running refresh goes on after a restart, and a loss under it still count
   ]
 
   office.run_to(1440)
-  expect office.refreshes("sales") == [full(1400)]
-  expect office.refreshes("dash") == [incremental(1350, from: 1300), full(1400)]
+  expect office.refreshes("sales") == [full(1352), incremental(1400, from: 1352)]
+  expect office.refreshes("dash") == [incremental(1350, from: 1300)] + office.refreshes("sales")
 }
 
 test "a save is refused if it's cut short anywhere, added to, or altered in any byte" {
