@@ -175,6 +175,32 @@ test "a busy new view waits for its first turn just if a build before it would c
   expect office.refreshes("busy")[0] == full(built_as_of) and office.misses == []
 }
 
+// Runs a slow view until `now`, and then adds `live`, which takes three quarters of each tick.
+fn with_live(tick: Duration, now: Moment) -> Office {
+  slow = View { ..usual_views()[sales], max_lag: 1h }
+  var office = Office { planner: Planner.new(orders, [slow], at(0), Options { tick }), now: at(0) }
+  office.run_to(1259)
+  office.now = now
+  office.redeclare([
+    slow,
+    View { name: "live", inputs: ["orders"], max_lag: tick * 2, full_cost: tick * 3 / 4 },
+  ])
+  office.run_to(2000)
+  office
+}
+
+test "so does one that's added late in a tick that would have been its turn" {
+  now = each(1260..1320)
+  office = with_live(tick: 1m, now: at(u32(now)))
+  expect office.misses == []
+  expect office.refreshes("live")[0] == full(if now <= 1290 { 1260 } else { 1320 })
+}
+
+test "and it does with the default tick too" {
+  office = with_live(tick: 1s, now: at(1310) + 900ms)
+  expect office.misses == [] and office.refreshes("live")[0] == full(1311)
+}
+
 test "a failure doesn't cancel a refresh that only depends on it since a redeclaration" {
   var views = [("slow", "orders"), ("middle", "orders"), ("top", "middle")].map(((name, input)) => {
     View { name, inputs: [input], max_lag: 1m, full_cost: 1s }
