@@ -52,7 +52,9 @@ pub fn Office.new(
   Office { ..office, started: [], misses: [] }
 }
 
-pub fn Office.run_to(edit self, seconds: u32) {
+pub fn Office.run_to(edit self, seconds: u32) { @run_until(at(seconds)) }
+
+pub fn Office.run_until(edit self, end: Moment) {
   loop {
     while @jobs.find_where(job => job.1 <= @now) is some(ended) { @end_job(ended) }
     while @has_free_worker() and @planner.start_next(@now) is some(refresh) {
@@ -60,9 +62,9 @@ pub fn Office.run_to(edit self, seconds: u32) {
       @jobs.push((refresh, @now + refresh.estimated_cost))
     }
 
-    if @now >= at(seconds) { return }
+    if @now >= end { return }
     asks_at = if @has_free_worker() { @planner.next_wakeup() } else { none }
-    wakeup = min(asks_at else at(seconds), at(seconds))
+    wakeup = min(asks_at else end, end)
     expect wakeup > @now
     @now = min(wakeup, @jobs.map(job => job.1).min() else wakeup)
   }

@@ -1,7 +1,10 @@
 // What random redeclarations do to the views' turns and lags, when nothing else goes wrong.
 
+import lagviews { Planner }
 import random
-import ./declarations { longest_lag }
+import ./declarations { Declarations, longest_lag, up_to }
+import ./office { Office }
+import ./shop { at }
 import ./world { World }
 
 // Whether the table, and everything below it, have kept their declarations and periods.
@@ -116,5 +119,36 @@ test "new views that change no period, and build as quickly as usual, never miss
   after.redeclare(declared)
   if before.warehouse.views.all((view, _) => is_untouched(view, before, after)) {
     expect after.behave(longest_lag * 2).is_empty()
+  }
+}
+
+test "views that never miss in a new planner don't if they're added, anywhere in a tick" (
+  seed: u32,
+) {
+  set_time_limit(120s)
+  var rng = random.new(seed)
+  Declarations { sources, views, options } = Declarations.tight(edit rng)
+  end = u32(options.tick * 80 / 1s)
+  var fresh = Office {
+    planner: Planner.new(sources, views, at(0), options) catch _ { return },
+    now: at(0),
+  }
+
+  fresh.run_to(end)
+  if fresh.misses != [] { return }
+
+  for _ in 0..20 {
+    // A view whose period changes is allowed to miss.
+    planner = Planner.new(sources, views[..rng.below(views.size)], at(0), options) catch _ {
+      continue
+    }
+
+    if not planner.timings.all(timing => fresh.planner.timings.has(timing)) { continue }
+
+    var office = Office { planner, now: at(0) }
+    office.run_until(at(0) + up_to(edit rng, options.tick * 30))
+    office.redeclare(views, sources)
+    office.run_to(end)
+    expect office.misses == [] and office.planner.overdue(office.now) == []
   }
 }
