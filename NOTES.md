@@ -109,8 +109,9 @@ None.
 - A changed view's waiting refreshes are canceled, with those that wait for them. It stays changed if
   it's changed back, and holds no versions of its inputs to start from.
 - "At once" is as of the tick that has begun, or the next if that one has had its round.
-- A new view that's busy for well over half of its period waits for its first turn, if building it at
-  once would cost it or a reader a miss. It's still built within its lag.
+- A busy new view waits for its first turn, if building it at once would cost it or a reader a miss.
+  It's still built within its lag. That turn is never in a tick that's partly gone. It doesn't wait if
+  its first build is so much longer than usual that waiting would cost a miss too.
 - A refresh that's running when its view gains an incremental cost isn't the one more in full.
   Until that one, the view holds no versions of its inputs to start from.
 - A source that's removed and declared again keeps its losses. A view that's removed and declared

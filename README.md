@@ -205,7 +205,8 @@ view or back.
 | given an incremental cost, where it had none | It refreshes in full once more. |
 
 New and changed views, and the layers above them, are due at once. They wait if they'd make an input
-late, and so does a very busy new view that would make itself late. Lateness from a shortened lag, a
+late, and a busy new view waits for its first turn if building it at once would cost it or a reader a
+miss, unless its first build is too long to avoid one anyway. Lateness from a shortened lag, a
 new period or a changed view's full refresh has the cause `redeclared`. Nothing that's gone comes
 back, so a longer retention only keeps the changes that hadn't expired.
 
@@ -359,7 +360,8 @@ database and a schedule, with late starts, failures and lost changes:
   no version under simulated crashes and disk faults.
 - A redeclaration gets a new planner's periods or refusal, costs an untouched view no miss, and
   makes each view due when it should be. Declaring the same again changes nothing. Later misses are
-  put down to it, if nothing else has gone wrong.
+  put down to it, if nothing else has gone wrong. New views that alter no period never miss, wherever
+  in a tick they're added, if the lags have room for their first builds.
 - Every version that a trim gives up is released in the end, once. If nothing else goes wrong, a trim
   alters the refreshes only of the readers that would have started from one, and of the layers above
   them. Examples test that an older save restores, and that a reader's miss blames the trimmed view.

@@ -19,6 +19,8 @@ data Entry {
   // For a new view, how long its refreshes can be delayed before it or a reader misses its lag.
   // It's none once its first build is planned.
   slack: Duration? = none,
+  // How long it can delay the new readers that have the same first slot, if there are any.
+  readers_leeway: Duration? = none,
   // This is set from a failure until the view's next success.
   backoff: Duration? = none,
   // The first moment that a round could have had after the view last recovered.
@@ -113,6 +115,7 @@ pub fn Agenda.next_round(
     entry.next_slot += (moment - entry.next_slot).round_down(period) + period
     entry.retry_at = none
     entry.slack = none
+    entry.readers_leeway = none
   }
 
   @latest_moment = moment
@@ -178,12 +181,13 @@ fn Agenda.waits(
       room_at = max(room_at, waits[input] else moment)
     }
 
-    ends_at = starts_at + entry.timing.cost
-    is_too_late = if prospects[view].due_at > moment and prospects[view].healthy_since is not none {
-      usual_wait = entry.timing.latency - entry.timing.cost
-      ends_at > entry.next_slot + usual_wait
+    build_cost = catalog.views[view].declared.full_cost
+    ends_at = starts_at + if entry.slack is none { entry.timing.cost } else { build_cost }
+    is_bystander = prospects[view].due_at > moment and prospects[view].healthy_since is not none
+    is_too_late = if is_bystander {
+      entry.delay_at_slot(ends_at) > 0s
     } else {
-      entry.slack is some(slack) and entry.overrun(moment, ends_at) > slack
+      entry.would_miss(moment, ends_at)
     }
 
     if is_too_late { room_at = max(room_at, entry.next_slot) }
@@ -194,10 +198,29 @@ fn Agenda.waits(
   waits
 }
 
+// Returns how long the refresh at its next slot would be held up by one that ends at this time.
+fn Entry.delay_at_slot(self, ends_at: Moment) -> Duration {
+  usual_wait = @timing.latency - @timing.cost
+  ends_at - (@next_slot + usual_wait)
+}
+
+// Whether it's a new view, and building it before its slot would cost it or a reader a miss.
+fn Entry.would_miss(self, built_as_of: Moment, built_at: Moment) -> Bool {
+  (@slack is some(slack) and @overrun(built_as_of, built_at) > slack)
+    or (@readers_leeway is some(leeway) and @delay_at_slot(built_at) > max(leeway, 0s))
+}
+
 // A build between slots holds up the refreshes behind it. This returns how much staler than usual
 // the view would get, until the end of the first of those or the second.
 fn Entry.overrun(self, built_as_of: Moment, built_at: Moment) -> Duration {
-  stalest = max(built_at + @timing.cost - built_as_of, built_at + @timing.cost * 2 - @next_slot)
+  var stalest = max(built_at + @timing.cost - built_as_of, built_at + @timing.cost * 2 - @next_slot)
+
+  // The first is skipped if it's late, and still waiting when another is planned.
+  skipped_at = @next_slot + @timing.latency.round_down(@timing.period) + @timing.period
+  if built_at >= skipped_at {
+    stalest = max(stalest, skipped_at + @timing.latency - built_as_of)
+  }
+
   stalest - @timing.period - @timing.latency
 }
 

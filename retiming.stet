@@ -45,18 +45,24 @@ pub fn Agenda.redeclared(
     if standing.is_upset {
       entry.retry_at = soonest
       entry.was_canceled = false
+
+      // It's due anyway, and a slot that's partly gone would leave a new view no way to wait.
+      entry.next_slot = @slot_from(max(soonest, now), standing.timing.period)
     } else if not @keeps_period(standing) {
       entry.extra_turn = next.extra_turn(standing, inputs, loads, entry.next_slot, soonest)
     }
 
-    // A first build that takes longer than usual is allowed to cost a miss.
+    // A first build that's so long that it would cost a miss anyway has nothing to wait for.
     is_new = standing.origin == :added or entry.slack is not none
-    is_as_usual = after.views[view].declared.full_cost == standing.timing.cost
-    entry.slack = if is_new and is_as_usual { slacks[view] } else { none }
+    overrun = entry.overrun_at_slot(after.views[view].declared.full_cost, now)
+    entry.slack = if is_new and overrun <= slacks[view] { slacks[view] } else { none }
+    entry.readers_leeway = none
 
     loads.push(Load.new(standing.timing, inputs.map(input => loads[input])))
     next.entries.push(entry)
   }
+
+  next.leave_time_for_new_readers(after, now)
 
   // The caller is just as late as before for a view that's still due, and for no other.
   was_late_by = @lateness(before, now)
@@ -85,13 +91,38 @@ fn least_slacks(catalog: Catalog, standings: [Standing]) -> List<Duration> {
   slacks
 }
 
+// Returns how much staler than usual a new view would get, if its first build waited for its slot.
+fn Entry.overrun_at_slot(self, build_cost: Duration, now: Moment) -> Duration {
+  build_cost - @timing.cost + max(@next_slot - now, @timing.cost) - @timing.period
+}
+
+// A build at once may delay a view's refresh at its first slot. A new reader with the same slot is
+// delayed as much, and may be too busy to work that off as quickly.
+fn Agenda.leave_time_for_new_readers(edit self, catalog: Catalog, now: Moment) {
+  for view, node in reverse catalog.views {
+    reader = @entries[view]
+    build_cost = node.declared.full_cost
+    var leeway = (reader.slack else continue) - reader.overrun_at_slot(build_cost, now)
+    if reader.readers_leeway is some(above) {
+      leeway = min(leeway, above - (build_cost - reader.timing.cost))
+    }
+
+    for input in node.inputs {
+      edit entry = @entries[input]
+      if entry.slack is not none and entry.next_slot == reader.next_slot {
+        entry.readers_leeway = min(leeway, entry.readers_leeway else leeway)
+      }
+    }
+  }
+}
+
 fn Agenda.keeps_period(self, standing: Standing) -> Bool {
   standing.origin.was() is some(was) and @entries[was].timing.period == standing.timing.period
 }
 
 fn Agenda.carried_entry(self, standing: Standing, soonest: Moment) -> Entry {
   timing = standing.timing
-  next_slot = @first_moment + (soonest - @first_moment).round_up(timing.period)
+  next_slot = @slot_from(soonest, timing.period)
   was = standing.origin.was() else return Entry { timing, next_slot, recovered_at: soonest }
 
   entry = Entry { ..@entries[was], timing }
@@ -128,4 +159,9 @@ fn Agenda.is_free_at(self, view: Size, load: Load, moment: Moment) -> Bool {
 // Returns the last slot that isn't after the moment, for a view with this period.
 fn Agenda.slot_by(self, moment: Moment, period: Duration) -> Moment {
   @first_moment + (moment - @first_moment).round_down(period)
+}
+
+// Returns the first that isn't before it.
+fn Agenda.slot_from(self, moment: Moment, period: Duration) -> Moment {
+  @first_moment + (moment - @first_moment).round_up(period)
 }

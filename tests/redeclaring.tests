@@ -201,6 +201,26 @@ test "and it does with the default tick too" {
   expect office.misses == [] and office.refreshes("live")[0] == full(1311)
 }
 
+test "a new view waits too if the refresh behind its build would be skipped" {
+  incremental_cost = IncrementalCost { fixed: 19s }
+  views = [
+    View {
+      name: "a",
+      inputs: ["orders"],
+      max_lag: 100s,
+      full_cost: 20s,
+      full_refresh_records_changes: true,
+    },
+    View { name: "b", inputs: ["a"], max_lag: 84s, full_cost: 22s, incremental_cost },
+  ]
+
+  options = Options { tick: 10s, headroom_percent: 0 }
+  var office = Office { planner: Planner.new(orders, [], at(0), options), now: at(119) }
+  office.redeclare(views)
+  office.run_to(400)
+  expect office.misses == [] and office.refreshes("b")[0] == full(120)
+}
+
 test "a failure doesn't cancel a refresh that only depends on it since a redeclaration" {
   var views = [("slow", "orders"), ("middle", "orders"), ("top", "middle")].map(((name, input)) => {
     View { name, inputs: [input], max_lag: 1m, full_cost: 1s }

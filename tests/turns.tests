@@ -1,6 +1,6 @@
 // What random redeclarations do to the views' turns and lags, when nothing else goes wrong.
 
-import lagviews { Planner }
+import lagviews { Planner, View }
 import random
 import ./declarations { Declarations, longest_lag, up_to }
 import ./office { Office }
@@ -91,7 +91,7 @@ test "a view is due at once, keeps its turns, or is due within its new period" (
     soon = at_once + (inputs.map(input => after.timing(input).period).max() else 0s)
     if is_due_at_once(name, before, after) {
       // Or for its own, if it's new and so busy that it could make itself late.
-      is_busy = after.timing(name).cost * 2 + before.declared.options.tick > period
+      is_busy = view.full_cost + after.timing(name).cost + before.declared.options.tick > period
       expect turns[0]
         <= if is_busy and not before.warehouse.views.has(name) { at_once + period } else { soon }
     } else if period != before.timing(name).period {
@@ -122,6 +122,13 @@ test "new views that change no period, and build as quickly as usual, never miss
   }
 }
 
+// Whether every lag has room for all that the first builds take beyond the usual refreshes.
+fn has_room_for_builds(planner: Planner, views: [View]) -> Bool {
+  timings = Map.of(planner.timings, timing => (timing.view, timing))
+  extra = views.sum(view => view.full_cost - timings[view.name].cost)
+  views.all(view => timings[view.name].period + timings[view.name].latency + extra <= view.max_lag)
+}
+
 test "views that never miss in a new planner don't if they're added, anywhere in a tick" (
   seed: u32,
 ) {
@@ -135,7 +142,7 @@ test "views that never miss in a new planner don't if they're added, anywhere in
   }
 
   fresh.run_to(end)
-  if fresh.misses != [] { return }
+  if fresh.misses != [] or not has_room_for_builds(fresh.planner, views) { return }
 
   for _ in 0..20 {
     // A view whose period changes is allowed to miss.
