@@ -1,0 +1,80 @@
+// Changing a log's retention by README.md's steps, with a crash after any of them.
+
+import lagviews { Planner, Source, View }
+import ./office { Office, sales, usual_views }
+import ./shop { at }
+
+type Step = redeclare | store_save | lengthen_logs | shorten_logs
+
+const readme_steps: List<Step> = [:redeclare, :store_save, :lengthen_logs, :shorten_logs]
+
+// A log as it really is, whatever the planner has been told.
+data RealLog { retention: Duration, dropped_through: Moment }
+
+fn RealLog.expire(edit self, now: Moment) {
+  @dropped_through = max(@dropped_through, now - @retention)
+}
+
+data Site { office: Office, views: List<View>, logs: Map<Text, RealLog>, save: List<u8> }
+
+type Retentions = Map<Text, Duration>
+
+fn sources(retentions: Retentions) -> List<Source> {
+  retentions.map((name, change_retention) => Source { name, change_retention })
+}
+
+fn Site.take_step(edit self, step: Step, wanted: Retentions) {
+  for _, edit log in @logs { log.expire(@office.now) }
+  match step {
+    :redeclare => @office.redeclare(@views, sources(wanted))
+    :store_save => @save = @office.planner.save()
+    :lengthen_logs => for name, edit log in @logs {
+      log.retention = max(log.retention, wanted[name])
+    }
+    :shorten_logs => for name, edit log in @logs {
+      log.retention = min(log.retention, wanted[name])
+    }
+  }
+}
+
+// No incremental refresh may start from a moment whose changes a log has dropped by its end.
+fn Site.expect_safe_restart(edit self, deployed: Retentions, seconds: u32) {
+  @office = Office { planner: Planner.restore(@save), now: at(seconds) }
+  for refresh in @office.planner.running() { @office.planner.report_failure(refresh, at(seconds)) }
+  @office.redeclare(@views, sources(deployed))
+  @office.run_to(seconds + 300)
+  for refresh in @office.started {
+    :incremental(since) = refresh.method else continue
+    for _, edit log in @logs {
+      log.expire(max(at(seconds), refresh.as_of) + refresh.estimated_cost)
+      expect log.dropped_through <= since
+    }
+  }
+}
+
+fn expect_safe_change(before: Retentions, after: Retentions, change_at: u32, restart_at: u32) {
+  views = [View { ..usual_views()[sales], inputs: before.keys() }]
+  office = Office.new(change_at, views, sources(before))
+  logs = Map.of(
+    before.keys(),
+    name => (name, RealLog { retention: before[name], dropped_through: at(0) }),
+  )
+  var site = Site { office, views, logs, save: office.planner.save() }
+  var deployed = before
+  for step in readme_steps {
+    site.take_step(step, after)
+    if step == :redeclare { deployed = after }
+    var crashed = copy site
+    crashed.expect_safe_restart(deployed, restart_at)
+  }
+}
+
+test "a crash while a retention is raised or lowered loses no changes" {
+  (before, after) = each((2m, 24h), (24h, 2m))
+  expect_safe_change(
+    Map.of_pairs([("orders", before)]),
+    Map.of_pairs([("orders", after)]),
+    change_at: 1310,
+    restart_at: 1600,
+  )
+}
