@@ -60,12 +60,11 @@ fn expect_safe_change(before: Retentions, after: Retentions, change_at: u32, res
     name => (name, RealLog { retention: before[name], dropped_through: at(0) }),
   )
   var site = Site { office, views, logs, save: office.planner.save() }
-  var deployed = before
   for step in readme_steps {
     site.take_step(step, after)
-    if step == :redeclare { deployed = after }
-    var crashed = copy site
-    crashed.expect_safe_restart(deployed, restart_at)
+    var going_on = copy site, going_back = copy site
+    going_on.expect_safe_restart(after, restart_at)
+    if step != :shorten_logs { going_back.expect_safe_restart(before, restart_at) }
   }
 }
 
@@ -76,5 +75,21 @@ test "a crash while a retention is raised or lowered loses no changes" {
     Map.of_pairs([("orders", after)]),
     change_at: 1310,
     restart_at: 1600,
+  )
+}
+
+type Seconds = Int where 0 <= it <= 600
+
+test "nor does one at any time, while two are changed either way" (
+  before: [Seconds; 2],
+  after: [Seconds; 2],
+  change_at: Seconds,
+  down_for: Seconds,
+) {
+  expect_safe_change(
+    Map.of_pairs([("orders", before[0] * 1s), ("returns", before[1] * 1s)]),
+    Map.of_pairs([("orders", after[0] * 1s), ("returns", after[1] * 1s)]),
+    u32(change_at),
+    restart_at: u32(change_at + down_for),
   )
 }
