@@ -40,6 +40,8 @@ None.
   the time since the last refresh.
 - A full refresh leaves no record of what changed, unless its view says so. The views that read it
   then refresh in full too.
+- A declared retention is trusted. So I lengthen a log before I redeclare, and shorten one only after
+  I've saved the redeclaration.
 - A clock that jumps ahead is trusted, since an outage looks the same.
 - A view's lag is the time since the moment of its current version. Being just at the limit is no
   miss. Before its first version, the lag counts from when it was declared, so a long first build is

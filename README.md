@@ -103,7 +103,7 @@ word,** in place of the last one, all at once and durably:
 | before you call `release`. Delete all that it returns before you store the next | leave the planner counting on a deleted version, or strand a released one |
 | before you prune by `oldest_needed` | leave it counting on history that's gone |
 | after `report_lost_changes`, and before you truncate the log | get you an incremental refresh without its changes |
-| after `redeclare`, and before you change a query, a table or a log to match | get you a refresh by the old declarations |
+| after `redeclare`, and before you change a query or a table to match, or shorten a log | get you a refresh by the old declarations |
 
 One save can serve for several of those. After a restart:
 1. Restore the latest save, in one process only.
@@ -111,6 +111,16 @@ One save can serve for several of those. After a restart:
 3. Report each refresh in `running()`, once it has stopped: a success if its version is there, and
    otherwise a failure.
 4. Redeclare with the views that you deployed. If they're the same, that does nothing.
+
+**Never declare a longer retention than a log has at that time.** So to change retentions, in either
+direction or both:
+1. Lengthen each log that's to be longer. One with no `change_retention` is the longest.
+2. Deploy the new declarations, and redeclare with a `now` from after step 1.
+3. Store a save.
+4. Shorten each log that's to be shorter, once the refreshes that were running at step 2 have stopped.
+
+That's safe wherever you crash. Restart as above, and carry on from the step that you hadn't finished.
+Going back to the old retentions is a change too, and takes the same steps.
 
 You may be told again of a miss, or to delete a version that's already gone. This program, which is
 also demo/durable.stet, works that way, with a file for each version. Run it in an empty folder, kill
@@ -357,7 +367,8 @@ database and a schedule, with late starts, failures and lost changes:
   are the right ones, such as the input that lost changes, is mostly tested by examples.
 - A restored planner answers as one that was never saved, through any mix of calls. A save that's cut
   short or has a byte altered is refused, and saves don't grow. demo/durable.stet loses and strands
-  no version under simulated crashes and disk faults.
+  no version under simulated crashes and disk faults. A crash after any of the steps that change a
+  retention gives no incremental refresh whose changes the real log has dropped.
 - A redeclaration gets a new planner's periods or refusal, costs an untouched view no miss, and
   makes each view due when it should be. Declaring the same again changes nothing. Later misses are
   put down to it, if nothing else has gone wrong. New views that alter no period never miss, wherever

@@ -6,7 +6,7 @@ import ./shop { at }
 
 type Step = redeclare | store_save | lengthen_logs | shorten_logs
 
-const readme_steps: List<Step> = [:redeclare, :store_save, :lengthen_logs, :shorten_logs]
+const readme_steps: List<Step> = [:lengthen_logs, :redeclare, :store_save, :shorten_logs]
 
 // A log as it really is, whatever the planner has been told.
 data RealLog { retention: Duration, dropped_through: Moment }
