@@ -380,4 +380,5 @@ database and a schedule, with late starts, failures and lost changes:
 
 test/scale.stet runs 10,000 views through 40 rounds, in under a second for each of five shapes.
 Finding the log to blame among as many takes about as long. Saving, restoring and redeclaring them
-each take under a tenth of a second, and so does a round that trims them all.
+each take under a tenth of a second, and so does a round that trims them all, works off a backlog or
+mends damage to them all.

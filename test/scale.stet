@@ -1,6 +1,6 @@
 // Runs 10,000 views in each of several shapes, through good rounds, a stall and a mass failure.
 // It also has each refused for a short log, and takes the advice, and saves, redeclares and trims
-// each.
+// each. Last, one worker works off a backlog of each, and then mends a loss and retries a failure.
 
 import lagviews { IncrementalCost, Planner, Refresh, ScheduleError, Source, View }
 
@@ -146,6 +146,47 @@ fn trim_all(shape: Shape) -> Duration {
   Clock.monotonic() - began
 }
 
+// Every refresh waits for the worker until the log has expired. It returns how long it took to work
+// that off, to mend all that a loss damages, and for ten retries.
+fn fall_behind(shape: Shape) -> List<Duration> {
+  var now = Moment.epoch()
+  var planner = Planner.new([Source { name: "source", change_retention: 5m }], declare(shape), now)
+  first = planner.start_next(now) else panic("a round is due")
+  now += 1m
+  second = planner.start_next(now)
+  now += 1h
+
+  began = Clock.monotonic()
+  _ = planner.report_success(first, now)
+  if second is some(refresh) { _ = planner.report_success(refresh, now) }
+  run_due(edit planner, now)
+  if not planner.overdue(now).is_empty() { panic("every view should have caught up") }
+
+  caught_up = Clock.monotonic()
+  now = planner.next_wakeup() else panic("there are views")
+  applying = start_all(edit planner, now)
+  planner.report_lost_changes("source", through: now)
+  for refresh in applying { _ = planner.report_success(refresh, now) }
+  run_due(edit planner, now + 1s)
+  if planner.versions_to_keep().any(version => version.as_of != now + 1s) {
+    panic("every view should have been mended")
+  }
+
+  mended = Clock.monotonic()
+  for _ in 0..10 {
+    now = planner.next_wakeup() else panic("there are views")
+    while planner.start_next(now) is some(refresh) {
+      if refresh.view == "v0" {
+        planner.report_failure(refresh, now)
+      } else {
+        _ = planner.report_success(refresh, now)
+      }
+    }
+  }
+
+  [caught_up - began, mended - caught_up, Clock.monotonic() - mended]
+}
+
 fn main() {
   for shape in Shape.all {
     began = Clock.monotonic()
@@ -158,5 +199,6 @@ fn main() {
 
     Console.print("  save, restore and redeclare: {redeploy(shape).map(time => time.ms())} ms")
     Console.print("  a round that trims every view: {trim_all(shape).ms()} ms")
+    Console.print("  backlog, damage and retries: {fall_behind(shape).map(time => time.ms())} ms")
   }
 }
