@@ -25,7 +25,8 @@ pub data Precedence {
 pub type Lineup {
   // Every ready view. A refresh's deadline is a period after its moment.
   by_deadline: SortedSet<(Moment, Size)> = SortedSet.new(),
-  // Those that haven't been found to need a full refresh, by moment.
+  // Those that haven't been found to need a full refresh, by moment. It's only kept once the
+  // workers have been behind.
   maybe_incremental: SortedSet<(Moment, Size)> = SortedSet.new(),
   // Those that have, and have credit, by moment.
   on_credit: SortedSet<(Moment, Size)> = SortedSet.new(),
@@ -50,14 +51,14 @@ pub fn Lineup.of(ledger: Ledger, watches: [Watch], take precedence: Precedence) 
 // Returns false if the view was already in line.
 pub fn Lineup.add(edit self, view: Size, moment: Moment, period: Duration) -> Bool {
   is_new = @by_deadline.add((moment + period, view))
-  if is_new { _ = @maybe_incremental.add((moment, view)) }
+  if is_new and @precedence.behind_at is not none { _ = @maybe_incremental.add((moment, view)) }
   is_new
 }
 
 // Removes the view that's to start now, and returns it.
 pub fn Lineup.pop(edit self, ledger: Ledger, watches: [Watch], now: Moment) -> Size? {
   (_, urgent) = try @by_deadline.first()
-  if watches[urgent].has_waited_a_period(now) { @precedence.behind_at = now }
+  if watches[urgent].has_waited_a_period(now) { @fall_behind(ledger, now) }
   is_backlogged = @precedence.behind_at is some(at)
     and ledger.tracks[urgent].planned[0] <= at
     and ledger.would_be_full(urgent, now)
@@ -66,6 +67,8 @@ pub fn Lineup.pop(edit self, ledger: Ledger, watches: [Watch], now: Moment) -> S
   planned = ledger.tracks[view].planned
   timing = watches[view].timing
   _ = @by_deadline.remove((planned[0] + timing.period, view))
+  if @precedence.behind_at is none { return view }
+
   _ = @maybe_incremental.remove((planned[0], view))
   _ = @on_credit.remove((planned[0], view))
   if ledger.would_be_full(view, now) { @precedence.giving_way_since = none }
@@ -78,6 +81,15 @@ pub fn Lineup.pop(edit self, ledger: Ledger, watches: [Watch], now: Moment) -> S
 
   @precedence.spend_credit(timing.view)
   view
+}
+
+fn Lineup.fall_behind(edit self, ledger: Ledger, now: Moment) {
+  if @precedence.behind_at is none {
+    @maybe_incremental =
+      SortedSet.of(@by_deadline.keys().map(((_, view)) => (ledger.tracks[view].planned[0], view)))
+  }
+
+  @precedence.behind_at = now
 }
 
 // Returns a view that goes ahead of a backlogged refresh, if there's one left.

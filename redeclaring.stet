@@ -137,7 +137,7 @@ fn Planner.redeclared(
 
   Planner {
     agenda: @agenda.redeclared(@ledger.catalog, ledger.catalog, standings, options, @now),
-    ready: Lineup.of(ledger, watches, @ready.precedence),
+    ready: Lineup.of(ledger, watches, copy @ready.precedence),
     orphans: copy @orphans + @versions_outside(ledger.catalog),
     started_at: proof_only(watches.map(watch => watch.fresh_as_of)),
     timings,
