@@ -307,6 +307,9 @@ These hold for any declarations that are accepted, and any calls in any order.
   - a redeclaration gave the view its incremental cost, or found that the changes had expired
 
   The last case is only tested, and so is that a changed view can be incremental again.
+- **Damage.** When you report the success of a refresh whose changes were lost while it ran, its view
+  is due at once, and `next_wakeup` is no later. That the layers above are due too, and that the turns
+  are then taken, is only tested.
 - **Versions.** A version is needed if it's current, if a planned or running refresh reads it, or if
   a reader's running or next incremental refresh starts from it. `versions_to_keep` lists all of
   those, and `release` returns none of them and all the rest. `planned` lists every planned refresh.

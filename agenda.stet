@@ -261,11 +261,21 @@ pub fn Agenda.note_success(edit self, view: Size, now: Moment) {
 
 // Gives an extra turn at once to each of these views, which has or will have a damaged version.
 pub fn Agenda.note_damage(edit self, damaged: [Size], now: Moment) {
+  claim every view in damaged { @is_due_at_once(view, now) }
+
   soonest = @soonest(now)
   for view in damaged {
     @entries[view].retry_at = min(soonest, @entries[view].retry_at else soonest)
     @check_by(soonest)
   }
+}
+
+// Whether the view is due in the very next round, and the caller is told to ask for that round.
+pub spec fn Agenda.is_due_at_once(self, view: Size, now: Moment) -> Bool {
+  view < @entries.size
+    and @entries[view].due_at() <= @soonest(now)
+    and @next_check is some(check)
+    and check <= @soonest(now)
 }
 
 // The moment of a round that's planned at once.

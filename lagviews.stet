@@ -266,6 +266,13 @@ pub fn Planner.report_success(edit self, refresh: Refresh, now: Moment) -> Miss?
     }
   }
 
+  // It isn't left damaged until its regular turn.
+  claim if succeeds
+      and @ledger.catalog.find_view(refresh.view) is some(view)
+      and @ledger.gaps[view] is not none {
+    @agenda.is_due_at_once(view, @now)
+  }
+
   claim if succeeds { @now == max(old @now, now) }
   claim if succeeds {
     every view, node in @ledger.catalog.views {
