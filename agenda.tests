@@ -162,6 +162,7 @@ test "a caller is late for a turn that it had slept through, and not for one tha
 test "a view whose slot has gone by doesn't wait for an input that has a new period" {
   var agenda = Agenda.new(timings([10s, 100s, 100s]), Options {}, at(0))
   _ = agenda.due_at(90)
-  agenda.redeclare(all_kept, timings([50s, 100s, 100s], cost: 30s), last: 90, now: at(130))
+  origins: List<Origin> = [:kept(0), each<Origin>(:kept(1), :changed(1)), :kept(2)]
+  agenda.redeclare(origins, timings([50s, 100s, 100s], cost: 30s), last: 90, now: at(130))
   expect agenda.due_at(130) == [0, 1, 2] and agenda.next_check == at(150)
 }

@@ -41,13 +41,13 @@ pub fn Agenda.redeclared(
   var loads = List<Load>()
   for view, standing in standings {
     inputs = after.views[view].inputs
-    var entry = @carried_entry(standing, soonest)
+
+    // One that's due anyway is given no slot that's partly gone, or a new view couldn't wait.
+    slots_from = if standing.is_upset { max(soonest, now) } else { soonest }
+    var entry = @carried_entry(standing, soonest, slots_from)
     if standing.is_upset {
       entry.retry_at = soonest
       entry.was_canceled = false
-
-      // It's due anyway, and a slot that's partly gone would leave a new view no way to wait.
-      entry.next_slot = @slot_from(max(soonest, now), standing.timing.period)
     } else if not @keeps_period(standing) {
       entry.extra_turn = next.extra_turn(standing, inputs, loads, entry.next_slot, soonest)
     }
@@ -120,9 +120,9 @@ fn Agenda.keeps_period(self, standing: Standing) -> Bool {
   standing.origin.was() is some(was) and @entries[was].timing.period == standing.timing.period
 }
 
-fn Agenda.carried_entry(self, standing: Standing, soonest: Moment) -> Entry {
+fn Agenda.carried_entry(self, standing: Standing, soonest: Moment, slots_from: Moment) -> Entry {
   timing = standing.timing
-  next_slot = @slot_from(soonest, timing.period)
+  next_slot = @slot_from(slots_from, timing.period)
   was = standing.origin.was() else return Entry { timing, next_slot, recovered_at: soonest }
 
   entry = Entry { ..@entries[was], timing }
