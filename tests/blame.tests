@@ -1,8 +1,8 @@
 // Whether a miss names the right cause. In these worlds just one view goes wrong, so that's known.
 
 import lagviews { Miss, Reason }
-import ./declarations { longest_lag }
-import ./world { World }
+import ./helpers/declarations { longest_lag }
+import ./helpers/world { World }
 
 // Returns a world that's past its first builds, and one of its views.
 fn settled(seed: u32, pick: u8) -> (World, Text) {

@@ -1,10 +1,10 @@
 // How soon a version is replaced, if it was made from lost changes or from another such version.
 
 import lagviews { Cause, IncrementalCost, Refresh, Version, View }
-import ./declarations { longest_lag }
-import ./office { Office, full, incremental, report, sales, with_incremental_report }
-import ./shop { at }
-import ./world { World }
+import ./helpers/declarations { longest_lag }
+import ./helpers/office { Office, full, incremental, report, sales, with_incremental_report }
+import ./helpers/shop { at }
+import ./helpers/world { World }
 
 // Runs until a second before the time at which this refresh has to end.
 fn expect_end(edit office: Office, view: Str, as_of: u32, seconds: u32) {

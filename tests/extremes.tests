@@ -1,7 +1,9 @@
+// Times, costs and options at their extremes, and clocks that go back.
+
 import lagviews { IncrementalCost, Options, Planner, Refresh, ScheduleError, Source, View }
 import random
-import ./declarations { Declarations, up_to }
-import ./shop { at }
+import ./helpers/declarations { Declarations, up_to }
+import ./helpers/shop { at }
 
 type Time = Duration where it >= 0s
 data Layer { max_lag: Time, full_cost: Time, fixed: Time, per_hour: Time, records_changes: Bool }

@@ -1,7 +1,7 @@
 // Losses that are reported while a refresh is reading the changes.
 
 import lagviews { Cause, IncrementalCost, Method, Miss, Planner, Source, View }
-import ./shop { at, run_due, start }
+import ./helpers/shop { at, run_due, start }
 
 // Both views have a period of 50s, and are built as of 0.
 fn built(sales_records_changes: Bool = false) -> Planner {

@@ -4,7 +4,7 @@ import lagviews {
   DamagedSave, DeclarationError, NotRunning, Reason, RedeclarationError, ScheduleError, ShortLog,
   UnknownInput, UnknownName, UnknownView,
 }
-import ./shop { at }
+import ./helpers/shop { at }
 
 test "a wrong declaration is named" {
   (error, text) = each<(DeclarationError, Str)>(

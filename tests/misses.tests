@@ -1,5 +1,7 @@
+// Examples of misses, and of the causes that each is given.
+
 import lagviews { Cause, IncrementalCost, Miss, Options, Planner, Reason, Source, View }
-import ./shop { at, built_shop, run_due, run_until, shop, start }
+import ./helpers/shop { at, built_shop, run_due, run_until, shop, start }
 
 fn cause(view: Str, reason: Reason, delay: Duration) -> Cause { Cause { view, reason, delay } }
 

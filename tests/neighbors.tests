@@ -2,9 +2,9 @@
 
 import lagviews { IncrementalCost, Options, Planner, View }
 import random
-import ./declarations { Declarations, up_to }
-import ./office { Office, full, orders }
-import ./shop { at }
+import ./helpers/declarations { Declarations, up_to }
+import ./helpers/office { Office, full, orders }
+import ./helpers/shop { at }
 
 fn with_failing_stock(minutes: Int) -> Office {
   views = [

@@ -2,8 +2,8 @@
 
 import codec
 import lagviews { Planner }
-import ./office { Office, full, incremental, with_incremental_report }
-import ./shop { at }
+import ./helpers/office { Office, full, incremental, with_incremental_report }
+import ./helpers/shop { at }
 
 // It's of `Office.new(1310, with_incremental_report())`, from before there were trims.
 const hex = """

@@ -1,5 +1,7 @@
+// Examples of the planner's everyday calls.
+
 import lagviews { Method, NotRunning, Options, Planner, Refresh, Source, UnknownName, View }
-import ./shop { at, built_shop, run_due, run_until, shop, start, version }
+import ./helpers/shop { at, built_shop, run_due, run_until, shop, start, version }
 
 expect shop().timings.map(timing => timing.period) == [50s, 50s, 3500s]
 

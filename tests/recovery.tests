@@ -1,5 +1,7 @@
+// How failed refreshes are retried, and late ones skipped.
+
 import lagviews { NotRunning, Options, Planner, Source, View }
-import ./shop { at, built_shop, run_due, run_until, shop, start, version }
+import ./helpers/shop { at, built_shop, run_due, run_until, shop, start, version }
 
 test "a failure cancels the readers' refreshes, and one round makes up for them all" {
   var planner = shop()

@@ -1,8 +1,10 @@
+// What a redeclaration keeps, rebuilds and refuses, and when each view is then due.
+
 import lagviews {
   IncrementalCost, Options, Planner, RedeclarationError, ScheduleError, Source, UnknownName, View,
 }
-import ./office { Office, dash, full, incremental, orders, report, sales, usual_views }
-import ./shop { at, start, version }
+import ./helpers/office { Office, dash, full, incremental, orders, report, sales, usual_views }
+import ./helpers/shop { at, start, version }
 
 fn with_extra(max_lag: Duration) -> List<View> {
   usual_views() + [View { name: "extra", inputs: ["sales"], max_lag, full_cost: 2s }]

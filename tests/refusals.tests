@@ -1,7 +1,7 @@
 // Examples of what's refused, and of what mustn't be. They all use the default options.
 
 import lagviews { IncrementalCost, Planner, ScheduleError, ShortLog, Source, View }
-import ./shop { at }
+import ./helpers/shop { at }
 
 fn view(
   name: Str,

@@ -1,8 +1,8 @@
 // Changing a log's retention by README.md's steps, with a crash after any of them.
 
 import lagviews { Planner, Source, View }
-import ./office { Office, sales, usual_views }
-import ./shop { at }
+import ./helpers/office { Office, sales, usual_views }
+import ./helpers/shop { at }
 
 type Step = redeclare | store_save | lengthen_logs | shorten_logs
 

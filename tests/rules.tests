@@ -1,8 +1,8 @@
 // The rules in NOTES.md, tried on random views. The warehouse checks the first four at every step.
 
 import lagviews { Version }
-import ./declarations { longest_lag }
-import ./world { World }
+import ./helpers/declarations { longest_lag }
+import ./helpers/world { World }
 
 test "with good estimates, every view stays within its lag after the first builds" (seed: u32) {
   set_time_limit(120s)

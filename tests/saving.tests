@@ -1,9 +1,11 @@
+// What a save keeps, how large it gets, and which saves are refused.
+
 import crc
 import lagviews { DamagedSave, Planner, Reason, Refresh, Source, View }
 import random
-import ./declarations { Declarations, up_to }
-import ./office { Office, full, incremental, orders, usual_views, with_incremental_report }
-import ./shop { at }
+import ./helpers/declarations { Declarations, up_to }
+import ./helpers/office { Office, full, incremental, orders, usual_views, with_incremental_report }
+import ./helpers/shop { at }
 
 test "the running refreshes are listed as they were handed out, and the waiting ones aren't" {
   expect Office.new(101).planner.running() == [

@@ -2,8 +2,8 @@
 
 import lagviews { IncrementalCost, Options, Planner, ScheduleError, Source, Timing, View }
 import random { Rng }
-import ./declarations { Declarations, up_to }
-import ./timetable { all_fit, expected_timings, usable }
+import ./helpers/declarations { Declarations, up_to }
+import ./models/timetable { all_fit, expected_timings, usable }
 
 fn timings_of(declared: Declarations) -> Map<Text, Timing> {
   planner = Planner.new(declared.sources, declared.views, Moment.epoch(), declared.options)

@@ -1,9 +1,11 @@
 // What a trim releases, and which refreshes it makes full.
 
 import lagviews { Options, UnknownView, View }
-import ./office { Office, full, incremental, orders, report, sales, with_incremental_report }
+import ./helpers/office {
+  Office, full, incremental, orders, report, sales, with_incremental_report,
+}
 import ./old_save { office_from_old_save }
-import ./shop { at, version }
+import ./helpers/shop { at, version }
 
 pub fn after_trimming_sales(seconds: u32, views: [View] = with_incremental_report()) -> Office {
   var office = Office.new(seconds, views)

@@ -2,10 +2,10 @@
 
 import lagviews { Planner, View }
 import random
-import ./declarations { Declarations, longest_lag, up_to }
-import ./office { Office }
-import ./shop { at }
-import ./world { World }
+import ./helpers/declarations { Declarations, longest_lag, up_to }
+import ./helpers/office { Office }
+import ./helpers/shop { at }
+import ./helpers/world { World }
 
 // Whether the table, and everything below it, have kept their declarations and periods.
 fn is_untouched(name: Str, before: World, after: World) -> Bool {

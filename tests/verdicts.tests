@@ -2,8 +2,8 @@
 
 import lagviews { IncrementalCost, Options, Planner, ScheduleError, Source, View }
 import random { Rng }
-import ./declarations { Declarations }
-import ./timetable { all_fit, any_periods_fit, expected_timings, usable }
+import ./helpers/declarations { Declarations }
+import ./models/timetable { all_fit, any_periods_fit, expected_timings, usable }
 
 fn up_to(edit rng: Rng, limit: Duration) -> Duration { rng.below(limit.micros() + 1) * 1us }
 

@@ -2,10 +2,10 @@
 
 import lagviews { IncrementalCost, Planner, Source, View }
 import random { Rng }
-import ./declarations { longest_lag, up_to }
-import ./office { Office }
-import ./shop { at }
-import ./world { World }
+import ./helpers/declarations { longest_lag, up_to }
+import ./helpers/office { Office }
+import ./helpers/shop { at }
+import ./helpers/world { World }
 
 const day = 86_400
 const orders: List<Source> = [Source { name: "orders", change_retention: 70m }]

@@ -1,8 +1,8 @@
 // Which misses are put down to a redeclaration.
 
 import lagviews { Cause, IncrementalCost, Miss, Reason, View }
-import ./office { Office, dash, full, report, sales, usual_views }
-import ./shop { at }
+import ./helpers/office { Office, dash, full, report, sales, usual_views }
+import ./helpers/shop { at }
 
 fn cause(view: Str, reason: Reason, delay: Duration) -> Cause { Cause { view, reason, delay } }
 

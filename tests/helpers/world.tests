@@ -4,8 +4,8 @@ import graph
 import lagviews { Cause, Miss, Planner, RedeclarationError, Refresh, Timing, Version }
 import random { Rng }
 import ./declarations { Declarations, longest_lag, up_to }
-import ./queue { Queue }
-import ./warehouse { Warehouse }
+import ../models/queue { Queue }
+import ../models/warehouse { Warehouse }
 
 data Job { refresh: Refresh, expected_at: Moment, ends_at: Moment, will_fail: Bool }
 

@@ -1,8 +1,8 @@
 // Which misses are put down to a trim.
 
 import lagviews { Cause, Miss, Reason, View }
-import ./office { Office, dash, full, report, sales, with_incremental_report }
-import ./shop { at, version }
+import ./helpers/office { Office, dash, full, report, sales, with_incremental_report }
+import ./helpers/shop { at, version }
 import ./trimming { after_trimming_sales }
 
 // Its period is 450s, which is shorter than its full refresh.

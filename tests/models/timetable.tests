@@ -2,7 +2,7 @@
 // periods would work, and for a few views, whether any would.
 
 import lagviews { Timing, View }
-import ./declarations { Declarations }
+import ../helpers/declarations { Declarations }
 
 // Returns what to expect of each view at these periods, in the order of the declarations.
 pub fn expected_timings(declared: Declarations, period_of: fn(View) -> Duration) -> List<Timing> {
