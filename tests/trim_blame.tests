@@ -1,9 +1,10 @@
 // Which misses are put down to a trim.
 
 import lagviews { Cause, Miss, Reason, View }
-import ./helpers/office { Office, dash, full, report, sales, with_incremental_report }
+import ./helpers/office {
+  Office, after_trimming_sales, dash, full, report, sales, with_incremental_report,
+}
 import ./helpers/shop { at, version }
-import ./trimming { after_trimming_sales }
 
 // Its period is 450s, which is shorter than its full refresh.
 fn with_hurried_report() -> List<View> {

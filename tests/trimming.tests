@@ -2,20 +2,14 @@
 
 import lagviews { Options, UnknownView, View }
 import ./helpers/office {
-  Office, full, incremental, orders, report, sales, with_incremental_report,
+  Office, after_trimming_sales, full, incremental, orders, report, sales, with_incremental_report,
 }
-import ./old_save { office_from_old_save }
+import ./helpers/saves { first_layout, office_from }
 import ./helpers/shop { at, version }
-
-pub fn after_trimming_sales(seconds: u32, views: [View] = with_incremental_report()) -> Office {
-  var office = Office.new(seconds, views)
-  office.planner.trim("sales")
-  office
-}
 
 test "a trim releases the old version once, and the readers that are up to date go on as usual" {
   var office = if each(false, true) {
-    office_from_old_save()
+    office_from(first_layout, 1310)
   } else {
     Office.new(1310, with_incremental_report())
   }

@@ -52,6 +52,12 @@ pub fn Office.new(
   Office { ..office, started: [], misses: [] }
 }
 
+pub fn after_trimming_sales(seconds: u32, views: [View] = with_incremental_report()) -> Office {
+  var office = Office.new(seconds, views)
+  office.planner.trim("sales")
+  office
+}
+
 pub fn Office.run_to(edit self, seconds: u32) { @run_until(at(seconds)) }
 
 pub fn Office.run_until(edit self, end: Moment) {

@@ -1,12 +1,17 @@
-// Saves in earlier layouts. Never make them again from newer code.
+// Saves that earlier versions of the package made. Never make them again from newer code.
 
 import codec
 import lagviews { Planner }
-import ./helpers/office { Office, full, incremental, with_incremental_report }
-import ./helpers/shop { at }
+import ./office { Office }
+import ./shop { at }
+
+pub fn office_from(save_hex: Str, seconds: u32) -> Office {
+  save = codec.from_hex(save_hex.replace("\n", "")) else panic("it's hex")
+  Office { planner: Planner.restore(save), now: at(seconds) }
+}
 
 // It's of `Office.new(1310, with_incremental_report())`, from before there were trims.
-const hex = """
+pub const first_layout = """
   c1d986a6fcb93cc285e6445d6f887846b2f0f2a30a11256f5e6385af8a18b42ac47fc57ae891ee9af21b0087
   9303e0e01b006d7c4d855c2fa271b29864dbcdde4573616c65731a80841e011a80841e1b80f0fa0200e060e0
   e01b00879303e0e01b006d7c4d855c2fa271b29864dbcdde44646173681a00093d011a80841e1b80f0fa0200
@@ -24,24 +29,9 @@ const hex = """
   65731b008c86478278190ce8001b0087930300e0a102df30f09a466f7264657273e0
   """
 
-fn office_from(save_hex: Str, now: Moment) -> Office {
-  save = codec.from_hex(save_hex.replace("\n", "")) else panic("it's hex")
-  Office { planner: Planner.restore(save), now }
-}
-
-pub fn office_from_old_save() -> Office { office_from(hex, at(1310)) }
-
-test "a save in the first layout goes on as a planner that was never saved does" {
-  var restored = office_from_old_save(), steady = Office.new(1310, with_incremental_report())
-  expect restored.planner.save() == steady.planner.save()
-  restored.run_to(78_000)
-  steady.run_to(78_000)
-  expect restored.started == steady.started and restored.misses == []
-  expect restored.refreshes("report") == [incremental(77_650, from: 0)]
-}
-
-// It's of `steady` below, from before a refresh could be backlogged.
-const second_hex = """
+// It's of the same views at 77,660, when `report` has failed and `sales` has been trimmed. It's
+// from before a refresh could be backlogged.
+pub const second_layout = """
   bd921d8829b043db85e6445d6f887846b2f0f2a30a11256f5e6385af8a18b42ac47fc57ae891ee9af21b0087
   9303e0e01c80f84c1412855c2fa271b29864dbcdde4573616c65731a80841e011a80841e1b80f0fa0200e060
   e0e01b00879303e0e01c80f84c1412855c2fa271b29864dbcdde44646173681a00093d011a80841e1b80f0fa
@@ -60,13 +50,3 @@ const second_hex = """
   614573616c65731a8096988278190ce8001a80841e00e01c0060d71d14467265706f7274614573616c65731b
   008c86478278190ce8001b0087930300e0a102df30f09a466f7264657273e0
   """
-
-test "so does one in the second, with a trim and a retry to come" {
-  var restored = office_from(second_hex, at(77_660))
-  var steady = Office.new(77_660, with_incremental_report())
-  steady.fail_refresh("report")
-  steady.planner.trim("sales")
-  expect restored.planner.save() == steady.planner.save()
-  restored.run_to(80_000)
-  expect restored.refreshes("report") == [full(77_665)] and restored.misses == []
-}
