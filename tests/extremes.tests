@@ -2,7 +2,7 @@
 
 import lagviews { IncrementalCost, Options, Planner, Refresh, ScheduleError, Source, View }
 import random
-import ./helpers/declarations { Declarations, up_to }
+import ./helpers/declarations { Declarations, ms_up_to }
 import ./helpers/shop { at }
 
 type Time = Duration where it >= 0s
@@ -113,11 +113,11 @@ test "a time that's earlier than one before it counts as that one" (seed: u32) {
 
   var shaky = copy steady, running = List<Refresh>()
   for _ in 0..200 {
-    earlier = now - up_to(edit rng, 2m)
+    earlier = now - ms_up_to(edit rng, 2m)
     expect shaky.overdue(earlier) == steady.overdue(now)
 
     is_new_time = rng.below(3) == 0
-    if is_new_time { now += up_to(edit rng, 40s) }
+    if is_new_time { now += ms_up_to(edit rng, 40s) }
     reading = if is_new_time { now } else { earlier }
     if running.is_empty() or rng.below(2) == 0 {
       started = steady.start_next(now)

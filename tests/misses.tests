@@ -1,9 +1,7 @@
 // Examples of misses, and of the causes that each is given.
 
-import lagviews { Cause, IncrementalCost, Miss, Options, Planner, Reason, Source, View }
-import ./helpers/shop { at, built_shop, run_due, run_until, shop, start }
-
-fn cause(view: Str, reason: Reason, delay: Duration) -> Cause { Cause { view, reason, delay } }
+import lagviews { IncrementalCost, Miss, Options, Planner, Reason, Source, View }
+import ./helpers/shop { at, built_shop, cause, run_due, run_until, shop, start }
 
 // Runs the shop's round at 50 with these times, and returns the miss of `live`, which is due by 60.
 fn live_miss(edit planner: Planner, sales: (u32, u32), live: (u32, u32)) -> Miss? {

@@ -2,7 +2,7 @@
 
 import lagviews { IncrementalCost, Options, Planner, View }
 import random
-import ./helpers/declarations { Declarations, up_to }
+import ./helpers/declarations { Declarations, ms_up_to }
 import ./helpers/office { Office, full, orders }
 import ./helpers/shop { at }
 
@@ -62,7 +62,7 @@ test "whenever a view fails and recovers, only it and its reader are late for th
       name: "flaky",
       inputs: [if rng.below(2) == 0 { "s0" } else { names[rng.below(names.size)] }],
       max_lag: tick * 16,
-      full_cost: up_to(edit rng, tick * 4),
+      full_cost: ms_up_to(edit rng, tick * 4),
     }
 
     inputs: List<Text> = ["flaky", names[1 + rng.below(names.size - 1)]]
@@ -70,7 +70,7 @@ test "whenever a view fails and recovers, only it and its reader are late for th
     planner = Planner.new(declared.sources, views, at(0), declared.options) catch _ { continue }
     var calm = Office { planner, now: at(0) }
     var troubled = copy calm
-    troubled.failing_until["flaky"] = at(0) + up_to(edit rng, tick * 60)
+    troubled.failing_until["flaky"] = at(0) + ms_up_to(edit rng, tick * 60)
 
     // A view may miss anyway, after a long first build.
     calm.run_to(u32(tick * 80 / 1s))

@@ -2,9 +2,7 @@
 
 import lagviews { Cause, IncrementalCost, Miss, Reason, View }
 import ./helpers/office { Office, dash, full, report, sales, usual_views }
-import ./helpers/shop { at }
-
-fn cause(view: Str, reason: Reason, delay: Duration) -> Cause { Cause { view, reason, delay } }
+import ./helpers/shop { at, cause }
 
 fn causes(misses: [Miss], view: Str) -> List<List<Cause>> {
   misses.filter(miss => miss.view == view).map(miss => miss.causes)

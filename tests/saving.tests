@@ -3,7 +3,7 @@
 import crc
 import lagviews { DamagedSave, Planner, Reason, Refresh, Source, View }
 import random
-import ./helpers/declarations { Declarations, up_to }
+import ./helpers/declarations { Declarations, ms_up_to }
 import ./helpers/office { Office, full, incremental, orders, usual_views, with_incremental_report }
 import ./helpers/shop { at }
 
@@ -146,7 +146,7 @@ test "a planner that's restored again and again answers just as one that never w
       12 => {
         names = declared.names()
         name = names[rng.below(names.size)]
-        through = now - up_to(edit rng, 2m)
+        through = now - ms_up_to(edit rng, 2m)
         steady.report_lost_changes(name, through)
         restored.report_lost_changes(name, through)
       }
@@ -163,7 +163,7 @@ test "a planner that's restored again and again answers just as one that never w
         steady.trim(name)
         restored.trim(name)
       }
-      else => now += up_to(edit rng, 30s)
+      else => now += ms_up_to(edit rng, 30s)
     }
 
     expect restored.timings == steady.timings and restored.next_wakeup() == steady.next_wakeup()

@@ -2,7 +2,7 @@
 
 import lagviews { IncrementalCost, Options, Planner, ScheduleError, Source, Timing, View }
 import random { Rng }
-import ./helpers/declarations { Declarations, up_to }
+import ./helpers/declarations { Declarations, ms_up_to }
 import ./models/timetable { all_fit, expected_timings, usable }
 
 fn timings_of(declared: Declarations) -> Map<Text, Timing> {
@@ -94,9 +94,9 @@ fn roomy_views(edit rng: Rng, count: Size) -> (Declarations, Map<Text, Duration>
     inputs = List.filled_by(1 + rng.below(5), _ => names[rng.below(names.size)])
     slowest_input = inputs.map(input => periods.get(input) else 10s).max() else 10s
     period = min(slowest_input * [1, 1, 1, 2, 7, 60][rng.below(6)], max(slowest_input, 24h))
-    cost = up_to(edit rng, period / 3)
+    cost = ms_up_to(edit rng, period / 3)
     latency = cost + (inputs.map(input => latencies.get(input) else 0s).max() else 0s)
-    max_lag = (period + latency) * 10 / 9 + 1ms + up_to(edit rng, period)
+    max_lag = (period + latency) * 10 / 9 + 1ms + ms_up_to(edit rng, period)
 
     // An incremental one stays within that cost at any period, and may be hopeless in full.
     price = IncrementalCost { fixed: cost / 2, per_hour: 1h * (cost / 2).ms() / (max_lag.ms() + 1) }
@@ -105,7 +105,7 @@ fn roomy_views(edit rng: Rng, count: Size) -> (Declarations, Map<Text, Duration>
       name,
       inputs,
       max_lag,
-      full_cost: if is_incremental { cost + up_to(edit rng, max_lag * 2) } else { cost },
+      full_cost: if is_incremental { cost + ms_up_to(edit rng, max_lag * 2) } else { cost },
       incremental_cost: if is_incremental { price } else { none },
       full_refresh_records_changes: not is_incremental or rng.below(2) == 0,
     })
@@ -143,16 +143,16 @@ fn half_busy_views(edit rng: Rng) -> (Declarations, Map<Text, Duration>) {
     name = "v{number}"
     inputs = List.filled_by(rng.below(min(number, 3) + 1), _ => "v{rng.below(number)}")
     slowest_input = inputs.map(input => periods[input]).max() else options.tick
-    period = (slowest_input + up_to(edit rng, slowest_input * [0, 1, 10][rng.below(3)])).round_up(
-      options.tick
-    )
+    period = (
+      slowest_input + ms_up_to(edit rng, slowest_input * [0, 1, 10][rng.below(3)])
+    ).round_up(options.tick)
     wait = inputs.map(input => latencies[input]).max() else 0s
-    cost = up_to(edit rng, usable(declared, period) / 2)
-    fixed = up_to(edit rng, cost)
+    cost = ms_up_to(edit rng, usable(declared, period) / 2)
+    fixed = ms_up_to(edit rng, cost)
     price = IncrementalCost { fixed, per_hour: 1h * (cost - fixed).ms() / period.ms() }
 
     is_incremental = rng.below(3) > 0
-    full_cost = if is_incremental { cost + up_to(edit rng, period * 100) } else { cost }
+    full_cost = if is_incremental { cost + ms_up_to(edit rng, period * 100) } else { cost }
     shortest_lag = (period + wait + cost) * 100 / (100 - options.headroom_percent) + 1ms
     declared.sources.push(Source {
       name: "s{number}",

@@ -2,7 +2,7 @@
 
 import lagviews { Planner, View }
 import random
-import ./helpers/declarations { Declarations, longest_lag, up_to }
+import ./helpers/declarations { Declarations, longest_lag, ms_up_to }
 import ./helpers/office { Office }
 import ./helpers/shop { at }
 import ./helpers/world { World }
@@ -153,7 +153,7 @@ test "views that never miss in a new planner don't if they're added, anywhere in
     if not planner.timings.all(timing => fresh.planner.timings.has(timing)) { continue }
 
     var office = Office { planner, now: at(0) }
-    office.run_until(at(0) + up_to(edit rng, options.tick * 30))
+    office.run_until(at(0) + ms_up_to(edit rng, options.tick * 30))
     office.redeclare(views, sources)
     office.run_to(end)
     expect office.misses == [] and office.planner.overdue(office.now) == []

@@ -2,17 +2,15 @@
 
 import lagviews { IncrementalCost, Options, Planner, ScheduleError, Source, View }
 import random { Rng }
-import ./helpers/declarations { Declarations }
+import ./helpers/declarations { Declarations, micros_up_to }
 import ./models/timetable { all_fit, any_periods_fit, expected_timings, usable }
-
-fn up_to(edit rng: Rng, limit: Duration) -> Duration { rng.below(limit.micros() + 1) * 1us }
 
 // Returns sources and options, with no views yet.
 fn random_setting(edit rng: Rng, tick: Duration = 1s) -> Declarations {
   options = Options { tick, headroom_percent: rng.below(3) * 10 }
   sources = List.filled_by(4, number => Source {
     name: "s{number}",
-    change_retention: if number == 0 { none } else { up_to(edit rng, tick * 400) },
+    change_retention: if number == 0 { none } else { micros_up_to(edit rng, tick * 400) },
   })
 
   Declarations { sources, views: [], options }
@@ -27,12 +25,12 @@ fn random_group(edit rng: Rng, setting: Declarations, letter: Char, size: Size) 
     period += tick * rng.below(30)
     busiest = usable(setting, period)
     cost = if rng.below(2) == 0 {
-      up_to(edit rng, busiest)
+      micros_up_to(edit rng, busiest)
     } else {
-      busiest - up_to(edit rng, busiest / 8)
+      busiest - micros_up_to(edit rng, busiest / 8)
     }
 
-    fixed = up_to(edit rng, cost)
+    fixed = micros_up_to(edit rng, cost)
     price = IncrementalCost { fixed, per_hour: 1h * (cost - fixed).micros() / period.micros() }
     is_incremental = rng.below(4) > 0
     lag = (period + wait + cost) * 100 / (100 - setting.options.headroom_percent)
@@ -43,7 +41,7 @@ fn random_group(edit rng: Rng, setting: Declarations, letter: Char, size: Size) 
       name: "{letter}{number}",
       inputs,
       max_lag: lag * [80, 100, 102, 110, 130, 300][rng.below(6)] / 100,
-      full_cost: if is_incremental { cost + up_to(edit rng, period * 4) } else { cost },
+      full_cost: if is_incremental { cost + micros_up_to(edit rng, period * 4) } else { cost },
       incremental_cost: if is_incremental { price } else { none },
       full_refresh_records_changes: rng.below(3) > 0,
     })

@@ -2,7 +2,7 @@
 
 import lagviews { IncrementalCost, Planner, Source, View }
 import random { Rng }
-import ./helpers/declarations { longest_lag, up_to }
+import ./helpers/declarations { longest_lag, ms_up_to }
 import ./helpers/office { Office }
 import ./helpers/shop { at }
 import ./helpers/world { World }
@@ -93,8 +93,8 @@ test "a worker with more than it can ever do still gets to every view" {
 fn light_views(edit rng: Rng) -> List<View> {
   var views = alike(2 + rng.below(13))
   for number, edit view in views {
-    view.max_lag += up_to(edit rng, [0s, 10m, 2h][rng.below(3)])
-    view.full_cost -= up_to(edit rng, [0s, 19m][rng.below(2)])
+    view.max_lag += ms_up_to(edit rng, [0s, 10m, 2h][rng.below(3)])
+    view.full_cost -= ms_up_to(edit rng, [0s, 19m][rng.below(2)])
     view.full_refresh_records_changes = rng.below(2) == 0
     if number == 0 or rng.below(2) == 0 { continue }
     if rng.below(2) == 0 { view.inputs.clear() }
@@ -115,7 +115,7 @@ test "workers that have time for the usual refreshes catch up, whatever the laye
   expect office.planner.timings.all(timing => timing.is_incremental)
   expect_caught_up(edit office, from: day, until: day + 10_000)
 
-  office.now += up_to(edit rng, 6h)
+  office.now += ms_up_to(edit rng, 6h)
   expect_caught_up(edit office, from: 5 * day / 2, until: 5 * day / 2 + 10_000)
 }
 

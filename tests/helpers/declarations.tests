@@ -13,7 +13,7 @@ pub fn Declarations.random(edit rng: Rng) -> Declarations {
   is_wide = rng.below(2) == 0
   sources = List.filled_by(if is_wide { 4 } else { 2 }, number => Source {
     name: "s{number}",
-    change_retention: if number % 2 == 0 { none } else { up_to(edit rng, 10m) },
+    change_retention: if number % 2 == 0 { none } else { ms_up_to(edit rng, 10m) },
   })
 
   var names = sources.map(source => source.name), views = List<View>()
@@ -26,7 +26,7 @@ pub fn Declarations.random(edit rng: Rng) -> Declarations {
 
   options = Options {
     tick: if rng.below(2) == 0 { 1s } else { 250ms },
-    retry_delay: up_to(edit rng, 20s),
+    retry_delay: ms_up_to(edit rng, 20s),
   }
 
   Declarations { sources, views, options }
@@ -39,14 +39,14 @@ pub fn Declarations.tight(edit rng: Rng) -> Declarations {
   var latencies = Map<Text, Duration>.of_pairs([("s0", 0s)]), views = List<View>()
   for number in 0..=rng.below(5) {
     inputs = random_inputs(edit rng, latencies.keys(), most: 3)
-    cost = up_to(edit rng, period)
+    cost = ms_up_to(edit rng, period)
     latency = (inputs.map(input => latencies[input]).max() else 0s) + cost
     is_incremental = rng.below(4) == 0
     views.push(View {
       name: "v{number}",
       inputs,
-      max_lag: period * [1, 1, 1, 2][rng.below(4)] + latency + up_to(edit rng, tick / 2),
-      full_cost: if is_incremental { cost + up_to(edit rng, tick / 2) } else { cost },
+      max_lag: period * [1, 1, 1, 2][rng.below(4)] + latency + ms_up_to(edit rng, tick / 2),
+      full_cost: if is_incremental { cost + ms_up_to(edit rng, tick / 2) } else { cost },
       incremental_cost: if is_incremental { IncrementalCost { fixed: cost } } else { none },
       full_refresh_records_changes: true,
     })
@@ -77,7 +77,7 @@ pub fn Declarations.altered(self, edit rng: Rng) -> Declarations {
       5 => next.sources[source].change_retention = if rng.below(3) == 0 {
         none
       } else {
-        up_to(edit rng, 10m)
+        ms_up_to(edit rng, 10m)
       }
       6 => next.options = Options { ..next.options, headroom_percent: 10 + rng.below(3) * 5 }
       else => next.alter_view(edit rng, view)
@@ -126,7 +126,13 @@ fn Declarations.alter_view(edit self, edit rng: Rng, at: Int) {
   }
 }
 
-pub fn up_to(edit rng: Rng, limit: Duration) -> Duration { rng.below(limit.ms() + 1) * 1ms }
+// Draws a whole number of milliseconds.
+pub fn ms_up_to(edit rng: Rng, limit: Duration) -> Duration { rng.below(limit.ms() + 1) * 1ms }
+
+// Draws any time at all, for tests of what only just fits.
+pub fn micros_up_to(edit rng: Rng, limit: Duration) -> Duration {
+  rng.below(limit.micros() + 1) * 1us
+}
 
 fn random_inputs(edit rng: Rng, earlier: [Text], most: Int) -> List<Text> {
   if rng.below(2) == 0 { return [earlier[earlier.size - 1]] }
@@ -135,15 +141,15 @@ fn random_inputs(edit rng: Rng, earlier: [Text], most: Int) -> List<Text> {
 
 fn random_view(edit rng: Rng, name: Str, take inputs: List<Text>, usual_cost: Duration) -> View {
   price = IncrementalCost {
-    fixed: up_to(edit rng, usual_cost * 8 / 15),
-    per_hour: up_to(edit rng, usual_cost * 80),
+    fixed: ms_up_to(edit rng, usual_cost * 8 / 15),
+    per_hour: ms_up_to(edit rng, usual_cost * 80),
   }
 
   View {
     name,
     inputs,
-    max_lag: 30s + up_to(edit rng, if rng.below(2) == 0 { 30s } else { longest_lag - 30s }),
-    full_cost: up_to(edit rng, if rng.below(4) == 0 { usual_cost * 8 } else { usual_cost }),
+    max_lag: 30s + ms_up_to(edit rng, if rng.below(2) == 0 { 30s } else { longest_lag - 30s }),
+    full_cost: ms_up_to(edit rng, if rng.below(4) == 0 { usual_cost * 8 } else { usual_cost }),
     incremental_cost: if rng.below(4) == 0 { none } else { price },
     full_refresh_records_changes: rng.below(2) == 0,
   }

@@ -1,10 +1,14 @@
 // A small shop's views, and shorthand for driving a planner by hand.
 
-import lagviews { IncrementalCost, Miss, Options, Planner, Refresh, Source, Version, View }
+import lagviews {
+  Cause, IncrementalCost, Miss, Options, Planner, Reason, Refresh, Source, Version, View,
+}
 
 pub fn at(seconds: u32) -> Moment { Moment.from_seconds(seconds) }
 
 pub fn version(view: Str, seconds: u32) -> Version { Version { view, as_of: at(seconds) } }
+
+pub fn cause(view: Str, reason: Reason, delay: Duration) -> Cause { Cause { view, reason, delay } }
 
 // `sales` and `live` are refreshed every 50s, and `report` every 3,500s.
 pub fn shop(retry_delay: Duration = 5s) -> Planner {

@@ -3,7 +3,7 @@
 import graph
 import lagviews { Cause, Miss, Planner, RedeclarationError, Refresh, Timing, Version }
 import random { Rng }
-import ./declarations { Declarations, longest_lag, up_to }
+import ./declarations { Declarations, longest_lag, ms_up_to }
 import ../models/queue { Queue }
 import ../models/warehouse { Warehouse }
 
@@ -47,7 +47,7 @@ pub type World {
 pub fn World.new(seed: u32, any_options: Bool = false) -> World {
   var rng = random.new(seed)
   loop {
-    now = Moment.epoch() + up_to(edit rng, 2h) - 1h
+    now = Moment.epoch() + ms_up_to(edit rng, 2h) - 1h
     var declared = Declarations.random(edit rng)
     if any_options {
       declared.options.headroom_percent = [0, 0, 10, 30][rng.below(4)]
@@ -71,11 +71,11 @@ pub fn World.misbehave(edit self) {
     13 => if not @jobs.is_empty() { @report_failure(@rng.below(@jobs.size)) }
     14 => {
       names = @warehouse.names()
-      @lose_changes(names[@rng.below(names.size)], through: @now - up_to(edit @rng, 2m))
+      @lose_changes(names[@rng.below(names.size)], through: @now - ms_up_to(edit @rng, 2m))
     }
-    15 => @now += up_to(edit @rng, 4m)
+    15 => @now += ms_up_to(edit @rng, 4m)
     16 => if not @jobs.is_empty() { @lose_changes_under(@rng.below(@jobs.size)) }
-    else => @now += up_to(edit @rng, 20s)
+    else => @now += ms_up_to(edit @rng, 20s)
   }
 
   @warehouse.clean_up(edit @planner)
@@ -111,9 +111,9 @@ pub fn World.behave(edit self, time: Duration) -> ignorable Set<Text> {
 
 // Behaves for a while, and stops anywhere between two events, with no work left waiting.
 pub fn World.behave_a_while(edit self) -> ignorable Set<Text> {
-  stale = @behave(up_to(edit @rng, [1s, 1m, longest_lag][@rng.below(3)]))
+  stale = @behave(ms_up_to(edit @rng, [1s, 1m, longest_lag][@rng.below(3)]))
   @start_all()
-  @now += up_to(edit @rng, @next_event() - @now)
+  @now += ms_up_to(edit @rng, @next_event() - @now)
   stale
 }
 
