@@ -107,7 +107,7 @@ fn expect_end(edit office: Office, view: Str, as_of: u32, seconds: u32) {
 
 // `sales` has just succeeded, though `orders` lost changes that it was applying.
 fn with_damaged_sales(as_of: u32) -> Office {
-  var office = Office.new(as_of + 1, with_incremental_report())
+  var office = Office.after(as_of + 1, with_incremental_report())
   office.planner.report_lost_changes("orders", through: at(as_of - 30))
   office.now = at(as_of + 2)
   expect office.planner.report_success(office.jobs.remove(0).0, office.now) is none
@@ -146,7 +146,7 @@ test "damage is mended two layers up, and from each view that applied the lost c
   var views = with_incremental_report()
   views.push(View { ..views[report], name: "top", inputs: ["report"], full_cost: 10m })
   views.push(View { ..views[report], name: "other", inputs: ["orders"] })
-  var office = Office.new(77_601, views)
+  var office = Office.after(77_601, views)
   office.planner.report_lost_changes("orders", through: at(77_570))
   expect_end(edit office, "other", as_of: 77_660, seconds: 78_860)
   expect_end(edit office, "report", as_of: 77_602, seconds: 78_862)
@@ -170,7 +170,7 @@ test "a damaged reader waits for its other input's slot only if there's no time 
     full_refresh_records_changes: true,
   })
 
-  var office = Office.new(77_651, views)
+  var office = Office.after(77_651, views)
   office.planner.report_lost_changes("orders", through: at(77_620))
   office.run_to(77_660)
   office.restart()
@@ -182,7 +182,7 @@ test "a damaged reader waits for its other input's slot only if there's no time 
 test "a miss from mending damage blames the lost changes, and not a caller that asks in mid-tick" {
   incremental_cost = IncrementalCost { fixed: 1.5s }
   view = View { ..with_incremental_report()[sales], full_cost: 1m, incremental_cost }
-  var office = Office.new(521, [view])
+  var office = Office.after(521, [view])
   office.planner.report_lost_changes("orders", through: at(500))
   office.run_to(580)
   office.fail_refresh("sales")

@@ -1,6 +1,6 @@
 // What a failing view does to the views that don't read it.
 
-import lagviews { IncrementalCost, Options, Planner, View }
+import lagviews { IncrementalCost, Options, View }
 import random
 import ./helpers/declarations { Declarations, ms_up_to }
 import ./helpers/office { Office, full, orders }
@@ -14,11 +14,9 @@ fn with_failing_stock(minutes: Int) -> Office {
     View { name: "report", inputs: ["stock", "sales"], max_lag: 24h, full_cost: 1m },
   ]
 
-  Office {
-    planner: Planner.new(orders, views, at(0), Options { tick: 1m }),
-    now: at(0),
-    failing_until: Map.of_pairs([("stock", at(0) + minutes * 1m)]),
-  }
+  var office = Office.new(views, options: Options { tick: 1m })
+  office.failing_until["stock"] = at(0) + minutes * 1m
+  office
 }
 
 test "a view that recovers late in a tick costs its reader's other input nothing" {
@@ -43,7 +41,7 @@ test "a retry waits if its input's first build has left no time for it" {
     View { name: "report", inputs: ["stock", "sales"], max_lag: 1h, full_cost: 1s },
   ]
 
-  var office = Office.new(0, views)
+  var office = Office.after(0, views)
   office.failing_until["stock"] = at(1)
   office.run_to(60)
   expect office.refreshes("report") == [full(retried_as_of)]
@@ -67,8 +65,7 @@ test "whenever a view fails and recovers, only it and its reader are late for th
 
     inputs: List<Text> = ["flaky", names[1 + rng.below(names.size - 1)]]
     views = declared.views + [flaky, View { ..flaky, name: "top", inputs, max_lag: tick * 100 }]
-    planner = Planner.new(declared.sources, views, at(0), declared.options) catch _ { continue }
-    var calm = Office { planner, now: at(0) }
+    var calm = Office.new(views, declared.sources, declared.options) catch _ { continue }
     var troubled = copy calm
     troubled.failing_until["flaky"] = at(0) + ms_up_to(edit rng, tick * 60)
 

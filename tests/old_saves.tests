@@ -5,7 +5,7 @@ import ./helpers/saves { first_layout, office_from, second_layout }
 
 test "a save in the first layout goes on as a planner that was never saved does" {
   var restored = office_from(first_layout, 1310)
-  var steady = Office.new(1310, with_incremental_report())
+  var steady = Office.after(1310, with_incremental_report())
   expect restored.planner.save() == steady.planner.save()
   restored.run_to(78_000)
   steady.run_to(78_000)
@@ -15,7 +15,7 @@ test "a save in the first layout goes on as a planner that was never saved does"
 
 test "so does one in the second, with a trim and a retry to come" {
   var restored = office_from(second_layout, 77_660)
-  var steady = Office.new(77_660, with_incremental_report())
+  var steady = Office.after(77_660, with_incremental_report())
   steady.fail_refresh("report")
   steady.planner.trim("sales")
   expect restored.planner.save() == steady.planner.save()

@@ -9,7 +9,7 @@ fn causes(misses: [Miss], view: Str) -> List<List<Cause>> {
 }
 
 test "a shortened lag applies at once" {
-  var office = Office.new(10_010), views = usual_views()
+  var office = Office.after(10_010), views = usual_views()
   views[report].max_lag = 1h
   office.redeclare(views)
   if each(false, true) { office.restart() }
@@ -29,7 +29,7 @@ test "a shortened lag applies at once" {
 }
 
 test "it's blamed for a refresh that was planned in time for the old one" {
-  var office = Office.new(76_600), views = usual_views()
+  var office = Office.after(76_600), views = usual_views()
   views[report].max_lag = 1h
   office.redeclare(views)
   office.run_to(85_000)
@@ -39,7 +39,7 @@ test "it's blamed for a refresh that was planned in time for the old one" {
 test "it shares the blame for a delay that the old one had room for, though the period stays" {
   var views = usual_views()
   views[sales].max_lag = 1h
-  var office = Office.new(1310, views)
+  var office = Office.after(1310, views)
   office.now = at(1600)
   office.redeclare(usual_views())
   expect causes(office.planner.overdue(at(1600)), "sales")
@@ -50,7 +50,7 @@ test "it shares the blame for a delay that the old one had room for, though the 
 }
 
 test "an outage before a redeclaration is still the caller's" {
-  var office = Office.new(1310), views = usual_views()
+  var office = Office.after(1310), views = usual_views()
   views[dash].max_lag = 30s
   office.now = at(1600)
   office.redeclare(views)
@@ -60,7 +60,7 @@ test "an outage before a redeclaration is still the caller's" {
 }
 
 test "a changed view's full refresh is blamed by its readers too, and a later loss isn't hidden" {
-  var office = Office.new(1340), views = usual_views()
+  var office = Office.after(1340), views = usual_views()
   views[sales].revision = "2"
   views[sales].full_cost = 25s
   office.redeclare(views)
@@ -79,7 +79,7 @@ test "a changed view's full refresh is blamed by its readers too, and a later lo
 
 test "the full refresh after gaining an incremental cost is blamed on the redeclaration" {
   var view = View { name: "v", inputs: ["orders"], max_lag: 1m, full_cost: 20s }
-  var office = Office.new(30, [view])
+  var office = Office.after(30, [view])
   view.incremental_cost = IncrementalCost { fixed: 2s }
   office.redeclare([view])
   office.run_to(300)
@@ -88,7 +88,7 @@ test "the full refresh after gaining an incremental cost is blamed on the redecl
 
 test "so is the backlog from a turn that a new period brings early" {
   var view = View { name: "v", inputs: ["orders"], max_lag: 1m, full_cost: 25s }
-  var office = Office.new(29, [view])
+  var office = Office.after(29, [view])
   view.max_lag = 62s
   office.redeclare([view])
   office.run_to(110)
@@ -99,7 +99,7 @@ test "so is the backlog from a turn that a new period brings early" {
 test "a new view's lag counts from the redeclaration, and a long build is a first build" {
   incremental_cost = IncrementalCost { fixed: 2s }
   big = View { name: "big", inputs: ["sales"], max_lag: 1m, full_cost: 70s, incremental_cost }
-  var office = Office.new(1310)
+  var office = Office.after(1310)
   office.redeclare(usual_views() + [big])
   office.run_to(1382)
   expect office.misses == [
@@ -113,7 +113,7 @@ test "a new view's lag counts from the redeclaration, and a long build is a firs
 }
 
 test "an input that hangs is still blamed once its reader's refreshes are canceled" {
-  var office = Office.new(1351), views = usual_views()
+  var office = Office.after(1351), views = usual_views()
   office.jobs[0].1 = at(9000)
   office.run_to(5010)
   views[dash].revision = "2"
@@ -125,7 +125,7 @@ test "a refresh that was running in full as usual isn't put down to missing chan
   var views = usual_views()
   views[sales].incremental_cost = none
   views[report].incremental_cost = IncrementalCost { fixed: 1m }
-  var office = Office.new(77_000, views)
+  var office = Office.after(77_000, views)
   expect office.jobs.any(job => job.0.view == "report")
   views[sales].full_refresh_records_changes = true
   views[report].max_lag = 1h
@@ -139,7 +139,7 @@ test "a full refresh that catches up after a rebuild is blamed on the redeclarat
   views[sales].full_cost = 3m
   views[dash].incremental_cost = IncrementalCost { fixed: 0s, per_hour: 10m }
   views.push(View { ..views[sales], name: "top", inputs: ["dash"] })
-  var office = Office.new(5000, views)
+  var office = Office.after(5000, views)
   views[sales].revision = "2"
   office.redeclare(views)
   office.run_to(7000)

@@ -11,7 +11,7 @@ fn with_extra(max_lag: Duration) -> List<View> {
 }
 
 test "a new view is built at once, and the others keep their turns" {
-  var office = Office.new(1310)
+  var office = Office.after(1310)
   office.redeclare(with_extra(1m))
   expect ["sales", "dash", "report"].map(view => office.period(view)) == [50s, 50s, 76_550s]
   office.run_to(76_600)
@@ -22,14 +22,14 @@ test "a new view is built at once, and the others keep their turns" {
 }
 
 test "a new view may change every period" {
-  var office = Office.new(1310)
+  var office = Office.after(1310)
   office.redeclare(with_extra(30s))
   expect ["extra", "sales", "dash", "report"].map(view => office.period(view))
     == [23s, 23s, 46s, 76_544s]
 }
 
 test "either way it costs no miss and no full refresh" {
-  var office = Office.new(1310)
+  var office = Office.after(1310)
   office.redeclare(with_extra(each(1m, 30s)))
   office.run_to(1310 + 86_400)
   expect office.misses == []
@@ -39,7 +39,7 @@ test "either way it costs no miss and no full refresh" {
 fn after_revising_sales() -> Office {
   var views = usual_views()
   views[sales].full_refresh_records_changes = true
-  var office = Office.new(1310, views)
+  var office = Office.after(1310, views)
   views[sales].revision = "2"
   office.redeclare(views)
   office
@@ -65,7 +65,7 @@ test "a rebuild that fails is still owed after a restart" {
 }
 
 test "a refusal changes nothing" {
-  var office = Office.new(110)
+  var office = Office.after(110)
   before = office.planner.save()
   var revised = usual_views(), hurried = usual_views()
   revised[report].revision = "2"
@@ -84,7 +84,7 @@ test "a refusal changes nothing" {
 }
 
 test "declaring the same again, in any order, changes nothing" {
-  var office = Office.new(101)
+  var office = Office.after(101)
   before = office.planner.save()
   office.now = at(500)
   office.redeclare(each(usual_views(), usual_views().reversed()))
@@ -92,7 +92,7 @@ test "declaring the same again, in any order, changes nothing" {
 }
 
 test "a removed view's version is released once" {
-  var office = Office.new(1310)
+  var office = Office.after(1310)
   office.redeclare(usual_views()[..report])
   if each(false, true) { office.restart() }
   expect office.planner.release() == [version("report", 0)] and office.planner.release() == []
@@ -105,7 +105,7 @@ test "a removed view's version is released once" {
 }
 
 test "a view that's removed and declared again is new, and never reuses a moment" {
-  var office = Office.new(0, views: [])
+  var office = Office.after(0, views: [])
   office.redeclare(usual_views())
   _ = office.planner.report_success(start(edit office.planner, "sales", 0), at(0))
   office.redeclare([])
@@ -118,7 +118,7 @@ test "a view that's removed and declared again is new, and never reuses a moment
 
 test "a longer retention only helps if it comes before the changes expire" {
   (raised_at, refresh) = each((at(1310), incremental(1600, from: 1300)), (at(1600), full(1600)))
-  var office = Office.new(1310, sources: [Source { name: "orders", change_retention: 2m }])
+  var office = Office.after(1310, sources: [Source { name: "orders", change_retention: 2m }])
   office.now = raised_at
   office.redeclare(usual_views(), [Source { name: "orders", change_retention: 24h }])
   if each(false, true) { office.restart() }
@@ -128,7 +128,7 @@ test "a longer retention only helps if it comes before the changes expire" {
 }
 
 test "a view that gains an incremental cost refreshes in full once more" {
-  var office = Office.new(1310), views = usual_views()
+  var office = Office.after(1310), views = usual_views()
   views[report].incremental_cost = IncrementalCost { fixed: 1m }
   office.redeclare(views)
   office.run_to(2 * 86_400)
@@ -137,7 +137,7 @@ test "a view that gains an incremental cost refreshes in full once more" {
 }
 
 test "a changed view's waiting refresh is canceled, and its input's goes on" {
-  var office = Office.new(1351), views = usual_views()
+  var office = Office.after(1351), views = usual_views()
   views[dash].inputs.push("orders")
   office.redeclare(views)
   expect office.planner.planned() == [version("sales", 1350)]
@@ -149,14 +149,14 @@ test "a new view waits if its input's first build has left no time for it" {
   (build, built_as_of) = each<(Duration, u32)>((48s, 10), (49s, 50))
   var views = with_extra(1m)
   views[sales].full_cost = build
-  var office = Office.new(10, views[..=report])
+  var office = Office.after(10, views[..=report])
   office.redeclare(views)
   office.run_to(60)
   expect office.refreshes("extra")[0] == full(built_as_of)
 }
 
 test "new options apply, and stay until others are given" {
-  var office = Office.new(1310)
+  var office = Office.after(1310)
   office.planner.redeclare(orders, usual_views(), at(1310), Options {
     headroom_percent: 0,
     retry_delay: 9s,
@@ -171,7 +171,7 @@ test "new options apply, and stay until others are given" {
 test "a busy new view waits for its first turn just if a build before it would cost it its lag" {
   // Its turns are 29s apart, and the next is at 1,334.
   (now, built_as_of) = each<(u32, u32)>((1319, 1319), (1320, 1334))
-  var office = Office.new(now, views: [])
+  var office = Office.after(now, views: [])
   office.redeclare([View { name: "busy", inputs: ["orders"], max_lag: 1m, full_cost: 25s }])
   office.run_to(2000)
   expect office.refreshes("busy")[0] == full(built_as_of) and office.misses == []
@@ -180,7 +180,7 @@ test "a busy new view waits for its first turn just if a build before it would c
 // Runs a slow view until `now`, and then adds `live`, which takes three quarters of each tick.
 fn with_live(tick: Duration, now: Moment) -> Office {
   slow = View { ..usual_views()[sales], max_lag: 1h }
-  var office = Office { planner: Planner.new(orders, [slow], at(0), Options { tick }), now: at(0) }
+  var office = Office.new([slow], options: Options { tick })
   office.run_to(1259)
   office.now = now
   office.redeclare([
@@ -217,7 +217,8 @@ test "a new view waits too if the refresh behind its build would be skipped" {
   ]
 
   options = Options { tick: 10s, headroom_percent: 0 }
-  var office = Office { planner: Planner.new(orders, [], at(0), options), now: at(119) }
+  var office = Office.new([], orders, options)
+  office.run_to(119)
   office.redeclare(views)
   office.run_to(400)
   expect office.misses == [] and office.refreshes("b")[0] == full(120)

@@ -39,7 +39,7 @@ fn Site.take_step(edit self, step: Step, wanted: Retentions) {
 
 // No incremental refresh may start from a moment whose changes a log has dropped by its end.
 fn Site.expect_safe_restart(edit self, deployed: Retentions, seconds: u32) {
-  @office = Office { planner: Planner.restore(@save), now: at(seconds) }
+  @office = Office.of(Planner.restore(@save), seconds)
   for refresh in @office.planner.running() { @office.planner.report_failure(refresh, at(seconds)) }
   @office.redeclare(@views, sources(deployed))
   @office.run_to(seconds + 300)
@@ -54,7 +54,7 @@ fn Site.expect_safe_restart(edit self, deployed: Retentions, seconds: u32) {
 
 fn expect_safe_change(before: Retentions, after: Retentions, change_at: u32, restart_at: u32) {
   views = [View { ..usual_views()[sales], inputs: before.keys() }]
-  office = Office.new(change_at, views, sources(before))
+  office = Office.after(change_at, views, sources(before))
   logs = Map.of(
     before.keys(),
     name => (name, RealLog { retention: before[name], dropped_through: at(0) }),

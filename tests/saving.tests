@@ -8,16 +8,16 @@ import ./helpers/office { Office, full, incremental, orders, usual_views, with_i
 import ./helpers/shop { at }
 
 test "the running refreshes are listed as they were handed out, and the waiting ones aren't" {
-  expect Office.new(101).planner.running() == [
+  expect Office.after(101).planner.running() == [
     Refresh { view: "sales", as_of: at(100), method: :incremental(at(50)), estimated_cost: 2s },
     Refresh { view: "report", as_of: at(0), method: :full, estimated_cost: 20m },
   ]
 
-  expect Office.new(1310).planner.running() == []
+  expect Office.after(1310).planner.running() == []
 }
 
 test "the time between a save and its restoring counts as an outage" {
-  var office = Office.new(1310)
+  var office = Office.after(1310)
   office.restart()
   office.now = at(1600)
   office.run_to(1640)
@@ -31,7 +31,7 @@ test "the time between a save and its restoring counts as an outage" {
 }
 
 test "a running refresh goes on after a restart, and a loss under it still counts" {
-  var office = Office.new(1351)
+  var office = Office.after(1351)
   office.planner.report_lost_changes("orders", through: at(1320))
   office.restart()
   expect office.planner.running() == [
@@ -44,7 +44,7 @@ test "a running refresh goes on after a restart, and a loss under it still count
 }
 
 test "a save is refused if it's cut short anywhere, added to, or altered in any byte" {
-  saved = Office.new(1310).planner.save()
+  saved = Office.after(1310).planner.save()
   expect Planner.restore(saved + [0]) fails DamagedSave {}
   for place in 0..saved.size {
     expect Planner.restore(saved[..place]) fails DamagedSave {}
@@ -57,7 +57,7 @@ test "a save is refused if it's cut short anywhere, added to, or altered in any 
 }
 
 test "restoring doesn't panic even on damage that has the right checksum" {
-  saved = Office.new(101).planner.save()
+  saved = Office.after(101).planner.save()
   var refused = 0
   for place in 8..saved.size {
     for bit in 0..8 {
@@ -74,12 +74,12 @@ test "restoring doesn't panic even on damage that has the right checksum" {
 
 test "a save doesn't grow as days go by" {
   // These are the same point in the report's period, and their moments take as many bytes.
-  expect Office.new(76_550 * 13 + 1310).planner.save().size
-    == Office.new(76_550 + 1310).planner.save().size
+  expect Office.after(76_550 * 13 + 1310).planner.save().size
+    == Office.after(76_550 + 1310).planner.save().size
 }
 
 test "nor does it while a refresh hangs, or while names come and go" {
-  var office = Office.new(1351), sizes = List<Int>()
+  var office = Office.after(1351), sizes = List<Int>()
   office.jobs[0].1 = at(100 * 76_550)
 
   // A delay takes one more byte from 13 days on, and then no more for years.
@@ -97,7 +97,7 @@ test "nor does it while a refresh hangs, or while names come and go" {
 }
 
 test "nor while a reader keeps failing under one trim after another" {
-  var office = Office.new(77_660, with_incremental_report()), sizes = List<Int>()
+  var office = Office.after(77_660, with_incremental_report()), sizes = List<Int>()
   for day in 2..140 {
     office.fail_refresh("report")
     office.now = at(u32(day * 77_650))

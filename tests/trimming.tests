@@ -11,7 +11,7 @@ test "a trim releases the old version once, and the readers that are up to date 
   var office = if each(false, true) {
     office_from(first_layout, 1310)
   } else {
-    Office.new(1310, with_incremental_report())
+    Office.after(1310, with_incremental_report())
   }
 
   expect office.planner.oldest_needed("sales") == at(0)
@@ -48,7 +48,7 @@ test "if that full refresh fails, its retry is full too" {
 }
 
 test "a view with no old versions, a source and an unknown name each change nothing" {
-  var office = Office.new(1310, with_incremental_report())
+  var office = Office.after(1310, with_incremental_report())
   before = office.planner.save()
   for view in ["dash", "report"] { office.planner.trim(view) }
   expect office.planner.trim("orders") fails UnknownView { name: "orders" }
@@ -81,7 +81,7 @@ test "the reader lets go of its other inputs too" {
 test "and of the history of a source that it reads" {
   var views = with_incremental_report()
   views[report].inputs.push("orders")
-  expect Office.new(1310, views).planner.oldest_needed("orders") == at(0)
+  expect Office.after(1310, views).planner.oldest_needed("orders") == at(0)
   expect after_trimming_sales(1310, views).planner.oldest_needed("orders") == at(1300)
 }
 

@@ -136,23 +136,15 @@ test "views that never miss in a new planner don't if they're added, anywhere in
   var rng = random.new(seed)
   Declarations { sources, views, options } = Declarations.tight(edit rng)
   end = u32(options.tick * 80 / 1s)
-  var fresh = Office {
-    planner: Planner.new(sources, views, at(0), options) catch _ { return },
-    now: at(0),
-  }
-
+  var fresh = Office.new(views, sources, options) catch _ { return }
   fresh.run_to(end)
   if fresh.misses != [] or not has_room_for_builds(fresh.planner, views) { return }
 
   for _ in 0..20 {
     // A view whose period changes is allowed to miss.
-    planner = Planner.new(sources, views[..rng.below(views.size)], at(0), options) catch _ {
-      continue
-    }
+    var office = Office.new(views[..rng.below(views.size)], sources, options) catch _ { continue }
+    if not office.planner.timings.all(timing => fresh.planner.timings.has(timing)) { continue }
 
-    if not planner.timings.all(timing => fresh.planner.timings.has(timing)) { continue }
-
-    var office = Office { planner, now: at(0) }
     office.run_until(at(0) + ms_up_to(edit rng, options.tick * 30))
     office.redeclare(views, sources)
     office.run_to(end)

@@ -1,6 +1,6 @@
 // Callers that have fewer workers than ready refreshes.
 
-import lagviews { IncrementalCost, Planner, Source, View }
+import lagviews { IncrementalCost, Source, View }
 import random { Rng }
 import ./helpers/declarations { longest_lag, ms_up_to }
 import ./helpers/office { Office }
@@ -8,7 +8,7 @@ import ./helpers/shop { at }
 import ./helpers/world { World }
 
 const day = 86_400
-const orders: List<Source> = [Source { name: "orders", change_retention: 70m }]
+const short_log: List<Source> = [Source { name: "orders", change_retention: 70m }]
 
 fn alike(count: Size) -> List<View> {
   List.filled_by(count, number => View {
@@ -18,10 +18,6 @@ fn alike(count: Size) -> List<View> {
     full_cost: 20m,
     incremental_cost: IncrementalCost { fixed: 2s },
   })
-}
-
-fn staffed(views: [View], workers: Int, sources: [Source] = orders) -> Office {
-  Office { planner: Planner.new(sources, views, at(0)), now: at(0), workers }
 }
 
 fn expect_caught_up(edit office: Office, from: u32, until: u32) {
@@ -34,10 +30,10 @@ fn expect_caught_up(edit office: Office, from: u32, until: u32) {
 }
 
 test "one worker catches up after an outage that outlasts the log" {
-  var office = staffed(alike(1), workers: 1)
+  var office = Office.new(alike(1), short_log, workers: 1)
   for hour in 1..=3 {
     office.run_to(u32(hour * 3600))
-    office.redeclare(alike(hour + 1), orders)
+    office.redeclare(alike(hour + 1), short_log)
   }
 
   office.run_to(172_799)
@@ -47,7 +43,7 @@ test "one worker catches up after an outage that outlasts the log" {
 
 test "few workers catch up with views that are declared together" {
   (count, workers) = each<(Size, Int)>((4, 1), (8, 2), (12, 1))
-  var office = staffed(alike(count), workers)
+  var office = Office.new(alike(count), short_log, workers: workers)
   expect_caught_up(edit office, from: day, until: 2 * day)
 }
 
@@ -55,12 +51,12 @@ test "a reader that has only just become ready gives way to its input, which is 
   var views = alike(4)
   views[1].inputs = ["v0"]
   views[3].inputs = ["v1", "v2"]
-  var office = staffed(views, workers: 1)
+  var office = Office.new(views, short_log, workers: 1)
   expect_caught_up(edit office, from: day, until: 2 * day)
 }
 
 test "a backlogged refresh gives way to incremental ones, and then to a view that's catching up" {
-  var office = staffed(alike(5), workers: 1)
+  var office = Office.new(alike(5), short_log, workers: 1)
   office.run_to(3600)
   office.started.clear()
   office.run_to(each(3603, 4000, 4811))
@@ -79,7 +75,7 @@ test "a worker with more than it can ever do still gets to every view" {
   views = alike(4).map(view => View { ..view, max_lag: 1m, full_cost: 1m, incremental_cost })
     + [View { name: "slow", inputs: ["orders"], max_lag: 1h, full_cost: 5m }]
 
-  var office = staffed(views, workers: 1)
+  var office = Office.new(views, short_log, workers: 1)
 
   // Any three hours have one of these hours in them, and time for what it started to end.
   for hour in 1..=24 {
@@ -111,7 +107,8 @@ test "workers that have time for the usual refreshes catch up, whatever the laye
 
   // With a shorter log, a view's usual refresh might be full.
   change_retention = views.map(view => view.max_lag + 20m * 3).max()
-  var office = staffed(views, 1 + rng.below(3), [Source { name: "orders", change_retention }])
+  sources = [Source { name: "orders", change_retention }]
+  var office = Office.new(views, sources, workers: 1 + rng.below(3))
   expect office.planner.timings.all(timing => timing.is_incremental)
   expect_caught_up(edit office, from: day, until: day + 10_000)
 

@@ -1,6 +1,6 @@
-// Three views, and a caller whose refreshes take just their estimates.
+// A caller that asks for work whenever a worker is free, and three views for it to refresh.
 
-import lagviews { IncrementalCost, Method, Miss, Planner, Refresh, Source, View }
+import lagviews { IncrementalCost, Method, Miss, Options, Planner, Refresh, Source, View }
 import ./shop { at }
 
 pub const orders: List<Source> = [Source { name: "orders" }]
@@ -40,20 +40,36 @@ pub data Office {
   misses: List<Miss> = [],
 }
 
-// Runs the views from 0 until this time, and forgets what was started and missed on the way.
+// Makes a planner at this time, and doesn't ask it for work yet.
 pub fn Office.new(
+  views: [View],
+  sources: [Source] = orders,
+  options: Options = Options {},
+  workers: Int? = none,
+  seconds: u32 = 0,
+) -> Office {
+  Office { planner: Planner.new(sources, views, at(seconds), options), now: at(seconds), workers }
+}
+
+// Takes over a planner that was restored or driven by hand. It has no job for what's running.
+pub fn Office.of(take planner: Planner, seconds: u32) -> Office {
+  Office { planner, now: at(seconds) }
+}
+
+// Runs the views from 0 until this time, and forgets what was started and missed on the way.
+pub fn Office.after(
   seconds: u32,
   views: [View] = usual_views(),
   sources: [Source] = orders,
 ) -> Office {
-  var office = Office { planner: Planner.new(sources, views, at(0)), now: at(0) }
+  var office = Office.new(views, sources)
   office.run_to(seconds)
   _ = office.planner.release()
   Office { ..office, started: [], misses: [] }
 }
 
 pub fn after_trimming_sales(seconds: u32, views: [View] = with_incremental_report()) -> Office {
-  var office = Office.new(seconds, views)
+  var office = Office.after(seconds, views)
   office.planner.trim("sales")
   office
 }

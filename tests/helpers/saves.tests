@@ -3,14 +3,13 @@
 import codec
 import lagviews { Planner }
 import ./office { Office }
-import ./shop { at }
 
 pub fn office_from(save_hex: Str, seconds: u32) -> Office {
   save = codec.from_hex(save_hex.replace("\n", "")) else panic("it's hex")
-  Office { planner: Planner.restore(save), now: at(seconds) }
+  Office.of(Planner.restore(save), seconds)
 }
 
-// It's of `Office.new(1310, with_incremental_report())`, from before there were trims.
+// It's of `Office.after(1310, with_incremental_report())`, from before there were trims.
 pub const first_layout = """
   c1d986a6fcb93cc285e6445d6f887846b2f0f2a30a11256f5e6385af8a18b42ac47fc57ae891ee9af21b0087
   9303e0e01b006d7c4d855c2fa271b29864dbcdde4573616c65731a80841e011a80841e1b80f0fa0200e060e0
