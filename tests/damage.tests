@@ -100,9 +100,8 @@ test "a loss of changes that were already applied costs nothing" {
 // Runs until a second before the time at which this refresh has to end.
 fn expect_end(edit office: Office, view: Str, as_of: u32, seconds: u32) {
   office.run_to(seconds - 1)
-  expect office.jobs.any(((refresh, ends_at)) => {
-    refresh.view == view and refresh.as_of == at(as_of) and ends_at == at(seconds)
-  })
+  job = office.job(view)
+  expect job.refresh.as_of == at(as_of) and job.ends_at == at(seconds)
 }
 
 // `sales` has just succeeded, though `orders` lost changes that it was applying.
@@ -110,7 +109,8 @@ fn with_damaged_sales(as_of: u32) -> Office {
   var office = Office.after(as_of + 1, with_incremental_report())
   office.planner.report_lost_changes("orders", through: at(as_of - 30))
   office.now = at(as_of + 2)
-  expect office.planner.report_success(office.jobs.remove(0).0, office.now) is none
+  office.end_refresh("sales")
+  expect office.misses == []
   office
 }
 

@@ -1,7 +1,8 @@
 // Examples of misses, and of the causes that each is given.
 
 import lagviews { IncrementalCost, Miss, Options, Planner, Reason, Source, View }
-import ./helpers/shop { at, built_shop, cause, run_due, run_until, shop, start }
+import ./helpers/office { Office }
+import ./helpers/shop { at, built_shop, cause, run_due, shop, start }
 
 // Runs the shop's round at 50 with these times, and returns the miss of `live`, which is due by 60.
 fn live_miss(edit planner: Planner, sales: (u32, u32), live: (u32, u32)) -> Miss? {
@@ -159,13 +160,12 @@ test "a first build that outlasts the lag is a miss" {
 }
 
 test "the refreshes that were skipped or queued behind a slow one are put down to it" {
-  var planner = shop()
-  misses = run_until(edit planner, 1000, (refresh, now) => {
-    if refresh.view == "sales" and now == at(100) { 330 } else { refresh.estimated_cost.seconds() }
-  })
-
-  expect misses.map(miss => miss.deadline) == [at(110), at(160)]
-  for miss in misses {
+  var office = Office.of(shop(), 0)
+  office.run_to(100)
+  office.hang_refresh("sales", until: 430)
+  office.run_to(1000)
+  expect office.misses.map(miss => miss.deadline) == [at(110), at(160)]
+  for miss in office.misses {
     expect miss.causes.map(each => (each.view, each.reason)) == [("sales", Reason.ran_long)]
   }
 }

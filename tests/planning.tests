@@ -1,7 +1,8 @@
 // Examples of the planner's everyday calls.
 
 import lagviews { Method, NotRunning, Options, Planner, Refresh, Source, UnknownName, View }
-import ./helpers/shop { at, built_shop, run_due, run_until, shop, start, version }
+import ./helpers/office { Office }
+import ./helpers/shop { at, built_shop, run_due, shop, start, version }
 
 expect shop().timings.map(timing => timing.period) == [50s, 50s, 3500s]
 
@@ -35,14 +36,16 @@ test "ready refreshes start in order of their moment plus their period" {
 test "a busy view stays within its lag, whichever second its planner is made at" {
   started = u32(each(0..60))
   views = [View { name: "v", inputs: ["s"], max_lag: 1m, full_cost: 25s }]
-  var planner = Planner.new([Source { name: "s" }], views, at(started))
-  expect run_until(edit planner, 600, (_, _) => 25, from: started) == []
+  var office = Office.new(views, [Source { name: "s" }], seconds: started)
+  office.run_to(600)
+  expect office.misses == []
 }
 
 test "a busy view stays within its lag, though its planner is made late in a tick" {
   views = [View { name: "v", inputs: ["s"], max_lag: 140s, full_cost: 50s }]
-  var planner = Planner.new([Source { name: "s" }], views, at(55), Options { tick: 1m })
-  expect run_until(edit planner, 600, (_, _) => 50, from: 55) == []
+  var office = Office.new(views, [Source { name: "s" }], Options { tick: 1m }, seconds: 55)
+  office.run_to(600)
+  expect office.misses == []
 }
 
 test "a slow refresh keeps its input's version while newer ones come and go" {

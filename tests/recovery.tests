@@ -1,7 +1,8 @@
 // How failed refreshes are retried, and late ones skipped.
 
 import lagviews { NotRunning, Options, Planner, Source, View }
-import ./helpers/shop { at, built_shop, run_due, run_until, shop, start, version }
+import ./helpers/office { Office }
+import ./helpers/shop { at, built_shop, run_due, shop, start, version }
 
 test "a failure cancels the readers' refreshes, and one round makes up for them all" {
   var planner = shop()
@@ -31,9 +32,9 @@ test "a report that fails once doesn't make its healthy input miss its lag" {
   var planner = Planner.new([Source { name: "s" }], views, at(0), Options { retry_delay: 24s })
   _ = planner.report_success(start(edit planner, "busy", 0), at(25))
   planner.report_failure(start(edit planner, "report", 25), at(26))
-  expect run_until(edit planner, 600, (refresh, _) => refresh.estimated_cost.seconds(), from: 26)
-    == []
-  expect planner.versions_to_keep().has(version("report", 58))
+  var office = Office.of(planner, 26)
+  office.run_to(600)
+  expect office.misses == [] and office.planner.versions_to_keep().has(version("report", 58))
 }
 
 test "a retry waits for its input's next slot only if there's no time for both" {
@@ -212,10 +213,10 @@ test "layers that take longer than a period in all have several refreshes under 
     View { name, inputs: [input], max_lag: 50s, full_cost: 8s }
   })
 
-  var planner = Planner.new([Source { name: "s" }], views, at(0))
-  expect planner.timings[3].period == 13s
-  run_until(edit planner, 26, (_, _) => 8)
-  expect planner.planned().count(planned => planned.view == "d") == 3
+  var office = Office.new(views, [Source { name: "s" }])
+  expect office.period("d") == 13s
+  office.run_to(26)
+  expect office.planner.planned().count(planned => planned.view == "d") == 3
 }
 
 // If each reader skipped for itself, each would end up holding the input to a different moment.
@@ -225,10 +226,13 @@ test "an overloaded input stays near the present, however many readers it has" {
     views.push(View { name: "{number}", inputs: ["input"], max_lag: 10s, full_cost: 1s })
   }
 
-  var planner = Planner.new([Source { name: "s" }], views, at(0))
-  period = planner.timings[0].period
-  run_until(edit planner, 2000, (refresh, now) => {
-    if refresh.view == "input" { expect now - refresh.as_of <= period }
-    (refresh.view.to_int() else 6) * 10
-  })
+  var office = Office.new(views, [Source { name: "s" }])
+  office.run_times["input"] = 1m
+  for number in 1..=5 { office.run_times["{number}"] = number * 10s }
+  period = office.period("input") else panic("it's a view")
+  for seconds in 0..=2000 {
+    office.run_to(u32(seconds))
+    job = office.job("input")
+    expect job.started_at - job.refresh.as_of <= period
+  }
 }

@@ -114,7 +114,7 @@ test "a new view's lag counts from the redeclaration, and a long build is a firs
 
 test "an input that hangs is still blamed once its reader's refreshes are canceled" {
   var office = Office.after(1351), views = usual_views()
-  office.jobs[0].1 = at(9000)
+  office.hang_refresh("sales", until: 9000)
   office.run_to(5010)
   views[dash].revision = "2"
   office.redeclare(views)
@@ -126,7 +126,7 @@ test "a refresh that was running in full as usual isn't put down to missing chan
   views[sales].incremental_cost = none
   views[report].incremental_cost = IncrementalCost { fixed: 1m }
   var office = Office.after(77_000, views)
-  expect office.jobs.any(job => job.0.view == "report")
+  expect office.jobs.any(job => job.refresh.view == "report")
   views[sales].full_refresh_records_changes = true
   views[report].max_lag = 1h
   office.redeclare(views)

@@ -80,7 +80,7 @@ test "a save doesn't grow as days go by" {
 
 test "nor does it while a refresh hangs, or while names come and go" {
   var office = Office.after(1351), sizes = List<Int>()
-  office.jobs[0].1 = at(100 * 76_550)
+  office.hang_refresh("sales", until: 100 * 76_550)
 
   // A delay takes one more byte from 13 days on, and then no more for years.
   for day in 20..40 {

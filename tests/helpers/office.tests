@@ -27,6 +27,9 @@ pub fn with_incremental_report() -> List<View> {
   views
 }
 
+// A refresh that's running.
+pub data Job { refresh: Refresh, started_at: Moment, ends_at: Moment }
+
 pub data Office {
   planner: Planner,
   now: Moment,
@@ -34,8 +37,9 @@ pub data Office {
   workers: Int? = none,
   // A view's refreshes fail if they start before this time.
   failing_until: Map<Text, Moment> = Map(),
-  // The running refreshes, and when each ends.
-  jobs: List<(Refresh, Moment)> = [],
+  // How long a view's refreshes really take. Any other view's take just their estimates.
+  run_times: Map<Text, Duration> = Map(),
+  jobs: List<Job> = [],
   started: List<Refresh> = [],
   misses: List<Miss> = [],
 }
@@ -78,35 +82,51 @@ pub fn Office.run_to(edit self, seconds: u32) { @run_until(at(seconds)) }
 
 pub fn Office.run_until(edit self, end: Moment) {
   loop {
-    while @jobs.find_where(job => job.1 <= @now) is some(ended) { @end_job(ended) }
+    while @jobs.find_where(job => job.ends_at <= @now) is some(ended) {
+      @report(@jobs.remove(ended))
+    }
+
     while @has_free_worker() and @planner.start_next(@now) is some(refresh) {
       @started.push(refresh)
-      @jobs.push((refresh, @now + refresh.estimated_cost))
+      run_time = @run_times.get(refresh.view) else refresh.estimated_cost
+      @jobs.push(Job { refresh, started_at: @now, ends_at: @now + run_time })
     }
 
     if @now >= end { return }
     asks_at = if @has_free_worker() { @planner.next_wakeup() } else { none }
     wakeup = min(asks_at else end, end)
     expect wakeup > @now
-    @now = min(wakeup, @jobs.map(job => job.1).min() else wakeup)
+    @now = min(wakeup, @jobs.map(job => job.ends_at).min() else wakeup)
   }
 }
 
-fn Office.end_job(edit self, job: Size) {
-  (refresh, ends_at) = @jobs.remove(job)
-  if @failing_until.get(refresh.view) is some(until) and ends_at - refresh.estimated_cost < until {
-    @planner.report_failure(refresh, @now)
-  } else if @planner.report_success(refresh, @now) is some(miss) {
+fn Office.report(edit self, job: Job) {
+  if @failing_until.get(job.refresh.view) is some(until) and job.started_at < until {
+    @planner.report_failure(job.refresh, @now)
+  } else if @planner.report_success(job.refresh, @now) is some(miss) {
     @misses.push(miss)
   }
 }
 
 fn Office.has_free_worker(self) -> Bool { @jobs.size < (@workers else return true) }
 
+fn Office.find_job(self, view: Str) -> Size {
+  @jobs.find_where(job => job.refresh.view == view) else panic("it isn't running")
+}
+
+pub fn Office.job(self, view: Str) -> Job { @jobs[@find_job(view)] }
+
+// Has the view's running refresh go on until this time.
+pub fn Office.hang_refresh(edit self, view: Str, until: u32) {
+  @jobs[@find_job(view)].ends_at = at(until)
+}
+
+// Reports that the view's running refresh has ended, and asks for no more work.
+pub fn Office.end_refresh(edit self, view: Str) { @report(@jobs.remove(@find_job(view))) }
+
 // Reports that the view's running refresh has failed.
 pub fn Office.fail_refresh(edit self, view: Str) {
-  job = @jobs.find_where(each => each.0.view == view) else panic("it isn't running")
-  @planner.report_failure(@jobs.remove(job).0, @now)
+  @planner.report_failure(@jobs.remove(@find_job(view)).refresh, @now)
 }
 
 pub fn Office.redeclare(edit self, views: [View], sources: [Source] = orders) {

@@ -1,8 +1,6 @@
 // A small shop's views, and shorthand for driving a planner by hand.
 
-import lagviews {
-  Cause, IncrementalCost, Miss, Options, Planner, Reason, Refresh, Source, Version, View,
-}
+import lagviews { Cause, IncrementalCost, Options, Planner, Reason, Refresh, Source, Version, View }
 
 pub fn at(seconds: u32) -> Moment { Moment.from_seconds(seconds) }
 
@@ -51,27 +49,4 @@ pub fn built_shop() -> Planner {
   var planner = shop()
   run_due(edit planner, 0)
   planner
-}
-
-// Runs the planner's work second by second, with as many workers as it takes. `seconds_for` says
-// how long a refresh takes, given the time when it starts. It returns the misses.
-pub fn run_until(
-  edit planner: Planner,
-  end: u32,
-  seconds_for: fn(Refresh, Moment) -> Int,
-  from: u32 = 0,
-) -> ignorable List<Miss> {
-  var jobs = List<(Refresh, Moment)>(), misses = List<Miss>()
-  for seconds in from..=end {
-    now = at(seconds)
-    for (refresh, ends_at) in jobs {
-      if ends_at == now and planner.report_success(refresh, now) is some(miss) { misses.push(miss) }
-    }
-
-    while planner.start_next(now) is some(refresh) {
-      jobs.push((refresh, now + seconds_for(refresh, now) * 1s))
-    }
-  }
-
-  misses
 }
