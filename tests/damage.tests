@@ -105,8 +105,8 @@ fn expect_end(edit office: Office, view: Str, as_of: u32, seconds: u32) {
 }
 
 // `sales` has just succeeded, though `orders` lost changes that it was applying.
-fn with_damaged_sales(as_of: u32) -> Office {
-  var office = Office.after(as_of + 1, with_incremental_report())
+fn with_damaged_sales(as_of: u32, views: [View] = with_incremental_report()) -> Office {
+  var office = Office.after(as_of + 1, views)
   office.planner.report_lost_changes("orders", through: at(as_of - 30))
   office.now = at(as_of + 2)
   office.end_refresh("sales")
@@ -124,6 +124,28 @@ test "a damaged view is refreshed at once, and so are the readers of its damaged
   expect office.refreshes("sales")[..2] == [full(77_652), incremental(77_700, from: 77_652)]
   expect office.refreshes("dash")[1..3] == office.refreshes("sales")[..2]
   expect office.refreshes("report")[1..] == [full(77_652), incremental(155_300, from: 77_652)]
+  expect office.misses == []
+}
+
+test "the readers are mended incrementally if the view's full refresh records its changes" {
+  var views = with_incremental_report()
+  views[sales].full_refresh_records_changes = true
+  var office = with_damaged_sales(as_of: 77_650, views: views)
+  office.run_to(156_000)
+  mended = incremental(77_652, from: 77_650)
+  expect office.refreshes("sales")[0] == full(77_652) and office.refreshes("dash")[1] == mended
+  expect office.refreshes("report")[1..] == [mended, incremental(155_300, from: 77_652)]
+  expect office.misses == []
+}
+
+test "if the repair fails, the view and its readers are retried after the usual wait" {
+  var office = with_damaged_sales(as_of: 77_650)
+  office.failing_until["sales"] = at(77_653)
+  office.run_to(156_000)
+  retried = [full(77_677), incremental(77_700, from: 77_677)]
+  expect office.refreshes("sales")[0] == full(77_652)
+  expect office.refreshes("sales")[1..3] == retried and office.refreshes("dash")[1..3] == retried
+  expect office.refreshes("report")[1..] == [full(77_677), incremental(155_300, from: 77_677)]
   expect office.misses == []
 }
 

@@ -96,6 +96,17 @@ test "an input's failure is blamed for the wait until the retry, and for nothing
     == [cause("live", :ran_long, 10s)]
 }
 
+test "the later misses after one failure say only that the view was catching up" {
+  var office =
+    Office.after(3600, [View { name: "v", inputs: ["orders"], max_lag: 15m, full_cost: 6m }])
+  office.failing_until["v"] = at(3601)
+  office.run_to(20_000)
+  expect office.misses.map(miss => miss.deadline + miss.late_by) == [at(4325), at(5045), at(5405)]
+  expect office.misses.map(miss => miss.late_by) == [275s, 95s, 5s]
+  expect office.misses.map(miss => miss.causes.map(each => each.reason))
+    == [[Reason.failed], [Reason.backlog], [Reason.backlog]]
+}
+
 test "a caller that sleeps through a retry is blamed, and the failure only for its own part" {
   var planner = built_shop()
   planner.report_failure(start(edit planner, "sales", 50), at(53))

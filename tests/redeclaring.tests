@@ -127,6 +127,18 @@ test "a longer retention only helps if it comes before the changes expire" {
   expect office.refreshes("sales") == [refresh]
 }
 
+test "a loss far in the future outlasts an earlier one, and the removal of its source" {
+  views = [usual_views()[sales]]
+  var office = Office.after(1310, views)
+  office.planner.report_lost_changes("orders", through: at(1_310_000))
+  office.planner.report_lost_changes("orders", through: at(1300))
+  office.redeclare([], sources: [])
+  office.redeclare(views)
+  office.run_to(1310 + 86_400)
+  expect office.period("sales") == 52s and office.started.size == 1662
+  expect office.started.all(refresh => refresh.method == :full)
+}
+
 test "a view that gains an incremental cost refreshes in full once more" {
   var office = Office.after(1310), views = usual_views()
   views[report].incremental_cost = IncrementalCost { fixed: 1m }
@@ -222,6 +234,21 @@ test "a new view waits too if the refresh behind its build would be skipped" {
   office.redeclare(views)
   office.run_to(400)
   expect office.misses == [] and office.refreshes("b")[0] == full(120)
+}
+
+test "a new view waits too if building it at once would delay a new reader into a miss" {
+  (added_at, built_as_of) = each<(u32, u32)>((388, 388), (389, 396))
+  var office = Office.after(added_at, views: [])
+  office.redeclare([
+    View { name: "a", inputs: ["orders"], max_lag: 1h, full_cost: 25s },
+    View { name: "b", inputs: ["a"], max_lag: 100s, full_cost: 29s },
+  ])
+
+  if each(false, true) { office.restart() }
+  expect office.period("a") == 36s and office.period("b") == 36s
+  office.run_to(4000)
+  expect office.refreshes("a")[0] == full(built_as_of) and office.refreshes("b")[0] == full(396)
+  expect office.misses == []
 }
 
 test "a failure doesn't cancel a refresh that only depends on it since a redeclaration" {

@@ -190,3 +190,22 @@ test "a longer log isn't recommended if it would get other views refused" {
   expect periods(pair, retention: 31h) fails :cannot_align(_)
   expect refusal(pair[..] + [sales()], retention: 130s) == :cannot_align("sales")
 }
+
+test "removing a view can get the rest refused, and that changes nothing" {
+  a = view("a", "orders", lag: 30s, full: 5s)
+  var b = view("b", "a", lag: 30m, full: 2m, incremental: 2s, per_hour: 1m)
+  var c = view("c", "a", lag: 1h, full: 10s, incremental: 5s, per_hour: 1m)
+  var d = view("d", "a", lag: 24h, full: 10h, incremental: 1s)
+  b.inputs.push("orders")
+  c.full_refresh_records_changes = true
+  d.full_refresh_records_changes = true
+
+  sources = [Source { name: "orders" }]
+  var planner = Planner.new(sources, [a, b, c, d], at(0))
+  expect Map.of(planner.timings, timing => (timing.view, timing.period))
+    == Map.of_pairs([("a", 22s), ("b", 1474s), ("c", 2948s), ("d", 41_272s)])
+
+  before = planner.save()
+  expect planner.redeclare(sources, [a, c, d], at(10)) fails ScheduleError(:cannot_align("d"))
+  expect planner.save() == before
+}

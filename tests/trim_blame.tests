@@ -1,10 +1,10 @@
 // Which misses are put down to a trim.
 
-import lagviews { Cause, Miss, Reason, View }
+import lagviews { Cause, IncrementalCost, Miss, Reason, View }
 import ./helpers/office {
-  Office, after_trimming_sales, dash, full, report, sales, with_incremental_report,
+  Office, after_trimming_sales, dash, full, report, sales, usual_views, with_incremental_report,
 }
-import ./helpers/shop { at, version }
+import ./helpers/shop { at, cause, version }
 
 // Its period is 450s, which is shorter than its full refresh.
 fn with_hurried_report() -> List<View> {
@@ -14,7 +14,7 @@ fn with_hurried_report() -> List<View> {
 }
 
 // The report's full refresh takes 19m more than its usual one.
-fn dearer_report(reason: Reason) -> Cause { Cause { view: "report", reason, delay: 19m } }
+fn dearer_report(reason: Reason) -> Cause { cause("report", reason, 19m) }
 
 test "a full refresh that's late after a trim blames the trimmed view's changes" {
   var office = after_trimming_sales(9110, with_hurried_report())
@@ -32,7 +32,7 @@ test "a full refresh that's late after a trim blames the trimmed view's changes"
   office.run_to(20_000)
   expect office.misses.size > 1 and office.planner.overdue(office.now) == []
   for miss in office.misses {
-    expect miss.view == "report" and miss.causes.all(cause => cause.reason == causes[0].reason)
+    expect miss.view == "report" and miss.causes.all(each => each.reason == causes[0].reason)
   }
 }
 
@@ -58,6 +58,24 @@ test "the layer above blames it too, and is full only if the reader left no reco
   expect (office.refreshes("top")[0] == full(9450)) == not records_changes
   miss = office.misses.first_where(each => each.view == "top") else panic("it's late")
   expect miss.causes[0] == dearer_report(:changes_missing("sales"))
+}
+
+test "if the reader is on time, the layer above blames only the reader's missing changes" {
+  var office = after_trimming_sales(20_000, [
+    usual_views()[sales],
+    View { ..usual_views()[dash], name: "report", max_lag: 10m },
+    View {
+      name: "top",
+      inputs: ["report"],
+      max_lag: 1h,
+      full_cost: 1h,
+      incremental_cost: IncrementalCost { fixed: 1m },
+    },
+  ])
+
+  office.run_to(25_444)
+  causes = [cause("top", :changes_missing("report"), 3540s)]
+  expect office.misses == [Miss { view: "top", deadline: at(22_320), late_by: 3124s, causes }]
 }
 
 test "the trim is still blamed after a redeclaration that moves the views, or rebuilds the input" {
