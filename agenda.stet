@@ -1,4 +1,7 @@
 // Says which views are due. Those that are due together form a round, and share its moment.
+//
+// A view's regular turns are its slots, which are a period apart. It may also be due between two of
+// them, for an extra turn. That's postponed if it would make a view late, and a slot never is.
 
 part retiming
 
@@ -11,11 +14,12 @@ data Entry {
   timing: Timing,
   // The next moment that's a whole number of periods after the first round's.
   next_slot: Moment,
-  // When to make up for a refresh that failed or was canceled, or for a view that's new, changed or
-  // damaged.
-  retry_at: Moment? = none,
-  // When it's due before its next slot, because its period has changed.
-  extra_turn: Moment? = none,
+  // The extra turn of a view that's owed a refresh. That's so if one failed or was canceled, if
+  // it's damaged, if it or a view below it is new or changed, or if any extra turn was postponed.
+  owed_turn: Moment? = none,
+  // The extra turn that bridges the time until the first slot of a new period. It's kept apart,
+  // since a failure mustn't put it off, and another new period drops it. One round serves both.
+  bridging_turn: Moment? = none,
   // For a new view, how long its refreshes can be delayed before it or a reader misses its lag.
   // It's none once its first build is planned.
   slack: Duration? = none,
@@ -32,7 +36,11 @@ data Entry {
   late_by: Duration = 0s,
 }
 
-Entry is Bytes { removed = ["busy_until"] }
+Entry is Bytes {
+  owed_turn as "retry_at"
+  bridging_turn as "extra_turn"
+  removed = ["busy_until"]
+}
 
 pub type Agenda {
   pub readonly options: Options,
@@ -89,38 +97,50 @@ pub fn Agenda.next_round(
   if moment < try @next_check or moment <= @latest_moment { return none }
 
   prospects = @prospects(catalog)
-  waits = if @has_turn_between_slots(prospects, moment) {
-    @waits(catalog, prospects, moment, free_times())
+  postponed_to = if @has_extra_turn(prospects, moment) {
+    @postponements(catalog, prospects, moment, free_times())
   } else {
     List<Moment?>.filled(prospects.size, none)
   }
 
-  chosen =
-    List.filled_by(waits.size, view => prospects[view].due_at <= moment and waits[view] is none)
+  chosen = List.filled_by(prospects.size, view => {
+    prospects[view].due_at <= moment and postponed_to[view] is none
+  })
+
   in_round = with_inputs(catalog, chosen)
   var due = List<Due>()
   for view, prospect in prospects {
     edit entry = @entries[view]
-    if not in_round[view] and prospect.due_at > moment { continue }
-    entry.late_by = entry.lateness(prospect, now)
-    entry.was_canceled = false
-    entry.extra_turn = none
-    if not in_round[view] {
-      entry.retry_at = waits[view]
-      continue
+    if in_round[view] {
+      due.push(Due { view, late_by: entry.lateness(prospect, now) })
+      entry.take_turn(moment)
+    } else if prospect.due_at <= moment and postponed_to[view] is some(slot) {
+      entry.postpone(slot, late_by: entry.lateness(prospect, now))
     }
-
-    due.push(Due { view, late_by: replace(edit entry.late_by, 0s) })
-    period = entry.timing.period
-    entry.next_slot += (moment - entry.next_slot).round_down(period) + period
-    entry.retry_at = none
-    entry.slack = none
-    entry.readers_leeway = none
   }
 
   @latest_moment = moment
   @next_check = @entries.map(entry => entry.due_at()).min()
   Round { moment, due }
+}
+
+// One refresh serves for every turn that the view was waiting for, up to its next slot.
+fn Entry.take_turn(edit self, moment: Moment) {
+  @next_slot += (moment - @next_slot).round_down(@timing.period) + @timing.period
+  @owed_turn = none
+  @bridging_turn = none
+  @was_canceled = false
+  @late_by = 0s
+  @slack = none
+  @readers_leeway = none
+}
+
+// Whatever the view was due for, it's owed one turn at this slot instead.
+fn Entry.postpone(edit self, slot: Moment, late_by: Duration) {
+  @owed_turn = slot
+  @bridging_turn = none
+  @was_canceled = false
+  @late_by = late_by
 }
 
 // Returns how long each view has been due while nobody asked.
@@ -151,7 +171,7 @@ fn Agenda.prospects(self, catalog: Catalog) -> List<Prospect> {
   all
 }
 
-fn Agenda.has_turn_between_slots(self, prospects: [Prospect], moment: Moment) -> Bool {
+fn Agenda.has_extra_turn(self, prospects: [Prospect], moment: Moment) -> Bool {
   for view, entry in @entries {
     if prospects[view].due_at <= moment < entry.next_slot { return true }
   }
@@ -166,19 +186,19 @@ fn Agenda.has_turn_between_slots(self, prospects: [Prospect], moment: Moment) ->
 // by the time its next regular refresh would start, or its reader's failure would cost it its lag.
 // The same goes for any other extra turn. A view never waits at its slot, since that's also one for
 // all of its inputs.
-fn Agenda.waits(
+fn Agenda.postponements(
   self,
   catalog: Catalog,
   prospects: [Prospect],
   moment: Moment,
   free_times: [Moment],
 ) -> List<Moment?> {
-  var waits = List<Moment?>(), ends = List<Moment>()
+  var postponed_to = List<Moment?>(), ends = List<Moment>()
   for view, entry in @entries {
     var starts_at = free_times[view], room_at = moment
     for input in catalog.views[view].inputs {
       starts_at = max(starts_at, ends[input])
-      room_at = max(room_at, waits[input] else moment)
+      room_at = max(room_at, postponed_to[input] else moment)
     }
 
     build_cost = catalog.views[view].declared.full_cost
@@ -191,11 +211,11 @@ fn Agenda.waits(
     }
 
     if is_too_late { room_at = max(room_at, entry.next_slot) }
-    waits.push(if room_at > moment and entry.next_slot > moment { room_at } else { none })
+    postponed_to.push(if room_at > moment and entry.next_slot > moment { room_at } else { none })
     ends.push(ends_at)
   }
 
-  waits
+  postponed_to
 }
 
 // Returns how long the refresh at its next slot would be held up by one that ends at this time.
@@ -234,7 +254,9 @@ fn with_inputs(catalog: Catalog, take chosen: List<Bool>) -> List<Bool> {
   chosen
 }
 
-fn Entry.due_at(self) -> Moment { min(@extra_turn else @next_slot, @retry_at else @next_slot) }
+fn Entry.due_at(self) -> Moment {
+  min(@bridging_turn else @next_slot, @owed_turn else @next_slot)
+}
 
 // `unplanned` has the views that the failure left with no later refresh. They all get the same time
 // to retry, so that one round serves them.
@@ -244,7 +266,7 @@ pub fn Agenda.note_failure(edit self, failed: Size, unplanned: [Size], now: Mome
   @entries[failed].backoff = backoff
   retry_at = (now + backoff).round_up(@options.tick)
   for view in unplanned {
-    @entries[view].retry_at = retry_at
+    @entries[view].owed_turn = retry_at
     @entries[view].was_canceled = view != failed
     @check_by(retry_at)
   }
@@ -265,7 +287,7 @@ pub fn Agenda.note_damage(edit self, damaged: [Size], now: Moment) {
 
   soonest = @soonest(now)
   for view in damaged {
-    @entries[view].retry_at = min(soonest, @entries[view].retry_at else soonest)
+    @entries[view].owed_turn = min(soonest, @entries[view].owed_turn else soonest)
     @check_by(soonest)
   }
 }

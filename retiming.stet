@@ -1,8 +1,8 @@
 // Carries an agenda over to new declarations.
 //
 // Slots still count from the first round, whatever a view's period becomes, so they stay lined up
-// with those of the views that keep theirs. A view that can't wait for its next slot gets one extra
-// turn before it.
+// with those of the views that keep theirs. A view that can't wait for its next slot gets a
+// bridging turn before it.
 
 part of agenda
 
@@ -35,9 +35,25 @@ pub fn Agenda.redeclared(
   options: Options,
   now: Moment,
 ) -> Agenda {
+  var next = @with_turns_carried(after, standings, options, now)
+  next.weigh_first_builds(after, standings, now)
+
+  prospects = next.prospects(after)
+  next.carry_lateness(@lateness(before, now), standings, prospects, now)
+  next.next_check = prospects.map(prospect => prospect.due_at).min()
+  next
+}
+
+// Returns an agenda in which each view of `after` has its next slot, and any extra turn.
+fn Agenda.with_turns_carried(
+  self,
+  after: Catalog,
+  standings: [Standing],
+  options: Options,
+  now: Moment,
+) -> Agenda {
   soonest = @soonest(now)
   var next = Agenda { ..self, options, entries: [] }
-  slacks = least_slacks(after, standings)
   var loads = List<Load>()
   for view, standing in standings {
     inputs = after.views[view].inputs
@@ -46,35 +62,49 @@ pub fn Agenda.redeclared(
     slots_from = if standing.is_upset { max(soonest, now) } else { soonest }
     var entry = @carried_entry(standing, soonest, slots_from)
     if standing.is_upset {
-      entry.retry_at = soonest
+      entry.owed_turn = soonest
       entry.was_canceled = false
     } else if not @keeps_period(standing) {
-      entry.extra_turn = next.extra_turn(standing, inputs, loads, entry.next_slot, soonest)
+      entry.bridging_turn = next.bridging_turn(standing, inputs, loads, entry.next_slot, soonest)
     }
-
-    // A first build that's so long that it would cost a miss anyway has nothing to wait for.
-    is_new = standing.origin == :added or entry.slack is not none
-    overrun = entry.overrun_at_slot(after.views[view].declared.full_cost, now)
-    entry.slack = if is_new and overrun <= slacks[view] { slacks[view] } else { none }
-    entry.readers_leeway = none
 
     loads.push(Load.new(standing.timing, inputs.map(input => loads[input])))
     next.entries.push(entry)
   }
 
-  next.leave_time_for_new_readers(after, now)
+  next
+}
 
-  // The caller is just as late as before for a view that's still due, and for no other.
-  was_late_by = @lateness(before, now)
-  prospects = next.prospects(after)
+// The caller is just as late as before for a view that's still due, and for no other.
+// `was_late_by` goes by the views' former positions.
+fn Agenda.carry_lateness(
+  edit self,
+  was_late_by: [Duration],
+  standings: [Standing],
+  prospects: [Prospect],
+  now: Moment,
+) {
+  soonest = @soonest(now)
   for view, prospect in prospects {
+    if prospect.due_at > soonest { continue }
     late_by = if standings[view].origin.was() is some(was) { was_late_by[was] } else { 0s }
-    edit entry = next.entries[view]
-    if prospect.due_at <= soonest { entry.late_by = late_by - max(now - prospect.due_at, 0s) }
+
+    // `Entry.lateness` adds the time since it fell due back in.
+    @entries[view].late_by = late_by - max(now - prospect.due_at, 0s)
+  }
+}
+
+fn Agenda.weigh_first_builds(edit self, catalog: Catalog, standings: [Standing], now: Moment) {
+  slacks = least_slacks(catalog, standings)
+  for view, edit entry in @entries {
+    // A first build that's so long that it would cost a miss anyway has nothing to wait for.
+    is_new = standings[view].origin == :added or entry.slack is not none
+    overrun = entry.overrun_at_slot(catalog.views[view].declared.full_cost, now)
+    entry.slack = if is_new and overrun <= slacks[view] { slacks[view] } else { none }
+    entry.readers_leeway = none
   }
 
-  next.next_check = prospects.map(prospect => prospect.due_at).min()
-  next
+  @leave_time_for_new_readers(catalog, now)
 }
 
 // Returns for each view the least time that it, or any layer above it, has to spare in its lag.
@@ -126,12 +156,12 @@ fn Agenda.carried_entry(self, standing: Standing, soonest: Moment, slots_from: M
   was = standing.origin.was() else return Entry { timing, next_slot, recovered_at: soonest }
 
   entry = Entry { ..@entries[was], timing }
-  if @keeps_period(standing) { entry } else { Entry { ..entry, next_slot, extra_turn: none } }
+  if @keeps_period(standing) { entry } else { Entry { ..entry, next_slot, bridging_turn: none } }
 }
 
 // A view with a new period needs an extra turn if its slot is over a period after its last refresh.
 // It takes just a period if it can, so that only the slot after that comes early.
-fn Agenda.extra_turn(
+fn Agenda.bridging_turn(
   self,
   standing: Standing,
   inputs: [Size],
@@ -152,7 +182,7 @@ fn Agenda.extra_turn(
 // slots.
 fn Agenda.is_free_at(self, view: Size, load: Load, moment: Moment) -> Bool {
   @slot_by(moment, @entries[view].timing.period) == moment
-    or @entries[view].extra_turn == moment
+    or @entries[view].bridging_turn == moment
     or max(moment - @slot_by(moment, load.period), load.cost) + load.cost <= load.period
 }
 
