@@ -3,10 +3,10 @@
 // A view's regular turns are its slots, which are a period apart. It may also be due between two of
 // them, for an extra turn. That's postponed if it would make a view late, and a slot never is.
 
-part retiming
+part first_builds, retiming
 
 import bytes { Bytes }
-import ./catalog { Catalog }
+import ./catalog { Catalog, View }
 import ./changes { Origin }
 import ./schedule { Options, Timing }
 
@@ -20,11 +20,7 @@ data Entry {
   // The extra turn that bridges the time until the first slot of a new period. It's kept apart,
   // since a failure mustn't put it off, and another new period drops it. One round serves both.
   bridging_turn: Moment? = none,
-  // For a new view, how long its refreshes can be delayed before it or a reader misses its lag.
-  // It's none once its first build is planned.
-  slack: Duration? = none,
-  // How long it can delay the new readers that have the same first slot, if there are any.
-  readers_leeway: Duration? = none,
+  first_build: FirstBuild = :settled,
   // This is set from a failure until the view's next success.
   backoff: Duration? = none,
   // The first moment that a round could have had after the view last recovered.
@@ -34,12 +30,6 @@ data Entry {
   // How late the caller was for a turn that was then moved. It's negative if a redeclaration made
   // the view due as of a tick that had already begun.
   late_by: Duration = 0s,
-}
-
-Entry is Bytes {
-  owed_turn as "retry_at"
-  bridging_turn as "extra_turn"
-  removed = ["busy_until"]
 }
 
 pub type Agenda {
@@ -53,7 +43,7 @@ pub type Agenda {
   pub readonly next_check: Moment?,
 }
 
-pub Agenda is Bytes
+pub Agenda is Bytes { is_saved = true }
 
 // Where a view stands, given those below it.
 data Prospect {
@@ -131,8 +121,7 @@ fn Entry.take_turn(edit self, moment: Moment) {
   @bridging_turn = none
   @was_canceled = false
   @late_by = 0s
-  @slack = none
-  @readers_leeway = none
+  @first_build = :settled
 }
 
 // Whatever the view was due for, it's owed one turn at this slot instead.
@@ -201,13 +190,14 @@ fn Agenda.postponements(
       room_at = max(room_at, postponed_to[input] else moment)
     }
 
-    build_cost = catalog.views[view].declared.full_cost
-    ends_at = starts_at + if entry.slack is none { entry.timing.cost } else { build_cost }
+    ends_at = starts_at + entry.extra_turn_cost(catalog.views[view].declared)
+
+    // A bystander is healthy, and would only be refreshed for a reader's sake.
     is_bystander = prospects[view].due_at > moment and prospects[view].healthy_since is not none
     is_too_late = if is_bystander {
       entry.delay_at_slot(ends_at) > 0s
     } else {
-      entry.would_miss(moment, ends_at)
+      entry.should_wait_to_build(moment, ends_at)
     }
 
     if is_too_late { room_at = max(room_at, entry.next_slot) }
@@ -222,26 +212,6 @@ fn Agenda.postponements(
 fn Entry.delay_at_slot(self, ends_at: Moment) -> Duration {
   usual_wait = @timing.latency - @timing.cost
   ends_at - (@next_slot + usual_wait)
-}
-
-// Whether it's a new view, and building it before its slot would cost it or a reader a miss.
-fn Entry.would_miss(self, built_as_of: Moment, built_at: Moment) -> Bool {
-  (@slack is some(slack) and @overrun(built_as_of, built_at) > slack)
-    or (@readers_leeway is some(leeway) and @delay_at_slot(built_at) > max(leeway, 0s))
-}
-
-// A build between slots holds up the refreshes behind it. This returns how much staler than usual
-// the view would get, until the end of the first of those or the second.
-fn Entry.overrun(self, built_as_of: Moment, built_at: Moment) -> Duration {
-  var stalest = max(built_at + @timing.cost - built_as_of, built_at + @timing.cost * 2 - @next_slot)
-
-  // The first is skipped if it's late, and still waiting when another is planned.
-  skipped_at = @next_slot + @timing.latency.round_down(@timing.period) + @timing.period
-  if built_at >= skipped_at {
-    stalest = max(stalest, skipped_at + @timing.latency - built_as_of)
-  }
-
-  stalest - @timing.period - @timing.latency
 }
 
 // Adds all that the chosen views read, by way of any number of layers.
@@ -306,3 +276,41 @@ fn Agenda.soonest(self, now: Moment) -> Moment {
 }
 
 fn Agenda.check_by(edit self, moment: Moment) { @next_check = min(moment, @next_check else moment) }
+
+Entry is Bytes {
+  is_saved = true
+  version = 2
+  fn upgrade(take old: EntryV1) -> Entry {
+    Entry {
+      timing: old.timing,
+      next_slot: old.next_slot,
+      owed_turn: old.retry_at,
+      bridging_turn: old.extra_turn,
+      first_build: if old.slack is some(slack) {
+        :may_wait(Margins { slack, readers_leeway: old.readers_leeway })
+      } else {
+        :settled
+      },
+      backoff: old.backoff,
+      recovered_at: old.recovered_at,
+      was_canceled: old.was_canceled,
+      late_by: old.late_by,
+    }
+  }
+}
+
+// An Entry as earlier saves have it.
+data EntryV1 {
+  timing: Timing,
+  next_slot: Moment,
+  retry_at: Moment? = none,
+  extra_turn: Moment? = none,
+  slack: Duration? = none,
+  readers_leeway: Duration? = none,
+  backoff: Duration? = none,
+  recovered_at: Moment,
+  was_canceled: Bool = false,
+  late_by: Duration = 0s,
+}
+
+EntryV1 is Bytes { removed = ["busy_until"] }

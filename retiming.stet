@@ -94,58 +94,6 @@ fn Agenda.carry_lateness(
   }
 }
 
-fn Agenda.weigh_first_builds(edit self, catalog: Catalog, standings: [Standing], now: Moment) {
-  slacks = least_slacks(catalog, standings)
-  for view, edit entry in @entries {
-    // A first build that's so long that it would cost a miss anyway has nothing to wait for.
-    is_new = standings[view].origin == :added or entry.slack is not none
-    overrun = entry.overrun_at_slot(catalog.views[view].declared.full_cost, now)
-    entry.slack = if is_new and overrun <= slacks[view] { slacks[view] } else { none }
-    entry.readers_leeway = none
-  }
-
-  @leave_time_for_new_readers(catalog, now)
-}
-
-// Returns for each view the least time that it, or any layer above it, has to spare in its lag.
-fn least_slacks(catalog: Catalog, standings: [Standing]) -> List<Duration> {
-  var slacks = List.filled_by(standings.size, view => {
-    timing = standings[view].timing
-    catalog.views[view].declared.max_lag - timing.period - timing.latency
-  })
-
-  for view, node in reverse catalog.views {
-    for input in node.inputs { slacks[input] = min(slacks[input], slacks[view]) }
-  }
-
-  slacks
-}
-
-// Returns how much staler than usual a new view would get, if its first build waited for its slot.
-fn Entry.overrun_at_slot(self, build_cost: Duration, now: Moment) -> Duration {
-  build_cost - @timing.cost + max(@next_slot - now, @timing.cost) - @timing.period
-}
-
-// A build at once may delay a view's refresh at its first slot. A new reader with the same slot is
-// delayed as much, and may be too busy to work that off as quickly.
-fn Agenda.leave_time_for_new_readers(edit self, catalog: Catalog, now: Moment) {
-  for view, node in reverse catalog.views {
-    reader = @entries[view]
-    build_cost = node.declared.full_cost
-    var leeway = (reader.slack else continue) - reader.overrun_at_slot(build_cost, now)
-    if reader.readers_leeway is some(above) {
-      leeway = min(leeway, above - (build_cost - reader.timing.cost))
-    }
-
-    for input in node.inputs {
-      edit entry = @entries[input]
-      if entry.slack is not none and entry.next_slot == reader.next_slot {
-        entry.readers_leeway = min(leeway, entry.readers_leeway else leeway)
-      }
-    }
-  }
-}
-
 fn Agenda.keeps_period(self, standing: Standing) -> Bool {
   standing.origin.was() is some(was) and @entries[was].timing.period == standing.timing.period
 }

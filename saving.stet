@@ -9,7 +9,7 @@ pub DamagedSave is Shown {
 }
 
 // The rest of a Planner follows from these.
-data Saved is Bytes {
+data Saved {
   ledger: Ledger,
   agenda: Agenda,
   watches: List<Watch>,
@@ -17,6 +17,8 @@ data Saved is Bytes {
   now: Moment,
   precedence: Precedence = Precedence {},
 }
+
+Saved is Bytes { is_saved = true }
 
 const checksum_size = 8
 
