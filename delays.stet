@@ -93,7 +93,7 @@ pub type Watch {
   // If a refresh from a version up to this moment has to be full, a redeclaration is to blame.
   outdated_through: Moment? = none,
   // Its newest version that was made in full because of a redeclaration.
-  pub readonly rebuilt_as_of: Moment? = none,
+  rebuilt_as_of: Moment? = none,
   // How late the current version was bound to be, from when its lag was shortened.
   lag_cut: Duration = 0s,
 }
@@ -165,6 +165,11 @@ pub fn Watch.redeclared(
 // Whether a redeclaration explains why the view's next refresh can't be incremental.
 pub fn Watch.is_outdated(self) -> Bool {
   @outdated_through is some(through) and @fresh_as_of <= through
+}
+
+// Whether a redeclaration had it made in full as of a later moment than this.
+pub fn Watch.was_rebuilt_since(self, moment: Moment) -> Bool {
+  @rebuilt_as_of is some(rebuilt) and rebuilt > moment
 }
 
 fn Watch.last_moment(self) -> Moment { @planned.last()?.moment else @fresh_as_of }

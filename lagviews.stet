@@ -14,7 +14,7 @@ import ./agenda { Agenda, Round }
 import ./catalog { Catalog, Table }
 import ./changes { Origin }
 import ./delays { Blame, Failure, Watch }
-import ./ledger { Ledger, Work }
+import ./ledger { Ledger, WhyFull }
 import ./lineup { Lineup, Precedence }
 import ./schedule
 import ./track
@@ -195,7 +195,7 @@ pub fn Planner.start_next(edit self, now: Moment) -> Refresh? {
   @watches[view].start(delays.Run {
     started_at: @now,
     estimate: work.cost,
-    why_full: @why_full(view, work),
+    why_full: @reason_for(view, work.why_full),
     is_full: work.method == :full,
   })
 
@@ -639,21 +639,23 @@ fn Planner.queue_if_ready(edit self, view: Size, held_up_by: Blame?) {
   if is_new { @watches[view].become_ready(@now, held_up_by) }
 }
 
-fn Planner.why_full(self, view: Size, work: Work) -> Reason? {
-  since = @ledger.tracks[view].current else return :first_build
-  if work.method == :full and @is_rebuilding(view, since, work.lacks_changes) { return :redeclared }
-  :changes_missing(@ledger.catalog.table_name(try work.lacks_changes))
-}
-
-// Whether a full refresh is down to a redeclaration. A reported loss or a trim comes first.
-fn Planner.is_rebuilding(self, view: Size, since: Moment, lacks_changes: Table?) -> Bool {
-  table = lacks_changes else return @watches[view].is_outdated()
-  if @ledger.gaps[view] is not none or @ledger.has_lost_changes(table, since) { return false }
-  if @ledger.tracks[view].trimmed_inputs.has(since) { return false }
-  @watches[view].is_outdated()
-    or (table is :view(input)
-      and @watches[input].rebuilt_as_of is some(rebuilt)
-      and rebuilt > since)
+// Returns the reason that a miss would give for a full refresh, unless that's just the cheaper
+// method. A redeclaration takes the blame for what it may have caused, but never for a loss or a
+// trim.
+fn Planner.reason_for(self, view: Size, why_full: WhyFull?) -> Reason? {
+  watch = @watches[view]
+  declared = @ledger.catalog
+  match try why_full {
+    :no_version => :first_build
+    :damaged(input) | :lost(input) => :changes_missing(declared.table_name(input))
+    :trimmed(input) => :changes_missing(input)
+    :unusable_version | :nothing_cheaper | :expired(_) | :overwritten(_) if watch.is_outdated() =>
+      :redeclared
+    :unusable_version | :nothing_cheaper => none
+    :expired(source) => :changes_missing(declared.sources[source].name)
+    :overwritten(input) if @watches[input].was_rebuilt_since(watch.fresh_as_of) => :redeclared
+    :overwritten(input) => :changes_missing(declared.name(input))
+  }
 }
 
 // Returns, for each view, what has delayed an input that its next refresh still needs.

@@ -51,14 +51,27 @@ pub spec fn base_of(track: Track, declared: View) -> Moment? {
   }
 }
 
-// A refresh that has been started.
-pub data Work {
-  moment: Moment,
-  method: Method,
-  cost: Duration,
-  // The input whose missing changes ruled out a cheaper refresh, if there is one.
-  lacks_changes: Table? = none,
-}
+// Why a refresh is full. If several of these apply, `Ledger.cheapest_work` says which is given.
+pub type WhyFull =
+  | no_version
+  // A redeclaration changed the view, or gave it its incremental cost.
+  | unusable_version
+  // The view has no incremental cost, or that would be dearer.
+  | nothing_cheaper
+  // This input lost changes while the view's last refresh was applying them.
+  | damaged(Table)
+  // A trim gave up the version of this input that it would have started from.
+  | trimmed(Text)
+  // The caller reported that this input has lost some of the changes that it needs.
+  | lost(Table)
+  // This source's log won't keep them until the refresh ends. Or they were already gone, even by a
+  // loss, when the source was removed, or had expired when its retention was altered.
+  | expired(Size)
+  // This view, which it reads, was replaced with no record of what changed.
+  | overwritten(Size)
+
+// A refresh that has been started. `why_full` is none if it's incremental.
+pub data Work { moment: Moment, method: Method, cost: Duration, why_full: WhyFull? = none }
 
 pub fn Ledger.new(take catalog: Catalog) -> Ledger {
   tracks = List.filled(catalog.views.size, Track.new())
@@ -194,6 +207,7 @@ pub fn Ledger.would_be_full(self, view: Size, now: Moment) -> Bool {
   @cheapest_work(view, @tracks[view].planned[0], now).method == :full
 }
 
+// The order of these tests is the order of blame for a full refresh.
 fn Ledger.cheapest_work(self, view: Size, moment: Moment, now: Moment) -> Work {
   claim result.moment == moment
   claim if @ready_moment(view) == moment {
@@ -209,45 +223,51 @@ fn Ledger.cheapest_work(self, view: Size, moment: Moment, now: Moment) -> Work {
 
   declared = @catalog.views[view].declared
   full = Work { moment, method: :full, cost: declared.full_cost }
-  since = @tracks[view].usable_version() else return full
+  if @tracks[view].current is none { return Work { ..full, why_full: :no_version } }
+  since = @tracks[view].usable_version() else return Work { ..full, why_full: :unusable_version }
   estimate = costs.cheaper_method(declared, moment - since)
-  if not estimate.is_incremental { return full }
+  if not estimate.is_incremental { return Work { ..full, why_full: :nothing_cheaper } }
+  if @gaps[view] is some(input) { return Work { ..full, why_full: :damaged(input) } }
 
   // A trim lets go of the other inputs' versions too, but they aren't to blame.
   if @tracks[view].trimmed_inputs.get(since) is some(input) {
-    return Work { ..full, lacks_changes: @gaps[view] else @catalog.find(input) }
+    return Work { ..full, why_full: :trimmed(input) }
   }
 
   // The changes have to last until the refresh is expected to end.
-  lacks_changes =
-    @gaps[view] else @input_lacking_changes(view, since, moment, needed_until: now + estimate.cost)
-  if lacks_changes is not none { return Work { ..full, lacks_changes } }
+  if @missing_changes(view, since, moment, needed_until: now + estimate.cost) is some(why_full) {
+    return Work { ..full, why_full }
+  }
+
   Work { moment, method: :incremental(since), cost: estimate.cost }
 }
 
-fn Ledger.input_lacking_changes(
+// Says which is the first input to lack some changes, and why. A reported loss outranks its other
+// reasons.
+fn Ledger.missing_changes(
   self,
   view: Size,
   since: Moment,
   until: Moment,
   needed_until: Moment,
-) -> Table? {
+) -> WhyFull? {
   claim (result is none)
     == (@has_every_change(@catalog.views[view], since, until, needed_until)
       and every input in @catalog.views[view].inputs { @tracks[input].versions.has(until) })
 
   node = @catalog.views[view]
   for source in node.sources {
+    if @has_lost_changes(:source(source), since) { return :lost(:source(source)) }
+
     retention = @catalog.sources[source].change_retention
     has_expired = (retention is some(kept_for) and needed_until - since > kept_for)
       or @had_expired(@catalog.sources[source].name, since)
-    if has_expired or @has_lost_changes(:source(source), since) { return :source(source) }
+    if has_expired { return :expired(source) }
   }
 
   for input in node.inputs {
-    if not @tracks[input].has_changes(since, until) or @has_lost_changes(:view(input), since) {
-      return :view(input)
-    }
+    if @has_lost_changes(:view(input), since) { return :lost(:view(input)) }
+    if not @tracks[input].has_changes(since, until) { return :overwritten(input) }
   }
 
   none

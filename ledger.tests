@@ -45,18 +45,20 @@ test "a refresh waits for its input's version of the same moment, and starts onc
 
 test "the first refresh is full, and later ones use the cheaper method" {
   var ledger = two_layers()
-  expect ledger.refresh([base], at(0)) == Work { moment: at(0), method: :full, cost: 10s }
+  expect ledger.refresh([base], at(0))
+    == Work { moment: at(0), method: :full, cost: 10s, why_full: :no_version }
   expect ledger.refresh([base], at(60))
     == Work { moment: at(60), method: :incremental(at(0)), cost: 2s }
-  expect ledger.refresh([base], at(660)) == Work { moment: at(660), method: :full, cost: 10s }
+  expect ledger.refresh([base], at(660))
+    == Work { moment: at(660), method: :full, cost: 10s, why_full: :nothing_cheaper }
 }
 
 test "a source's changes have to last until the refresh ends" {
-  (retention, lacking) = each<(Duration, Table?)>((62s, none), (61s, :source(0)))
+  (retention, why_full) = each<(Duration, WhyFull?)>((62s, none), (61s, :expired(0)))
   var ledger = two_layers(retention)
   ledger.refresh([base], at(0))
   work = ledger.refresh([base], at(60)) else panic("it's ready")
-  expect work.lacks_changes == lacking and (work.method == :full) == (lacking is not none)
+  expect work.why_full == why_full and (work.method == :full) == (why_full is not none)
 }
 
 test "lost changes force a full refresh, until a version is past them" {
@@ -81,8 +83,35 @@ test "a full refresh of an input, at any time since the last, forces one of its 
   ledger.refresh([base, top], at(0))
   ledger.lose_changes(:source(0), at(10))
   ledger.refresh([base], at(60))
-  expect ledger.refresh([base, top], at(120))?.lacks_changes == :view(base)
+  expect ledger.refresh([base, top], at(120))?.why_full == :overwritten(base)
   expect ledger.refresh([base, top], at(180))?.method == :incremental(at(120))
+}
+
+test "a reported loss is the reason, though the input's changes also expired or were overwritten" {
+  var ledger = two_layers(30s)
+  ledger.refresh([base, top], at(0))
+  ledger.lose_changes(:source(0), at(10))
+  ledger.lose_changes(:view(base), at(10))
+  expect ledger.refresh([base], at(60))?.why_full == :lost(:source(0))
+  expect ledger.refresh([base, top], at(70))?.why_full == :lost(:view(base))
+}
+
+test "damage is the reason before a trim, and a trim before a loss" {
+  (is_damaged, why_full) =
+    each<(Bool, WhyFull)>((true, :damaged(:view(base))), (false, :trimmed("base")))
+  var ledger = two_layers()
+  ledger.refresh([base, top], at(0))
+  for view in [base, top] { ledger.plan(view, at(10)) }
+  _ = ledger.start(base, at(10))
+  ledger.finish(base)
+  _ = ledger.start(top, at(10))
+  if is_damaged { ledger.lose_changes(:view(base), at(5)) }
+  ledger.finish(top)
+
+  ledger.refresh([base], at(20))
+  ledger.trim(base)
+  ledger.lose_changes(:view(base), at(15))
+  expect ledger.refresh([base, top], at(30))?.why_full == why_full
 }
 
 test "a version is held while it's current, awaited or the start of an incremental refresh" {
@@ -134,7 +163,7 @@ test "a changed view overwrites its contents once, even if it's changed back" {
   ledger.edit_view(base, view => View { ..view, revision: "2", full_refresh_records_changes: true })
   ledger.edit_view(base, view => View { ..view, revision: none })
   expect ledger.refresh([base], at(10))?.method == :full
-  expect ledger.refresh([base, top], at(20))?.lacks_changes == :view(base)
+  expect ledger.refresh([base, top], at(20))?.why_full == :overwritten(base)
 
   ledger.lose_changes(:source(0), at(25))
   expect ledger.refresh([base, top], at(30))?.method == :incremental(at(20))
@@ -195,9 +224,10 @@ test "a source keeps its losses if it moves, or is removed and declared again" {
   var ledger = two_layers()
   views = ledger.catalog.declared_views()
   ledger.lose_changes(:source(0), at(15))
-  if each(false, true) { ledger.redeclare([], [], at(0)) }
+  (is_removed, why_full) = each<(Bool, WhyFull)>((false, :lost(:source(1))), (true, :expired(1)))
+  if is_removed { ledger.redeclare([], [], at(0)) }
   ledger.redeclare([Source { name: "other" }, Source { name: "orders" }], views, at(0))
   ledger.refresh([base], at(10))
-  expect ledger.refresh([base], at(20))?.lacks_changes == :source(1)
+  expect ledger.refresh([base], at(20))?.why_full == why_full
   expect ledger.refresh([base], at(30))?.method == :incremental(at(20))
 }
