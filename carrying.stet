@@ -17,7 +17,7 @@ pub spec fn Ledger.carries_views(self, before: Ledger) -> Bool {
           node.declared,
         ) {
           @tracks[view].is_changed == before.tracks[was].is_changed
-            and (@gaps[view] is none) == (before.gaps[was] is none)
+            and (@damaged_by[view] is none) == (before.damaged_by[was] is none)
         } else {
           @tracks[view].is_changed
         }
@@ -67,7 +67,7 @@ pub fn Ledger.redeclared(
     if origins[view] is :kept(was) { changes.keeps_inputs(@catalog, after, origins, view, was) }
   }
 
-  gaps = origins.map(origin => @carried_gap(origin, after))
+  damaged_by = origins.map(origin => @carried_damage(origin, after))
   lost_through = @carried_losses(after)
 
   // If a removed source comes back, its readers will start afresh, and won't need older changes.
@@ -75,7 +75,7 @@ pub fn Ledger.redeclared(
   expired_through.retain(
     (name, through) => after.find_source(name) is not none or through > planned_through
   )
-  Ledger { catalog: after, tracks, lost_through, expired_through, gaps }
+  Ledger { catalog: after, tracks, lost_through, expired_through, damaged_by }
 }
 
 fn Ledger.carried_track(self, origin: Origin, declared: View) -> Track {
@@ -108,9 +108,9 @@ fn Ledger.carried_track(self, origin: Origin, declared: View) -> Track {
 }
 
 // A changed view refreshes in full anyway, and may no longer read the table.
-fn Ledger.carried_gap(self, origin: Origin, after: Catalog) -> Table? {
+fn Ledger.carried_damage(self, origin: Origin, after: Catalog) -> Table? {
   :kept(was) = origin else return none
-  @moved(try @gaps[was], after) else panic("a view that's kept has kept its inputs")
+  @moved(try @damaged_by[was], after) else panic("a view that's kept has kept its inputs")
 }
 
 fn Ledger.carried_losses(self, after: Catalog) -> Map<Table, Moment> {

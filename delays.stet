@@ -90,8 +90,11 @@ pub type Watch {
   pub readonly blame: Blame? = none,
   // When a redeclaration last gave it a new timing or an extra turn.
   redeclared_at: Moment? = none,
-  // If a refresh from a version up to this moment has to be full, a redeclaration is to blame.
-  outdated_through: Moment? = none,
+  // If a refresh from a version up to this moment has to be full, a redeclaration is to blame. It
+  // rules out no method, unlike a Track's `is_changed` and `unusable_through`. And it covers more
+  // than those: the layers above a new or changed view, and one whose usual refresh becomes
+  // incremental.
+  blames_redeclaration_through: Moment? = none,
   // Its newest version that was made in full because of a redeclaration.
   rebuilt_as_of: Moment? = none,
   // How late the current version was bound to be, from when its lag was shortened.
@@ -99,7 +102,7 @@ pub type Watch {
 }
   claim fits_in(@timing, @max_lag)
 
-pub Watch is Bytes
+pub Watch is Bytes { blames_redeclaration_through as "outdated_through" }
 
 pub spec fn fits_in(timing: Timing, lag: Duration) -> Bool {
   0s <= timing.cost <= timing.latency
@@ -140,7 +143,7 @@ pub fn Watch.redeclared(
   var next = Watch { ..self, timing, max_lag }
   if is_upset or timing != @timing { next.redeclared_at = now }
   if is_upset or (timing.is_incremental and not @timing.is_incremental) {
-    next.outdated_through = @last_moment()
+    next.blames_redeclaration_through = @last_moment()
   }
 
   former_deadline = @fresh_as_of + @max_lag + @lag_cut
@@ -163,8 +166,8 @@ pub fn Watch.redeclared(
 }
 
 // Whether a redeclaration explains why the view's next refresh can't be incremental.
-pub fn Watch.is_outdated(self) -> Bool {
-  @outdated_through is some(through) and @fresh_as_of <= through
+pub fn Watch.blames_redeclaration(self) -> Bool {
+  @blames_redeclaration_through is some(through) and @fresh_as_of <= through
 }
 
 // Whether a redeclaration had it made in full as of a later moment than this.

@@ -98,7 +98,9 @@ pub type Planner {
   claim every method except [report_lost_changes, redeclare] {
     @ledger.has_same_losses(old @ledger)
   }
-  claim every method except [report_success, redeclare] { @ledger.gaps == old @ledger.gaps }
+  claim every method except [report_success, redeclare] {
+    @ledger.damaged_by == old @ledger.damaged_by
+  }
   claim every method except [release, redeclare] { @orphans == old @orphans }
 
   // Only a trim gives up a view's start, and that lasts until the view is done with that moment.
@@ -126,7 +128,7 @@ pub fn Planner.new(
   }
 
   claim if succeeds {
-    every gap in result.ledger.gaps { gap is none }
+    every input in result.ledger.damaged_by { input is none }
   }
 
   claim if succeeds {
@@ -252,16 +254,16 @@ pub fn Planner.report_success(edit self, refresh: Refresh, now: Moment) -> Miss?
     }
   }
 
-  // The view is left with a gap just if it applied changes that were lost. Until another success,
+  // The view is marked as damaged just if it applied changes that were lost. Until another success,
   // which has to be a full refresh's, it's never handed an incremental one.
   claim if succeeds {
     every view, node in @ledger.catalog.views {
       if node.declared.name == refresh.view {
-        (@ledger.gaps[view] is not none)
+        (@ledger.damaged_by[view] is not none)
           == (refresh.method is :incremental(since)
             and @ledger.has_lost_input(node.declared, since))
       } else {
-        @ledger.gaps[view] == old @ledger.gaps[view]
+        @ledger.damaged_by[view] == old @ledger.damaged_by[view]
       }
     }
   }
@@ -269,7 +271,7 @@ pub fn Planner.report_success(edit self, refresh: Refresh, now: Moment) -> Miss?
   // It isn't left damaged until its regular turn.
   claim if succeeds
       and @ledger.catalog.find_view(refresh.view) is some(view)
-      and @ledger.gaps[view] is not none {
+      and @ledger.damaged_by[view] is not none {
     @agenda.is_due_at_once(view, @now)
   }
 
@@ -285,7 +287,7 @@ pub fn Planner.report_success(edit self, refresh: Refresh, now: Moment) -> Miss?
 
   view = @running_view(refresh)
   @now = max(@now, now)
-  @agenda.note_damage(@ledger.damaged_by_running(view), @now)
+  @agenda.note_damage(@ledger.views_being_damaged(view), @now)
   @ledger.finish(view)
   @agenda.note_success(view, @now)
   miss = @watches[view].finish(refresh.as_of, @now)
@@ -645,13 +647,13 @@ fn Planner.queue_if_ready(edit self, view: Size, held_up_by: Blame?) {
 fn Planner.reason_for(self, view: Size, why_full: WhyFull?) -> Reason? {
   watch = @watches[view]
   declared = @ledger.catalog
+  is_redeclared = watch.blames_redeclaration()
   match try why_full {
     :no_version => :first_build
     :damaged(input) | :lost(input) => :changes_missing(declared.table_name(input))
     :trimmed(input) => :changes_missing(input)
-    :unusable_version | :nothing_cheaper | :expired(_) | :overwritten(_) if watch.is_outdated() =>
-      :redeclared
-    :unusable_version | :nothing_cheaper => none
+    :unusable_version | :nothing_cheaper => if is_redeclared { :redeclared } else { none }
+    :expired(_) | :overwritten(_) if is_redeclared => :redeclared
     :expired(source) => :changes_missing(declared.sources[source].name)
     :overwritten(input) if @watches[input].was_rebuilt_since(watch.fresh_as_of) => :redeclared
     :overwritten(input) => :changes_missing(declared.name(input))

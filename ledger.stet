@@ -3,6 +3,7 @@
 
 part carrying
 
+import bytes { Bytes }
 import graph
 import ./catalog { Catalog, Node, Table, View }
 import ./changes { Origin }
@@ -17,16 +18,16 @@ pub type Ledger {
   // For a source whose retention was altered, or that was removed, the moment up to which its
   // changes were gone by then. It's by name, since the source may be declared again.
   expired_through: Map<Text, Moment>,
-  // For each view, an input whose changes its current version may lack, since they were lost while
-  // it was applying them.
-  pub readonly gaps: List<Table?>,
+  // For each view, the input whose lost changes damaged its current version, as it applied them.
+  // That's just where damage began. A view that only read a damaged version has none.
+  pub readonly damaged_by: List<Table?>,
 }
-  claim @tracks.size == @catalog.views.size and @gaps.size == @tracks.size
+  claim @tracks.size == @catalog.views.size and @damaged_by.size == @tracks.size
 
   // A loss of changes is never forgotten.
   claim every method except [lose_changes] { identical(@lost_through, old @lost_through) }
   claim every method { identical(@expired_through, old @expired_through) }
-  claim every method except [finish] { @gaps == old @gaps }
+  claim every method except [finish] { @damaged_by == old @damaged_by }
 
   // No call, in any order, takes away a version that a refresh needs.
   claim every view, node in @catalog.views {
@@ -75,8 +76,8 @@ pub data Work { moment: Moment, method: Method, cost: Duration, why_full: WhyFul
 
 pub fn Ledger.new(take catalog: Catalog) -> Ledger {
   tracks = List.filled(catalog.views.size, Track.new())
-  gaps = List<Table?>.filled(tracks.size, none)
-  Ledger { catalog, tracks, lost_through: Map(), expired_through: Map(), gaps }
+  damaged_by = List<Table?>.filled(tracks.size, none)
+  Ledger { catalog, tracks, lost_through: Map(), expired_through: Map(), damaged_by }
 }
 
 pub data SavedLedger {
@@ -84,8 +85,10 @@ pub data SavedLedger {
   tracks: List<Track>,
   lost_through: Map<Table, Moment>,
   expired_through: Map<Text, Moment>,
-  gaps: List<Table?>,
+  damaged_by: List<Table?>,
 }
+
+pub SavedLedger is Bytes { damaged_by as "gaps" }
 
 pub Ledger is StandIn {
   fn stand_in(self) -> SavedLedger {
@@ -94,21 +97,21 @@ pub Ledger is StandIn {
       tracks: @tracks,
       lost_through: @lost_through,
       expired_through: @expired_through,
-      gaps: @gaps,
+      damaged_by: @damaged_by,
     }
   }
 
   // A save is refused if it lacks a version that one of its refreshes needs.
   fn from_stand_in(take saved: SavedLedger) -> Ledger? {
-    SavedLedger { catalog, tracks, lost_through, expired_through, gaps } = take saved
-    if tracks.size != catalog.views.size or gaps.size != tracks.size { return none }
+    SavedLedger { catalog, tracks, lost_through, expired_through, damaged_by } = take saved
+    if tracks.size != catalog.views.size or damaged_by.size != tracks.size { return none }
     for view, node in catalog.views {
       if not node.inputs.all(input => has_all_for(tracks[input], tracks[view], node.declared)) {
         return none
       }
     }
 
-    Ledger { catalog, tracks, lost_through, expired_through, gaps }
+    Ledger { catalog, tracks, lost_through, expired_through, damaged_by }
   }
 }
 
@@ -217,7 +220,7 @@ fn Ledger.cheapest_work(self, view: Size, moment: Moment, now: Moment) -> Work {
   claim if result.method is :incremental(since) {
     @tracks[view].usable_version() == since
       and not @tracks[view].trimmed_inputs.has(since)
-      and @gaps[view] is none
+      and @damaged_by[view] is none
       and @has_every_change(@catalog.views[view], since, moment, now + result.cost)
   }
 
@@ -227,7 +230,7 @@ fn Ledger.cheapest_work(self, view: Size, moment: Moment, now: Moment) -> Work {
   since = @tracks[view].usable_version() else return Work { ..full, why_full: :unusable_version }
   estimate = costs.cheaper_method(declared, moment - since)
   if not estimate.is_incremental { return Work { ..full, why_full: :nothing_cheaper } }
-  if @gaps[view] is some(input) { return Work { ..full, why_full: :damaged(input) } }
+  if @damaged_by[view] is some(input) { return Work { ..full, why_full: :damaged(input) } }
 
   // A trim lets go of the other inputs' versions too, but they aren't to blame.
   if @tracks[view].trimmed_inputs.get(since) is some(input) {
@@ -294,7 +297,7 @@ pub fn Ledger.lose_changes(edit self, table: Table, through: Moment) {
 
 // If the view's running refresh is applying changes that were lost, returns the view and every
 // layer that's planned to read what it makes.
-pub fn Ledger.damaged_by_running(self, view: Size) -> List<Size> {
+pub fn Ledger.views_being_damaged(self, view: Size) -> List<Size> {
   if @loss_under_running(view) is none { return [] }
   @dependents(view, @tracks[view].planned[0])
 }
@@ -306,16 +309,16 @@ pub fn Ledger.finish(edit self, view: Size) {
     @tracks[view].overwrites.has((old @tracks[view].planned)[0])
   }
 
-  claim (@gaps[view] is not none)
+  claim (@damaged_by[view] is not none)
     == (old @tracks[view].running is some(:incremental(since))
       and @has_lost_input(@catalog.views[view].declared, since))
 
-  @gaps[view] = @loss_under_running(view)
+  @damaged_by[view] = @loss_under_running(view)
   @tracks[view].finish()
 }
 
 // Returns an input that has lost changes which the view is applying. The refresh started with no
-// gap and no loss, so that was reported while it ran.
+// such loss, so that was reported while it ran.
 fn Ledger.loss_under_running(self, view: Size) -> Table? {
   claim (result is not none)
     == (@tracks[view].running is some(:incremental(since))
@@ -438,7 +441,7 @@ pub spec fn Ledger.is_running_safely(
       @tracks[view].current == since
         and not @tracks[view].is_changed
         and not @tracks[view].trimmed_inputs.has(since)
-        and @gaps[view] is none
+        and @damaged_by[view] is none
         and @has_every_change(@catalog.views[view], since, moment, needed_until)
     }
 }
@@ -457,7 +460,7 @@ pub spec fn Ledger.is_cheapest(
   if view < @tracks.size
       and @tracks[view].usable_version() is some(since)
       and not @tracks[view].trimmed_inputs.has(since)
-      and @gaps[view] is none
+      and @damaged_by[view] is none
       and node.declared.incremental_cost is some(price) {
     time = costs.incremental_time(price, moment - since)
     if time <= node.declared.full_cost

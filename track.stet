@@ -17,10 +17,12 @@ pub type Track {
   // Whether the running refresh will leave no record of what changed. It's settled at the start,
   // since the view may be redeclared before the end.
   pub readonly is_overwriting: Bool = false,
-  // Whether the view's revision or inputs have changed since its last success.
+  // Whether the view's revision or inputs have changed since its last success. This and
+  // `unusable_through` are how a redeclaration forces a full refresh. Its Watch decides the blame.
   pub readonly is_changed: Bool = false,
   // Versions up to this moment date from before the view gained its incremental cost. What a
-  // refresh would need to go on from them may be gone.
+  // refresh would need to go on from them may be gone. They're still right, unlike a changed
+  // view's, so the full refresh that follows may record its changes.
   pub readonly unusable_through: Moment? = none,
   // The current and planned moments that it can't go on from, since a trim gave up an input's
   // version for them. Each has the first such input, by name so that it outlasts a redeclaration.
