@@ -7,7 +7,7 @@ part first_builds, retiming
 
 import bytes { Bytes }
 import ./catalog { Catalog, View }
-import ./changes { Origin }
+import ./matching { Origin }
 import ./schedule { Options, Timing }
 
 data Entry {

@@ -101,7 +101,7 @@ fn Agenda.redeclare(edit self, origins: [Origin], all: [Timing], last: u16, now:
   standings = List.filled_by(3, view => {
     Standing {
       origin: origins[view],
-      is_upset: changes.upset(chain(), origins)[view],
+      is_upset: matching.upset(chain(), origins)[view],
       timing: all[view],
       last_moment: at(last),
     }

@@ -10,7 +10,7 @@ pub spec fn Ledger.carries_views(self, before: Ledger) -> Bool {
         and @tracks[view].goes_on_from(before.tracks[was])
         and @tracks[view].keeps_trims(before.tracks[was])
         and (every moment in @tracks[view].planned { before.tracks[was].planned.has(moment) })
-        and if changes.is_same_query(
+        and if matching.is_same_query(
           before.catalog,
           before.catalog.views[was].declared,
           @catalog,
@@ -54,7 +54,7 @@ pub fn Ledger.redeclared(
   now: Moment,
   planned_through: Moment,
 ) -> Ledger {
-  proved require changes.are_origins(@catalog, after, origins)
+  proved require matching.are_origins(@catalog, after, origins)
   claim identical(result.catalog, old after)
   claim result.carries_views(self) and result.carries_losses(self)
 
@@ -64,7 +64,7 @@ pub fn Ledger.redeclared(
   prove every view, node in after.views {
     every input in node.inputs { supplies(tracks[input], tracks[view], node.declared) }
   } by {
-    if origins[view] is :kept(was) { changes.keeps_inputs(@catalog, after, origins, view, was) }
+    if origins[view] is :kept(was) { matching.keeps_inputs(@catalog, after, origins, view, was) }
   }
 
   damaged_by = origins.map(origin => @carried_damage(origin, after))

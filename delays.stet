@@ -56,9 +56,10 @@ pub Miss is Shown {
 // What one refresh passes on to those that wait for it.
 pub data Blame { view: Text, reason: Reason }
 
-// A refresh that failed at `at`. `holdups` are what had delayed it before it started, and
-// `passed_on` is the largest of those and its run.
-pub data Failure { blame: Blame, at: Moment, holdups: List<Cause>, passed_on: Blame }
+// What ended a refresh at `at` with no version: a failure, or a redeclaration that canceled it.
+// `holdups` are what had delayed it before it started. The view's next refresh is held up by
+// `passed_on`, which is `blame` unless a holdup was longer than a failed run.
+pub data Interruption { blame: Blame, at: Moment, holdups: List<Cause>, passed_on: Blame }
 
 // `why_full` is set if a cheaper method was ruled out.
 pub data Run { started_at: Moment, estimate: Duration, why_full: Reason?, is_full: Bool = false }
@@ -74,7 +75,7 @@ data Progress {
   run: Run? = none,
 }
 
-// A failure that left the view with no later refresh, and the time that was lost up to `at`.
+// An interruption that left the view with no later refresh, and the time that was lost up to `at`.
 data Setback { blame: Blame, at: Moment, lost: List<Cause> = [] }
 
 pub type Watch {
@@ -209,40 +210,45 @@ fn Watch.new_progress(self, moment: Moment, now: Moment, late_by: Duration) -> P
 pub fn Watch.current_run(self) -> Run { @planned[0].run else panic("it's running") }
 
 // Describes the failure of the running refresh.
-pub fn Watch.failure(self, now: Moment) -> Failure {
+pub fn Watch.failure(self, now: Moment) -> Interruption {
   started_at = @current_run().started_at
   holdups = @delays_since_planned(Progress { ..@planned[0], run: none }, started_at)
   blame = @own(:failed)
   longer = holdups.filter(cause => cause.delay > now - started_at)
-  Failure { blame, at: now, holdups, passed_on: largest(longer) else blame }
+  Interruption { blame, at: now, holdups, passed_on: largest(longer) else blame }
 }
 
 // Describes a redeclaration that cancels the planned refreshes, if there are any.
-pub fn Watch.cancellation(self, now: Moment, waiting_on: Blame?) -> Failure? {
+pub fn Watch.cancellation(self, now: Moment, waiting_on: Blame?) -> Interruption? {
   holdups = @delays_since_planned(try @next(waiting_on), now)
   blame = @own(:redeclared)
-  Failure { blame, at: now, holdups, passed_on: blame }
+  Interruption { blame, at: now, holdups, passed_on: blame }
 }
 
-// The next refresh takes over the dropped one's delays. `failure` is none for one that was skipped.
-pub fn Watch.drop(edit self, moment: Moment, failure: Failure?) {
+// The next refresh takes over the dropped one's delays. One that was skipped has no `interruption`.
+pub fn Watch.drop(edit self, moment: Moment, interruption: Interruption?) {
   at = @planned.find_where(progress => progress.moment == moment) else panic("it was planned")
   dropped = @planned.remove(at)
   if edit @planned.get(at) is some(next) {
-    take_over(edit next.lost, dropped, failure, until: next.planned_at)
+    take_over(edit next.lost, dropped, interruption, until: next.planned_at)
   } else {
-    failed = failure else panic("the newest refresh is never skipped")
-    var setback = @setback else Setback { blame: failed.blame, at: failed.at }
-    take_over(edit setback.lost, dropped, failure, until: setback.at)
+    stop = interruption else panic("the newest refresh is never skipped")
+    var setback = @setback else Setback { blame: stop.blame, at: stop.at }
+    take_over(edit setback.lost, dropped, interruption, until: setback.at)
     @setback = setback
   }
 }
 
-// A failure gets only the time that its holdups, and what's already in `lost`, don't explain.
-fn take_over(edit lost: List<Cause>, dropped: Progress, failure: Failure?, until: Moment) {
-  if failure is some(failed) {
+// An interruption gets only the time that its holdups, and what's already in `lost`, don't explain.
+fn take_over(
+  edit lost: List<Cause>,
+  dropped: Progress,
+  interruption: Interruption?,
+  until: Moment,
+) {
+  if interruption is some(stop) {
     unexplained = until - dropped.planned_at - lost.sum(cause => cause.delay)
-    share_out(edit lost, unexplained, failed.holdups, rest: failed.blame)
+    share_out(edit lost, unexplained, stop.holdups, rest: stop.blame)
   }
 
   for cause in dropped.lost { add_delay(edit lost, cause.blame(), cause.delay) }

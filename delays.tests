@@ -14,9 +14,9 @@ fn Watch.run(edit self, from: Moment, estimate: Duration) -> List<Cause> {
   miss.causes
 }
 
-fn input_failed() -> Failure {
+fn input_failed() -> Interruption {
   blame = Blame { view: "input", reason: :failed }
-  Failure { blame, at: at(53), holdups: [], passed_on: blame }
+  Interruption { blame, at: at(53), holdups: [], passed_on: blame }
 }
 
 test "a failure is also blamed for the dearer refresh that makes up for it" {
@@ -34,7 +34,7 @@ test "a failure isn't forgotten when the retry is skipped" {
   }
 
   watch.drop(at(50), input_failed())
-  watch.drop(at(55), failure: none)
+  watch.drop(at(55), interruption: none)
   expect watch.run(at(100), estimate: 5s) == [Cause { view: "input", reason: :failed, delay: 50s }]
 }
 
@@ -52,8 +52,8 @@ test "when two refreshes are canceled, the newer first, each failure gets its ow
   watch.plan(at(100), now: at(100), late_by: 0s)
 
   other = Blame { view: "other", reason: :failed }
-  watch.drop(at(100), Failure { blame: other, at: at(103), holdups: [], passed_on: other })
-  watch.drop(at(65), Failure { ..input_failed(), at: at(105) })
+  watch.drop(at(100), Interruption { blame: other, at: at(103), holdups: [], passed_on: other })
+  watch.drop(at(65), Interruption { ..input_failed(), at: at(105) })
   watch.plan(at(110), now: at(110), late_by: 0s)
   expect watch.run(at(110), estimate: 5s) == [
     Cause { view: "input", reason: :failed, delay: 35s },

@@ -50,11 +50,11 @@ fn group_timings(group: Catalog, ideal: Periods, options: Options) -> List<Timin
 fn split(catalog: Catalog) -> List<Catalog> {
   linked_groups(catalog, by_sources: false).map(views => {
     sources = Set.of(views.flat_map(view => catalog.views[view].sources)).keys()
-    redeclare(sources.map(at => catalog.sources[at]), views.map(at => catalog.views[at].declared))
+    catalog_of(sources.map(at => catalog.sources[at]), views.map(at => catalog.views[at].declared))
   })
 }
 
-fn redeclare(sources: [Source], views: [View]) -> Catalog {
+fn catalog_of(sources: [Source], views: [View]) -> Catalog {
   Catalog.new(sources, views) catch _ { panic("they come from a catalog") }
 }
 

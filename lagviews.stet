@@ -12,10 +12,10 @@ import bytes { Bytes }
 import crc
 import ./agenda { Agenda, Round }
 import ./catalog { Catalog, Table }
-import ./changes { Origin }
-import ./delays { Blame, Failure, Watch }
+import ./delays { Blame, Interruption, Watch }
 import ./ledger { Ledger, WhyFull }
 import ./lineup { Lineup, Precedence }
+import ./matching { Origin }
 import ./schedule
 import ./track
 
@@ -607,7 +607,7 @@ fn Planner.skip_backlog(edit self, view: Size) {
 
     // A running refresh is its view's oldest, so none is skipped.
     prove every dependent in dependents { not @ledger.tracks[dependent].is_running(moment) }
-    for dependent in dependents { @drop(dependent, moment, failure: none) }
+    for dependent in dependents { @drop(dependent, moment, interruption: none) }
   }
 }
 
@@ -618,7 +618,7 @@ fn Planner.can_skip(self, view: Size, moment: Moment) -> Bool {
   planned.first() != moment and planned.last() != moment
 }
 
-fn Planner.drop(edit self, view: Size, moment: Moment, failure: Failure?) {
+fn Planner.drop(edit self, view: Size, moment: Moment, interruption: Interruption?) {
   claim @ledger.tracks.size == old @ledger.tracks.size
   claim not @ledger.tracks[view].planned.has(moment)
   claim @ledger.plans_nothing_new(old @ledger)
@@ -632,7 +632,7 @@ fn Planner.drop(edit self, view: Size, moment: Moment, failure: Failure?) {
 
   // allow(slow-guard): dropping a refresh that a reader waits for would stall it for good.
   @ledger.drop(view, moment)
-  @watches[view].drop(moment, failure)
+  @watches[view].drop(moment, interruption)
 }
 
 fn Planner.queue_if_ready(edit self, view: Size, held_up_by: Blame?) {
@@ -681,7 +681,7 @@ fn Planner.find(self, name: Str) -> Table fails UnknownName {
 }
 
 fn Planner.running_view(self, refresh: Refresh) -> Size fails NotRunning {
-  if @ledger.catalog.find(refresh.view) is some(:view(view)) {
+  if @ledger.catalog.find_view(refresh.view) is some(view) {
     state = @ledger.tracks[view]
     if state.running == refresh.method and state.planned.first() == refresh.as_of { return view }
   }

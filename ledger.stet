@@ -6,8 +6,8 @@ part carrying
 import bytes { Bytes }
 import graph
 import ./catalog { Catalog, Node, Table, View }
-import ./changes { Origin }
 import ./costs
+import ./matching { Origin }
 import ./track { Method, Track }
 
 pub type Ledger {

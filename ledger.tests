@@ -1,5 +1,5 @@
 import ./catalog { IncrementalCost, Source, View }
-import ./changes
+import ./matching
 
 const base = 0
 const top = 1
@@ -148,7 +148,7 @@ test "a reader that's only refreshed in full holds nothing between refreshes" {
 
 fn Ledger.redeclare(edit self, sources: [Source], views: [View], now: Moment) {
   after = Catalog.new(sources, views)
-  self = @redeclared(after, changes.origins(@catalog, after), now, planned_through: at(0))
+  self = @redeclared(after, matching.origins(@catalog, after), now, planned_through: at(0))
 }
 
 fn Ledger.edit_view(edit self, view: Size, edited: fn(View) -> View) {

@@ -69,7 +69,7 @@ fn with_retention(catalog: Catalog, name: Str, retention: Duration) -> Catalog {
 }
 
 fn with_sources(catalog: Catalog, sources: [Source]) -> Catalog {
-  redeclare(sources, catalog.views.map(node => node.declared))
+  catalog_of(sources, catalog.declared_views())
 }
 
 // Each pair is a source, and a view that's to read one with an endless log in its place.
@@ -84,5 +84,5 @@ fn without_limits(catalog: Catalog, pairs: Set<(Text, Text)>) -> Catalog {
     View { ..view, inputs }
   })
 
-  redeclare(catalog.sources + [endless], views)
+  catalog_of(catalog.sources + [endless], views)
 }

@@ -42,8 +42,8 @@ pub fn Planner.redeclare(
   timings = schedule.timings(declared, chosen)
   if chosen == @agenda.options and @already_has(declared, timings) { return }
 
-  origins = changes.origins(@ledger.catalog, declared)
-  replaced = changes.replaced(@ledger.catalog, origins)
+  origins = matching.origins(@ledger.catalog, declared)
+  replaced = matching.replaced(@ledger.catalog, origins)
   if replaced.first_where(view => @ledger.tracks[view].running is not none) is some(view) {
     fail RedeclarationError.still_running(@ledger.catalog.name(view))
   }
@@ -109,14 +109,14 @@ fn Planner.redeclared(
   take timings: List<Timing>,
   options: Options,
 ) -> Planner {
-  proved require changes.are_origins(@ledger.catalog, declared, origins)
+  proved require matching.are_origins(@ledger.catalog, declared, origins)
   proved require schedule.meets_lags(declared, timings)
   claim identical(result.ledger.catalog, old declared) and result.now == @now
   claim result.ledger.carries_views(@ledger) and result.ledger.carries_losses(@ledger)
   claim result.is_timed_from(self, @now) and result.has_orphans_of(self)
 
   ledger = @ledger.redeclared(declared, origins, @now, planned_through: @agenda.latest_moment)
-  are_upset = changes.upset(ledger.catalog, origins)
+  are_upset = matching.upset(ledger.catalog, origins)
   ends = expected_ends(ledger, @now, view => {
     @watches[origins[view].was() else panic("a new view isn't running")].current_run()
   })
