@@ -107,6 +107,20 @@ test "the later misses after one failure say only that the view was catching up"
     == [[Reason.failed], [Reason.backlog], [Reason.backlog]]
 }
 
+test "a prompt caller may be blamed for the part of a tick before an input recovered" {
+  views = [
+    View { name: "sales", inputs: ["orders"], max_lag: 15m, full_cost: 270s },
+    View { name: "report", inputs: ["sales"], max_lag: 30m, full_cost: 90s },
+  ]
+
+  var office = Office.new(views, options: Options { tick: 1m })
+  office.run_to(3599)
+  office.failing_until["sales"] = at(6600)
+  office.run_to(7650)
+  expect office.misses.filter(miss => miss.view == "report").map(miss => miss.causes)
+    == [[cause("sales", :failed, 2940s), cause("report", :started_late, 30s)]]
+}
+
 test "a caller that sleeps through a retry is blamed, and the failure only for its own part" {
   var planner = built_shop()
   planner.report_failure(start(edit planner, "sales", 50), at(53))

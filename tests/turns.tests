@@ -57,6 +57,21 @@ test "redeclarations cost an untouched view no miss, and are blamed for the othe
   }
 }
 
+// The test above would fail at this seed. That's a known limit, which README.md gives.
+test "but a miss after a redeclaration may give some blame to missing changes" {
+  var world = World.new(11_358, any_options: true)
+  world.has_quick_first_builds = true
+  for _ in 0..6 {
+    world.behave_a_while()
+    world.redeclare_at_random()
+  }
+
+  world.behave(longest_lag * 2)
+  causes = world.misses.flat_map(miss => miss.causes)
+  expect causes.filter(cause => cause.reason is :changes_missing(_)).map(cause => cause.delay)
+    == [869_056us]
+}
+
 test "a redeclaration during long first builds costs an untouched view no miss" (seed: u32) {
   set_time_limit(120s)
   var before = World.new(seed)
