@@ -1,13 +1,41 @@
 # lagviews
 
-Plans refreshes for layered views, so that each stays within its allowed lag and always combines
-inputs from the same moment. You declare the views, their inputs, their lags and how long a full and
-an incremental refresh take. The planner says what to refresh, as of when and by which method, which
-old versions to keep, and why a lag was missed. It does no work itself, and reads no clock.
+lagviews is a Stet package that plans the refreshes of derived views, such as summaries that are built
+from tables and from one another. Some summaries must be a minute old at most, while others can wait
+a day, and each has to combine its inputs as they all were at one time.
+
+You declare the views, what each one reads, how stale it may get and how long it takes to refresh. The
+planner then tells you what to refresh and how, which old data to keep, and why a view was late. It
+does no work itself and reads no clock, so your program passes in the time, runs each refresh and
+reports back.
+
+Read as far as "What you have to do" before you rely on it. The last section says what's proved and
+what's only tested.
+
+## The words that it uses
+- A *source* is a table that something else writes. Its *log* records its changes, and keeps each for
+  a time that's called its *retention*.
+- A *view* is computed from its *inputs*, which are sources or other views. It's a *reader* of those
+  inputs. Its own readers, and theirs, are the *layers above* it.
+- A *moment* is the point in time that data is read as of.
+- A *version* is a view's contents as of one moment. The newest is the *current* one.
+- A *refresh* makes a new version. A *full* one computes it afresh, and an *incremental* one applies
+  the inputs' changes since the current version. A view's first refresh is its *first build*.
+- A view's *lag* is how far its current version's moment may be behind the present. Going past that
+  is a *miss*.
+- A *turn* is a moment at which a view is due for a refresh. Its regular turns are a *period* apart,
+  and it may get an extra one between them, as for a retry. Turns at one moment form a *round*.
+- A *worker* is whatever you run a refresh on, one at a time.
 
 ## Using it
-Add the package with `stet add DIR scope/lagviews`, where DIR is this folder, and start from this
-program, which is also demo/basic.stet.
+These commands make a project and add the package to it, where DIR is the path of this folder.
+
+    stet new app tool empty
+    cd app
+    stet add DIR scope/lagviews
+
+Put this program in src/main.stet, and run it with `stet run src/main.stet`. To try it without a
+project, run `stet run demo/basic.stet` in this folder.
 
 ```stet
 import scope/lagviews { IncrementalCost, Planner, Refresh, Source, View }
@@ -50,11 +78,42 @@ fn main() {
 }
 ```
 
-That has one worker. With more, call `start_next` whenever one is free, and report each refresh as it
-ends. demo/main.stet does that through a simulated day, and prints lines such as:
+It keeps two views fresh for about five seconds, and prints lines like these:
 
-    03:00:35 dashboard missed its lag by 23.4s: sales ran longer than its estimate (+30s)
+    refresh sales as of 2027-01-08T09:00:00.000Z: full
+    refresh report as of 2027-01-08T09:00:00.000Z: full
+    refresh sales as of 2027-01-08T09:00:02.000Z: incremental(2027-01-08T09:00:00.000Z)
+    delete sales as of 2027-01-08T09:00:00.000Z
 
+That program has one worker. With more, call `start_next` whenever one is free, and report each
+refresh as it ends. demo/main.stet does that through a simulated day.
+
+## How it plans
+Each view gets a long period that fits in its lag, along with the time to refresh it and its inputs.
+A view's period is a multiple of its inputs' periods, so a daily view reads a version that was being
+made for a faster one anyway. A refresh is ready once the views that it reads have versions for its
+moment. The plan assumes a free worker for each refresh that's ready. If there isn't one, the miss
+says that a refresh was started late.
+
+A *cost* is your estimate of how long a refresh runs. An incremental cost is `fixed`, plus `per_hour`
+for each hour of changes. A refresh is incremental if every change that it needs is still there, and
+it costs no more than a full one. A full refresh leaves no record of what changed, so the view's
+readers then refresh in full too, unless the view has `full_refresh_records_changes`.
+
+`Options` has three settings. Every moment is a multiple of `tick` (1s), `headroom_percent` (10) of
+each lag and period is left free, and a failed refresh is first retried after `retry_delay` (5s).
+
+If it finds no periods, `Planner.new` says why. A *group* is the views that are linked by reading one
+another, and one that's accepted alone is never named.
+
+| Refusal | What it means |
+|-|-|
+| `lag_too_short(view)` | No periods would fit its group, even with logs that last for ever. Its lag has no room for a tick and for refreshing it and its inputs. |
+| `cannot_keep_up(view)` | No periods would fit either, since it takes too long for its own lag or for its readers'. |
+| `log_too_short(ShortLog)` | The views would be accepted with longer logs, as one has to outlast three full refreshes. It has the `source`, a `view` that reads it, and a `retention` that's enough. Another source may be named next. |
+| `cannot_align(view)` | The search gave up on its group, and other periods may work. It never does if they could all be at most half busy. |
+
+## The calls
 | Call | What it does |
 |-|-|
 | `Planner.new(sources, views, now, options)` | Works out each view's period, which `timings` shows. It fails, naming the view, if a declaration is wrong or a lag can't be planned for. |
@@ -72,9 +131,7 @@ ends. demo/main.stet does that through a simulated day, and prints lines such as
 | `save()`, `Planner.restore(save)` | Turn a planner into bytes, and back. A damaged or cut-off save fails with `DamagedSave`. |
 | `redeclare(sources, views, now, options)` | Replaces the declarations, and keeps the work that still holds. |
 
-`Options` has `tick` (1s), which every moment is a multiple of, `headroom_percent` (10), which is
-left free in each lag and period, and `retry_delay` (5s).
-
+## What you have to do
 Your database has to:
 - read a source as of any moment from `oldest_needed` on, and keep a view's versions until they're
   released
@@ -88,6 +145,40 @@ more falls due, and `overdue` sees no more time pass, until the clock gets there
 reading before you pass it in. If a wrong one gets through, stop the refreshes that are running, make
 a new planner with the right time, and delete the old one's versions once the views are rebuilt. A
 save would keep the wrong time.
+
+A planner that has to outlast its process needs the saves in "Surviving a restart". Follow the steps
+there before you change a log's retention, too, since the planner trusts the one that you declare.
+
+## When a view misses its lag
+`report_success` and `overdue` return each miss with its causes, the largest first. A cause names the
+view where the trouble began, which may be several layers down. demo/main.stet prints this one:
+
+    03:00:35 dashboard missed its lag by 23.4s: sales ran longer than its estimate (+30s)
+
+Each refresh that ends late is a miss of its own, so one incident can give several. The causes have
+these known limits:
+- A prompt caller may be blamed for under a tick of starting late.
+- A later miss after one failure may say only that the view "was catching up".
+- A miss after a redeclaration may give some of the blame to missing changes. That happens at seed
+  11358 of the first test in tests/turns.tests.
+- After a trim, a layer above the trimmed view's reader may blame only its own input.
+
+## With few workers
+You don't say how many workers you have. Once the most urgent refresh has waited longer than its
+period for one, the full refreshes that are planned by then are *backlogged*. When one of those comes
+to the front, it lets two kinds of refresh go first, if they're already planned:
+- incremental ones, so that a view that has caught up doesn't lose its changes again
+- the next ones of a view that has just had its own backlogged refresh, and is usually incremental
+
+So views catch up one by one, and none waits for good. Allow two full refreshes for each, or a few
+more if it has slower readers, since the first may be as of too old a moment to go on from.
+
+| Views can still fail to catch up if | What to do |
+|-|-|
+| the usual refreshes need all your workers' time, or nearly. To tell, add up each `cost` over its `period` in `timings`. | Add workers, lengthen lags or remove views. |
+| a refresh that keeps coming back holds your last worker for longer than another view has to spare in its lag. It may be one that's always full, runs long or keeps failing. If that outlasts the other view's log too, it costs a full refresh each time. | Add a worker for it, mend it or remove it. Or lengthen the other's lag and log. |
+| a log doesn't outlast a period and three of the longest full refreshes that share its readers' workers. The planner only checks it against its own readers'. | Lengthen the log, or add workers until the views are incremental again. |
+| a refresh hangs, since the planner never gives up on one. | Stop it, and report a failure. |
 
 ## Surviving a restart
 A save has all that the planner knows, and doesn't grow so long as you call `release`. The time until
@@ -123,7 +214,8 @@ That's safe wherever you crash. Restart as above, and carry on from the step tha
 Going back to the old retentions is a change too, and takes the same steps.
 
 You may be told again of a miss, or to delete a version that's already gone. This program, which is
-also demo/durable.stet, works that way, with a file for each version. Run it in an empty folder, kill
+also demo/durable.stet, works that way, with a file for each version. To run it in place of the first
+one, add the line `may edit planner.save, versions` under `limits` in your package.stet. You can kill
 it whenever you like, edit its views, and run it again.
 
 ```stet
@@ -201,6 +293,10 @@ periods, or the refusal, are those that a new planner would give. It also refuse
 `tick_changed`, and with `still_running(view)` if that view would be changed or removed during its
 refresh. A refusal changes nothing, and other refreshes go on as they were declared when they started.
 
+**Even removing a view, or lengthening a lag, can get the rest refused,** since the search for periods
+starts afresh. And a longer lag wipes out a miss that hasn't been reported yet, so call `overdue`
+before you lengthen one.
+
 Views are matched by name. Alter a view's `revision`, which is any text, when you edit its query. A
 view is *changed* if its revision or its set of inputs differs, or if an input turns from source to
 view or back.
@@ -220,15 +316,20 @@ miss, unless its first build is too long to avoid one anyway. Lateness from a sh
 new period or a changed view's full refresh has the cause `redeclared`. Nothing that's gone comes
 back, so a longer retention only keeps the changes that hadn't expired.
 
-## When changes are lost during a refresh
+## When changes are lost
+If a log is truncated, call `report_lost_changes`, and the readers that needed those changes refresh
+in full. **A reported loss can't be taken back,** even one through a moment that's far in the future.
+Reporting an earlier one doesn't undo it, and nor does removing the source and declaring it again.
+Its readers refresh in full until their versions reach that moment, so check `through` first.
+
 A version is *damaged* if an incremental refresh made it from changes that you reported lost while it
 ran, or if it's made by reading a damaged version. Those successes still count. But when you report the
 first, its view is due at once, in full. So is each layer above that's planned to read a damaged
 version, by the usual choice of method.
 
 They wait for a busy input as a retry does, and their regular turns don't move. No other view gets an
-extra turn, except as an input. That lasts through a save or a redeclaration. A save from before this
-package did so has no such turns, so a version that's already damaged in it waits for its regular one.
+extra turn, except as an input. That lasts through a save or a redeclaration. A save from before the
+package gave such turns has none, so a version that's already damaged in it waits for its regular one.
 
 ## When the disk is filling up
 A slow reader holds an old version of each view that it reads, to start its next incremental refresh
@@ -243,7 +344,8 @@ running one started from. Those follow when that refresh is over.
   start from, so those are released too, and `oldest_needed` moves up.
 - Its own readers then refresh in full as well, unless it has `full_refresh_records_changes`.
 - Its period may have no room for that, so it and the layers above it can miss their lags until they
-  catch up. The cause is `changes_missing("sales")`.
+  catch up. The reader's cause is `changes_missing("sales")`. A layer above it may give that cause
+  too, or may blame only the missing changes of its own input.
 - Even a fast reader pays, if you trim after `sales` has been refreshed and before the reader starts.
   And one that's waiting or running as of an old version can't go on from there, so it may pay more
   than once. So it's best to trim while `planned()` lists none of the view's readers.
@@ -253,41 +355,8 @@ before the trim would still count on what you delete. The trim itself needs none
 that save, it's just forgotten, and you can trim again. Once it's saved, it lasts through restarts,
 as it does through redeclarations.
 
-## How it plans
-Each view gets a long period that fits in its lag, along with the time to refresh it and its inputs.
-A view's period is a multiple of its inputs' periods, so a daily view reads a version that was being
-made for a faster one anyway. The plan assumes a free worker for each refresh that's ready. If there
-isn't one, the miss says that a refresh was started late.
-
-If it finds no periods, `Planner.new` says why. A group is the views that are linked by reading one
-another, and one that's accepted alone is never named.
-
-| Refusal | What it means |
-|-|-|
-| `lag_too_short(view)` | No periods would fit its group, even with logs that last for ever. Its lag has no room for a tick and for refreshing it and its inputs. |
-| `cannot_keep_up(view)` | No periods would fit either, since it takes too long for its own lag or for its readers'. |
-| `log_too_short(ShortLog)` | The views would be accepted with longer logs, as one has to outlast three full refreshes. It has the `source`, a `view` that reads it, and a `retention` that's enough. Another source may be named next. |
-| `cannot_align(view)` | The search gave up on its group, and other periods may work. It never does if they could all be at most half busy. |
-
-## With few workers
-You don't say how many workers you have. Once the most urgent refresh has waited longer than its
-period for one, the full refreshes that are planned by then are *backlogged*. When one of those comes
-to the front, it lets two kinds of refresh go first, if they're already planned:
-- incremental ones, so that a view that has caught up doesn't lose its changes again
-- the next ones of a view that has just had its own backlogged refresh, and is usually incremental
-
-So views catch up one by one, and none waits for good. Allow two full refreshes for each, or a few
-more if it has slower readers, since the first may be as of too old a moment to go on from.
-
-| Views can still fail to catch up if | What to do |
-|-|-|
-| the usual refreshes need all your workers' time, or nearly. To tell, add up each `cost` over its `period` in `timings`. | Add workers, lengthen lags or remove views. |
-| a refresh that keeps coming back holds your last worker for longer than another view has to spare in its lag. It may be one that's always full, runs long or keeps failing. If that outlasts the other view's log too, it costs a full refresh each time. | Add a worker for it, mend it or remove it. Or lengthen the other's lag and log. |
-| a log doesn't outlast a period and three of the longest full refreshes that share its readers' workers. The planner only checks it against its own readers'. | Lengthen the log, or add workers until the views are incremental again. |
-| a refresh hangs, since the planner never gives up on one. | Stop it, and report a failure. |
-
-## What's proved
-These hold for any declarations that are accepted, and any calls in any order.
+## What's proved, and what's only tested
+**These are proved** for any declarations that are accepted, and any calls in any order.
 - **Your declarations.** The planner has just the sources and views that you declared. Each view is
   linked to every input that it names and to no other, and only `redeclare` changes that.
 - **Your reports.** A success adds just that version to just that view. A loss counts for the table
@@ -326,23 +395,23 @@ These hold for any declarations that are accepted, and any calls in any order.
   turn, version or planned refresh.
 - **Misses.** `report_success` returns a Miss just when the view had passed its declared lag, and
   `overdue` lists just the views that are past theirs. Each Miss has the right deadline and
-  lateness, and at least one cause. Both calls go by the lag as it's declared now, so call `overdue`
-  before you lengthen one. The planner's time never goes back.
+  lateness, and at least one cause. Both calls go by the lag as it's declared now. The planner's
+  time never goes back.
 
 The proofs stop at what's handed out: none says that a refresh ever is, or that any declarations are
 accepted. They say nothing of a call that panics, or of what your database does. They hold for a
 restored planner from then on. It's only tested that a save keeps all that the planner knew, such as
 its versions, losses and trims.
 
-**Checked on every call:**
+**These are checked on every call:**
 - `Planner.new` checks its schedule, and searches on or refuses if that fails. So in one that's
   accepted, each view's usual refresh takes less than its period, and a period, the wait for its
   inputs and that refresh together fit in its lag.
 - A refresh is planned only along with its inputs, and is dropped only once no reader waits for it.
 - No table that has taken a removed view's name has or needs a version that's released for that view.
 
-**Only tested,** by examples and on random views of up to eight inputs, against plain models of a
-database and a schedule, with late starts, failures and lost changes:
+**These are only tested,** by examples and on random views of up to eight inputs, against plain models
+of a database and a schedule, with late starts, failures and lost changes:
 - With right estimates and enough workers, no view is ever past its lag, unless a first build takes
   longer than a usual refresh, or you redeclare or trim. A view that fails makes only itself and the
   layers above it late, whatever the tick and wherever in a tick it recovers.
@@ -374,14 +443,16 @@ database and a schedule, with late starts, failures and lost changes:
   retention gives no incremental refresh whose changes the real log has dropped.
 - A redeclaration gets a new planner's periods or refusal, costs an untouched view no miss, and
   makes each view due when it should be. Declaring the same again changes nothing. Later misses are
-  put down to it, if nothing else has gone wrong. New views that alter no period never miss, wherever
-  in a tick they're added, if the lags have room for their first builds.
+  put down to it, if nothing else has gone wrong, apart from the known limit above. New views that
+  alter no period never miss, wherever in a tick they're added, if the lags have room for their first
+  builds.
 - Every version that a trim gives up is released in the end, once. If nothing else goes wrong, a trim
   alters the refreshes only of the readers that would have started from one, and of the layers above
   them. Examples test that an older save restores, and that a reader's miss blames the trimmed view.
-  A layer above that reader may blame only its own input (see REVIEWS.md).
+  A layer above that reader may blame only its own input.
 
 test/scale.stet runs 10,000 views through 40 rounds, in under a second for each of five shapes.
 Finding the log to blame among as many takes about as long. Saving, restoring and redeclaring them
 each take under a tenth of a second, and so does a round that trims them all, works off a backlog or
-mends damage to them all.
+mends damage to them all. But `release`, `overdue` and `save` each visit every view, so with thousands
+of views, don't call them after every refresh as the examples do. Let one save serve for many.
