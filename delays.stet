@@ -57,8 +57,8 @@ pub Miss is Shown {
 pub data Blame { view: Text, reason: Reason }
 
 // What ended a refresh at `at` with no version: a failure, or a redeclaration that canceled it.
-// `holdups` are what had delayed it before it started. The view's next refresh is held up by
-// `passed_on`, which is `blame` unless a holdup was longer than a failed run.
+// `holdups` are what had delayed it before it started. After a failure, the refreshes behind it
+// blame `passed_on`, which is the largest of those and its run.
 pub data Interruption { blame: Blame, at: Moment, holdups: List<Cause>, passed_on: Blame }
 
 // `why_full` is set if a cheaper method was ruled out.

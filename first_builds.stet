@@ -4,15 +4,15 @@
 // view waits if that would cost it or a reader a miss, unless waiting would cost one too.
 //
 // A version is at its oldest just as it's replaced, which is usually a period and a latency after
-// its moment. Each choice is judged by its overrun, which is how much older than that one would
-// get.
+// its moment. Each choice is judged by its overrun: how much older than that a version would get.
 
 part of agenda
 
 type FirstBuild =
   // The view is new, and each round before its slot has to choose whether to build it.
   | may_wait(Margins)
-  // There's no such choice to make, so the view takes its turns as any other does.
+  // There's no such choice to make, so the view takes its turns as any other does. Planning its
+  // build settles it, and so does finding that it can't afford to wait. It never becomes unsettled.
   | settled
 
 // What a build at once has to stay within.

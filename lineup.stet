@@ -25,7 +25,7 @@ pub data Precedence {
 pub type Lineup {
   // Every ready view. A refresh's deadline is a period after its moment.
   by_deadline: SortedSet<(Moment, Size)> = SortedSet.new(),
-  // This slows every call, so it's only made once a refresh has to give way.
+  // Keeping these slows every call, so they're only listed once a refresh has to give way.
   overtakers: Overtakers? = none,
   pub readonly precedence: Precedence,
 }
